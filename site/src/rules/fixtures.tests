@@ -1,4 +1,6 @@
-import ./book { Book }
+import ./book { Angle, Book, Opening }
+import ./cradle { Card, Cradle, thickest_card }
+import ./geometry { Point }
 
 // Its numbers are round, so that answers can be worked out by hand. The spine is 50 mm across.
 pub const octavo = Book {
@@ -9,3 +11,19 @@ pub const octavo = Book {
   leaves: 200,
   limit: 120,
 }
+
+pub fn is_near(a: F64, b: F64) -> Bool { (a - b).abs() < 0.001 }
+
+pub fn is_at(at: Point, x: F64, y: F64) -> Bool { is_near(at.x, x) and is_near(at.y, y) }
+
+// Brings a generated opening inside the book.
+pub fn within(book: Book, opening: Opening) -> Opening { opening % (book.leaves + 1) }
+
+// A generated cradle and its card, in every combination that the page accepts.
+pub data Sample { book: Book, angle: Angle, cut_for: Opening, thickness: Card }
+
+pub fn Sample.cradle(self) -> Cradle {
+  Cradle { book: @book, angle: @angle, cut_for: within(@book, @cut_for) }
+}
+
+pub fn Sample.card(self) -> Card { min(@thickness, thickest_card(@book)) }

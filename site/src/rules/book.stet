@@ -21,6 +21,10 @@ pub table Side | sign: F64 {
   back         | 1.0
 }
 
+pub fn Side.other(self) -> Side {
+  if self == :front { :back } else { :front }
+}
+
 // `width` is a cover's, from the spine to the fore-edge. `block` is the thickness of all the
 // leaves, and `cover` that of one cover. `limit` is the widest angle that the conservator allows.
 pub data Book is Json {

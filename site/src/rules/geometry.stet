@@ -16,6 +16,11 @@ pub fn Point.toward(self, heading: F64, distance: F64) -> Point {
 
 pub fn Point.distance_to(self, other: Point) -> F64 { (other.x - @x).hypot(other.y - @y) }
 
+// How far ahead `other` is, for someone who stands here and faces along `heading`.
+pub fn Point.distance_along(self, heading: F64, other: Point) -> F64 {
+  (other.x - @x) * cos(heading) + (other.y - @y) * sin(heading)
+}
+
 pub fn Point.midway_to(self, other: Point) -> Point {
   point((@x + other.x) / 2.0, (@y + other.y) / 2.0)
 }

@@ -1,0 +1,72 @@
+// How a book rests in a cradle, at an opening that the cradle may not have been cut for.
+//
+// The spine is a stiff strip with a cover hinged at each joint. It leans further as pages turn, so
+// one joint stays in its seat and the other lifts out. The lifted cover hangs clear of its slope,
+// and droops until it touches the card. That opens the book wider than the cradle's own angle.
+import ./book { Opening, Side }
+import ./cradle { Cradle, outward }
+import ./geometry { Point }
+
+pub type Tolerance = F64 where 0.5 <= it <= 15.0, "Enter a gap from 0.5 to 15 mm."
+
+// `gap` is how far the joint is above its slope, and `droop` is how many degrees the cover falls.
+pub data Rest { joint: Point, gap: F64, droop: F64 }
+
+// `turned` may have a fraction, so that a drawing can show the book between two openings.
+pub fn rest(cradle: Cradle, side: Side, turned: F64) -> Rest {
+  seat = cradle.seat(side)
+  if lifted_side(cradle, turned) != side { return Rest { joint: seat, gap: 0.0, droop: 0.0 } }
+
+  seated = cradle.seat(side.other())
+  joint = seated.toward(-cradle.spine_tilt(turned), side.sign * cradle.book.spine())
+  gap = max(seat.distance_along(outward(side, cradle.pitch() + 90.0), joint), 0.0)
+  run = joint.distance_along(outward(side, cradle.pitch()), cradle.edge(side))
+  Rest { joint, gap, droop: droop(cradle, gap, run) }
+}
+
+// The side that has fewer leaves than the cradle was cut for.
+fn lifted_side(cradle: Cradle, turned: F64) -> Side? {
+  if turned < F64(cradle.cut_for) { return Side.front }
+  if turned > F64(cradle.cut_for) { return Side.back }
+  none
+}
+
+// `run` is how much slope there is between the joint and the top edge.
+fn droop(cradle: Cradle, gap: F64, run: F64) -> F64 {
+  width = cradle.book.width
+  straight_down = 90.0 + cradle.pitch()
+  lands_on_edge = gap.hypot(run) <= width
+  lands_on_slope = run > 0.0 and gap <= width
+
+  if lands_on_edge { return min(gap.atan2(run).to_degrees(), straight_down) }
+  if lands_on_slope { (gap / width).asin().to_degrees() } else { straight_down }
+}
+
+// The figures that a cradle is judged by. Both are rounded up to a tenth, so that neither looks
+// better than it is. `opens_to` counts tenths of a degree, which keeps the limit's test exact.
+pub data Fit { lifted: Side?, gap: F64, opens_to: Int }
+
+pub fn fit(cradle: Cradle, opening: Opening) -> Fit {
+  claim result.opens_to >= 10 * cradle.angle
+
+  lifted = lifted_side(cradle, F64(opening))
+  cover = rest(cradle, lifted else :front, F64(opening))
+  Fit {
+    lifted,
+    gap: F64(tenths_up(cover.gap)) / 10.0,
+    opens_to: 10 * cradle.angle + tenths_up(cover.droop),
+  }
+}
+
+// The first rounding takes off floating-point dust, which would turn an exact 3 into 3.1.
+fn tenths_up(amount: F64) -> Size {
+  (amount * 10.0).round_to(9).ceil().to_int(0, 1_000_000) else panic("{amount} is no gap or droop")
+}
+
+pub type Support = supported | hanging | past_limit
+
+pub fn support(cradle: Cradle, opening: Opening, tolerance: Tolerance) -> Support {
+  figures = fit(cradle, opening)
+  if figures.opens_to > 10 * cradle.book.limit { return :past_limit }
+  if figures.gap <= tolerance { :supported } else { :hanging }
+}

@@ -1,0 +1,139 @@
+// Which cradles a book needs for its run of openings.
+import ./book { Angle, Book, Opening, Side, narrowest_angle }
+import ./cradle { Cradle }
+import ./resting { Fit, Support, Tolerance, fit, rest, support }
+import ./spans { Span, fewest_places }
+
+// What a book has to get through. The openings are in the order that they're shown, and may repeat.
+pub data Run { book: Book, openings: List<Opening>, tolerance: Tolerance }
+  where not openings.is_empty()
+
+// One opening of the run, and the cradle that holds it.
+pub data Turn { opening: Opening, cradle: Cradle }
+
+pub fn Turn.fit(self) -> Fit { fit(@cradle, @opening) }
+
+pub data Plan { angle: Angle, tolerance: Tolerance, turns: List<Turn> }
+
+pub fn Plan.support(self, turn: Turn) -> Support { support(turn.cradle, turn.opening, @tolerance) }
+
+pub fn Plan.is_safe(self) -> Bool { @turns.all(turn => @support(turn) != :past_limit) }
+
+pub fn Plan.lasts(self) -> Bool { @turns.all(turn => @support(turn) == :supported) }
+
+// The different cradles, in the order that they're first needed.
+pub fn Plan.cradles(self) -> List<Cradle> {
+  var cradles = List<Cradle>()
+  for turn in @turns {
+    if not cradles.has(turn.cradle) { cradles.push(turn.cradle) }
+  }
+
+  cradles
+}
+
+// The best that one cradle can do, and the fewest that keep every gap within the tolerance.
+pub data Choices { single: Plan, fitted: Plan }
+
+// With no `angle`, each plan takes the widest one that keeps the book within its limit.
+pub fn Run.choices(self, angle: Angle?) -> Choices {
+  claim @is_planned_by(result.single) and @is_planned_by(result.fitted)
+
+  single = @single_plan(angle else @widest_safe_angle(it => @single_plan(it)))
+  if single.lasts() { return Choices { single, fitted: single } }
+  Choices { single, fitted: @fitted_plan(angle else @widest_safe_angle(it => @fitted_plan(it))) }
+}
+
+// The plan has every opening of the run, in order, each in a cradle for this book.
+pub spec fn Run.is_planned_by(self, plan: Plan) -> Bool {
+  plan.turns.size == @openings.size and every i, turn in plan.turns {
+    turn.opening == @openings[i] and identical(turn.cradle.book, @book)
+  }
+}
+
+// A narrower book moves its joints less, so it may need only one cradle where a wide one needs two.
+pub fn Run.widest_angle_for_one_cradle(self) -> Angle? {
+  @widest_angle(angle => @single_plan(angle).lasts())
+}
+
+// If no angle is safe, the narrowest shows how near the book can get.
+fn Run.widest_safe_angle(self, plan_at: fn(Angle) -> Plan) -> Angle {
+  @widest_angle(angle => plan_at(angle).is_safe()) else narrowest_angle
+}
+
+fn Run.widest_angle(self, will_do: fn(Angle) -> Bool) -> Angle? {
+  for angle in reverse narrowest_angle..=@book.limit {
+    if will_do(angle) { return angle }
+  }
+
+  none
+}
+
+fn Run.single_plan(self, angle: Angle) -> Plan {
+  cradle = @best_cradle(angle, @openings)
+  Plan { angle, tolerance: @tolerance, turns: @openings.map(opening => Turn { opening, cradle }) }
+}
+
+fn Run.fitted_plan(self, angle: Angle) -> Plan {
+  spans = @openings.map(opening => @cuts_that_hold(angle, opening))
+  places = fewest_places(spans)
+  groups = spans.map(span => places.find_where(place => span.has(place)))
+
+  // The places sort the openings into groups. Each is at the very end of a span, so a group's
+  // cradle is cut afresh, for the middle of its openings.
+  turns = List.filled_by(@openings.size, at => {
+    var sharing = List<Opening>()
+    for i, opening in @openings {
+      if groups[i] == groups[at] { sharing.push(opening) }
+    }
+
+    Turn { opening: @openings[at], cradle: @best_cradle(angle, sharing) }
+  })
+
+  Plan { angle, tolerance: @tolerance, turns }
+}
+
+// The cradle whose worst gap is least, which is where the first and last openings hang alike.
+fn Run.best_cradle(self, angle: Angle, openings: [Opening]) -> Cradle {
+  (some(first), some(last)) = (openings.min(), openings.max()) else panic("a group isn't empty")
+  early = furthest(first, last, cut => {
+    cradle = @cradle(angle, cut)
+    exact_gap(cradle, first) <= exact_gap(cradle, last)
+  })
+
+  (before, after) = (@cradle(angle, early), @cradle(angle, min(early + 1, last)))
+  if exact_gap(before, last) <= exact_gap(after, first) { before } else { after }
+}
+
+fn exact_gap(cradle: Cradle, opening: Opening) -> F64 {
+  Side.all.sum(side => rest(cradle, side, F64(opening)).gap)
+}
+
+fn Run.cradle(self, angle: Angle, cut_for: Opening) -> Cradle {
+  Cradle { book: @book, angle, cut_for }
+}
+
+fn Run.cuts_that_hold(self, angle: Angle, opening: Opening) -> Span {
+  span_around(opening, @book, cut => fit(@cradle(angle, cut), opening).gap <= @tolerance)
+}
+
+// All the openings that a cradle supports, planned or not. It's none for one that's too wide.
+pub fn reach(cradle: Cradle, tolerance: Tolerance) -> Span? {
+  if cradle.angle > cradle.book.limit { return none }
+  span_around(cradle.cut_for, cradle.book, at => support(cradle, at, tolerance) == :supported)
+}
+
+fn span_around(middle: Opening, book: Book, holds: fn(Opening) -> Bool) -> Span {
+  Span { first: furthest(middle, 0, holds), last: furthest(middle, book.leaves, holds) }
+}
+
+// How far from `start` toward `end` a condition holds, if it holds at `start` and fails only once.
+fn furthest(start: Opening, end: Opening, holds: fn(Opening) -> Bool) -> Opening {
+  if holds(end) { return end }
+  var good = start, bad = end
+  while (bad - good).abs() > 1 {
+    middle = (good + bad) / 2
+    if holds(middle) { good = middle } else { bad = middle }
+  }
+
+  good
+}

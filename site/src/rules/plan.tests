@@ -1,0 +1,104 @@
+import ./fixtures { octavo, within }
+
+fn run_of(openings: [Opening], limit: Angle = 120) -> Run {
+  Run { book: Book { ..octavo, limit }, openings, tolerance: 3.0 }
+}
+
+fn cuts(plan: Plan) -> List<Opening> { plan.turns.map(turn => turn.cradle.cut_for) }
+
+test "one opening gets a cradle of its own, at the limit" {
+  plan = run_of([40]).choices(none).single
+  expect plan.angle == 120 and cuts(plan) == [40] and plan.lasts()
+}
+
+test "close openings share a cradle between them, which leaves room for the droop" {
+  choices = run_of([105, 95, 104]).choices(none)
+  expect choices.single.angle == 119 and cuts(choices.single) == [100, 100, 100]
+  expect choices.single.lasts() and choices.fitted == choices.single
+}
+
+test "distant openings need a second cradle, and a run can go back to the first" {
+  choices = run_of([150, 40, 50, 150]).choices(none)
+  expect choices.single.is_safe() and not choices.single.lasts()
+
+  // Early in a book the front cover lifts faster than the back, so the best cut is short of 45.
+  expect cuts(choices.fitted) == [150, 44, 44, 150] and choices.fitted.lasts()
+  expect choices.fitted.cradles().map(cradle => cradle.cut_for) == [150, 44]
+}
+
+test "a chosen angle is kept, even one that isn't safe" {
+  plan = run_of([95, 105]).choices(each(120, 150)).fitted
+  expect plan.angle >= 120 and not plan.is_safe()
+}
+
+test "where no single cradle is safe, several can be" {
+  choices = run_of([0, 200], limit: 30).choices(none)
+  expect not choices.single.is_safe() and choices.fitted.lasts()
+}
+
+test "narrowing the angle can save a cradle" {
+  run = run_of([85, 115])
+  angle = run.widest_angle_for_one_cradle() else panic("some angle will do")
+  expect run.choices(angle).single.lasts() and not run.choices(angle + 1).single.lasts()
+}
+
+fn generated_run(book: Book, places: [Opening], tolerance: Tolerance) -> Run {
+  Run { book, openings: places.map(it => within(book, it)), tolerance }
+}
+
+fn worst_gap(cradle: Cradle, openings: [Opening]) -> F64 {
+  var worst = 0.0
+  for opening in openings { worst = max(worst, fit(cradle, opening).gap) }
+  worst
+}
+
+// Tries a cradle at every leaf of the book.
+fn least_worst_gap(run: Run, angle: Angle, openings: [Opening]) -> F64 {
+  var least = F64.infinity()
+  for cut_for in 0..=run.book.leaves {
+    least = min(least, worst_gap(Cradle { book: run.book, angle, cut_for }, openings))
+  }
+
+  least
+}
+
+test "no cut beats the single cradle" (book: Book, places: [Opening; 3], angle: Angle) {
+  run = generated_run(book, places, 3.0)
+  cradle = run.choices(angle).single.turns[0].cradle
+  expect worst_gap(cradle, run.openings) == least_worst_gap(run, angle, run.openings)
+}
+
+test "a fitted plan has as few cradles as a slow search finds" (
+  book: Book,
+  places: [Opening; 5],
+  angle: Angle,
+  tolerance: Tolerance,
+) {
+  run = generated_run(book, places, tolerance)
+  var needed = 1, group = List<Opening>()
+  for opening in run.openings.sorted() {
+    group.push(opening)
+    if least_worst_gap(run, angle, group) > tolerance {
+      needed += 1
+      group = [opening]
+    }
+  }
+
+  plan = run.choices(angle).fitted
+  expect plan.cradles().size == needed
+  expect plan.turns.all(turn => turn.fit().gap <= tolerance)
+}
+
+test "a cradle's reach is just the openings that it supports" (
+  book: Book,
+  cut: Opening,
+  margin: u8,
+  tolerance: Tolerance,
+) {
+  angle = max(book.limit - Int(margin % 20), narrowest_angle)
+  cradle = Cradle { book, angle, cut_for: within(book, cut) }
+  span = reach(cradle, tolerance) else panic("it's within the limit")
+  for opening in 0..=book.leaves {
+    expect span.has(opening) == (support(cradle, opening, tolerance) == :supported)
+  }
+}

@@ -16,6 +16,10 @@ pub fn Point.toward(self, heading: F64, distance: F64) -> Point {
 
 pub fn Point.distance_to(self, other: Point) -> F64 { (other.x - @x).hypot(other.y - @y) }
 
+pub fn Point.heading_to(self, other: Point) -> F64 {
+  (other.y - @y).atan2(other.x - @x).to_degrees()
+}
+
 // How far ahead `other` is, for someone who stands here and faces along `heading`.
 pub fn Point.distance_along(self, heading: F64, other: Point) -> F64 {
   (other.x - @x) * cos(heading) + (other.y - @y) * sin(heading)

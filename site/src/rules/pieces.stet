@@ -1,0 +1,130 @@
+// The flat pieces that fold into a cradle. On card and on paper, y runs down the sheet.
+//
+// A score is cut partway through the outside of its fold, so the card hinges on the inside face
+// and each panel keeps its length. The section's panels already stop short to allow for that.
+import ./cradle { Section }
+import ./geometry { Bounds, Point, bounds_of, point }
+
+const depth_per_rib = 130.0
+const rib_tab = 8.0
+const chamfer = 3.0
+
+// Room for glue between the deck's tabs and the notches that the ribs have for them.
+const clearance = 0.5
+
+pub data Line { from: Point, to: Point }
+
+// `bend` is how many degrees the card folds away from its marked face. It's negative for a valley.
+pub data Score { line: Line, bend: F64 }
+
+pub data Label { text: Text, at: Point, size: F64, is_upright: Bool }
+
+// `guides` are only pencilled in.
+pub data Piece {
+  outline: List<Point>,
+  scores: List<Score> = [],
+  glue: List<List<Point>> = [],
+  guides: List<Line> = [],
+  labels: List<Label> = [],
+}
+
+pub fn Piece.bounds(self) -> Bounds { bounds_of(@outline) }
+
+pub fn deck(section: Section, depth: F64) -> Piece {
+  var piece = Piece { outline: [] }, x = 0.0
+  for i, panel in section.deck {
+    text = "{panel.part.label} {panel.length.to_fixed(1)}"
+    middle = point(x + panel.length / 2.0, depth / 2.0)
+    piece.labels.push(label(text, middle, depth, panel.length, is_upright: false))
+    x += panel.length
+
+    // A bed that lies in line with a slope needs no score between them.
+    next = section.deck.get(i + 1) else break
+    bend = panel.heading - next.heading
+    if bend.abs() > 1e-4 {
+      piece.scores.push(Score { line: Line { from: point(x, 0.0), to: point(x, depth) }, bend })
+    }
+  }
+
+  (front, back) = (section.tab, x - section.tab)
+  piece.glue = [
+    tab_on(point(front, 0.0), point(front, depth), section.tab),
+    tab_on(point(back, depth), point(back, 0.0), section.tab),
+  ]
+  piece.outline = piece.glue[0] + piece.glue[1]
+  piece
+}
+
+pub fn rib_count(depth: F64) -> Int { (depth / depth_per_rib).ceil().to_int_clamped(2, 10) }
+
+// The base has a guide for each rib to stand on.
+pub fn base(section: Section, depth: F64) -> Piece {
+  width = section.base.length
+  inset = min(25.0, depth / 4.0)
+  spacing = (depth - 2.0 * inset) / F64(rib_count(depth) - 1)
+  guides = List.filled_by(rib_count(depth), i => {
+    y = inset + spacing * F64(i)
+    Line { from: point(0.0, y), to: point(width, y) }
+  })
+
+  text = "Base {width.to_fixed(1)} × {depth.to_fixed(1)}"
+  Piece {
+    outline: [point(0.0, 0.0), point(width, 0.0), point(width, depth), point(0.0, depth)],
+    guides,
+    labels: [label(text, point(width / 2.0, inset + spacing / 2.0), width, spacing)],
+  }
+}
+
+// What a rib fills, as the section has it: the hollow under the deck, and down between its tabs.
+pub fn rib_profile(section: Section) -> List<Point> {
+  front = section.hollow[0].toward(0.0, section.tab + clearance)
+  back = section.hollow[5].toward(180.0, section.tab + clearance)
+  floor = section.card
+  section.hollow + [back, point(back.x, floor), point(front.x, floor), front]
+}
+
+// A rib has a tab on each wall and one on the base.
+pub fn rib(section: Section) -> Piece {
+  tabbed_edges = [0, 4, 7]
+  profile = rib_profile(section).map(at => point(at.x, -at.y))
+  var piece = Piece { outline: [] }
+  for i, corner in profile {
+    piece.outline.push(corner)
+    if tabbed_edges.has(i) { piece.add_rib_tab(corner, profile[i + 1], section.card) }
+  }
+
+  foot = profile[7].midway_to(profile[8]).toward(-90.0, section.card + 4.5)
+  piece.labels.push(label("Rib", foot, profile[7].distance_to(profile[8]), 9.0))
+  piece
+}
+
+// The score is a card's thickness in from the edge, so the folded tab ends up flush with that edge.
+fn Piece.add_rib_tab(edit self, from: Point, to: Point, card: F64) {
+  heading = from.heading_to(to)
+  margin = from.distance_to(to) / 5.0
+  (start, end) = (from.toward(heading, margin), to.toward(heading, -margin))
+  line = Line { from: start.toward(heading + 90.0, card), to: end.toward(heading + 90.0, card) }
+  tab = tab_on(line.to, line.from, rib_tab).reversed()
+
+  @outline += [start] + tab + [end]
+  @scores.push(Score { line, bend: 90.0 })
+  @glue.push(tab)
+}
+
+// A tapered tab, a quarter turn on from the heading of its score.
+fn tab_on(from: Point, to: Point, width: F64) -> List<Point> {
+  heading = from.heading_to(to)
+  taper = min(chamfer, from.distance_to(to) / 5.0)
+  [
+    from,
+    from.toward(heading + 90.0, width).toward(heading, taper),
+    to.toward(heading + 90.0, width).toward(heading, -taper),
+    to,
+  ]
+}
+
+// A label shrinks to fit a space that's `along` by `across`.
+fn label(text: Str, at: Point, along: F64, across: F64, is_upright: Bool = true) -> Label {
+  size = min(min(10.0, across * 0.55), 1.3 * along / F64(text.char_count()))
+  Label { text, at, size, is_upright }
+}

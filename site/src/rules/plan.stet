@@ -31,6 +31,10 @@ pub fn Plan.cradles(self) -> List<Cradle> {
   cradles
 }
 
+pub fn Plan.openings_in(self, cradle: Cradle) -> List<Opening> {
+  @turns.filter(turn => turn.cradle.cut_for == cradle.cut_for).map(turn => turn.opening)
+}
+
 // The best that one cradle can do, and the fewest that keep every gap within the tolerance.
 pub data Choices { single: Plan, fitted: Plan }
 

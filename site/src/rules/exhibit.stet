@@ -1,0 +1,70 @@
+// What the curator has entered about one book, and the design that follows from it.
+import json { Json }
+import ./book { Angle, Book, Opening }
+import ./cradle { Card, thickest_card }
+import ./numbering { Numbering }
+import ./plan { Plan, Run }
+import ./resting { Tolerance }
+
+// With no `angle`, the widest safe one is found. `has_one_cradle` is true until she accepts more.
+pub data Exhibit is Json {
+  key id: Int,
+  title: Text,
+  book: Book,
+  numbering: Numbering = :pages,
+  openings: List<Opening> = [],
+  card: Card = 1.5,
+  tolerance: Tolerance = 3.0,
+  angle: Angle? = none,
+  has_one_cradle: Bool = true,
+}
+
+pub fn Exhibit.name(self) -> Str {
+  if @title.is_blank() { "Untitled book" } else { @title }
+}
+
+pub fn Exhibit.write(self, opening: Opening) -> Text { @numbering.write(opening, @book.leaves) }
+
+// Entries that are each in range, but leave nothing to design.
+pub type Problem = no_openings | past_last_leaf(Opening) | card_too_thick(most: F64)
+
+// `needed` is how many cradles it takes to keep every gap within the tolerance.
+pub data Design { plan: Plan, needed: Int }
+
+pub type Outcome = designed(Design) | blocked(Problem)
+
+pub fn Exhibit.outcome(self) -> Outcome {
+  claim if result is :designed(design) { @run().is_planned_by(design.plan) }
+
+  if @problem() is some(problem) { return :blocked(problem) }
+  choices = @run().choices(@angle)
+  plan = if @has_one_cradle { choices.single } else { choices.fitted }
+  :designed(Design { plan, needed: choices.fitted.cradles().size })
+}
+
+pub fn Exhibit.run(self) -> Run {
+  Run { book: @book, openings: @openings, tolerance: @tolerance }
+}
+
+fn Exhibit.problem(self) -> Problem? {
+  if @openings.is_empty() { return Problem.no_openings }
+  if @openings.first_where(it => it > @book.leaves) is some(opening) {
+    return Problem.past_last_leaf(opening)
+  }
+
+  most = thickest_card(@book)
+  if @card > most { Problem.card_too_thick(most) } else { none }
+}
+
+pub type Verdict = one_lasts | several_last | needs_more | past_limit
+
+pub fn Design.verdict(self) -> Verdict {
+  // She's told that her cradles will last just when no cover hangs and the book isn't strained.
+  claim (result is :one_lasts | :several_last) == every turn in @plan.turns {
+    turn.fit().gap <= @plan.tolerance and turn.fit().opens_to <= 10 * turn.cradle.book.limit
+  }
+
+  if not @plan.is_safe() { return :past_limit }
+  if not @plan.lasts() { return :needs_more }
+  if @plan.cradles().size == 1 { :one_lasts } else { :several_last }
+}

@@ -1,0 +1,30 @@
+import ./fixtures { octavo }
+import ./samples { samples }
+
+const plain = Exhibit { id: 1, title: "Octavo", book: octavo, openings: [100] }
+
+fn verdict_on(exhibit: Exhibit) -> Verdict? {
+  if exhibit.outcome() is :designed(design) { design.verdict() } else { none }
+}
+
+test "each kind of run gets its verdict" {
+  expect verdict_on(plain) == :one_lasts
+  expect verdict_on(Exhibit { ..plain, angle: 121 }) == :past_limit
+  expect verdict_on(Exhibit { ..plain, openings: [20, 180] }) == :needs_more
+  expect verdict_on(Exhibit { ..plain, openings: [20, 180], has_one_cradle: false })
+    == :several_last
+}
+
+test "entries that don't go together block the design" {
+  expect Exhibit { ..plain, openings: [] }.outcome() == :blocked(:no_openings)
+  expect Exhibit { ..plain, openings: [200, 201] }.outcome() == :blocked(:past_last_leaf(201))
+
+  pamphlet = Book { ..octavo, block: 1.0, cover: 0.5 }
+  expect Exhibit { ..plain, book: pamphlet }.outcome() == :blocked(:card_too_thick(1.0))
+  expect verdict_on(Exhibit { ..plain, book: pamphlet, card: 1.0 }) == :one_lasts
+}
+
+test "the first sample has a decision to make, and the rest are ready to cut" {
+  expected: List<Verdict> = [:needs_more, :one_lasts, :several_last, :one_lasts, :several_last]
+  expect samples.filter_map(verdict_on) == expected
+}

@@ -1,0 +1,23 @@
+// What the drawings share.
+import ../rules/geometry { Bounds, Point, point }
+
+// The value of an SVG `points` attribute, to a hundredth.
+pub fn path(points: [Point]) -> Text {
+  points.map(at => "{at.x.to_fixed(2)},{at.y.to_fixed(2)}").join(" ")
+}
+
+// Takes millimetres, where y runs up from the shelf, to a drawing's units, where it runs down.
+pub data Camera { origin: Point, scale: F64 }
+
+// Shows all of `subject` as large as it can in `frame`, with the shelf along the frame's bottom.
+pub fn Camera.new(subject: Bounds, frame: Bounds) -> Camera {
+  scale = min(frame.width() / subject.width(), frame.height() / subject.high.y)
+  middle = subject.low.midway_to(subject.high).x
+  Camera { origin: point(frame.low.midway_to(frame.high).x - middle * scale, frame.high.y), scale }
+}
+
+pub fn Camera.see(self, at: Point) -> Point {
+  point(@origin.x + at.x * @scale, @origin.y - at.y * @scale)
+}
+
+pub fn Camera.path(self, points: [Point]) -> Text { path(points.map(at => @see(at))) }

@@ -1,0 +1,131 @@
+// The glowing cross-section of the book in its cradle.
+import ../rules/book { Side }
+import ../rules/cradle { Card, Cradle, outward }
+import ../rules/figure { Half }
+import ../rules/geometry { Bounds, Point, bounds_of, point }
+import ../rules/pieces { rib_profile }
+import ../rules/plan { Plan, Turn }
+import ./drawing { Camera }
+import ./words { degrees, mm }
+
+const width = 640.0
+const height = 380.0
+const shelf = 340.0
+
+pub view CrossSection(plan: Plan, turn: Turn, card: Card) {
+  live camera = camera_for(plan)
+  live halves = Side.all.map(side => Half(turn.cradle, side, F64(turn.opening)))
+
+  <svg
+    class="cross-section {plan.support(turn).name}"
+    viewBox="0 0 {width} {height}"
+    role="img"
+    aria-label="Cross-section of the book in its cradle"
+  >
+    <line class="shelf" x1={-width} x2={2.0 * width} y1={shelf} y2={shelf}/>
+    <Dimensions cradle={turn.cradle} card={card} camera={@camera}/>
+    for half in @halves key half.side {
+      <Gap cradle={turn.cradle} half={half} camera={@camera}/>
+      <BookHalf half={half} camera={@camera} is_lifted={turn.fit().lifted == half.side}/>
+    }
+    <polyline class="spine" points={@camera.path(@halves.map(half => half.joint))}/>
+    <CradleCard cradle={turn.cradle} card={card} camera={@camera}/>
+    <AngleArc halves={@halves} tenths={turn.fit().opens_to} camera={@camera}/>
+    if turn.fit().lifted is some(side) and turn.fit().gap > plan.tolerance {
+      <GapCallout
+        cradle={turn.cradle}
+        half={@halves[Int(side)]}
+        gap={turn.fit().gap}
+        camera={@camera}
+      />
+    }
+  </svg>
+}
+
+// One camera takes in every opening, so the cradle holds still while the pages turn.
+fn camera_for(plan: Plan) -> Camera {
+  var points = List<Point>()
+  for turn in plan.turns {
+    for side in Side.all {
+      half = Half(turn.cradle, side, F64(turn.opening))
+      points += half.board() + half.leaf(1.0) + [turn.cradle.edge(side)]
+    }
+  }
+
+  Camera(bounds_of(points), Bounds { low: point(44.0, 36.0), high: point(width - 44.0, shelf) })
+}
+
+view CradleCard(cradle: Cradle, card: Card, camera: Camera) {
+  live section = cradle.section(card)
+
+  <g class="cradle">
+    <polygon class="rib" points={camera.path(rib_profile(@section))}/>
+    <polygon class="board base" points={camera.path(@section.base.corners(card))}/>
+    for i, panel in @section.deck key i {
+      <polygon class="board deck" points={camera.path(panel.corners(card))}/>
+    }
+  </g>
+}
+
+view BookHalf(half: Half, camera: Camera, is_lifted: Bool) {
+  <g class="half {half.side.name}" class.lifted={is_lifted}>
+    <polygon class="block" points={camera.path(half.block())}/>
+    for i, leaf in half.leaves((half.stack * camera.scale / 3.5).to_int_clamped(1, 60)) key i {
+      <polyline class="leaf" points={camera.path(leaf)}/>
+    }
+    <polygon class="cover" points={camera.path(half.board())}/>
+  </g>
+}
+
+// The air between a cover and its slope, which has no area while the cover is seated.
+view Gap(cradle: Cradle, half: Half, camera: Camera) {
+  live touch = half.joint.toward(
+    outward(half.side, half.rise),
+    min(half.width, half.joint.distance_to(cradle.edge(half.side))),
+  )
+  live corners = [cradle.seat(half.side.other()), cradle.seat(half.side), @touch, half.joint]
+
+  <polygon class="gap" points={camera.path(@corners)}/>
+}
+
+view GapCallout(cradle: Cradle, half: Half, gap: F64, camera: Camera) {
+  live target = camera.see(half.joint.midway_to(cradle.seat(half.side)))
+  live x = width / 2.0 + half.side.sign * 170.0
+
+  <g class="callout">
+    <polyline points={drawing.path([@target, point(@x, 44.0)])}/>
+    <circle cx={@target.x} cy={@target.y} r="3"/>
+    <text x={@x} y="34">"{mm(gap)} unsupported"</text>
+  </g>
+}
+
+view AngleArc(halves: [Half], tenths: Int, camera: Camera) {
+  (front, back) = (halves[0], halves[1])
+  radius = 0.42 * front.width + 0.25 * (front.stack + back.stack)
+  (from, to) = (back.rise + 14.0, 166.0 - front.rise)
+  arc = List.filled_by(25, i => front.gutter().toward(from + (to - from) * F64(i) / 24.0, radius))
+  top = camera.see(arc[12])
+
+  <g class="angle">
+    <polyline points={camera.path(arc)}/>
+    <text x={top.x} y={top.y - 10.0}>{degrees(tenths)}</text>
+  </g>
+}
+
+view Dimensions(cradle: Cradle, card: Card, camera: Camera) {
+  base = cradle.section(card).base
+  (left, right) = (camera.see(base.start).x, camera.see(base.end()).x)
+
+  <g class="dimension">
+    <path d="M{left} {shelf + 8.0} v12 m0 -6 H{right} m0 -6 v12"/>
+    <text x={(left + right) / 2.0} y={shelf + 32.0}>{mm(base.length)}</text>
+    for side in Side.all {
+      x = if side == :front { left - 18.0 } else { right + 18.0 }
+      top = camera.see(cradle.edge(side)).y
+      <path d="M{x - 5.0} {top} h10 m-5 0 V{shelf}"/>
+      <text transform="translate({x} {(top + shelf) / 2.0}) rotate({side.sign * 90.0})" y="-8">
+        {mm(cradle.edge(side).y)}
+      </text>
+    }
+  </g>
+}

@@ -25,7 +25,7 @@
 .hanging { --tone: var(--caution) }
 .past_limit { --tone: var(--alarm) }
 
-.console { min-height: 100dvh; background: var(--night) }
+.console { display: flex; flex-direction: column; min-height: 100dvh; background: var(--night) }
 
 .top-bar {
   display: flex;
@@ -36,7 +36,7 @@
   border-bottom: 1px solid var(--line);
 }
 
-h1 { font: 500 19px var(--font-book); color: var(--vellum); white-space: nowrap }
+h1 { margin: 0; font: 500 19px var(--font-book); color: var(--vellum); white-space: nowrap }
 
 .panel {
   display: flex;
@@ -58,4 +58,29 @@ h1 { font: 500 19px var(--font-book); color: var(--vellum); white-space: nowrap 
     linear-gradient(#ffffff07 1px, transparent 1px) center / 24px 24px,
     linear-gradient(90deg, #ffffff07 1px, transparent 1px) center / 24px 24px,
     #060a10;
+}
+
+.eyebrow {
+  margin: 0;
+  font: 500 11px var(--font-mono);
+  letter-spacing: 0.1em;
+  text-transform: uppercase;
+  color: var(--glow);
+}
+
+.blocked { align-items: center; justify-content: center; margin: 0; padding: 48px; font: 20px/1.4 var(--font-book); text-align: center }
+
+/* The panels are in one column on a phone, two on a tablet, and beside the form on a desk. */
+.workbench { display: grid; grid-template-columns: minmax(0, 1fr); gap: 10px; padding: 10px }
+.workbench > aside { order: 1 }
+
+@media (min-width: 760px) {
+  .workbench { grid-template-columns: minmax(0, 5fr) minmax(0, 4fr) }
+  .workbench > :is(aside, .verdict, .run, .blocked) { grid-column: span 2 }
+}
+
+@media (min-width: 1100px) {
+  .workbench { flex: 1; grid-template: auto 1fr auto / 244px minmax(0, 5fr) minmax(0, 4fr) }
+  .workbench > aside.panel { grid-area: 1 / 1 / span 3 }
+  .blocked { grid-row: span 2 }
 }

@@ -1,21 +1,47 @@
+import widgets/tooltips
 import ./bench
+import ./rules/exhibit { Exhibit, Problem }
+import ./views/measurements { Measurements }
 import ./views/section { CrossSection }
 
 view Page() {
   <div class="console dark">
     <header class="top-bar"><h1>"Book Cradle Cutter"</h1></header>
-    <main>
-      if bench.design is some(design) {
+    if bench.current is some(exhibit) { <Workbench key={exhibit.id} exhibit={exhibit}/> }
+    <tooltips.Tooltips/>
+  </div>
+}
+
+view Workbench(exhibit: Exhibit) {
+  <main class="workbench">
+    <Measurements exhibit={exhibit}/>
+    match bench.outcome {
+      some(:designed(design)) => {
         <section class="panel" aria-label="Cross-section">
           <div class="stage">
             <CrossSection
               plan={design.plan}
               turn={design.plan.turns[bench.turn]}
-              card={bench.exhibit.card}
+              card={exhibit.card}
             />
           </div>
         </section>
       }
-    </main>
-  </div>
+      some(:blocked(problem)) => <p class="panel blocked" role="status">
+        {advice(exhibit, problem)}
+      </p>
+      none => {}
+    }
+  </main>
+}
+
+fn advice(exhibit: Exhibit, problem: Problem) -> Text {
+  match problem {
+    :no_openings => "Add the openings that you plan to show, and the cradle will appear here."
+    :past_last_leaf(opening) =>
+      "A book of {exhibit.book.leaves} leaves has no {exhibit.write(opening)}. "
+        + "Correct the leaves, or remove that opening."
+    :card_too_thick(most) =>
+      "This card is too thick to fold round so thin a spine. Use {most.round_to(3)} mm or less."
+  }
 }

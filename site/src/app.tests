@@ -1,4 +1,5 @@
 import test_tabs { css, open_tab }
+import ./steps { enter }
 
 with test_tabs
 
@@ -6,4 +7,41 @@ test "the first screen shows a book whose front cover hangs" {
   tab = open_tab("/")
   expect tab.count(css(".cross-section .deck")) == 7
   expect tab.count(css(".hanging .front.lifted")) == 1
+}
+
+test "measurements reshape the cradle, and are there after a reload" {
+  tab = open_tab("/")
+  enter(tab, "Text block", "1")
+  enter(tab, "Each cover", "24.5")
+  enter(tab, "Width", "103")
+  enter(tab, "Card", "2")
+  enter(tab, "Cradle angle", "180")
+  tab.reload()
+
+  // Two slopes of 100 mm, a spine of 50, and two walls of 2.
+  expect tab.texts(css(".dimension text"))[0] == "254.0 mm"
+  expect tab.value("Width") == "103" and not tab.is_checked("Find the widest safe angle")
+}
+
+test "an entry that's blank, out of range or not a number changes nothing" {
+  tab = open_tab("/")
+  enter(tab, "Width", each("", "1000", "-5", "wide"))
+  tab.reload()
+  expect tab.value("Width") == "215"
+}
+
+test "too few leaves for the openings is explained, and loses none of them" {
+  tab = open_tab("/")
+  enter(tab, "Leaves", "410")
+  expect tab.has_text(css(".blocked"), "A book of 410 leaves has no pp. 836–837.")
+  enter(tab, "Leaves", "720")
+  expect tab.is_visible("17.9 mm unsupported")
+}
+
+test "two tabs that edit one book keep both changes" {
+  (first, second) = (open_tab("/"), open_tab("/"))
+  first.type("Width", "200")
+  enter(second, "Height", "300")
+  first.press("enter")
+  expect first.value("Height") == "300" and second.value("Width") == "200"
 }

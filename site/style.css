@@ -24,6 +24,7 @@
 .supported { --tone: var(--good) }
 .hanging { --tone: var(--caution) }
 .past_limit { --tone: var(--alarm) }
+.toned { color: var(--tone) }
 
 .console { display: flex; flex-direction: column; min-height: 100dvh; background: var(--night) }
 
@@ -67,6 +68,22 @@ h1 { margin: 0; font: 500 19px var(--font-book); color: var(--vellum); white-spa
   text-transform: uppercase;
   color: var(--glow);
 }
+
+.panel-head {
+  display: flex;
+  flex-wrap: wrap;
+  align-items: center;
+  justify-content: space-between;
+  gap: 6px;
+  min-height: 46px;
+  padding: 6px 10px 6px 14px;
+  border-bottom: 1px solid var(--line);
+}
+
+.readings { display: flex; flex-wrap: wrap; justify-content: space-between; gap: 6px 10px; margin: 0; padding: 9px 14px; border-top: 1px solid var(--line) }
+.readings > div { display: block }
+.readings dt { font-size: 12px; color: var(--muted-foreground) }
+.readings dd { margin: 0; font: 15px var(--font-mono); color: var(--tone, var(--foreground)) }
 
 .blocked { align-items: center; justify-content: center; margin: 0; padding: 48px; font: 20px/1.4 var(--font-book); text-align: center }
 

@@ -2,7 +2,8 @@ import widgets/tooltips
 import ./bench
 import ./rules/exhibit { Exhibit, Problem }
 import ./views/measurements { Measurements }
-import ./views/section { CrossSection }
+import ./views/run_panel { RunPanel }
+import ./views/section_panel { SectionPanel }
 
 view Page() {
   <div class="console dark">
@@ -17,21 +18,14 @@ view Workbench(exhibit: Exhibit) {
     <Measurements exhibit={exhibit}/>
     match bench.outcome {
       some(:designed(design)) => {
-        <section class="panel" aria-label="Cross-section">
-          <div class="stage">
-            <CrossSection
-              plan={design.plan}
-              turn={design.plan.turns[bench.turn]}
-              card={exhibit.card}
-            />
-          </div>
-        </section>
+        <SectionPanel exhibit={exhibit} plan={design.plan}/>
       }
       some(:blocked(problem)) => <p class="panel blocked" role="status">
         {advice(exhibit, problem)}
       </p>
       none => {}
     }
+    <RunPanel exhibit={exhibit}/>
   </main>
 }
 

@@ -1,5 +1,19 @@
 // Steps that the page tests share.
-import test_tabs { BrowserTab }
+import json
+import test_tabs { BrowserTab, open_blank_tab }
+import ./rules/book { Angle, Book, Opening }
+import ./rules/exhibit { Exhibit }
+import ./rules/exhibition { Exhibition }
+import ./rules/fixtures { octavo }
+
+// Opens the page on an exhibition whose only book has round numbers.
+pub fn open_octavo(openings: [Opening], limit: Angle = 120) -> BrowserTab {
+  exhibit = Exhibit { id: 1, title: "Octavo", book: Book { ..octavo, limit }, openings, card: 2.0 }
+  tab = open_blank_tab()
+  tab.store(:local, "exhibition", json.encode(Exhibition { exhibits: [exhibit], next_id: 2 }))
+  tab.visit("/")
+  tab
+}
 
 pub fn enter(tab: BrowserTab, field: Str, text: Str) {
   tab.type(field, text)

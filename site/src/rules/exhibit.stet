@@ -25,6 +25,27 @@ pub fn Exhibit.name(self) -> Str {
 
 pub fn Exhibit.write(self, opening: Opening) -> Text { @numbering.write(opening, @book.leaves) }
 
+pub data NoSuchPage { entry: Text }
+
+// Reads a list such as "57, 112-113".
+pub fn Exhibit.parse_openings(self, text: Str) -> List<Opening> {
+  var openings = List<Opening>()
+  for entry in text.split(',') {
+    if entry.is_blank() { continue }
+    opening = @numbering.parse(entry, @book.leaves) else fail NoSuchPage { entry: entry.trim() }
+    openings.push(opening)
+  }
+
+  openings
+}
+
+// An opening that's already planned keeps its place in the run.
+pub fn Exhibit.add_openings(edit self, openings: [Opening]) {
+  for opening in openings {
+    if not @openings.has(opening) { @openings.push(opening) }
+  }
+}
+
 // Entries that are each in range, but leave nothing to design.
 pub type Problem = no_openings | past_last_leaf(Opening) | card_too_thick(most: F64)
 

@@ -1,5 +1,13 @@
 // How figures are written on the screen and on paper.
+import ../rules/cradle { Cradle }
+import ../rules/plan { Plan }
 
 pub fn mm(length: F64) -> Text { "{length.to_fixed(1)} mm" }
 
 pub fn degrees(tenths: Int) -> Text { "{tenths / 10}.{tenths % 10}°" }
+
+// Cradles are lettered in the order that they're needed, and numbered once the letters run out.
+pub fn cradle_name(plan: Plan, cradle: Cradle) -> Text {
+  index = plan.cradles().find(cradle) else panic("the cradle is one of the plan's")
+  if index < 26 { "Cradle {Char(u8(65 + index))}" } else { "Cradle {index + 1}" }
+}

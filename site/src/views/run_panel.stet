@@ -1,0 +1,96 @@
+// The openings that are planned, in the order that they'll be shown.
+import icons { Icon }
+import extra/sortable { Sortable }
+import ../bench
+import ../rules/book { Opening }
+import ../rules/exhibit { Exhibit }
+import ../rules/plan { Plan, Turn }
+import ./words { cradle_name, degrees, mm }
+
+pub view RunPanel(exhibit: Exhibit) {
+  <section class="panel run" aria-label="Openings" tabindex="-1">
+    <header class="panel-head">
+      <h2 class="eyebrow">"Openings, in the order shown"</h2>
+      <AddOpenings exhibit={exhibit}/>
+    </header>
+    if exhibit.openings.is_empty() {
+      <p class="muted">"None are planned yet."</p>
+    } else {
+      <Sortable
+        class="openings"
+        label="Planned openings"
+        flow={:across}
+        by_handle_only
+        items={exhibit.openings}
+        id={opening => opening}
+        name={opening => exhibit.write(opening)}
+        on.move={bench.change(it => value.apply(edit it.openings, opening => opening))}
+      >
+        view row(opening) {
+          <OpeningCard opening={opening} name={exhibit.write(opening)}/>
+        }
+      </Sortable>
+    }
+  </section>
+}
+
+view OpeningCard(opening: Opening, name: Str) {
+  <button
+    class="plain opening"
+    aria-pressed={bench.opening == opening}
+    on.click={bench.turn_to(opening)}
+  >
+    <strong>{name}</strong>
+    if bench.design is some(design)
+        and design.plan.turns.first_where(it => it.opening == opening) is some(turn) {
+      <small>
+        "{cradle_name(design.plan, turn.cradle)} · "
+        <span class="toned {design.plan.support(turn).name}">{finding(design.plan, turn)}</span>
+      </small>
+    }
+  </button>
+  <button
+    class="ghost icon small"
+    aria-label="Remove {name}"
+    on.click={bench.change(it => it.openings.retain(other => other != opening))}
+  >
+    <Icon name={icons.x}/>
+  </button>
+}
+
+fn finding(plan: Plan, turn: Turn) -> Text {
+  match plan.support(turn) {
+    :supported => "supported"
+    :hanging => "hangs {mm(turn.fit().gap)}"
+    :past_limit => "opens {degrees(turn.fit().opens_to)}"
+  }
+}
+
+view AddOpenings(exhibit: Exhibit) {
+  var typed = ""
+  var complaint = ""
+
+  fn add() {
+    openings = exhibit.parse_openings(@typed) catch e {
+      @complaint = "“{e.entry}” isn’t an opening of this book, which runs from "
+        + "{exhibit.write(0)} to {exhibit.write(exhibit.book.leaves)}. "
+        + "Give one page, or two that face each other."
+      return
+    }
+
+    bench.change(it => it.add_openings(openings))
+    if openings.first() is some(first) { bench.turn_to(first) }
+    (@typed, @complaint) = ("", "")
+  }
+
+  <form on.submit={add()}>
+    <input
+      aria-label="Openings to add"
+      placeholder="{exhibit.numbering.label}, such as {exhibit.numbering.example}"
+      value={edit @typed}
+      on.input={@complaint = ""}
+    />
+    <button disabled={@typed.is_blank()}><Icon name={icons.plus}/>"Add"</button>
+  </form>
+  if not @complaint.is_empty() { <small class="complaint" role="alert">{@complaint}</small> }
+}

@@ -4,6 +4,7 @@ import ./rules/exhibit { Exhibit, Problem }
 import ./views/measurements { Measurements }
 import ./views/run_panel { RunPanel }
 import ./views/section_panel { SectionPanel }
+import ./views/verdict { VerdictBar }
 
 view Page() {
   <div class="console dark">
@@ -18,6 +19,7 @@ view Workbench(exhibit: Exhibit) {
     <Measurements exhibit={exhibit}/>
     match bench.outcome {
       some(:designed(design)) => {
+        <VerdictBar exhibit={exhibit} design={design}/>
         <SectionPanel exhibit={exhibit} plan={design.plan}/>
       }
       some(:blocked(problem)) => <p class="panel blocked" role="status">

@@ -1,0 +1,93 @@
+// The answer to the curator's question, and what she can do about it.
+import icons { Icon }
+import ../bench
+import ../rules/exhibit { Design, Exhibit }
+import ../rules/plan { Plan }
+import ../rules/resting { Support }
+import ./words { cradle_name, degrees, mm }
+
+pub view VerdictBar(exhibit: Exhibit, design: Design) {
+  <section class="panel verdict {tone(design).name}" aria-label="Verdict" tabindex="-1">
+    <span class="lamp">
+      match tone(design) {
+        :supported => <Icon name={icons.check}/>
+        :hanging => <Icon name={icons.triangle_alert}/>
+        :past_limit => <Icon name={icons.lock}/>
+      }
+    </span>
+    <div class="words" role="status">
+      <h2>{headline(design)}</h2>
+      <p>{explanation(exhibit, design)}</p>
+    </div>
+    <div class="row"><Remedies exhibit={exhibit} design={design}/></div>
+  </section>
+}
+
+view Remedies(exhibit: Exhibit, design: Design) {
+  live narrower = if design.verdict() == :needs_more {
+    exhibit.run().widest_angle_for_one_cradle()
+  } else {
+    none
+  }
+
+  if @narrower is some(angle) {
+    <button on.click={bench.change(it => it.angle = angle)}>"Use one at {angle}°"</button>
+  }
+
+  if design.verdict() == :past_limit and exhibit.angle is not none {
+    <button on.click={bench.change(it => it.angle = none)}>"Find a safe angle"</button>
+  } else if design.needed > 1 and exhibit.has_one_cradle {
+    <button class="advised" on.click={bench.change(it => it.has_one_cradle = false)}>
+      "Use {design.needed} cradles"
+    </button>
+  } else if design.needed > 1 {
+    <button on.click={bench.change(it => it.has_one_cradle = true)}>"Try just one"</button>
+  }
+}
+
+pub fn tone(design: Design) -> Support {
+  match design.verdict() {
+    :one_lasts | :several_last => :supported
+    :needs_more => :hanging
+    :past_limit => :past_limit
+  }
+}
+
+pub fn headline(design: Design) -> Text {
+  match design.verdict() {
+    :one_lasts => "One cradle will last the show"
+    :several_last => "{design.needed} cradles will see it through"
+    :needs_more => "One cradle won’t last the show"
+    :past_limit => "Too wide to print"
+  }
+}
+
+pub fn explanation(exhibit: Exhibit, design: Design) -> Text {
+  plan = design.plan
+  loosest = plan.turns.max_by(turn => turn.fit().gap) else panic("a run isn't empty")
+  widest = plan.turns.max_by(turn => turn.fit().opens_to) else panic("a run isn't empty")
+  (gap, angle) = (mm(loosest.fit().gap), degrees(widest.fit().opens_to))
+  limit = exhibit.book.limit
+
+  match design.verdict() {
+    :one_lasts => "The largest gap is {gap}, and the book opens to {angle} of the {limit}° allowed."
+    :several_last => changeovers(exhibit, plan)
+    :needs_more => "At {plan.angle}°, even the best one leaves a cover hanging {gap} at {exhibit.write(loosest.opening)}."
+    :past_limit => {
+      cause = if plan.angle <= limit { "A drooping cover opens" } else { "It opens" }
+      "{cradle_name(plan, widest.cradle)} is locked. {cause} the book to {angle} at "
+        + "{exhibit.write(widest.opening)}, and the limit is {limit}°."
+    }
+  }
+}
+
+fn changeovers(exhibit: Exhibit, plan: Plan) -> Text {
+  var changes = List<Text>()
+  for i, turn in plan.turns {
+    if i > 0 and turn.cradle != plan.turns[i - 1].cradle {
+      changes.push("to {cradle_name(plan, turn.cradle)} for {exhibit.write(turn.opening)}")
+    }
+  }
+
+  "Start on Cradle A. Change {changes.join(", then ")}."
+}

@@ -1,0 +1,53 @@
+import test_tabs { BrowserTab, css }
+import ../steps { enter, open_octavo }
+
+with test_tabs
+
+fn verdict_in(tab: BrowserTab) -> List<Text> { tab.texts(css(".verdict :is(h2, p)")) }
+
+test "close openings need one cradle" {
+  // Five leaves are 1 mm, which lifts a joint by 2 cos² 30.5°, or 1.48 mm.
+  expect verdict_in(open_octavo([95, 105])) == [
+    "One cradle will last the show",
+    "The largest gap is 1.5 mm, and the book opens to 119.6° of the 120° allowed.",
+  ]
+}
+
+test "distant openings need a second, and she's told when to change" {
+  tab = open_octavo([150, 50, 152])
+  expect verdict_in(tab)[0] == "One cradle won’t last the show"
+  tab.click("Use 2 cradles")
+  expect verdict_in(tab) == [
+    "2 cradles will see it through",
+    "Start on Cradle A. Change to Cradle B for pp. 100–101, then to Cradle A for pp. 304–305.",
+  ]
+  expect tab.texts(css(".opening small")) == ["A", "B", "A"].map(it => "Cradle {it} · supported")
+  tab.click("Next opening")
+  expect tab.is_visible("Cradle B · 119°")
+  tab.click("Try just one")
+  expect verdict_in(tab)[0] == "One cradle won’t last the show"
+}
+
+test "a narrower angle or a larger gap saves the second cradle" {
+  tab = open_octavo([100, 90, 110], limit: 180)
+  expect verdict_in(tab)[1]
+    == "At 178°, even the best one leaves a cover hanging 4.1 mm at pp. 180–181."
+  if each(true, false) {
+    tab.click(css("button", showing: "Use one at"))
+  } else {
+    enter(tab, "Largest gap", "4.1")
+  }
+
+  expect verdict_in(tab)[0] == "One cradle will last the show"
+}
+
+test "a droop past the limit is explained, and can be put right" {
+  tab = open_octavo([100, 95, 105])
+  tab.type("Open or close the cradle", "120")
+  expect verdict_in(tab) == [
+    "Too wide to print",
+    "Cradle A is locked. A drooping cover opens the book to 120.6° at pp. 190–191, and the limit is 120°.",
+  ]
+  tab.click("Find a safe angle")
+  expect tab.value("Cradle angle") == "119" and tab.is_checked("Find the widest safe angle")
+}

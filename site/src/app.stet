@@ -2,6 +2,7 @@ import widgets/tooltips
 import ./bench
 import ./rules/exhibit { Exhibit, Problem }
 import ./views/measurements { Measurements }
+import ./views/pattern_panel { PatternPanel }
 import ./views/run_panel { RunPanel }
 import ./views/section_panel { SectionPanel }
 import ./views/verdict { VerdictBar }
@@ -21,6 +22,7 @@ view Workbench(exhibit: Exhibit) {
       some(:designed(design)) => {
         <VerdictBar exhibit={exhibit} design={design}/>
         <SectionPanel exhibit={exhibit} plan={design.plan}/>
+        <PatternPanel cradle={design.plan.turns[bench.turn].cradle} card={exhibit.card}/>
       }
       some(:blocked(problem)) => <p class="panel blocked" role="status">
         {advice(exhibit, problem)}

@@ -8,6 +8,7 @@ live saved = storage.slot("exhibition", Exhibition.of_samples())
 var wanted_opening: Opening? = none
 
 pub live exhibits = @saved.value.exhibits
+pub live paper = @saved.value.paper
 pub live current: Exhibit? = @exhibits.first()
 pub live outcome = @current?.outcome()
 pub live design: Design? = if @outcome is some(:designed(design)) { design } else { none }

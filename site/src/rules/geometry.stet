@@ -25,9 +25,11 @@ pub fn Point.distance_along(self, heading: F64, other: Point) -> F64 {
   (other.x - @x) * cos(heading) + (other.y - @y) * sin(heading)
 }
 
-pub fn Point.midway_to(self, other: Point) -> Point {
-  point((@x + other.x) / 2.0, (@y + other.y) / 2.0)
+pub fn Point.part_way_to(self, other: Point, share: F64) -> Point {
+  point(@x + (other.x - @x) * share, @y + (other.y - @y) * share)
 }
+
+pub fn Point.midway_to(self, other: Point) -> Point { @part_way_to(other, 0.5) }
 
 pub data Bounds { low: Point, high: Point }
 

@@ -71,7 +71,7 @@ pub fn base(section: Section, depth: F64) -> Piece {
   Piece {
     outline: [point(0.0, 0.0), point(width, 0.0), point(width, depth), point(0.0, depth)],
     guides,
-    labels: [label(text, point(width / 2.0, inset + spacing / 2.0), width, spacing)],
+    labels: [label(text, point(width / 2.0, inset + spacing / 2.0), min(width, depth), spacing)],
   }
 }
 
@@ -94,7 +94,7 @@ pub fn rib(section: Section) -> Piece {
   }
 
   foot = profile[7].midway_to(profile[8]).toward(-90.0, section.card + 4.5)
-  piece.labels.push(label("Rib", foot, profile[7].distance_to(profile[8]), 9.0))
+  piece.labels.push(label("Rib", foot, section.base.length, 9.0))
   piece
 }
 
@@ -125,6 +125,6 @@ fn tab_on(from: Point, to: Point, width: F64) -> List<Point> {
 
 // A label shrinks to fit a space that's `along` by `across`.
 fn label(text: Str, at: Point, along: F64, across: F64, is_upright: Bool = true) -> Label {
-  size = min(min(10.0, across * 0.55), 1.3 * along / F64(text.char_count()))
+  size = min(across * 0.55, along / 16.0)
   Label { text, at, size, is_upright }
 }

@@ -1,5 +1,6 @@
 // How figures are written on the screen and on paper.
 import ../rules/cradle { Cradle }
+import ../rules/geometry { Bounds }
 import ../rules/plan { Plan }
 
 pub fn mm(length: F64) -> Text { "{length.to_fixed(1)} mm" }
@@ -10,4 +11,9 @@ pub fn degrees(tenths: Int) -> Text { "{tenths / 10}.{tenths % 10}°" }
 pub fn cradle_name(plan: Plan, cradle: Cradle) -> Text {
   index = plan.cradles().find(cradle) else panic("the cradle is one of the plan's")
   if index < 26 { "Cradle {Char(u8(65 + index))}" } else { "Cradle {index + 1}" }
+}
+
+// The card that a piece takes, rounded up.
+pub fn extent(bounds: Bounds) -> Text {
+  "{bounds.width().round_to(3).ceil()} × {bounds.height().round_to(3).ceil()} mm"
 }

@@ -101,3 +101,23 @@ h1 { margin: 0; font: 500 19px var(--font-book); color: var(--vellum); white-spa
   .workbench > aside.panel { grid-area: 1 / 1 / span 3 }
   .blocked { grid-row: span 2 }
 }
+
+@page { margin: 8mm }
+@page a4 { size: A4 portrait }
+@page letter { size: letter portrait }
+@page a3 { size: A3 portrait }
+@page tabloid { size: 11in 17in }
+
+.printout { display: none }
+
+/* The console never reaches paper, since it also shows patterns that may not be printed. */
+@media print {
+  html, body { margin: 0; background: white; color-scheme: light }
+  .console { display: none !important }
+  .printout { display: block !important; color: black; background: white }
+  .printout .sheet { break-before: page; break-inside: avoid }
+  .a4 { page: a4 }
+  .letter { page: letter }
+  .a3 { page: a3 }
+  .tabloid { page: tabloid }
+}

@@ -3,15 +3,19 @@ import ./bench
 import ./rules/exhibit { Exhibit, Problem }
 import ./views/measurements { Measurements }
 import ./views/pattern_panel { PatternPanel }
+import ./views/printout { Printout }
 import ./views/run_panel { RunPanel }
 import ./views/section_panel { SectionPanel }
 import ./views/verdict { VerdictBar }
 
 view Page() {
-  <div class="console dark">
-    <header class="top-bar"><h1>"Book Cradle Cutter"</h1></header>
-    if bench.current is some(exhibit) { <Workbench key={exhibit.id} exhibit={exhibit}/> }
-    <tooltips.Tooltips/>
+  <div>
+    <div class="console dark">
+      <header class="top-bar"><h1>"Book Cradle Cutter"</h1></header>
+      if bench.current is some(exhibit) { <Workbench key={exhibit.id} exhibit={exhibit}/> }
+      <tooltips.Tooltips/>
+    </div>
+    <Printout/>
   </div>
 }
 

@@ -3,9 +3,14 @@ import storage
 import ./rules/book { Opening }
 import ./rules/exhibit { Design, Exhibit }
 import ./rules/exhibition { Exhibition }
+import ./rules/measure { Measure }
 
 live saved = storage.slot("exhibition", Exhibition.of_samples())
 var wanted_opening: Opening? = none
+
+// Text that's in a field but hasn't been taken. Meanwhile, the design is that of the old value.
+pub data Entry { text: Text, is_refused: Bool = false }
+pub var entries = Map<Measure, Entry>()
 
 pub live exhibits = @saved.value.exhibits
 pub live paper = @saved.value.paper
@@ -28,4 +33,19 @@ pub fn change(make_change: pure fn(edit Exhibit)) {
   // The book stays open where it is, even if that opening moves in the run.
   @wanted_opening = @opening
   @saved.change(it => it.change(id, make_change))
+}
+
+pub fn type_entry(measure: Measure, text: Str) { @entries[measure] = Entry { text } }
+
+pub fn drop_entry(measure: Measure) { _ = @entries.swap_remove(measure) }
+
+pub fn finish_entry(measure: Measure) {
+  text: Text = copy (@entries.get(measure)?.text else return)
+  if measure.entered(@current else return, text) is none {
+    @entries[measure] = Entry { text, is_refused: true }
+    return
+  }
+
+  change(it => if measure.entered(it, text) is some(changed) { it = changed })
+  drop_entry(measure)
 }

@@ -3,14 +3,14 @@ import json { Json }
 
 pub const narrowest_angle = 30
 
-pub type Height = F64 where 40.0 <= it <= 1000.0, "Enter a height from 40 to 1000 mm."
-pub type Width = F64 where 30.0 <= it <= 700.0, "Enter a width from 30 to 700 mm."
-pub type Block = F64 where 1.0 <= it <= 250.0, "Enter a thickness from 1 to 250 mm."
-pub type Cover = F64 where 0.1 <= it <= 25.0, "Enter a thickness from 0.1 to 25 mm."
-pub type Leaves = Int where 2 <= it <= 5000, "Enter from 2 to 5000 leaves."
+pub type Height = F64 where 40.0 <= it <= 1000.0
+pub type Width = F64 where 30.0 <= it <= 700.0
+pub type Block = F64 where 1.0 <= it <= 250.0
+pub type Cover = F64 where 0.1 <= it <= 25.0
+pub type Leaves = Int where 2 <= it <= 5000
 
 // The angle between the covers, in degrees. At 180 the book lies flat.
-pub type Angle = Int where narrowest_angle <= it <= 180, "Enter an angle from 30 to 180 degrees."
+pub type Angle = Int where narrowest_angle <= it <= 180
 
 // A place at which the book is open, given as the number of leaves that have been turned.
 pub type Opening = Int where 0 <= it <= 5000

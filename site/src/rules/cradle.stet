@@ -18,7 +18,7 @@ pub const overhang = 3.0
 const plinth = 20.0
 const widest_tab = 15.0
 
-pub type Card = F64 where 0.2 <= it <= 3.0, "Enter a thickness from 0.2 to 3 mm."
+pub type Card = F64 where 0.2 <= it <= 3.0
 
 // A cradle fits its book exactly at the opening that it's `cut_for`.
 pub data Cradle { book: Book, angle: Angle, cut_for: Opening }

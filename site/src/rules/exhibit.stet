@@ -23,6 +23,11 @@ pub fn Exhibit.name(self) -> Str {
   if @title.is_blank() { "Untitled book" } else { @title }
 }
 
+// An early title page can run to a paragraph, and a sheet has one line for it.
+pub fn Exhibit.short_name(self) -> Text {
+  if @name().size <= 56 { @name() } else { "{@name().first_bytes(55)}…" }
+}
+
 pub fn Exhibit.write(self, opening: Opening) -> Text { @numbering.write(opening, @book.leaves) }
 
 pub data NoSuchPage { entry: Text }

@@ -18,7 +18,7 @@ pub fn Placed.bounds(self) -> Bounds {
   Bounds { low: own.low.plus(@shift), high: own.high.plus(@shift) }
 }
 
-fn Placed.area(self) -> Area {
+pub fn Placed.area(self) -> Area {
   Bounds { low, high } = @bounds()
   Area {
     left: low.x.floor().to_int_clamped(),

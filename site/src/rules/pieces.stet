@@ -94,7 +94,7 @@ pub fn rib(section: Section) -> Piece {
   }
 
   foot = profile[7].midway_to(profile[8]).toward(-90.0, section.card + 4.5)
-  piece.labels.push(label("Rib", foot, section.base.length, 9.0))
+  piece.labels.push(label("← Rib’s front", foot, section.base.length, 9.0))
   piece
 }
 

@@ -7,7 +7,7 @@ import ./book { Opening, Side }
 import ./cradle { Cradle, outward }
 import ./geometry { Point }
 
-pub type Tolerance = F64 where 0.5 <= it <= 15.0, "Enter a gap from 0.5 to 15 mm."
+pub type Tolerance = F64 where 0.5 <= it <= 15.0
 
 // `gap` is how far the joint is above its slope, and `droop` is how many degrees the cover falls.
 pub data Rest { joint: Point, gap: F64, droop: F64 }

@@ -10,7 +10,7 @@ pub table Paper | label: Str  | width: Int | height: Int {
 
 pub Paper is Json
 
-// Printers can't reach the edge. This is a little more than the margin that print.css asks for.
+// Printers can't reach the edge. This is a little more than the margin that style.css asks for.
 const margin = 9
 
 // A sheet shows this much of each neighbor, so that a joining mark is whole on both of them.
@@ -30,7 +30,7 @@ pub data Area { left: Int, top: Int, right: Int, bottom: Int }
 
 pub spec fn Area.has(self, x: Int, y: Int) -> Bool { @left <= x < @right and @top <= y < @bottom }
 
-fn Area.meets(self, other: Area) -> Bool {
+pub fn Area.meets(self, other: Area) -> Bool {
   @left < other.right and other.left < @right and @top < other.bottom and other.top < @bottom
 }
 

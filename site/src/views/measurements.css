@@ -1,8 +1,9 @@
 aside { display: grid; grid-template-columns: repeat(auto-fit, minmax(200px, 1fr)); align-content: start; gap: 22px; padding: 14px }
 fieldset { display: grid; grid-template-columns: 1fr 1fr; align-content: start; gap: 10px; margin: 0; padding: 0; border: 0 }
 legend { margin-bottom: 10px }
-label { min-width: 0; margin: 0; font-size: 13px; font-weight: 400 }
+label { align-content: start; min-width: 0; margin: 0; font-size: 13px; font-weight: 400 }
 .whole { grid-column: 1 / -1 }
 select, .input, aside :global(input:not([type=checkbox])) { width: 100%; min-width: 0 }
 .input :global(input) { font-family: var(--font-mono) }
-.input:has(:invalid) { outline: 2px solid var(--alarm) }
+.refused .input { outline: 2px solid var(--alarm) }
+.refused small { color: var(--alarm) }

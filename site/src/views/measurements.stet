@@ -2,6 +2,7 @@
 import ../bench
 import ../rules/book { narrowest_angle }
 import ../rules/exhibit { Exhibit }
+import ../rules/measure { Measure }
 import ../rules/numbering { Numbering }
 
 pub view Measurements(exhibit: Exhibit) {
@@ -26,46 +27,23 @@ view BookFields(exhibit: Exhibit) {
         on.input={bench.change(it => it.title = copy value)}
       />
     </label>
-    <Field label="Height" unit="mm" hint="From head to tail, over the covers">
-      <input
-        aria-label="Height"
-        inputmode="decimal"
-        value={@book.height}
-        on.change={bench.change(it => it.book.height = value)}
-      />
-    </Field>
-    <Field label="Width" unit="mm" hint="One cover, from the spine to the fore-edge">
-      <input
-        aria-label="Width"
-        inputmode="decimal"
-        value={@book.width}
-        on.change={bench.change(it => it.book.width = value)}
-      />
-    </Field>
-    <Field label="Text block" unit="mm" hint="The thickness of all the leaves, without the covers">
-      <input
-        aria-label="Text block"
-        inputmode="decimal"
-        value={@book.block}
-        on.change={bench.change(it => it.book.block = value)}
-      />
-    </Field>
-    <Field label="Each cover" unit="mm" hint="The thickness of one cover">
-      <input
-        aria-label="Each cover"
-        inputmode="decimal"
-        value={@book.cover}
-        on.change={bench.change(it => it.book.cover = value)}
-      />
-    </Field>
-    <Field label="Leaves" unit="" hint="Two pages each. Count the flyleaves and plates too">
-      <input
-        aria-label="Leaves"
-        inputmode="numeric"
-        value={@book.leaves}
-        on.change={bench.change(it => it.book.leaves = value)}
-      />
-    </Field>
+    <Field measure={:height} taken="{@book.height}" hint="From head to tail, over the covers"/>
+    <Field
+      measure={:width}
+      taken="{@book.width}"
+      hint="One cover, from the spine to the fore-edge"
+    />
+    <Field
+      measure={:block}
+      taken="{@book.block}"
+      hint="The thickness of all the leaves, without the covers"
+    />
+    <Field measure={:cover} taken="{@book.cover}" hint="The thickness of one cover"/>
+    <Field
+      measure={:leaves}
+      taken="{@book.leaves}"
+      hint="Two pages each. Count the flyleaves and plates too"
+    />
     <label>
       "Counted in"
       <select value={exhibit.numbering} on.change={bench.change(it => it.numbering = value)}>
@@ -80,26 +58,16 @@ view BookFields(exhibit: Exhibit) {
 view ConservatorFields(exhibit: Exhibit) {
   <fieldset>
     <legend class="eyebrow">"The conservator allows"</legend>
-    <Field label="Widest angle" unit="°" hint="Between the covers. At 180° a book lies flat">
-      <input
-        aria-label="Widest angle"
-        inputmode="numeric"
-        value={exhibit.book.limit}
-        on.change={bench.change(it => it.book.limit = value)}
-      />
-    </Field>
     <Field
-      label="Largest gap"
-      unit="mm"
+      measure={:limit}
+      taken="{exhibit.book.limit}"
+      hint="Between the covers. At 180° a book lies flat"
+    />
+    <Field
+      measure={:tolerance}
+      taken="{exhibit.tolerance}"
       hint="A cover that’s further than this from its slope is unsupported"
-    >
-      <input
-        aria-label="Largest gap"
-        inputmode="decimal"
-        value={exhibit.tolerance}
-        on.change={bench.change(it => it.tolerance = value)}
-      />
-    </Field>
+    />
   </fieldset>
 }
 
@@ -113,22 +81,8 @@ view CradleFields(exhibit: Exhibit) {
 
   <fieldset>
     <legend class="eyebrow">"The cradle"</legend>
-    <Field label="Card" unit="mm" hint="The thickness of the card that you’ll cut">
-      <input
-        aria-label="Card"
-        inputmode="decimal"
-        value={exhibit.card}
-        on.change={bench.change(it => it.card = value)}
-      />
-    </Field>
-    <Field label="Cradle angle" unit="°" hint="Between the two slopes">
-      <input
-        aria-label="Cradle angle"
-        inputmode="numeric"
-        value={@angle}
-        on.change={bench.change(it => it.angle = value)}
-      />
-    </Field>
+    <Field measure={:card} taken="{exhibit.card}" hint="The thickness of the card that you’ll cut"/>
+    <Field measure={:angle} taken="{@angle}" hint="Between the two slopes"/>
     <input
       class="whole"
       type="range"
@@ -150,9 +104,31 @@ view CradleFields(exhibit: Exhibit) {
   </fieldset>
 }
 
-view Field(label: Str, unit: Str, hint: Literal, children: view()) {
-  <label data-tip={hint}>
-    {label}
-    <span class="input">children() <span class="muted">{unit}</span></span>
+// Text that's refused stays in its field, since a limit that quietly went back could harm a book.
+view Field(measure: Measure, taken: Str, hint: Literal) {
+  live entry = bench.entries.get(measure)
+  live is_refused = @entry?.is_refused else false
+
+  <label data-tip={hint} class.refused={@is_refused}>
+    {measure.label}
+    <span class="input">
+      <input
+        aria-label={measure.label}
+        aria-invalid={@is_refused}
+        inputmode="decimal"
+        value={@entry?.text else taken}
+        on.input={bench.type_entry(measure, value)}
+        on.change={bench.finish_entry(measure)}
+        on.blur={bench.finish_entry(measure)}
+        on.keydown.enter={bench.finish_entry(measure)}
+        on.keydown.escape={bench.drop_entry(measure)}
+      />
+      <span class="muted">{measure.unit}</span>
+    </span>
+    if @is_refused {
+      <small role="alert">
+        if measure.is_whole() { "A whole number, {measure.range}" } else { "{measure.range} mm" }
+      </small>
+    }
   </label>
 }

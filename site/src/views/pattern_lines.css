@@ -13,6 +13,9 @@ text {
   text-anchor: middle;
   dominant-baseline: central;
   fill: var(--faint, black);
+  stroke: var(--ground, white);
+  stroke-width: 0.25em;
+  paint-order: stroke;
 }
 
 .legend { display: flex; flex-wrap: wrap; justify-content: center; gap: 2px 10px; margin: 0; padding: 6px; font-size: 11px; list-style: none }

@@ -7,6 +7,7 @@
   --mountain: var(--vellum);
   --valley: #ff8ad8;
   --glue: #9aa7ff;
+  --ground: #0b1a20;
   --faint: #9fb4c6;
 }
 

@@ -7,7 +7,7 @@ test "the pattern has the sizes that were worked out by hand" {
   tab = open_octavo([100])
   expect tab.texts(css(".flat text")) == [
     "Glue tab 15.0", "Wall 89.3", "Front cover 150.0", "Spine 50.0", "Back cover 150.0",
-    "Wall 89.3", "Glue tab 15.0", "Base 315.8 × 200.0", "Rib", "Rib",
+    "Wall 89.3", "Glue tab 15.0", "Base 315.8 × 200.0", "← Rib’s front", "← Rib’s front",
   ]
   expect tab.texts(css(".of-pattern dd")) == ["559 × 200 mm", "4", "8"]
   expect tab.texts(css(".dimension text")) == ["315.8 mm", "95.0 mm", "95.0 mm"]

@@ -1,0 +1,38 @@
+// The numbers that the curator types, and how each is read.
+import ./book { Angle, Block, Cover, Height, Leaves, Width }
+import ./cradle { Card }
+import ./exhibit { Exhibit }
+import ./resting { Tolerance }
+
+pub table Measure | label: Literal | unit: Str | range: Str {
+  height          | "Height"       | "mm"      | "40 to 1000"
+  width           | "Width"        | "mm"      | "30 to 700"
+  block           | "Text block"   | "mm"      | "1 to 250"
+  cover           | "Each cover"   | "mm"      | "0.1 to 25"
+  leaves          | "Leaves"       | ""        | "2 to 5000"
+  limit           | "Widest angle" | "°"       | "30 to 180"
+  tolerance       | "Largest gap"  | "mm"      | "0.5 to 15"
+  card            | "Card"         | "mm"      | "0.2 to 3"
+  angle           | "Cradle angle" | "°"       | "30 to 180"
+}
+
+pub fn Measure.is_whole(self) -> Bool { self is :leaves | :limit | :angle }
+
+// The exhibit with `text` entered, or none if it's no number in range. It may end with its unit.
+pub fn Measure.entered(self, take exhibit: Exhibit, text: Str) -> Exhibit? {
+  digits = (text.trim().strip_suffix(@unit) else text).trim()
+  number = try digits.replace(",", ".").to_float()
+  match self {
+    :height => exhibit.book.height = try Height.of(number)
+    :width => exhibit.book.width = try Width.of(number)
+    :block => exhibit.book.block = try Block.of(number)
+    :cover => exhibit.book.cover = try Cover.of(number)
+    :leaves => exhibit.book.leaves = try Leaves.of(try digits.to_int())
+    :limit => exhibit.book.limit = try Angle.of(try digits.to_int())
+    :tolerance => exhibit.tolerance = try Tolerance.of(number)
+    :card => exhibit.card = try Card.of(number)
+    :angle => exhibit.angle = try Angle.of(try digits.to_int())
+  }
+
+  exhibit
+}

@@ -1,0 +1,39 @@
+// All that a printer gets, however the printing was started. It's hidden on the screen.
+import ../bench
+import ../press
+import ../rules/exhibit { Exhibit }
+import ../rules/print_job { PrintJob }
+import ./instructions { Instructions }
+import ./sheet { Sheet }
+import ./verdict { explanation }
+import ./words { cradle_name }
+
+pub view Printout() {
+  <div class="printout light {bench.paper.name}">
+    match (bench.current, bench.design, press.job) {
+      _
+        if not bench.entries.is_empty() => <Refusal reason="A measurement is unfinished. Correct it or press Enter, and print again."/>
+      (some(exhibit), some(design), some(job)) => {
+        name = cradle_name(design.plan, job.cradle)
+        <Instructions job={job} exhibit={exhibit} name={name} paper={bench.paper}/>
+        <Sheets job={job} exhibit={exhibit} name={name}/>
+      }
+      (some(exhibit), some(design), none) => <Refusal reason={explanation(exhibit, design)}/>
+      else => <Refusal reason="There is no cradle on the screen yet."/>
+    }
+  </div>
+}
+
+pub view Sheets(job: PrintJob, exhibit: Exhibit, name: Str) {
+  live tiles = job.pattern.tiles(bench.paper)
+  live caption = "{exhibit.short_name()} · {name} · {job.cradle.angle}° · {job.card} mm card"
+
+  for index in 0..@tiles.size {
+    <Sheet job={job} caption={@caption} paper={bench.paper} tiles={@tiles} index={index}/>
+  }
+}
+
+view Refusal(reason: Str) {
+  <h2>"No pattern was printed"</h2>
+  <p>{reason}</p>
+}

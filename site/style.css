@@ -85,6 +85,10 @@ h1 { margin: 0; font: 500 19px var(--font-book); color: var(--vellum); white-spa
 .readings dt { font-size: 12px; color: var(--muted-foreground) }
 .readings dd { margin: 0; font: 15px var(--font-mono); color: var(--tone, var(--foreground)) }
 
+dialog { background: var(--panel) }
+dialog h2 { font: 500 22px var(--font-book); color: var(--vellum) }
+dialog.roomy { width: min(980px, 94vw); max-width: none }
+
 .blocked { align-items: center; justify-content: center; margin: 0; padding: 48px; font: 20px/1.4 var(--font-book); text-align: center }
 
 /* The panels are in one column on a phone, two on a tablet, and beside the form on a desk. */

@@ -1,17 +1,27 @@
 import widgets/tooltips
 import ./bench
 import ./rules/exhibit { Exhibit, Problem }
+import ./rules/print_job { approve }
 import ./views/measurements { Measurements }
 import ./views/pattern_panel { PatternPanel }
+import ./views/print_dialog { PrintButton }
 import ./views/printout { Printout }
 import ./views/run_panel { RunPanel }
 import ./views/section_panel { SectionPanel }
 import ./views/verdict { VerdictBar }
 
+// The page only asks to print a cradle that has been approved.
+claim before Window.print() { approve returned some(_) }
+
 view Page() {
   <div>
     <div class="console dark">
-      <header class="top-bar"><h1>"Book Cradle Cutter"</h1></header>
+      <header class="top-bar">
+        <h1>"Book Cradle Cutter"</h1>
+        if bench.current is some(exhibit) and bench.design is some(design) {
+          <PrintButton exhibit={exhibit} plan={design.plan}/>
+        }
+      </header>
       if bench.current is some(exhibit) { <Workbench key={exhibit.id} exhibit={exhibit}/> }
       <tooltips.Tooltips/>
     </div>

@@ -4,6 +4,7 @@ import ./rules/book { Opening }
 import ./rules/exhibit { Design, Exhibit }
 import ./rules/exhibition { Exhibition }
 import ./rules/measure { Measure }
+import ./rules/sheets { Paper }
 
 live saved = storage.slot("exhibition", Exhibition.of_samples())
 var wanted_opening: Opening? = none
@@ -26,6 +27,8 @@ pub fn turn_to(wanted: Opening) { @wanted_opening = wanted }
 
 // Stays put at either end of the run.
 pub fn step(turns: Int) { turn_to(@current?.openings.get(@turn + turns) else return) }
+
+pub fn set_paper(chosen: Paper) { @saved.change(it => it.paper = chosen) }
 
 pub fn change(make_change: pure fn(edit Exhibit)) {
   id = @current?.id else return

@@ -2,9 +2,20 @@
 import ./bench
 import ./rules/print_job { PrintJob, approve }
 
+pub var is_previewing = false
 pub live job = approve_what_shows()
 
 fn approve_what_shows() -> PrintJob? {
   if not bench.entries.is_empty() { return none }
   approve(try bench.design?.plan, bench.turn, try bench.current?.card)
+}
+
+pub fn set_previewing(is_shown: Bool) { @is_previewing = is_shown and @job is not none }
+
+pub action print_sheets() {
+  skip if running
+
+  @is_previewing = false
+  await next_draw()
+  if approve_what_shows() is not none { Window.print() }
 }

@@ -1,4 +1,5 @@
 import test_tabs { BrowserTab, css }
+import ../rules/geometry { Point, point }
 import ../steps { enter, open_octavo }
 
 with test_tabs
@@ -52,4 +53,33 @@ test "nor does it once the limit is lowered, even if that's only half entered" {
   tab.type("Widest angle", each("90", "25", "90°"))
   if each(true, false) { tab.press("enter") }
   expect is_refused(tab)
+}
+
+fn points_of(tab: BrowserTab, selector: Str) -> List<Point> {
+  text = tab.attribute(css(selector), "points") else panic("it has no points")
+  numbers = text.replace(",", " ").split(' ').list().filter_map(word => word.to_float())
+  List.filled_by(numbers.size / 2, i => point(numbers[2 * i], numbers[2 * i + 1]))
+}
+
+test "the panels between the printed scores are those on the screen" {
+  set_time_limit(120s)
+  tab = open_octavo([each(10, 130)], limit: 150)
+  drawn = List.filled_by(7, i => points_of(tab, ".cradle > :nth-child({i + 1} of .deck)"))
+  base = points_of(tab, ".cradle .base")
+
+  tab.set_printing(true)
+  sheet = ".sheet[aria-label='Sheet 1']"
+  scale = points_of(tab, "{sheet} .piece:has(.guide) .cut")[1].x / base[0].distance_to(base[1])
+  var along = 0.0
+  for i, panel in drawn[..6] {
+    along += scale * panel[0].distance_to(panel[1])
+    score = "{sheet} .piece:first-of-type > :nth-child({i + 1} of .score)"
+    expect points_of(tab, score)[0].x.is_near(along, 0.05)
+    expect (scale * panel[1].distance_to(panel[2])).is_near(2.0, 0.02)
+
+    // Two panels stay joined on the face that isn't scored.
+    is_valley = tab.attribute(css(score), "class")?.contains("valley") else false
+    (end, start) = if is_valley { (panel[1], drawn[i + 1][0]) } else { (panel[2], drawn[i + 1][3]) }
+    expect end.distance_to(start) < 0.02
+  }
 }

@@ -28,17 +28,6 @@
 
 .console { display: flex; flex-direction: column; min-height: 100dvh; background: var(--night) }
 
-.top-bar {
-  display: flex;
-  flex-wrap: wrap;
-  align-items: center;
-  gap: 8px 20px;
-  padding: 9px 16px;
-  border-bottom: 1px solid var(--line);
-}
-
-h1 { margin: 0; font: 500 19px var(--font-book); color: var(--vellum); white-space: nowrap }
-
 .panel {
   display: flex;
   flex-direction: column;

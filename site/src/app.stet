@@ -1,13 +1,14 @@
+import widgets/toasts
 import widgets/tooltips
 import ./bench
 import ./rules/exhibit { Exhibit, Problem }
 import ./rules/print_job { approve }
 import ./views/measurements { Measurements }
 import ./views/pattern_panel { PatternPanel }
-import ./views/print_dialog { PrintButton }
 import ./views/printout { Printout }
 import ./views/run_panel { RunPanel }
 import ./views/section_panel { SectionPanel }
+import ./views/top_bar { TopBar }
 import ./views/verdict { VerdictBar }
 
 // The page only asks to print a cradle that has been approved.
@@ -16,13 +17,13 @@ claim before Window.print() { approve returned some(_) }
 view Page() {
   <div>
     <div class="console dark">
-      <header class="top-bar">
-        <h1>"Book Cradle Cutter"</h1>
-        if bench.current is some(exhibit) and bench.design is some(design) {
-          <PrintButton exhibit={exhibit} plan={design.plan}/>
-        }
-      </header>
-      if bench.current is some(exhibit) { <Workbench key={exhibit.id} exhibit={exhibit}/> }
+      <TopBar/>
+      if bench.current is some(exhibit) {
+        <Workbench key={exhibit.id} exhibit={exhibit}/>
+      } else {
+        <main class="blocked">"The exhibition is empty. Choose “New book” to begin."</main>
+      }
+      <toasts.ToastList/>
       <tooltips.Tooltips/>
     </div>
     <Printout/>

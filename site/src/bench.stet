@@ -1,5 +1,6 @@
 // The saved exhibition, the book that's being worked on, and the opening that it's turned to.
 import storage
+import widgets/toasts
 import ./rules/book { Opening }
 import ./rules/exhibit { Design, Exhibit }
 import ./rules/exhibition { Exhibition }
@@ -7,6 +8,7 @@ import ./rules/measure { Measure }
 import ./rules/sheets { Paper }
 
 live saved = storage.slot("exhibition", Exhibition.of_samples())
+live chosen_id = storage.slot("chosen book", 0, area: :tab)
 var wanted_opening: Opening? = none
 
 // Text that's in a field but hasn't been taken. Meanwhile, the design is that of the old value.
@@ -15,7 +17,11 @@ pub var entries = Map<Measure, Entry>()
 
 pub live exhibits = @saved.value.exhibits
 pub live paper = @saved.value.paper
-pub live current: Exhibit? = @exhibits.first()
+
+pub live current: Exhibit? =
+  @exhibits.get(@exhibits.find_where(it => it.id == @chosen_id.value) else 0)
+
+pub live current_id = @current?.id
 pub live outcome = @current?.outcome()
 pub live design: Design? = if @outcome is some(:designed(design)) { design } else { none }
 
@@ -51,4 +57,30 @@ pub fn finish_entry(measure: Measure) {
 
   change(it => if measure.entered(it, text) is some(changed) { it = changed })
   drop_entry(measure)
+}
+
+pub fn choose(id: Int) { @chosen_id.set(id) }
+
+pub fn step_book(books: Int) {
+  position = @exhibits.find_where(it => it.id == @current_id) else return
+  choose(@exhibits.get(position + books)?.id else return)
+}
+
+pub fn add(exhibit: Exhibit) { choose(@saved.change(it => it.add(exhibit))) }
+
+pub action remove(id: Int) {
+  overlap if running
+
+  removed = @saved.change(it => it.remove(id)) else return
+  if await toasts.show_with_button("Removed {removed.exhibit.short_name()}", "Undo") {
+    @saved.change(it => it.restore(removed))
+  }
+}
+
+// What was typed for one book must not be entered for the next, however that came to be chosen.
+task clear_for_next_book {
+  restart on @current_id
+
+  @entries = Map()
+  @wanted_opening = none
 }

@@ -14,3 +14,22 @@ pub fn Exhibition.of_samples() -> Exhibition {
 pub fn Exhibition.change(edit self, id: Int, make_change: pure fn(edit Exhibit)) {
   if edit @exhibits.first_where(it => it.id == id) is some(found) { make_change(edit found) }
 }
+
+// The book gets an id of its own, which is returned.
+pub fn Exhibition.add(edit self, exhibit: Exhibit) -> Int {
+  @exhibits.push(Exhibit { ..exhibit, id: @next_id })
+  @next_id += 1
+  @next_id - 1
+}
+
+pub data Removed { exhibit: Exhibit, position: Int }
+
+pub fn Exhibition.remove(edit self, id: Int) -> Removed? {
+  position = try @exhibits.find_where(it => it.id == id)
+  Removed { exhibit: @exhibits.remove(position), position }
+}
+
+pub fn Exhibition.restore(edit self, removed: Removed) {
+  if @exhibits.any(it => it.id == removed.exhibit.id) { return }
+  @exhibits.insert(min(removed.position, @exhibits.size), removed.exhibit)
+}

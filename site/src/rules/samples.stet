@@ -43,3 +43,10 @@ pub const samples: List<Exhibit> = [
     has_one_cradle: false,
   },
 ]
+
+// A new book starts at a cautious angle, and with no openings, so it can't be printed by accident.
+pub const blank = Exhibit {
+  id: 0,
+  title: "",
+  book: Book { height: 210.0, width: 140.0, block: 30.0, cover: 3.0, leaves: 200, limit: 90 },
+}

@@ -1,0 +1,87 @@
+// Every book of the exhibition, with its verdict.
+import fields
+import icons { Icon }
+import extra/data_table
+import widgets/dialog
+import ../bench
+import ../rules/exhibit { Exhibit }
+import ../rules/resting { Support }
+import ./verdict { headline, tone }
+
+pub data Listing {
+  id: Int,
+  title: Text,
+  limit: Int,
+  openings: Int,
+  cradles: Int?,
+  verdict: Text,
+  tone: Support?,
+}
+
+pub Listing is fields.Fields
+
+fn listing(exhibit: Exhibit) -> Listing {
+  design = if exhibit.outcome() is :designed(found) { some(found) } else { none }
+  Listing {
+    id: exhibit.id,
+    title: exhibit.name(),
+    limit: exhibit.book.limit,
+    openings: exhibit.openings.size,
+    cradles: design?.needed,
+    verdict: design.map(headline) else "Not designed yet",
+    tone: design.map(tone),
+  }
+}
+
+pub view Catalogue(on.close) {
+  live listings = bench.exhibits.map(listing)
+  live cradles = @listings.sum(it => it.cradles else 0)
+  live columns = [
+    data_table.column("title", "Title", cell_class: "wrap"),
+    data_table.column("limit", "Limit"),
+    data_table.column("openings", "Openings"),
+    data_table.column("cradles", "Cradles needed"),
+    data_table.column("verdict", "Verdict"),
+    data_table.actions_column("Actions"),
+  ]
+  live table = data_table.table(@listings, it => "{it.id}", @columns, is_paged: false)
+
+  fn open(id: Int) {
+    bench.choose(id)
+    on.close()
+  }
+
+  <dialog.Dialog class="roomy" aria-label="The exhibition" on.close={on.close()}>
+    <header class="row">
+      <h2>
+        "{@listings.size.with_noun("book", "books")}, needing {@cradles.with_noun("cradle", "cradles")}"
+      </h2>
+      <button class="ghost icon end" aria-label="Close" on.click={on.close()}>
+        <Icon name={icons.x}/>
+      </button>
+    </header>
+    <div class="row tools"><data_table.Search table={@table}/></div>
+    <data_table.Table
+      table={@table}
+      label="Books in the exhibition"
+      empty="There are no books yet."
+      style.max-height="60vh"
+    >
+      view cell(book, field) {
+        match field {
+          "title" => <button class="plain title" on.click={open(book.id)}>{book.title}</button>
+          "limit" => "{book.limit}°"
+          "verdict" => <span class="toned {book.tone?.name else "muted"}">{book.verdict}</span>
+          "actions" => <button
+            class="ghost icon small"
+            aria-label="Remove {book.title}"
+            on.click={bench.remove(book.id)}
+          >
+            <Icon name={icons.trash}/>
+          </button>
+          else => "{@table.cell_text(book, field)}"
+        }
+      }
+    </data_table.Table>
+  </dialog.Dialog>
+}

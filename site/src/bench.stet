@@ -68,6 +68,8 @@ pub fn step_book(books: Int) {
 
 pub fn add(exhibit: Exhibit) { choose(@saved.change(it => it.add(exhibit))) }
 
+pub fn take_in(incoming: [Exhibit]) -> Int { @saved.change(it => it.take_in(incoming)) }
+
 pub action remove(id: Int) {
   overlap if running
 

@@ -33,3 +33,18 @@ pub fn Exhibition.restore(edit self, removed: Removed) {
   if @exhibits.any(it => it.id == removed.exhibit.id) { return }
   @exhibits.insert(min(removed.position, @exhibits.size), removed.exhibit)
 }
+
+// Adds the books of a saved file, apart from any that are here already. Returns how many it added.
+pub fn Exhibition.take_in(edit self, incoming: [Exhibit]) -> Int {
+  var added = 0
+  for exhibit in incoming {
+    // A file that was edited by hand may list an opening twice.
+    var tidy = Exhibit { ..exhibit, openings: [] }
+    tidy.add_openings(exhibit.openings)
+    if @exhibits.any(it => it == Exhibit { ..tidy, id: it.id }) { continue }
+    _ = @add(tidy)
+    added += 1
+  }
+
+  added
+}

@@ -1,8 +1,10 @@
 // Every book of the exhibition, with its verdict.
 import fields
 import icons { Icon }
+import uploads
 import extra/data_table
 import widgets/dialog
+import ../backup
 import ../bench
 import ../rules/exhibit { Exhibit }
 import ../rules/resting { Support }
@@ -60,7 +62,15 @@ pub view Catalogue(on.close) {
         <Icon name={icons.x}/>
       </button>
     </header>
-    <div class="row tools"><data_table.Search table={@table}/></div>
+    <div class="row tools">
+      <data_table.Search table={@table}/>
+      <button class="end" on.click={backup.save_file()}>
+        <Icon name={icons.download}/>"Save to a file"
+      </button>
+      <uploads.FileButton accept=".json" on.files={for file in value { backup.open_file(file) }}>
+        <Icon name={icons.upload}/>"Add from a file"
+      </uploads.FileButton>
+    </div>
     <data_table.Table
       table={@table}
       label="Books in the exhibition"

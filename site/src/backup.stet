@@ -1,0 +1,28 @@
+// The exhibition as a file, to keep safe or to take to the workshop's computer.
+import browser
+import json
+import widgets/toasts
+import ./bench
+import ./rules/exhibit { Exhibit }
+
+pub fn save_file() {
+  Files.download(File([json.encode(bench.exhibits)], "book-cradles.json"))
+}
+
+pub action open_file(file: File) {
+  queue if running
+
+  text = await Files.read_text(file)
+  if text is some(saved) and json.try_decode<List<Exhibit>>(saved) is some(exhibits) {
+    added = bench.take_in(exhibits)
+    toasts.show(
+      if added == 0 {
+        "That file has no new books."
+      } else {
+        "Added {added.with_noun("book", "books")}."
+      }
+    )
+  } else {
+    toasts.show("That isn’t a file of books that this page can read.", kind: :error)
+  }
+}

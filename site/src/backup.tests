@@ -1,0 +1,34 @@
+import test_tabs { BrowserTab, css, open_tab }
+import ./steps { open_octavo }
+
+with test_tabs
+
+fn choose_file(tab: BrowserTab, text: Str) {
+  tab.add_file("books.json", "application/json", text.bytes)
+  tab.type(css("input[type=file]"), "books.json")
+}
+
+test "a saved file adds its books to another browser's, and only once" {
+  office = open_octavo([95, 105])
+  office.click("All books (1)")
+  office.click("Save to a file")
+
+  workshop = open_tab("/", browser: "workshop")
+  workshop.click("All books (5)")
+  choose_file(workshop, office.downloads()[0].text())
+  expect workshop.is_visible("Added 1 book.")
+  choose_file(workshop, office.downloads()[0].text())
+  expect workshop.is_visible("That file has no new books.")
+
+  workshop.click(css(".title", text: "Octavo"))
+  expect workshop.texts(css(".opening strong")) == ["pp. 190–191", "pp. 210–211"]
+}
+
+test "a file with an impossible limit is refused" {
+  tab = open_octavo([100])
+  tab.click("All books (1)")
+  tab.click("Save to a file")
+  choose_file(tab, tab.downloads()[0].text().replace("120", "270"))
+  expect tab.is_visible("That isn’t a file of books that this page can read.")
+  expect tab.count(css(".title")) == 1
+}

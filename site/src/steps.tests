@@ -1,10 +1,11 @@
 // Steps that the page tests share.
 import json
-import test_tabs { BrowserTab, open_blank_tab }
+import test_tabs { BrowserTab, css, open_blank_tab }
 import ./rules/book { Angle, Book, Opening }
 import ./rules/exhibit { Exhibit }
 import ./rules/exhibition { Exhibition }
 import ./rules/fixtures { octavo }
+import ./rules/geometry { Point, point }
 
 // Opens the page on an exhibition whose only book has round numbers.
 pub fn open_octavo(openings: [Opening], limit: Angle = 120) -> BrowserTab {
@@ -18,4 +19,10 @@ pub fn open_octavo(openings: [Opening], limit: Angle = 120) -> BrowserTab {
 pub fn enter(tab: BrowserTab, field: Str, text: Str) {
   tab.type(field, text)
   tab.press("enter")
+}
+
+pub fn points_of(tab: BrowserTab, selector: Str) -> List<Point> {
+  text = tab.attribute(css(selector), "points") else panic("it has no points")
+  numbers = text.replace(",", " ").split(' ').list().filter_map(word => word.to_float())
+  List.filled_by(numbers.size / 2, i => point(numbers[2 * i], numbers[2 * i + 1]))
 }

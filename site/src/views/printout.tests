@@ -1,6 +1,5 @@
 import test_tabs { BrowserTab, css }
-import ../rules/geometry { Point, point }
-import ../steps { enter, open_octavo }
+import ../steps { enter, open_octavo, points_of }
 
 with test_tabs
 
@@ -53,12 +52,6 @@ test "nor does it once the limit is lowered, even if that's only half entered" {
   tab.type("Widest angle", each("90", "25", "90°"))
   if each(true, false) { tab.press("enter") }
   expect is_refused(tab)
-}
-
-fn points_of(tab: BrowserTab, selector: Str) -> List<Point> {
-  text = tab.attribute(css(selector), "points") else panic("it has no points")
-  numbers = text.replace(",", " ").split(' ').list().filter_map(word => word.to_float())
-  List.filled_by(numbers.size / 2, i => point(numbers[2 * i], numbers[2 * i + 1]))
 }
 
 test "the panels between the printed scores are those on the screen" {

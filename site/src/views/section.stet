@@ -6,6 +6,8 @@ import ../rules/geometry { Bounds, Point, bounds_of, point }
 import ../rules/pieces { rib_profile }
 import ../rules/plan { Plan, Turn }
 import ./drawing { Camera }
+import ./motion { ease }
+import ./turning_leaves { TurningLeaves }
 import ./words { degrees, mm }
 
 const width = 640.0
@@ -13,8 +15,25 @@ const height = 380.0
 const shelf = 340.0
 
 pub view CrossSection(plan: Plan, turn: Turn, card: Card) {
+  // Where the book is drawn open, which trails behind `turn` while the leaves go over.
+  var turned = F64(turn.opening)
+  var flight = 0.0
+
   live camera = camera_for(plan)
-  live halves = Side.all.map(side => Half(turn.cradle, side, F64(turn.opening)))
+  live halves =
+    Side.all.map(side => Half(turn.cradle, side, min(@turned, F64(turn.cradle.book.leaves))))
+
+  task turn_the_leaves {
+    restart on turn.opening
+
+    (from, to) = (@turned, F64(turn.opening))
+    @flight = 0.0
+    if from == to { return }
+    await ease(700ms, share => {
+      @turned = from * (1.0 - share) + to * share
+      @flight = if to > from { share } else { 1.0 - share }
+    })
+  }
 
   <svg
     class="cross-section {plan.support(turn).name}"
@@ -28,10 +47,13 @@ pub view CrossSection(plan: Plan, turn: Turn, card: Card) {
       <Gap cradle={turn.cradle} half={half} camera={@camera}/>
       <BookHalf half={half} camera={@camera} is_lifted={turn.fit().lifted == half.side}/>
     }
+    <TurningLeaves front={@halves[0]} back={@halves[1]} progress={@flight} camera={@camera}/>
     <polyline class="spine" points={@camera.path(@halves.map(half => half.joint))}/>
     <CradleCard cradle={turn.cradle} card={card} camera={@camera}/>
     <AngleArc halves={@halves} tenths={turn.fit().opens_to} camera={@camera}/>
-    if turn.fit().lifted is some(side) and turn.fit().gap > plan.tolerance {
+    if @turned == F64(turn.opening)
+        and turn.fit().lifted is some(side)
+        and turn.fit().gap > plan.tolerance {
       <GapCallout
         cradle={turn.cradle}
         half={@halves[Int(side)]}

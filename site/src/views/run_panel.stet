@@ -5,6 +5,7 @@ import ../bench
 import ../rules/book { Opening }
 import ../rules/exhibit { Exhibit }
 import ../rules/plan { Plan, Turn }
+import ./reach { ReachTrack }
 import ./words { cradle_name, degrees, mm }
 
 pub view RunPanel(exhibit: Exhibit) {
@@ -13,6 +14,7 @@ pub view RunPanel(exhibit: Exhibit) {
       <h2 class="eyebrow">"Openings, in the order shown"</h2>
       <AddOpenings exhibit={exhibit}/>
     </header>
+    if bench.design is some(design) { <ReachTrack exhibit={exhibit} plan={design.plan}/> }
     if exhibit.openings.is_empty() {
       <p class="muted">"None are planned yet."</p>
     } else {

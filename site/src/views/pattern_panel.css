@@ -11,6 +11,9 @@
   --faint: #9fb4c6;
 }
 
+.aspect { display: flex; flex: 1; flex-direction: column; margin: 0; padding: 0 }
+.pattern :global([role=tablist]) { margin: 0; border: 0; box-shadow: none }
+
 .mat { position: absolute; inset: 8px }
 .mat :global(.zoomable-frame) { background: none }
 .flat { display: block; width: 100%; height: 100% }

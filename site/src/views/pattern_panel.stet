@@ -1,18 +1,42 @@
 // The flat pattern of the cradle that's showing.
 import extra/zoomable { Zoomable }
+import widgets/tabs
 import ../bench
 import ../rules/cradle { Card, Cradle }
 import ../rules/pattern { Pattern }
 import ../rules/sheets { Paper }
+import ./fold_preview { FoldPreview }
 import ./pattern_lines { Legend, PieceLines }
 import ./words { extent }
 
+table Aspect | label: Str {
+  flat       | "Flat"
+  folding    | "Fold it up"
+}
+
 pub view PatternPanel(cradle: Cradle, card: Card) {
+  var aspect = Aspect.flat
   live pattern = Pattern(cradle, card)
 
   <section class="panel pattern" aria-label="Pattern">
-    <header class="panel-head"><h2 class="eyebrow">"Pattern"</h2></header>
-    <FlatPattern pattern={@pattern} paper={bench.paper}/>
+    <header class="panel-head">
+      <h2 class="eyebrow">"Pattern"</h2>
+      <tabs.Tabs
+        id="pattern"
+        aria-label="Views of the pattern"
+        items={Aspect.all}
+        selected={@aspect}
+        on.select={@aspect = value}
+      >
+        view label(choice) { {choice.label} }
+      </tabs.Tabs>
+    </header>
+    <tabs.Panel id="pattern" class="aspect">
+      match @aspect {
+        :flat => <FlatPattern pattern={@pattern} paper={bench.paper}/>
+        :folding => <FoldPreview cradle={cradle} card={card} pattern={@pattern}/>
+      }
+    </tabs.Panel>
     <dl class="readings of-pattern">
       <div><dt>"Longest piece"</dt><dd>{extent(@pattern.deck.bounds())}</dd></div>
       <div><dt>"Pieces"</dt><dd>{@pattern.all().size}</dd></div>

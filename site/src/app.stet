@@ -1,6 +1,7 @@
 import widgets/toasts
 import widgets/tooltips
 import ./bench
+import ./commands
 import ./rules/exhibit { Exhibit, Problem }
 import ./rules/print_job { approve }
 import ./views/measurements { Measurements }
@@ -15,7 +16,7 @@ import ./views/verdict { VerdictBar }
 claim before Window.print() { approve returned some(_) }
 
 view Page() {
-  <div>
+  <div on.keydown={commands.hear(event)}>
     <div class="console dark">
       <TopBar/>
       if bench.current is some(exhibit) {

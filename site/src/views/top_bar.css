@@ -13,6 +13,7 @@ h1 svg { width: 30px; fill: none; stroke: var(--glow); stroke-width: 1.8; stroke
 .book { stroke: var(--vellum) }
 
 nav { display: flex; flex: 1 1 100%; flex-wrap: wrap; gap: 4px; order: 1 }
+.help { margin-left: auto }
 .picker { display: flex; gap: 2px }
 select { width: 250px }
 

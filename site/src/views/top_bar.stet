@@ -1,8 +1,10 @@
 // The bar that moves between books, and prints.
 import icons { Icon }
 import ../bench
+import ../commands
 import ../rules/samples { blank }
 import ./catalogue { Catalogue }
+import ./help { Help }
 import ./print_dialog { PrintButton }
 
 pub view TopBar() {
@@ -21,11 +23,13 @@ pub view TopBar() {
         <Icon name={icons.library_big}/>"All books ({bench.exhibits.size})"
       </button>
       <button class="ghost" on.click={start_book()}><Icon name={icons.plus}/>"New book"</button>
+      <button class="ghost help" on.click={commands.set_help(true)}>"How it works"</button>
     </nav>
     if bench.current is some(exhibit) and bench.design is some(design) {
       <PrintButton exhibit={exhibit} plan={design.plan}/>
     }
   </header>
+  if commands.shows_help { <Help/> }
   if @shows_catalogue { <Catalogue on.close={@shows_catalogue = false}/> }
 }
 

@@ -75,6 +75,7 @@
 .readings dd { margin: 0; font: 15px var(--font-mono); color: var(--tone, var(--foreground)) }
 
 dialog { background: var(--panel) }
+dialog :is(th, td) { background: var(--panel) }
 dialog h2 { font: 500 22px var(--font-book); color: var(--vellum) }
 dialog.roomy { width: min(980px, 94vw); max-width: none }
 

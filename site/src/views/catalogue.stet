@@ -39,11 +39,11 @@ pub view Catalogue(on.close) {
   live listings = bench.exhibits.map(listing)
   live cradles = @listings.sum(it => it.cradles else 0)
   live columns = [
-    data_table.column("title", "Title", cell_class: "wrap"),
-    data_table.column("limit", "Limit"),
-    data_table.column("openings", "Openings"),
-    data_table.column("cradles", "Cradles needed"),
-    data_table.column("verdict", "Verdict"),
+    data_table.column("title", "Title", width: 290, cell_class: "wrap"),
+    data_table.column("limit", "Limit", width: 75),
+    data_table.column("openings", "Openings", width: 105),
+    data_table.column("cradles", "Cradles needed", width: 140),
+    data_table.column("verdict", "Verdict", width: 255),
     data_table.actions_column("Actions"),
   ]
   live table = data_table.table(@listings, it => "{it.id}", @columns, is_paged: false)

@@ -21,3 +21,10 @@ pub fn Camera.see(self, at: Point) -> Point {
 }
 
 pub fn Camera.path(self, points: [Point]) -> Text { path(points.map(at => @see(at))) }
+
+// An oblique view, which keeps the near end at its true shape.
+pub fn recede(at: Point, depth: F64) -> Point { at.toward(52.0, 0.42 * depth) }
+
+pub fn sweep(from: Point, to: Point, depth: F64) -> List<Point> {
+  [from, to, recede(to, depth), recede(from, depth)]
+}

@@ -4,7 +4,7 @@ import ../rules/folding { fold }
 import ../rules/geometry { Bounds, Point, bounds_of, point }
 import ../rules/pattern { Pattern }
 import ../rules/pieces { rib_profile }
-import ./drawing { Camera }
+import ./drawing { Camera, recede, sweep }
 import ./motion { ease }
 
 const frame = Bounds { low: point(16.0, 16.0), high: point(384.0, 270.0) }
@@ -59,11 +59,4 @@ fn lowered_deck(pattern: Pattern, section: Section, progress: F64) -> List<List<
   foot = section.base.start.midway_to(section.base.end()).toward(90.0, hover)
   fold(pattern.deck.piece, section.card, progress)
     .map(strip => strip.corners(section.card).map(at => at.plus(foot)))
-}
-
-// An oblique view, which keeps the near end at its true shape.
-fn recede(at: Point, depth: F64) -> Point { at.toward(52.0, 0.42 * depth) }
-
-fn sweep(from: Point, to: Point, depth: F64) -> List<Point> {
-  [from, to, recede(to, depth), recede(from, depth)]
 }

@@ -4,6 +4,7 @@ import ../rules/book { narrowest_angle }
 import ../rules/exhibit { Exhibit }
 import ../rules/measure { Measure }
 import ../rules/numbering { Numbering }
+import ./closed_book { ClosedBook }
 
 pub view Measurements(exhibit: Exhibit) {
   <aside class="panel" aria-label="Measurements">
@@ -18,6 +19,7 @@ view BookFields(exhibit: Exhibit) {
 
   <fieldset>
     <legend class="eyebrow">"The book, closed"</legend>
+    <ClosedBook book={@book}/>
     <label class="whole">
       "Title"
       <input

@@ -9,3 +9,7 @@ p { margin: 0; padding: 22px 14px }
 .opening { display: grid; padding: 6px 0; text-align: start; cursor: pointer }
 .opening strong { font: 16px var(--font-book); color: var(--vellum) }
 .opening small { font-size: 12px; color: var(--muted-foreground) }
+
+@media (max-width: 480px) {
+  .openings :global(li), .opening { flex: 1 1 100% }
+}

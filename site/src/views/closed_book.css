@@ -1,0 +1,5 @@
+svg { grid-column: 1 / -1; width: 100%; height: 122px; overflow: visible }
+polygon { stroke: var(--vellum); stroke-width: 0.7; stroke-linejoin: round }
+.binding { fill: #4b3522 }
+.leaves { fill: #2a2820 }
+text { font: 10px var(--font-mono); fill: var(--muted-foreground); text-anchor: middle }

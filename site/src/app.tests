@@ -45,3 +45,16 @@ test "two tabs that edit one book keep both changes" {
   first.press("enter")
   expect first.value("Height") == "300" and second.value("Width") == "200"
 }
+
+test "the page fits a phone and a tablet" {
+  tab = open_tab("/")
+  for width in [360, 800, 1100] {
+    tab.resize(width, 800)
+    expect not tab.overflows_horizontally(css("html"))
+  }
+}
+
+test "the page survives being used at random" {
+  set_time_limit(180s)
+  open_tab("/").run_random_steps(60)
+}

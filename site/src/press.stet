@@ -19,3 +19,10 @@ pub action print_sheets() {
   await next_draw()
   if approve_what_shows() is not none { Window.print() }
 }
+
+// Another tab can lock the cradle, and its preview shouldn't spring back when that's undone.
+task close_locked_preview {
+  run while @job is none
+
+  @is_previewing = false
+}

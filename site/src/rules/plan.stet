@@ -4,6 +4,9 @@ import ./cradle { Cradle }
 import ./resting { Fit, Support, Tolerance, fit, rest, support }
 import ./spans { Span, fewest_places }
 
+// A visitor can hardly see into a book that's open less than this.
+const narrowest_readable_angle = 75
+
 // What a book has to get through. The openings are in the order that they're shown, and may repeat.
 pub data Run { book: Book, openings: List<Opening>, tolerance: Tolerance }
   where not openings.is_empty()
@@ -56,7 +59,7 @@ pub spec fn Run.is_planned_by(self, plan: Plan) -> Bool {
 
 // A narrower book moves its joints less, so it may need only one cradle where a wide one needs two.
 pub fn Run.widest_angle_for_one_cradle(self) -> Angle? {
-  @widest_angle(angle => @single_plan(angle).lasts())
+  @widest_angle(angle => angle >= narrowest_readable_angle and @single_plan(angle).lasts())
 }
 
 // If no angle is safe, the narrowest shows how near the book can get.

@@ -42,6 +42,11 @@ test "narrowing the angle can save a cradle" {
   expect run.choices(angle).single.lasts() and not run.choices(angle + 1).single.lasts()
 }
 
+test "an angle that's too narrow to read at isn't offered" {
+  run = run_of([50, 150])
+  expect run.choices(40).single.lasts() and run.widest_angle_for_one_cradle() is none
+}
+
 fn generated_run(book: Book, places: [Opening], tolerance: Tolerance) -> Run {
   Run { book, openings: places.map(it => within(book, it)), tolerance }
 }

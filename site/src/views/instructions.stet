@@ -5,7 +5,7 @@ import ../rules/print_job { PrintJob }
 import ../rules/resting { fit }
 import ../rules/sheets { Paper }
 import ./pattern_lines { Legend, PieceLines }
-import ./words { extent }
+import ./words { extent, reach_of }
 
 const steps: List<Text> = [
   "Measure both rulers on a sheet. If either isn’t 100 mm, print again at 100%, with no fitting to the page.",
@@ -21,6 +21,9 @@ pub view Instructions(job: PrintJob, exhibit: Exhibit, name: Str, paper: Paper) 
   <article class="instructions">
     <h2>"{exhibit.short_name()} · {name}"</h2>
     <Purpose job={job} exhibit={exhibit}/>
+    <p class="keep">
+      "Keep this page in case your plans change. {reach_of(exhibit, job.cradle, name)}"
+    </p>
     <SheetMap job={job} paper={paper}/>
     <Legend/>
     <ol>
@@ -33,7 +36,7 @@ pub view Purpose(job: PrintJob, exhibit: Exhibit) {
   hanging = job.openings.filter(it => fit(job.cradle, it).gap > exhibit.tolerance)
 
   <p class="purpose">
-    "Use it only for {job.openings.map(it => exhibit.write(it)).join(", ")}. "
+    "It’s cut for {job.openings.map(it => exhibit.write(it)).join(", ")}. "
     "Its angle is {job.cradle.angle}°, and the book’s limit is {job.cradle.book.limit}°. "
     "Cut it from {job.card} mm card. The longest piece is {extent(job.pattern.deck.bounds())}."
   </p>

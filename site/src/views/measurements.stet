@@ -1,6 +1,6 @@
 // The form for a book and its card. An entry counts once it's finished, and is saved at once.
 import ../bench
-import ../rules/book { narrowest_angle }
+import ../rules/book { Angle, narrowest_angle }
 import ../rules/exhibit { Exhibit }
 import ../rules/measure { Measure }
 import ../rules/numbering { Numbering }
@@ -76,8 +76,8 @@ view ConservatorFields(exhibit: Exhibit) {
 view CradleFields(exhibit: Exhibit) {
   live angle = exhibit.angle else (bench.design?.plan.angle else exhibit.book.limit)
 
-  fn set_automatic(is_automatic: Bool) {
-    chosen = if is_automatic { none } else { some(@angle) }
+  fn set_angle(chosen: Angle?) {
+    bench.drop_entry(:angle)
     bench.change(it => it.angle = chosen)
   }
 
@@ -92,14 +92,14 @@ view CradleFields(exhibit: Exhibit) {
       min={narrowest_angle}
       max="180"
       value={@angle}
-      on.input={bench.change(it => it.angle = value)}
+      on.input={set_angle(value)}
     />
     <label class="whole">
       <input
         type="checkbox"
         role="switch"
         checked={exhibit.angle is none}
-        on.change={set_automatic(checked)}
+        on.change={set_angle(if checked { none } else { @angle })}
       />
       "Find the widest safe angle"
     </label>

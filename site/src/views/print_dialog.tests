@@ -1,4 +1,4 @@
-import test_tabs { css }
+import test_tabs { css, open_tab }
 import ../steps { enter, open_octavo }
 
 with test_tabs
@@ -7,7 +7,7 @@ test "the preview says what the cradle is for, and follows the paper" {
   tab = open_octavo([100])
   tab.click("Print Cradle A")
   expect tab.texts(css("dialog .purpose")) == [
-    "Use it only for pp. 200–201. Its angle is 120°, and the book’s limit is 120°. "
+    "It’s cut for pp. 200–201. Its angle is 120°, and the book’s limit is 120°. "
       + "Cut it from 2 mm card. The longest piece is 559 × 200 mm.",
   ]
   expect tab.count(css("dialog .sheet")) == 8 and not tab.is_visible(css(".caution"))
@@ -52,4 +52,22 @@ test "the browser's Print gets the sheets, and not the preview that's open" {
   tab.click("Print Cradle A")
   tab.set_printing(true)
   expect tab.is_visible(css(".printout .sheet")) and not tab.is_visible(css("dialog"))
+}
+
+test "lowering the limit in another tab closes the preview for good" {
+  tab = open_octavo([100])
+  enter(tab, "Cradle angle", "110")
+  tab.click("Print Cradle A")
+  other = open_tab("/")
+  enter(other, "Widest angle", "100")
+  expect tab.is_disabled("Print Cradle A")
+  enter(other, "Widest angle", "120")
+  expect not tab.is_visible(css("dialog"))
+}
+
+test "the slider replaces an angle that was refused" {
+  tab = open_octavo([100])
+  enter(tab, "Cradle angle", "500")
+  tab.type("Open or close the cradle", "100")
+  expect tab.value("Cradle angle") == "100" and tab.is_enabled("Print Cradle A")
 }

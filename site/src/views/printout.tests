@@ -76,3 +76,13 @@ test "the panels between the printed scores are those on the screen" {
     expect end.distance_to(start) < 0.02
   }
 }
+
+test "a second cradle's printout has its own name, openings and pattern" {
+  tab = open_octavo([25, 175], limit: 180)
+  tab.click("Use 2 cradles")
+  tab.click("Next opening")
+  tab.set_printing(true)
+  expect tab.has_text(css(".keep"), "Cradle B suits only pp. 350–351.")
+  expect tab.is_visible("Octavo · Cradle B · 180° · 2 mm card")
+  expect tab.texts(css(".sheet text", showing: "Wall"))[..2] == ["Wall 14.0", "Wall 44.0"]
+}

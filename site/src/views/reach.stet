@@ -2,10 +2,9 @@
 // other openings she could choose without cutting more card.
 import ../bench
 import ../rules/book { Opening }
-import ../rules/cradle { Cradle }
 import ../rules/exhibit { Exhibit }
 import ../rules/plan { Plan, reach }
-import ./words { cradle_name }
+import ./words { cradle_name, reach_of }
 
 pub view ReachTrack(exhibit: Exhibit, plan: Plan) {
   live showing = plan.turns[bench.turn]
@@ -33,15 +32,8 @@ pub view ReachTrack(exhibit: Exhibit, plan: Plan) {
     </div>
     <div class="scale">
       <span>{exhibit.write(0)}</span>
-      <p>{summary(exhibit, plan, @showing.cradle)}</p>
+      <p>{reach_of(exhibit, @showing.cradle, cradle_name(plan, @showing.cradle))}</p>
       <span>{exhibit.write(exhibit.book.leaves)}</span>
     </div>
   </div>
-}
-
-fn summary(exhibit: Exhibit, plan: Plan, cradle: Cradle) -> Text {
-  name = cradle_name(plan, cradle)
-  span = reach(cradle, plan.tolerance) else return "{name} is too wide for any opening."
-  if span.first == span.last { return "{name} suits only {exhibit.write(span.first)}." }
-  "{name} suits any opening from {exhibit.write(span.first)} to {exhibit.write(span.last)}."
 }

@@ -1,7 +1,8 @@
 // How figures are written on the screen and on paper.
 import ../rules/cradle { Cradle }
+import ../rules/exhibit { Exhibit }
 import ../rules/geometry { Bounds }
-import ../rules/plan { Plan }
+import ../rules/plan { Plan, reach }
 
 pub fn mm(length: F64) -> Text { "{length.to_fixed(1)} mm" }
 
@@ -16,4 +17,10 @@ pub fn cradle_name(plan: Plan, cradle: Cradle) -> Text {
 // The card that a piece takes, rounded up.
 pub fn extent(bounds: Bounds) -> Text {
   "{bounds.width().round_to(3).ceil()} × {bounds.height().round_to(3).ceil()} mm"
+}
+
+pub fn reach_of(exhibit: Exhibit, cradle: Cradle, name: Str) -> Text {
+  span = reach(cradle, exhibit.tolerance) else return "{name} is too wide for any opening."
+  if span.first == span.last { return "{name} suits only {exhibit.write(span.first)}." }
+  "{name} suits any opening from {exhibit.write(span.first)} to {exhibit.write(span.last)}."
 }

@@ -26,6 +26,7 @@
 .past_limit { --tone: var(--alarm) }
 .toned { color: var(--tone) }
 
+html, body { background: var(--night); color-scheme: dark }
 .console { display: flex; flex-direction: column; min-height: 100dvh; background: var(--night) }
 
 .panel {
@@ -74,8 +75,7 @@
 .readings dt { font-size: 12px; color: var(--muted-foreground) }
 .readings dd { margin: 0; font: 15px var(--font-mono); color: var(--tone, var(--foreground)) }
 
-dialog { background: var(--panel) }
-dialog :is(th, td) { background: var(--panel) }
+dialog { --background: var(--panel); --popover: var(--panel); --card: var(--panel); background: var(--panel) }
 dialog h2 { font: 500 22px var(--font-book); color: var(--vellum) }
 dialog.roomy { width: min(980px, 94vw); max-width: none }
 

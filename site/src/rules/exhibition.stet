@@ -41,7 +41,7 @@ pub fn Exhibition.take_in(edit self, incoming: [Exhibit]) -> Int {
     // A file that was edited by hand may list an opening twice.
     var tidy = Exhibit { ..exhibit, openings: [] }
     tidy.add_openings(exhibit.openings)
-    if @exhibits.any(it => it == Exhibit { ..tidy, id: it.id }) { continue }
+    if @exhibits.any(it => Exhibit { ..it, id: tidy.id } == tidy) { continue }
     _ = @add(tidy)
     added += 1
   }

@@ -20,6 +20,7 @@ pub view ClosedBook(book: Book) {
       </g>
     }
     <polygon class="binding" points={camera.path(top)}/>
+    <polyline class="spine" points={camera.path([point(0.0, 0.0), top[0], top[3]])}/>
     <Caption text="width" at={camera.see(point(width / 2.0, 0.0)).plus(point(0.0, 13.0))}/>
     <Caption text="block" at={camera.see(point(0.0, spine / 2.0)).plus(point(-21.0, 3.0))}/>
     <Caption

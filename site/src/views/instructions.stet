@@ -59,7 +59,7 @@ view SheetMap(job: PrintJob, paper: Paper) {
       role="img"
       aria-label="Map of the sheets"
     >
-      for i, placed in job.pattern.all() key i { <PieceLines placed={placed}/> }
+      for i, placed in job.pattern.all() key i { <PieceLines placed={placed} largest_label={0.0}/> }
       for i, area in areas key i {
         <rect x={area.left} y={area.top} width={paper.tile_width()} height={paper.tile_height()}/>
         <text x={area.right - 10} y={area.bottom - 12}>{i + 1}</text>

@@ -1,5 +1,7 @@
 import test_tabs { css, open_tab }
-import ./steps { enter }
+import ./rules/book { Opening }
+import ./rules/fixtures { Sample, within }
+import ./steps { enter, open_with }
 
 with test_tabs
 
@@ -57,4 +59,30 @@ test "the page fits a phone and a tablet" {
 test "the page survives being used at random" {
   set_time_limit(180s)
   open_tab("/").run_random_steps(60)
+}
+
+test "for any book, Print is locked just when an angle that's shown is past the limit" (
+  sample: Sample,
+  other: Opening,
+) {
+  set_time_limit(300s)
+  var exhibit = Exhibit {
+    id: 1,
+    title: "",
+    book: sample.book,
+    card: sample.card(),
+    angle: sample.angle,
+  }
+
+  exhibit.add_openings([sample.cradle().cut_for, within(sample.book, other)])
+  tab = open_with(exhibit)
+
+  var widest = 0.0
+  for _ in exhibit.openings {
+    shown = tab.texts(css(".angle text"))[0].replace("°", "").to_float() else panic("it's a number")
+    widest = max(widest, shown)
+    tab.press(".")
+  }
+
+  expect tab.is_disabled("Print Cradle A") == (widest > F64(sample.book.limit))
 }

@@ -9,7 +9,10 @@ import ./rules/geometry { Point, point }
 
 // Opens the page on an exhibition whose only book has round numbers.
 pub fn open_octavo(openings: [Opening], limit: Angle = 120) -> BrowserTab {
-  exhibit = Exhibit { id: 1, title: "Octavo", book: Book { ..octavo, limit }, openings, card: 2.0 }
+  open_with(Exhibit { id: 1, title: "Octavo", book: Book { ..octavo, limit }, openings, card: 2.0 })
+}
+
+pub fn open_with(exhibit: Exhibit) -> BrowserTab {
   tab = open_blank_tab()
   tab.store(:local, "exhibition", json.encode(Exhibition { exhibits: [exhibit], next_id: 2 }))
   tab.visit("/")

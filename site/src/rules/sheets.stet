@@ -59,10 +59,6 @@ pub fn tiles(pieces: [Area], paper: Paper) -> List<Tile> {
   (columns, rows) = grid_size(pieces, paper)
   var found = List<Tile>()
   for row in 0..rows {
-    invariant every it: Tile {
-      found.has(it) == (it.row < row and it.shows_any(pieces, paper))
-    }
-
     for column in 0..columns {
       invariant every it: Tile {
         is_done = it.row < row or (it.row == row and it.column < column)

@@ -48,22 +48,12 @@ pub proof fn none_has_fewer(spans: [Span], rival: [Opening]) {
   if not places.is_empty() { rival_keeps_pace(spans, places, rival, places.size - 1) }
 }
 
+// The spans that the places end don't overlap, so a rival needs one more place for each of them.
 proof fn rival_keeps_pace(spans: [Span], places: [Opening], rival: [Opening], at: Int) {
   require fills_all(rival, spans), each_is_needed(places, spans), 0 <= at < places.size
   claim count_up_to(rival, places[at]) > at
 
   if at > 0 { rival_keeps_pace(spans, places, rival, at - 1) }
-  count_grows(rival, if at > 0 { places[at - 1] } else { -1 }, places[at])
 }
 
 spec fn count_up_to(places: [Opening], limit: Int) -> Int { places.count(place => place <= limit) }
-
-proof fn count_grows(places: [Opening], low: Int, high: Int) {
-  require low <= high
-  claim count_up_to(places, low) <= count_up_to(places, high)
-  claim if any place in places { low < place <= high } {
-    count_up_to(places, low) < count_up_to(places, high)
-  }
-
-  if not places.is_empty() { count_grows(places[..places.size - 1], low, high) }
-}

@@ -86,3 +86,20 @@ test "a second cradle's printout has its own name, openings and pattern" {
   expect tab.is_visible("Octavo · Cradle B · 180° · 2 mm card")
   expect tab.texts(css(".sheet text", showing: "Wall"))[..2] == ["Wall 14.0", "Wall 44.0"]
 }
+
+test "each sheet has every piece that crosses it, as the map numbers them" {
+  tab = open_octavo([100])
+  tab.set_printing(true)
+  expect tab.texts(css(".map > text")) == ["1", "2", "3", "4", "5", "6", "7", "8"]
+  pieces = List.filled_by(8, i => tab.count(css(".sheet[aria-label='Sheet {i + 1}'] .piece")))
+  expect pieces == [2, 3, 2, 2, 1, 3, 2, 2]
+
+  // Sheet 2 starts at 172 mm, less 5 of overlap. The ribs start at 6 + 315.81 + 6 mm.
+  second = ".sheet[aria-label='Sheet 2']"
+  paper = tab.bounding_box(css(second))
+  expect measures(tab.bounding_boxes(css("{second} .cut"))[2].x - paper.x, 327.81 - 167.0)
+
+  // Its last mark is the lower one on its left, which has to be whole on the paper.
+  mark = tab.bounding_boxes(css("{second} .join circle"))[5]
+  expect measures(mark.x - paper.x, 2.5) and measures(mark.y - paper.y, 236.5)
+}

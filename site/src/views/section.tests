@@ -33,4 +33,11 @@ test "one joint is drawn in its seat, and the other as far above it as the figur
   bed = points_of(tab, ".cradle > :nth-child(6)")
   expect drawn_length(tab, bed[0], points_of(tab, ".front .cover")[0]) == "4.0"
   expect drawn_length(tab, bed[1], points_of(tab, ".back .cover")[0]) == "0.0"
+
+  // The glow fills the air between the seats, the slope's edge and the lifted joint.
+  edge = points_of(tab, ".cradle > :nth-child(5)")[0]
+  glow = points_of(tab, ".gap:has(+ .front)")
+  for corner in [bed[0], bed[1], edge, points_of(tab, ".front .cover")[0]] {
+    expect glow.any(at => at.distance_to(corner) < 0.02)
+  }
 }

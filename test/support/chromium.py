@@ -95,6 +95,9 @@ class Tab:
             })""")
         self.call("Page.removeScriptToEvaluateOnNewDocument", **script)
 
+    def evaluate(self, script):
+        return self.call("Runtime.evaluate", expression=script, returnByValue=True)["result"]["value"]
+
     def add_style(self, css):
         style = f"Object.assign(document.createElement('style'), {json.dumps({'textContent': css})})"
         self.call("Runtime.evaluate", expression=f"document.body.append({style})")

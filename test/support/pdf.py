@@ -44,8 +44,11 @@ class Page:
     size: complex
     strokes: list = field(default_factory=list)
     fills: list = field(default_factory=list)
-    text: str = ""
-    text_pens: list = field(default_factory=list)
+    letters: list = field(default_factory=list)
+
+    @property
+    def text(self):
+        return "".join(letter for letter, _ in self.letters)
 
 
 def bounds_of(points):
@@ -99,6 +102,22 @@ def operations(content):
             operands.append(token if token[0] in "/<" else float(token))
 
 
+def as_dashed_stroke(fill):
+    """Chromium writes a straight dashed line as filled rectangles, giving three sides of each."""
+    sides = fill.segments
+    if len(sides) % 3 or fill.is_curved:
+        return None
+
+    dashes = []
+    for (a, b), across, (c, d) in zip(sides[::3], sides[1::3], sides[2::3]):
+        if across != (b, c) or abs((b - a) - (c - d)) > 0.001:
+            return None
+        dashes.append(((a + d) / 2, (b + c) / 2))
+
+    width = abs(c - b) / abs(fill.pen.matrix[0])
+    return Shape(dashes, pen=replace(fill.pen, stroke=fill.pen.fill, width=width))
+
+
 def read_page(objects, body):
     width, height = re.search(r"/MediaBox \[0 0 (\S+) (\S+)\]", body).groups()
     page = Page(complex(float(width), float(height)) * MM_PER_POINT)
@@ -137,7 +156,10 @@ def read_page(objects, body):
                 pen.clip = (bounds_of([pen.clip[0], low])[1], bounds_of([pen.clip[1], high])[0])
             case "S" | "f" | "f*":
                 shape.pen = replace(pen)
-                (page.strokes if operator == "S" else page.fills).append(shape)
+                if stroke := shape if operator == "S" else as_dashed_stroke(shape):
+                    page.strokes.append(stroke)
+                else:
+                    page.fills.append(shape)
                 shape = Shape()
             case "n":
                 shape = Shape()
@@ -148,8 +170,7 @@ def read_page(objects, body):
                 pen.font = fonts[values[0]]
             case "Tj":
                 codes = re.findall(r"\w" * len(next(iter(pen.font))), values[0])
-                page.text += "".join(pen.font.get(code, "?") for code in codes)
-                page.text_pens.append(replace(pen))
+                page.letters += [(pen.font.get(code, "?"), replace(pen)) for code in codes]
             case _ if operator not in PAINTS_NOTHING:
                 raise ValueError(f"The PDF has an operator that isn't read here: {operator}")
 

@@ -27,3 +27,20 @@ pub fn Sample.cradle(self) -> Cradle {
 }
 
 pub fn Sample.card(self) -> Card { min(@thickness, thickest_card(@book)) }
+
+// Each measurement at both ends of its range, in every combination.
+pub fn extremes() -> List<Sample> {
+  var samples = List<Sample>()
+  for (height, width) in [(40.0, 30.0), (40.0, 700.0), (1000.0, 30.0), (1000.0, 700.0)] {
+    for (block, cover) in [(1.0, 0.1), (1.0, 25.0), (250.0, 0.1), (250.0, 25.0)] {
+      book = Book { height, width, block, cover, leaves: 200, limit: 180 }
+      for angle in [30, 90, 180] {
+        for cut_for in [0, 100, 200] {
+          for thickness in [0.2, 3.0] { samples.push(Sample { book, angle, cut_for, thickness }) }
+        }
+      }
+    }
+  }
+
+  samples
+}

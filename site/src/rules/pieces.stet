@@ -3,7 +3,7 @@
 // A score is cut partway through the outside of its fold, so the card hinges on the inside face
 // and each panel keeps its length. The section's panels already stop short to allow for that.
 import ./cradle { Section }
-import ./geometry { Bounds, Point, bounds_of, point }
+import ./geometry { Bounds, Point, bounds_of, point, tan }
 
 const depth_per_rib = 130.0
 const rib_tab = 8.0
@@ -11,6 +11,9 @@ const chamfer = 3.0
 
 // Room for glue between the deck's tabs and the notches that the ribs have for them.
 const clearance = 0.5
+
+// The card that's left between the slit beside a rib's tab and the rib's sloping edge.
+const least_neck = 1.0
 
 pub data Line { from: Point, to: Point }
 
@@ -90,7 +93,7 @@ pub fn rib(section: Section) -> Piece {
   var piece = Piece { outline: [] }
   for i, corner in profile {
     piece.outline.push(corner)
-    if tabbed_edges.has(i) { piece.add_rib_tab(corner, profile[i + 1], section.card) }
+    if tabbed_edges.has(i) { piece.add_rib_tab(profile, i, section.card) }
   }
 
   foot = profile[7].midway_to(profile[8]).toward(-90.0, section.card + 4.5)
@@ -99,16 +102,25 @@ pub fn rib(section: Section) -> Piece {
 }
 
 // The score is a card's thickness in from the edge, so the folded tab ends up flush with that edge.
-fn Piece.add_rib_tab(edit self, from: Point, to: Point, card: F64) {
+fn Piece.add_rib_tab(edit self, profile: [Point], edge: Int, card: F64) {
+  (from, to) = (profile[edge], profile[edge + 1])
+  (previous, next) = (profile[(edge - 1).floor_mod(profile.size)], profile[edge + 2])
   heading = from.heading_to(to)
-  margin = from.distance_to(to) / 5.0
-  (start, end) = (from.toward(heading, margin), to.toward(heading, -margin))
+  start = from.toward(heading, tab_margin(from, to, previous, card))
+  end = to.toward(heading, -tab_margin(to, from, next, card))
   line = Line { from: start.toward(heading + 90.0, card), to: end.toward(heading + 90.0, card) }
   tab = tab_on(line.to, line.from, rib_tab).reversed()
 
   @outline += [start] + tab + [end]
   @scores.push(Score { line, bend: 90.0 })
   @glue.push(tab)
+}
+
+// How far a tab keeps from `corner`, whose other edge runs to `beyond`. Where a rib comes to a
+// sharp tip, a slit that was any nearer would cut the tip off.
+fn tab_margin(corner: Point, far_end: Point, beyond: Point, card: F64) -> F64 {
+  widening = tan(corner.heading_to(beyond) - corner.heading_to(far_end)).abs()
+  max(corner.distance_to(far_end) / 5.0, (card + least_neck) / widening)
 }
 
 // A tapered tab, a quarter turn on from the heading of its score.

@@ -48,6 +48,7 @@ pub data Fit { lifted: Side?, gap: F64, opens_to: Int }
 
 pub fn fit(cradle: Cradle, opening: Opening) -> Fit {
   claim result.opens_to >= 10 * cradle.angle
+  claim if opening == cradle.cut_for { result.gap == 0.0 and result.opens_to == 10 * cradle.angle }
 
   lifted = lifted_side(cradle, F64(opening))
   cover = rest(cradle, lifted else :front, F64(opening))
@@ -64,6 +65,11 @@ fn tenths_up(amount: F64) -> Size {
 }
 
 pub type Support = supported | hanging | past_limit
+
+// The book is within its limit, however far a cover droops, and no cover hangs.
+pub spec fn suits(cradle: Cradle, opening: Opening, tolerance: Tolerance) -> Bool {
+  fit(cradle, opening).opens_to <= 10 * cradle.book.limit and fit(cradle, opening).gap <= tolerance
+}
 
 pub fn support(cradle: Cradle, opening: Opening, tolerance: Tolerance) -> Support {
   figures = fit(cradle, opening)

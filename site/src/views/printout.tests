@@ -103,3 +103,19 @@ test "each sheet has every piece that crosses it, as the map numbers them" {
   mark = tab.bounding_boxes(css("{second} .join circle"))[5]
   expect measures(mark.x - paper.x, 2.5) and measures(mark.y - paper.y, 236.5)
 }
+
+test "the printed range of openings stops where a droop would pass the limit" {
+  // A leaf lifts a joint 0.4 mm, which over 150 mm is 0.153°. Six fit in the spare degree, though
+  // the gap would allow dozens.
+  tab = open_octavo([100], limit: 180)
+  enter(tab, "Cradle angle", "179")
+  enter(tab, "Largest gap", "15")
+  tab.set_printing(true)
+  expect tab.has_text(css(".keep"), "Cradle A suits any opening from pp. 188–189 to pp. 212–213.")
+
+  tab.set_printing(false)
+  enter(tab, "Openings to add", "188, 213")
+  expect tab.is_enabled("Print Cradle A")
+  enter(tab, "Openings to add", "187, 214")
+  expect is_refused(tab)
+}

@@ -16,3 +16,9 @@ test "a droop at any of a cradle's openings refuses it, but not the book's other
   expect approve(plan, each(0, 1, 2), 1.0) is none
   expect approve(plan, 3, 1.0)?.openings == [20]
 }
+
+test "a job has its own cradle's openings, in the order that they're shown" {
+  plan = plan_of([152, 20, 150, 22], 110)
+  expect approve(plan, each(0, 2), 1.0)?.openings == [152, 150]
+  expect approve(plan, each(1, 3), 1.0)?.openings == [20, 22]
+}

@@ -47,7 +47,7 @@ fn droop(cradle: Cradle, gap: F64, run: F64) -> F64 {
 pub data Fit { lifted: Side?, gap: F64, opens_to: Int }
 
 pub fn fit(cradle: Cradle, opening: Opening) -> Fit {
-  claim result.opens_to >= 10 * cradle.angle
+  claim result.gap >= 0.0 and result.opens_to >= 10 * cradle.angle
   claim if opening == cradle.cut_for { result.gap == 0.0 and result.opens_to == 10 * cradle.angle }
 
   lifted = lifted_side(cradle, F64(opening))

@@ -2,7 +2,6 @@
 // it.
 import ../rules/exhibit { Exhibit }
 import ../rules/print_job { PrintJob }
-import ../rules/resting { fit }
 import ../rules/sheets { Paper }
 import ./pattern_lines { Legend, PieceLines }
 import ./words { extent, reach_of }
@@ -33,16 +32,14 @@ pub view Instructions(job: PrintJob, exhibit: Exhibit, name: Str, paper: Paper) 
 }
 
 pub view Purpose(job: PrintJob, exhibit: Exhibit) {
-  hanging = job.openings.filter(it => fit(job.cradle, it).gap > exhibit.tolerance)
-
   <p class="purpose">
     "It’s cut for {job.openings.map(it => exhibit.write(it)).join(", ")}. "
     "Its angle is {job.cradle.angle}°, and the book’s limit is {job.cradle.book.limit}°. "
     "Cut it from {job.card} mm card. The longest piece is {extent(job.pattern.deck.bounds())}."
   </p>
-  if not hanging.is_empty() {
+  if not job.hanging.is_empty() {
     <p class="caution">
-      "A cover will hang unsupported at {hanging.map(it => exhibit.write(it)).join(", ")}."
+      "A cover will hang unsupported at {job.hanging.map(it => exhibit.write(it)).join(", ")}."
     </p>
   }
 }

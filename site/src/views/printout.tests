@@ -119,3 +119,17 @@ test "the printed range of openings stops where a droop would pass the limit" {
   enter(tab, "Openings to add", "187, 214")
   expect is_refused(tab)
 }
+
+test "the printout warns of each gap that's over the conservator's, and of none that's just at it" {
+  tab = open_octavo([110, 100, 90], limit: 180)
+  enter(tab, "Largest gap", "4.1")
+  tab.set_printing(true)
+  expect tab.has_text(css(".purpose"), "It’s cut for pp. 220–221, pp. 200–201, pp. 180–181.")
+  expect not tab.is_visible(css(".caution"))
+
+  tab.set_printing(false)
+  enter(tab, "Largest gap", "4")
+  tab.set_printing(true)
+  expect tab.texts(css(".caution"))
+    == ["A cover will hang unsupported at pp. 220–221, pp. 180–181."]
+}

@@ -61,6 +61,11 @@ pub type Outcome = designed(Design) | blocked(Problem)
 
 pub fn Exhibit.outcome(self) -> Outcome {
   claim if result is :designed(design) { @run().is_planned_by(design.plan) }
+  claim if result is :designed(design) and @angle is some(chosen) { design.plan.angle == chosen }
+  claim (result is :designed(_))
+    == (not @openings.is_empty()
+      and @openings.all(it => it <= @book.leaves)
+      and @card <= thickest_card(@book))
 
   if @problem() is some(problem) { return :blocked(problem) }
   choices = @run().choices(@angle)
@@ -69,6 +74,10 @@ pub fn Exhibit.outcome(self) -> Outcome {
 }
 
 pub fn Exhibit.run(self) -> Run {
+  claim identical(result.book, @book)
+    and result.openings == @openings
+    and result.tolerance == @tolerance
+
   Run { book: @book, openings: @openings, tolerance: @tolerance }
 }
 

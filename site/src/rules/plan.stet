@@ -9,14 +9,22 @@ const narrowest_readable_angle = 75
 
 // What a book has to get through. The openings are in the order that they're shown, and may repeat.
 pub data Run { book: Book, openings: List<Opening>, tolerance: Tolerance }
-  where not openings.is_empty()
+  where not openings.is_empty() and openings.all(it => it <= book.leaves)
 
 // One opening of the run, and the cradle that holds it.
 pub data Turn { opening: Opening, cradle: Cradle }
 
 pub fn Turn.fit(self) -> Fit { fit(@cradle, @opening) }
 
-pub data Plan { angle: Angle, tolerance: Tolerance, turns: List<Turn> }
+pub type Plan {
+  pub readonly angle: Angle,
+  pub readonly tolerance: Tolerance,
+  pub readonly turns: List<Turn>,
+}
+  // A plan's cradles differ only in where they're cut, so that's enough to tell them apart.
+  claim every turn in @turns {
+    turn.cradle.angle == @angle and identical(turn.cradle.book, @turns[0].cradle.book)
+  }
 
 pub fn Plan.support(self, turn: Turn) -> Support { support(turn.cradle, turn.opening, @tolerance) }
 
@@ -26,9 +34,18 @@ pub fn Plan.lasts(self) -> Bool { @turns.all(turn => @support(turn) == :supporte
 
 // The different cradles, in the order that they're first needed.
 pub fn Plan.cradles(self) -> List<Cradle> {
+  claim result.map(cradle => cradle.cut_for).all_distinct(cut => cut)
+  claim every cradle in result {
+    any turn in @turns { identical(turn.cradle, cradle) }
+  }
+
+  claim every turn in @turns {
+    any cradle in result { identical(turn.cradle, cradle) }
+  }
+
   var cradles = List<Cradle>()
   for turn in @turns {
-    if not cradles.has(turn.cradle) { cradles.push(turn.cradle) }
+    if cradles.all(it => it.cut_for != turn.cradle.cut_for) { cradles.push(turn.cradle) }
   }
 
   cradles
@@ -44,30 +61,46 @@ pub data Choices { single: Plan, fitted: Plan }
 // With no `angle`, each plan takes the widest one that keeps the book within its limit.
 pub fn Run.choices(self, angle: Angle?) -> Choices {
   claim @is_planned_by(result.single) and @is_planned_by(result.fitted)
+  claim if angle is some(chosen) {
+    result.single.angle == chosen and result.fitted.angle == chosen
+  }
 
   single = @single_plan(angle else @widest_safe_angle(it => @single_plan(it)))
   if single.lasts() { return Choices { single, fitted: single } }
   Choices { single, fitted: @fitted_plan(angle else @widest_safe_angle(it => @fitted_plan(it))) }
 }
 
-// The plan has every opening of the run, in order, each in a cradle for this book.
+// The plan has every opening of the run, in order, each in a cradle for this book, and it's judged
+// by the run's tolerance.
 pub spec fn Run.is_planned_by(self, plan: Plan) -> Bool {
-  plan.turns.size == @openings.size and every i, turn in plan.turns {
-    turn.opening == @openings[i] and identical(turn.cradle.book, @book)
-  }
+  plan.tolerance == @tolerance
+    and plan.turns.size == @openings.size
+    and every i, turn in plan.turns {
+      turn.opening == @openings[i] and identical(turn.cradle.book, @book)
+    }
 }
 
 // A narrower book moves its joints less, so it may need only one cradle where a wide one needs two.
 pub fn Run.widest_angle_for_one_cradle(self) -> Angle? {
+  claim if result is some(angle) { @single_plan(angle).lasts() }
+
   @widest_angle(angle => angle >= narrowest_readable_angle and @single_plan(angle).lasts())
 }
 
 // If no angle is safe, the narrowest shows how near the book can get.
 fn Run.widest_safe_angle(self, plan_at: fn(Angle) -> Plan) -> Angle {
+  claim result <= @book.limit and (plan_at(result).is_safe() or result == narrowest_angle)
+  claim every wider in result + 1..=@book.limit { not plan_at(wider).is_safe() }
+
   @widest_angle(angle => plan_at(angle).is_safe()) else narrowest_angle
 }
 
 fn Run.widest_angle(self, will_do: fn(Angle) -> Bool) -> Angle? {
+  claim if result is some(found) { found <= @book.limit and will_do(found) }
+  claim every angle in narrowest_angle..=@book.limit {
+    if will_do(angle) { angle <= (result else 0) }
+  }
+
   for angle in reverse narrowest_angle..=@book.limit {
     if will_do(angle) { return angle }
   }
@@ -76,11 +109,15 @@ fn Run.widest_angle(self, will_do: fn(Angle) -> Bool) -> Angle? {
 }
 
 fn Run.single_plan(self, angle: Angle) -> Plan {
+  claim @is_planned_by(result) and result.angle == angle
+
   cradle = @best_cradle(angle, @openings)
   Plan { angle, tolerance: @tolerance, turns: @openings.map(opening => Turn { opening, cradle }) }
 }
 
 fn Run.fitted_plan(self, angle: Angle) -> Plan {
+  claim @is_planned_by(result) and result.angle == angle
+
   spans = @openings.map(opening => @cuts_that_hold(angle, opening))
   places = fewest_places(spans)
   groups = spans.map(span => places.find_where(place => span.has(place)))
@@ -101,6 +138,8 @@ fn Run.fitted_plan(self, angle: Angle) -> Plan {
 
 // The cradle whose worst gap is least, which is where the first and last openings hang alike.
 fn Run.best_cradle(self, angle: Angle, openings: [Opening]) -> Cradle {
+  claim identical(result.book, @book) and result.angle == angle
+
   (some(first), some(last)) = (openings.min(), openings.max()) else panic("a group isn't empty")
   early = furthest(first, last, cut => {
     cradle = @cradle(angle, cut)

@@ -51,6 +51,30 @@ fn generated_run(book: Book, places: [Opening], tolerance: Tolerance) -> Run {
   Run { book, openings: places.map(it => within(book, it)), tolerance }
 }
 
+test "the angle that's found is the widest that's safe" (
+  book: Book,
+  places: [Opening; 3],
+  tolerance: Tolerance,
+) {
+  run = generated_run(book, places, tolerance)
+  found = run.choices(none)
+  expect [found.single, found.fitted].all(plan => plan.is_safe() or plan.angle == narrowest_angle)
+  for angle in narrowest_angle..=180 {
+    chosen = run.choices(angle)
+    if chosen.single.is_safe() { expect angle <= found.single.angle }
+    if chosen.fitted.is_safe() and not found.single.lasts() { expect angle <= found.fitted.angle }
+  }
+}
+
+test "when one cradle leaves a cover hanging, she's offered more" (
+  book: Book,
+  places: [Opening; 3],
+  tolerance: Tolerance,
+) {
+  found = generated_run(book, places, tolerance).choices(none)
+  if found.single.is_safe() and not found.single.lasts() { expect found.fitted.cradles().size > 1 }
+}
+
 fn worst_gap(cradle: Cradle, openings: [Opening]) -> F64 {
   var worst = 0.0
   for opening in openings { worst = max(worst, fit(cradle, opening).gap) }

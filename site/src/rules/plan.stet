@@ -4,6 +4,8 @@ import ./cradle { Cradle }
 import ./resting { Fit, Support, Tolerance, fit, rest, suits, support }
 import ./spans { Span, fewest_places }
 
+part proofs/plan
+
 // A visitor can hardly see into a book that's open less than this.
 const narrowest_readable_angle = 75
 
@@ -80,6 +82,67 @@ pub spec fn Run.is_planned_by(self, plan: Plan) -> Bool {
     }
 }
 
+// No cover hangs at `opening`, in the cradle that's cut for `cut`.
+pub spec fn Run.holds(self, angle: Angle, cut: Opening, opening: Opening) -> Bool {
+  opaque
+  fit(@cradle(angle, cut), opening).gap <= @tolerance
+}
+
+pub spec fn Run.holds_all(self, angle: Angle, cut: Opening, openings: [Opening]) -> Bool {
+  every opening in openings { @holds(angle, cut, opening) }
+}
+
+// If one cradle at the plan's angle could hold every opening, the plan leaves no cover hanging.
+pub spec fn Run.hangs_only_if_it_must(self, plan: Plan) -> Bool {
+  every cut in 0..=@book.leaves {
+    if @gaps_are_orderly(plan.angle) and @holds_all(plan.angle, cut, @openings) {
+      every turn in plan.turns { @holds(plan.angle, turn.cradle.cut_for, turn.opening) }
+    }
+  }
+}
+
+// What the planner takes on trust about the trigonometry, which the prover can't follow. It's
+// tested in plan.tests.
+pub spec fn Run.gaps_are_orderly(self, angle: Angle) -> Bool {
+  opaque
+  @nearer_holds(angle) and @smaller_holds(angle)
+}
+
+// Bringing an opening and a cut nearer to each other never makes a cover hang.
+spec fn Run.nearer_holds(self, angle: Angle) -> Bool {
+  opaque
+  every cut in 0..=@book.leaves {
+    every opening in 0..=@book.leaves {
+      every between in min(cut, opening)..=max(cut, opening) {
+        if @holds(angle, cut, opening) {
+          @holds(angle, between, opening) and @holds(angle, cut, between)
+        }
+      }
+    }
+  }
+}
+
+// Rounding keeps the order of gaps, so one that's held is smaller than one that hangs.
+spec fn Run.smaller_holds(self, angle: Angle) -> Bool {
+  opaque
+  every cut in 0..=@book.leaves {
+    every opening in 0..=@book.leaves {
+      every other_cut in 0..=@book.leaves {
+        every other in 0..=@book.leaves {
+          if @holds(angle, cut, opening) and not @holds(angle, other_cut, other) {
+            @gap(angle, cut, opening) < @gap(angle, other_cut, other)
+          }
+        }
+      }
+    }
+  }
+}
+
+spec fn Run.gap(self, angle: Angle, cut: Opening, opening: Opening) -> F64 {
+  opaque
+  exact_gap(@cradle(angle, cut), opening)
+}
+
 // A narrower book moves its joints less, so it may need only one cradle where a wide one needs two.
 pub fn Run.widest_angle_for_one_cradle(self) -> Angle? {
   claim if result is some(angle) { @single_plan(angle).lasts() }
@@ -110,6 +173,7 @@ fn Run.widest_angle(self, will_do: fn(Angle) -> Bool) -> Angle? {
 
 fn Run.single_plan(self, angle: Angle) -> Plan {
   claim @is_planned_by(result) and result.angle == angle
+  claim @hangs_only_if_it_must(result)
 
   cradle = @best_cradle(angle, @openings)
   Plan { angle, tolerance: @tolerance, turns: @openings.map(opening => Turn { opening, cradle }) }
@@ -138,7 +202,17 @@ fn Run.fitted_plan(self, angle: Angle) -> Plan {
 
 // The cradle whose worst gap is least, which is where the first and last openings hang alike.
 fn Run.best_cradle(self, angle: Angle, openings: [Opening]) -> Cradle {
+  proved require every opening in openings { opening <= @book.leaves }
+
   claim identical(result.book, @book) and result.angle == angle
+  claim result.cut_for <= @book.leaves
+
+  // If any cradle holds all of these openings, this one does.
+  claim every cut in 0..=@book.leaves {
+    if @gaps_are_orderly(angle) and @holds_all(angle, cut, openings) {
+      @holds_all(angle, result.cut_for, openings)
+    }
+  }
 
   (some(first), some(last)) = (openings.min(), openings.max()) else panic("a group isn't empty")
   early = furthest(first, last, cut => {
@@ -147,7 +221,9 @@ fn Run.best_cradle(self, angle: Angle, openings: [Opening]) -> Cradle {
   })
 
   (before, after) = (@cradle(angle, early), @cradle(angle, min(early + 1, last)))
-  if exact_gap(before, last) <= exact_gap(after, first) { before } else { after }
+  best = if exact_gap(before, last) <= exact_gap(after, first) { before } else { after }
+  proof balanced_cut_holds(self, angle, openings, first, last, early, best.cut_for)
+  best
 }
 
 fn exact_gap(cradle: Cradle, opening: Opening) -> F64 {
@@ -202,9 +278,16 @@ fn span_around(middle: Opening, book: Book, holds: fn(Opening) -> Bool) -> Span 
 
 // How far from `start` toward `end` a condition holds, if it holds at `start` and fails only once.
 fn furthest(start: Opening, end: Opening, holds: fn(Opening) -> Bool) -> Opening {
+  claim min(start, end) <= result <= max(start, end)
+  claim result == start or holds(result)
+  claim result == end or not holds(if start < end { result + 1 } else { result - 1 })
+
   if holds(end) { return end }
   var good = start, bad = end
   while (bad - good).abs() > 1 {
+    invariant start <= good <= bad <= end or end <= bad <= good <= start
+    invariant (good != bad or start == end) and (good == start or holds(good)) and not holds(bad)
+
     middle = (good + bad) / 2
     if holds(middle) { good = middle } else { bad = middle }
   }

@@ -1,4 +1,4 @@
-import ./fixtures { octavo, within }
+import ./fixtures { extremes, octavo, within }
 
 fn run_of(openings: [Opening], limit: Angle = 120) -> Run {
   Run { book: Book { ..octavo, limit }, openings, tolerance: 3.0 }
@@ -129,5 +129,44 @@ test "a cradle's reach is just the openings that it supports" (
   span = reach(cradle, tolerance) else panic("it's within the limit")
   for opening in 0..=book.leaves {
     expect span.has(opening) == (support(cradle, opening, tolerance) == :supported)
+  }
+}
+
+// These two tests try what `gaps_are_orderly` assumes. One has every cut and opening of a short
+// book.
+test "the gaps are orderly at the ends of every range" {
+  sample = each(
+    extremes().filter(it => it.cut_for == 0 and it.thickness == 3.0 and it.book.height == 40.0)
+  )
+  expect_orderly_gaps(Book { ..sample.book, leaves: 40 }, sample.angle, List.filled_by(41, i => i))
+
+  // In the longest book, a leaf makes so little difference that rounding could upset the order.
+  places: List<Opening> = [0, 1, 2, 3, 2499, 2500, 2501, 4997, 4998, 4999, 5000]
+  expect_orderly_gaps(Book { ..sample.book, leaves: 5000 }, sample.angle, places)
+}
+
+test "and they are in any book" (book: Book, angle: Angle, places: [Opening; 6]) {
+  with_neighbors = places.flat_map(it => [within(book, it), min(within(book, it) + 1, book.leaves)])
+  expect_orderly_gaps(book, angle, with_neighbors.sorted().map(it => Opening(it)))
+}
+
+// This compares the gaps themselves, so it covers every tolerance.
+fn expect_orderly_gaps(book: Book, angle: Angle, places: [Opening]) {
+  var gaps = List<(F64, F64)>()
+  for i, cut_for in places {
+    cradle = Cradle { book, angle, cut_for }
+    for j, opening in places {
+      gap = fit(cradle, opening).gap
+      step = (j - i).clamp(-1, 1)
+      expect fit(cradle, places[j - step]).gap <= gap
+      expect fit(Cradle { ..cradle, cut_for: places[i + step] }, opening).gap <= gap
+      gaps.push((exact_gap(cradle, opening), gap))
+    }
+  }
+
+  gaps.sort_with((one, other) => one.0 < other.0)
+  for i in 1..gaps.size {
+    (smaller, larger) = (gaps[i - 1], gaps[i])
+    expect if smaller.0 == larger.0 { smaller.1 == larger.1 } else { smaller.1 <= larger.1 }
   }
 }

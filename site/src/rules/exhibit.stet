@@ -67,6 +67,22 @@ pub fn Exhibit.outcome(self) -> Outcome {
       and @openings.all(it => it <= @book.leaves)
       and @card <= thickest_card(@book))
 
+  // The number that she's told is that of the cradles that she gets once she accepts more than one.
+  claim if result is :designed(design) {
+    fitted = @run().choices(@angle).fitted
+    design.needed == fitted.cradles().size and @run().has_fewest_cradles(fitted)
+  }
+
+  claim if result is :designed(design) and (design.plan.lasts() or not @has_one_cradle) {
+    identical(design.plan, @run().choices(@angle).fitted)
+  }
+
+  // She's told that one cradle won't last only if none at that angle would.
+  claim if result is :designed(design) and @has_one_cradle {
+    single = @run().choices(@angle).single
+    identical(design.plan, single) and @run().hangs_only_if_it_must(single)
+  }
+
   if @problem() is some(problem) { return :blocked(problem) }
   choices = @run().choices(@angle)
   plan = if @has_one_cradle { choices.single } else { choices.fitted }
@@ -97,6 +113,12 @@ pub fn Design.verdict(self) -> Verdict {
   // She's told that her cradles will last just when no cover hangs and the book isn't strained.
   claim (result is :one_lasts | :several_last) == every turn in @plan.turns {
     turn.fit().gap <= @plan.tolerance and turn.fit().opens_to <= 10 * turn.cradle.book.limit
+  }
+
+  claim (result == :past_limit)
+    == any turn in @plan.turns { turn.fit().opens_to > 10 * turn.cradle.book.limit }
+  claim if result is :one_lasts | :several_last {
+    (result == :one_lasts) == (@plan.cradles().size == 1)
   }
 
   if not @plan.is_safe() { return :past_limit }

@@ -2,7 +2,7 @@
 import ./book { Angle, Book, Opening, Side, narrowest_angle }
 import ./cradle { Cradle }
 import ./resting { Fit, Support, Tolerance, fit, rest, suits, support }
-import ./spans { Span, fewest_places }
+import ./spans { Span, fewest_places, none_has_fewer }
 
 part proofs/plan
 
@@ -63,6 +63,10 @@ pub data Choices { single: Plan, fitted: Plan }
 // With no `angle`, each plan takes the widest one that keeps the book within its limit.
 pub fn Run.choices(self, angle: Angle?) -> Choices {
   claim @is_planned_by(result.single) and @is_planned_by(result.fitted)
+  claim @hangs_only_if_it_must(result.single)
+  claim @has_fewest_cradles(result.fitted)
+  claim result.single.cradles().size == 1
+  claim if result.single.lasts() { identical(result.fitted, result.single) }
   claim if angle is some(chosen) {
     result.single.angle == chosen and result.fitted.angle == chosen
   }
@@ -94,10 +98,31 @@ pub spec fn Run.holds_all(self, angle: Angle, cut: Opening, openings: [Opening])
 
 // If one cradle at the plan's angle could hold every opening, the plan leaves no cover hanging.
 pub spec fn Run.hangs_only_if_it_must(self, plan: Plan) -> Bool {
+  opaque
   every cut in 0..=@book.leaves {
     if @gaps_are_orderly(plan.angle) and @holds_all(plan.angle, cut, @openings) {
       every turn in plan.turns { @holds(plan.angle, turn.cradle.cut_for, turn.opening) }
     }
+  }
+}
+
+// No cover hangs in the plan, and no smaller set of cradles at its angle could do that.
+pub spec fn Run.has_fewest_cradles(self, plan: Plan) -> Bool {
+  if @gaps_are_orderly(plan.angle) {
+    (every turn in plan.turns { @holds(plan.angle, turn.cradle.cut_for, turn.opening) })
+      and @takes_at_least(plan.angle, plan.cradles().size)
+  }
+}
+
+pub spec fn Run.takes_at_least(self, angle: Angle, count: Int) -> Bool {
+  every cuts: List<Opening> {
+    if @is_held_by(angle, cuts) { cuts.size >= count }
+  }
+}
+
+spec fn Run.is_held_by(self, angle: Angle, cuts: [Opening]) -> Bool {
+  every opening in @openings {
+    any cut in cuts { cut <= @book.leaves and @holds(angle, cut, opening) }
   }
 }
 
@@ -173,6 +198,7 @@ fn Run.widest_angle(self, will_do: fn(Angle) -> Bool) -> Angle? {
 
 fn Run.single_plan(self, angle: Angle) -> Plan {
   claim @is_planned_by(result) and result.angle == angle
+  claim result.cradles().size == 1
   claim @hangs_only_if_it_must(result)
 
   cradle = @best_cradle(angle, @openings)
@@ -181,23 +207,53 @@ fn Run.single_plan(self, angle: Angle) -> Plan {
 
 fn Run.fitted_plan(self, angle: Angle) -> Plan {
   claim @is_planned_by(result) and result.angle == angle
+  claim @has_fewest_cradles(result)
 
   spans = @openings.map(opening => @cuts_that_hold(angle, opening))
   places = fewest_places(spans)
-  groups = spans.map(span => places.find_where(place => span.has(place)))
+  proof places_are_fewest(self, angle, spans)
+  groups = spans.map(
+    span => places.first_where(place => span.has(place)) else panic("each span has a place")
+  )
 
   // The places sort the openings into groups. Each is at the very end of a span, so a group's
   // cradle is cut afresh, for the middle of its openings.
   turns = List.filled_by(@openings.size, at => {
-    var sharing = List<Opening>()
-    for i, opening in @openings {
-      if groups[i] == groups[at] { sharing.push(opening) }
-    }
-
-    Turn { opening: @openings[at], cradle: @best_cradle(angle, sharing) }
+    Turn { opening: @openings[at], cradle: @cradle_of_group(angle, groups, groups[at]) }
   })
 
-  Plan { angle, tolerance: @tolerance, turns }
+  plan = Plan { angle, tolerance: @tolerance, turns }
+  proof one_cradle_per_group(plan, groups, places)
+  plan
+}
+
+// `groups` has a place for each opening of the run.
+fn Run.cradle_of_group(self, angle: Angle, groups: [Opening], place: Opening) -> Cradle {
+  require groups.size == @openings.size
+
+  claim identical(result.book, @book) and result.angle == angle and result.cut_for <= @book.leaves
+  claim if @gaps_are_orderly(angle)
+      and place <= @book.leaves
+      and (every i, opening in @openings { @holds(angle, groups[i], opening) }) {
+    every i, opening in @openings {
+      if groups[i] == place { @holds(angle, result.cut_for, opening) }
+    }
+  }
+
+  var sharing = List<Opening>()
+  for i, opening in @openings {
+    invariant every it in sharing {
+      any j in 0..i { groups[j] == place and @openings[j] == it }
+    }
+
+    invariant every j in 0..i {
+      if groups[j] == place { sharing.has(@openings[j]) }
+    }
+
+    if groups[i] == place { sharing.push(opening) }
+  }
+
+  @best_cradle(angle, sharing)
 }
 
 // The cradle whose worst gap is least, which is where the first and last openings hang alike.
@@ -235,7 +291,12 @@ fn Run.cradle(self, angle: Angle, cut_for: Opening) -> Cradle {
 }
 
 fn Run.cuts_that_hold(self, angle: Angle, opening: Opening) -> Span {
-  span_around(opening, @book, cut => fit(@cradle(angle, cut), opening).gap <= @tolerance)
+  require opening <= @book.leaves
+  claim @is_span_of(angle, opening, result)
+
+  span = span_around(opening, @book, cut => fit(@cradle(angle, cut), opening).gap <= @tolerance)
+  proof search_finds_the_span(self, angle, opening, span)
+  span
 }
 
 // The stretch of openings that a cradle suits, planned or not. It's none for one that's too wide.

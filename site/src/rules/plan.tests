@@ -170,3 +170,11 @@ fn expect_orderly_gaps(book: Book, angle: Angle, places: [Opening]) {
     expect if smaller.0 == larger.0 { smaller.1 == larger.1 } else { smaller.1 <= larger.1 }
   }
 }
+
+// If a slip made `gaps_are_orderly` false, the claims that assume it would say nothing. So this
+// tries its very words, which only a short book is quick enough for.
+fn short_run(book: Book, angle: Angle, tolerance: Tolerance) -> Run {
+  tested claim result.gaps_are_orderly(angle)
+
+  Run { book: Book { ..book, leaves: 4, limit: angle }, openings: [0], tolerance }
+}

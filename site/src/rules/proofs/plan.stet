@@ -65,3 +65,69 @@ proof fn balanced_cut_holds(
     }
   }
 }
+
+// The span has just the cuts that hold the opening.
+spec fn Run.is_span_of(self, angle: Angle, opening: Opening, span: Span) -> Bool {
+  span.last <= @book.leaves and every cut in 0..=@book.leaves {
+    if @gaps_are_orderly(angle) { span.has(cut) == @holds(angle, cut, opening) }
+  }
+}
+
+proof fn own_cut_holds(run: Run, angle: Angle, opening: Opening) {
+  claim run.holds(angle, opening, opening)
+}
+
+proof fn search_finds_the_span(run: Run, angle: Angle, opening: Opening, span: Span) {
+  require span.first <= opening <= span.last <= run.book.leaves
+  require span.first == opening or run.holds(angle, span.first, opening)
+  require span.last == opening or run.holds(angle, span.last, opening)
+  require span.first == 0 or not run.holds(angle, span.first - 1, opening)
+  require span.last == run.book.leaves or not run.holds(angle, span.last + 1, opening)
+  claim run.is_span_of(angle, opening, span)
+
+  prove every cut in 0..=run.book.leaves {
+    if run.gaps_are_orderly(angle) { span.has(cut) == run.holds(angle, cut, opening) }
+  } by {
+    own_cut_holds(run, angle, opening)
+    nearer(run, angle, span.first, cut, opening)
+    nearer(run, angle, span.last, cut, opening)
+    nearer(run, angle, cut, max(span.first - 1, 0), opening)
+    nearer(run, angle, cut, min(span.last + 1, run.book.leaves), opening)
+  }
+}
+
+proof fn places_are_fewest(run: Run, angle: Angle, spans: [Span]) {
+  require spans.size == run.openings.size
+  require every i, span in spans { run.is_span_of(angle, run.openings[i], span) }
+  claim if run.gaps_are_orderly(angle) { run.takes_at_least(angle, fewest_places(spans).size) }
+
+  prove every cuts: List<Opening> {
+    if run.gaps_are_orderly(angle) and run.is_held_by(angle, cuts) {
+      cuts.size >= fewest_places(spans).size
+    }
+  } by {
+    none_has_fewer(spans, cuts)
+  }
+}
+
+proof fn one_cradle_per_group(plan: Plan, groups: [Opening], places: [Opening]) {
+  require groups.size == plan.turns.size, every place in groups { places.has(place) }
+  require every i, one in plan.turns {
+    every j, other in plan.turns {
+      if groups[i] == groups[j] { one.cradle.cut_for == other.cradle.cut_for }
+    }
+  }
+
+  claim plan.cradles().size <= places.size
+
+  cuts = plan.cradles().map(cradle => cradle.cut_for)
+  prove every cut in cuts {
+    any turn in plan.turns { turn.cradle.cut_for == cut }
+  }
+
+  pigeonhole(cuts, cut => group_of(plan, groups, cut), places)
+}
+
+spec fn group_of(plan: Plan, groups: [Opening], cut: Opening) -> Opening {
+  groups.get(plan.turns.find_where(turn => turn.cradle.cut_for == cut) else 0) else 0
+}

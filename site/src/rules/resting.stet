@@ -20,8 +20,7 @@ pub fn rest(cradle: Cradle, side: Side, turned: F64) -> Rest {
   seated = cradle.seat(side.other())
   joint = seated.toward(-cradle.spine_tilt(turned), side.sign * cradle.book.spine())
   gap = max(seat.distance_along(outward(side, cradle.pitch() + 90.0), joint), 0.0)
-  run = joint.distance_along(outward(side, cradle.pitch()), cradle.edge(side))
-  Rest { joint, gap, droop: droop(cradle, gap, run) }
+  Rest { joint, gap, droop: droop(cradle, side, joint, gap) }
 }
 
 // The side that has fewer leaves than the cradle was cut for.
@@ -31,15 +30,26 @@ fn lifted_side(cradle: Cradle, turned: F64) -> Side? {
   none
 }
 
-// `run` is how much slope there is between the joint and the top edge.
-fn droop(cradle: Cradle, gap: F64, run: F64) -> F64 {
+fn droop(cradle: Cradle, side: Side, joint: Point, gap: F64) -> F64 {
+  // This is how much slope there is between the joint and the top edge.
+  run = joint.distance_along(outward(side, cradle.pitch()), cradle.edge(side))
   width = cradle.book.width
   straight_down = 90.0 + cradle.pitch()
   lands_on_edge = gap.hypot(run) <= width
   lands_on_slope = run > 0.0 and gap <= width
 
   if lands_on_edge { return min(gap.atan2(run).to_degrees(), straight_down) }
-  if lands_on_slope { (gap / width).asin().to_degrees() } else { straight_down }
+  if not lands_on_slope { return straight_down }
+  to_slope = (gap / width).asin().to_degrees()
+  bed_rise = -side.sign * cradle.bed_tilt()
+  if bed_rise <= cradle.pitch() { return to_slope }
+
+  // A very thick book can draw a cover in so far that it misses its slope. Here the bed falls away
+  // from the slope, so the cover goes on down to that.
+  above_bed = max(cradle.seat(side).distance_along(outward(side, bed_rise + 90.0), joint), 0.0)
+  if above_bed > width { return straight_down }
+  to_bed = (above_bed / width).asin().to_degrees() + cradle.pitch() - bed_rise
+  max(to_slope, to_bed)
 }
 
 // The figures that a cradle is judged by. Both are rounded up to a tenth, so that neither looks

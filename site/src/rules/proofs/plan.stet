@@ -89,10 +89,12 @@ proof fn search_finds_the_span(run: Run, angle: Angle, opening: Opening, span: S
     if run.gaps_are_orderly(angle) { span.has(cut) == run.holds(angle, cut, opening) }
   } by {
     own_cut_holds(run, angle, opening)
-    nearer(run, angle, span.first, cut, opening)
-    nearer(run, angle, span.last, cut, opening)
-    nearer(run, angle, cut, max(span.first - 1, 0), opening)
-    nearer(run, angle, cut, min(span.last + 1, run.book.leaves), opening)
+
+    // A cut inside the span is nearer than one of its ends, which both hold the opening.
+    nearer(run, angle, if cut < opening { span.first } else { span.last }, cut, opening)
+
+    // A cut outside it is no nearer than the one just past that end, which doesn't.
+    nearer(run, angle, cut, cut.clamp(span.first - 1, span.last + 1), opening)
   }
 }
 
@@ -121,10 +123,6 @@ proof fn one_cradle_per_group(plan: Plan, groups: [Opening], places: [Opening]) 
   claim plan.cradles().size <= places.size
 
   cuts = plan.cradles().map(cradle => cradle.cut_for)
-  prove every cut in cuts {
-    any turn in plan.turns { turn.cradle.cut_for == cut }
-  }
-
   pigeonhole(cuts, cut => group_of(plan, groups, cut), places)
 }
 

@@ -2,10 +2,11 @@
 
 A web page that designs a cut-and-fold card cradle for a rare book, and says whether that one cradle will support the book through every page turn of an exhibition. It has no server, and keeps its books in the browser. It's written in Stet, whose pages are experimental.
 
-    stet run --watch    # serves the page, and needs Node 22.15 or later
-    stet test           # some tests need Chromium
+    stet run --watch      # serves the page, and needs Node 22.15 or later
+    stet test             # some tests need Chromium
+    stet test --scripts   # also prints to PDFs and checks them, with Python 3.10 or later
     stet prove
-    stet release        # writes the site to site/dist
+    stet release          # writes the site to site/dist
 
 ## Using it
 
@@ -31,27 +32,32 @@ The brief leaves these open. The first deserves a conservator's eye.
 
 ## The rules, and how each is checked
 
-Angles and gaps here are the model's. Its trigonometry is only tested, against answers worked out by hand and on generated books. So is everything that the views draw.
+Angles and gaps here are the model's, as `fit` in resting.stet works them out. Every proof takes them as given, and says nothing about a call that panics. The trigonometry is only tested: against answers worked out by hand, and on generated books, where each cover has to fall until it meets card. What the views draw and write is only tested too, even where they show a proved figure.
 
 **A cradle that opens the book past its limit is never printed.** That's checked on every call of `approve`, in print_job.stet.
-- *Proved:* no print job exists whose cradle is wider than the limit, or lets a cover droop past it at one of the job's openings. A cradle is refused just when one of its planned openings goes past the limit. The page never opens the browser's print dialog without an approval before it.
-- *Tested:* what reaches paper is that job's sheets and nothing else, even by the browser's own Print command.
+- *Proved:* no print job exists whose cradle is wider than the limit, or lets a cover droop past it at one of the job's openings. Those are just the openings that are planned for that cradle, in order. A cradle is refused just when one of them goes past the limit. The page never opens the browser's print dialog without an approval before it.
+- *Proved:* the job's list of hanging covers, which the printed warning gives, has just those of its openings whose gap is over the tolerance.
+- *Proved:* every opening in the range that a cradle "suits" is within the limit and the tolerance, and the range can't be extended at either end.
+- *Tested:* what reaches paper is that job's sheets and nothing else, even by the browser's own Print command, with its own range and warning.
 
 **The pattern folds into the shape on screen, allowing for the card.**
 - *Only tested:* on generated cradles, separate code folds the flat strip along its scores, and every corner lands within 0.001 mm of the cross-section's. The ribs touch the strip's underside, and their tabs lie flush. Page tests compare the printed scores with the drawn panels.
+- *Only tested:* the pieces are assembled, for generated cradles and at the ends of every measurement's range. No card is in the way of other card, no cut crosses itself, and the ribs leave room for glue beside the strip's tabs.
 
 **It prints at true size, black on white, with check rulers and joining marks.**
 - *Proved:* every millimetre of the rectangle given for each piece is on some sheet. Finding those rectangles is only tested.
-- *Tested:* with Chromium's print styles, both rulers measure 100 mm, the strip measures what it should, and lines meet when two sheets' marks are laid together.
-- *Checked once by hand:* Chromium's PDFs on all four papers have the right size, scale and number of pages, and only black and white. No other browser or real printer has been tried, so measure the rulers.
+- *Tested:* test/paper.py has Chromium print two books to PDF on all four papers. Each page is its paper's size, and each sheet has a page of its own, with two rulers of 100 mm. Lines and words are black on white. Joined by their marks, the sheets show every cut, score and rib line of the pattern on screen, within 0.05 mm and in the right dashes.
+- *Not checked:* any other browser, or a real printer. So measure the rulers.
 
 **The verdict is honest.**
-- *Proved:* a plan has every planned opening, in order, in a cradle for that book. It's said to last just when every gap is within the tolerance and every angle within the limit. The leaves' thickness on the two sides adds up to the whole.
-- *Proved:* given the range of cuts that suits each opening, the planner picks the fewest cuts that serve them all. Finding those ranges, and centering each cradle afterward, are only tested, against a search of every leaf. So "one cradle won't last" is tested, and not proved.
+- *Proved:* a plan has every planned opening, in order, in a cradle for that book, with her tolerance and any angle that she chose. It's said to last just when every gap is within the tolerance and every angle within the limit, and the number of cradles that she's then told is the plan's. The leaves' thickness on the two sides adds up to the whole.
+- *Proved, if the gaps are orderly:* the number of cradles that she's told she needs leaves no cover hanging, and no fewer could do that at those cradles' angle. She's told that one cradle won't last only if none at the angle shown would. A narrower angle may need fewer.
+- *Only tested:* that the gaps are orderly, which is `gaps_are_orderly` in plan.stet. It means that bringing an opening and a cradle's cut nearer never makes a cover hang, and that rounding keeps the order of gaps. The planner is also tested against a search of every leaf.
+- *Proved:* the search for an angle finds the widest, up to the limit, at which the plan that it's given is safe, or else 30°. That it's given the right plan is only tested.
 
 ## The code
 
-site/src/rules has the geometry, the planner and the claims, with no vars or views. bench.stet and press.stet hold the state, and site/src/views draws it.
+site/src/rules has the geometry, the planner and the claims, with no vars or views. The planner's lemmas are in its proofs folder. bench.stet and press.stet hold the state, and site/src/views draws it.
 
 The page uses Stet's look, icons, data_table, sortable, zoomable, uploads, dialog, toasts, tabs, tooltips and shortcuts. It leaves these:
 - combobox's MultiSelect, since openings are typed and put in order, and each is a button that turns the book.

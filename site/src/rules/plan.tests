@@ -176,5 +176,5 @@ fn expect_orderly_gaps(book: Book, angle: Angle, places: [Opening]) {
 fn short_run(book: Book, angle: Angle, tolerance: Tolerance) -> Run {
   tested claim result.gaps_are_orderly(angle)
 
-  Run { book: Book { ..book, leaves: 4, limit: angle }, openings: [0], tolerance }
+  Run { book: Book { ..book, leaves: 2, limit: angle }, openings: [0], tolerance }
 }

@@ -71,3 +71,11 @@ test "the slider replaces an angle that was refused" {
   tab.type("Open or close the cradle", "100")
   expect tab.value("Cradle angle") == "100" and tab.is_enabled("Print Cradle A")
 }
+
+test "a limit that was refused still locks Print after a look at the next book" {
+  tab = open_tab("/")
+  tab.type("Widest angle", "92.5")
+  tab.click("Next book")
+  tab.click("Previous book")
+  expect tab.value("Widest angle") == "92.5" and tab.is_disabled("Print Cradle A")
+}

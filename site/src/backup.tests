@@ -1,12 +1,7 @@
-import test_tabs { BrowserTab, css, open_tab }
-import ./steps { open_octavo }
+import test_tabs { css, open_tab }
+import ./steps { choose_file, open_octavo }
 
 with test_tabs
-
-fn choose_file(tab: BrowserTab, text: Str) {
-  tab.add_file("books.json", "application/json", text.bytes)
-  tab.type(css("input[type=file]"), "books.json")
-}
 
 test "a saved file adds its books to another browser's, and only once" {
   office = open_octavo([95, 105])

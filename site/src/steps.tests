@@ -24,6 +24,11 @@ pub fn enter(tab: BrowserTab, field: Str, text: Str) {
   tab.press("enter")
 }
 
+pub fn choose_file(tab: BrowserTab, text: Str) {
+  tab.add_file("books.json", "application/json", text.bytes)
+  tab.type(css("input[type=file]"), "books.json")
+}
+
 pub fn points_of(tab: BrowserTab, selector: Str) -> List<Point> {
   text = tab.attribute(css(selector), "points") else panic("it has no points")
   numbers = text.replace(",", " ").split(' ').list().filter_map(word => word.to_float())

@@ -1,0 +1,52 @@
+import test_tabs { BrowserTab, css, open_tab }
+import ./steps { choose_file, open_octavo }
+
+with test_tabs
+
+// The ways to leave a book and come back to it.
+type Detour = another_book | reload | another_tab | removal | another_computer
+
+fn come_back(tab: BrowserTab, detour: Detour) -> BrowserTab {
+  match detour {
+    :another_book => for step in ["New book", "Previous book"] { tab.click(step) }
+    :reload => tab.reload()
+    :another_tab => return open_tab("/")
+    :removal => for step in ["All books (1)", "Remove Octavo", "Undo", "Close"] { tab.click(step) }
+    :another_computer => {
+      for step in ["All books (1)", "Save to a file"] { tab.click(step) }
+      workshop = open_tab("/", browser: "workshop")
+      workshop.click("All books (5)")
+      choose_file(workshop, tab.downloads()[0].text())
+      workshop.click(css(".title", text: "Octavo"))
+      return workshop
+    }
+  }
+
+  tab
+}
+
+test "wherever she has been since, no cradle is printed for a limit but the one that she typed" {
+  set_time_limit(300s)
+  typed = each("90", "92.5")
+  first = open_octavo([100])
+  first.type("Widest angle", typed)
+
+  tab = come_back(first, each(Detour.all))
+  expect tab.value("Widest angle") == typed
+  tab.set_printing(true)
+  expect tab.is_visible("No pattern was printed")
+    or tab.has_text(css(".purpose"), "the book’s limit is {typed}°")
+}
+
+test "any measurement that can't be read stays in its field and locks Print, until she drops it" {
+  set_time_limit(120s)
+  field = each(Measure.all).label
+  first = open_octavo([100])
+  before = first.value(field)
+  first.type(field, "4 cm")
+
+  tab = come_back(first, each(:another_book, :reload, :another_tab))
+  expect tab.value(field) == "4 cm" and tab.is_disabled("Print Cradle A")
+  tab.press_in(field, "escape")
+  expect tab.value(field) == before and tab.is_enabled("Print Cradle A")
+}

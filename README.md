@@ -27,7 +27,7 @@ The brief leaves these open. The first deserves a conservator's eye.
 - **A cover is unsupported** if its joint is over 3 mm from its slope, which can be changed for each book. Such a cradle can still be printed if it's within the limit, with a warning in the preview and on the printout.
 - **The cradle** is one strip that makes two walls, two slopes and a bed for the spine. It's glued to a base over two or more ribs, which hold its angle. The book overhangs it by 3 mm.
 - **Card is scored on the outside of each fold,** and taken to hinge on the inside face. The panels, the ribs and their tabs all allow for that. No cradle has been cut from real card yet.
-- **A measurement that can't be read stays in its field,** and nothing prints until it's corrected or Escape drops it.
+- **A measurement that can't be read stays in its field,** and nothing prints for that book until it's corrected or Escape drops it. It's saved with the book, and so is one that was still being typed when the page closed.
 - **A cradle is redesigned whenever its book's entries change.** For one that's already cut, its printout gives the range of openings that it suits.
 
 ## The rules, and how each is checked

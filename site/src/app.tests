@@ -29,6 +29,7 @@ test "an entry that's blank, out of range or not a number changes nothing" {
   tab = open_tab("/")
   enter(tab, "Width", each("", "1000", "-5", "wide"))
   tab.reload()
+  tab.press_in("Width", "escape")
   expect tab.value("Width") == "215"
 }
 

@@ -11,9 +11,8 @@ live saved = storage.slot("exhibition", Exhibition.of_samples())
 live chosen_id = storage.slot("chosen book", 0, area: :tab)
 var wanted_opening: Opening? = none
 
-// Text that's in a field but hasn't been taken. Meanwhile, the design is that of the old value.
-pub data Entry { text: Text, is_refused: Bool = false }
-pub var entries = Map<Measure, Entry>()
+// The field that she's typing in, whose text isn't complained of until she has finished.
+pub var typing: Measure? = none
 
 pub live exhibits = @saved.value.exhibits
 pub live paper = @saved.value.paper
@@ -44,20 +43,26 @@ pub fn change(make_change: pure fn(edit Exhibit)) {
   @saved.change(it => it.change(id, make_change))
 }
 
-pub fn type_entry(measure: Measure, text: Str) { @entries[measure] = Entry { text } }
+pub fn type_entry(measure: Measure, text: Str) {
+  @typing = measure
+  change(it => it.unfinished[measure] = text)
+}
 
-pub fn drop_entry(measure: Measure) { _ = @entries.swap_remove(measure) }
+pub fn drop_entry(measure: Measure) {
+  @typing = none
+  if has_entry(measure) { change(it => _ = it.unfinished.swap_remove(measure)) }
+}
 
 pub fn finish_entry(measure: Measure) {
-  text: Text = copy (@entries.get(measure)?.text else return)
-  if measure.entered(@current else return, text) is none {
-    @entries[measure] = Entry { text, is_refused: true }
-    return
-  }
-
-  change(it => if measure.entered(it, text) is some(changed) { it = changed })
-  drop_entry(measure)
+  @typing = none
+  if not has_entry(measure) { return }
+  change(it => {
+    text = it.unfinished.get(measure) else return
+    if measure.entered(it, text) is some(changed) { it = changed }
+  })
 }
+
+fn has_entry(measure: Measure) -> Bool { @current?.unfinished.has(measure) else false }
 
 pub fn choose(id: Int) { @chosen_id.set(id) }
 
@@ -79,10 +84,10 @@ pub action remove(id: Int) {
   }
 }
 
-// What was typed for one book must not be entered for the next, however that came to be chosen.
+// Each book starts at its first opening, however it came to be chosen.
 task clear_for_next_book {
   restart on @current_id
 
-  @entries = Map()
+  @typing = none
   @wanted_opening = none
 }

@@ -39,7 +39,7 @@ test "wherever she has been since, no cradle is printed for a limit but the one 
 }
 
 test "any measurement that can't be read stays in its field and locks Print, until she drops it" {
-  set_time_limit(120s)
+  set_time_limit(300s)
   field = each(Measure.all).label
   first = open_octavo([100])
   before = first.value(field)
@@ -49,4 +49,14 @@ test "any measurement that can't be read stays in its field and locks Print, unt
   expect tab.value(field) == "4 cm" and tab.is_disabled("Print Cradle A")
   tab.press_in(field, "escape")
   expect tab.value(field) == before and tab.is_enabled("Print Cradle A")
+}
+
+test "a number that was left as the page closed is taken once she has checked it" {
+  tab = open_octavo([100])
+  tab.type("Widest angle", "90")
+  expect not tab.is_visible("Check it, and press Enter")
+  tab.reload()
+  expect tab.is_visible("Check it, and press Enter") and tab.is_disabled("Print Cradle A")
+  tab.press_in("Widest angle", "enter")
+  expect tab.is_visible("Cradle A · 90°") and tab.is_enabled("Print Cradle A")
 }

@@ -6,8 +6,9 @@ pub var is_previewing = false
 pub live job = approve_what_shows()
 
 fn approve_what_shows() -> PrintJob? {
-  if not bench.entries.is_empty() { return none }
-  approve(try bench.design?.plan, bench.turn, try bench.current?.card)
+  exhibit = try bench.current
+  if not exhibit.unfinished.is_empty() { return none }
+  approve(try bench.design?.plan, bench.turn, exhibit.card)
 }
 
 pub fn set_previewing(is_shown: Bool) { @is_previewing = is_shown and @job is not none }

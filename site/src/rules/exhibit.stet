@@ -2,6 +2,7 @@
 import json { Json }
 import ./book { Angle, Book, Opening }
 import ./cradle { Card, thickest_card }
+import ./measure { Measure }
 import ./numbering { Numbering }
 import ./plan { Plan, Run }
 import ./resting { Tolerance }
@@ -17,6 +18,9 @@ pub data Exhibit is Json {
   tolerance: Tolerance = 3.0,
   angle: Angle? = none,
   has_one_cradle: Bool = true,
+  // Text that's in a field but hasn't been taken. It's saved with the book, since a limit that
+  // quietly went back to its old value could harm it.
+  unfinished: Map<Measure, Text> = Map(),
 }
 
 pub fn Exhibit.name(self) -> Str {

@@ -1,4 +1,5 @@
 // The numbers that the curator types, and how each is read.
+import json { Json }
 import ./book { Angle, Block, Cover, Height, Leaves, Width }
 import ./cradle { Card }
 import ./exhibit { Exhibit }
@@ -15,6 +16,8 @@ pub table Measure | label: Literal | unit: Str | range: Str {
   card            | "Card"         | "mm"      | "0.2 to 3"
   angle           | "Cradle angle" | "°"       | "30 to 180"
 }
+
+pub Measure is Json
 
 pub fn Measure.is_whole(self) -> Bool { self is :leaves | :limit | :angle }
 
@@ -34,5 +37,6 @@ pub fn Measure.entered(self, take exhibit: Exhibit, text: Str) -> Exhibit? {
     :angle => exhibit.angle = try Angle.of(try digits.to_int())
   }
 
+  _ = exhibit.unfinished.swap_remove(self)
   exhibit
 }

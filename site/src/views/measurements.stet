@@ -1,4 +1,4 @@
-// The form for a book and its card. An entry counts once it's finished, and is saved at once.
+// The form for a book and its card. An entry is saved as it's typed, and counts once it's finished.
 import ../bench
 import ../rules/book { Angle, narrowest_angle }
 import ../rules/exhibit { Exhibit }
@@ -106,10 +106,9 @@ view CradleFields(exhibit: Exhibit) {
   </fieldset>
 }
 
-// Text that's refused stays in its field, since a limit that quietly went back could harm a book.
 view Field(measure: Measure, taken: Str, hint: Literal) {
-  live entry = bench.entries.get(measure)
-  live is_refused = @entry?.is_refused else false
+  live entry = bench.current?.unfinished.get(measure)
+  live is_refused = @entry is not none and bench.typing != measure
 
   <label data-tip={hint} class.refused={@is_refused}>
     {measure.label}
@@ -118,7 +117,7 @@ view Field(measure: Measure, taken: Str, hint: Literal) {
         aria-label={measure.label}
         aria-invalid={@is_refused}
         inputmode="decimal"
-        value={@entry?.text else taken}
+        value={@entry else taken}
         on.input={bench.type_entry(measure, value)}
         on.change={bench.finish_entry(measure)}
         on.blur={bench.finish_entry(measure)}
@@ -127,10 +126,14 @@ view Field(measure: Measure, taken: Str, hint: Literal) {
       />
       <span class="muted">{measure.unit}</span>
     </span>
-    if @is_refused {
-      <small role="alert">
-        if measure.is_whole() { "A whole number, {measure.range}" } else { "{measure.range} mm" }
-      </small>
+    if @is_refused and bench.current is some(exhibit) and @entry is some(text) {
+      <small role="alert">{complaint(measure, exhibit, text)}</small>
     }
   </label>
+}
+
+// A number that was left as the page closed may be only the start of the one that she meant.
+fn complaint(measure: Measure, exhibit: Exhibit, text: Str) -> Text {
+  if measure.entered(exhibit, text) is not none { return "Check it, and press Enter" }
+  if measure.is_whole() { "A whole number, {measure.range}" } else { "{measure.range} mm" }
 }

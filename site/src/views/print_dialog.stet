@@ -15,7 +15,7 @@ pub view PrintButton(exhibit: Exhibit, plan: Plan) {
   live name = cradle_name(plan, plan.turns[bench.turn].cradle)
 
   // While she's typing, the button stays pressable, since pressing it finishes the entry.
-  live is_locked = press.job is none and bench.entries.all((_, entry) => entry.is_refused)
+  live is_locked = press.job is none and bench.typing is none
 
   <button class="primary" disabled={@is_locked} on.click={press.set_previewing(true)}>
     <Icon name={if @is_locked { icons.lock } else { icons.printer }}/>"Print {@name}"

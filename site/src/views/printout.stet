@@ -11,8 +11,8 @@ import ./words { cradle_name }
 pub view Printout() {
   <div class="printout light {bench.paper.name}">
     match (bench.current, bench.design, press.job) {
-      _
-        if not bench.entries.is_empty() => <Refusal reason="A measurement is unfinished. Correct it or press Enter, and print again."/>
+      (some(exhibit), _, _)
+        if not exhibit.unfinished.is_empty() => <Refusal reason="A measurement is unfinished. Correct it or press Enter, and print again."/>
       (some(exhibit), some(design), some(job)) => {
         name = cradle_name(design.plan, job.cradle)
         <Instructions job={job} exhibit={exhibit} name={name} paper={bench.paper}/>

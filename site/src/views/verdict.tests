@@ -51,3 +51,12 @@ test "a droop past the limit is explained, and can be put right" {
   tab.click("Find a safe angle")
   expect tab.value("Cradle angle") == "119" and tab.is_checked("Find the widest safe angle")
 }
+
+test "she isn't told that one cradle will last while the limit is refused" {
+  tab = open_octavo([95, 105])
+  enter(tab, "Widest angle", "25")
+  expect verdict_in(tab) == [
+    "A measurement is unfinished",
+    "Finish “Widest angle”, or press Escape in it. Until then, the drawings use its old value.",
+  ]
+}

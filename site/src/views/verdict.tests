@@ -1,4 +1,5 @@
 import test_tabs { BrowserTab, css }
+import ../rules/measure { Measure }
 import ../steps { enter, open_octavo }
 
 with test_tabs
@@ -59,4 +60,18 @@ test "she isn't told that one cradle will last while the limit is refused" {
     "A measurement is unfinished",
     "Finish “Widest angle”, or press Escape in it. Until then, the drawings use its old value.",
   ]
+}
+
+test "neither the console nor the list of books gives a verdict on any field's old value" {
+  set_time_limit(180s)
+  tab = open_octavo([95, 105])
+  for measure in Measure.all {
+    enter(tab, measure.label, "4 cm")
+    tab.click("All books (1)")
+    expect tab.texts(css(".verdict h2, td .toned")) == List.filled(2, "A measurement is unfinished")
+    expect tab.texts(css("dialog h2")) == ["1 book, needing 0 cradles"]
+    tab.click("Close")
+    tab.press_in(measure.label, "escape")
+    expect verdict_in(tab)[0] == "One cradle will last the show"
+  }
 }

@@ -8,7 +8,7 @@ import ../backup
 import ../bench
 import ../rules/exhibit { Exhibit }
 import ../rules/resting { Support }
-import ./verdict { headline, tone }
+import ./verdict { headline, tone, unfinished_headline }
 
 pub data Listing {
   id: Int,
@@ -23,14 +23,19 @@ pub data Listing {
 pub Listing is fields.Fields
 
 fn listing(exhibit: Exhibit) -> Listing {
-  design = if exhibit.outcome() is :designed(found) { some(found) } else { none }
+  is_finished = exhibit.unfinished.is_empty()
+  design = if is_finished and exhibit.outcome() is :designed(found) { some(found) } else { none }
   Listing {
     id: exhibit.id,
     title: exhibit.name(),
     limit: exhibit.book.limit,
     openings: exhibit.openings.size,
     cradles: design?.needed,
-    verdict: design.map(headline) else "Not designed yet",
+    verdict: if is_finished {
+      design.map(headline) else "Not designed yet"
+    } else {
+      unfinished_headline
+    },
     tone: design.map(tone),
   }
 }

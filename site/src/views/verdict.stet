@@ -2,11 +2,34 @@
 import icons { Icon }
 import ../bench
 import ../rules/exhibit { Design, Exhibit }
+import ../rules/measure { Measure }
 import ../rules/plan { Plan }
 import ../rules/resting { Support }
 import ./words { cradle_name, degrees, mm }
 
+pub const unfinished_headline = "A measurement is unfinished"
+
 pub view VerdictBar(exhibit: Exhibit, design: Design) {
+  if exhibit.unfinished.keys().first_where(it => it != bench.typing) is some(measure) {
+    <Unfinished measure={measure}/>
+  } else {
+    <Answer exhibit={exhibit} design={design}/>
+  }
+}
+
+view Unfinished(measure: Measure) {
+  <section class="panel verdict past_limit" aria-label="Verdict">
+    <span class="lamp"><Icon name={icons.lock}/></span>
+    <div class="words" role="status">
+      <h2>{unfinished_headline}</h2>
+      <p>
+        "Finish “{measure.label}”, or press Escape in it. Until then, the drawings use its old value."
+      </p>
+    </div>
+  </section>
+}
+
+view Answer(exhibit: Exhibit, design: Design) {
   <section class="panel verdict {tone(design).name}" aria-label="Verdict" tabindex="-1">
     <span class="lamp">
       match tone(design) {

@@ -75,3 +75,10 @@ test "neither the console nor the list of books gives a verdict on any field's o
     expect verdict_in(tab)[0] == "One cradle will last the show"
   }
 }
+
+test "a book that barely opens is offered a second cradle, where a droop rules out sharing one" {
+  tab = open_octavo([95, 105], limit: 30)
+  expect verdict_in(tab)[0] == "Too wide to print"
+  tab.click("Use 2 cradles")
+  expect verdict_in(tab)[0] == "2 cradles will see it through" and tab.is_enabled("Print Cradle A")
+}

@@ -81,6 +81,11 @@ pub fn Exhibit.outcome(self) -> Outcome {
     identical(design.plan, @run().choices(@angle).fitted)
   }
 
+  // If she leaves the angle and the number of cradles to the page, none of them strains the book.
+  claim if result is :designed(design) and @angle is none and not @has_one_cradle {
+    every turn in design.plan.turns { turn.fit().opens_to <= 10 * @book.limit }
+  }
+
   // She's told that one cradle won't last only if none at that angle would.
   claim if result is :designed(design) and @has_one_cradle {
     single = @run().choices(@angle).single

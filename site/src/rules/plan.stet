@@ -65,6 +65,7 @@ pub fn Run.choices(self, angle: Angle?) -> Choices {
   claim @is_planned_by(result.single) and @is_planned_by(result.fitted)
   claim @hangs_only_if_it_must(result.single)
   claim @has_fewest_cradles(result.fitted)
+  claim if angle is none { result.fitted.is_safe() }
   claim result.single.cradles().size == 1
   claim if result.single.lasts() { identical(result.fitted, result.single) }
   claim if angle is some(chosen) {

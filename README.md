@@ -52,6 +52,7 @@ Angles and gaps here are the model's, as `fit` in resting.stet works them out. E
 **The verdict is honest.**
 - *Proved:* a plan has every planned opening, in order, in a cradle for that book, with her tolerance and any angle that she chose. It's said to last just when every gap is within the tolerance and every angle within the limit, and the number of cradles that she's then told is the plan's. The leaves' thickness on the two sides adds up to the whole.
 - *Proved, if the gaps are orderly:* the number of cradles that she's told she needs leaves no cover hanging, and no fewer could do that at those cradles' angle. She's told that one cradle won't last only if none at the angle shown would. A narrower angle may need fewer.
+- *Checked on every call:* once she accepts the cradles that she's offered, at the page's own angle, none takes the book past its limit. Where the fewest would, even at 30°, she's offered more, and that number isn't proved to be the least.
 - *Only tested:* that the gaps are orderly, which is `gaps_are_orderly` in plan.stet. It means that bringing an opening and a cradle's cut nearer never makes a cover hang, and that rounding keeps the order of gaps. The planner is also tested against a search of every leaf.
 - *Proved:* the search for an angle finds the widest, up to the limit, at which the plan that it's given is safe, or else 30°. That it's given the right plan is only tested.
 

@@ -74,7 +74,8 @@ pub fn Exhibit.outcome(self) -> Outcome {
   // The number that she's told is that of the cradles that she gets once she accepts more than one.
   claim if result is :designed(design) {
     fitted = @run().choices(@angle).fitted
-    design.needed == fitted.cradles().size and @run().has_fewest_cradles(fitted)
+    design.needed == fitted.cradles().size
+      and (@run().has_fewest_cradles(fitted) or @run().has_more_for_the_limit(fitted))
   }
 
   claim if result is :designed(design) and (design.plan.lasts() or not @has_one_cradle) {

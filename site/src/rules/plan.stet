@@ -57,15 +57,18 @@ pub fn Plan.openings_in(self, cradle: Cradle) -> List<Opening> {
   @turns.filter(turn => turn.cradle.cut_for == cradle.cut_for).map(turn => turn.opening)
 }
 
-// The best that one cradle can do, and the fewest that keep every gap within the tolerance.
+// The best that one cradle can do, and as many as it takes to keep every gap within the tolerance.
 pub data Choices { single: Plan, fitted: Plan }
 
 // With no `angle`, each plan takes the widest one that keeps the book within its limit.
 pub fn Run.choices(self, angle: Angle?) -> Choices {
   claim @is_planned_by(result.single) and @is_planned_by(result.fitted)
   claim @hangs_only_if_it_must(result.single)
-  claim @has_fewest_cradles(result.fitted)
-  claim if angle is none { result.fitted.is_safe() }
+  claim @has_fewest_cradles(result.fitted) or @has_more_for_the_limit(result.fitted)
+  claim if angle is none {
+    every turn in result.fitted.turns { turn.fit().opens_to <= 10 * @book.limit }
+  }
+
   claim result.single.cradles().size == 1
   claim if result.single.lasts() { identical(result.fitted, result.single) }
   claim if angle is some(chosen) {
@@ -74,7 +77,9 @@ pub fn Run.choices(self, angle: Angle?) -> Choices {
 
   single = @single_plan(angle else @widest_safe_angle(it => @single_plan(it)))
   if single.lasts() { return Choices { single, fitted: single } }
-  Choices { single, fitted: @fitted_plan(angle else @widest_safe_angle(it => @fitted_plan(it))) }
+  fitted = @fitted_plan(angle else @widest_safe_angle(it => @fitted_plan(it)))
+  if angle is not none or fitted.is_safe() { return Choices { single, fitted } }
+  Choices { single, fitted: @divided_plan() }
 }
 
 // The plan has every opening of the run, in order, each in a cradle for this book, and it's judged
@@ -112,6 +117,20 @@ pub spec fn Run.has_fewest_cradles(self, plan: Plan) -> Bool {
   if @gaps_are_orderly(plan.angle) {
     (every turn in plan.turns { @holds(plan.angle, turn.cradle.cut_for, turn.opening) })
       and @takes_at_least(plan.angle, plan.cradles().size)
+  }
+}
+
+// Even at the narrowest angle, the fewest cradles would let a cover droop past the limit, and this
+// plan's don't.
+pub spec fn Run.has_more_for_the_limit(self, plan: Plan) -> Bool {
+  plan.angle == narrowest_angle
+    and @is_suited_by(plan)
+    and not @fitted_plan(narrowest_angle).is_safe()
+}
+
+spec fn Run.is_suited_by(self, plan: Plan) -> Bool {
+  every turn in plan.turns {
+    turn.fit().opens_to <= 10 * @book.limit and turn.fit().gap <= @tolerance
   }
 }
 
@@ -226,6 +245,35 @@ fn Run.fitted_plan(self, angle: Angle) -> Plan {
   plan = Plan { angle, tolerance: @tolerance, turns }
   proof one_cradle_per_group(plan, groups, places)
   plan
+}
+
+// When the angle can't be narrowed to make room for a droop, fewer openings must share each cradle.
+fn Run.divided_plan(self) -> Plan {
+  claim @is_planned_by(result) and result.angle == narrowest_angle
+  claim @is_suited_by(result)
+
+  var cuts = List<Opening>(), group = List<Opening>()
+  for opening in @openings.sorted() {
+    group.push(opening)
+    cut = @best_cradle(narrowest_angle, group).cut_for
+    if not cuts.is_empty() and group.all(it => @suits_when_narrowest(cut, it)) {
+      cuts[cuts.size - 1] = cut
+    } else {
+      cuts.push(opening)
+      group = [opening]
+    }
+  }
+
+  turns = @openings.map(opening => {
+    cut = cuts.first_where(it => @suits_when_narrowest(it, opening)) else panic("each has a group")
+    Turn { opening, cradle: @cradle(narrowest_angle, cut) }
+  })
+
+  Plan { angle: narrowest_angle, tolerance: @tolerance, turns }
+}
+
+fn Run.suits_when_narrowest(self, cut: Opening, opening: Opening) -> Bool {
+  support(@cradle(narrowest_angle, cut), opening, @tolerance) == :supported
 }
 
 // `groups` has a place for each opening of the run.

@@ -36,6 +36,15 @@ test "where no single cradle is safe, several can be" {
   expect not choices.single.is_safe() and choices.fitted.lasts()
 }
 
+test "where a droop is too much even at the narrowest angle, only close openings share a cradle" {
+  brick = Book { ..octavo, width: 70.0, block: 95.0, cover: 2.5, leaves: 280, limit: 31 }
+  run = Run { book: brick, openings: [256, 157, 178, 231], tolerance: 4.0 }
+  expect run.choices(30).fitted.cradles().size == 1 and not run.choices(30).fitted.is_safe()
+
+  plan = run.choices(none).fitted
+  expect plan.cradles().map(it => plan.openings_in(it)) == [[256, 231], [157, 178]] and plan.lasts()
+}
+
 test "narrowing the angle can save a cradle" {
   run = run_of([85, 115])
   angle = run.widest_angle_for_one_cradle() else panic("some angle will do")
@@ -58,7 +67,7 @@ test "the angle that's found is the widest that's safe" (
 ) {
   run = generated_run(book, places, tolerance)
   found = run.choices(none)
-  expect [found.single, found.fitted].all(plan => plan.is_safe() or plan.angle == narrowest_angle)
+  expect found.fitted.lasts() and (found.single.is_safe() or found.single.angle == narrowest_angle)
   for angle in narrowest_angle..=180 {
     chosen = run.choices(angle)
     if chosen.single.is_safe() { expect angle <= found.single.angle }
@@ -66,13 +75,13 @@ test "the angle that's found is the widest that's safe" (
   }
 }
 
-test "when one cradle leaves a cover hanging, she's offered more" (
+test "when one cradle won't last, she's offered more" (
   book: Book,
   places: [Opening; 3],
   tolerance: Tolerance,
 ) {
   found = generated_run(book, places, tolerance).choices(none)
-  if found.single.is_safe() and not found.single.lasts() { expect found.fitted.cradles().size > 1 }
+  if not found.single.lasts() { expect found.fitted.cradles().size > 1 }
 }
 
 fn worst_gap(cradle: Cradle, openings: [Opening]) -> F64 {

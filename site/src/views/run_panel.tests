@@ -1,4 +1,4 @@
-import test_tabs { css, role }
+import test_tabs { css, open_tab, role }
 import ../steps { enter, open_octavo }
 
 with test_tabs
@@ -62,4 +62,11 @@ test "the run can be put in another order, and the book stays open where it was"
   tab.press("space")
   expect tab.texts(css(".opening strong")) == ["pp. 220–221", "pp. 180–181"]
   expect tab.texts(css("output")) == ["pp. 180–181"] and tab.is_disabled("Next opening")
+}
+
+test "page 1,200 isn't taken for pages 1 and 200" {
+  tab = open_tab("/")
+  enter(tab, "Openings to add", "57, 1,200")
+  expect tab.count(css(".opening")) == 4
+  expect tab.has_text(role(:alert), "“1,200” could be one number or two.")
 }

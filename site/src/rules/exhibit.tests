@@ -28,3 +28,23 @@ test "the first sample has a decision to make, and the rest are ready to cut" {
   expected: List<Verdict> = [:needs_more, :one_lasts, :several_last, :one_lasts, :several_last]
   expect samples.filter_map(verdict_on) == expected
 }
+
+test "a list is read as the pages that she meant, or else it's refused for its commas" (
+  numbering: Numbering,
+  places: [Opening; 3],
+) {
+  exhibit = Exhibit { ..plain, numbering, book: Book { ..octavo, leaves: 5000 } }
+  meant = places.map(it => Opening(max(it, 1)))
+  (separator, marks_thousands) = (each(", ", ","), each(false, true))
+  pages = meant.map(opening => {
+    (number, side) = if numbering == :pages { (2 * opening, "") } else { (Int(opening), "v") }
+    if marks_thousands { "{number.with_commas()}{side}" } else { "{number}{side}" }
+  })
+
+  found = exhibit.parse_openings(pages.join(separator)) catch _ {
+    expect pages.any(it => it.has(',')) or (separator == "," and pages.any(it => it.size == 1))
+    return
+  }
+
+  expect found == meant
+}

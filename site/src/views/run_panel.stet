@@ -74,9 +74,14 @@ view AddOpenings(exhibit: Exhibit) {
 
   fn add() {
     openings = exhibit.parse_openings(@typed) catch e {
-      @complaint = "“{e.entry}” isn’t an opening of this book, which runs from "
-        + "{exhibit.write(0)} to {exhibit.write(exhibit.book.leaves)}. "
-        + "Give one page, or two that face each other."
+      @complaint = match e {
+        :no_such_page(entry) => "“{entry}” isn’t an opening of this book, which runs from "
+          + "{exhibit.write(0)} to {exhibit.write(exhibit.book.leaves)}. "
+          + "Give one page, or two that face each other."
+        :one_number_or_two(entry) =>
+          "“{entry}” could be one number or two. Leave out the comma, or put a space after it."
+      }
+
       return
     }
 

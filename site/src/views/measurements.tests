@@ -10,3 +10,17 @@ test "with only a keyboard, she learns that the text block leaves out the covers
   wait(1s)
   expect tab.texts(tooltip) == ["The thickness of all the leaves, without the covers"]
 }
+
+test "each field has a hint, which the keyboard's focus shows as the pointer does" {
+  field = each(Measure.all).label
+  (pointed, keyed) = (open_tab("/"), open_tab("/"))
+  pointed.hover(field)
+  keyed.press_in(field, "tab")
+  keyed.press("shift+tab")
+  wait(1s)
+  expect keyed.count(tooltip) == 1 and keyed.texts(tooltip) == pointed.texts(tooltip)
+}
+
+test "no hint is on something that can't have the focus" {
+  expect open_tab("/").count(css("[data-tip]:not(input, select, button)")) == 0
+}

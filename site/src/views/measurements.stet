@@ -110,12 +110,16 @@ view Field(measure: Measure, taken: Str, hint: Literal) {
   live entry = bench.current?.unfinished.get(measure)
   live is_refused = @entry is not none and bench.typing != measure
 
-  <label data-tip={hint} class.refused={@is_refused}>
+  // A tooltip would take the Escape that's meant to drop a refused entry.
+  live tip: Literal? = if @is_refused { none } else { hint }
+
+  <label class.refused={@is_refused}>
     {measure.label}
     <span class="input">
       <input
         aria-label={measure.label}
         aria-invalid={@is_refused}
+        data-tip={@tip}
         inputmode="decimal"
         value={@entry else taken}
         on.input={bench.type_entry(measure, value)}

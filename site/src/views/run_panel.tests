@@ -70,3 +70,8 @@ test "page 1,200 isn't taken for pages 1 and 200" {
   expect tab.count(css(".opening")) == 4
   expect tab.has_text(role(:alert), "“1,200” could be one number or two.")
 }
+
+test "she's told that pages are counted from the first leaf" {
+  tab = open_octavo([])
+  expect tab.has_text(css(".run"), "Count from the first leaf, flyleaves and plates included")
+}

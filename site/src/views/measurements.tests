@@ -24,3 +24,10 @@ test "each field has a hint, which the keyboard's focus shows as the pointer doe
 test "no hint is on something that can't have the focus" {
   expect open_tab("/").count(css("[data-tip]:not(input, select, button)")) == 0
 }
+
+test "every box that takes a number says how to find that number" {
+  tab = open_tab("/")
+  boxes = "input:not([type], #title)"
+  expect tab.count(css(boxes)) > Measure.all.size
+  expect tab.count(css("{boxes}:not([data-tip], [aria-describedby])")) == 0
+}

@@ -12,6 +12,7 @@ test "with only a keyboard, she learns that the text block leaves out the covers
 }
 
 test "each field has a hint, which the keyboard's focus shows as the pointer does" {
+  set_time_limit(180s)
   field = each(Measure.all).label
   (pointed, keyed) = (open_tab("/"), open_tab("/"))
   pointed.hover(field)

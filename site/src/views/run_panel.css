@@ -1,5 +1,6 @@
 form { display: flex; flex-direction: row; gap: 6px; margin: 0 }
 input { width: 215px }
+.counting { flex: 1 1 240px; font-size: 12px; text-align: end }
 .complaint { flex-basis: 100%; color: var(--alarm); text-align: end }
 p { margin: 0; padding: 22px 14px }
 

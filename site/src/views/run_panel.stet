@@ -90,9 +90,13 @@ view AddOpenings(exhibit: Exhibit) {
     (@typed, @complaint) = ("", "")
   }
 
+  <small id="counting" class="counting muted">
+    "Count from the first leaf, flyleaves and plates included, and not by printed numbers."
+  </small>
   <form on.submit={add()}>
     <input
       aria-label="Openings to add"
+      aria-describedby="counting"
       placeholder="{exhibit.numbering.label}, such as {exhibit.numbering.example}"
       value={edit @typed}
       on.input={@complaint = ""}

@@ -27,3 +27,15 @@ test "a file with an impossible limit is refused" {
   expect tab.is_visible("That isn’t a file of books that this page can read.")
   expect tab.count(css(".title")) == 1
 }
+
+test "two volumes that are entered alike both come back from a file" {
+  office = open_octavo([100])
+  for step in ["New book", "Previous book", "New book", "All books (3)", "Save to a file"] {
+    office.click(step)
+  }
+
+  workshop = open_tab("/", browser: "workshop")
+  workshop.click("All books (5)")
+  choose_file(workshop, office.downloads()[0].text())
+  expect workshop.is_visible("Added 3 books.")
+}

@@ -36,14 +36,18 @@ pub fn Exhibition.restore(edit self, removed: Removed) {
 
 // Adds the books of a saved file, apart from any that are here already. Returns how many it added.
 pub fn Exhibition.take_in(edit self, incoming: [Exhibit]) -> Int {
-  var added = 0
+  // Two volumes may be entered alike, so each book that's here stands for only one of the file's.
+  var unmatched = copy @exhibits, added = 0
   for exhibit in incoming {
     // A file that was edited by hand may list an opening twice.
     var tidy = Exhibit { ..exhibit, openings: [] }
     tidy.add_openings(exhibit.openings)
-    if @exhibits.any(it => Exhibit { ..it, id: tidy.id } == tidy) { continue }
-    _ = @add(tidy)
-    added += 1
+    if unmatched.find_where(it => Exhibit { ..it, id: tidy.id } == tidy) is some(position) {
+      _ = unmatched.swap_remove(position)
+    } else {
+      _ = @add(tidy)
+      added += 1
+    }
   }
 
   added

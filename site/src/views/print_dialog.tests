@@ -79,3 +79,10 @@ test "a limit that was refused still locks Print after a look at the next book" 
   tab.click("Previous book")
   expect tab.value("Widest angle") == "92.5" and tab.is_disabled("Print Cradle A")
 }
+
+test "the preview says which volume of a set the cradle is for" {
+  tab = open_octavo([100])
+  tab.type("Title", "The History of the Decline and Fall of the Roman Empire, vol. 2")
+  tab.click("Print Cradle A")
+  expect tab.has_text(css("dialog"), "vol. 2")
+}

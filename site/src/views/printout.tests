@@ -133,3 +133,15 @@ test "the printout warns of each gap that's over the conservator's, and of none 
   expect tab.texts(css(".caution"))
     == ["A cover will hang unsupported at pp. 220–221, pp. 180–181."]
 }
+
+test "a title is given in full wherever she chooses a book or its cradle" {
+  set_time_limit(120s)
+  title = "{"The History of the Decline and Fall. ".repeat(each(1, 2, 9))}Vol. 2, London"
+  tab = open_octavo([100])
+  tab.type("Title", title)
+  expect tab.texts(css(".picker option")) == [title]
+  tab.click("Print Cradle A")
+  expect tab.has_text(css("dialog"), title)
+  tab.set_printing(true)
+  expect tab.has_text(css(".instructions"), title)
+}

@@ -27,9 +27,10 @@ pub fn Exhibit.name(self) -> Str {
   if @title.is_blank() { "Untitled book" } else { @title }
 }
 
-// An early title page can run to a paragraph, and a sheet has one line for it.
+// An early title page can run to a paragraph, and a sheet has one line for it. The volumes of a
+// set start alike, so a title that's cut short gets the book's id.
 pub fn Exhibit.short_name(self) -> Text {
-  if @name().size <= 56 { @name() } else { "{@name().first_bytes(55)}…" }
+  if @name().size <= 56 { @name() } else { "{@name().first_bytes(44)}… (entry {@id})" }
 }
 
 pub fn Exhibit.write(self, opening: Opening) -> Text { @numbering.write(opening, @book.leaves) }

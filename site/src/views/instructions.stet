@@ -32,6 +32,7 @@ pub view Instructions(job: PrintJob, exhibit: Exhibit, name: Str, paper: Paper) 
 }
 
 pub view Purpose(job: PrintJob, exhibit: Exhibit) {
+  if exhibit.short_name() != exhibit.name() { <p class="full-title">{exhibit.name()}</p> }
   <p class="purpose">
     "It’s cut for {job.openings.map(it => exhibit.write(it)).join(", ")}. "
     "Its angle is {job.cradle.angle}°, and the book’s limit is {job.cradle.book.limit}°. "

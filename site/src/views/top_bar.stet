@@ -50,7 +50,7 @@ view BookPicker(id: Int) {
     </button>
     <select aria-label="Book" value={id} on.change={bench.choose(value)}>
       for exhibit in bench.exhibits {
-        <option value="{exhibit.id}">{exhibit.short_name()}</option>
+        <option value="{exhibit.id}">{exhibit.name()}</option>
       }
     </select>
     <button

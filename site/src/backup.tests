@@ -1,7 +1,11 @@
-import test_tabs { css, open_tab }
+import test_tabs { BrowserTab, css, open_tab, role }
 import ./steps { choose_file, open_octavo }
 
 with test_tabs
+
+fn saved_in(tab: BrowserTab) -> Text {
+  tab.stored(:local, "exhibition") else panic("none is saved")
+}
 
 test "a saved file adds its books to another browser's, and only once" {
   office = open_octavo([95, 105])
@@ -38,4 +42,12 @@ test "two volumes that are entered alike both come back from a file" {
   workshop.click("All books (5)")
   choose_file(workshop, office.downloads()[0].text())
   expect workshop.is_visible("Added 3 books.")
+}
+
+test "she's told if the samples have taken the place of books that can't be read" {
+  tab = open_octavo([100])
+  expect not tab.is_visible(role(:alert))
+  tab.store(:local, "exhibition", saved_in(tab).replace("120", "25"))
+  tab.reload()
+  expect tab.has_text(role(:alert), "The books that were saved in this browser can’t be read")
 }

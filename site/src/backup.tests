@@ -51,3 +51,17 @@ test "she's told if the samples have taken the place of books that can't be read
   tab.reload()
   expect tab.has_text(role(:alert), "The books that were saved in this browser can’t be read")
 }
+
+test "however her books are damaged, she can save them as they are, and add them once mended" {
+  set_time_limit(180s)
+  tab = open_octavo([100])
+  (good, bad) = each(("120", "-120"), ("a4", "a0"), ("height", "tallness"), ("]", "?"))
+  damaged = saved_in(tab).replace(good, bad)
+  tab.store(:local, "exhibition", damaged)
+  tab.click("Save them to a file")
+  expect tab.downloads()[0].text() == damaged
+
+  tab.click("All books (5)")
+  choose_file(tab, damaged.replace(bad, good))
+  expect tab.is_visible(css(".title", text: "Octavo"))
+}

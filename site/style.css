@@ -80,6 +80,7 @@ dialog h2 { font: 500 22px var(--font-book); color: var(--vellum) }
 dialog.roomy { width: min(980px, 94vw); max-width: none }
 
 .blocked { align-items: center; justify-content: center; margin: 0; padding: 48px; font: 20px/1.4 var(--font-book); text-align: center }
+.rescue { flex-flow: row wrap; align-items: center; justify-content: space-between; gap: 8px; margin: 10px 10px 0; padding: 9px 14px; border-color: var(--alarm) }
 
 /* The panels are in one column on a phone, two on a tablet, and beside the form on a desk. */
 .workbench { display: grid; grid-template-columns: minmax(0, 1fr); gap: 10px; padding: 10px }

@@ -1,5 +1,6 @@
 import widgets/toasts
 import widgets/tooltips
+import ./backup
 import ./bench
 import ./commands
 import ./rules/exhibit { Exhibit, Problem }
@@ -19,6 +20,7 @@ view Page() {
   <div on.keydown={commands.hear(event)}>
     <div class="console dark">
       <TopBar/>
+      if bench.is_unreadable { <Rescue/> }
       if bench.current is some(exhibit) {
         <Workbench key={exhibit.id} exhibit={exhibit}/>
       } else {
@@ -29,6 +31,14 @@ view Page() {
     </div>
     <Printout/>
   </div>
+}
+
+view Rescue() {
+  <p class="panel rescue" role="alert">
+    "The books that were saved in this browser can’t be read, and your next change will "
+    "replace them with those below. Keep a copy first, so that they can be mended."
+    <button on.click={backup.rescue()}>"Save them to a file"</button>
+  </p>
 }
 
 view Workbench(exhibit: Exhibit) {

@@ -58,9 +58,11 @@ test "however her books are damaged, she can save them as they are, and add them
   (good, bad) = each(("120", "-120"), ("a4", "a0"), ("height", "tallness"), ("]", "?"))
   damaged = saved_in(tab).replace(good, bad)
   tab.store(:local, "exhibition", damaged)
+  if each(true, false) { tab.reload() }
   tab.click("Save them to a file")
   expect tab.downloads()[0].text() == damaged
 
+  tab.reload()
   tab.click("All books (5)")
   choose_file(tab, damaged.replace(bad, good))
   expect tab.is_visible(css(".title", text: "Octavo"))

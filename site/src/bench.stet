@@ -7,7 +7,9 @@ import ./rules/exhibition { Exhibition }
 import ./rules/measure { Measure }
 import ./rules/sheets { Paper }
 
-live saved = storage.slot("exhibition", Exhibition.of_samples())
+const saved_key = "exhibition"
+
+live saved = storage.slot(saved_key, Exhibition.of_samples())
 live chosen_id = storage.slot("chosen book", 0, area: :tab)
 var wanted_opening: Opening? = none
 
@@ -16,6 +18,7 @@ pub var typing: Measure? = none
 
 pub live exhibits = @saved.value.exhibits
 pub live paper = @saved.value.paper
+pub live is_unreadable = @saved.is_unreadable
 
 pub live current: Exhibit? =
   @exhibits.get(@exhibits.find_where(it => it.id == @chosen_id.value) else 0)
@@ -27,6 +30,8 @@ pub live design: Design? = if @outcome is some(:designed(design)) { design } els
 // The place in the run of the opening that's showing.
 pub live turn = @current?.openings.find_where(it => it == @wanted_opening) else 0
 pub live opening: Opening? = @current?.openings.get(@turn)
+
+pub fn saved_text() -> Text? { Storage.get(:local, saved_key) }
 
 pub fn turn_to(wanted: Opening) { @wanted_opening = wanted }
 

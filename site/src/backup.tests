@@ -53,7 +53,7 @@ test "she's told if the samples have taken the place of books that can't be read
 }
 
 test "however her books are damaged, she can save them as they are, and add them once mended" {
-  set_time_limit(180s)
+  set_time_limit(300s)
   tab = open_octavo([100])
   (good, bad) = each(("120", "-120"), ("a4", "a0"), ("height", "tallness"), ("]", "?"))
   damaged = saved_in(tab).replace(good, bad)

@@ -1,4 +1,8 @@
 import test_tabs { BrowserTab, css }
+import ../rules/cradle { Cradle }
+import ../rules/fixtures { octavo }
+import ../rules/folding { fold }
+import ../rules/pattern { Pattern }
 import ../steps { enter, open_octavo, points_of }
 
 with test_tabs
@@ -144,4 +148,23 @@ test "a title is given in full wherever she chooses a book or its cradle" {
   expect tab.has_text(css("dialog"), title)
   tab.set_printing(true)
   expect tab.has_text(css(".instructions"), title)
+}
+
+// How deep the instructions say to score.
+fn score_depth_in(tab: BrowserTab, card: F64) -> F64 {
+  step = tab.texts(css(".instructions ol li", showing: "Score"))[0]
+  if step.contains("halfway") { return card / 2.0 }
+  step.split(' ').list().filter_map(word => word.to_float()).first() else panic("it gives no depth")
+}
+
+test "scored as the instructions say, thick card folds into the shape on the screen" {
+  tab = open_octavo([100])
+  enter(tab, "Card", "3")
+  tab.set_printing(true)
+  deck = Pattern(Cradle { book: octavo, angle: 120, cut_for: 100 }, 3.0).deck.piece
+
+  // Card bends about the middle of what the knife has left.
+  hinge = (score_depth_in(tab, 3.0) + 3.0) / 2.0
+  (made, drawn) = (fold(deck, hinge, 1.0), fold(deck, 3.0, 1.0))
+  expect made[2].start.distance_to(drawn[2].start) < 0.5
 }

@@ -168,3 +168,15 @@ test "scored as the instructions say, thick card folds into the shape on the scr
   (made, drawn) = (fold(deck, hinge, 1.0), fold(deck, 3.0, 1.0))
   expect made[2].start.distance_to(drawn[2].start) < 0.5
 }
+
+// A fold is out by no more than the thickness that's left, however sharp it is.
+test "in any card, the score leaves a hinge, and one that's no thicker than a printed line" {
+  set_time_limit(180s)
+  tab = open_octavo([100])
+  for card in [0.2, 0.35, 0.6, 1.0, 1.625, 3.0] {
+    enter(tab, "Card", "{card}")
+    tab.set_printing(true)
+    expect 0.05 <= card - score_depth_in(tab, card) <= 0.25
+    tab.set_printing(false)
+  }
+}

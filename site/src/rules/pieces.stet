@@ -1,6 +1,6 @@
 // The flat pieces that fold into a cradle. On card and on paper, y runs down the sheet.
 //
-// A score is cut partway through the outside of its fold, so the card hinges on the inside face
+// A score is cut nearly through the outside of its fold, so the card hinges on the inside face
 // and each panel keeps its length. The section's panels already stop short to allow for that.
 import ./cradle { Section }
 import ./geometry { Bounds, Point, bounds_of, point, tan }
@@ -8,12 +8,16 @@ import ./geometry { Bounds, Point, bounds_of, point, tan }
 const depth_per_rib = 130.0
 const rib_tab = 8.0
 const chamfer = 3.0
+const hinge = 0.2
 
 // Room for glue between the deck's tabs and the notches that the ribs have for them.
 const clearance = 0.5
 
 // The card that's left between the slit beside a rib's tab and the rib's sloping edge.
 const least_neck = 1.0
+
+// The pieces are drawn for a hinge on the far face, so a score leaves only a paper's thickness.
+pub fn score_depth(card: F64) -> F64 { card - min(hinge, card / 2.0) }
 
 pub data Line { from: Point, to: Point }
 

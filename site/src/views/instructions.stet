@@ -1,20 +1,23 @@
 // The first page of a printout: what the cradle is for, how the sheets go together, and how to make
 // it.
 import ../rules/exhibit { Exhibit }
+import ../rules/pieces { score_depth }
 import ../rules/print_job { PrintJob }
 import ../rules/sheets { Paper }
 import ./pattern_lines { Legend, PieceLines }
 import ./words { extent, reach_of }
 
-const steps: List<Text> = [
-  "Measure both rulers on a sheet. If either isn’t 100 mm, print again at 100%, with no fitting to the page.",
-  "Trim each sheet through the joining marks on its top and left. Lay it over its neighbors so that the marks are whole, and tape it.",
-  "Lay the pattern on the card, and prick through every corner and both ends of every score and rib line. Cut out the pieces.",
-  "Score halfway through the card: dashed lines on its face, and dash-dot lines on its back. Fold away from each score, so that it opens.",
-  "Stand the ribs on the base’s lines, all the same way round and centered, and glue their bottom tabs down.",
-  "Wrap the long strip over the ribs, front to front. Glue its tabs on top of the base with the walls flush, and glue the ribs’ side tabs to the walls.",
-  "Let the glue dry, and have the conservator check the fit before the book is left in it.",
-]
+fn steps(card: F64) -> List<Text> {
+  [
+    "Measure both rulers on a sheet. If either isn’t 100 mm, print again at 100%, with no fitting to the page.",
+    "Trim each sheet through the joining marks on its top and left. Lay it over its neighbors so that the marks are whole, and tape it.",
+    "Lay the pattern on the card, and prick through every corner and both ends of every score and rib line. Cut out the pieces.",
+    "Score {score_depth(card).round_to(2)} mm deep, leaving just a hinge: dashed lines on its face, and dash-dot lines on its back. Fold away from each score, so that it opens.",
+    "Stand the ribs on the base’s lines, all the same way round and centered, and glue their bottom tabs down.",
+    "Wrap the long strip over the ribs, front to front. Glue its tabs on top of the base with the walls flush, and glue the ribs’ side tabs to the walls.",
+    "Let the glue dry, and have the conservator check the fit before the book is left in it.",
+  ]
+}
 
 pub view Instructions(job: PrintJob, exhibit: Exhibit, name: Str, paper: Paper) {
   <article class="instructions">
@@ -26,7 +29,7 @@ pub view Instructions(job: PrintJob, exhibit: Exhibit, name: Str, paper: Paper) 
     <SheetMap job={job} paper={paper}/>
     <Legend/>
     <ol>
-      for step in steps { <li>{step}</li> }
+      for step in steps(job.card) { <li>{step}</li> }
     </ol>
   </article>
 }

@@ -151,9 +151,8 @@ test "a title is given in full wherever she chooses a book or its cradle" {
 }
 
 // How deep the instructions say to score.
-fn score_depth_in(tab: BrowserTab, card: F64) -> F64 {
+fn score_depth_in(tab: BrowserTab) -> F64 {
   step = tab.texts(css(".instructions ol li", showing: "Score"))[0]
-  if step.contains("halfway") { return card / 2.0 }
   step.split(' ').list().filter_map(word => word.to_float()).first() else panic("it gives no depth")
 }
 
@@ -164,7 +163,7 @@ test "scored as the instructions say, thick card folds into the shape on the scr
   deck = Pattern(Cradle { book: octavo, angle: 120, cut_for: 100 }, 3.0).deck.piece
 
   // Card bends about the middle of what the knife has left.
-  hinge = (score_depth_in(tab, 3.0) + 3.0) / 2.0
+  hinge = (score_depth_in(tab) + 3.0) / 2.0
   (made, drawn) = (fold(deck, hinge, 1.0), fold(deck, 3.0, 1.0))
   expect made[2].start.distance_to(drawn[2].start) < 0.5
 }
@@ -176,7 +175,7 @@ test "in any card, the score leaves a hinge, and one that's no thicker than a pr
   for card in [0.2, 0.35, 0.6, 1.0, 1.625, 3.0] {
     enter(tab, "Card", "{card}")
     tab.set_printing(true)
-    expect 0.05 <= card - score_depth_in(tab, card) <= 0.25
+    expect 0.05 <= card - score_depth_in(tab) <= 0.25
     tab.set_printing(false)
   }
 }

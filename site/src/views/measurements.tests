@@ -1,4 +1,5 @@
 import test_tabs { css, open_tab, wait }
+import ../steps { enter }
 
 with test_tabs
 
@@ -31,4 +32,17 @@ test "every box that takes a number says how to find that number" {
   boxes = "input:not([type], #title)"
   expect tab.count(css(boxes)) > Measure.all.size
   expect tab.count(css("{boxes}:not([data-tip], [aria-describedby])")) == 0
+}
+
+test "each field changes its own value, and no other" {
+  set_time_limit(120s)
+  tab = open_tab("/")
+  enter(tab, "Cradle angle", "100")
+  var expected = Measure.all.map(it => tab.value(it.label))
+  for i, text in ["301", "202", "73", "4", "705", "116", "7", "0.8", "99"] {
+    enter(tab, Measure.all[i].label, text)
+    expected[i] = text
+    expect Measure.all.map(it => tab.value(it.label)) == expected
+      and tab.is_enabled("Print Cradle A")
+  }
 }

@@ -8,6 +8,17 @@ A web page that designs a cut-and-fold card cradle for a rare book, and says whe
     stet prove
     stet release          # writes the site to site/dist
 
+## Questions for the owner
+
+The first three each let a book go past its real limit with every claim still true, so settle them before a real book goes in a cradle.
+
+1. **Should the page remember a cradle that has been cut?** It redesigns a cradle whenever its book's entries change, under the same name. Cut one at a 120° limit for pp. 200–201 of a 40 mm block, and then add pp. 236–237. The page says that Cradle A will last, meaning a new one at 118°, while the one that she has opens the book to 122.2°. Only its printout gives its range. The alternative is a "this is cut" switch that fixes a cradle.
+2. **Should a file update a book that's already here?** A book that differs at all is added beside the old one, so after a limit is lowered, the workshop has both and can print either. The alternative is to ask which to keep when titles match.
+3. **Should a new book start blank?** It starts with an octavo's measurements and a limit of 90°, and prints once it has an opening, whether or not she has changed them.
+4. **Will someone cut a cradle, and try it with a conservator?** No real card or binding has been tried. The scores leave a hinge of only 0.2 mm, which may need tape, and nothing checks the card's strength. Shallower scores would need a different allowance in the pattern.
+5. **May a show return to an opening?** One that's added twice keeps only its first place, so the change of cradle for the return isn't listed.
+6. **Must an entry outlast a crash?** A browser that's killed just after a change can come back with the old value. Storage that survives that would mean moving the saved books to where earlier releases don't look.
+
 ## Using it
 
 1. Choose a sample or **New book**. Enter its measurements in millimetres, and its conservator's limit.
@@ -22,13 +33,15 @@ A web page that designs a cut-and-fold card cradle for a rare book, and says whe
 
 The brief leaves these open. The first deserves a conservator's eye.
 
-- **The book is a model, and hasn't been compared with real bindings.** Its covers are stiff, and its spine is a straight strip that tilts so that the two open pages meet at the gutter. Away from the opening that a cradle was cut for, one joint lifts, and that cover droops until it touches the card. A tight back that arches, or limp vellum, will sit differently. Nothing checks that the card is strong enough for the book.
-- **The limit counts the droop.** A 120° cradle can't be printed for a 120° book if a cover droops at one of its planned openings. By default the page finds the widest whole angle that's safe.
+- **The book is a model, and hasn't been compared with real bindings.** Its covers are stiff, and its spine is a straight strip that tilts so that the two open pages meet at the gutter. Away from the opening that a cradle was cut for, one joint lifts, and that cover droops until it touches the card. A tight back that arches, or limp vellum, will sit differently.
+- **The limit counts the droop.** A 120° cradle can't be printed for a 120° book if a cover droops at one of its planned openings. By default the page finds the widest whole angle at which its cradles are safe. It cuts them for the smallest gap, so another cut can sometimes be safe at a slightly wider angle.
 - **A cover is unsupported** if its joint is over 3 mm from its slope, which can be changed for each book. Such a cradle can still be printed if it's within the limit, with a warning in the preview and on the printout.
 - **The cradle** is one strip that makes two walls, two slopes and a bed for the spine. It's glued to a base over two or more ribs, which hold its angle. The book overhangs it by 3 mm.
-- **Card is scored on the outside of each fold,** and taken to hinge on the inside face. The panels, the ribs and their tabs all allow for that. No cradle has been cut from real card yet.
-- **A measurement that can't be read stays in its field,** and nothing prints for that book until it's corrected or Escape drops it. It's saved with the book, and so is one that was still being typed when the page closed.
-- **A cradle is redesigned whenever its book's entries change.** For one that's already cut, its printout gives the range of openings that it suits.
+- **Card is scored on the outside of each fold,** nearly through, and taken to hinge on the inside face. The panels, the ribs and their tabs all allow for that, and the printout gives the depth.
+- **A measurement that can't be read stays in its field,** and its book gets no verdict and no printout until it's corrected or Escape drops it. It's saved with the book, and so is one that was still being typed when the page closed.
+- **`1,200` is refused as an opening,** since it could be one page or two.
+- **A long title is cut short on each sheet,** and given an entry number to tell volumes apart. The first page has both that and the whole title.
+- **If the browser's saved books can't be read,** the page says so, and offers them as a file, which can be added back once it's mended.
 
 ## The rules, and how each is checked
 
@@ -38,6 +51,8 @@ Angles and gaps here are the model's, as `fit` in resting.stet works them out. E
 - *Proved:* no print job exists whose cradle is wider than the limit, or lets a cover droop past it at one of the job's openings. Those are just the openings that are planned for that cradle, in order. A cradle is refused just when one of them goes past the limit. The page never opens the browser's print dialog without an approval before it.
 - *Proved:* the job's list of hanging covers, which the printed warning gives, has just those of its openings whose gap is over the tolerance.
 - *Proved:* every opening in the range that a cradle "suits" is within the limit and the tolerance, and the range can't be extended at either end.
+- *Proved:* entering any other measurement leaves the limit alone, and leaves other unfinished entries unfinished.
+- *Only tested:* that a number is read as she typed it, and that an unfinished entry locks Print, after a reload, in another tab or from a file.
 - *Tested:* what reaches paper is that job's sheets and nothing else, even by the browser's own Print command, with its own range and warning.
 
 **The pattern folds into the shape on screen, allowing for the card.**
@@ -51,7 +66,7 @@ Angles and gaps here are the model's, as `fit` in resting.stet works them out. E
 
 **The verdict is honest.**
 - *Proved:* a plan has every planned opening, in order, in a cradle for that book, with her tolerance and any angle that she chose. It's said to last just when every gap is within the tolerance and every angle within the limit, and the number of cradles that she's then told is the plan's. The leaves' thickness on the two sides adds up to the whole.
-- *Proved, if the gaps are orderly:* the number of cradles that she's told she needs leaves no cover hanging, and no fewer could do that at those cradles' angle. She's told that one cradle won't last only if none at the angle shown would. A narrower angle may need fewer.
+- *Proved, if the gaps are orderly:* the number of cradles that she's told she needs leaves no cover hanging, and no fewer could do that at those cradles' angle, except as the next point says. She's told that one cradle won't last only if none at the angle shown would. A narrower angle may need fewer.
 - *Checked on every call:* once she accepts the cradles that she's offered, at the page's own angle, none takes the book past its limit. Where the fewest would, even at 30°, she's offered more, and that number isn't proved to be the least.
 - *Only tested:* that the gaps are orderly, which is `gaps_are_orderly` in plan.stet. It means that bringing an opening and a cradle's cut nearer never makes a cover hang, and that rounding keeps the order of gaps. The planner is also tested against a search of every leaf.
 - *Proved:* the search for an angle finds the widest, up to the limit, at which the plan that it's given is safe, or else 30°. That it's given the right plan is only tested.

@@ -24,7 +24,10 @@ pub fn Measure.is_whole(self) -> Bool { self is :leaves | :limit | :angle }
 // The exhibit with `text` entered, or none if it's no number in range. It may end with its unit.
 pub fn Measure.entered(self, take exhibit: Exhibit, text: Str) -> Exhibit? {
   // Only its own field changes the limit, and no field finishes another's entry.
-  claim if result is some(changed) and self != :limit { changed.book.limit == old exhibit.book.limit }
+  claim if result is some(changed) and self != :limit {
+    changed.book.limit == old exhibit.book.limit
+  }
+
   claim if result is some(changed) {
     every other: Measure {
       changed.unfinished.has(other) == (other != self and (old exhibit).unfinished.has(other))

@@ -10,14 +10,17 @@ A web page that designs a cut-and-fold card cradle for a rare book, and says whe
 
 ## Questions for the owner
 
-The first three each let a book go past its real limit with every claim still true, so settle them before a real book goes in a cradle.
+These each let a book go past its real limit with every claim still true, so settle them before a real book goes in a cradle.
 
 1. **Should the page remember a cradle that has been cut?** It redesigns a cradle whenever its book's entries change, under the same name. Cut one at a 120° limit for pp. 200–201 of a 40 mm block, and then add pp. 236–237. The page says that Cradle A will last, meaning a new one at 118°, while the one that she has opens the book to 122.2°. Only its printout gives its range. The alternative is a "this is cut" switch that fixes a cradle.
 2. **Should a file update a book that's already here?** A book that differs at all is added beside the old one, so after a limit is lowered, the workshop has both and can print either. The alternative is to ask which to keep when titles match.
 3. **Should a new book start blank?** It starts with an octavo's measurements and a limit of 90°, and prints once it has an opening, whether or not she has changed them.
-4. **Will someone cut a cradle, and try it with a conservator?** No real card or binding has been tried. The scores leave a hinge of only 0.2 mm, which may need tape, and nothing checks the card's strength. Shallower scores would need a different allowance in the pattern.
-5. **May a show return to an opening?** One that's added twice keeps only its first place, so the change of cradle for the return isn't listed.
-6. **Must an entry outlast a crash?** A browser that's killed just after a change can come back with the old value. Storage that survives that would mean moving the saved books to where earlier releases don't look.
+
+## Limits
+
+- **No real cradle has been tried,** in any card or under any binding. The scores leave a hinge of only 0.2 mm, which may need tape, and nothing checks the card's strength.
+- **A repeated opening keeps only its first place,** so if a show returns to one, the change of cradle for the return isn't listed.
+- **An entry needn't outlast a crash.** A browser that's killed just after a change can come back with the old value.
 
 ## Using it
 

@@ -75,3 +75,15 @@ test "she's told that pages are counted from the first leaf" {
   tab = open_octavo([])
   expect tab.has_text(css(".run"), "Count from the first leaf, flyleaves and plates included")
 }
+
+test "each opening's name is beside its handle, on a phone as on a desk" {
+  tab = open_octavo([0, 100, 199])
+  for width in [320, 390, 480, 800, 1366] {
+    tab.resize(width, 800)
+    handles = tab.bounding_boxes(css(".openings button:not(.opening, .ghost)"))
+    names = tab.bounding_boxes(css(".opening strong"))
+    for i in 0..3 {
+      expect 0.0 <= names[i].x - (handles[i].x + handles[i].width) <= 8.0
+    }
+  }
+}

@@ -179,3 +179,10 @@ test "in any card, the score leaves a hinge, and one that's no thicker than a pr
     tab.set_printing(false)
   }
 }
+
+test "a new book isn't printed at a limit that nobody gave" {
+  tab = open_octavo([100])
+  tab.click("New book")
+  enter(tab, "Openings to add", "200")
+  expect is_refused(tab)
+}

@@ -1,5 +1,5 @@
 import test_tabs { BrowserTab, css, open_tab }
-import ./steps { choose_file, open_octavo }
+import ./steps { choose_file, enter, octavo_entries, open_octavo }
 
 with test_tabs
 
@@ -59,4 +59,28 @@ test "a number that was left as the page closed is taken once she has checked it
   expect tab.is_visible("Check it, and press Enter") and tab.is_disabled("Print Cradle A")
   tab.press_in("Widest angle", "enter")
   expect tab.is_visible("Cradle A · 90°") and tab.is_enabled("Print Cradle A")
+}
+
+test "whichever number a new book lacks, and wherever she has been since, it has no cradle" {
+  set_time_limit(300s)
+  at = each(0..octavo_entries.size)
+  (lacking, number) = octavo_entries[at]
+  first = open_octavo([])
+  for step in ["All books (1)", "Remove Octavo", "Close"] { first.click(step) }
+  first.reload()
+  first.click("New book")
+  first.type("Title", "Octavo")
+  for (field, text) in octavo_entries {
+    if field != lacking { enter(first, field, text) }
+  }
+
+  enter(first, "Openings to add", "200")
+  drawn = css(".verdict, .cross-section, .pattern, .instructions, .sheet")
+  expect first.count(drawn) == 0
+
+  tab = come_back(first, Detour.all[at % Detour.all.size])
+  expect tab.value(lacking) == "" and tab.count(drawn) == 0
+  expect tab.has_text(css(".blocked"), "{lacking} is missing.")
+  enter(tab, lacking, number)
+  expect tab.is_visible("Cradle A · 120°") and tab.count(drawn) > 4
 }

@@ -7,6 +7,15 @@ import ./rules/exhibition { Exhibition }
 import ./rules/fixtures { octavo }
 import ./rules/geometry { Point, point }
 
+pub const octavo_entries: List<(Text, Text)> = [
+  ("Height", "206"),
+  ("Width", "153"),
+  ("Text block", "40"),
+  ("Each cover", "5"),
+  ("Leaves", "200"),
+  ("Widest angle", "120"),
+]
+
 // Opens the page on an exhibition whose only book has round numbers.
 pub fn open_octavo(openings: [Opening], limit: Angle = 120) -> BrowserTab {
   open_with(Exhibit { id: 1, title: "Octavo", book: Book { ..octavo, limit }, openings, card: 2.0 })

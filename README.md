@@ -14,7 +14,6 @@ These each let a book go past its real limit with every claim still true, so set
 
 1. **Should the page remember a cradle that has been cut?** It redesigns a cradle whenever its book's entries change, under the same name. Cut one at a 120° limit for pp. 200–201 of a 40 mm block, and then add pp. 236–237. The page says that Cradle A will last, meaning a new one at 118°, while the one that she has opens the book to 122.2°. Only its printout gives its range. The alternative is a "this is cut" switch that fixes a cradle.
 2. **Should a file update a book that's already here?** A book that differs at all is added beside the old one, so after a limit is lowered, the workshop has both and can print either. The alternative is to ask which to keep when titles match.
-3. **Should a new book start blank?** It starts with an octavo's measurements and a limit of 90°, and prints once it has an opening, whether or not she has changed them.
 
 ## Limits
 
@@ -24,7 +23,7 @@ These each let a book go past its real limit with every claim still true, so set
 
 ## Using it
 
-1. Choose a sample or **New book**. Enter its measurements in millimetres, and its conservator's limit.
+1. Choose a sample or **New book**. Enter its measurements in millimetres, and its conservator's limit. A new book has no verdict, pattern or printout until all six are there.
 2. Add the openings that you'll show, by page (`57, 112-113`) or by folio (`28v`). Count from the book's first leaf, flyleaves and plates included.
 3. Step through them. Wherever a cover would hang, the gap under it glows amber.
 4. Read the verdict. If one cradle won't last, the page offers the fewest that will, and says when to change over.
@@ -42,6 +41,7 @@ The brief leaves these open. The first deserves a conservator's eye.
 - **The cradle** is one strip that makes two walls, two slopes and a bed for the spine. It's glued to a base over two or more ribs, which hold its angle. The book overhangs it by 3 mm.
 - **Card is scored on the outside of each fold,** nearly through, and taken to hinge on the inside face. The panels, the ribs and their tabs all allow for that, and the printout gives the depth.
 - **A measurement that can't be read stays in its field,** and its book gets no verdict and no printout until it's corrected or Escape drops it. It's saved with the book, and so is one that was still being typed when the page closed.
+- **Openings may be added before the leaves are counted,** and are checked against them afterwards.
 - **`1,200` is refused as an opening,** since it could be one page or two.
 - **A long title is cut short on each sheet,** and given an entry number to tell volumes apart. The first page has both that and the whole title.
 - **If the browser's saved books can't be read,** the page says so, and offers them as a file, which can be added back once it's mended.

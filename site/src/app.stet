@@ -12,6 +12,7 @@ import ./views/run_panel { RunPanel }
 import ./views/section_panel { SectionPanel }
 import ./views/top_bar { TopBar }
 import ./views/verdict { VerdictBar }
+import ./views/words { what_is_missing }
 
 // The page only asks to print a cradle that has been approved.
 claim before Window.print() { approve returned some(_) }
@@ -61,9 +62,10 @@ view Workbench(exhibit: Exhibit) {
 
 fn advice(exhibit: Exhibit, problem: Problem) -> Text {
   match problem {
+    :unmeasured => "A cradle needs the book’s sizes and its limit. {what_is_missing(exhibit)}."
     :no_openings => "Add the openings that you plan to show, and the cradle will appear here."
-    :past_last_leaf(opening) =>
-      "A book of {exhibit.book.leaves} leaves has no {exhibit.write(opening)}. "
+    :past_last_leaf(opening, leaves) =>
+      "A book of {leaves} leaves has no {exhibit.write(opening)}. "
         + "Correct the leaves, or remove that opening."
     :card_too_thick(most) =>
       "This card is too thick to fold round so thin a spine. Use {most.round_to(3)} mm or less."

@@ -1,6 +1,7 @@
 import test_tabs { css, open_tab }
 import ./rules/book { Opening }
 import ./rules/fixtures { Sample, within }
+import ./rules/volume { Volume }
 import ./steps { enter, open_with }
 
 with test_tabs
@@ -70,7 +71,7 @@ test "for any book, Print is locked just when an angle that's shown is past the 
   var exhibit = Exhibit {
     id: 1,
     title: "",
-    book: sample.book,
+    volume: Volume(sample.book),
     card: sample.card(),
     angle: sample.angle,
   }

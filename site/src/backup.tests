@@ -1,5 +1,5 @@
 import test_tabs { BrowserTab, css, open_tab, role }
-import ./steps { choose_file, open_octavo }
+import ./steps { choose_file, octavo_entries, open_octavo }
 
 with test_tabs
 
@@ -55,7 +55,7 @@ test "she's told if the samples have taken the place of books that can't be read
 test "however her books are damaged, she can save them as they are, and add them once mended" {
   set_time_limit(300s)
   tab = open_octavo([100])
-  (good, bad) = each(("120", "-120"), ("a4", "a0"), ("height", "tallness"), ("]", "?"))
+  (good, bad) = each(("120", "-120"), ("a4", "a0"), ("title", "name"), ("]", "?"))
   damaged = saved_in(tab).replace(good, bad)
   tab.store(:local, "exhibition", damaged)
   if each(true, false) { tab.reload() }
@@ -66,4 +66,22 @@ test "however her books are damaged, she can save them as they are, and add them
   tab.click("All books (5)")
   choose_file(tab, damaged.replace(bad, good))
   expect tab.is_visible(css(".title", text: "Octavo"))
+}
+
+test "a book that an earlier release saved loads as it was, from the browser or from a file" {
+  books = `[{"id":1,"title":"Octavo","book":{"height":206,"width":153,"block":40,"cover":5,`
+    + `"leaves":200,"limit":120},"numbering":"pages","openings":[100],"card":2,"tolerance":3,`
+    + `"has_one_cradle":true,"unfinished":[]}]`
+  tab = open_tab("/")
+  if each(true, false) {
+    tab.store(:local, "exhibition", `{"next_id":2,"paper":"a4","exhibits":` + books + `}`)
+    tab.reload()
+  } else {
+    tab.click("All books (5)")
+    choose_file(tab, books)
+    tab.click(css(".title", text: "Octavo"))
+  }
+
+  for (field, text) in octavo_entries { expect tab.value(field) == text }
+  expect tab.is_visible("559 × 200 mm") and tab.is_enabled("Print Cradle A")
 }

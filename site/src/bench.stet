@@ -63,7 +63,12 @@ pub fn finish_entry(measure: Measure) {
   if not has_entry(measure) { return }
   change(it => {
     text = it.unfinished.get(measure) else return
-    if measure.entered(it, text) is some(changed) { it = changed }
+    if measure.entered(it, text) is some(changed) {
+      it = changed
+    } else if text.is_blank() and it.missing().has(measure) {
+      // The field is just as empty as it was, which is nothing to complain of.
+      _ = it.unfinished.swap_remove(measure)
+    }
   })
 }
 

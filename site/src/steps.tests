@@ -6,6 +6,7 @@ import ./rules/exhibit { Exhibit }
 import ./rules/exhibition { Exhibition }
 import ./rules/fixtures { octavo }
 import ./rules/geometry { Point, point }
+import ./rules/volume { Volume }
 
 pub const octavo_entries: List<(Text, Text)> = [
   ("Height", "206"),
@@ -18,7 +19,13 @@ pub const octavo_entries: List<(Text, Text)> = [
 
 // Opens the page on an exhibition whose only book has round numbers.
 pub fn open_octavo(openings: [Opening], limit: Angle = 120) -> BrowserTab {
-  open_with(Exhibit { id: 1, title: "Octavo", book: Book { ..octavo, limit }, openings, card: 2.0 })
+  open_with(Exhibit {
+    id: 1,
+    title: "Octavo",
+    volume: Volume(Book { ..octavo, limit }),
+    openings,
+    card: 2.0,
+  })
 }
 
 pub fn open_with(exhibit: Exhibit) -> BrowserTab {

@@ -2,18 +2,19 @@
 import json { Json }
 
 pub const narrowest_angle = 30
+pub const most_leaves = 5000
 
 pub type Height = F64 where 40.0 <= it <= 1000.0
 pub type Width = F64 where 30.0 <= it <= 700.0
 pub type Block = F64 where 1.0 <= it <= 250.0
 pub type Cover = F64 where 0.1 <= it <= 25.0
-pub type Leaves = Int where 2 <= it <= 5000
+pub type Leaves = Int where 2 <= it <= most_leaves
 
 // The angle between the covers, in degrees. At 180 the book lies flat.
 pub type Angle = Int where narrowest_angle <= it <= 180
 
 // A place at which the book is open, given as the number of leaves that have been turned.
-pub type Opening = Int where 0 <= it <= 5000
+pub type Opening = Int where 0 <= it <= most_leaves
 
 // The front cover is drawn on the left, so its `sign` along the x axis is negative.
 pub table Side | sign: F64 {

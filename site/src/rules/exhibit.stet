@@ -1,17 +1,18 @@
 // What the curator has entered about one book, and the design that follows from it.
 import json { Json }
-import ./book { Angle, Book, Opening }
+import ./book { Angle, Book, Leaves, Opening, most_leaves }
 import ./cradle { Card, thickest_card }
 import ./measure { Measure }
 import ./numbering { Numbering }
 import ./plan { Plan, Run }
 import ./resting { Tolerance }
+import ./volume { Volume }
 
 // With no `angle`, the widest safe one is found. `has_one_cradle` is true until she accepts more.
-pub data Exhibit is Json {
+pub data Exhibit {
   key id: Int,
   title: Text,
-  book: Book,
+  volume: Volume,
   numbering: Numbering = :pages,
   openings: List<Opening> = [],
   card: Card = 1.5,
@@ -23,6 +24,8 @@ pub data Exhibit is Json {
   unfinished: Map<Measure, Text> = Map(),
 }
 
+pub Exhibit is Json { volume as "book" }
+
 pub fn Exhibit.name(self) -> Str {
   if @title.is_blank() { "Untitled book" } else { @title }
 }
@@ -33,7 +36,17 @@ pub fn Exhibit.short_name(self) -> Text {
   if @name().size <= 56 { @name() } else { "{@name().first_bytes(44)}… (entry {@id})" }
 }
 
-pub fn Exhibit.write(self, opening: Opening) -> Text { @numbering.write(opening, @book.leaves) }
+// The numbers that she has still to enter. The page can find a cradle's angle for itself.
+pub fn Exhibit.missing(self) -> List<Measure> {
+  claim result.is_empty() == (@volume.book() is not none)
+
+  Measure.all.filter(it => it != :angle and it.taken(self) is none)
+}
+
+// She may plan openings before she has counted the leaves, and they're checked once she has.
+fn Exhibit.last_leaf(self) -> Leaves { @volume.leaves else most_leaves }
+
+pub fn Exhibit.write(self, opening: Opening) -> Text { @numbering.write(opening, @last_leaf()) }
 
 pub type Unreadable = no_such_page(Text) | one_number_or_two(Text)
 
@@ -47,7 +60,7 @@ pub fn Exhibit.parse_openings(self, text: Str) -> List<Opening> {
       fail Unreadable.one_number_or_two("{entry},{next}".trim())
     }
 
-    opening = @numbering.parse(entry, @book.leaves) else fail Unreadable.no_such_page(entry.trim())
+    opening = @numbering.parse(entry, @last_leaf()) else fail Unreadable.no_such_page(entry.trim())
     openings.push(opening)
   }
 
@@ -69,64 +82,74 @@ pub fn Exhibit.add_openings(edit self, openings: [Opening]) {
 }
 
 // Entries that are each in range, but leave nothing to design.
-pub type Problem = no_openings | past_last_leaf(Opening) | card_too_thick(most: F64)
+pub type Problem =
+  | unmeasured
+  | no_openings
+  | past_last_leaf(Opening, Leaves)
+  | card_too_thick(most: F64)
 
 // `needed` is how many cradles it takes to keep every gap within the tolerance.
-pub data Design { plan: Plan, needed: Int }
+pub data Design { run: Run, plan: Plan, needed: Int }
 
 pub type Outcome = designed(Design) | blocked(Problem)
 
 pub fn Exhibit.outcome(self) -> Outcome {
-  claim if result is :designed(design) { @run().is_planned_by(design.plan) }
+  claim if result is :designed(design) {
+    identical(some(design.run.book), @volume.book())
+      and design.run.openings == @openings
+      and design.run.tolerance == @tolerance
+      and design.run.is_planned_by(design.plan)
+  }
+
+  // No cradle comes from a size or a limit that nobody entered.
+  claim if result is :designed(design) {
+    every turn in design.plan.turns { @volume.has_numbers_of(turn.cradle.book) }
+  }
+
   claim if result is :designed(design) and @angle is some(chosen) { design.plan.angle == chosen }
   claim (result is :designed(_))
-    == (not @openings.is_empty()
-      and @openings.all(it => it <= @book.leaves)
-      and @card <= thickest_card(@book))
+    == (@volume.book() is some(book)
+      and not @openings.is_empty()
+      and @openings.all(it => it <= book.leaves)
+      and @card <= thickest_card(book))
 
   // The number that she's told is that of the cradles that she gets once she accepts more than one.
   claim if result is :designed(design) {
-    fitted = @run().choices(@angle).fitted
+    fitted = design.run.choices(@angle).fitted
     design.needed == fitted.cradles().size
-      and (@run().has_fewest_cradles(fitted) or @run().has_more_for_the_limit(fitted))
+      and (design.run.has_fewest_cradles(fitted) or design.run.has_more_for_the_limit(fitted))
   }
 
   claim if result is :designed(design) and (design.plan.lasts() or not @has_one_cradle) {
-    identical(design.plan, @run().choices(@angle).fitted)
+    identical(design.plan, design.run.choices(@angle).fitted)
   }
 
   // If she leaves the angle and the number of cradles to the page, none of them strains the book.
   claim if result is :designed(design) and @angle is none and not @has_one_cradle {
-    every turn in design.plan.turns { turn.fit().opens_to <= 10 * @book.limit }
+    every turn in design.plan.turns { turn.fit().opens_to <= 10 * design.run.book.limit }
   }
 
   // She's told that one cradle won't last only if none at that angle would.
   claim if result is :designed(design) and @has_one_cradle {
-    single = @run().choices(@angle).single
-    identical(design.plan, single) and @run().hangs_only_if_it_must(single)
+    single = design.run.choices(@angle).single
+    identical(design.plan, single) and design.run.hangs_only_if_it_must(single)
   }
 
-  if @problem() is some(problem) { return :blocked(problem) }
-  choices = @run().choices(@angle)
+  book = @volume.book() else return :blocked(:unmeasured)
+  if @problem(book) is some(problem) { return :blocked(problem) }
+  run = Run { book, openings: @openings, tolerance: @tolerance }
+  choices = run.choices(@angle)
   plan = if @has_one_cradle { choices.single } else { choices.fitted }
-  :designed(Design { plan, needed: choices.fitted.cradles().size })
+  :designed(Design { run, plan, needed: choices.fitted.cradles().size })
 }
 
-pub fn Exhibit.run(self) -> Run {
-  claim identical(result.book, @book)
-    and result.openings == @openings
-    and result.tolerance == @tolerance
-
-  Run { book: @book, openings: @openings, tolerance: @tolerance }
-}
-
-fn Exhibit.problem(self) -> Problem? {
+fn Exhibit.problem(self, book: Book) -> Problem? {
   if @openings.is_empty() { return Problem.no_openings }
-  if @openings.first_where(it => it > @book.leaves) is some(opening) {
-    return Problem.past_last_leaf(opening)
+  if @openings.first_where(it => it > book.leaves) is some(opening) {
+    return Problem.past_last_leaf(opening, book.leaves)
   }
 
-  most = thickest_card(@book)
+  most = thickest_card(book)
   if @card > most { Problem.card_too_thick(most) } else { none }
 }
 

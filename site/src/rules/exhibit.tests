@@ -1,7 +1,7 @@
 import ./fixtures { octavo }
 import ./samples { samples }
 
-const plain = Exhibit { id: 1, title: "Octavo", book: octavo, openings: [100] }
+const plain = Exhibit { id: 1, title: "Octavo", volume: Volume(octavo), openings: [100] }
 
 fn verdict_on(exhibit: Exhibit) -> Verdict? {
   if exhibit.outcome() is :designed(design) { design.verdict() } else { none }
@@ -17,11 +17,11 @@ test "each kind of run gets its verdict" {
 
 test "entries that don't go together block the design" {
   expect Exhibit { ..plain, openings: [] }.outcome() == :blocked(:no_openings)
-  expect Exhibit { ..plain, openings: [200, 201] }.outcome() == :blocked(:past_last_leaf(201))
+  expect Exhibit { ..plain, openings: [200, 201] }.outcome() == :blocked(:past_last_leaf(201, 200))
 
   pamphlet = Book { ..octavo, block: 1.0, cover: 0.5 }
-  expect Exhibit { ..plain, book: pamphlet }.outcome() == :blocked(:card_too_thick(1.0))
-  expect verdict_on(Exhibit { ..plain, book: pamphlet, card: 1.0 }) == :one_lasts
+  expect Exhibit { ..plain, volume: Volume(pamphlet) }.outcome() == :blocked(:card_too_thick(1.0))
+  expect verdict_on(Exhibit { ..plain, volume: Volume(pamphlet), card: 1.0 }) == :one_lasts
 }
 
 test "the first sample has a decision to make, and the rest are ready to cut" {
@@ -33,7 +33,7 @@ test "a list is read as the pages that she meant, or else it's refused for its c
   numbering: Numbering,
   places: [Opening; 3],
 ) {
-  exhibit = Exhibit { ..plain, numbering, book: Book { ..octavo, leaves: 5000 } }
+  exhibit = Exhibit { ..plain, numbering, volume: Volume(Book { ..octavo, leaves: 5000 }) }
   meant = places.map(it => Opening(max(it, 1)))
   (separator, marks_thousands) = (each(", ", ","), each(false, true))
   pages = meant.map(opening => {

@@ -21,11 +21,28 @@ pub Measure is Json
 
 pub fn Measure.is_whole(self) -> Bool { self is :leaves | :limit | :angle }
 
+// The number that's in force, if she has entered one.
+pub fn Measure.taken(self, exhibit: Exhibit) -> F64? {
+  match self {
+    :height => F64(try exhibit.volume.height)
+    :width => F64(try exhibit.volume.width)
+    :block => F64(try exhibit.volume.block)
+    :cover => F64(try exhibit.volume.cover)
+    :leaves => F64(try exhibit.volume.leaves)
+    :limit => F64(try exhibit.volume.limit)
+    :tolerance => exhibit.tolerance
+    :card => exhibit.card
+    :angle => F64(try exhibit.angle)
+  }
+}
+
 // The exhibit with `text` entered, or none if it's no number in range. It may end with its unit.
 pub fn Measure.entered(self, take exhibit: Exhibit, text: Str) -> Exhibit? {
-  // Only its own field changes the limit, and no field finishes another's entry.
-  claim if result is some(changed) and self != :limit {
-    changed.book.limit == old exhibit.book.limit
+  // Only its own field changes a number or fills it in, and no field finishes another's entry.
+  claim if result is some(changed) {
+    every other: Measure {
+      other == self or identical(other.taken(changed), other.taken(old exhibit))
+    }
   }
 
   claim if result is some(changed) {
@@ -37,12 +54,12 @@ pub fn Measure.entered(self, take exhibit: Exhibit, text: Str) -> Exhibit? {
   digits = (text.trim().strip_suffix(@unit) else text).trim()
   number = try digits.replace(",", ".").to_float()
   match self {
-    :height => exhibit.book.height = try Height.of(number)
-    :width => exhibit.book.width = try Width.of(number)
-    :block => exhibit.book.block = try Block.of(number)
-    :cover => exhibit.book.cover = try Cover.of(number)
-    :leaves => exhibit.book.leaves = try Leaves.of(try digits.to_int())
-    :limit => exhibit.book.limit = try Angle.of(try digits.to_int())
+    :height => exhibit.volume.set_size(:height(try Height.of(number)))
+    :width => exhibit.volume.set_size(:width(try Width.of(number)))
+    :block => exhibit.volume.set_size(:block(try Block.of(number)))
+    :cover => exhibit.volume.set_size(:cover(try Cover.of(number)))
+    :leaves => exhibit.volume.set_size(:leaves(try Leaves.of(try digits.to_int())))
+    :limit => exhibit.volume.set_limit(try Angle.of(try digits.to_int()))
     :tolerance => exhibit.tolerance = try Tolerance.of(number)
     :card => exhibit.card = try Card.of(number)
     :angle => exhibit.angle = try Angle.of(try digits.to_int())

@@ -12,8 +12,8 @@ test "each field takes just the range that it says" {
 }
 
 test "a unit or a decimal comma is understood, but the wrong unit isn't" {
-  expect Measure.limit.entered(samples[0], " 90° ")?.book.limit == 90
-  expect Measure.block.entered(samples[0], "12,5 mm")?.book.block == 12.5
+  expect Measure.limit.entered(samples[0], " 90° ")?.volume.limit == 90
+  expect Measure.block.entered(samples[0], "12,5 mm")?.volume.block == 12.5
   expect Measure.block.entered(samples[0], each("4 cm", "", "NaN")) is none
   expect Measure.leaves.entered(samples[0], "2,000") is none
 }

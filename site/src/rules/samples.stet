@@ -1,18 +1,33 @@
 // The books that a first visit starts with. Their measurements are plausible, but invented.
 import ./book { Book }
 import ./exhibit { Exhibit }
+import ./volume { Volume, unmeasured }
 
 pub const samples: List<Exhibit> = [
   Exhibit {
     id: 1,
     title: "Gerard’s Herball, 1597",
-    book: Book { height: 330.0, width: 215.0, block: 84.0, cover: 6.0, leaves: 720, limit: 120 },
+    volume: Volume(Book {
+      height: 330.0,
+      width: 215.0,
+      block: 84.0,
+      cover: 6.0,
+      leaves: 720,
+      limit: 120,
+    }),
     openings: [214, 228, 402, 418],
   },
   Exhibit {
     id: 2,
     title: "Book of Hours, Rouen",
-    book: Book { height: 165.0, width: 115.0, block: 42.0, cover: 5.0, leaves: 180, limit: 95 },
+    volume: Volume(Book {
+      height: 165.0,
+      width: 115.0,
+      block: 42.0,
+      cover: 5.0,
+      leaves: 180,
+      limit: 95,
+    }),
     numbering: :folios,
     openings: [27, 34, 41, 46],
     card: 1.0,
@@ -20,14 +35,28 @@ pub const samples: List<Exhibit> = [
   Exhibit {
     id: 3,
     title: "Hooke’s Micrographia, 1665",
-    book: Book { height: 300.0, width: 195.0, block: 30.0, cover: 4.0, leaves: 140, limit: 140 },
+    volume: Volume(Book {
+      height: 300.0,
+      width: 195.0,
+      block: 30.0,
+      cover: 4.0,
+      leaves: 140,
+      limit: 140,
+    }),
     openings: [56, 57, 101, 105, 106],
     has_one_cradle: false,
   },
   Exhibit {
     id: 4,
     title: "Sidereus Nuncius, 1610",
-    book: Book { height: 230.0, width: 165.0, block: 4.0, cover: 0.8, leaves: 30, limit: 160 },
+    volume: Volume(Book {
+      height: 230.0,
+      width: 165.0,
+      block: 4.0,
+      cover: 0.8,
+      leaves: 30,
+      limit: 160,
+    }),
     numbering: :folios,
     openings: [7, 9, 10, 17],
     card: 0.6,
@@ -35,7 +64,14 @@ pub const samples: List<Exhibit> = [
   Exhibit {
     id: 5,
     title: "Antiphonal, Seville",
-    book: Book { height: 520.0, width: 360.0, block: 90.0, cover: 14.0, leaves: 190, limit: 130 },
+    volume: Volume(Book {
+      height: 520.0,
+      width: 360.0,
+      block: 90.0,
+      cover: 14.0,
+      leaves: 190,
+      limit: 130,
+    }),
     numbering: :folios,
     openings: [1, 88, 92, 171],
     card: 2.5,
@@ -44,9 +80,4 @@ pub const samples: List<Exhibit> = [
   },
 ]
 
-// A new book starts at a cautious angle, and with no openings, so it can't be printed by accident.
-pub const blank = Exhibit {
-  id: 0,
-  title: "",
-  book: Book { height: 210.0, width: 140.0, block: 30.0, cover: 3.0, leaves: 200, limit: 90 },
-}
+pub const blank = Exhibit { id: 0, title: "", volume: unmeasured }

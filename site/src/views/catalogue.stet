@@ -13,7 +13,7 @@ import ./verdict { headline, tone, unfinished_headline }
 pub data Listing {
   id: Int,
   title: Text,
-  limit: Int,
+  limit: Int?,
   openings: Int,
   cradles: Int?,
   verdict: Text,
@@ -28,7 +28,7 @@ fn listing(exhibit: Exhibit) -> Listing {
   Listing {
     id: exhibit.id,
     title: exhibit.name(),
-    limit: exhibit.book.limit,
+    limit: exhibit.volume.limit,
     openings: exhibit.openings.size,
     cradles: design?.needed,
     verdict: if is_finished {
@@ -85,7 +85,7 @@ pub view Catalogue(on.close) {
       view cell(book, field) {
         match field {
           "title" => <button class="plain title" on.click={open(book.id)}>{book.title}</button>
-          "limit" => "{book.limit}°"
+          "limit" => if book.limit is some(limit) { "{limit}°" }
           "verdict" => <span class="toned {book.tone?.name else "muted"}">{book.verdict}</span>
           "actions" => <button
             class="ghost icon small"

@@ -1,5 +1,5 @@
 import test_tabs { css, open_tab }
-import ../steps { enter, open_octavo }
+import ../steps { enter, octavo_entries, open_octavo }
 
 with test_tabs
 
@@ -19,12 +19,13 @@ test "every book is listed with its verdict, and can be opened from there" {
   expect tab.value("Title") == "Book of Hours, Rouen" and tab.value("Widest angle") == "95"
 }
 
-test "a new book can be printed once it has an opening" {
+test "a new book can be printed once it has its numbers and an opening" {
   tab = open_octavo([100])
   tab.click("New book")
   expect tab.is_focused("Title") and not tab.is_visible("Print Cradle A")
   tab.type("Title", "Psalter")
   enter(tab, "Openings to add", "31")
+  for (field, text) in octavo_entries { enter(tab, field, text) }
   expect tab.is_enabled("Print Cradle A")
   expect tab.texts(css(".picker option")) == ["Octavo", "Psalter"]
 }

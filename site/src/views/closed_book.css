@@ -4,3 +4,4 @@ polygon { stroke: var(--vellum); stroke-width: 0.7; stroke-linejoin: round }
 .spine { fill: none; stroke: #c99a63; stroke-width: 3; stroke-linejoin: round }
 .leaves { fill: #2a2820 }
 text { font: 10px var(--font-mono); fill: var(--muted-foreground); text-anchor: middle }
+.unmeasured :is(polygon, polyline) { opacity: 0.4 }

@@ -15,11 +15,9 @@ pub view Measurements(exhibit: Exhibit) {
 }
 
 view BookFields(exhibit: Exhibit) {
-  live book = exhibit.book
-
   <fieldset>
     <legend class="eyebrow">"The book, closed"</legend>
-    <ClosedBook book={@book}/>
+    <ClosedBook volume={exhibit.volume}/>
     <label class="whole">
       "Title"
       <input
@@ -29,23 +27,11 @@ view BookFields(exhibit: Exhibit) {
         on.input={bench.change(it => it.title = copy value)}
       />
     </label>
-    <Field measure={:height} taken="{@book.height}" hint="From head to tail, over the covers"/>
-    <Field
-      measure={:width}
-      taken="{@book.width}"
-      hint="One cover, from the spine to the fore-edge"
-    />
-    <Field
-      measure={:block}
-      taken="{@book.block}"
-      hint="The thickness of all the leaves, without the covers"
-    />
-    <Field measure={:cover} taken="{@book.cover}" hint="The thickness of one cover"/>
-    <Field
-      measure={:leaves}
-      taken="{@book.leaves}"
-      hint="Two pages each. Count the flyleaves and plates too"
-    />
+    <Field measure={:height} hint="From head to tail, over the covers"/>
+    <Field measure={:width} hint="One cover, from the spine to the fore-edge"/>
+    <Field measure={:block} hint="The thickness of all the leaves, without the covers"/>
+    <Field measure={:cover} hint="The thickness of one cover"/>
+    <Field measure={:leaves} hint="Two pages each. Count the flyleaves and plates too"/>
     <label>
       "Counted in"
       <select value={exhibit.numbering} on.change={bench.change(it => it.numbering = value)}>
@@ -60,21 +46,16 @@ view BookFields(exhibit: Exhibit) {
 view ConservatorFields(exhibit: Exhibit) {
   <fieldset>
     <legend class="eyebrow">"The conservator allows"</legend>
-    <Field
-      measure={:limit}
-      taken="{exhibit.book.limit}"
-      hint="Between the covers. At 180° a book lies flat"
-    />
+    <Field measure={:limit} hint="Between the covers. At 180° a book lies flat"/>
     <Field
       measure={:tolerance}
-      taken="{exhibit.tolerance}"
       hint="A cover that’s further than this from its slope is unsupported"
     />
   </fieldset>
 }
 
 view CradleFields(exhibit: Exhibit) {
-  live angle = exhibit.angle else (bench.design?.plan.angle else exhibit.book.limit)
+  live angle: Angle? = exhibit.angle else (bench.design?.plan.angle else exhibit.volume.limit)
 
   fn set_angle(chosen: Angle?) {
     bench.drop_entry(:angle)
@@ -83,21 +64,23 @@ view CradleFields(exhibit: Exhibit) {
 
   <fieldset>
     <legend class="eyebrow">"The cradle"</legend>
-    <Field measure={:card} taken="{exhibit.card}" hint="The thickness of the card that you’ll cut"/>
-    <Field measure={:angle} taken="{@angle}" hint="Between the two slopes"/>
+    <Field measure={:card} hint="The thickness of the card that you’ll cut"/>
+    <Field measure={:angle} found={@angle} hint="Between the two slopes"/>
     <input
       class="whole"
       type="range"
       aria-label="Open or close the cradle"
       min={narrowest_angle}
       max="180"
-      value={@angle}
+      disabled={@angle is none}
+      value={@angle else narrowest_angle}
       on.input={set_angle(value)}
     />
     <label class="whole">
       <input
         type="checkbox"
         role="switch"
+        disabled={@angle is none}
         checked={exhibit.angle is none}
         on.change={set_angle(if checked { none } else { @angle })}
       />
@@ -106,7 +89,10 @@ view CradleFields(exhibit: Exhibit) {
   </fieldset>
 }
 
-view Field(measure: Measure, taken: Str, hint: Literal) {
+// `found` is the page's own choice, which shows until she enters one.
+view Field(measure: Measure, hint: Literal, found: Angle? = none) {
+  live taken = if bench.current is some(exhibit) { measure.taken(exhibit) } else { none }
+  live shown = @taken.map(it => "{it}") else (found.map(it => "{it}") else "")
   live entry = bench.current?.unfinished.get(measure)
   live is_refused = @entry is not none and bench.typing != measure
 
@@ -121,7 +107,7 @@ view Field(measure: Measure, taken: Str, hint: Literal) {
         aria-invalid={@is_refused}
         data-tip={@tip}
         inputmode="decimal"
-        value={@entry else taken}
+        value={@entry else @shown}
         on.input={bench.type_entry(measure, value)}
         on.change={bench.finish_entry(measure)}
         on.blur={bench.finish_entry(measure)}

@@ -1,4 +1,4 @@
-import test_tabs { css, open_tab, wait }
+import test_tabs { css, open_tab, role, wait }
 import ../steps { enter }
 
 with test_tabs
@@ -45,4 +45,20 @@ test "each field changes its own value, and no other" {
     expect Measure.all.map(it => tab.value(it.label)) == expected
       and tab.is_enabled("Print Cradle A")
   }
+}
+
+test "a new book starts empty, apart from its card and its gap, and nothing is complained of" {
+  tab = open_tab("/")
+  tab.click("New book")
+  tab.type("Height", "2")
+  enter(tab, "Height", "")
+  expect Measure.all.map(it => tab.value(it.label)) == ["", "", "", "", "", "", "3", "1.5", ""]
+  expect tab.has_text(
+    css(".blocked"),
+    "Height, Width, Text block, Each cover, Leaves and Widest angle are missing.",
+  )
+  expect not tab.is_visible(role(:alert))
+
+  tab.click("All books (6)")
+  expect tab.texts(css("tr:has(.title)"))[5] == "Untitled book 0 Not designed yet"
 }

@@ -3,7 +3,7 @@ import ../rules/cradle { Cradle }
 import ../rules/fixtures { octavo }
 import ../rules/folding { fold }
 import ../rules/pattern { Pattern }
-import ../steps { enter, open_octavo, points_of }
+import ../steps { enter, octavo_entries, open_octavo, points_of }
 
 with test_tabs
 
@@ -185,4 +185,20 @@ test "a new book isn't printed at a limit that nobody gave" {
   tab.click("New book")
   enter(tab, "Openings to add", "200")
   expect is_refused(tab)
+}
+
+test "a book with its sizes but no limit gives no sheets, until the limit is entered" {
+  tab = open_octavo([100])
+  tab.click("New book")
+  for (field, text) in octavo_entries[..5] { enter(tab, field, text) }
+  enter(tab, "Openings to add", "200")
+  for _ in 0..2 {
+    expect tab.has_text(css(".blocked"), ". Widest angle is missing.")
+    expect tab.count(css(".verdict, .pattern")) == 0 and is_refused(tab)
+    tab.set_printing(false)
+    tab.reload()
+  }
+
+  enter(tab, "Widest angle", "120")
+  expect tab.is_visible("One cradle will last the show") and tab.is_visible("Cradle A · 120°")
 }

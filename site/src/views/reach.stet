@@ -9,7 +9,7 @@ import ./words { cradle_name, reach_of }
 pub view ReachTrack(exhibit: Exhibit, plan: Plan) {
   live showing = plan.turns[bench.turn]
 
-  fn percent(leaves: Opening) -> F64 { 100.0 * F64(leaves) / F64(exhibit.book.leaves) }
+  fn percent(leaves: Opening) -> F64 { 100.0 * F64(leaves) / F64(@showing.cradle.book.leaves) }
 
   <div class="reach">
     <div class="track" aria-hidden="true">
@@ -33,7 +33,7 @@ pub view ReachTrack(exhibit: Exhibit, plan: Plan) {
     <div class="scale">
       <span>{exhibit.write(0)}</span>
       <p>{reach_of(exhibit, @showing.cradle, cradle_name(plan, @showing.cradle))}</p>
-      <span>{exhibit.write(exhibit.book.leaves)}</span>
+      <span>{exhibit.write(@showing.cradle.book.leaves)}</span>
     </div>
   </div>
 }

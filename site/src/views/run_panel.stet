@@ -68,6 +68,11 @@ fn finding(plan: Plan, turn: Turn) -> Text {
   }
 }
 
+fn this_book(exhibit: Exhibit) -> Text {
+  leaves = exhibit.volume.leaves else return "this book"
+  "this book, which runs from {exhibit.write(0)} to {exhibit.write(leaves)}"
+}
+
 view AddOpenings(exhibit: Exhibit) {
   var typed = ""
   var complaint = ""
@@ -75,8 +80,7 @@ view AddOpenings(exhibit: Exhibit) {
   fn add() {
     openings = exhibit.parse_openings(@typed) catch e {
       @complaint = match e {
-        :no_such_page(entry) => "“{entry}” isn’t an opening of this book, which runs from "
-          + "{exhibit.write(0)} to {exhibit.write(exhibit.book.leaves)}. "
+        :no_such_page(entry) => "“{entry}” isn’t an opening of {this_book(exhibit)}. "
           + "Give one page, or two that face each other."
         :one_number_or_two(entry) =>
           "“{entry}” could be one number or two. Leave out the comma, or put a space after it."

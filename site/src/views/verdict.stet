@@ -48,7 +48,7 @@ view Answer(exhibit: Exhibit, design: Design) {
 
 view Remedies(exhibit: Exhibit, design: Design) {
   live narrower = if design.verdict() == :needs_more {
-    exhibit.run().widest_angle_for_one_cradle()
+    design.run.widest_angle_for_one_cradle()
   } else {
     none
   }
@@ -90,7 +90,7 @@ pub fn explanation(exhibit: Exhibit, design: Design) -> Text {
   loosest = plan.turns.max_by(turn => turn.fit().gap) else panic("a run isn't empty")
   widest = plan.turns.max_by(turn => turn.fit().opens_to) else panic("a run isn't empty")
   (gap, angle) = (mm(loosest.fit().gap), degrees(widest.fit().opens_to))
-  limit = exhibit.book.limit
+  limit = design.run.book.limit
 
   match design.verdict() {
     :one_lasts => "The largest gap is {gap}, and the book opens to {angle} of the {limit}° allowed."

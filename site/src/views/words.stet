@@ -8,6 +8,17 @@ pub fn mm(length: F64) -> Text { "{length.to_fixed(1)} mm" }
 
 pub fn degrees(tenths: Int) -> Text { "{tenths / 10}.{tenths % 10}°" }
 
+// As in "Height, Width and Leaves".
+fn listed(names: [Text]) -> Text {
+  if names.size < 2 { return names.join("") }
+  "{names[..names.size - 1].join(", ")} and {names[names.size - 1]}"
+}
+
+pub fn what_is_missing(exhibit: Exhibit) -> Text {
+  labels = exhibit.missing().map(it => "{it.label}")
+  "{listed(labels)} {if labels.size == 1 { "is" } else { "are" }} missing"
+}
+
 // Cradles are lettered in the order that they're needed, and numbered once the letters run out.
 pub fn cradle_name(plan: Plan, cradle: Cradle) -> Text {
   index = plan.cradles().find(cradle) else panic("the cradle is one of the plan's")

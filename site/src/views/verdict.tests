@@ -82,3 +82,13 @@ test "a book that barely opens is offered a second cradle, where a droop rules o
   tab.click("Use 2 cradles")
   expect verdict_in(tab)[0] == "2 cradles will see it through" and tab.is_enabled("Print Cradle A")
 }
+
+test "a cradle that she has cut isn't redesigned for a new opening" {
+  tab = open_octavo([100])
+  tab.click("Mark as cut")
+  enter(tab, "Openings to add", "236")
+  expect tab.texts(css(".opening small")) == ["Cradle A · supported", "Cradle B · supported"]
+  expect tab.is_visible("Cradle B · 120°")
+  tab.click("Previous opening")
+  expect tab.is_visible("Cradle A · 120°")
+}

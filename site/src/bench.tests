@@ -84,3 +84,37 @@ test "whichever number a new book lacks, and wherever she has been since, it has
   enter(tab, lacking, number)
   expect tab.is_visible("Cradle A · 120°") and tab.count(drawn) > 4
 }
+
+fn number_in(text: Str) -> F64 {
+  text.replace("°", "").replace(" mm", "").to_float() else panic("it's a number")
+}
+
+test "whatever she changes later, Cradle A is the one that she cut, and is only used where it suits" {
+  set_time_limit(300s)
+  changes = [
+    ("Openings to add", "236, 20"), ("Card", "1"), ("Largest gap", "1"), ("Cradle angle", "90"),
+    ("Openings to add", "202"), ("Widest angle", "119"), ("Largest gap", "15"),
+    ("Widest angle", "121"),
+  ]
+  var tab = open_octavo([95, 100, 105])
+  cut = tab.texts(css(".flat text"))
+  tab.click("Mark as cut")
+
+  detour = each(Detour.all)
+  tab = come_back(tab, detour)
+  for i in 0..changes.size {
+    (field, text) = changes[(i + Int(detour)) % changes.size]
+    enter(tab, field, text)
+    names = tab.texts(css(".opening strong"))
+    holders = tab.texts(css(".opening small"))
+    expect holders[1] == "Cradle A · supported"
+
+    // The latest to be added is the likeliest to have been given to it wrongly.
+    latest = holders.find_last_where(it => it.starts_with("Cradle A")) else panic("it has one")
+    tab.click(css(".opening", showing: names[latest]))
+    figures = tab.texts(css(".of-opening dd")).map(it => number_in(it))
+    expect tab.texts(css(".flat text")) == cut
+    expect figures[2] <= number_in(tab.value("Largest gap"))
+    expect figures[3] <= number_in(tab.value("Widest angle"))
+  }
+}

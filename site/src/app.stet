@@ -47,9 +47,10 @@ view Workbench(exhibit: Exhibit) {
     <Measurements exhibit={exhibit}/>
     match bench.outcome {
       some(:designed(design)) => {
+        showing = design.schedule.bookings[bench.turn].cradle
         <VerdictBar exhibit={exhibit} design={design}/>
-        <SectionPanel exhibit={exhibit} plan={design.plan}/>
-        <PatternPanel cradle={design.plan.turns[bench.turn].cradle} card={exhibit.card}/>
+        <SectionPanel exhibit={exhibit} schedule={design.schedule}/>
+        <PatternPanel cradle={showing.shape} card={showing.card}/>
       }
       some(:blocked(problem)) => <p class="panel blocked" role="status">
         {advice(exhibit, problem)}

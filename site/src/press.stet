@@ -8,7 +8,7 @@ pub live job = approve_what_shows()
 fn approve_what_shows() -> PrintJob? {
   exhibit = try bench.current
   if not exhibit.unfinished.is_empty() { return none }
-  approve(try bench.design?.plan, bench.turn, exhibit.card)
+  approve(try bench.design?.schedule, bench.turn)
 }
 
 pub fn set_previewing(is_shown: Bool) { @is_previewing = is_shown and @job is not none }

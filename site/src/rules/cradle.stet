@@ -23,6 +23,17 @@ pub type Card = F64 where 0.2 <= it <= 3.0
 // A cradle fits its book exactly at the opening that it's `cut_for`.
 pub data Cradle { book: Book, angle: Angle, cut_for: Opening }
 
+// A is 0.
+pub type Letter = Size
+
+// A cradle as she knows it, with all that it takes to print one.
+pub data NamedCradle { key letter: Letter, shape: Cradle, card: Card }
+
+// Cradles are numbered once the letters run out.
+pub fn NamedCradle.name(self) -> Text {
+  if @letter < 26 { "Cradle {Char(u8(65 + @letter))}" } else { "Cradle {@letter + 1}" }
+}
+
 // How steeply each slope rises from the spine.
 pub fn Cradle.pitch(self) -> F64 { F64(180 - @angle) / 2.0 }
 

@@ -6,6 +6,7 @@ import ./measure { Measure }
 import ./numbering { Numbering }
 import ./plan { Plan, Run }
 import ./resting { Tolerance }
+import ./schedule { Schedule }
 import ./volume { Volume }
 
 // With no `angle`, the widest safe one is found. `has_one_cradle` is true until she accepts more.
@@ -89,7 +90,7 @@ pub type Problem =
   | card_too_thick(most: F64)
 
 // `needed` is how many cradles it takes to keep every gap within the tolerance.
-pub data Design { run: Run, plan: Plan, needed: Int }
+pub data Design { run: Run, plan: Plan, schedule: Schedule, needed: Int }
 
 pub type Outcome = designed(Design) | blocked(Problem)
 
@@ -140,7 +141,12 @@ pub fn Exhibit.outcome(self) -> Outcome {
   run = Run { book, openings: @openings, tolerance: @tolerance }
   choices = run.choices(@angle)
   plan = if @has_one_cradle { choices.single } else { choices.fitted }
-  :designed(Design { run, plan, needed: choices.fitted.cradles().size })
+  :designed(Design {
+    run,
+    plan,
+    schedule: Schedule(plan, @card),
+    needed: choices.fitted.cradles().size,
+  })
 }
 
 fn Exhibit.problem(self, book: Book) -> Problem? {

@@ -28,7 +28,7 @@ pub type Plan {
     turn.cradle.angle == @angle and identical(turn.cradle.book, @turns[0].cradle.book)
   }
 
-pub fn Plan.support(self, turn: Turn) -> Support { support(turn.cradle, turn.opening, @tolerance) }
+fn Plan.support(self, turn: Turn) -> Support { support(turn.cradle, turn.opening, @tolerance) }
 
 pub fn Plan.is_safe(self) -> Bool { @turns.all(turn => @support(turn) != :past_limit) }
 
@@ -51,10 +51,6 @@ pub fn Plan.cradles(self) -> List<Cradle> {
   }
 
   cradles
-}
-
-pub fn Plan.openings_in(self, cradle: Cradle) -> List<Opening> {
-  @turns.filter(turn => turn.cradle.cut_for == cradle.cut_for).map(turn => turn.opening)
 }
 
 // The best that one cradle can do, and as many as it takes to keep every gap within the tolerance.

@@ -42,7 +42,9 @@ test "where a droop is too much even at the narrowest angle, only close openings
   expect run.choices(30).fitted.cradles().size == 1 and not run.choices(30).fitted.is_safe()
 
   plan = run.choices(none).fitted
-  expect plan.cradles().map(it => plan.openings_in(it)) == [[256, 231], [157, 178]] and plan.lasts()
+  groups =
+    plan.cradles().map(cradle => plan.turns.filter(it => it.cradle == cradle).map(it => it.opening))
+  expect groups == [[256, 231], [157, 178]] and plan.lasts()
 }
 
 test "narrowing the angle can save a cradle" {

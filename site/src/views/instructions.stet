@@ -19,17 +19,15 @@ fn steps(card: F64) -> List<Text> {
   ]
 }
 
-pub view Instructions(job: PrintJob, exhibit: Exhibit, name: Str, paper: Paper) {
+pub view Instructions(job: PrintJob, exhibit: Exhibit, paper: Paper) {
   <article class="instructions">
-    <h2>"{exhibit.short_name()} · {name}"</h2>
+    <h2>"{exhibit.short_name()} · {job.cradle.name()}"</h2>
     <Purpose job={job} exhibit={exhibit}/>
-    <p class="keep">
-      "Keep this page in case your plans change. {reach_of(exhibit, job.cradle, name)}"
-    </p>
+    <p class="keep">"Keep this page in case your plans change. {reach_of(exhibit, job.cradle)}"</p>
     <SheetMap job={job} paper={paper}/>
     <Legend/>
     <ol>
-      for step in steps(job.card) { <li>{step}</li> }
+      for step in steps(job.cradle.card) { <li>{step}</li> }
     </ol>
   </article>
 }
@@ -38,8 +36,8 @@ pub view Purpose(job: PrintJob, exhibit: Exhibit) {
   if exhibit.short_name() != exhibit.name() { <p class="full-title">{exhibit.name()}</p> }
   <p class="purpose">
     "It’s cut for {job.openings.map(it => exhibit.write(it)).join(", ")}. "
-    "Its angle is {job.cradle.angle}°, and the book’s limit is {job.cradle.book.limit}°. "
-    "Cut it from {job.card} mm card. The longest piece is {extent(job.pattern.deck.bounds())}."
+    "Its angle is {job.cradle.shape.angle}°, and the book’s limit is {job.cradle.shape.book.limit}°. "
+    "Cut it from {job.cradle.card} mm card. The longest piece is {extent(job.pattern.deck.bounds())}."
   </p>
   if not job.hanging.is_empty() {
     <p class="caution">

@@ -9,7 +9,7 @@ import ./closed_book { ClosedBook }
 pub view Measurements(exhibit: Exhibit) {
   <aside class="panel" aria-label="Measurements">
     <BookFields exhibit={exhibit}/>
-    <ConservatorFields exhibit={exhibit}/>
+    <ConservatorFields/>
     <CradleFields exhibit={exhibit}/>
   </aside>
 }
@@ -43,7 +43,7 @@ view BookFields(exhibit: Exhibit) {
   </fieldset>
 }
 
-view ConservatorFields(exhibit: Exhibit) {
+view ConservatorFields() {
   <fieldset>
     <legend class="eyebrow">"The conservator allows"</legend>
     <Field measure={:limit} hint="Between the covers. At 180° a book lies flat"/>

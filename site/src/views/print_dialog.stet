@@ -4,15 +4,14 @@ import widgets/dialog
 import ../bench
 import ../press
 import ../rules/exhibit { Exhibit }
-import ../rules/plan { Plan }
 import ../rules/print_job { PrintJob }
+import ../rules/schedule { Schedule }
 import ../rules/sheets { Paper }
 import ./instructions { Purpose }
 import ./printout { Sheets }
-import ./words { cradle_name }
 
-pub view PrintButton(exhibit: Exhibit, plan: Plan) {
-  live name = cradle_name(plan, plan.turns[bench.turn].cradle)
+pub view PrintButton(exhibit: Exhibit, schedule: Schedule) {
+  live name = schedule.bookings[bench.turn].cradle.name()
 
   // While she's typing, the button stays pressable, since pressing it finishes the entry.
   live is_locked = press.job is none and bench.typing is none
@@ -21,17 +20,17 @@ pub view PrintButton(exhibit: Exhibit, plan: Plan) {
     <Icon name={if @is_locked { icons.lock } else { icons.printer }}/>"Print {@name}"
   </button>
   if press.is_previewing and press.job is some(job) {
-    <Preview job={job} exhibit={exhibit} name={@name}/>
+    <Preview job={job} exhibit={exhibit}/>
   }
 }
 
-view Preview(job: PrintJob, exhibit: Exhibit, name: Str) {
+view Preview(job: PrintJob, exhibit: Exhibit) {
   live count = job.pattern.tiles(bench.paper).size
 
   <dialog.Dialog class="roomy" aria-label="Print preview" on.close={press.set_previewing(false)}>
-    <h2>"{exhibit.short_name()} · {name}"</h2>
+    <h2>"{exhibit.short_name()} · {job.cradle.name()}"</h2>
     <Purpose job={job} exhibit={exhibit}/>
-    <div class="proofs"><Sheets job={job} exhibit={exhibit} name={name}/></div>
+    <div class="proofs"><Sheets job={job} exhibit={exhibit}/></div>
     <p class="muted">
       "A page of instructions comes first. Print on one side, at 100% or “Actual size”."
     </p>

@@ -6,17 +6,15 @@ import ../rules/print_job { PrintJob }
 import ./instructions { Instructions }
 import ./sheet { Sheet }
 import ./verdict { explanation }
-import ./words { cradle_name }
 
 pub view Printout() {
   <div class="printout light {bench.paper.name}">
     match (bench.current, bench.design, press.job) {
       (some(exhibit), _, _)
         if not exhibit.unfinished.is_empty() => <Refusal reason="A measurement is unfinished. Correct it or press Enter, and print again."/>
-      (some(exhibit), some(design), some(job)) => {
-        name = cradle_name(design.plan, job.cradle)
-        <Instructions job={job} exhibit={exhibit} name={name} paper={bench.paper}/>
-        <Sheets job={job} exhibit={exhibit} name={name}/>
+      (some(exhibit), _, some(job)) => {
+        <Instructions job={job} exhibit={exhibit} paper={bench.paper}/>
+        <Sheets job={job} exhibit={exhibit}/>
       }
       (some(exhibit), some(design), none) => <Refusal reason={explanation(exhibit, design)}/>
       else => <Refusal reason="There is no cradle on the screen yet."/>
@@ -24,9 +22,9 @@ pub view Printout() {
   </div>
 }
 
-pub view Sheets(job: PrintJob, exhibit: Exhibit, name: Str) {
+pub view Sheets(job: PrintJob, exhibit: Exhibit) {
   live tiles = job.pattern.tiles(bench.paper)
-  live caption = "{exhibit.short_name()} · {name} · {job.cradle.angle}° · {job.card} mm card"
+  live caption = "{exhibit.short_name()} · {job.cradle.name()} · {job.cradle.shape.angle}° · {job.cradle.card} mm card"
 
   for index in 0..@tiles.size {
     <Sheet job={job} caption={@caption} paper={bench.paper} tiles={@tiles} index={index}/>

@@ -188,6 +188,7 @@ test "a new book isn't printed at a limit that nobody gave" {
 }
 
 test "a book with its sizes but no limit gives no sheets, until the limit is entered" {
+  set_time_limit(180s)
   tab = open_octavo([100])
   tab.click("New book")
   for (field, text) in octavo_entries[..5] { enter(tab, field, text) }

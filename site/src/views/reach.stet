@@ -3,18 +3,21 @@
 import ../bench
 import ../rules/book { Opening }
 import ../rules/exhibit { Exhibit }
-import ../rules/plan { Plan, reach }
-import ./words { cradle_name, reach_of }
+import ../rules/plan { reach }
+import ../rules/schedule { Schedule }
+import ./words { reach_of }
 
-pub view ReachTrack(exhibit: Exhibit, plan: Plan) {
-  live showing = plan.turns[bench.turn]
+pub view ReachTrack(exhibit: Exhibit, schedule: Schedule) {
+  live showing = schedule.bookings[bench.turn]
 
-  fn percent(leaves: Opening) -> F64 { 100.0 * F64(leaves) / F64(@showing.cradle.book.leaves) }
+  fn percent(leaves: Opening) -> F64 {
+    100.0 * F64(leaves) / F64(@showing.cradle.shape.book.leaves)
+  }
 
   <div class="reach">
     <div class="track" aria-hidden="true">
-      for cradle in plan.cradles() key cradle.cut_for {
-        span = reach(cradle, plan.tolerance) else continue
+      for cradle in schedule.cradles {
+        span = reach(cradle.shape, schedule.tolerance) else continue
         <div
           class="stretch"
           class.showing={cradle == @showing.cradle}
@@ -22,18 +25,18 @@ pub view ReachTrack(exhibit: Exhibit, plan: Plan) {
           style.width="{percent(span.last - span.first)}%"
         ></div>
       }
-      for turn in plan.turns key turn.opening {
+      for booking in schedule.bookings key booking.opening {
         <div
-          class="bookmark {plan.support(turn).name}"
-          class.showing={turn == @showing}
-          style.left="{percent(turn.opening)}%"
+          class="bookmark {schedule.support(booking).name}"
+          class.showing={booking == @showing}
+          style.left="{percent(booking.opening)}%"
         ></div>
       }
     </div>
     <div class="scale">
       <span>{exhibit.write(0)}</span>
-      <p>{reach_of(exhibit, @showing.cradle, cradle_name(plan, @showing.cradle))}</p>
-      <span>{exhibit.write(@showing.cradle.book.leaves)}</span>
+      <p>{reach_of(exhibit, @showing.cradle)}</p>
+      <span>{exhibit.write(@showing.cradle.shape.book.leaves)}</span>
     </div>
   </div>
 }

@@ -4,9 +4,9 @@ import extra/sortable { Sortable }
 import ../bench
 import ../rules/book { Opening }
 import ../rules/exhibit { Exhibit }
-import ../rules/plan { Plan, Turn }
+import ../rules/schedule { Booking, Schedule }
 import ./reach { ReachTrack }
-import ./words { cradle_name, degrees, mm }
+import ./words { degrees, mm }
 
 pub view RunPanel(exhibit: Exhibit) {
   <section class="panel run" aria-label="Openings" tabindex="-1">
@@ -14,7 +14,9 @@ pub view RunPanel(exhibit: Exhibit) {
       <h2 class="eyebrow">"Openings, in the order shown"</h2>
       <AddOpenings exhibit={exhibit}/>
     </header>
-    if bench.design is some(design) { <ReachTrack exhibit={exhibit} plan={design.plan}/> }
+    if bench.design is some(design) {
+      <ReachTrack exhibit={exhibit} schedule={design.schedule}/>
+    }
     if exhibit.openings.is_empty() {
       <p class="muted">"None are planned yet."</p>
     } else {
@@ -43,11 +45,11 @@ view OpeningCard(opening: Opening, name: Str) {
     on.click={bench.turn_to(opening)}
   >
     <strong>{name}</strong>
-    if bench.design is some(design)
-        and design.plan.turns.first_where(it => it.opening == opening) is some(turn) {
+    if bench.design?.schedule is some(schedule)
+        and schedule.bookings.first_where(it => it.opening == opening) is some(booking) {
       <small>
-        "{cradle_name(design.plan, turn.cradle)} · "
-        <span class="toned {design.plan.support(turn).name}">{finding(design.plan, turn)}</span>
+        "{booking.cradle.name()} · "
+        <span class="toned {schedule.support(booking).name}">{finding(schedule, booking)}</span>
       </small>
     }
   </button>
@@ -60,11 +62,11 @@ view OpeningCard(opening: Opening, name: Str) {
   </button>
 }
 
-fn finding(plan: Plan, turn: Turn) -> Text {
-  match plan.support(turn) {
+fn finding(schedule: Schedule, booking: Booking) -> Text {
+  match schedule.support(booking) {
     :supported => "supported"
-    :hanging => "hangs {mm(turn.fit().gap)}"
-    :past_limit => "opens {degrees(turn.fit().opens_to)}"
+    :hanging => "hangs {mm(booking.fit().gap)}"
+    :past_limit => "opens {degrees(booking.fit().opens_to)}"
   }
 }
 

@@ -4,7 +4,7 @@ import ../rules/cradle { Card, Cradle, outward }
 import ../rules/figure { Half }
 import ../rules/geometry { Bounds, Point, bounds_of, point }
 import ../rules/pieces { rib_profile }
-import ../rules/plan { Plan, Turn }
+import ../rules/schedule { Booking, Schedule }
 import ./drawing { Camera }
 import ./motion { ease }
 import ./turning_leaves { TurningLeaves }
@@ -14,19 +14,19 @@ const width = 640.0
 const height = 380.0
 const shelf = 340.0
 
-pub view CrossSection(plan: Plan, turn: Turn, card: Card) {
-  // Where the book is drawn open, which trails behind `turn` while the leaves go over.
-  var turned = F64(turn.opening)
+pub view CrossSection(schedule: Schedule, booking: Booking) {
+  // Where the book is drawn open, which trails behind `booking` while the leaves go over.
+  var turned = F64(booking.opening)
   var flight = 0.0
 
-  live camera = camera_for(plan)
-  live halves =
-    Side.all.map(side => Half(turn.cradle, side, min(@turned, F64(turn.cradle.book.leaves))))
+  live cradle = booking.cradle.shape
+  live camera = camera_for(schedule)
+  live halves = Side.all.map(side => Half(@cradle, side, min(@turned, F64(@cradle.book.leaves))))
 
   task turn_the_leaves {
-    restart on turn.opening
+    restart on booking.opening
 
-    (from, to) = (@turned, F64(turn.opening))
+    (from, to) = (@turned, F64(booking.opening))
     @flight = 0.0
     if from == to { return }
     await ease(700ms, share => {
@@ -36,28 +36,28 @@ pub view CrossSection(plan: Plan, turn: Turn, card: Card) {
   }
 
   <svg
-    class="cross-section {plan.support(turn).name}"
+    class="cross-section {schedule.support(booking).name}"
     viewBox="0 0 {width} {height}"
     role="img"
     aria-label="Cross-section of the book in its cradle"
   >
     <line class="shelf" x1={-width} x2={2.0 * width} y1={shelf} y2={shelf}/>
-    <Dimensions cradle={turn.cradle} card={card} camera={@camera}/>
+    <Dimensions cradle={@cradle} card={booking.cradle.card} camera={@camera}/>
     for half in @halves key half.side {
-      <Gap cradle={turn.cradle} half={half} camera={@camera}/>
-      <BookHalf half={half} camera={@camera} is_lifted={turn.fit().lifted == half.side}/>
+      <Gap cradle={@cradle} half={half} camera={@camera}/>
+      <BookHalf half={half} camera={@camera} is_lifted={booking.fit().lifted == half.side}/>
     }
     <TurningLeaves front={@halves[0]} back={@halves[1]} progress={@flight} camera={@camera}/>
     <polyline class="spine" points={@camera.path(@halves.map(half => half.joint))}/>
-    <CradleCard cradle={turn.cradle} card={card} camera={@camera}/>
-    <AngleArc halves={@halves} tenths={turn.fit().opens_to} camera={@camera}/>
-    if @turned == F64(turn.opening)
-        and turn.fit().lifted is some(side)
-        and turn.fit().gap > plan.tolerance {
+    <CradleCard cradle={@cradle} card={booking.cradle.card} camera={@camera}/>
+    <AngleArc halves={@halves} tenths={booking.fit().opens_to} camera={@camera}/>
+    if @turned == F64(booking.opening)
+        and booking.fit().lifted is some(side)
+        and booking.fit().gap > schedule.tolerance {
       <GapCallout
-        cradle={turn.cradle}
+        cradle={@cradle}
         half={@halves[Int(side)]}
-        gap={turn.fit().gap}
+        gap={booking.fit().gap}
         camera={@camera}
       />
     }
@@ -65,9 +65,9 @@ pub view CrossSection(plan: Plan, turn: Turn, card: Card) {
 }
 
 // One camera takes in every opening, so the cradle holds still while the pages turn.
-fn camera_for(plan: Plan) -> Camera {
+fn camera_for(schedule: Schedule) -> Camera {
   var points = List<Point>()
-  for turn in plan.turns {
+  for turn in schedule.bookings.map(it => it.turn()) {
     for side in Side.all {
       half = Half(turn.cradle, side, F64(turn.opening))
       points += half.board() + half.leaf(1.0) + [turn.cradle.edge(side)]

@@ -2,16 +2,16 @@
 import icons { Icon }
 import ../bench
 import ../rules/exhibit { Exhibit }
-import ../rules/plan { Plan, Turn }
+import ../rules/schedule { Booking, Schedule }
 import ./section { CrossSection }
-import ./words { cradle_name, degrees, mm }
+import ./words { degrees, mm }
 
-pub view SectionPanel(exhibit: Exhibit, plan: Plan) {
-  live turn = plan.turns[bench.turn]
+pub view SectionPanel(exhibit: Exhibit, schedule: Schedule) {
+  live booking = schedule.bookings[bench.turn]
 
   <section class="panel" aria-label="Cross-section">
     <header class="panel-head">
-      <h2 class="eyebrow">"{cradle_name(plan, @turn.cradle)} · {plan.angle}°"</h2>
+      <h2 class="eyebrow">"{@booking.cradle.name()} · {@booking.cradle.shape.angle}°"</h2>
       <div class="stepper">
         <button
           class="icon small"
@@ -21,35 +21,35 @@ pub view SectionPanel(exhibit: Exhibit, plan: Plan) {
         >
           <Icon name={icons.chevron_left}/>
         </button>
-        <output>{exhibit.write(@turn.opening)}</output>
+        <output>{exhibit.write(@booking.opening)}</output>
         <button
           class="icon small"
           aria-label="Next opening"
-          disabled={bench.turn == plan.turns.size - 1}
+          disabled={bench.turn == schedule.bookings.size - 1}
           on.click={bench.step(1)}
         >
           <Icon name={icons.chevron_right}/>
         </button>
       </div>
     </header>
-    <div class="stage"><CrossSection plan={plan} turn={@turn} card={exhibit.card}/></div>
-    <Readings plan={plan} turn={@turn}/>
+    <div class="stage"><CrossSection schedule={schedule} booking={@booking}/></div>
+    <Readings schedule={schedule} booking={@booking}/>
   </section>
 }
 
-view Readings(plan: Plan, turn: Turn) {
-  (book, fit) = (turn.cradle.book, turn.fit())
+view Readings(schedule: Schedule, booking: Booking) {
+  (book, fit) = (booking.cradle.shape.book, booking.fit())
 
   <dl class="readings of-opening">
-    <div><dt>"Front leaves"</dt><dd>{mm(book.stack(:front, turn.opening))}</dd></div>
-    <div><dt>"Back leaves"</dt><dd>{mm(book.stack(:back, turn.opening))}</dd></div>
-    <div class={if fit.gap > plan.tolerance { "hanging" } else { "supported" }}>
+    <div><dt>"Front leaves"</dt><dd>{mm(book.stack(:front, booking.opening))}</dd></div>
+    <div><dt>"Back leaves"</dt><dd>{mm(book.stack(:back, booking.opening))}</dd></div>
+    <div class={if fit.gap > schedule.tolerance { "hanging" } else { "supported" }}>
       <dt>
         if fit.lifted is some(side) { "Gap at {side.name}" } else { "Gap" }
       </dt>
       <dd>{mm(fit.gap)}</dd>
     </div>
-    <div class={if plan.support(turn) == :past_limit { "past_limit" } else { "supported" }}>
+    <div class={if schedule.support(booking) == :past_limit { "past_limit" } else { "supported" }}>
       <dt>"Book opens to"</dt><dd>{degrees(fit.opens_to)}</dd>
     </div>
   </dl>

@@ -26,7 +26,7 @@ pub view TopBar() {
       <button class="ghost help" on.click={commands.set_help(true)}>"How it works"</button>
     </nav>
     if bench.current is some(exhibit) and bench.design is some(design) {
-      <PrintButton exhibit={exhibit} plan={design.plan}/>
+      <PrintButton exhibit={exhibit} schedule={design.schedule}/>
     }
   </header>
   if commands.shows_help { <Help/> }

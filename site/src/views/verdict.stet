@@ -3,9 +3,9 @@ import icons { Icon }
 import ../bench
 import ../rules/exhibit { Design, Exhibit }
 import ../rules/measure { Measure }
-import ../rules/plan { Plan }
 import ../rules/resting { Support }
-import ./words { cradle_name, degrees, mm }
+import ../rules/schedule { Booking }
+import ./words { degrees, mm }
 
 pub const unfinished_headline = "A measurement is unfinished"
 
@@ -86,31 +86,31 @@ pub fn headline(design: Design) -> Text {
 }
 
 pub fn explanation(exhibit: Exhibit, design: Design) -> Text {
-  plan = design.plan
-  loosest = plan.turns.max_by(turn => turn.fit().gap) else panic("a run isn't empty")
-  widest = plan.turns.max_by(turn => turn.fit().opens_to) else panic("a run isn't empty")
+  bookings = design.schedule.bookings
+  loosest = bookings.max_by(it => it.fit().gap) else panic("a run isn't empty")
+  widest = bookings.max_by(it => it.fit().opens_to) else panic("a run isn't empty")
   (gap, angle) = (mm(loosest.fit().gap), degrees(widest.fit().opens_to))
   limit = design.run.book.limit
 
   match design.verdict() {
     :one_lasts => "The largest gap is {gap}, and the book opens to {angle} of the {limit}° allowed."
-    :several_last => changeovers(exhibit, plan)
-    :needs_more => "At {plan.angle}°, even the best one leaves a cover hanging {gap} at {exhibit.write(loosest.opening)}."
+    :several_last => changeovers(exhibit, bookings)
+    :needs_more => "At {loosest.cradle.shape.angle}°, even the best one leaves a cover hanging {gap} at {exhibit.write(loosest.opening)}."
     :past_limit => {
-      cause = if plan.angle <= limit { "A drooping cover opens" } else { "It opens" }
-      "{cradle_name(plan, widest.cradle)} is locked. {cause} the book to {angle} at "
+      cause = if widest.cradle.shape.angle <= limit { "A drooping cover opens" } else { "It opens" }
+      "{widest.cradle.name()} is locked. {cause} the book to {angle} at "
         + "{exhibit.write(widest.opening)}, and the limit is {limit}°."
     }
   }
 }
 
-fn changeovers(exhibit: Exhibit, plan: Plan) -> Text {
+fn changeovers(exhibit: Exhibit, bookings: [Booking]) -> Text {
   var changes = List<Text>()
-  for i, turn in plan.turns {
-    if i > 0 and turn.cradle != plan.turns[i - 1].cradle {
-      changes.push("to {cradle_name(plan, turn.cradle)} for {exhibit.write(turn.opening)}")
+  for i, booking in bookings {
+    if i > 0 and booking.cradle != bookings[i - 1].cradle {
+      changes.push("to {booking.cradle.name()} for {exhibit.write(booking.opening)}")
     }
   }
 
-  "Start on Cradle A. Change {changes.join(", then ")}."
+  "Start on {bookings[0].cradle.name()}. Change {changes.join(", then ")}."
 }

@@ -1,8 +1,8 @@
 // How figures are written on the screen and on paper.
-import ../rules/cradle { Cradle }
+import ../rules/cradle { NamedCradle }
 import ../rules/exhibit { Exhibit }
 import ../rules/geometry { Bounds }
-import ../rules/plan { Plan, reach }
+import ../rules/plan { reach }
 
 pub fn mm(length: F64) -> Text { "{length.to_fixed(1)} mm" }
 
@@ -19,19 +19,14 @@ pub fn what_is_missing(exhibit: Exhibit) -> Text {
   "{listed(labels)} {if labels.size == 1 { "is" } else { "are" }} missing"
 }
 
-// Cradles are lettered in the order that they're needed, and numbered once the letters run out.
-pub fn cradle_name(plan: Plan, cradle: Cradle) -> Text {
-  index = plan.cradles().find(cradle) else panic("the cradle is one of the plan's")
-  if index < 26 { "Cradle {Char(u8(65 + index))}" } else { "Cradle {index + 1}" }
-}
-
 // The card that a piece takes, rounded up.
 pub fn extent(bounds: Bounds) -> Text {
   "{bounds.width().round_to(3).ceil()} × {bounds.height().round_to(3).ceil()} mm"
 }
 
-pub fn reach_of(exhibit: Exhibit, cradle: Cradle, name: Str) -> Text {
-  span = reach(cradle, exhibit.tolerance) else return "{name} is too wide for any opening."
+pub fn reach_of(exhibit: Exhibit, cradle: NamedCradle) -> Text {
+  name = cradle.name()
+  span = reach(cradle.shape, exhibit.tolerance) else return "{name} is too wide for any opening."
   if span.first == span.last { return "{name} suits only {exhibit.write(span.first)}." }
   "{name} suits any opening from {exhibit.write(span.first)} to {exhibit.write(span.last)}."
 }

@@ -27,7 +27,7 @@ pub data Cradle { book: Book, angle: Angle, cut_for: Opening }
 pub type Letter = Size
 
 // A cradle as she knows it, with all that it takes to print one.
-pub data NamedCradle { key letter: Letter, shape: Cradle, card: Card }
+pub data NamedCradle { key letter: Letter, shape: Cradle, card: Card, is_cut: Bool }
 
 // Cradles are numbered once the letters run out.
 pub fn NamedCradle.name(self) -> Text {

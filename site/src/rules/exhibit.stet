@@ -5,8 +5,8 @@ import ./cradle { Card, thickest_card }
 import ./measure { Measure }
 import ./numbering { Numbering }
 import ./plan { Plan, Run }
-import ./resting { Tolerance }
-import ./schedule { Schedule }
+import ./resting { Tolerance, suits }
+import ./schedule { Schedule, left_over }
 import ./volume { Volume }
 
 // With no `angle`, the widest safe one is found. `has_one_cradle` is true until she accepts more.
@@ -89,8 +89,15 @@ pub type Problem =
   | past_last_leaf(Opening, Leaves)
   | card_too_thick(most: F64)
 
-// `needed` is how many cradles it takes to keep every gap within the tolerance.
-pub data Design { run: Run, plan: Plan, schedule: Schedule, needed: Int }
+// The new cradles for a run. `needed` is how many it takes to keep every gap within the tolerance.
+pub data Proposal { plan: Plan, needed: Int }
+
+// There's no proposal if the cut cradles suit every opening.
+pub data Design { run: Run, proposal: Proposal?, schedule: Schedule }
+
+pub fn Design.needed(self) -> Int {
+  @schedule.in_use().count(it => it.is_cut) + (@proposal?.needed else 0)
+}
 
 pub type Outcome = designed(Design) | blocked(Problem)
 
@@ -99,81 +106,109 @@ pub fn Exhibit.outcome(self) -> Outcome {
     identical(some(design.run.book), @volume.book())
       and design.run.openings == @openings
       and design.run.tolerance == @tolerance
-      and design.run.is_planned_by(design.plan)
+      and design.schedule.bookings.map(it => it.opening) == @openings
+      and design.schedule.tolerance == @tolerance
   }
 
   // No cradle comes from a size or a limit that nobody entered.
   claim if result is :designed(design) {
-    every turn in design.plan.turns { @volume.has_numbers_of(turn.cradle.book) }
+    every booking in design.schedule.bookings { @volume.has_numbers_of(booking.cradle.shape.book) }
   }
 
-  claim if result is :designed(design) and @angle is some(chosen) { design.plan.angle == chosen }
+  // A cradle with the letter of one that she has cut is that very one. In it, the book is within
+  // its present limit and largest gap.
+  claim if result is :designed(design) and @volume.limit is some(limit) {
+    every booking in design.schedule.bookings {
+      every cut in @volume.cut {
+        if booking.cradle.letter == cut.letter {
+          booking.cradle.is_cut
+            and booking.cradle.shape.angle == cut.angle
+            and booking.cradle.shape.cut_for == cut.cut_for
+            and booking.cradle.card == cut.card
+            and booking.fit().opens_to <= 10 * limit
+            and booking.fit().gap <= @tolerance
+        }
+      }
+    }
+  }
+
   claim (result is :designed(_))
     == (@volume.book() is some(book)
       and not @openings.is_empty()
       and @openings.all(it => it <= book.leaves)
-      and @card <= thickest_card(book))
+      and (@card <= thickest_card(book) or every opening in @openings {
+        any cradle in @volume.cut_cradles() { suits(cradle.shape, opening, @tolerance) }
+      }))
+
+  book = @volume.book() else return :blocked(:unmeasured)
+  if @openings.is_empty() { return :blocked(:no_openings) }
+  if @openings.first_where(it => it > book.leaves) is some(opening) {
+    return :blocked(:past_last_leaf(opening, book.leaves))
+  }
+
+  run = Run { book, openings: @openings, tolerance: @tolerance }
+  cut = @volume.cut_cradles()
+  rest = left_over(run, cut)
+  most = thickest_card(book)
+  if rest is not none and @card > most { return :blocked(:card_too_thick(most)) }
+  proposal = rest.map(it => @propose(it))
+  :designed(Design { run, proposal, schedule: Schedule(run, cut, proposal?.plan, @card) })
+}
+
+// Once a cradle is cut, the other openings get as many as they need.
+fn Exhibit.tries_one(self) -> Bool { @has_one_cradle and @volume.cut.is_empty() }
+
+fn Exhibit.propose(self, run: Run) -> Proposal {
+  spec offered = run.choices(@angle)
+  claim run.is_planned_by(result.plan)
+  claim if @angle is some(chosen) { result.plan.angle == chosen }
 
   // The number that she's told is that of the cradles that she gets once she accepts more than one.
-  claim if result is :designed(design) {
-    fitted = design.run.choices(@angle).fitted
-    design.needed == fitted.cradles().size
-      and (design.run.has_fewest_cradles(fitted) or design.run.has_more_for_the_limit(fitted))
-  }
-
-  claim if result is :designed(design) and (design.plan.lasts() or not @has_one_cradle) {
-    identical(design.plan, design.run.choices(@angle).fitted)
-  }
+  claim result.needed == offered.fitted.cradles().size
+    and (run.has_fewest_cradles(offered.fitted) or run.has_more_for_the_limit(offered.fitted))
+  claim if result.plan.lasts() or not @tries_one() { identical(result.plan, offered.fitted) }
 
   // If she leaves the angle and the number of cradles to the page, none of them strains the book.
-  claim if result is :designed(design) and @angle is none and not @has_one_cradle {
-    every turn in design.plan.turns { turn.fit().opens_to <= 10 * design.run.book.limit }
+  claim if @angle is none and not @tries_one() {
+    every turn in result.plan.turns { turn.fit().opens_to <= 10 * run.book.limit }
   }
 
   // She's told that one cradle won't last only if none at that angle would.
-  claim if result is :designed(design) and @has_one_cradle {
-    single = design.run.choices(@angle).single
-    identical(design.plan, single) and design.run.hangs_only_if_it_must(single)
+  claim if @tries_one() {
+    identical(result.plan, offered.single) and run.hangs_only_if_it_must(offered.single)
   }
 
-  book = @volume.book() else return :blocked(:unmeasured)
-  if @problem(book) is some(problem) { return :blocked(problem) }
-  run = Run { book, openings: @openings, tolerance: @tolerance }
   choices = run.choices(@angle)
-  plan = if @has_one_cradle { choices.single } else { choices.fitted }
-  :designed(Design {
-    run,
-    plan,
-    schedule: Schedule(plan, @card),
-    needed: choices.fitted.cradles().size,
-  })
+  plan = if @tries_one() { choices.single } else { choices.fitted }
+  Proposal { plan, needed: choices.fitted.cradles().size }
 }
 
-fn Exhibit.problem(self, book: Book) -> Problem? {
-  if @openings.is_empty() { return Problem.no_openings }
-  if @openings.first_where(it => it > book.leaves) is some(opening) {
-    return Problem.past_last_leaf(opening, book.leaves)
-  }
+pub fn Exhibit.can_mark(self, design: Design) -> Bool {
+  @unfinished.is_empty() and design.proposal is not none and design.verdict() != :past_limit
+}
 
-  most = thickest_card(book)
-  if @card > most { Problem.card_too_thick(most) } else { none }
+// Marks all of the uncut cradles as they stand, or none if any of them can't be printed.
+pub fn Exhibit.mark_as_cut(edit self) {
+  :designed(design) = @outcome() else return
+  if not @can_mark(design) { return }
+  for cradle in design.schedule.uncut() { @volume.mark(cradle) }
 }
 
 pub type Verdict = one_lasts | several_last | needs_more | past_limit
 
 pub fn Design.verdict(self) -> Verdict {
   // She's told that her cradles will last just when no cover hangs and the book isn't strained.
-  claim (result is :one_lasts | :several_last) == every turn in @plan.turns {
-    turn.fit().gap <= @plan.tolerance and turn.fit().opens_to <= 10 * turn.cradle.book.limit
+  claim (result is :one_lasts | :several_last) == every it in @schedule.bookings {
+    it.fit().gap <= @schedule.tolerance and it.fit().opens_to <= 10 * it.cradle.shape.book.limit
   }
 
   claim (result == :past_limit)
-    == any turn in @plan.turns { turn.fit().opens_to > 10 * turn.cradle.book.limit }
+    == any it in @schedule.bookings { it.fit().opens_to > 10 * it.cradle.shape.book.limit }
   claim if result is :one_lasts | :several_last {
-    (result == :one_lasts) == (@plan.cradles().size == 1)
+    (result == :one_lasts) == (@schedule.in_use().size == 1)
   }
 
-  if not @plan.is_safe() { return :past_limit }
-  if not @plan.lasts() { return :needs_more }
-  if @plan.cradles().size == 1 { :one_lasts } else { :several_last }
+  if @schedule.bookings.any(it => @schedule.support(it) == :past_limit) { return :past_limit }
+  if @schedule.bookings.any(it => @schedule.support(it) == :hanging) { return :needs_more }
+  if @schedule.in_use().size == 1 { :one_lasts } else { :several_last }
 }

@@ -21,6 +21,11 @@ pub Measure is Json
 
 pub fn Measure.is_whole(self) -> Bool { self is :leaves | :limit | :angle }
 
+// A cut cradle is the shape of the book that it was cut for.
+pub fn Measure.is_locked(self, exhibit: Exhibit) -> Bool {
+  (self is :height | :width | :block | :cover | :leaves) and not exhibit.volume.cut.is_empty()
+}
+
 // The number that's in force, if she has entered one.
 pub fn Measure.taken(self, exhibit: Exhibit) -> F64? {
   match self {
@@ -36,7 +41,8 @@ pub fn Measure.taken(self, exhibit: Exhibit) -> F64? {
   }
 }
 
-// The exhibit with `text` entered, or none if it's no number in range. It may end with its unit.
+// The exhibit with `text` entered, or none if it's locked or no number in range. It may end with
+// its unit.
 pub fn Measure.entered(self, take exhibit: Exhibit, text: Str) -> Exhibit? {
   // Only its own field changes a number or fills it in, and no field finishes another's entry.
   claim if result is some(changed) {
@@ -51,6 +57,7 @@ pub fn Measure.entered(self, take exhibit: Exhibit, text: Str) -> Exhibit? {
     }
   }
 
+  if @is_locked(exhibit) { return none }
   digits = (text.trim().strip_suffix(@unit) else text).trim()
   number = try digits.replace(",", ".").to_float()
   match self {

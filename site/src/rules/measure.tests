@@ -17,3 +17,10 @@ test "a unit or a decimal comma is understood, but the wrong unit isn't" {
   expect Measure.block.entered(samples[0], each("4 cm", "", "NaN")) is none
   expect Measure.leaves.entered(samples[0], "2,000") is none
 }
+
+test "a cut cradle locks the book's five sizes, and nothing else" {
+  var exhibit = copy samples[1]
+  exhibit.mark_as_cut()
+  open = Measure.all.filter(it => it.entered(exhibit, it.range.cut(' ').0) is not none)
+  expect open == [:limit, :tolerance, :card, :angle]
+}

@@ -3,7 +3,8 @@ import ./fixtures { octavo }
 import ./plan { Run }
 
 fn schedule_of(openings: [Opening], angle: Angle) -> Schedule {
-  Schedule(Run { book: octavo, openings, tolerance: 3.0 }.choices(angle).fitted, 1.0)
+  run = Run { book: octavo, openings, tolerance: 3.0 }
+  Schedule(run, [], run.choices(angle).fitted, 1.0)
 }
 
 test "a cradle at the limit is approved, and one a degree wider isn't" {

@@ -1,6 +1,11 @@
-// What's known of a real book. Its numbers have no defaults, since a made-up one could harm it.
+// What's known of a real book, and the cradles that have been cut for it. Its numbers have no
+// defaults, since a made-up one could harm it.
 import json { Json }
-import ./book { Angle, Block, Book, Cover, Height, Leaves, Width }
+import ./book { Angle, Block, Book, Cover, Height, Leaves, Opening, Width }
+import ./cradle { Card, Cradle, Letter, NamedCradle, thickest_card }
+
+// The rest of its shape comes from the book's sizes.
+pub data CutCradle { letter: Letter, angle: Angle, cut_for: Opening, card: Card }
 
 pub type Volume {
   pub readonly height: Height?,
@@ -9,7 +14,29 @@ pub type Volume {
   pub readonly cover: Cover?,
   pub readonly leaves: Leaves?,
   pub readonly limit: Angle?,
+  pub readonly cut: List<CutCradle> = [],
 }
+  // These three read the fields directly, so that they're also tested as a saved book is read.
+  claim every i in 1..@cut.size { @cut[i - 1].letter < @cut[i].letter }
+  claim @cut.is_empty() or (@height is not none and @width is not none and @limit is not none)
+  claim every cradle in @cut {
+    @block is some(block)
+      and @cover is some(cover)
+      and @leaves is some(leaves)
+      and cradle.cut_for <= leaves
+      and cradle.card <= (block + 2.0 * cover) / 2.0
+  }
+  // A cut cradle never changes, and neither do the sizes that give it its shape.
+  claim every method except [unmark] {
+    every cradle in old @cut { @cut.has(cradle) }
+  }
+  claim every method {
+    (old @cut).is_empty()
+      or identical(
+        (@height, @width, @block, @cover, @leaves),
+        old (@height, @width, @block, @cover, @leaves),
+      )
+  }
 
 pub Volume is Json
 
@@ -51,6 +78,8 @@ pub spec fn Volume.has_numbers_of(self, book: Book) -> Bool {
 pub type Dimension = height(Height) | width(Width) | block(Block) | cover(Cover) | leaves(Leaves)
 
 pub fn Volume.set_size(edit self, size: Dimension) {
+  proved require @cut.is_empty()
+
   match size {
     :height(height) => @height = height
     :width(width) => @width = width
@@ -61,3 +90,38 @@ pub fn Volume.set_size(edit self, size: Dimension) {
 }
 
 pub fn Volume.set_limit(edit self, limit: Angle) { @limit = limit }
+
+// Each is for the book as it is now, so that it's judged by the present limit.
+pub fn Volume.cut_cradles(self) -> List<NamedCradle> {
+  book = @book() else return []
+  @cut.map(it => NamedCradle {
+    letter: it.letter,
+    shape: Cradle { book, angle: it.angle, cut_for: it.cut_for },
+    card: it.card,
+    is_cut: true,
+  })
+}
+
+pub fn CutCradle.new(cradle: NamedCradle) -> CutCradle {
+  CutCradle {
+    letter: cradle.letter,
+    angle: cradle.shape.angle,
+    cut_for: cradle.shape.cut_for,
+    card: cradle.card,
+  }
+}
+
+pub fn Volume.mark(edit self, cradle: NamedCradle) {
+  require @book() == cradle.shape.book, @cut.all(it => it.letter != cradle.letter)
+  require cradle.shape.cut_for <= cradle.shape.book.leaves,
+    cradle.card <= thickest_card(cradle.shape.book)
+
+  @cut.insert(@cut.find_where(it => it.letter > cradle.letter) else @cut.size, CutCradle(cradle))
+}
+
+// Another tab may have given its letter to a different cradle, which stays.
+pub fn Volume.unmark(edit self, cradle: NamedCradle) {
+  claim @cut == (old @cut).filter(it => it != CutCradle(cradle))
+
+  @cut.retain(it => it != CutCradle(cradle))
+}

@@ -30,7 +30,7 @@ fn listing(exhibit: Exhibit) -> Listing {
     title: exhibit.name(),
     limit: exhibit.volume.limit,
     openings: exhibit.openings.size,
-    cradles: design?.needed,
+    cradles: design?.needed(),
     verdict: if is_finished {
       design.map(headline) else "Not designed yet"
     } else {

@@ -55,7 +55,8 @@ view ConservatorFields() {
 }
 
 view CradleFields(exhibit: Exhibit) {
-  live angle: Angle? = exhibit.angle else (bench.design?.plan.angle else exhibit.volume.limit)
+  live angle: Angle? =
+    exhibit.angle else (bench.design?.proposal?.plan.angle else exhibit.volume.limit)
 
   fn set_angle(chosen: Angle?) {
     bench.drop_entry(:angle)

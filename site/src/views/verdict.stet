@@ -59,11 +59,11 @@ view Remedies(exhibit: Exhibit, design: Design) {
 
   if design.verdict() == :past_limit and exhibit.angle is not none {
     <button on.click={bench.change(it => it.angle = none)}>"Find a safe angle"</button>
-  } else if design.needed > 1 and exhibit.has_one_cradle {
+  } else if design.needed() > 1 and exhibit.has_one_cradle {
     <button class="advised" on.click={bench.change(it => it.has_one_cradle = false)}>
-      "Use {design.needed} cradles"
+      "Use {design.needed()} cradles"
     </button>
-  } else if design.needed > 1 {
+  } else if design.needed() > 1 {
     <button on.click={bench.change(it => it.has_one_cradle = true)}>"Try just one"</button>
   }
 }
@@ -79,7 +79,7 @@ pub fn tone(design: Design) -> Support {
 pub fn headline(design: Design) -> Text {
   match design.verdict() {
     :one_lasts => "One cradle will last the show"
-    :several_last => "{design.needed} cradles will see it through"
+    :several_last => "{design.schedule.in_use().size} cradles will see it through"
     :needs_more => "One cradle won’t last the show"
     :past_limit => "Too wide to print"
   }

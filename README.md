@@ -10,10 +10,9 @@ A web page that designs a cut-and-fold card cradle for a rare book, and says whe
 
 ## Questions for the owner
 
-These each let a book go past its real limit with every claim still true, so settle them before a real book goes in a cradle.
+This lets a book go past its real limit with every claim still true, so settle it before a real book goes in a cradle.
 
-1. **Should the page remember a cradle that has been cut?** It redesigns a cradle whenever its book's entries change, under the same name. Cut one at a 120° limit for pp. 200–201 of a 40 mm block, and then add pp. 236–237. The page says that Cradle A will last, meaning a new one at 118°, while the one that she has opens the book to 122.2°. Only its printout gives its range. The alternative is a "this is cut" switch that fixes a cradle.
-2. **Should a file update a book that's already here?** A book that differs at all is added beside the old one, so after a limit is lowered, the workshop has both and can print either. The alternative is to ask which to keep when titles match.
+1. **Should a file update a book that's already here?** A book that differs at all is added beside the old one, so after a limit is lowered, the workshop has both and can print either. The alternative is to ask which to keep when titles match.
 
 ## Limits
 
@@ -28,6 +27,9 @@ These each let a book go past its real limit with every claim still true, so set
 3. Step through them. Wherever a cover would hang, the gap under it glows amber.
 4. Read the verdict. If one cradle won't last, the page offers the fewest that will, and says when to change over.
 5. Print each cradle at 100%, on A4, A3, Letter or Tabloid. The first page says how to make it.
+6. Once they're cut, press **Mark as cut**. Until you do, any change may redesign them.
+
+A cut cradle keeps its letter, angle, shape and card until you unmark it, and the book's five sizes are locked meanwhile. Each opening goes to the cut cradle that suits it with the smallest gap as shown, and then the earliest letter. The rest get as many new cradles as they need, with the earliest free letters, and Card and Cradle angle affect only those. A cut cradle with no opening can't be printed, and one that's wider than the present limit is marked "Do not use".
 
 **All books** lists the whole exhibition, and saves it to a file. The samples' measurements are invented.
 
@@ -41,6 +43,8 @@ The brief leaves these open. The first deserves a conservator's eye.
 - **The cradle** is one strip that makes two walls, two slopes and a bed for the spine. It's glued to a base over two or more ribs, which hold its angle. The book overhangs it by 3 mm.
 - **Card is scored on the outside of each fold,** nearly through, and taken to hinge on the inside face. The panels, the ribs and their tabs all allow for that, and the printout gives the depth.
 - **A measurement that can't be read stays in its field,** and its book gets no verdict and no printout until it's corrected or Escape drops it. It's saved with the book, and so is one that was still being typed when the page closed.
+- **A cradle that leaves a cover hanging can be marked as cut,** since it can be printed. It then keeps only the openings that it suits, which may be none.
+- **Card that's too thick for the spine** stops the whole design if anything is left to cut. The cut cradles stay listed.
 - **Openings may be added before the leaves are counted,** and are checked against them afterwards.
 - **`1,200` is refused as an opening,** since it could be one page or two.
 - **A long title is cut short on each sheet,** and given an entry number to tell volumes apart. The first page has both that and the whole title.

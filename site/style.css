@@ -95,6 +95,7 @@ dialog.roomy { width: min(980px, 94vw); max-width: none }
   .workbench { flex: 1; grid-template: auto 1fr auto / 244px minmax(0, 5fr) minmax(0, 4fr) }
   .workbench > aside.panel { grid-area: 1 / 1 / span 3 }
   .blocked { grid-row: span 2 }
+  .verdict + .blocked { grid-row: auto }
 }
 
 @page { margin: 8mm }

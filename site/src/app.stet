@@ -1,3 +1,4 @@
+import widgets/dialog
 import widgets/toasts
 import widgets/tooltips
 import ./backup
@@ -11,7 +12,7 @@ import ./views/printout { Printout }
 import ./views/run_panel { RunPanel }
 import ./views/section_panel { SectionPanel }
 import ./views/top_bar { TopBar }
-import ./views/verdict { VerdictBar }
+import ./views/verdict { CutCradlesBar, VerdictBar }
 import ./views/words { what_is_missing }
 
 // The page only asks to print a cradle that has been approved.
@@ -27,6 +28,7 @@ view Page() {
       } else {
         <main class="blocked">"The exhibition is empty. Choose “New book” to begin."</main>
       }
+      <dialog.ConfirmDialog/>
       <toasts.ToastList/>
       <tooltips.Tooltips/>
     </div>
@@ -52,9 +54,10 @@ view Workbench(exhibit: Exhibit) {
         <SectionPanel exhibit={exhibit} schedule={design.schedule}/>
         <PatternPanel cradle={showing.shape} card={showing.card}/>
       }
-      some(:blocked(problem)) => <p class="panel blocked" role="status">
-        {advice(exhibit, problem)}
-      </p>
+      some(:blocked(problem)) => {
+        if not exhibit.volume.cut.is_empty() { <CutCradlesBar exhibit={exhibit}/> }
+        <p class="panel blocked" role="status">{advice(exhibit, problem)}</p>
+      }
       none => {}
     }
     <RunPanel exhibit={exhibit}/>

@@ -1,7 +1,9 @@
 // The saved exhibition, the book that's being worked on, and the opening that it's turned to.
 import storage
+import widgets/dialog
 import widgets/toasts
 import ./rules/book { Opening }
+import ./rules/cradle { NamedCradle }
 import ./rules/exhibit { Design, Exhibit }
 import ./rules/exhibition { Exhibition }
 import ./rules/measure { Measure }
@@ -73,6 +75,20 @@ pub fn finish_entry(measure: Measure) {
 }
 
 fn has_entry(measure: Measure) -> Bool { @current?.unfinished.has(measure) else false }
+
+pub action unmark(id: Int, cradle: NamedCradle) {
+  skip if running
+
+  detail = "The page will forget it, and may give its letter to a cradle of another shape."
+  if await dialog.confirm(
+    "Unmark {cradle.name()}?",
+    detail: detail,
+    accept: "Unmark it",
+    is_destructive: true,
+  ) {
+    @saved.change(it => it.change(id, exhibit => exhibit.volume.unmark(cradle)))
+  }
+}
 
 pub fn choose(id: Int) { @chosen_id.set(id) }
 

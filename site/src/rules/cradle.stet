@@ -34,6 +34,9 @@ pub fn NamedCradle.name(self) -> Text {
   if @letter < 26 { "Cradle {Char(u8(65 + @letter))}" } else { "Cradle {@letter + 1}" }
 }
 
+// She has it, but the limit has since been lowered past it.
+pub fn NamedCradle.is_unusable(self) -> Bool { @is_cut and @shape.angle > @shape.book.limit }
+
 // How steeply each slope rises from the spine.
 pub fn Cradle.pitch(self) -> F64 { F64(180 - @angle) / 2.0 }
 

@@ -7,3 +7,4 @@ select, .input, aside :global(input:not([type=checkbox])) { width: 100%; min-wid
 .input :global(input) { font-family: var(--font-mono) }
 .refused .input { outline: 2px solid var(--alarm) }
 .refused small { color: var(--alarm) }
+.input:has([readonly]) { border-style: dashed; background: none; color: var(--muted-foreground) }

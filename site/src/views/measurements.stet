@@ -40,6 +40,11 @@ view BookFields(exhibit: Exhibit) {
         }
       </select>
     </label>
+    if not exhibit.volume.cut.is_empty() {
+      <small class="whole muted">
+        "These sizes are locked, because a cradle has been cut to them. Unmark every cradle to change them."
+      </small>
+    }
   </fieldset>
 }
 
@@ -64,7 +69,9 @@ view CradleFields(exhibit: Exhibit) {
   }
 
   <fieldset>
-    <legend class="eyebrow">"The cradle"</legend>
+    <legend class="eyebrow">
+      if exhibit.volume.cut.is_empty() { "The cradle" } else { "Any new cradle" }
+    </legend>
     <Field measure={:card} hint="The thickness of the card that you’ll cut"/>
     <Field measure={:angle} found={@angle} hint="Between the two slopes"/>
     <input
@@ -93,6 +100,7 @@ view CradleFields(exhibit: Exhibit) {
 // `found` is the page's own choice, which shows until she enters one.
 view Field(measure: Measure, hint: Literal, found: Angle? = none) {
   live taken = if bench.current is some(exhibit) { measure.taken(exhibit) } else { none }
+  live is_locked = bench.current is some(exhibit) and measure.is_locked(exhibit)
   live shown = @taken.map(it => "{it}") else (found.map(it => "{it}") else "")
   live entry = bench.current?.unfinished.get(measure)
   live is_refused = @entry is not none and bench.typing != measure
@@ -108,6 +116,7 @@ view Field(measure: Measure, hint: Literal, found: Angle? = none) {
         aria-invalid={@is_refused}
         data-tip={@tip}
         inputmode="decimal"
+        readonly={@is_locked}
         value={@entry else @shown}
         on.input={bench.type_entry(measure, value)}
         on.change={bench.finish_entry(measure)}
@@ -126,5 +135,6 @@ view Field(measure: Measure, hint: Literal, found: Angle? = none) {
 // A number that was left as the page closed may be only the start of the one that she meant.
 fn complaint(measure: Measure, exhibit: Exhibit, text: Str) -> Text {
   if measure.entered(exhibit, text) is not none { return "Check it, and press Enter" }
+  if measure.is_locked(exhibit) { return "It’s locked, so press Escape" }
   if measure.is_whole() { "A whole number, {measure.range}" } else { "{measure.range} mm" }
 }

@@ -12,3 +12,4 @@
 h2 { margin: 0; font: 500 22px/1.2 var(--font-book); color: var(--tone) }
 p { margin: 0 }
 .advised { border-color: var(--tone); color: var(--tone) }
+.undecided { --tone: var(--line-strong) }

@@ -5,19 +5,27 @@ import ../rules/exhibit { Design, Exhibit }
 import ../rules/measure { Measure }
 import ../rules/resting { Support }
 import ../rules/schedule { Booking }
+import ./cradle_list { CradleList }
 import ./words { degrees, mm }
 
 pub const unfinished_headline = "A measurement is unfinished"
 
 pub view VerdictBar(exhibit: Exhibit, design: Design) {
   if exhibit.unfinished.keys().first_where(it => it != bench.typing) is some(measure) {
-    <Unfinished measure={measure}/>
+    <Unfinished exhibit={exhibit} design={design} measure={measure}/>
   } else {
     <Answer exhibit={exhibit} design={design}/>
   }
 }
 
-view Unfinished(measure: Measure) {
+// With nothing to judge, she still needs to know which cradles she has, and which not to use.
+pub view CutCradlesBar(exhibit: Exhibit) {
+  <section class="panel verdict undecided" aria-label="Verdict">
+    <CradleList exhibit={exhibit} design={none}/>
+  </section>
+}
+
+view Unfinished(exhibit: Exhibit, design: Design, measure: Measure) {
   <section class="panel verdict past_limit" aria-label="Verdict">
     <span class="lamp"><Icon name={icons.lock}/></span>
     <div class="words" role="status">
@@ -26,6 +34,7 @@ view Unfinished(measure: Measure) {
         "Finish “{measure.label}”, or press Escape in it. Until then, the drawings use its old value."
       </p>
     </div>
+    <CradleList exhibit={exhibit} design={design}/>
   </section>
 }
 
@@ -43,10 +52,12 @@ view Answer(exhibit: Exhibit, design: Design) {
       <p>{explanation(exhibit, design)}</p>
     </div>
     <div class="row"><Remedies exhibit={exhibit} design={design}/></div>
+    <CradleList exhibit={exhibit} design={design}/>
   </section>
 }
 
 view Remedies(exhibit: Exhibit, design: Design) {
+  live may_choose = exhibit.volume.cut.is_empty() and design.needed() > 1
   live narrower = if design.verdict() == :needs_more {
     design.run.widest_angle_for_one_cradle()
   } else {
@@ -59,11 +70,11 @@ view Remedies(exhibit: Exhibit, design: Design) {
 
   if design.verdict() == :past_limit and exhibit.angle is not none {
     <button on.click={bench.change(it => it.angle = none)}>"Find a safe angle"</button>
-  } else if design.needed() > 1 and exhibit.has_one_cradle {
+  } else if @may_choose and exhibit.has_one_cradle {
     <button class="advised" on.click={bench.change(it => it.has_one_cradle = false)}>
       "Use {design.needed()} cradles"
     </button>
-  } else if design.needed() > 1 {
+  } else if @may_choose {
     <button on.click={bench.change(it => it.has_one_cradle = true)}>"Try just one"</button>
   }
 }
@@ -93,7 +104,11 @@ pub fn explanation(exhibit: Exhibit, design: Design) -> Text {
   limit = design.run.book.limit
 
   match design.verdict() {
-    :one_lasts => "The largest gap is {gap}, and the book opens to {angle} of the {limit}° allowed."
+    :one_lasts => {
+      figures = "The largest gap is {gap}, and the book opens to {angle} of the {limit}° allowed."
+      if design.schedule.cradles.size == 1 { return figures }
+      "Start on {widest.cradle.name()}. {figures}"
+    }
     :several_last => changeovers(exhibit, bookings)
     :needs_more => "At {loosest.cradle.shape.angle}°, even the best one leaves a cover hanging {gap} at {exhibit.write(loosest.opening)}."
     :past_limit => {

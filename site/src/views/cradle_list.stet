@@ -1,0 +1,63 @@
+// The book's cradles, with which are cut and which are still to cut.
+import icons { Icon }
+import ../bench
+import ../rules/cradle { NamedCradle }
+import ../rules/exhibit { Design, Exhibit }
+import ./words { reach_of }
+
+// With no design, there are only those that she has cut.
+pub view CradleList(exhibit: Exhibit, design: read Design?) {
+  live cradles =
+    (design?.schedule.cradles else exhibit.volume.cut_cradles()).sorted_by(it => it.letter)
+
+  <div class="cradles">
+    <ul aria-label="Cradles">
+      for cradle in @cradles {
+        <Entry
+          exhibit={exhibit}
+          cradle={cradle}
+          openings={design?.schedule.openings_in(cradle).size}
+        />
+      }
+    </ul>
+    if design is some(found) {
+      if found.proposal is none { <span class="muted">"Nothing is left to cut."</span> }
+      <button
+        class="small"
+        disabled={not exhibit.can_mark(found)}
+        on.click={bench.change(it => it.mark_as_cut())}
+      >
+        <Icon name={icons.scissors}/>"Mark as cut"
+      </button>
+    }
+  </div>
+}
+
+view Entry(exhibit: Exhibit, cradle: NamedCradle, openings: Int?) {
+  state = if cradle.is_cut { "cut" } else { "still to cut" }
+
+  <li class.made={cradle.is_cut}>
+    <div class="about">
+      <strong>"{cradle.name()} is {state},"</strong>
+      " at {cradle.shape.angle}° in {cradle.card} mm card."
+      if cradle.is_unusable() {
+        <strong class="toned past_limit" role="alert">
+          " Do not use {cradle.name()}, since the limit is {cradle.shape.book.limit}°."
+        </strong>
+      } else if openings is none {
+        " {reach_of(exhibit, cradle)}"
+      } else if openings == 0 {
+        " It has no opening, and can’t be printed. {reach_of(exhibit, cradle)}"
+      }
+    </div>
+    if cradle.is_cut {
+      <button
+        class="ghost small"
+        aria-label="Unmark {cradle.name()}"
+        on.click={bench.unmark(exhibit.id, cradle)}
+      >
+        "Unmark"
+      </button>
+    }
+  </li>
+}

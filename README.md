@@ -27,7 +27,7 @@ This lets a book go past its real limit with every claim still true, so settle i
 3. Step through them. Wherever a cover would hang, the gap under it glows amber.
 4. Read the verdict. If one cradle won't last, the page offers the fewest that will, and says when to change over.
 5. Print each cradle at 100%, on A4, A3, Letter or Tabloid. The first page says how to make it.
-6. Once they're cut, press **Mark as cut**. Until you do, any change may redesign them.
+6. When you cut them, press **Mark as cut**, which marks all of the book's uncut cradles if all can be printed. Until you do, any change may redesign them.
 
 A cut cradle keeps its letter, angle, shape and card until you unmark it, and the book's five sizes are locked meanwhile. Each opening goes to the cut cradle that suits it with the smallest gap as shown, and then the earliest letter. The rest get as many new cradles as they need, with the earliest free letters, and Card and Cradle angle affect only those. A cut cradle with no opening can't be printed, and one that's wider than the present limit is marked "Do not use".
 

@@ -108,7 +108,7 @@ class Pages(unittest.TestCase):
     @for_each_printout
     def test_the_instructions_take_one_page_and_each_sheet_has_its_own(self, printout):
         first, *sheets = printout.pages
-        self.assertRegex(first.text, "A cover will hang.*before the book is left in it")
+        self.assertRegex(first.text, "A cover will hang.*Mark as cut.*before the book is left in it")
         self.assertEqual(
             [re.findall(r"Sheet \d+ of \d+", page.text) for page in printout.pages],
             [[]] + [[f"Sheet {i + 1} of {len(sheets)}"] for i in range(len(sheets))],

@@ -9,6 +9,7 @@ import ../bench
 import ../rules/exhibit { Exhibit }
 import ../rules/resting { Support }
 import ./verdict { headline, tone, unfinished_headline }
+import ./words { progress, warning }
 
 pub data Listing {
   id: Int,
@@ -18,6 +19,8 @@ pub data Listing {
   cradles: Int?,
   verdict: Text,
   tone: Support?,
+  progress: Text,
+  warning: Text,
 }
 
 pub Listing is fields.Fields
@@ -25,6 +28,7 @@ pub Listing is fields.Fields
 fn listing(exhibit: Exhibit) -> Listing {
   is_finished = exhibit.unfinished.is_empty()
   design = if is_finished and exhibit.outcome() is :designed(found) { some(found) } else { none }
+  cradles = design?.schedule.cradles else exhibit.volume.cut_cradles()
   Listing {
     id: exhibit.id,
     title: exhibit.name(),
@@ -37,6 +41,8 @@ fn listing(exhibit: Exhibit) -> Listing {
       unfinished_headline
     },
     tone: design.map(tone),
+    progress: progress(cradles),
+    warning: warning(cradles),
   }
 }
 
@@ -44,11 +50,13 @@ pub view Catalogue(on.close) {
   live listings = bench.exhibits.map(listing)
   live cradles = @listings.sum(it => it.cradles else 0)
   live columns = [
-    data_table.column("title", "Title", width: 290, cell_class: "wrap"),
+    data_table.column("title", "Title", width: 235, cell_class: "wrap"),
     data_table.column("limit", "Limit", width: 75),
     data_table.column("openings", "Openings", width: 105),
     data_table.column("cradles", "Cradles needed", width: 140),
-    data_table.column("verdict", "Verdict", width: 255),
+    data_table.column("verdict", "Verdict", width: 310, cell_class: "wrap", also_shows: [
+      "progress", "warning",
+    ]),
     data_table.actions_column("Actions"),
   ]
   live table = data_table.table(@listings, it => "{it.id}", @columns, is_paged: false)
@@ -86,7 +94,11 @@ pub view Catalogue(on.close) {
         match field {
           "title" => <button class="plain title" on.click={open(book.id)}>{book.title}</button>
           "limit" => if book.limit is some(limit) { "{limit}°" }
-          "verdict" => <span class="toned {book.tone?.name else "muted"}">{book.verdict}</span>
+          "verdict" => <div>
+            <span class="toned {book.tone?.name else "muted"}">{book.verdict}</span>
+            <small>{book.progress}</small>
+            <strong class="unusable">{book.warning}</strong>
+          </div>
           "actions" => <button
             class="ghost icon small"
             aria-label="Remove {book.title}"

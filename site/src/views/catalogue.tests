@@ -8,11 +8,13 @@ test "every book is listed with its verdict, and can be opened from there" {
   tab.click("All books (5)")
   expect tab.texts(css("dialog h2")) == ["5 books, needing 9 cradles"]
   expect tab.texts(css("tr:has(.title)")) == [
-    "Gerard’s Herball, 1597 120° 4 2 One cradle won’t last the show",
-    "Book of Hours, Rouen 95° 4 1 One cradle will last the show",
-    "Hooke’s Micrographia, 1665 140° 5 2 2 cradles will see it through",
-    "Sidereus Nuncius, 1610 160° 4 1 One cradle will last the show",
-    "Antiphonal, Seville 130° 4 3 3 cradles will see it through",
+    "Gerard’s Herball, 1597 120° 4 2 One cradle won’t last the show Cradle A is still to cut.",
+    "Book of Hours, Rouen 95° 4 1 One cradle will last the show Cradle A is still to cut.",
+    "Hooke’s Micrographia, 1665 140° 5 2 2 cradles will see it through "
+      + "Cradle A and Cradle B are still to cut.",
+    "Sidereus Nuncius, 1610 160° 4 1 One cradle will last the show Cradle A is still to cut.",
+    "Antiphonal, Seville 130° 4 3 3 cradles will see it through "
+      + "Cradle A, Cradle B and Cradle C are still to cut.",
   ]
   tab.click(css(".title", text: "Book of Hours, Rouen"))
   tab.reload()
@@ -48,4 +50,26 @@ test "the last book can be removed, and brought back" {
   expect tab.has_text(css(".blocked"), "The exhibition is empty.")
   tab.click("Undo")
   expect tab.value("Title") == "Octavo" and tab.texts(css("output")) == ["pp. 200–201"]
+}
+
+test "the list says which cradles are cut, which are still to cut, and which not to use" {
+  set_time_limit(120s)
+  tab = open_octavo([100, 118])
+  row = css("tr:has(.title)")
+  for step in ["Mark as cut", "All books (1)"] { tab.click(step) }
+  expect tab.texts(row) == ["Octavo 120° 2 1 One cradle will last the show Cradle A is cut."]
+
+  tab.click("Close")
+  enter(tab, "Widest angle", "110")
+  tab.click("All books (1)")
+  expect tab.texts(row) == [
+    "Octavo 110° 2 1 One cradle will last the show "
+      + "Cradle A is cut. Cradle B is still to cut. Do not use Cradle A.",
+  ]
+
+  for step in ["Close", "Remove pp. 200–201", "Remove pp. 236–237", "All books (1)"] {
+    tab.click(step)
+  }
+
+  expect tab.texts(row) == ["Octavo 110° 0 Not designed yet Cradle A is cut. Do not use Cradle A."]
 }

@@ -2,6 +2,7 @@
 h2 { margin: 0 0 3mm; font: 500 18pt var(--font-book); overflow-wrap: anywhere }
 p { margin: 0 0 2mm }
 .full-title { font-weight: 700; overflow-wrap: anywhere }
+.reminder { font-weight: 700 }
 .caution { padding: 2mm 3mm; border: 1px solid; font-weight: 700 }
 
 figure { margin: 5mm 0 2mm }

@@ -24,6 +24,13 @@ pub view Instructions(job: PrintJob, exhibit: Exhibit, paper: Paper) {
     <h2>"{exhibit.short_name()} · {job.cradle.name()}"</h2>
     <Purpose job={job} exhibit={exhibit}/>
     <p class="keep">"Keep this page in case your plans change. {reach_of(exhibit, job.cradle)}"</p>
+    <p class="reminder">
+      if job.cradle.is_cut {
+        "You’ve already used “Mark as cut” on this cradle, so the page won’t redesign it."
+      } else {
+        "When you cut it, press “Mark as cut”. Until then, any change may redesign this book’s cradles."
+      }
+    </p>
     <SheetMap job={job} paper={paper}/>
     <Legend/>
     <ol>

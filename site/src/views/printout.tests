@@ -203,3 +203,13 @@ test "a book with its sizes but no limit gives no sheets, until the limit is ent
   enter(tab, "Widest angle", "120")
   expect tab.is_visible("One cradle will last the show") and tab.is_visible("Cradle A · 120°")
 }
+
+test "the first page reminds her to mark the cradle as cut, until she has" {
+  tab = open_octavo([100])
+  tab.set_printing(true)
+  expect tab.has_text(css(".instructions"), "press “Mark as cut”")
+  tab.set_printing(false)
+  tab.click("Mark as cut")
+  tab.set_printing(true)
+  expect tab.has_text(css(".instructions"), "You’ve already used “Mark as cut”")
+}

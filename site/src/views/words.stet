@@ -9,14 +9,34 @@ pub fn mm(length: F64) -> Text { "{length.to_fixed(1)} mm" }
 pub fn degrees(tenths: Int) -> Text { "{tenths / 10}.{tenths % 10}°" }
 
 // As in "Height, Width and Leaves".
-fn listed(names: [Text]) -> Text {
+fn listed(names: [Text], last_link: Str) -> Text {
   if names.size < 2 { return names.join("") }
-  "{names[..names.size - 1].join(", ")} and {names[names.size - 1]}"
+  "{names[..names.size - 1].join(", ")} {last_link} {names[names.size - 1]}"
+}
+
+fn these_are(names: [Text]) -> Text {
+  "{listed(names, "and")} {if names.size == 1 { "is" } else { "are" }}"
 }
 
 pub fn what_is_missing(exhibit: Exhibit) -> Text {
   labels = exhibit.missing().map(it => "{it.label}")
-  "{listed(labels)} {if labels.size == 1 { "is" } else { "are" }} missing"
+  "{these_are(labels)} missing"
+}
+
+// Says which are cut and which are still to cut.
+pub fn progress(cradles: [NamedCradle]) -> Text {
+  var sentences = List<Text>()
+  for (is_cut, state) in [(true, "cut"), (false, "still to cut")] {
+    names = cradles.filter(it => it.is_cut == is_cut).map(it => it.name())
+    if not names.is_empty() { sentences.push("{these_are(names)} {state}.") }
+  }
+
+  sentences.join(" ")
+}
+
+pub fn warning(cradles: [NamedCradle]) -> Text {
+  names = cradles.filter(it => it.is_unusable()).map(it => it.name())
+  if names.is_empty() { "" } else { "Do not use {listed(names, "or")}." }
 }
 
 // The card that a piece takes, rounded up.

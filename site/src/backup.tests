@@ -1,5 +1,5 @@
 import test_tabs { BrowserTab, css, open_tab, role }
-import ./steps { choose_file, octavo_entries, open_octavo }
+import ./steps { choose_file, octavo_at, octavo_entries, open_octavo }
 
 with test_tabs
 
@@ -84,4 +84,11 @@ test "a book that an earlier release saved loads as it was, from the browser or 
 
   for (field, text) in octavo_entries { expect tab.value(field) == text }
   expect tab.is_visible("559 × 200 mm") and tab.is_enabled("Print Cradle A")
+}
+
+test "a lowered limit doesn't arrive as a second book without her say" {
+  tab = open_octavo([100])
+  tab.click("All books (1)")
+  choose_file(tab, json.encode([octavo_at([100], limit: 100)]))
+  expect tab.count(css(".picker option")) == 1 and tab.is_visible("Take the file’s")
 }

@@ -17,20 +17,22 @@ pub const octavo_entries: List<(Text, Text)> = [
   ("Widest angle", "120"),
 ]
 
-// Opens the page on an exhibition whose only book has round numbers.
-pub fn open_octavo(openings: [Opening], limit: Angle = 120) -> BrowserTab {
-  open_with(Exhibit {
-    id: 1,
-    title: "Octavo",
-    volume: Volume(Book { ..octavo, limit }),
-    openings,
-    card: 2.0,
-  })
+pub fn octavo_at(openings: [Opening], limit: Angle = 120, title: Str = "Octavo") -> Exhibit {
+  Exhibit { id: 1, title, volume: Volume(Book { ..octavo, limit }), openings, card: 2.0 }
 }
 
-pub fn open_with(exhibit: Exhibit) -> BrowserTab {
+// Opens the page on an exhibition whose only book has round numbers.
+pub fn open_octavo(openings: [Opening], limit: Angle = 120) -> BrowserTab {
+  open_with(octavo_at(openings, limit: limit))
+}
+
+pub fn open_with(exhibit: Exhibit) -> BrowserTab { open_with_all([exhibit]) }
+
+pub fn open_with_all(exhibits: [Exhibit]) -> BrowserTab {
+  var exhibition = Exhibition { exhibits: [], next_id: 1 }
+  for exhibit in exhibits { _ = exhibition.add(exhibit) }
   tab = open_blank_tab()
-  tab.store(:local, "exhibition", json.encode(Exhibition { exhibits: [exhibit], next_id: 2 }))
+  tab.store(:local, "exhibition", json.encode(exhibition))
   tab.visit("/")
   tab
 }

@@ -1,5 +1,6 @@
 import test_tabs { BrowserTab, css, open_tab, role }
-import ./steps { choose_file, octavo_at, octavo_entries, open_octavo }
+import ./rules/measure { Measure }
+import ./steps { choose_file, enter, octavo_at, octavo_entries, open_octavo }
 
 with test_tabs
 
@@ -91,4 +92,27 @@ test "a lowered limit doesn't arrive as a second book without her say" {
   tab.click("All books (1)")
   choose_file(tab, json.encode([octavo_at([100], limit: 100)]))
   expect tab.count(css(".picker option")) == 1 and tab.is_visible("Take the file’s")
+}
+
+test "whatever was changed at the office, the workshop is shown it, and nothing happens unasked" {
+  set_time_limit(300s)
+  office = open_octavo([100])
+  original = saved_in(office)
+  workshop = open_tab("/", browser: "workshop")
+  workshop.store(:local, "exhibition", original)
+  workshop.click("All books (1)")
+
+  numbers = ["301", "202", "73", "4", "705", "116", "7", "0.8", "99"]
+  (field, text, shown) = each(
+    List.filled_by(numbers.size, i => ("{Measure.all[i].label}", "{numbers[i]}", "{numbers[i]}"))
+      + [
+        ("Widest angle", "92.5", "92.5"), ("Title", "OCTAVO", "OCTAVO"),
+        ("Openings to add", "57", "pp. 56–57"), ("Counted in", "Folios", "Folios"),
+      ]
+  )
+  enter(office, field, text)
+  for step in ["All books (1)", "Save to a file"] { office.click(step) }
+  choose_file(workshop, office.downloads()[0].text())
+  expect saved_in(workshop) == original
+  expect workshop.has_text(css(".question"), shown)
 }

@@ -8,12 +8,6 @@ A web page that designs a cut-and-fold card cradle for a rare book, and says whe
     stet prove
     stet release          # writes the site to site/dist
 
-## Questions for the owner
-
-This lets a book go past its real limit with every claim still true, so settle it before a real book goes in a cradle.
-
-1. **Should a file update a book that's already here?** A book that differs at all is added beside the old one, so after a limit is lowered, the workshop has both and can print either. The alternative is to ask which to keep when titles match.
-
 ## Limits
 
 - **No real cradle has been tried,** in any card or under any binding. The scores leave a hinge of only 0.2 mm, which may need tape, and nothing checks the card's strength.
@@ -33,6 +27,8 @@ A cut cradle keeps its letter, angle, shape and card until you unmark it, and th
 
 **All books** lists the whole exhibition, and saves it to a file. The samples' measurements are invented.
 
+When you add a file, identical books pair off first, and then the rest by title, in order, ignoring case and outer spaces. Blank titles don't pair. For each such pair you're shown what differs, and choose **Keep mine**, **Take the file's** or **Keep both**. Taking the file's replaces the whole entry, cut cradles included. Nothing is changed or added until you confirm.
+
 ## What was decided
 
 The brief leaves these open. The first deserves a conservator's eye.
@@ -45,6 +41,7 @@ The brief leaves these open. The first deserves a conservator's eye.
 - **A measurement that can't be read stays in its field,** and its book gets no verdict and no printout until it's corrected or Escape drops it. It's saved with the book, and so is one that was still being typed when the page closed.
 - **A cradle that leaves a cover hanging can be marked as cut,** since it can be printed. It then keeps only the openings that it suits, which may be none.
 - **Card that's too thick for the spine** stops the whole design if anything is left to cut. The cut cradles stay listed.
+- **If another tab changes a book while she's being asked about it,** she's asked again.
 - **Openings may be added before the leaves are counted,** and are checked against them afterwards.
 - **`1,200` is refused as an opening,** since it could be one page or two.
 - **A long title is cut short on each sheet,** and given an entry number to tell volumes apart. The first page has both that and the whole title.
@@ -84,5 +81,6 @@ site/src/rules has the geometry, the planner and the claims, with no vars or vie
 
 The page uses Stet's look, icons, data_table, sortable, zoomable, uploads, dialog, toasts, tabs, tooltips and shortcuts. It leaves these:
 - combobox's MultiSelect, since openings are typed and put in order, and each is a button that turns the book.
+- diff_view, since two books differ by named fields, which a table shows, and not by lines or prose.
 - menus, since a plain select is enough for a book or a paper.
 - panes, since the panels have to restack on a phone, and the pattern has its own zoom.

@@ -6,6 +6,7 @@ import ./bench
 import ./commands
 import ./rules/exhibit { Exhibit, Problem }
 import ./rules/print_job { approve }
+import ./views/file_questions { FileQuestions }
 import ./views/measurements { Measurements }
 import ./views/pattern_panel { PatternPanel }
 import ./views/printout { Printout }
@@ -28,6 +29,7 @@ view Page() {
       } else {
         <main class="blocked">"The exhibition is empty. Choose “New book” to begin."</main>
       }
+      if backup.questions is some(questions) { <FileQuestions questions={questions}/> }
       <dialog.ConfirmDialog/>
       <toasts.ToastList/>
       <tooltips.Tooltips/>

@@ -4,7 +4,13 @@ import json
 import widgets/toasts
 import ./bench
 import ./rules/exhibit { Exhibit }
-import ./rules/exhibition { Exhibition }
+import ./rules/exhibition { Answer, Exhibition, Tally }
+
+// The books of a file that's waiting for her answers.
+var incoming: List<Exhibit>? = none
+pub var answers: List<Answer> = []
+
+pub live questions = @incoming.map(it => bench.questions(it))
 
 pub fn save_file() {
   Files.download(File([json.encode(bench.exhibits)], "book-cradles.json"))
@@ -26,15 +32,34 @@ pub action open_file(file: File) {
 
   text = await Files.read_text(file)
   if text is some(saved) and books_in(saved) is some(exhibits) {
-    added = bench.take_in(exhibits)
-    toasts.show(
-      if added == 0 {
-        "That file has no new books."
-      } else {
-        "Added {added.with_noun("book", "books")}."
-      }
-    )
+    (@incoming, @answers) = (exhibits, [])
+    if bench.questions(exhibits).is_empty() { confirm() }
+
+    // The next file is compared with the books as this one leaves them.
+    await until @incoming is none
   } else {
     toasts.show("That isn’t a file of books that this page can read.", kind: :error)
+  }
+}
+
+pub fn give(answer: Answer) { @answers.push(answer) }
+
+pub fn confirm() {
+  tally = bench.take_in(@incoming else return, @answers) else return
+  @incoming = none
+  toasts.show(report(tally, was_asked: not @answers.is_empty()))
+}
+
+pub fn cancel() { @incoming = none }
+
+fn report(tally: Tally, was_asked: Bool) -> Text {
+  (added, replaced) =
+    (tally.added.with_noun("book", "books"), tally.replaced.with_noun("book", "books"))
+  match (tally.added, tally.replaced) {
+    (0, 0) if was_asked => "Kept your books as they were."
+    (0, 0) => "That file has no new books."
+    (_, 0) => "Added {added}."
+    (0, _) => "Replaced {replaced}."
+    else => "Replaced {replaced}, and added {added}."
   }
 }

@@ -5,7 +5,7 @@ import widgets/toasts
 import ./rules/book { Opening }
 import ./rules/cradle { NamedCradle }
 import ./rules/exhibit { Design, Exhibit }
-import ./rules/exhibition { Exhibition }
+import ./rules/exhibition { Answer, Exhibition, Question, Tally }
 import ./rules/measure { Measure }
 import ./rules/sheets { Paper }
 
@@ -99,7 +99,11 @@ pub fn step_book(books: Int) {
 
 pub fn add(exhibit: Exhibit) { choose(@saved.change(it => it.add(exhibit))) }
 
-pub fn take_in(incoming: [Exhibit]) -> Int { @saved.change(it => it.take_in(incoming)) }
+pub fn questions(incoming: [Exhibit]) -> List<Question> { @saved.value.questions(incoming) }
+
+pub fn take_in(incoming: [Exhibit], answers: [Answer]) -> Tally? {
+  @saved.change(it => it.take_in(incoming, answers))
+}
 
 pub action remove(id: Int) {
   overlap if running

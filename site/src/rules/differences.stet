@@ -1,8 +1,11 @@
 // What differs between one of her books and a file's, in words.
+import fields
 import ./exhibit { Exhibit }
 import ./measure { Measure }
 
 pub data Difference { label: Text, mine: Text, theirs: Text }
+
+pub Difference is fields.Fields
 
 // The limit comes first, since it's what could harm the book.
 pub fn differences(mine: Exhibit, theirs: Exhibit) -> List<Difference> {

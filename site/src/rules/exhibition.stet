@@ -1,5 +1,6 @@
 // All the books of a show, as they're saved.
 import json { Json }
+import unicode
 import ./exhibit { Exhibit }
 import ./samples { samples }
 import ./sheets { Paper }
@@ -34,21 +35,105 @@ pub fn Exhibition.restore(edit self, removed: Removed) {
   @exhibits.insert(min(removed.position, @exhibits.size), removed.exhibit)
 }
 
-// Adds the books of a saved file, apart from any that are here already. Returns how many it added.
-pub fn Exhibition.take_in(edit self, incoming: [Exhibit]) -> Int {
+// One of her books and one of a file's, which have the same title but aren't identical.
+pub data Question { mine: Exhibit, theirs: Exhibit }
+
+pub table Choice | label: Str {
+  keep_mine      | "Keep mine"
+  take_theirs    | "Take the file’s"
+  keep_both      | "Keep both"
+}
+
+// It has both books as she saw them, so it lapses if another tab changes hers.
+pub data Answer { question: Question, choice: Choice }
+
+pub fn Question.answer(self, answers: [Answer]) -> read Answer? {
+  answers.last_where(it => it.question == self)
+}
+
+pub type Arrival = unpaired(Exhibit) | paired(Question)
+
+// The file's books, in order, apart from any that are here already.
+pub fn Exhibition.arrivals(self, incoming: [Exhibit]) -> List<Arrival> {
   // Two volumes may be entered alike, so each book that's here stands for only one of the file's.
-  var unmatched = copy @exhibits, added = 0
+  var unmatched = copy @exhibits, differing = List<Exhibit>()
   for exhibit in incoming {
     // A file that was edited by hand may list an opening twice.
     var tidy = Exhibit { ..exhibit, openings: [] }
     tidy.add_openings(exhibit.openings)
     if unmatched.find_where(it => Exhibit { ..it, id: tidy.id } == tidy) is some(position) {
-      _ = unmatched.swap_remove(position)
+      _ = unmatched.remove(position)
     } else {
-      _ = @add(tidy)
-      added += 1
+      differing.push(tidy)
     }
   }
 
-  added
+  var namesakes = Map<Text, Deque<Exhibit>>(), found = List<Arrival>()
+  for mine in unmatched {
+    title = unicode.name_key(mine.title)
+    if not title.is_empty() { namesakes.get_or_insert(title, Deque()).push_back(mine) }
+  }
+
+  for theirs in differing {
+    if edit namesakes.get(unicode.name_key(theirs.title)) is some(waiting)
+        and waiting.pop_front() is some(mine) {
+      found.push(:paired(Question { mine, theirs }))
+    } else {
+      found.push(:unpaired(theirs))
+    }
+  }
+
+  found
+}
+
+pub fn Exhibition.questions(self, incoming: [Exhibit]) -> List<Question> {
+  @arrivals(incoming).filter_map(it => if it is :paired(question) { some(question) } else { none })
+}
+
+pub data Tally { added: Int, replaced: Int }
+
+// Takes in the books of a saved file. If a question is unanswered, it does nothing and returns
+// none.
+pub fn Exhibition.take_in(edit self, incoming: [Exhibit], answers: [Answer]) -> Tally? {
+  claim (result is none) == any arrival in (old self).arrivals(incoming) {
+    arrival is :paired(question) and question.answer(answers) is none
+  }
+
+  claim if result is none { identical(self, old self) }
+
+  // Each of her books stays as it was, in its place, unless she chose a file's over that very one.
+  claim @exhibits.size >= (old @exhibits).size
+  claim every i, mine in old @exhibits {
+    identical(@exhibits[i], mine) or any answer in answers {
+      answer.choice == :take_theirs
+        and answer.question.mine == mine
+        and identical(@exhibits[i], Exhibit { ..answer.question.theirs, id: mine.id })
+    }
+  }
+
+  var added = List<Exhibit>(), taken = List<Question>()
+  for arrival in @arrivals(incoming) {
+    match arrival {
+      :unpaired(theirs) => added.push(theirs)
+      :paired(question) => {
+        answer = try question.answer(answers)
+        match answer.choice {
+          :keep_mine => {}
+          :take_theirs => taken.push(answer.question)
+          :keep_both => added.push(question.theirs)
+        }
+      }
+    }
+  }
+
+  @exhibits = @exhibits.map(mine => {
+    if taken.first_where(it => it.mine == mine) is some(question) {
+      Exhibit { ..question.theirs, id: mine.id }
+    } else {
+      mine
+    }
+  })
+
+  for exhibit in added { _ = @add(exhibit) }
+  Tally { added: added.size, replaced: taken.size }
 }

@@ -1,3 +1,5 @@
+import ./book { Angle }
+
 fn exhibition_of(picks: [u8]) -> Exhibition {
   var exhibition = Exhibition { exhibits: [], next_id: 1 }
   for pick in picks { _ = exhibition.add(samples[Int(pick) % samples.size]) }
@@ -14,11 +16,75 @@ test "a file leaves her books alone, and she ends with as many copies of each as
 ) {
   (before, file) = (exhibition_of(hers), exhibition_of(saved))
   var after = copy before
-  added = after.take_in(file.exhibits)
+  added = after.take_in(file.exhibits, [])?.added else panic("there's nothing to ask")
 
   expect after.exhibits[..hers.size] == before.exhibits and after.exhibits.size == hers.size + added
   expect Set.of(after.exhibits.map(it => it.id)).size == after.exhibits.size
   for sample in samples {
     expect copies(after, sample) == max(copies(before, sample), copies(file, sample))
   }
+}
+
+// Titles with the same number pair off, unless it's 0.
+const titles: List<(Text, Int)> = [
+  ("Works", 1),
+  (" WORKS ", 1),
+  ("Œuvres", 2),
+  ("œuvres\u{a0}", 2),
+  ("", 0),
+  (" ", 0),
+]
+
+fn group_of(exhibit: Exhibit) -> Int {
+  titles.first_where(it => it.0 == exhibit.title)?.1 else panic("it's one of them")
+}
+
+fn shelf_of(picks: [u8]) -> Exhibition {
+  var exhibition = Exhibition { exhibits: [], next_id: 1 }
+  for pick in picks {
+    var exhibit = Exhibit { ..samples[0], title: titles[Int(pick) % 6].0 }
+    exhibit.volume.set_limit(Angle(100 + Int(pick) / 6 % 3))
+    _ = exhibition.add(exhibit)
+  }
+
+  exhibition
+}
+
+test "books pair off as the owner's rule says, and each pair ends as she chose" (
+  hers: [u8; 6],
+  saved: [u8; 6],
+  choices: [Choice; 6],
+) {
+  (before, file) = (shelf_of(hers), shelf_of(saved).exhibits)
+  var used = Set<Int>(), rest = List<Exhibit>()
+  for theirs in file {
+    twin = before.exhibits.first_where(
+      it => not used.has(it.id) and it == Exhibit { ..theirs, id: it.id }
+    )
+    if twin is some(mine) { _ = used.add(mine.id) } else { rest.push(theirs) }
+  }
+
+  var expected = copy before, answers = List<Answer>()
+  for i, theirs in rest {
+    at = before.exhibits.find_where(
+      it => not used.has(it.id) and group_of(it) == group_of(theirs) and group_of(it) != 0
+    ) else {
+      _ = expected.add(theirs)
+      continue
+    }
+
+    mine = before.exhibits[at]
+    _ = used.add(mine.id)
+    answers.push(Answer { question: Question { mine, theirs }, choice: choices[i] })
+    if choices[i] == :take_theirs { expected.exhibits[at] = Exhibit { ..theirs, id: mine.id } }
+    if choices[i] == :keep_both { _ = expected.add(theirs) }
+  }
+
+  var after = copy before
+  expect after.questions(file) == answers.map(it => it.question)
+  if not answers.is_empty() {
+    expect after.take_in(file, answers[1..]) is none and after == before
+  }
+
+  expect after.take_in(file, answers) is not none and after == expected
 }

@@ -1,0 +1,71 @@
+import json
+import test_tabs { BrowserTab, css, open_tab }
+import ../rules/exhibit { Exhibit }
+import ../steps { choose_file, enter, octavo_at, open_with_all }
+
+with test_tabs
+
+const rows = css(".question tbody tr")
+
+fn offer(hers: [Exhibit], file: List<Exhibit>) -> BrowserTab {
+  tab = open_with_all(hers)
+  tab.click("All books ({hers.size})")
+  choose_file(tab, json.encode(file))
+  tab
+}
+
+fn offer_lower_limit() -> BrowserTab {
+  offer(
+    [octavo_at([100])],
+    [octavo_at([100], limit: 100, title: "octavo "), octavo_at([7], title: "Psalter")],
+  )
+}
+
+test "she's shown the limits with nothing chosen, and cancelling adds nothing" {
+  tab = offer_lower_limit()
+  expect tab.texts(rows) == ["Widest angle 120° 100°", "Title “Octavo” “octavo ”"]
+  expect tab.count(css(".question :checked")) == 0 and tab.is_disabled("Confirm")
+  tab.click("Take the file’s")
+  if each(true, false) { tab.click("Cancel") } else { tab.press("escape") }
+  expect tab.texts(css(".picker option")) == ["Octavo"] and tab.value("Widest angle") == "120"
+
+  choose_file(tab, json.encode([octavo_at([100], limit: 100, title: "octavo ")]))
+  expect tab.count(css(".question :checked")) == 0 and tab.is_disabled("Confirm")
+}
+
+test "each choice does what it says, once she confirms" {
+  set_time_limit(120s)
+  (choice, titles, angle, report) = each(
+    ("Take the file’s", "octavo, Psalter", 100, "Replaced 1 book, and added 1 book."),
+    ("Keep mine", "Octavo, Psalter", 120, "Added 1 book."),
+    ("Keep both", "Octavo, octavo, Psalter", 120, "Added 2 books."),
+  )
+  tab = offer_lower_limit()
+  for step in ["Take the file’s", choice, "Confirm"] { tab.click(step) }
+  expect tab.texts(css(".title")).join(", ") == titles and tab.is_visible(report)
+  tab.reload()
+  expect tab.is_visible("Cradle A · {angle}°")
+}
+
+test "identical books pair off before titles do" {
+  tab = offer(
+    [octavo_at([100], title: "Works"), octavo_at([100], limit: 110, title: "Works")],
+    [octavo_at([100], limit: 110, title: "Works"), octavo_at([100], limit: 100, title: "Works")],
+  )
+  expect tab.texts(css(".question legend")) == ["Works (book 1 of yours)"]
+  expect tab.texts(rows) == ["Widest angle 120° 100°"]
+}
+
+test "if another tab changes her book meanwhile, she's asked again" {
+  set_time_limit(120s)
+  tab = offer_lower_limit()
+  tab.click("Take the file’s")
+  other = open_tab("/")
+  enter(other, "Widest angle", "90")
+  other.click("Mark as cut")
+  expect tab.texts(rows)[..2] == [
+    "Widest angle 90° 100°",
+    "Cut cradles Cradle A, at 90° in 2 mm card, shaped for pp. 200–201 None",
+  ]
+  expect tab.count(css(".question :checked")) == 0 and tab.is_disabled("Confirm")
+}

@@ -7,7 +7,7 @@ p { margin: 0 0 2mm }
 
 figure { margin: 5mm 0 2mm }
 figcaption { color: black; font-size: 8pt; text-align: center }
-.map { --scaling: non-scaling-stroke; --weight: 1px; display: block; width: 100%; height: 105mm }
+.map { --scaling: non-scaling-stroke; --weight: 1px; display: block; width: 100%; height: 97mm }
 .map rect { fill: none; stroke: black; stroke-width: 0.3; vector-effect: non-scaling-stroke }
 .map text { font: 700 30px var(--font-sans); text-anchor: end }
 

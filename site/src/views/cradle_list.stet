@@ -10,6 +10,12 @@ pub view CradleList(exhibit: Exhibit, design: read Design?) {
   live cradles =
     (design?.schedule.cradles else exhibit.volume.cut_cradles()).sorted_by(it => it.letter)
 
+  // If another tab has just changed the book, its cradles aren't the ones that she's looking at.
+  fn mark() {
+    seen = exhibit
+    bench.change(it => if it == seen { it.mark_as_cut() })
+  }
+
   <div class="cradles">
     <ul aria-label="Cradles">
       for cradle in @cradles {
@@ -22,11 +28,7 @@ pub view CradleList(exhibit: Exhibit, design: read Design?) {
     </ul>
     if design is some(found) {
       if found.proposal is none { <span class="muted">"Nothing is left to cut."</span> }
-      <button
-        class="small"
-        disabled={not exhibit.can_mark(found)}
-        on.click={bench.change(it => it.mark_as_cut())}
-      >
+      <button class="small" disabled={not exhibit.can_mark(found)} on.click={mark()}>
         <Icon name={icons.scissors}/>"Mark as cut"
       </button>
     }

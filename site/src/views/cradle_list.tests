@@ -144,3 +144,15 @@ test "her yes doesn't unmark a different Cradle A that another tab has cut meanw
   tab.click("Unmark it")
   expect cradles_in(tab) == ["Cradle A is cut, at 100° in 2 mm card."]
 }
+
+test "a cradle that another tab has redesigned isn't marked before she has seen it" {
+  tab = open_octavo([100])
+  tab.store(
+    :local,
+    "exhibition",
+    tab.stored(:local, "exhibition")?.replace("120", "100"),
+    is_heard: false,
+  )
+  tab.click("Mark as cut")
+  expect cradles_in(tab) == ["Cradle A is still to cut, at 100° in 2 mm card."]
+}

@@ -6,6 +6,7 @@ import ./bench
 import ./commands
 import ./rules/exhibit { Exhibit, Problem }
 import ./rules/print_job { approve }
+import ./rules/volume { Volume }
 import ./views/file_questions { FileQuestions }
 import ./views/measurements { Measurements }
 import ./views/pattern_panel { PatternPanel }
@@ -18,6 +19,9 @@ import ./views/words { what_is_missing }
 
 // The page only asks to print a cradle that has been approved.
 claim before Window.print() { approve returned some(_) }
+
+// A cut cradle is only unmarked once she has confirmed it.
+claim before Volume.unmark(_, _) { dialog.confirm returned true }
 
 view Page() {
   <div on.keydown={commands.hear(event)}>

@@ -6,7 +6,7 @@ import ./measure { Measure }
 import ./numbering { Numbering }
 import ./plan { Plan, Run }
 import ./resting { Tolerance, suits }
-import ./schedule { Schedule, left_over }
+import ./schedule { Schedule, is_best, left_over }
 import ./volume { Volume }
 
 // With no `angle`, the widest safe one is found. `has_one_cradle` is true until she accepts more.
@@ -115,9 +115,8 @@ pub fn Exhibit.outcome(self) -> Outcome {
     every booking in design.schedule.bookings { @volume.has_numbers_of(booking.cradle.shape.book) }
   }
 
-  // A cradle with the letter of one that she has cut is that very one. In it, the book is within
-  // its present limit and largest gap.
-  claim if result is :designed(design) and @volume.limit is some(limit) {
+  // A cradle with the letter of one that she has cut is that very one.
+  claim if result is :designed(design) {
     every booking in design.schedule.bookings {
       every cut in @volume.cut {
         if booking.cradle.letter == cut.letter {
@@ -125,11 +124,37 @@ pub fn Exhibit.outcome(self) -> Outcome {
             and booking.cradle.shape.angle == cut.angle
             and booking.cradle.shape.cut_for == cut.cut_for
             and booking.cradle.card == cut.card
-            and booking.fit().opens_to <= 10 * limit
-            and booking.fit().gap <= @tolerance
         }
       }
     }
+  }
+
+  // In a cut cradle, the book is within its present limit and largest gap.
+  claim if result is :designed(design) and @volume.limit is some(limit) {
+    every booking in design.schedule.bookings {
+      if booking.fit() returns figures {
+        not booking.cradle.is_cut or (figures.opens_to <= 10 * limit and figures.gap <= @tolerance)
+      }
+    }
+  }
+
+  // An opening goes to the best cut cradle, and only to a new one if none suits it.
+  claim if result is :designed(design) {
+    every booking in design.schedule.bookings {
+      if booking.cradle.is_cut {
+        is_best(booking.cradle, @volume.cut_cradles(), booking.opening, @tolerance)
+      } else {
+        (every it in @volume.cut_cradles() { not suits(it.shape, booking.opening, @tolerance) })
+          and booking.cradle.card == @card
+          and design.proposal is some(proposed)
+          and any turn in proposed.plan.turns { identical(booking.turn(), turn) }
+      }
+    }
+  }
+
+  // The new ones are planned as if theirs were the only openings.
+  claim if result is :designed(design) {
+    identical(design.proposal, left_over(design.run, @volume.cut_cradles()).map(it => @propose(it)))
   }
 
   claim (result is :designed(_))
@@ -183,7 +208,15 @@ fn Exhibit.propose(self, run: Run) -> Proposal {
   Proposal { plan, needed: choices.fitted.cradles().size }
 }
 
+// There are cradles to cut, and all of them can be printed.
 pub fn Exhibit.can_mark(self, design: Design) -> Bool {
+  claim result
+    == (@unfinished.is_empty()
+      and design.proposal is not none
+      and every it in design.schedule.bookings {
+        it.fit().opens_to <= 10 * it.cradle.shape.book.limit
+      })
+
   @unfinished.is_empty() and design.proposal is not none and design.verdict() != :past_limit
 }
 

@@ -93,6 +93,8 @@ pub fn Volume.set_limit(edit self, limit: Angle) { @limit = limit }
 
 // Each is for the book as it is now, so that it's judged by the present limit.
 pub fn Volume.cut_cradles(self) -> List<NamedCradle> {
+  claim result.all_distinct(it => it.letter)
+
   book = @book() else return []
   @cut.map(it => NamedCradle {
     letter: it.letter,
@@ -115,6 +117,7 @@ pub fn Volume.mark(edit self, cradle: NamedCradle) {
   require @book() == cradle.shape.book, @cut.all(it => it.letter != cradle.letter)
   require cradle.shape.cut_for <= cradle.shape.book.leaves,
     cradle.card <= thickest_card(cradle.shape.book)
+  claim @cut.has(CutCradle(cradle))
 
   @cut.insert(@cut.find_where(it => it.letter > cradle.letter) else @cut.size, CutCradle(cradle))
 }

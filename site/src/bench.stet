@@ -25,6 +25,9 @@ pub live is_unreadable = @saved.is_unreadable
 pub live current: Exhibit? =
   @exhibits.get(@exhibits.find_where(it => it.id == @chosen_id.value) else 0)
 
+// A field that she has left unfinished.
+pub live refused: Measure? = @current?.unfinished.keys().first_where(it => it != @typing)
+
 pub live current_id = @current?.id
 pub live outcome = @current?.outcome()
 pub live design: Design? = if @outcome is some(:designed(design)) { design } else { none }

@@ -46,10 +46,9 @@ view Entry(exhibit: Exhibit, cradle: NamedCradle, openings: Int?) {
         <strong class="toned past_limit" role="alert">
           " Do not use {cradle.name()}, since the limit is {cradle.shape.book.limit}°."
         </strong>
-      } else if openings is none {
+      } else if bench.refused is none and (openings is none or openings == 0) {
+        if openings == 0 { " It has no opening, and can’t be printed." }
         " {reach_of(exhibit, cradle)}"
-      } else if openings == 0 {
-        " It has no opening, and can’t be printed. {reach_of(exhibit, cradle)}"
       }
     </div>
     if cradle.is_cut {

@@ -156,3 +156,12 @@ test "a cradle that another tab has redesigned isn't marked before she has seen 
   tab.click("Mark as cut")
   expect cradles_in(tab) == ["Cradle A is still to cut, at 100° in 2 mm card."]
 }
+
+test "a cut cradle's range isn't given by an old limit while the new one is refused" {
+  tab = open_and_cut([100])
+  tab.click("Remove pp. 200–201")
+  expect cradles_in(tab)
+    == ["Cradle A is cut, at 120° in 2 mm card. Cradle A suits only pp. 200–201."]
+  enter(tab, "Widest angle", "92.5")
+  expect cradles_in(tab) == ["Cradle A is cut, at 120° in 2 mm card."]
+}

@@ -11,7 +11,7 @@ import ./words { degrees, mm }
 pub const unfinished_headline = "A measurement is unfinished"
 
 pub view VerdictBar(exhibit: Exhibit, design: Design) {
-  if exhibit.unfinished.keys().first_where(it => it != bench.typing) is some(measure) {
+  if bench.refused is some(measure) {
     <Unfinished exhibit={exhibit} design={design} measure={measure}/>
   } else {
     <Answer exhibit={exhibit} design={design}/>

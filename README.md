@@ -55,9 +55,23 @@ Angles and gaps here are the model's, as `fit` in resting.stet works them out. E
 - *Proved:* no print job exists whose cradle is wider than the limit, or lets a cover droop past it at one of the job's openings. Those are just the openings that are planned for that cradle, in order. A cradle is refused just when one of them goes past the limit. The page never opens the browser's print dialog without an approval before it.
 - *Proved:* the job's list of hanging covers, which the printed warning gives, has just those of its openings whose gap is over the tolerance.
 - *Proved:* every opening in the range that a cradle "suits" is within the limit and the tolerance, and the range can't be extended at either end.
-- *Proved:* entering any other measurement leaves the limit alone, and leaves other unfinished entries unfinished.
+- *Proved:* entering one measurement leaves all the others alone, and leaves other unfinished entries unfinished.
 - *Only tested:* that a number is read as she typed it, and that an unfinished entry locks Print, after a reload, in another tab or from a file.
 - *Tested:* what reaches paper is that job's sheets and nothing else, even by the browser's own Print command, with its own range and warning.
+
+**A cut cradle never changes, and is never given an opening at which the book would pass its present limit or largest gap.**
+- *Proved:* no method of a book's `Volume` alters a cut cradle or the sizes that it was cut to, and only unmarking removes one. The page only unmarks after a yes. Removing a book, or taking a file's, goes round those, since it drops the whole entry.
+- *Proved:* wherever an opening has a cut cradle's letter, it has that cradle's angle, shape and card, and is within the present limit and largest gap.
+- *Proved:* of the cut cradles that suit an opening, it gets the one with the smallest gap, and then the earliest letter. It gets a new cradle only if none suits it, from a plan for just such openings. No two cradles share a letter.
+- *Only tested:* that marking records the cradles as they'd be printed, and that new ones take the earliest letters, against a slow model over generated runs of changes. So are "Do not use", and that cut cradles outlast a reload or a file.
+
+**A new book never prints from a size or a limit that nobody entered.**
+- *Proved:* a book has a design only if it has all six numbers, and every opening's cradle is for just those.
+- *Only tested:* that a new book starts with none, and gains none by a reload, an Undo or a file.
+
+**A file never changes one of her books unless she chooses that.**
+- *Proved:* taking in a file leaves each of her books as it was, in its place, unless there's an answer of "Take the file's" about that very book. While any pair that was found is unanswered, nothing changes at all.
+- *Only tested:* finding the pairs and carrying out each choice, against a slow model. So are the list of what differs, and that the answers are those that she gave.
 
 **The pattern folds into the shape on screen, allowing for the card.**
 - *Only tested:* on generated cradles, separate code folds the flat strip along its scores, and every corner lands within 0.001 mm of the cross-section's. The ribs touch the strip's underside, and their tabs lie flush. Page tests compare the printed scores with the drawn panels.
@@ -68,16 +82,17 @@ Angles and gaps here are the model's, as `fit` in resting.stet works them out. E
 - *Tested:* test/paper.py has Chromium print two books to PDF on all four papers. Each page is its paper's size, and each sheet has a page of its own, with two rulers of 100 mm. Lines and words are black on white. Joined by their marks, the sheets show every cut, score and rib line of the pattern on screen, within 0.05 mm and in the right dashes.
 - *Not checked:* any other browser, or a real printer. So measure the rulers.
 
-**The verdict is honest.**
-- *Proved:* a plan has every planned opening, in order, in a cradle for that book, with her tolerance and any angle that she chose. It's said to last just when every gap is within the tolerance and every angle within the limit, and the number of cradles that she's then told is the plan's. The leaves' thickness on the two sides adds up to the whole.
+**The verdict is honest.** Where a book has cut cradles, the points about the fewest cradles and the angle are about the openings that are left over.
+- *Proved:* a design has every planned opening, in order, in a cradle for that book, with her tolerance. New cradles have any angle that she chose. It's said to last just when every gap is within the tolerance and every angle within the limit, and the number of cradles that she's then told is the number in use. The leaves' thickness on the two sides adds up to the whole.
 - *Proved, if the gaps are orderly:* the number of cradles that she's told she needs leaves no cover hanging, and no fewer could do that at those cradles' angle, except as the next point says. She's told that one cradle won't last only if none at the angle shown would. A narrower angle may need fewer.
 - *Checked on every call:* once she accepts the cradles that she's offered, at the page's own angle, none takes the book past its limit. Where the fewest would, even at 30°, she's offered more, and that number isn't proved to be the least.
 - *Only tested:* that the gaps are orderly, which is `gaps_are_orderly` in plan.stet. It means that bringing an opening and a cradle's cut nearer never makes a cover hang, and that rounding keeps the order of gaps. The planner is also tested against a search of every leaf.
+- *Only tested:* adding the cut cradles that are in use to the number that she needs.
 - *Proved:* the search for an angle finds the widest, up to the limit, at which the plan that it's given is safe, or else 30°. That it's given the right plan is only tested.
 
 ## The code
 
-site/src/rules has the geometry, the planner and the claims, with no vars or views. The planner's lemmas are in its proofs folder. bench.stet and press.stet hold the state, and site/src/views draws it.
+site/src/rules has the geometry, the planner and the claims, with no vars or views. The planner's lemmas are in its proofs folder. bench.stet, press.stet and backup.stet hold the state, and site/src/views draws it.
 
 The page uses Stet's look, icons, data_table, sortable, zoomable, uploads, dialog, toasts, tabs, tooltips and shortcuts. It leaves these:
 - combobox's MultiSelect, since openings are typed and put in order, and each is a button that turns the book.

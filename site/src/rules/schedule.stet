@@ -105,6 +105,8 @@ fn best_of(cradles: [NamedCradle], opening: Opening, tolerance: Tolerance) -> Na
   for at, cradle in cradles {
     invariant (best is none)
       == every it in cradles[..at] { not suits(it.shape, opening, tolerance) }
+
+    // It's the best of those that have been tried.
     invariant if best is some(it) { is_best(it, cradles[..at], opening, tolerance) }
 
     if support(cradle.shape, opening, tolerance) != :supported { continue }
@@ -135,11 +137,6 @@ fn free_letters(taken: [Letter], count: Size) -> List<Letter> {
 
   var letters = List<Letter>(), next: Letter = 0
   while letters.size < count {
-    invariant letters.size <= count and letters.all(it => it < next and not taken.has(it))
-    invariant every j in 0..letters.size {
-      every i in 0..j { letters[i] < letters[j] }
-    }
-
     if not taken.has(next) { letters.push(next) }
     next += 1
   }

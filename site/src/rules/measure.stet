@@ -45,6 +45,10 @@ pub fn Measure.taken(self, exhibit: Exhibit) -> F64? {
 // its unit.
 pub fn Measure.entered(self, take exhibit: Exhibit, text: Str) -> Exhibit? {
   // Only its own field changes a number or fills it in, and no field finishes another's entry.
+  claim if result is some(changed) and self != :limit {
+    changed.volume.limit == old exhibit.volume.limit
+  }
+
   claim if result is some(changed) {
     every other: Measure {
       other == self or identical(other.taken(changed), other.taken(old exhibit))

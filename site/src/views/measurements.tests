@@ -62,3 +62,15 @@ test "a new book starts empty, apart from its card and its gap, and nothing is c
   tab.click("All books (6)")
   expect tab.texts(css("tr:has(.title)"))[5] == "Untitled book 0 Not designed yet"
 }
+
+test "a complaint moves nothing in the form, so the click that brought it on still lands" {
+  set_time_limit(180s)
+  tab = open_tab("/")
+  tab.resize(1366, 900)
+  fields = css("aside :is(input, select)")
+  before = tab.bounding_boxes(fields)
+  for measure in Measure.all {
+    enter(tab, measure.label, "4 cm")
+    expect tab.bounding_boxes(fields) == before
+  }
+}

@@ -108,7 +108,7 @@ view Field(measure: Measure, hint: Literal, found: Angle? = none) {
   // A tooltip would take the Escape that's meant to drop a refused entry.
   live tip: Literal? = if @is_refused { none } else { hint }
 
-  <label class.refused={@is_refused}>
+  <label class="measure" class.refused={@is_refused}>
     {measure.label}
     <span class="input">
       <input

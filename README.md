@@ -29,6 +29,22 @@ A cut cradle keeps its letter, angle, shape and card until you unmark it, and th
 
 When you add a file, identical books pair off first, and then the rest by title, in order, ignoring case and outer spaces. Blank titles don't pair. For each such pair you're shown what differs, and choose **Keep mine**, **Take the file's** or **Keep both**. Taking the file's replaces the whole entry, cut cradles included. Nothing is changed or added until you confirm.
 
+## The cutting list
+
+**Cutting list** lays the whole show out on your boards, for a flatbed cutter.
+
+1. Give your board's two sides, in either order, in whole millimetres from 200 to 3000. It starts at 1016 × 813, and is kept in the browser but not in the file of books. There's no list while a side can't be read, even after a reload.
+2. A book's uncut cradles are listed, all or none, if its verdict is that they'll last and every piece fits the board. Every other book is named with its reason. One that's too large is given the smallest board that would do, which is never under 200 mm a side.
+3. Each board has one thickness of card, and books share boards. Pieces keep 10 mm from its edges and 5 mm from each other, and may be turned but never mirrored or scaled. The layout uses few boards, but **it needn't be the fewest.** The same books and board always give the same layout.
+4. A strip that won't fit whole is parted at the top of each wall. Hinge its three pieces with tape on the inside, where it can't touch the book. On paper it stays whole.
+5. **Save for the cutter** downloads a ZIP, with the list as text and a true-size SVG of each board. Its layers are Cut, Score face, Score back and Pen. Each piece is labelled with its book's entry number and its cradle's name.
+6. **Mark saved cradles as cut** goes by the last ZIP that this browser saved. Once you confirm, it marks each book that's listed now, and whose uncut cradles are exactly that ZIP's, in letter, angle, shape and card. It warns of every other book in the ZIP, unless its cradles are already cut just as saved.
+
+Three rules always hold:
+- A cradle that can't be printed never reaches a cutter's file.
+- Every piece of every listed cradle is on exactly one board of its own card, at true size, within the margins and clear of the others.
+- The list never marks a cradle that differs from the one that was saved.
+
 ## What was decided
 
 The brief leaves these open. The first deserves a conservator's eye.

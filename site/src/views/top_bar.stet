@@ -4,11 +4,13 @@ import ../bench
 import ../commands
 import ../rules/samples { blank }
 import ./catalogue { Catalogue }
+import ./cutting_dialog { CuttingDialog }
 import ./help { Help }
 import ./print_dialog { PrintButton }
 
 pub view TopBar() {
   var shows_catalogue = false
+  var shows_cutting_list = false
 
   <header class="top-bar">
     <h1>
@@ -22,6 +24,9 @@ pub view TopBar() {
       <button class="ghost" on.click={@shows_catalogue = true}>
         <Icon name={icons.library_big}/>"All books ({bench.exhibits.size})"
       </button>
+      <button class="ghost" on.click={@shows_cutting_list = true}>
+        <Icon name={icons.layout_dashboard}/>"Cutting list"
+      </button>
       <button class="ghost" on.click={start_book()}><Icon name={icons.plus}/>"New book"</button>
       <button class="ghost help" on.click={commands.set_help(true)}>"How it works"</button>
     </nav>
@@ -31,6 +36,7 @@ pub view TopBar() {
   </header>
   if commands.shows_help { <Help/> }
   if @shows_catalogue { <Catalogue on.close={@shows_catalogue = false}/> }
+  if @shows_cutting_list { <CuttingDialog on.close={@shows_cutting_list = false}/> }
 }
 
 fn start_book() {

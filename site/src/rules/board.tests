@@ -1,0 +1,9 @@
+test "the sides may come in either order" (one: BoardSide, other: BoardSide) {
+  board = BoardEntry { length: "{one}", width: " {other} mm" }.board() else panic("both are good")
+  expect [board.short, board.long] == [one, other].sorted()
+}
+
+test "a side is a whole number from 200 to 3000" {
+  expect read_side("200") == 200 and read_side("3000") == 3000
+  expect read_side(each("199", "3001", "600.5", "1,016", "", "mm", "-600", "wide")) is none
+}

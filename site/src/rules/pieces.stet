@@ -2,7 +2,7 @@
 //
 // A score is cut nearly through the outside of its fold, so the card hinges on the inside face
 // and each panel keeps its length. The section's panels already stop short to allow for that.
-import ./cradle { Section }
+import ./cradle { Panel, Section }
 import ./geometry { Bounds, Point, bounds_of, point, tan }
 
 const depth_per_rib = 130.0
@@ -15,6 +15,9 @@ const clearance = 0.5
 
 // The card that's left between the slit beside a rib's tab and the rib's sloping edge.
 const least_neck = 1.0
+
+// A label has a space that's at least this many times as long as its letters are high.
+pub const label_length = 16.0
 
 // The pieces are drawn for a hinge on the far face, so a score leaves only a paper's thickness.
 pub fn score_depth(card: F64) -> F64 { card - min(hinge, card / 2.0) }
@@ -37,29 +40,51 @@ pub data Piece {
 
 pub fn Piece.bounds(self) -> Bounds { bounds_of(@outline) }
 
-pub fn deck(section: Section, depth: F64) -> Piece {
+pub fn deck(section: Section, depth: F64) -> Piece { strip(section.deck, depth) }
+
+// The deck in three, parted at the top of each wall: the front wall, the middle and the back wall.
+pub fn parted_deck(section: Section, depth: F64) -> List<Piece> {
+  deck = section.deck
+  [strip(deck[..2], depth), strip(deck[2..5], depth), strip(deck[5..], depth)]
+}
+
+// It has a label for each panel, in order. An end is cut square unless it's a glue tab.
+fn strip(panels: [Panel], depth: F64) -> Piece {
   var piece = Piece { outline: [] }, x = 0.0
-  for i, panel in section.deck {
+  for i, panel in panels {
     text = "{panel.part.label} {panel.length.to_fixed(1)}"
     middle = point(x + panel.length / 2.0, depth / 2.0)
     piece.labels.push(label(text, middle, depth, panel.length, is_upright: false))
     x += panel.length
 
     // A bed that lies in line with a slope needs no score between them.
-    next = section.deck.get(i + 1) else break
+    next = panels.get(i + 1) else break
     bend = panel.heading - next.heading
     if bend.abs() > 1e-4 {
       piece.scores.push(Score { line: Line { from: point(x, 0.0), to: point(x, depth) }, bend })
     }
   }
 
-  (front, back) = (section.tab, x - section.tab)
-  piece.glue = [
-    tab_on(point(front, 0.0), point(front, depth), section.tab),
-    tab_on(point(back, depth), point(back, 0.0), section.tab),
-  ]
-  piece.outline = piece.glue[0] + piece.glue[1]
+  (first, last) = (panels[0], panels[panels.size - 1])
+  if first.part == :tab {
+    piece.add_end_tab(point(first.length, 0.0), point(first.length, depth), first.length)
+  } else {
+    piece.outline += [point(0.0, 0.0), point(0.0, depth)]
+  }
+
+  if last.part == :tab {
+    piece.add_end_tab(point(x - last.length, depth), point(x - last.length, 0.0), last.length)
+  } else {
+    piece.outline += [point(x, depth), point(x, 0.0)]
+  }
+
   piece
+}
+
+fn Piece.add_end_tab(edit self, from: Point, to: Point, width: F64) {
+  tab = tab_on(from, to, width)
+  @outline += tab
+  @glue.push(tab)
 }
 
 pub fn rib_count(depth: F64) -> Int { (depth / depth_per_rib).ceil().to_int_clamped(2, 10) }
@@ -141,6 +166,6 @@ fn tab_on(from: Point, to: Point, width: F64) -> List<Point> {
 
 // A label shrinks to fit a space that's `along` by `across`.
 fn label(text: Str, at: Point, along: F64, across: F64, is_upright: Bool = true) -> Label {
-  size = min(across * 0.55, along / 16.0)
+  size = min(across * 0.55, along / label_length)
   Label { text, at, size, is_upright }
 }

@@ -1,0 +1,77 @@
+// A cradle's pieces as the cutter makes them. Like sheets of paper, they come only from a PrintJob.
+import ./board { Board, Extent }
+import ./cradle { Card }
+import ./pieces { Label, Piece }
+import ./print_job { PrintJob }
+
+// A pen would be slow over letters that were any larger.
+const largest_label = 7.0
+
+// A letter of the labels' typeface takes no more than this share of its size.
+pub const letter_width = 0.62
+
+// Other files can't make one, so each is a piece of a cradle that has been approved.
+pub type Cutout { pub readonly piece: Piece, pub readonly card: Card, pub readonly extent: Extent }
+
+// The strip comes first, whole or in three, and then the base and the ribs.
+pub type Kit {
+  pub readonly job: PrintJob,
+  pub readonly is_parted: Bool,
+  pub readonly cutouts: List<Cutout>,
+}
+  claim every cutout in @cutouts { cutout.card == @job.cradle.card }
+  claim @cutouts.size == (if @is_parted { 3 } else { 1 }) + 1 + @job.pattern.ribs.size
+
+// `entry` is the number of the cradle's book.
+pub fn Kit.new(entry: Int, job: PrintJob, is_parted: Bool) -> Kit {
+  claim identical(result.job, job) and result.is_parted == is_parted
+
+  (cradle, pattern) = (job.cradle, job.pattern)
+  tag = "Entry {entry} · {cradle.name()}"
+  strips: List<Piece> = if is_parted {
+    thirds = pieces.parted_deck(cradle.shape.section(cradle.card), cradle.shape.depth())
+    [
+      tagged(thirds[0], "{tag} · Front", 1),
+      tagged(thirds[1], tag, 0),
+      tagged(thirds[2], "{tag} · Back", 0),
+    ]
+  } else {
+    [tagged(pattern.deck.piece, tag, 2)]
+  }
+
+  all = strips
+    + [tagged(pattern.base.piece, tag, 0)]
+    + pattern.ribs.map(it => tagged(it.piece, tag, 0))
+  cutouts = all.map(piece => Cutout { piece, card: cradle.card, extent: extent_of(piece) })
+  Kit { job, is_parted, cutouts }
+}
+
+// The strip is parted only if it has to be.
+pub fn Kit.for_board(entry: Int, job: PrintJob, board: Board) -> Kit {
+  claim identical(result.job, job)
+
+  Kit(entry, job, not board.takes(extent_of(job.pattern.deck.piece)))
+}
+
+fn extent_of(piece: Piece) -> Extent {
+  bounds = piece.bounds()
+  Extent { width: whole_millimetres(bounds.width()), height: whole_millimetres(bounds.height()) }
+}
+
+// The first rounding takes off floating-point dust, which would turn an exact 350 into 351.
+fn whole_millimetres(length: F64) -> Size {
+  length.round_to(6).ceil().to_int(0, 1_000_000) else panic("{length} is no length")
+}
+
+// The label at `host` makes room for the tag, so that the two are sure to be on the piece.
+fn tagged(take piece: Piece, tag: Str, host: Int) -> Piece {
+  label = copy piece.labels[host]
+  room = pieces.label_length * label.size
+  size =
+    min(min(0.7 * label.size, 0.8 * room / (letter_width * F64(tag.char_count()))), largest_label)
+  down = if label.is_upright { 90.0 } else { 0.0 }
+  piece.labels[host] = Label { ..label, at: label.at.toward(down, 0.6 * size), size }
+  piece.labels.push(Label { ..label, text: tag, at: label.at.toward(down, -0.6 * size), size })
+  for edit it in piece.labels { it.size = min(it.size, largest_label) }
+  piece
+}

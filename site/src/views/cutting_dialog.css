@@ -8,3 +8,12 @@ h2 { margin: 0 }
 
 /* A complaint has its room already, so that nothing moves as it comes and goes. */
 .refused small { position: absolute; top: calc(100% + 4px); font-size: 10px; line-height: 1; white-space: nowrap; color: var(--alarm) }
+
+section { margin-top: 14px; padding-top: 12px; border-top: 1px solid var(--line); overflow-wrap: anywhere }
+section p, .parted ul { margin: 8px 0 0 }
+
+.books { display: grid; grid-template-columns: repeat(auto-fill, minmax(min(290px, 100%), 1fr)); gap: 10px 16px; margin: 8px 0 0; padding: 0; list-style: none }
+.books li { margin: 0 }
+.books strong { font: 16px var(--font-book); color: var(--vellum) }
+.books small { display: block }
+.left-out small:not(.finished) { color: var(--caution) }

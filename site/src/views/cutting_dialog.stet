@@ -1,10 +1,15 @@
 // The cutting list. It's only worked out while it's open, so it costs nothing as she types a book.
 import icons { Icon }
 import widgets/dialog
+import ../bench
 import ../cutter
 import ../rules/board { longest_side, read_side, shortest_side }
+import ../rules/listing { Listing }
+import ./cutting_words { entry_name, hinge_advice, kit_line, parted_lines, reason_line, totals }
 
 pub view CuttingDialog(on.close) {
+  live listings = cutter.board.map(board => bench.exhibits.map(it => Listing(it, board)))
+
   <dialog.Dialog class="roomy" aria-label="The cutting list" on.close={on.close()}>
     <header class="row">
       <h2>"Cutting list"</h2>
@@ -20,7 +25,9 @@ pub view CuttingDialog(on.close) {
       />
       <SideField label="Board width" text={cutter.entry.width} on.enter={cutter.type_width(value)}/>
     </div>
-    if cutter.board is none {
+    if @listings is some(listings) {
+      <Books listings={listings}/>
+    } else {
       <p class="empty">"There’s no list until both sides of your board are right."</p>
     }
   </dialog.Dialog>
@@ -45,4 +52,44 @@ view SideField(label: Literal, text: Str, on.enter: Text) {
       <small role="alert">"A whole number, {shortest_side} to {longest_side}"</small>
     }
   </label>
+}
+
+view Books(listings: [Listing]) {
+  live parted = parted_lines(listings)
+
+  <section class="listed">
+    <h3 class="eyebrow" role="status">{totals(listings)}</h3>
+    <ul class="books">
+      for book in listings if book.standing is :listed(_) {
+        <li>
+          <strong>{entry_name(book.entry, book.title)}</strong>
+          for kit in book.kits() key kit.job.cradle.letter { <small>{kit_line(kit)}</small> }
+        </li>
+      }
+    </ul>
+  </section>
+  if listings.any(it => it.standing is :left_out(_)) {
+    <section class="left-out">
+      <h3 class="eyebrow">"Left out"</h3>
+      <ul class="books">
+        for book in listings {
+          :left_out(reason) = book.standing else continue
+          <li>
+            <strong>{entry_name(book.entry, book.title)}</strong>
+            <small class.finished={reason == :nothing_to_cut}>{reason_line(reason)}</small>
+          </li>
+        }
+      </ul>
+    </section>
+  }
+
+  if not @parted.is_empty() {
+    <section class="parted">
+      <h3 class="eyebrow">"Parted strips"</h3>
+      <p>{hinge_advice}</p>
+      <ul>
+        for line in @parted { <li>{line}</li> }
+      </ul>
+    </section>
+  }
 }

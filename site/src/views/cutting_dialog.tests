@@ -1,5 +1,5 @@
 import test_tabs { BrowserTab, css, open_tab, role }
-import ../steps { open_octavo }
+import ../steps { enter, open_octavo, open_with_all }
 
 with test_tabs
 
@@ -41,4 +41,90 @@ test "a bad side gets a complaint, and there's no list until it's corrected" {
 
   tab.type(field, "600")
   expect not tab.is_visible(role(:alert)) and not tab.is_visible(no_list)
+}
+
+fn totals_in(tab: BrowserTab) -> Text { tab.texts(css(".listed h3"))[0] }
+
+fn left_out_in(tab: BrowserTab) -> List<Text> { tab.texts(css(".left-out li")) }
+
+test "of the samples, the Herball is left out, and only the Antiphonal's strips are parted" {
+  set_time_limit(120s)
+  tab = open_tab("/")
+  tab.click("Cutting list")
+  expect totals_in(tab) == "7 cradles in 42 pieces"
+  expect tab.texts(css(".listed strong")) == [
+    "Entry 2: Book of Hours, Rouen", "Entry 3: Hooke’s Micrographia, 1665",
+    "Entry 4: Sidereus Nuncius, 1610", "Entry 5: Antiphonal, Seville",
+  ]
+  expect left_out_in(tab) == ["Entry 1: Gerard’s Herball, 1597 One cradle won’t last the show."]
+  expect tab.texts(css(".parted li"))
+    == ["Entry 5: Antiphonal, Seville, Cradle A, Cradle B and Cradle C"]
+  expect tab.has_text(css(".parted p"), "with tape on the inside, where it can’t touch the book.")
+
+  for step in ["Close", "Use 2 cradles", "Cutting list"] { tab.click(step) }
+  expect totals_in(tab) == "9 cradles in 52 pieces" and not tab.is_visible(css(".left-out"))
+}
+
+test "a smaller board parts the strip, which stays whole on paper, and then won't do" {
+  set_time_limit(120s)
+  tab = open_octavo([100])
+  tab.click("Cutting list")
+  for (length, width) in [("579", "400"), ("400", "579")] {
+    set_board(tab, length, width)
+    expect totals_in(tab) == "1 cradle in 4 pieces" and not tab.is_visible(css(".parted"))
+  }
+
+  for (length, width) in [("369", "220"), ("370", "219")] {
+    set_board(tab, length, width)
+    expect totals_in(tab) == "Nothing is listed"
+    expect left_out_in(tab) == ["Entry 1: Octavo Too large for this board. It needs 370 × 220 mm."]
+  }
+
+  for (length, width) in [("370", "220"), ("578", "400")] {
+    set_board(tab, length, width)
+    expect totals_in(tab) == "1 cradle in 6 pieces"
+    expect tab.texts(css(".parted li")) == ["Entry 1: Octavo, Cradle A"]
+  }
+
+  for step in ["Close", "Print Cradle A"] { tab.click(step) }
+  expect tab.has_text(css("dialog .purpose"), "The longest piece is 559 × 200 mm.")
+  expect tab.is_visible("Print 8 sheets")
+}
+
+test "the list follows a change in another tab" {
+  set_time_limit(120s)
+  tab = open_octavo([100])
+  tab.click("Find the widest safe angle")
+  expect tab.value("Cradle angle") == "120"
+  tab.click("Cutting list")
+  expect totals_in(tab) == "1 cradle in 4 pieces"
+
+  other = open_tab("/")
+  enter(other, "Widest angle", "110")
+  expect left_out_in(tab) == ["Entry 1: Octavo Too wide to print."]
+  enter(other, "Widest angle", "92.5")
+  expect left_out_in(tab) == ["Entry 1: Octavo A measurement is unfinished."]
+
+  for step in ["New book", "Cutting list"] { other.click(step) }
+  expect left_out_in(tab)[1] == "Entry 2: Untitled book Not designed yet."
+  other.type("Board width", "199")
+  expect tab.is_visible(no_list) and not tab.is_visible(css(".listed"))
+}
+
+test "a cut cradle is never listed" {
+  set_time_limit(120s)
+  tab = open_octavo([100])
+  for step in ["Mark as cut", "Cutting list"] { tab.click(step) }
+  expect left_out_in(tab) == ["Entry 1: Octavo Nothing is left to cut."]
+
+  tab.click("Close")
+  enter(tab, "Openings to add", "236-237")
+  tab.click("Cutting list")
+  expect tab.texts(css(".listed small")) == ["Cradle B, at 120° in 2 mm card, has 4 pieces."]
+}
+
+test "with no books, nothing is listed" {
+  tab = open_with_all([])
+  tab.click("Cutting list")
+  expect totals_in(tab) == "Nothing is listed" and left_out_in(tab).is_empty()
 }

@@ -9,7 +9,7 @@ pub fn mm(length: F64) -> Text { "{length.to_fixed(1)} mm" }
 pub fn degrees(tenths: Int) -> Text { "{tenths / 10}.{tenths % 10}°" }
 
 // As in "Height, Width and Leaves".
-fn listed(names: [Text], last_link: Str) -> Text {
+pub fn listed(names: [Text], last_link: Str) -> Text {
   if names.size < 2 { return names.join("") }
   "{names[..names.size - 1].join(", ")} {last_link} {names[names.size - 1]}"
 }

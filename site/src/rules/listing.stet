@@ -1,0 +1,82 @@
+// Whether a book's cradles go on the cutting list, and if not, why.
+import ./board { Board, smallest_board }
+import ./exhibit { Design, Exhibit }
+import ./kit { Kit }
+import ./print_job { PrintJob, approve }
+
+pub type Reason =
+  | not_designed
+  | unfinished
+  | too_wide
+  | will_not_last
+  | nothing_to_cut
+  | too_large(needs: Board)
+
+// A book that's listed has a kit for each of its uncut cradles.
+pub type Standing = listed(List<Kit>) | left_out(Reason)
+
+pub fn standing(exhibit: Exhibit, board: Board) -> Standing {
+  // Its uncut cradles are listed all together, and only if they'll last and every piece fits.
+  claim if result is :listed(kits) {
+    exhibit.unfinished.is_empty()
+      and exhibit.outcome() is :designed(design)
+      and design.verdict() is :one_lasts | :several_last
+      and not kits.is_empty()
+      and identical(kits.map(it => it.job.cradle), design.schedule.uncut())
+      and every kit in kits { kit.cutouts.all(it => board.takes(it.extent)) }
+  }
+
+  // Nothing is listed that's cut already, or that's wider than the book's present limit.
+  claim if result is :listed(kits) {
+    every kit in kits {
+      not kit.job.cradle.is_cut
+        and exhibit.volume.limit is some(limit)
+        and kit.job.cradle.shape.angle <= limit
+    }
+  }
+
+  // Only its size keeps a book off the list if it's finished, will last, and has a cradle to cut.
+  claim (result is :listed(_) | :left_out(:too_large(_)))
+    == (exhibit.unfinished.is_empty()
+      and exhibit.outcome() is :designed(design)
+      and design.verdict() is :one_lasts | :several_last
+      and not design.schedule.uncut().is_empty())
+
+  if not exhibit.unfinished.is_empty() { return :left_out(:unfinished) }
+  :designed(design) = exhibit.outcome() else return :left_out(:not_designed)
+  match design.verdict() {
+    :past_limit => return :left_out(:too_wide)
+    :needs_more => return :left_out(:will_not_last)
+    :one_lasts | :several_last => {}
+  }
+
+  jobs = jobs_to_cut(design)
+  if jobs.is_empty() { return :left_out(:nothing_to_cut) }
+  kits = jobs.map(job => Kit.for_board(exhibit.id, job, board))
+  if kits.all(kit => kit.cutouts.all(it => board.takes(it.extent))) { return :listed(kits) }
+  smallest = jobs.flat_map(job => Kit(exhibit.id, job, true).cutouts.map(it => it.extent))
+  :left_out(:too_large(smallest_board(smallest)))
+}
+
+// They pass the same gate as a cradle that's printed.
+fn jobs_to_cut(design: Design) -> List<PrintJob> {
+  claim identical(result.map(it => it.cradle), design.schedule.uncut())
+
+  schedule = design.schedule
+  schedule.uncut().map(cradle => {
+    at = schedule.bookings.find_where(it => it.cradle.letter == cradle.letter)
+    job = approve(schedule, at else panic("a new cradle is made for an opening"))
+    job else panic("a cradle that lasts is within its limit")
+  })
+}
+
+// `entry` is the book's id.
+pub data Listing { key entry: Int, title: Text, standing: Standing }
+
+pub fn Listing.new(exhibit: Exhibit, board: Board) -> Listing {
+  Listing { entry: exhibit.id, title: exhibit.name(), standing: standing(exhibit, board) }
+}
+
+pub fn Listing.kits(self) -> [Kit] {
+  if @standing is :listed(kits) { kits } else { [] }
+}

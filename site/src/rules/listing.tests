@@ -1,0 +1,73 @@
+import ./board { BoardSide }
+import ./book { Book, Opening }
+import ./fixtures { Sample, octavo, within }
+import ./volume { Volume, unmeasured }
+
+const plain = Exhibit { id: 1, title: "Octavo", volume: Volume(octavo), openings: [100], card: 2.0 }
+
+const usual = Board(1016, 813)
+
+fn reason_for(exhibit: Exhibit, board: Board) -> Reason? {
+  if standing(exhibit, board) is :left_out(reason) { reason } else { none }
+}
+
+test "each book that's left out has its reason" {
+  expect reason_for(plain, usual) is none
+  expect reason_for(Exhibit { ..plain, volume: unmeasured }, usual) == Reason.not_designed
+  expect reason_for(Exhibit { ..plain, openings: [] }, usual) == Reason.not_designed
+  expect reason_for(Exhibit { ..plain, angle: 121 }, usual) == Reason.too_wide
+  expect reason_for(Exhibit { ..plain, openings: [20, 180] }, usual) == Reason.will_not_last
+
+  var changed = plain
+  changed.mark_as_cut()
+  expect reason_for(changed, usual) == Reason.nothing_to_cut
+  changed.unfinished[:limit] = "92.5"
+  expect reason_for(changed, usual) == Reason.unfinished
+}
+
+test "the octavo needs 370 by 220" {
+  expect reason_for(plain, Board(370, 220)) is none
+  expect reason_for(plain, each(Board(369, 220), Board(370, 219)))
+    == Reason.too_large(Board(370, 220))
+}
+
+test "if one of a book's cradles is too large, none is listed" {
+  // The cradle for the first leaf leans, so its ribs are taller than the level one's.
+  squat = Exhibit { ..plain, volume: Volume(Book { ..octavo, height: 100.0, width: 330.0 }) }
+  expect reason_for(squat, Board(724, 210)) is none
+  both = Exhibit { ..squat, openings: [100, 0], has_one_cradle: false }
+  expect Listing(both, usual).kits().size == 2
+  expect reason_for(both, Board(724, 210)) is some(:too_large(_))
+}
+
+test "a book is listed on just those boards that are as large as the one that it's said to need" (
+  sample: Sample,
+  other: Opening,
+  sides: (BoardSide, BoardSide),
+) {
+  exhibit = Exhibit {
+    ..plain,
+    volume: Volume(sample.book),
+    openings: [sample.cradle().cut_for, within(sample.book, other)],
+    card: sample.card(),
+    has_one_cradle: false,
+  }
+
+  needs = match reason_for(exhibit, Board(200, 200)) {
+    some(:too_large(board)) => board
+    some(reason) => panic("{reason} doesn't apply")
+    none => Board(200, 200)
+  }
+
+  boards = [
+    needs,
+    Board(sides.0, sides.1),
+    Board(max(needs.long - 1, 200), needs.short),
+    Board(3000, max(needs.short - 1, 200)),
+  ]
+  for board in boards {
+    is_enough = board.long >= needs.long and board.short >= needs.short
+    expected: Reason? = if is_enough { none } else { Reason.too_large(needs) }
+    expect reason_for(exhibit, board) == expected
+  }
+}

@@ -1,0 +1,46 @@
+// What the cutting list says, on the screen and in its file.
+import ../rules/board { Board }
+import ../rules/kit { Kit }
+import ../rules/listing { Listing, Reason }
+import ./verdict { unfinished_headline }
+import ./words { listed }
+
+pub fn board_size(board: Board) -> Text { "{board.long} × {board.short} mm" }
+
+pub fn entry_name(entry: Int, title: Str) -> Text { "Entry {entry}: {title}" }
+
+pub fn totals(listings: [Listing]) -> Text {
+  cradles = listings.sum(it => it.kits().size)
+  pieces = listings.sum(it => it.kits().sum(kit => kit.cutouts.size))
+  if cradles == 0 { return "Nothing is listed" }
+  "{cradles.with_noun("cradle", "cradles")} in {pieces.with_noun("piece", "pieces")}"
+}
+
+pub fn kit_line(kit: Kit) -> Text {
+  cradle = kit.job.cradle
+  "{cradle.name()}, at {cradle.shape.angle}° in {cradle.card} mm card, has {kit.cutouts.size} pieces."
+}
+
+pub const hinge_advice =
+  "These strips are too long for the board, so each is parted at the top of its walls. "
+    + "Hinge its three pieces with tape on the inside, where it can’t touch the book."
+
+// A line for each book that has a parted strip.
+pub fn parted_lines(listings: [Listing]) -> List<Text> {
+  listings.filter_map(book => {
+    names = book.kits().filter(it => it.is_parted).map(it => it.job.cradle.name())
+    if names.is_empty() { return none }
+    "{entry_name(book.entry, book.title)}, {listed(names, "and")}"
+  })
+}
+
+pub fn reason_line(reason: Reason) -> Text {
+  match reason {
+    :not_designed => "Not designed yet."
+    :unfinished => "{unfinished_headline}."
+    :too_wide => "Too wide to print."
+    :will_not_last => "One cradle won’t last the show."
+    :nothing_to_cut => "Nothing is left to cut."
+    :too_large(needs) => "Too large for this board. It needs {board_size(needs)}."
+  }
+}

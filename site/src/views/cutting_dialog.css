@@ -17,3 +17,5 @@ section p, .parted ul { margin: 8px 0 0 }
 .books strong { font: 16px var(--font-book); color: var(--vellum) }
 .books small { display: block }
 .left-out small:not(.finished) { color: var(--caution) }
+
+.batch h3 { margin: 0; font: 500 16px var(--font-sans) }

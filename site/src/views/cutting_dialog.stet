@@ -4,11 +4,14 @@ import widgets/dialog
 import ../bench
 import ../cutter
 import ../rules/board { longest_side, read_side, shortest_side }
+import ../rules/cutting_list { Batch, CuttingList }
 import ../rules/listing { Listing }
-import ./cutting_words { entry_name, hinge_advice, kit_line, parted_lines, reason_line, totals }
+import ./cutting_words {
+  batch_line, entry_name, hinge_advice, kit_line, parted_lines, reason_line, totals,
+}
 
 pub view CuttingDialog(on.close) {
-  live listings = cutter.board.map(board => bench.exhibits.map(it => Listing(it, board)))
+  live list = cutter.board.map(board => CuttingList(bench.exhibits, board))
 
   <dialog.Dialog class="roomy" aria-label="The cutting list" on.close={on.close()}>
     <header class="row">
@@ -25,8 +28,9 @@ pub view CuttingDialog(on.close) {
       />
       <SideField label="Board width" text={cutter.entry.width} on.enter={cutter.type_width(value)}/>
     </div>
-    if @listings is some(listings) {
-      <Books listings={listings}/>
+    if @list is some(list) {
+      <Books listings={list.books}/>
+      for i, batch in list.batches key i { <Boards batch={batch}/> }
     } else {
       <p class="empty">"There’s no list until both sides of your board are right."</p>
     }
@@ -92,4 +96,10 @@ view Books(listings: [Listing]) {
       </ul>
     </section>
   }
+}
+
+view Boards(batch: Batch) {
+  <section class="batch">
+    <h3>{batch_line(batch)}</h3>
+  </section>
 }

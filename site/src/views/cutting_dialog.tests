@@ -60,6 +60,12 @@ test "of the samples, the Herball is left out, and only the Antiphonal's strips 
   expect tab.texts(css(".parted li"))
     == ["Entry 5: Antiphonal, Seville, Cradle A, Cradle B and Cradle C"]
   expect tab.has_text(css(".parted p"), "with tape on the inside, where it can’t touch the book.")
+  expect tab.texts(css(".batch h3")) == [
+    "1 board of 0.6 mm card, scored 0.4 mm deep",
+    "1 board of 1 mm card, scored 0.8 mm deep",
+    "2 boards of 1.5 mm card, scored 1.3 mm deep",
+    "8 boards of 2.5 mm card, scored 2.3 mm deep",
+  ]
 
   for step in ["Close", "Use 2 cradles", "Cutting list"] { tab.click(step) }
   expect totals_in(tab) == "9 cradles in 52 pieces" and not tab.is_visible(css(".left-out"))

@@ -1,7 +1,9 @@
 // What the cutting list says, on the screen and in its file.
 import ../rules/board { Board }
+import ../rules/cutting_list { Batch }
 import ../rules/kit { Kit }
 import ../rules/listing { Listing, Reason }
+import ../rules/pieces { score_depth }
 import ./verdict { unfinished_headline }
 import ./words { listed }
 
@@ -43,4 +45,9 @@ pub fn reason_line(reason: Reason) -> Text {
     :nothing_to_cut => "Nothing is left to cut."
     :too_large(needs) => "Too large for this board. It needs {board_size(needs)}."
   }
+}
+
+pub fn batch_line(batch: Batch) -> Text {
+  boards = batch.nests.size.with_noun("board", "boards")
+  "{boards} of {batch.card} mm card, scored {score_depth(batch.card).round_to(2)} mm deep"
 }

@@ -79,6 +79,9 @@ dialog { --background: var(--panel); --popover: var(--panel); --card: var(--pane
 dialog h2 { font: 500 22px var(--font-book); color: var(--vellum) }
 dialog.roomy { width: min(980px, 94vw); max-width: none }
 
+/* Its fields stay where they are, however much shows under them. */
+dialog.tall { height: 94dvh }
+
 .blocked { align-items: center; justify-content: center; margin: 0; padding: 48px; font: 20px/1.4 var(--font-book); text-align: center }
 .rescue { flex-flow: row wrap; align-items: center; justify-content: space-between; gap: 8px; margin: 10px 10px 0; padding: 9px 14px; border-color: var(--alarm) }
 

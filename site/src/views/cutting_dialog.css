@@ -18,4 +18,4 @@ section p, .parted ul { margin: 8px 0 0 }
 .books small { display: block }
 .left-out small:not(.finished) { color: var(--caution) }
 
-.batch h3 { margin: 0; font: 500 16px var(--font-sans) }
+.order { margin: 0; font-size: 16px }

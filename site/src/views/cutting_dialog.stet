@@ -4,16 +4,17 @@ import widgets/dialog
 import ../bench
 import ../cutter
 import ../rules/board { longest_side, read_side, shortest_side }
-import ../rules/cutting_list { Batch, CuttingList }
+import ../rules/cutting_list { CuttingList }
 import ../rules/listing { Listing }
+import ./boards { Boards }
 import ./cutting_words {
-  batch_line, entry_name, hinge_advice, kit_line, parted_lines, reason_line, totals,
+  entry_name, hinge_advice, kit_line, order_line, parted_lines, reason_line, totals,
 }
 
 pub view CuttingDialog(on.close) {
   live list = cutter.board.map(board => CuttingList(bench.exhibits, board))
 
-  <dialog.Dialog class="roomy" aria-label="The cutting list" on.close={on.close()}>
+  <dialog.Dialog class="roomy tall" aria-label="The cutting list" on.close={on.close()}>
     <header class="row">
       <h2>"Cutting list"</h2>
       <button class="ghost icon end" aria-label="Close" on.click={on.close()}>
@@ -29,6 +30,7 @@ pub view CuttingDialog(on.close) {
       <SideField label="Board width" text={cutter.entry.width} on.enter={cutter.type_width(value)}/>
     </div>
     if @list is some(list) {
+      if not list.batches.is_empty() { <p class="order">{order_line(list.batches)}</p> }
       <Books listings={list.books}/>
       for i, batch in list.batches key i { <Boards batch={batch}/> }
     } else {
@@ -96,10 +98,4 @@ view Books(listings: [Listing]) {
       </ul>
     </section>
   }
-}
-
-view Boards(batch: Batch) {
-  <section class="batch">
-    <h3>{batch_line(batch)}</h3>
-  </section>
 }

@@ -60,6 +60,8 @@ test "of the samples, the Herball is left out, and only the Antiphonal's strips 
   expect tab.texts(css(".parted li"))
     == ["Entry 5: Antiphonal, Seville, Cradle A, Cradle B and Cradle C"]
   expect tab.has_text(css(".parted p"), "with tape on the inside, where it can’t touch the book.")
+  expect tab.texts(css(".order"))
+    == ["12 boards: 1 of 0.6 mm, 1 of 1 mm, 2 of 1.5 mm and 8 of 2.5 mm."]
   expect tab.texts(css(".batch h3")) == [
     "1 board of 0.6 mm card, scored 0.4 mm deep",
     "1 board of 1 mm card, scored 0.8 mm deep",
@@ -133,4 +135,16 @@ test "with no books, nothing is listed" {
   tab = open_with_all([])
   tab.click("Cutting list")
   expect totals_in(tab) == "Nothing is listed" and left_out_in(tab).is_empty()
+}
+
+test "each board is drawn, and the list fits a phone" {
+  set_time_limit(120s)
+  tab = open_tab("/")
+  tab.click("Cutting list")
+  expect tab.count(css(".plot")) == 12 and tab.count(css(".plot .cut path")) == 42
+  expect tab.attribute(role(:img, "2.5 mm card, board 8"), "viewBox") == "0 0 1016 813"
+
+  tab.resize(360, 800)
+  expect not tab.overflows_horizontally(css("dialog"))
+  expect tab.bounding_box(css("dialog")).width <= 360.0
 }

@@ -47,6 +47,12 @@ pub fn reason_line(reason: Reason) -> Text {
   }
 }
 
+// All the board that she has to order.
+pub fn order_line(batches: [Batch]) -> Text {
+  counts = batches.map(it => "{it.nests.size} of {it.card} mm")
+  "{batches.sum(it => it.nests.size).with_noun("board", "boards")}: {listed(counts, "and")}."
+}
+
 pub fn batch_line(batch: Batch) -> Text {
   boards = batch.nests.size.with_noun("board", "boards")
   "{boards} of {batch.card} mm card, scored {score_depth(batch.card).round_to(2)} mm deep"

@@ -1,10 +1,14 @@
 // What the drawings share.
 import ../rules/geometry { Bounds, Point, point }
+import ../rules/pieces { Line }
 
 // The value of an SVG `points` attribute, to a hundredth.
 pub fn path(points: [Point]) -> Text {
   points.map(at => "{at.x.to_fixed(2)},{at.y.to_fixed(2)}").join(" ")
 }
+
+// The `d` of a path that's made of separate lines.
+pub fn strokes(lines: [Line]) -> Text { lines.map(it => "M{path([it.from, it.to])}").join(" ") }
 
 // Takes millimetres, where y runs up from the shelf, to a drawing's units, where it runs down.
 pub data Camera { origin: Point, scale: F64 }

@@ -1,16 +1,14 @@
 // A piece's cuts, scores and glue tabs, in millimetres. The screen and the paper both draw these,
 // and set their colors and weights by CSS variables.
-import ../rules/geometry { Point }
 import ../rules/pattern { Placed }
-import ./drawing { path }
-
-const hatch_spacing = 4.0
+import ../rules/pieces { hatching }
+import ./drawing { path, strokes }
 
 pub view PieceLines(placed: Placed, largest_label: F64 = 100.0) {
   piece = placed.piece
 
   <g class="piece" transform="translate({placed.shift.x} {placed.shift.y})">
-    for i, tab in piece.glue key i { <path class="glue" d={hatching(tab)}/> }
+    for i, tab in piece.glue key i { <path class="glue" d={strokes(hatching(tab))}/> }
     <polygon class="cut" points={path(piece.outline)}/>
     for i, score in piece.scores key i {
       <polyline
@@ -31,18 +29,6 @@ pub view PieceLines(placed: Placed, largest_label: F64 = 100.0) {
       </text>
     }
   </g>
-}
-
-// Slanting strokes that stop short of a tab's edges, so that none is taken for a cut.
-fn hatching(tab: [Point]) -> Text {
-  count = (tab[0].distance_to(tab[3]) / hatch_spacing).to_int_clamped(2, 1000)
-  strokes = List.filled_by(count, i => {
-    on_score = tab[0].part_way_to(tab[3], F64(i) / F64(count))
-    on_edge = tab[1].part_way_to(tab[2], F64(i + 1) / F64(count))
-    "M{path([on_score.part_way_to(on_edge, 0.15), on_score.part_way_to(on_edge, 0.85)])}"
-  })
-
-  strokes.join(" ")
 }
 
 table Mark | label: Str {

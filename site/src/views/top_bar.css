@@ -17,7 +17,7 @@ nav { display: flex; flex: 1 1 100%; flex-wrap: wrap; gap: 4px; order: 1 }
 .picker { display: flex; gap: 2px }
 select { width: 250px }
 
-@media (min-width: 1100px) {
+@media (min-width: 1240px) {
   h1 { width: 246px; padding-left: 6px }
   nav { flex-basis: 0; order: 0 }
 }

@@ -3,7 +3,6 @@
 
 import json
 import os
-import time
 import unittest
 
 from support import chromium
@@ -14,40 +13,25 @@ def octavo(limit):
     return {"id": 1, "title": "Octavo", "book": book, "openings": [100]}
 
 
-def find(tab, selector, text):
-    """Waits for an element with this text, and returns a script that gives it."""
-    script = f"""[...document.querySelectorAll({json.dumps(selector)})]
-        .find(it => !it.disabled && it.textContent.includes({json.dumps(text)}))"""
-    deadline = time.monotonic() + 30
-    while not tab.evaluate(f"Boolean({script})"):
-        assert time.monotonic() < deadline, f"“{text}” never appeared"
-        time.sleep(0.05)
-    return script
-
-
-def click(tab, text):
-    tab.evaluate(f"{find(tab, 'button, label', text)}.click(), true")
-
-
 class TwoFiles(unittest.TestCase):
     def test_the_second_waits_and_is_compared_with_what_the_first_left(self):
         with chromium.open_tab(os.environ["SITE"]) as tab:
             tab.show({"exhibits": [octavo(120)], "next_id": 2})
-            click(tab, "All books")
+            tab.click("All books")
             tab.evaluate(f"""
-                const chosen = new DataTransfer(), input = {find(tab, "input[type=file]", "")}
+                const chosen = new DataTransfer(), input = {tab.find("input[type=file]", "")}
                 for (const book of {json.dumps([octavo(110), octavo(100)])})
                   chosen.items.add(new File([JSON.stringify([book])], "books.json"))
                 input.files = chosen.files
                 input.dispatchEvent(new Event("change", {{ bubbles: true }}))""")
 
             for mine, theirs in [(120, 110), (110, 100)]:
-                find(tab, ".question td:nth-child(2)", f"{mine}°")
-                find(tab, ".question td:nth-child(3)", f"{theirs}°")
+                tab.find(".question td:nth-child(2)", f"{mine}°")
+                tab.find(".question td:nth-child(3)", f"{theirs}°")
                 self.assertFalse(tab.evaluate("Boolean(document.querySelector('.question :checked'))"))
-                click(tab, "Take the file’s")
-                click(tab, "Confirm")
-                find(tab, ".verdict", f"of the {theirs}° allowed")
+                tab.click("Take the file’s")
+                tab.click("Confirm")
+                tab.find(".verdict", f"of the {theirs}° allowed")
 
 
 if __name__ == "__main__":

@@ -11,6 +11,7 @@ import shutil
 import subprocess
 import tempfile
 import threading
+import time
 
 
 class QuietHandler(http.server.SimpleHTTPRequestHandler):
@@ -97,6 +98,19 @@ class Tab:
 
     def evaluate(self, script):
         return self.call("Runtime.evaluate", expression=script, returnByValue=True)["result"]["value"]
+
+    def find(self, selector, text):
+        """Waits for an element with this text, and returns a script that gives it."""
+        script = f"""[...document.querySelectorAll({json.dumps(selector)})]
+            .find(it => !it.disabled && it.textContent.includes({json.dumps(text)}))"""
+        deadline = time.monotonic() + 30
+        while not self.evaluate(f"Boolean({script})"):
+            assert time.monotonic() < deadline, f"“{text}” never appeared"
+            time.sleep(0.05)
+        return script
+
+    def click(self, text):
+        self.evaluate(f"{self.find('button, label', text)}.click(), true")
 
     def add_style(self, css):
         style = f"Object.assign(document.createElement('style'), {json.dumps({'textContent': css})})"

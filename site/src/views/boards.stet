@@ -26,12 +26,19 @@ pub view Boards(batch: Batch) {
 
 view BoardDrawing(plot: Plot, name: Str) {
   <Zoomable label={name} most={16.0}>
-    <svg class="plot" viewBox="0 0 {plot.board.long} {plot.board.short}" role="img" aria-label={name}>
+    <svg
+      class="plot"
+      viewBox="0 0 {plot.board.long} {plot.board.short}"
+      role="img"
+      aria-label={name}
+    >
       for layer in Layer.all {
         <g class={layer.name} stroke={layer.color}>
           for i, d in layer.paths(plot) key i { <path d={d}/> }
           for i, words in layer.lettering(plot) key i {
-            <text transform={placement(words)} font-size={words.size.round_to(2)}>{words.text}</text>
+            <text transform={placement(words)} font-size={words.size.round_to(2)}>
+              {words.text}
+            </text>
           }
         </g>
       }

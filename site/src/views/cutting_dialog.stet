@@ -28,6 +28,13 @@ pub view CuttingDialog(on.close) {
         on.enter={cutter.type_length(value)}
       />
       <SideField label="Board width" text={cutter.entry.width} on.enter={cutter.type_width(value)}/>
+      <button
+        class="primary end"
+        disabled={@list?.batches.is_empty() else true}
+        on.click={cutter.save(@list else return)}
+      >
+        <Icon name={icons.download}/>"Save for the cutter"
+      </button>
     </div>
     if @list is some(list) {
       if not list.batches.is_empty() { <p class="order">{order_line(list.batches)}</p> }

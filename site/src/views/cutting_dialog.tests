@@ -4,6 +4,7 @@ import ../steps { enter, open_octavo, open_with_all }
 with test_tabs
 
 const no_list = "There’s no list until both sides of your board are right."
+const save = "Save for the cutter"
 
 fn set_board(tab: BrowserTab, length: Str, width: Str) {
   tab.type("Board length", length)
@@ -34,7 +35,7 @@ test "a bad side gets a complaint, and there's no list until it's corrected" {
   tab.type(field, each("199", "3001", "600.5"))
   for _ in 0..2 {
     expect tab.texts(css("dialog [role=alert]")) == ["A whole number, 200 to 3000"]
-    expect tab.is_visible(no_list)
+    expect tab.is_visible(no_list) and tab.is_disabled(save)
     tab.reload()
     tab.click("Cutting list")
   }
@@ -84,13 +85,13 @@ test "a smaller board parts the strip, which stays whole on paper, and then won'
 
   for (length, width) in [("369", "220"), ("370", "219")] {
     set_board(tab, length, width)
-    expect totals_in(tab) == "Nothing is listed"
+    expect totals_in(tab) == "Nothing is listed" and tab.is_disabled(save)
     expect left_out_in(tab) == ["Entry 1: Octavo Too large for this board. It needs 370 × 220 mm."]
   }
 
   for (length, width) in [("370", "220"), ("578", "400")] {
     set_board(tab, length, width)
-    expect totals_in(tab) == "1 cradle in 6 pieces"
+    expect totals_in(tab) == "1 cradle in 6 pieces" and tab.is_enabled(save)
     expect tab.texts(css(".parted li")) == ["Entry 1: Octavo, Cradle A"]
   }
 
@@ -109,7 +110,7 @@ test "the list follows a change in another tab" {
 
   other = open_tab("/")
   enter(other, "Widest angle", "110")
-  expect left_out_in(tab) == ["Entry 1: Octavo Too wide to print."]
+  expect left_out_in(tab) == ["Entry 1: Octavo Too wide to print."] and tab.is_disabled(save)
   enter(other, "Widest angle", "92.5")
   expect left_out_in(tab) == ["Entry 1: Octavo A measurement is unfinished."]
 

@@ -3,11 +3,11 @@ import ../rules/plot { Lettering, Plot }
 import ./drawing { path, strokes }
 
 // They're in the order that a cutter should work, so that a piece is held until it's finished.
-pub table Layer | label: Literal | color: Literal {
-  pen           | "Pen"          | "#000000"
-  score_back    | "Score back"   | "#008000"
-  score_face    | "Score face"   | "#0000ff"
-  cut           | "Cut"          | "#ff0000"
+pub table Layer | label: Literal | id: Literal  | color: Literal {
+  pen           | "Pen"          | "Pen"        | "#000000"
+  score_back    | "Score back"   | "Score_back" | "#008000"
+  score_face    | "Score face"   | "Score_face" | "#0000ff"
+  cut           | "Cut"          | "Cut"        | "#ff0000"
 }
 
 // The `d` of each path.

@@ -181,6 +181,32 @@ class Files(unittest.TestCase):
 
         self.assertEqual(save(exhibits), saved)
 
+    def test_a_hundred_of_the_largest_cradles_are_all_saved(self):
+        book = {**BOOK, "height": 1000, "width": 700, "block": 250, "cover": 25, "limit": 100}
+        boards = boards_in(save([octavo(entry, book=book) for entry in range(1, 101)], (3000, 3000)))
+        self.assertEqual(len(largest_first(boards)), 1000)
+
+
+class Speed(unittest.TestCase):
+    def test_a_hundred_large_cradles_open_within_two_seconds(self):
+        book = {"height": 520, "width": 360, "block": 90, "cover": 14, "leaves": 190, "limit": 130}
+        plan = {"openings": [1, 88, 92, 171], "tolerance": 4, "has_one_cradle": False}
+        exhibits = [octavo(entry, book=book, **plan) for entry in range(1, 35)]
+        show(exhibits, (1016, 813))
+
+        # It takes the best of three, since other tests share the machine.
+        self.assertLess(min(self.seconds_to_open(exhibits) for _ in range(3)), 2)
+        tab.find(".listed h3", "102 cradles in 816 pieces")
+
+    def seconds_to_open(self, exhibits):
+        tab.show({"exhibits": exhibits, "next_id": 1000})
+        start = time.monotonic()
+        tab.click("Cutting list")
+        tab.find(".plot", "")
+        drawn = "new Promise(done => requestAnimationFrame(() => requestAnimationFrame(done)))"
+        tab.call("Runtime.evaluate", expression=drawn, awaitPromise=True)
+        return time.monotonic() - start
+
 
 if __name__ == "__main__":
     unittest.main()

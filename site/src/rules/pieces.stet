@@ -9,7 +9,6 @@ const depth_per_rib = 130.0
 const rib_tab = 8.0
 const chamfer = 3.0
 const hinge = 0.2
-const hatch_spacing = 4.0
 
 // Room for glue between the deck's tabs and the notches that the ribs have for them.
 const clearance = 0.5
@@ -166,8 +165,8 @@ fn tab_on(from: Point, to: Point, width: F64) -> List<Point> {
 }
 
 // Slanting strokes that stop short of a tab's edges, so that none is taken for a cut.
-pub fn hatching(tab: [Point]) -> List<Line> {
-  count = (tab[0].distance_to(tab[3]) / hatch_spacing).to_int_clamped(2, 1000)
+pub fn hatching(tab: [Point], spacing: F64) -> List<Line> {
+  count = (tab[0].distance_to(tab[3]) / spacing).to_int_clamped(2, 1000)
   List.filled_by(count, i => {
     on_score = tab[0].part_way_to(tab[3], F64(i) / F64(count))
     on_edge = tab[1].part_way_to(tab[2], F64(i + 1) / F64(count))

@@ -8,6 +8,9 @@ import ./pieces { Line, Piece, hatching }
 
 const ruler_length = 100
 
+// A pen draws each stroke by itself, so they're sparser than on paper.
+const hatch_spacing = 12.0
+
 // It's centered on `at`, and turned clockwise by `turn` degrees.
 pub data Lettering { text: Text, at: Point, size: F64, turn: Int }
 
@@ -57,7 +60,7 @@ fn Plot.add(edit self, piece: Piece, spot: Spot) {
     scores.push(move.line(score.line))
   }
 
-  for line in piece.guides + piece.glue.flat_map(it => hatching(it)) {
+  for line in piece.guides + piece.glue.flat_map(it => hatching(it, hatch_spacing)) {
     @pen_lines.push(move.line(line))
   }
 

@@ -6,7 +6,8 @@ h3 { margin: 0; font: 500 16px var(--font-sans) }
 .key span { width: 14px; border-top: 2px solid }
 
 .boards { display: grid; flex-basis: 100%; grid-template-columns: repeat(auto-fill, minmax(min(380px, 100%), 1fr)); gap: 10px }
-figure { position: relative; margin: 0 }
+/* A show may have hundreds of boards, so only those in view are laid out. */
+figure { position: relative; margin: 0; content-visibility: auto; contain-intrinsic-height: auto 400px }
 figcaption { position: absolute; bottom: 12px; margin: 0; padding: 2px 8px; border-radius: 4px; font-size: 13px; background: var(--panel) }
 
 /* The zoom's buttons share a row with the caption, so that they hide no piece. */

@@ -4,11 +4,13 @@ import ../rules/pattern { Placed }
 import ../rules/pieces { hatching }
 import ./drawing { path, strokes }
 
+const hatch_spacing = 4.0
+
 pub view PieceLines(placed: Placed, largest_label: F64 = 100.0) {
   piece = placed.piece
 
   <g class="piece" transform="translate({placed.shift.x} {placed.shift.y})">
-    for i, tab in piece.glue key i { <path class="glue" d={strokes(hatching(tab))}/> }
+    for i, tab in piece.glue key i { <path class="glue" d={strokes(hatching(tab, hatch_spacing))}/> }
     <polygon class="cut" points={path(piece.outline)}/>
     for i, score in piece.scores key i {
       <polyline

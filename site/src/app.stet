@@ -5,6 +5,7 @@ import ./backup
 import ./bench
 import ./commands
 import ./rules/exhibit { Exhibit, Problem }
+import ./rules/handover { Handover }
 import ./rules/print_job { approve }
 import ./rules/volume { Volume }
 import ./views/file_questions { FileQuestions }
@@ -22,6 +23,9 @@ claim before Window.print() { approve returned some(_) }
 
 // A cut cradle is only unmarked once she has confirmed it.
 claim before Volume.unmark(_, _) { dialog.confirm returned true }
+
+// The cutting list marks nothing until she has confirmed it.
+claim before Handover.mark(_, _, _) { dialog.confirm returned true }
 
 view Page() {
   <div on.keydown={commands.hear(event)}>

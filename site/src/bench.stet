@@ -2,10 +2,12 @@
 import storage
 import widgets/dialog
 import widgets/toasts
+import ./rules/board { Board }
 import ./rules/book { Opening }
 import ./rules/cradle { NamedCradle }
 import ./rules/exhibit { Design, Exhibit }
 import ./rules/exhibition { Answer, Exhibition, Question, Tally }
+import ./rules/handover { Finding, Handover }
 import ./rules/measure { Measure }
 import ./rules/sheets { Paper }
 
@@ -91,6 +93,11 @@ pub action unmark(id: Int, cradle: NamedCradle) {
   ) {
     @saved.change(it => it.change(id, exhibit => exhibit.volume.unmark(cradle)))
   }
+}
+
+// The books are compared as they're saved now, which may be newer than what this tab shows.
+pub fn mark_saved(handover: Handover, board: Board?) -> List<Finding> {
+  @saved.change(it => handover.mark(edit it.exhibits, board))
 }
 
 pub fn choose(id: Int) { @chosen_id.set(id) }

@@ -1,19 +1,69 @@
 // What's kept for the cutting list. It's apart from the exhibition, so it's in no file of books.
 import browser
 import storage
+import widgets/dialog
+import widgets/toasts
+import ./bench
 import ./rules/board { BoardEntry }
 import ./rules/cutting_list { CuttingList }
+import ./rules/handover { Finding, Handover }
 import ./rules/zip
 import ./views/cutter_files { files_for }
 
+const handover_key = "last ZIP"
+
 live saved_entry = storage.slot("board", BoardEntry {})
+live handover = storage.slot(handover_key, Handover {}, shows_notice: false)
+
+// What the latest marking found.
+pub var findings: List<Finding> = []
 
 pub live entry = @saved_entry.value
 pub live board = @entry.board()
+pub live has_saved = not @handover.value.books.is_empty()
 
 pub fn type_length(text: Str) { @saved_entry.change(it => it.length = text) }
 pub fn type_width(text: Str) { @saved_entry.change(it => it.width = text) }
 
 pub fn save(list: CuttingList) {
   Files.download(File([zip.archive(files_for(list))], "cutting-list.zip", type: "application/zip"))
+  clear_findings()
+  @handover.set(Handover(list.books))
+  if @handover.has_failed {
+    // This tab still knows of it, but no other should take an earlier ZIP for this one.
+    _ = Storage.set(:local, handover_key, none)
+    toasts.show(
+      "This browser couldn’t store what’s in that ZIP, so it can’t mark those cradles after a reload.",
+      kind: :error,
+    )
+  }
+}
+
+pub fn clear_findings() { @findings = [] }
+
+pub action mark_saved() {
+  skip if running
+
+  // If another tab saves a ZIP meanwhile, she's asked again about that one.
+  while @has_saved {
+    asked = @handover.value
+    if not await dialog.confirm(
+      "Mark the saved cradles as cut?",
+      detail: question(asked),
+      accept: "Mark them",
+    ) {
+      return
+    }
+
+    if @handover.value == asked {
+      @findings = bench.mark_saved(asked, @board)
+      return
+    }
+  }
+}
+
+fn question(asked: Handover) -> Text {
+  cradles = asked.books.sum(it => it.cradles.size).with_noun("cradle", "cradles")
+  "The last ZIP that you saved has {cradles}, for {asked.books.size.with_noun("book", "books")}. "
+    + "A book that has changed since then won’t be marked."
 }

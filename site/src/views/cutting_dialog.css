@@ -19,3 +19,8 @@ section p, .parted ul { margin: 8px 0 0 }
 .left-out small:not(.finished) { color: var(--caution) }
 
 .order { margin: 0; font-size: 16px }
+
+.findings { margin-bottom: 14px; padding: 6px 14px; border: 1px solid var(--good); border-radius: 8px; overflow-wrap: anywhere }
+.findings:has(.warned) { border-color: var(--caution) }
+.findings :is(p, ul) { margin: 4px 0 }
+.warned { color: var(--caution) }

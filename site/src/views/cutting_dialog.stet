@@ -5,6 +5,7 @@ import ../bench
 import ../cutter
 import ../rules/board { longest_side, read_side, shortest_side }
 import ../rules/cutting_list { CuttingList }
+import ../rules/handover { Finding }
 import ../rules/listing { Listing }
 import ./boards { Boards }
 import ./cutting_words {
@@ -14,10 +15,15 @@ import ./cutting_words {
 pub view CuttingDialog(on.close) {
   live list = cutter.board.map(board => CuttingList(bench.exhibits, board))
 
-  <dialog.Dialog class="roomy tall" aria-label="The cutting list" on.close={on.close()}>
+  fn close() {
+    cutter.clear_findings()
+    on.close()
+  }
+
+  <dialog.Dialog class="roomy tall" aria-label="The cutting list" on.close={close()}>
     <header class="row">
       <h2>"Cutting list"</h2>
-      <button class="ghost icon end" aria-label="Close" on.click={on.close()}>
+      <button class="ghost icon end" aria-label="Close" on.click={close()}>
         <Icon name={icons.x}/>
       </button>
     </header>
@@ -29,13 +35,21 @@ pub view CuttingDialog(on.close) {
       />
       <SideField label="Board width" text={cutter.entry.width} on.enter={cutter.type_width(value)}/>
       <button
-        class="primary end"
+        class="end"
+        disabled={not cutter.has_saved or @list is none}
+        on.click={cutter.mark_saved()}
+      >
+        <Icon name={icons.scissors}/>"Mark saved cradles as cut"
+      </button>
+      <button
+        class="primary"
         disabled={@list?.batches.is_empty() else true}
         on.click={cutter.save(@list else return)}
       >
         <Icon name={icons.download}/>"Save for the cutter"
       </button>
     </div>
+    if not cutter.findings.is_empty() { <Findings findings={cutter.findings}/> }
     if @list is some(list) {
       if not list.batches.is_empty() { <p class="order">{order_line(list.batches)}</p> }
       <Books listings={list.books}/>
@@ -65,6 +79,37 @@ view SideField(label: Literal, text: Str, on.enter: Text) {
       <small role="alert">"A whole number, {shortest_side} to {longest_side}"</small>
     }
   </label>
+}
+
+view Findings(findings: [Finding]) {
+  marked = findings.count(it => it.progress == :ready)
+  warnings = findings.filter_map(it => warning(it))
+
+  <div class="findings" role="alert">
+    <p>
+      if findings.all(it => it.progress == :already_cut) {
+        "Those cradles are all marked already."
+      } else {
+        "Marked the cradles of {marked.with_noun("book", "books")} as cut."
+      }
+    </p>
+    if not warnings.is_empty() {
+      <p class="warned">"These weren’t marked. What you cut for them may no longer suit the book."</p>
+      <ul class="warned">
+        for line in warnings { <li>{line}</li> }
+      </ul>
+    }
+  </div>
+}
+
+fn warning(finding: Finding) -> Text? {
+  name = entry_name(finding.entry, finding.title)
+  match finding.progress {
+    :ready | :already_cut => none
+    :changed => "{name} has changed since you saved."
+    :unlisted => "{name} is no longer listed, as it or your board has changed since you saved."
+    :removed => "{name} has been removed since you saved."
+  }
 }
 
 view Books(listings: [Listing]) {

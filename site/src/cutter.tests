@@ -1,0 +1,97 @@
+import test_tabs { BrowserTab, css, open_tab }
+import ./steps { enter, octavo_at, open_octavo, open_with_all }
+
+with test_tabs
+
+const save_button = "Save for the cutter"
+const mark_button = "Mark saved cradles as cut"
+
+fn press_all(tab: BrowserTab, buttons: [Text]) {
+  for button in buttons { tab.click(button) }
+}
+
+fn cradles_in(tab: BrowserTab) -> List<Text> { tab.texts(css(".verdict .about")) }
+
+fn warnings_in(tab: BrowserTab) -> List<Text> { tab.texts(css(".findings li")) }
+
+test "after a reload, the book that hasn't changed is marked, and she's warned of the other" {
+  set_time_limit(120s)
+  tab = open_with_all([octavo_at([100], title: "First"), octavo_at([100], title: "Second")])
+  tab.click("Cutting list")
+  expect tab.is_disabled(mark_button)
+  press_all(tab, [save_button, "Close", "Next book"])
+  expect tab.downloads().map(it => it.name) == ["cutting-list.zip"]
+  enter(tab, "Openings to add", "236-237")
+  tab.reload()
+
+  press_all(tab, ["Cutting list", mark_button, "Cancel"])
+  expect tab.texts(css(".listed strong")) == ["Entry 1: First", "Entry 2: Second"]
+
+  // The second time, First is already cut as it was saved, which needs no warning.
+  for marked in ["1 book", "0 books"] {
+    press_all(tab, [mark_button, "Mark them"])
+    expect tab.is_visible("Marked the cradles of {marked} as cut.")
+    expect warnings_in(tab) == ["Entry 2: Second has changed since you saved."]
+    expect tab.texts(css(".listed strong")) == ["Entry 2: Second"]
+  }
+
+  tab.click("Close")
+  expect cradles_in(tab) == ["Cradle A is still to cut, at 118° in 2 mm card."]
+  tab.click("Previous book")
+  expect cradles_in(tab) == ["Cradle A is cut, at 120° in 2 mm card."]
+}
+
+test "a book that another tab changes while she's being asked isn't marked" {
+  set_time_limit(120s)
+  tab = open_octavo([100])
+  press_all(tab, ["Cutting list", save_button, mark_button])
+  enter(open_tab("/"), "Card", "1")
+  tab.click("Mark them")
+  expect warnings_in(tab) == ["Entry 1: Octavo has changed since you saved."]
+  expect cradles_in(tab) == ["Cradle A is still to cut, at 120° in 1 mm card."]
+}
+
+test "if another tab saves a ZIP while she's being asked, she's asked again about that one" {
+  set_time_limit(120s)
+  tab = open_octavo([100])
+  press_all(tab, ["Cutting list", save_button, mark_button])
+  other = open_tab("/")
+  enter(other, "Card", "1")
+  press_all(other, ["Cutting list", save_button])
+
+  tab.click("Mark them")
+  expect cradles_in(other) == ["Cradle A is still to cut, at 120° in 1 mm card."]
+  tab.click("Mark them")
+  expect cradles_in(other) == ["Cradle A is cut, at 120° in 1 mm card."]
+  press_all(other, [mark_button, "Mark them"])
+  expect other.is_visible("Those cradles are all marked already.")
+}
+
+test "she's warned of a book that has gone, and of one that's no longer listed" {
+  set_time_limit(120s)
+  tab = open_with_all([octavo_at([100], title: "First"), octavo_at([100], title: "Second")])
+  press_all(tab, ["Cutting list", save_button, "Close", "All books (2)", "Remove Second", "Close"])
+  enter(tab, "Widest angle", "92.5")
+  press_all(tab, ["Cutting list", mark_button, "Mark them"])
+  expect warnings_in(tab) == [
+    "Entry 1: First is no longer listed, as it or your board has changed since you saved.",
+    "Entry 2: Second has been removed since you saved.",
+  ]
+}
+
+test "if the browser can't remember a ZIP, the one before isn't taken for it" {
+  set_time_limit(120s)
+  tab = open_with_all([octavo_at([100], title: "First"), octavo_at([100], title: "Second")])
+  press_all(tab, ["Cutting list", save_button, "Close"])
+  enter(tab, "Widest angle", "92.5")
+  tab.set_storage_full(true)
+  press_all(tab, ["Cutting list", save_button])
+  expect tab.has_text(css(".toast"), "This browser couldn’t store what’s in that ZIP")
+  tab.click(mark_button)
+  expect tab.has_text(css("dialog.confirm"), "has 1 cradle, for 1 book.")
+
+  tab.set_storage_full(false)
+  tab.reload()
+  tab.click("Cutting list")
+  expect tab.is_disabled(mark_button)
+}

@@ -1,0 +1,71 @@
+// What went to the workshop in a ZIP, and marking just that as cut, whatever has changed since.
+import json { Json }
+import ./board { Board }
+import ./book { Book }
+import ./exhibit { Exhibit }
+import ./listing { Listing, standing }
+import ./volume { CutCradle }
+
+// A cradle's shape comes from its book's five sizes, and not from the limit.
+pub data SavedBook { entry: Int, title: Text, book: Book, cradles: List<CutCradle> }
+
+// It has no books until she has saved a ZIP.
+pub data Handover is Json { books: List<SavedBook> = [] }
+
+pub fn Handover.new(listings: [Listing]) -> Handover {
+  books = listings.filter_map(listing => {
+    cradles = listing.kits().map(kit => kit.job.cradle)
+    SavedBook {
+      entry: listing.entry,
+      title: listing.title,
+      book: (try cradles.first()).shape.book,
+      cradles: cradles.map(it => CutCradle(it)),
+    }
+  })
+
+  Handover { books }
+}
+
+fn SavedBook.has_sizes_of(self, exhibit: Exhibit) -> Bool {
+  exhibit.volume.book() is some(book) and Book { ..book, limit: @book.limit } == @book
+}
+
+// How a book stands now, against what was saved of it.
+pub type Progress = ready | already_cut | changed | unlisted | removed
+
+fn SavedBook.progress(self, exhibit: Exhibit, board: Board?) -> Progress {
+  has_sizes = @has_sizes_of(exhibit)
+  if has_sizes and @cradles.all(it => exhibit.volume.cut.has(it)) { return :already_cut }
+  :listed(kits) = standing(exhibit, board else return :unlisted) else return :unlisted
+  if has_sizes and kits.map(kit => CutCradle(kit.job.cradle)) == @cradles {
+    :ready
+  } else {
+    :changed
+  }
+}
+
+// `title` is the book's present one, unless it has gone.
+pub data Finding { key entry: Int, title: Text, progress: Progress }
+
+// Marks each book that's ready, and returns how each of the saved books was found. With no board,
+// none is listed.
+pub fn Handover.mark(self, edit exhibits: List<Exhibit>, board: Board?) -> List<Finding> {
+  findings = @books.map(saved => saved.find(exhibits, board))
+  exhibits = exhibits.map(exhibit => @marked(exhibit, board))
+  findings
+}
+
+fn SavedBook.find(self, exhibits: [Exhibit], board: Board?) -> Finding {
+  exhibit = exhibits.first_where(it => it.id == @entry)
+    else return Finding { entry: @entry, title: @title, progress: :removed }
+
+  Finding { entry: @entry, title: exhibit.name(), progress: @progress(exhibit, board) }
+}
+
+fn Handover.marked(self, take exhibit: Exhibit, board: Board?) -> Exhibit {
+  if @books.any(it => it.entry == exhibit.id and it.progress(exhibit, board) == :ready) {
+    exhibit.mark_as_cut()
+  }
+
+  exhibit
+}

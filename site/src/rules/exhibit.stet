@@ -7,7 +7,7 @@ import ./numbering { Numbering }
 import ./plan { Plan, Run }
 import ./resting { Tolerance, suits }
 import ./schedule { Schedule, is_best, left_over }
-import ./volume { Volume }
+import ./volume { CutCradle, Volume }
 
 // With no `angle`, the widest safe one is found. `has_one_cradle` is true until she accepts more.
 pub data Exhibit {
@@ -222,6 +222,13 @@ pub fn Exhibit.can_mark(self, design: Design) -> Bool {
 
 // Marks all of the uncut cradles as they stand, or none if any of them can't be printed.
 pub fn Exhibit.mark_as_cut(edit self) {
+  claim @id == old @id and identical(@volume.book(), old @volume.book())
+  claim every cradle in @volume.cut {
+    (old @volume.cut).has(cradle)
+      or ((old self).outcome() is :designed(found)
+        and any it in found.schedule.uncut() { cradle == CutCradle(it) })
+  }
+
   :designed(design) = @outcome() else return
   if not @can_mark(design) { return }
   for cradle in design.schedule.uncut() { @volume.mark(cradle) }

@@ -50,9 +50,41 @@ pub data Finding { key entry: Int, title: Text, progress: Progress }
 // Marks each book that's ready, and returns how each of the saved books was found. With no board,
 // none is listed.
 pub fn Handover.mark(self, edit exhibits: List<Exhibit>, board: Board?) -> List<Finding> {
+  claim exhibits.size == (old exhibits).size
+  claim every i, before in old exhibits { @only_marks_what_was_saved(before, exhibits[i]) }
+
+  // A book is left alone unless it's listed, with exactly the cradles that were saved.
+  claim every i, before in old exhibits {
+    identical(exhibits[i], before) or @matches(before, board)
+  }
+
+  // Every saved book is reported on.
+  claim result.map(it => it.entry) == @books.map(it => it.entry)
+
   findings = @books.map(saved => saved.find(exhibits, board))
   exhibits = exhibits.map(exhibit => @marked(exhibit, board))
   findings
+}
+
+// Each cradle that's newly cut was saved for that very book, when it had the same five sizes.
+spec fn Handover.only_marks_what_was_saved(self, before: Exhibit, after: Exhibit) -> Bool {
+  every cradle in after.volume.cut {
+    before.volume.cut.has(cradle) or any saved in @books {
+      saved.entry == after.id
+        and saved.cradles.has(cradle)
+        and after.volume.height == saved.book.height
+        and after.volume.width == saved.book.width
+        and after.volume.block == saved.book.block
+        and after.volume.cover == saved.book.cover
+        and after.volume.leaves == saved.book.leaves
+    }
+  }
+}
+
+spec fn Handover.matches(self, exhibit: Exhibit, board: Board?) -> Bool {
+  board is some(given) and standing(exhibit, given) is :listed(kits) and any saved in @books {
+    saved.entry == exhibit.id and saved.cradles == kits.map(it => CutCradle(it.job.cradle))
+  }
 }
 
 fn SavedBook.find(self, exhibits: [Exhibit], board: Board?) -> Finding {
@@ -63,6 +95,9 @@ fn SavedBook.find(self, exhibits: [Exhibit], board: Board?) -> Finding {
 }
 
 fn Handover.marked(self, take exhibit: Exhibit, board: Board?) -> Exhibit {
+  claim @only_marks_what_was_saved(old exhibit, result)
+  claim identical(result, old exhibit) or @matches(old exhibit, board)
+
   if @books.any(it => it.entry == exhibit.id and it.progress(exhibit, board) == :ready) {
     exhibit.mark_as_cut()
   }

@@ -1,8 +1,10 @@
 // Whether a book's cradles go on the cutting list, and if not, why.
 import ./board { Board, smallest_board }
-import ./exhibit { Design, Exhibit }
+import ./cradle { NamedCradle }
+import ./exhibit { Exhibit }
 import ./kit { Kit }
 import ./print_job { PrintJob, approve }
+import ./schedule { Schedule }
 
 pub type Reason =
   | not_designed
@@ -26,12 +28,13 @@ pub fn standing(exhibit: Exhibit, board: Board) -> Standing {
       and every kit in kits { kit.cutouts.all(it => board.takes(it.extent)) }
   }
 
-  // Nothing is listed that's cut already, or that's wider than the book's present limit.
+  // Nothing is listed that's cut already, or that's for any but the book's present sizes and limit.
   claim if result is :listed(kits) {
     every kit in kits {
       not kit.job.cradle.is_cut
         and exhibit.volume.limit is some(limit)
         and kit.job.cradle.shape.angle <= limit
+        and exhibit.volume.has_numbers_of(kit.job.cradle.shape.book)
     }
   }
 
@@ -50,7 +53,7 @@ pub fn standing(exhibit: Exhibit, board: Board) -> Standing {
     :one_lasts | :several_last => {}
   }
 
-  jobs = jobs_to_cut(design)
+  jobs = design.schedule.uncut().map(it => job_for(it, design.schedule))
   if jobs.is_empty() { return :left_out(:nothing_to_cut) }
   kits = jobs.map(job => Kit.for_board(exhibit.id, job, board))
   if kits.all(kit => kit.cutouts.all(it => board.takes(it.extent))) { return :listed(kits) }
@@ -58,16 +61,14 @@ pub fn standing(exhibit: Exhibit, board: Board) -> Standing {
   :left_out(:too_large(smallest_board(smallest)))
 }
 
-// They pass the same gate as a cradle that's printed.
-fn jobs_to_cut(design: Design) -> List<PrintJob> {
-  claim identical(result.map(it => it.cradle), design.schedule.uncut())
+// It passes the same gate as a cradle that's printed.
+fn job_for(cradle: NamedCradle, schedule: Schedule) -> PrintJob {
+  proved require any it in schedule.cradles { identical(it, cradle) }
+  claim identical(result.cradle, cradle)
 
-  schedule = design.schedule
-  schedule.uncut().map(cradle => {
-    at = schedule.bookings.find_where(it => it.cradle.letter == cradle.letter)
-    job = approve(schedule, at else panic("a new cradle is made for an opening"))
-    job else panic("a cradle that lasts is within its limit")
-  })
+  at = schedule.bookings.find_where(it => it.cradle.letter == cradle.letter)
+  job = approve(schedule, at else panic("a new cradle is made for an opening"))
+  job else panic("a cradle that lasts is within its limit")
 }
 
 // `entry` is the book's id.

@@ -61,7 +61,7 @@ fn Nest.add(edit self, piece: Size, extent: Extent) -> Bool {
       and spot.piece == piece
       and spot.has_size(extent)
   } else {
-    @spots == old @spots
+    identical(self, old self)
   }
 
   spot = snuggest(@free, piece, extent) else return false
@@ -136,7 +136,12 @@ fn rooms_around(free: [Area], taken: Area) -> List<Area> {
 
 // Each piece is on just one board, once, in a place of its own size, and no board is empty.
 pub spec fn lays_out(nests: [Nest], extents: [Extent], board: Board) -> Bool {
-  (every piece in 0..extents.size { copies_of(piece, nests) == 1 }) and every nest in nests {
+  (every piece in 0..extents.size { copies_of(piece, nests) == 1 })
+    and are_true_to_size(nests, extents, board)
+}
+
+spec fn are_true_to_size(nests: [Nest], extents: [Extent], board: Board) -> Bool {
+  every nest in nests {
     nest.board == board and not nest.spots.is_empty() and every spot in nest.spots {
       spot.piece < extents.size and spot.has_size(extents[spot.piece])
     }
@@ -158,13 +163,28 @@ pub fn pack(extents: [Extent], board: Board) -> List<Nest> {
   })
 
   var nests = List<Nest>()
-  for piece in queue { place(edit nests, piece, extents[piece], board) }
+  for at, piece in queue {
+    invariant are_true_to_size(nests, extents, board)
+    invariant every it: Size { copies_of(it, nests) == queue[..at].count_of(it) }
+
+    place(edit nests, piece, extents, board)
+  }
+
   nests
 }
 
-fn place(edit nests: List<Nest>, piece: Size, extent: Extent, board: Board) {
-  for edit nest in nests {
-    if nest.add(piece, extent) { return }
+fn place(edit nests: List<Nest>, piece: Size, extents: [Extent], board: Board) {
+  proved require are_true_to_size(nests, extents, board)
+  claim are_true_to_size(nests, extents, board)
+  claim every it: Size {
+    copies_of(it, nests) == copies_of(it, old nests) + (if it == piece { 1 } else { 0 })
+  }
+
+  extent = extents[piece]
+  for at in 0..nests.size {
+    invariant identical(nests, old nests)
+
+    if nests[at].add(piece, extent) { return }
   }
 
   var nest = Nest(board)

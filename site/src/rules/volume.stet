@@ -118,6 +118,8 @@ pub fn Volume.mark(edit self, cradle: NamedCradle) {
   require cradle.shape.cut_for <= cradle.shape.book.leaves,
     cradle.card <= thickest_card(cradle.shape.book)
   claim @cut.has(CutCradle(cradle))
+  claim every it in @cut { it == CutCradle(cradle) or (old @cut).has(it) }
+  claim identical(@book(), old @book())
 
   @cut.insert(@cut.find_where(it => it.letter > cradle.letter) else @cut.size, CutCradle(cradle))
 }

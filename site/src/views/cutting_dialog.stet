@@ -94,7 +94,9 @@ view Findings(findings: [Finding]) {
       }
     </p>
     if not warnings.is_empty() {
-      <p class="warned">"These weren’t marked. What you cut for them may no longer suit the book."</p>
+      <p class="warned">
+        "These weren’t marked. What you cut for them may no longer suit the book."
+      </p>
       <ul class="warned">
         for line in warnings { <li>{line}</li> }
       </ul>

@@ -10,7 +10,9 @@ pub view PieceLines(placed: Placed, largest_label: F64 = 100.0) {
   piece = placed.piece
 
   <g class="piece" transform="translate({placed.shift.x} {placed.shift.y})">
-    for i, tab in piece.glue key i { <path class="glue" d={strokes(hatching(tab, hatch_spacing))}/> }
+    for i, tab in piece.glue key i {
+      <path class="glue" d={strokes(hatching(tab, hatch_spacing))}/>
+    }
     <polygon class="cut" points={path(piece.outline)}/>
     for i, score in piece.scores key i {
       <polyline

@@ -34,6 +34,11 @@ fn SavedBook.has_sizes_of(self, exhibit: Exhibit) -> Bool {
 pub type Progress = ready | already_cut | changed | unlisted | removed
 
 fn SavedBook.progress(self, exhibit: Exhibit, board: Board?) -> Progress {
+  claim if result == :ready {
+    exhibit.outcome() is :designed(design)
+      and every it in design.schedule.uncut() { @cradles.has(CutCradle(it)) }
+  }
+
   has_sizes = @has_sizes_of(exhibit)
   if has_sizes and @cradles.all(it => exhibit.volume.cut.has(it)) { return :already_cut }
   :listed(kits) = standing(exhibit, board else return :unlisted) else return :unlisted

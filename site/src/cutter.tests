@@ -28,9 +28,9 @@ test "after a reload, the book that hasn't changed is marked, and she's warned o
   expect tab.texts(css(".listed strong")) == ["Entry 1: First", "Entry 2: Second"]
 
   // The second time, First is already cut as it was saved, which needs no warning.
-  for marked in ["1 book", "0 books"] {
+  for report in ["Marked the cradles of 1 book as cut.", "Nothing was marked."] {
     press_all(tab, [mark_button, "Mark them"])
-    expect tab.is_visible("Marked the cradles of {marked} as cut.")
+    expect tab.is_visible(report)
     expect warnings_in(tab) == ["Entry 2: Second has changed since you saved."]
     expect tab.texts(css(".listed strong")) == ["Entry 2: Second"]
   }

@@ -16,7 +16,7 @@ test "the list's text has the boards, each number's title, the parted strips and
   ]
   expect files[0].content == """
     Cutting list, for boards of 578 × 400 mm
-    4 boards: 2 of 0.6 mm and 2 of 2 mm.
+    Boards needed: 2 of 0.6 mm and 2 of 2 mm.
 
     {layer_advice}
 

@@ -1,6 +1,10 @@
 h2 { margin: 0 }
 .tools { align-items: end; gap: 20px 10px; margin: 10px 0 22px }
 
+@media (max-width: 759px) {
+  .tools > button { flex: 1 1 200px }
+}
+
 .side { position: relative; width: 148px; max-width: calc(50% - 5px); margin: 0; font-size: 13px; font-weight: 400 }
 .input, .input input { width: 100%; min-width: 0 }
 .input input { font-family: var(--font-mono) }

@@ -89,13 +89,15 @@ view Findings(findings: [Finding]) {
     <p>
       if findings.all(it => it.progress == :already_cut) {
         "Those cradles are all marked already."
+      } else if marked == 0 {
+        "Nothing was marked."
       } else {
         "Marked the cradles of {marked.with_noun("book", "books")} as cut."
       }
     </p>
     if not warnings.is_empty() {
       <p class="warned">
-        "These weren’t marked. What you cut for them may no longer suit the book."
+        "Check before you use what was cut for these books, which weren’t marked:"
       </p>
       <ul class="warned">
         for line in warnings { <li>{line}</li> }

@@ -62,7 +62,7 @@ test "of the samples, the Herball is left out, and only the Antiphonal's strips 
     == ["Entry 5: Antiphonal, Seville, Cradle A, Cradle B and Cradle C"]
   expect tab.has_text(css(".parted p"), "with tape on the inside, where it can’t touch the book.")
   expect tab.texts(css(".order"))
-    == ["12 boards: 1 of 0.6 mm, 1 of 1 mm, 2 of 1.5 mm and 8 of 2.5 mm."]
+    == ["Boards needed: 1 of 0.6 mm, 1 of 1 mm, 2 of 1.5 mm and 8 of 2.5 mm."]
   expect tab.texts(css(".batch h3")) == [
     "1 board of 0.6 mm card, scored 0.4 mm deep",
     "1 board of 1 mm card, scored 0.8 mm deep",

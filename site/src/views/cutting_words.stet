@@ -50,7 +50,7 @@ pub fn reason_line(reason: Reason) -> Text {
 // All the board that she has to order.
 pub fn order_line(batches: [Batch]) -> Text {
   counts = batches.map(it => "{it.nests.size} of {it.card} mm")
-  "{batches.sum(it => it.nests.size).with_noun("board", "boards")}: {listed(counts, "and")}."
+  "Boards needed: {listed(counts, "and")}."
 }
 
 pub fn batch_line(batch: Batch) -> Text {

@@ -4,7 +4,7 @@ A web page that designs a cut-and-fold card cradle for a rare book, and says whe
 
     stet run --watch      # serves the page, and needs Node 22.15 or later
     stet test             # some tests need Chromium
-    stet test --scripts   # also prints to PDFs and checks them, with Python 3.10 or later
+    stet test --scripts   # also checks printed PDFs and the cutter's files, with Python 3.10 or later
     stet prove
     stet release          # writes the site to site/dist
 
@@ -12,7 +12,10 @@ A web page that designs a cut-and-fold card cradle for a rare book, and says whe
 
 - **No real cradle has been tried,** in any card or under any binding. The scores leave a hinge of only 0.2 mm, which may need tape, and nothing checks the card's strength.
 - **A repeated opening keeps only its first place,** so if a show returns to one, the change of cradle for the return isn't listed.
-- **An entry needn't outlast a crash.** A browser that's killed just after a change can come back with the old value.
+- **An entry needn't outlast a crash.** A browser that's killed just after a change can come back with the old value. The same goes for its record of the last ZIP.
+- **No real cutter has read the files.** Labels are SVG text, which a cutter's program may need to turn into paths. Every layer is seen from the card's face, so Score back has to be flipped along with the board.
+- **The pen writes on the face that the book lies on,** so ask the conservator what it may write with.
+- **The page can't tell if a download was cancelled.** Pressing Save for the cutter counts as saving.
 
 ## Using it
 
@@ -58,6 +61,10 @@ The brief leaves these open. The first deserves a conservator's eye.
 - **A cradle that leaves a cover hanging can be marked as cut,** since it can be printed. It then keeps only the openings that it suits, which may be none.
 - **Card that's too thick for the spine** stops the whole design if anything is left to cut. The cut cradles stay listed.
 - **If another tab changes a book while she's being asked about it,** she's asked again.
+- **A book's entry number** is the one that it got when it was added to this browser. One that's removed and then added from a file has a new number, so an earlier ZIP doesn't mark it.
+- **A cradle's shape is its book's five sizes and the opening that it's cut for.** A change to the title, the limit, the largest gap or the board doesn't stop a saved cradle from being marked, so long as it's still listed and still the same.
+- **While a side of the board can't be read,** there's no list to mark from, so Mark saved cradles as cut is off too.
+- **A piece is laid out by the rectangle round it,** rounded up to whole millimetres, so ribs don't nest in each other.
 - **Openings may be added before the leaves are counted,** and are checked against them afterwards.
 - **`1,200` is refused as an opening,** since it could be one page or two.
 - **A long title is cut short on each sheet,** and given an entry number to tell volumes apart. The first page has both that and the whole title.
@@ -98,6 +105,19 @@ Angles and gaps here are the model's, as `fit` in resting.stet works them out. E
 - *Tested:* test/paper.py has Chromium print two books to PDF on all four papers. Each page is its paper's size, and each sheet has a page of its own, with two rulers of 100 mm. Lines and words are black on white. Joined by their marks, the sheets show every cut, score and rib line of the pattern on screen, within 0.05 mm and in the right dashes.
 - *Not checked:* any other browser, or a real printer. So measure the rulers.
 
+**A cradle that can't be printed never reaches a cutter's file.** The cutter's pieces are made only from print jobs, so each has passed `approve`.
+- *Proved:* a book is listed only if no measurement is unfinished, its verdict is that its cradles will last, and every piece's rectangle fits the board. Then just its uncut cradles are listed, for its present sizes and limit. Any other book that's finished, will last and has a cradle to cut is called too large.
+- *Only tested:* which reason each other book is given, that a strip is parted only if it has to be, and that a book is listed on just the boards that are as large as the one that it's said to need.
+
+**Every listed piece is on exactly one board of its own card, at true size, within the margins and clear of the others.**
+- *Proved:* the rectangle given for each listed piece is on just one board of its card, once, at its own size, at least 10 mm from the edges and 5 mm from every other. Nothing else is on a board, no board is empty, and the thinnest card comes first.
+- *Only tested:* finding those rectangles, and putting each piece in its own. On generated shows, separate code reads the pieces back from the boards, and compares them with the paper patterns, unmirrored and to 0.001 mm. Also only tested are that a parted strip adds up to the whole one, that each piece's label is on it, and that the boards are few.
+- *Tested:* test/cutter.py saves ZIPs from Chromium, and reads them with Python's own libraries. The SVGs have the right sizes, layers and lengths, have no line twice, and match their drawings. A list of 102 cradles opens within two seconds.
+
+**The list never marks a cradle that differs from the one that was saved.**
+- *Proved:* each cradle that the list marks is in the record of the ZIP, for that very book, with the same letter, angle, opening, card and five sizes. A book is changed only if it's listed, with exactly the saved cradles. The page only marks after a yes.
+- *Only tested:* that the record is of the last ZIP, after a reload or from another tab, that every matching book does get marked, and the warnings. Over generated changes, what's marked is compared with the pieces that were saved.
+
 **The verdict is honest.** Where a book has cut cradles, the points about the fewest cradles and the angle are about the openings that are left over.
 - *Proved:* a design has every planned opening, in order, in a cradle for that book, with her tolerance. New cradles have any angle that she chose. It's said to last just when every gap is within the tolerance and every angle within the limit, and the number of cradles that she's then told is the number in use. The leaves' thickness on the two sides adds up to the whole.
 - *Proved, if the gaps are orderly:* the number of cradles that she's told she needs leaves no cover hanging, and no fewer could do that at those cradles' angle, except as the next point says. She's told that one cradle won't last only if none at the angle shown would. A narrower angle may need fewer.
@@ -108,10 +128,11 @@ Angles and gaps here are the model's, as `fit` in resting.stet works them out. E
 
 ## The code
 
-site/src/rules has the geometry, the planner and the claims, with no vars or views. The planner's lemmas are in its proofs folder. bench.stet, press.stet and backup.stet hold the state, and site/src/views draws it.
+site/src/rules has the geometry, the planner and the claims, with no vars or views. The planner's lemmas are in its proofs folder. bench.stet, press.stet, backup.stet and cutter.stet hold the state, and site/src/views draws it, on the screen, on paper and in the cutter's files. rules/zip.stet is written by hand, since this copy of Stet has no ZIP library.
 
 The page uses Stet's look, icons, data_table, sortable, zoomable, uploads, dialog, toasts, tabs, tooltips and shortcuts. It leaves these:
 - combobox's MultiSelect, since openings are typed and put in order, and each is a button that turns the book.
+- data_table in the cutting list, whose books are lists of the same sentences as its text file, with no columns to sort.
 - diff_view, since two books differ by named fields, which a table shows, and not by lines or prose.
 - menus, since a plain select is enough for a book or a paper.
 - panes, since the panels have to restack on a phone, and the pattern has its own zoom.

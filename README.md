@@ -111,7 +111,7 @@ Angles and gaps here are the model's, as `fit` in resting.stet works them out. E
 
 **Every listed piece is on exactly one board of its own card, at true size, within the margins and clear of the others.**
 - *Proved:* the rectangle given for each listed piece is on just one board of its card, once, at its own size, at least 10 mm from the edges and 5 mm from every other. Nothing else is on a board, no board is empty, and the thinnest card comes first.
-- *Only tested:* finding those rectangles, and putting each piece in its own. On generated shows, separate code reads the pieces back from the boards, and compares them with the paper patterns, unmirrored and to 0.001 mm. Also only tested are that a parted strip adds up to the whole one, that each piece's label is on it, and that the boards are few.
+- *Only tested:* gathering the listed cradles' pieces, finding their rectangles, and putting each piece in its own. On generated shows, separate code reads the pieces back from the boards, and compares them with the paper patterns, unmirrored and to 0.001 mm. Also only tested are that a parted strip adds up to the whole one, that each piece's label is on it, and that the boards are few.
 - *Tested:* test/cutter.py saves ZIPs from Chromium, and reads them with Python's own libraries. The SVGs have the right sizes, layers and lengths, have no line twice, and match their drawings. A list of 102 cradles opens within two seconds.
 
 **The list never marks a cradle that differs from the one that was saved.**

@@ -28,25 +28,29 @@ A web page that designs a cut-and-fold card cradle for a rare book, and says whe
 
 A cut cradle keeps its letter, angle, shape and card until you unmark it, and the book's five sizes are locked meanwhile. Each opening goes to the cut cradle that suits it with the smallest gap as shown, and then the earliest letter. The rest get as many new cradles as they need, with the earliest free letters, and Card and Cradle angle affect only those. A cut cradle with no opening can't be printed, and one that's wider than the present limit is marked "Do not use".
 
+If a cut cradle is spoiled, **Cut again** asks for one replacement, which goes on the cutting list, and **Cancel replacement** takes that back. The cradle stays cut and keeps its openings. A request is saved with its book, in the browser and in the file of books. Unmarking the cradle drops it, and the book's own Mark as cut leaves it alone.
+
 **All books** lists the whole exhibition, and saves it to a file. The samples' measurements are invented.
 
-When you add a file, identical books pair off first, and then the rest by title, in order, ignoring case and outer spaces. Blank titles don't pair. For each such pair you're shown what differs, and choose **Keep mine**, **Take the file's** or **Keep both**. Taking the file's replaces the whole entry, cut cradles included. Nothing is changed or added until you confirm.
+When you add a file, identical books pair off first, and then the rest by title, in order, ignoring case and outer spaces. Blank titles don't pair. For each such pair you're shown what differs, and choose **Keep mine**, **Take the file's** or **Keep both**. Taking the file's replaces the whole entry, cut cradles and requests included. Nothing is changed or added until you confirm.
 
 ## The cutting list
 
 **Cutting list** lays the whole show out on your boards, for a flatbed cutter.
 
 1. Give your board's two sides, in either order, in whole millimetres from 200 to 3000. It starts at 1016 × 813, and is kept in the browser but not in the file of books. There's no list while a side can't be read, even after a reload.
-2. A book's uncut cradles are listed, all or none, if its verdict is that they'll last and every piece fits the board. Every other book is named with its reason. One that's too large is given the smallest board that would do, which is never under 200 mm a side.
+2. A book's uncut cradles are listed, all or none, if its verdict is that they'll last and every piece fits the board. Its replacements go with them, in order of letter, unless the original can't be printed. Every other book, and every other replacement, is named with its reason. A book that's too large is given the smallest board that would do, which is never under 200 mm a side.
 3. Each board has one thickness of card, and books share boards. Pieces keep 10 mm from its edges and 5 mm from each other, and may be turned but never mirrored or scaled. The layout uses few boards, but **it needn't be the fewest.** The same books and board always give the same layout.
 4. A strip that won't fit whole is parted at the top of each wall. Hinge its three pieces with tape on the inside, where it can't touch the book. On paper it stays whole.
 5. **Save for the cutter** downloads a ZIP, with the list as text and a true-size SVG of each board. Its layers are Cut, Score face, Score back and Pen. Each piece is labelled with its book's entry number and its cradle's name.
-6. **Mark saved cradles as cut** goes by the last ZIP that this browser saved. Once you confirm, it marks each book that's listed now, and whose uncut cradles are exactly that ZIP's, in letter, angle, shape and card. It warns of every other book in the ZIP, unless its cradles are already cut just as saved.
+6. **Mark saved cradles as cut** goes by the last ZIP that this browser saved. Once you confirm, it marks each book that's listed now, and whose uncut cradles are exactly that ZIP's, in letter, angle, shape and card. It warns of every other book in the ZIP, unless its cradles are already cut just as saved. It also ends the requests whose replacements are in that ZIP, however their books now stand, and says how many. A request that was made since then stays.
 
-Three rules always hold:
+Five rules always hold:
 - A cradle that can't be printed never reaches a cutter's file.
 - Every piece of every listed cradle is on exactly one board of its own card, at true size, within the margins and clear of the others.
 - The list never marks a cradle that differs from the one that was saved.
+- A replacement has exactly the shape and card of the cradle that it replaces.
+- Making, cancelling or ending a request changes no cradle, and moves no opening to another.
 
 ## What was decided
 
@@ -59,10 +63,13 @@ The brief leaves these open. The first deserves a conservator's eye.
 - **Card is scored on the outside of each fold,** nearly through, and taken to hinge on the inside face. The panels, the ribs and their tabs all allow for that, and the printout gives the depth.
 - **A measurement that can't be read stays in its field,** and its book gets no verdict and no printout until it's corrected or Escape drops it. It's saved with the book, and so is one that was still being typed when the page closed.
 - **A cradle that leaves a cover hanging can be marked as cut,** since it can be printed. It then keeps only the openings that it suits, which may be none.
-- **Card that's too thick for the spine** stops the whole design if anything is left to cut. The cut cradles stay listed.
+- **Card that's too thick for the spine** stops the whole design if it needs a new cradle. The cut cradles stay listed, and a replacement has its own card.
 - **If another tab changes a book while she's being asked about it,** she's asked again.
 - **A book's entry number** is the one that it got when it was added to this browser. One that's removed and then added from a file has a new number, so an earlier ZIP doesn't mark it.
 - **A cradle's shape is its book's five sizes and the opening that it's cut for.** A change to the title, the limit, the largest gap or the board doesn't stop a saved cradle from being marked, so long as it's still listed and still the same.
+- **A replacement for a cradle that can't be printed is left out,** since no such cradle may reach a cutter's file. That's one with no opening, or one that's wider than the present limit. Its request stays, and the rest of its book is still listed.
+- **Otherwise a replacement is listed with its book, or not at all.** It waits while a measurement is unfinished, or while another of the book's cradles is too wide or too large. If it's too large itself, so is the book.
+- **A replacement in a ZIP only ends the request that it was saved for.** One that's cancelled and made again is a new request, though that alone doesn't make two books differ. One that comes back from a file is the same request, if its book has the same entry number. If the original has been unmarked, the ZIP doesn't mark it again.
 - **While a side of the board can't be read,** there's no list to mark from, so Mark saved cradles as cut is off too.
 - **A piece is laid out by the rectangle round it,** rounded up to whole millimetres, so ribs don't nest in each other.
 - **Openings may be added before the leaves are counted,** and are checked against them afterwards.

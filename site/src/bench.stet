@@ -13,6 +13,9 @@ import ./rules/sheets { Paper }
 
 const saved_key = "exhibition"
 
+// Any program that reads JSON keeps a number of 15 digits exactly.
+const request_ids = 1_000_000_000_000_000
+
 live saved = storage.slot(saved_key, Exhibition.of_samples())
 live chosen_id = storage.slot("chosen book", 0, area: :tab)
 var wanted_opening: Opening? = none
@@ -80,6 +83,15 @@ pub fn finish_entry(measure: Measure) {
 }
 
 fn has_entry(measure: Measure) -> Bool { @current?.unfinished.has(measure) else false }
+
+pub fn cut_again(cradle: NamedCradle) {
+  id = Random.below(request_ids)
+  change(it => it.volume.cut_again(cradle, id))
+}
+
+pub fn cancel_replacement(cradle: NamedCradle) {
+  change(it => it.volume.cancel_replacement(cradle))
+}
 
 pub action unmark(id: Int, cradle: NamedCradle) {
   skip if running

@@ -26,6 +26,16 @@ pub fn open_octavo(openings: [Opening], limit: Angle = 120) -> BrowserTab {
   open_with(octavo_at(openings, limit: limit))
 }
 
+pub const cut_again = "Cut again: Cradle A"
+pub const cancel_replacement = "Cancel replacement: Cradle A"
+
+// The octavo's Cradle A is cut, at 120°, and she has asked for another.
+pub fn open_spoiled() -> BrowserTab {
+  tab = open_octavo([100])
+  for step in ["Mark as cut", cut_again] { tab.click(step) }
+  tab
+}
+
 pub fn open_with(exhibit: Exhibit) -> BrowserTab { open_with_all([exhibit]) }
 
 pub fn open_with_all(exhibits: [Exhibit]) -> BrowserTab {

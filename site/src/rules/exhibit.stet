@@ -223,6 +223,7 @@ pub fn Exhibit.can_mark(self, design: Design) -> Bool {
 // Marks all of the uncut cradles as they stand, or none if any of them can't be printed.
 pub fn Exhibit.mark_as_cut(edit self) {
   claim @id == old @id and identical(@volume.book(), old @volume.book())
+  claim identical(@volume.requests, old @volume.requests)
   claim every cradle in @volume.cut {
     (old @volume.cut).has(cradle)
       or ((old self).outcome() is :designed(found)

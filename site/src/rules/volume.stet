@@ -7,6 +7,10 @@ import ./cradle { Card, Cradle, Letter, NamedCradle, thickest_card }
 // The rest of its shape comes from the book's sizes.
 pub data CutCradle { letter: Letter, angle: Angle, cut_for: Opening, card: Card }
 
+// She wants a replacement for `cradle`. The `id` tells it from any other time that she asked, here
+// or in a browser that a file came from.
+pub data Request { cradle: CutCradle, id: Int }
+
 pub type Volume {
   pub readonly height: Height?,
   pub readonly width: Width?,
@@ -15,8 +19,9 @@ pub type Volume {
   pub readonly leaves: Leaves?,
   pub readonly limit: Angle?,
   pub readonly cut: List<CutCradle> = [],
+  pub readonly requests: List<Request> = [],
 }
-  // These three read the fields directly, so that they're also tested as a saved book is read.
+  // These five read the fields directly, so that they're also tested as a saved book is read.
   claim every i in 1..@cut.size { @cut[i - 1].letter < @cut[i].letter }
   claim @cut.is_empty() or (@height is not none and @width is not none and @limit is not none)
   claim every cradle in @cut {
@@ -25,6 +30,12 @@ pub type Volume {
       and @leaves is some(leaves)
       and cradle.cut_for <= leaves
       and cradle.card <= (block + 2.0 * cover) / 2.0
+  }
+  // allow(slow-guard): a book has only a few cradles.
+  claim every request in @requests { @cut.has(request.cradle) }
+  // allow(slow-guard): and each has at most one request.
+  claim every j in 0..@requests.size {
+    every i in 0..j { @requests[i].cradle != @requests[j].cradle }
   }
   // A cut cradle never changes, and neither do the sizes that give it its shape.
   claim every method except [unmark] {
@@ -119,7 +130,7 @@ pub fn Volume.mark(edit self, cradle: NamedCradle) {
     cradle.card <= thickest_card(cradle.shape.book)
   claim @cut.has(CutCradle(cradle))
   claim every it in @cut { it == CutCradle(cradle) or (old @cut).has(it) }
-  claim identical(@book(), old @book())
+  claim identical(@book(), old @book()) and identical(@requests, old @requests)
 
   @cut.insert(@cut.find_where(it => it.letter > cradle.letter) else @cut.size, CutCradle(cradle))
 }
@@ -127,6 +138,39 @@ pub fn Volume.mark(edit self, cradle: NamedCradle) {
 // Another tab may have given its letter to a different cradle, which stays.
 pub fn Volume.unmark(edit self, cradle: NamedCradle) {
   claim @cut == (old @cut).filter(it => it != CutCradle(cradle))
+  claim @requests == (old @requests).filter(it => it.cradle != CutCradle(cradle))
 
+  @cancel_replacement(cradle)
   @cut.retain(it => it != CutCradle(cradle))
+}
+
+pub fn Volume.wants_again(self, cradle: NamedCradle) -> Bool {
+  @requests.any(it => it.cradle == CutCradle(cradle))
+}
+
+pub spec fn Volume.differs_only_in_requests(self, other: Volume) -> Bool {
+  identical(
+    (@height, @width, @block, @cover, @leaves, @limit, @cut),
+    (other.height, other.width, other.block, other.cover, other.leaves, other.limit, other.cut),
+  )
+}
+
+// Another tab may have unmarked it, or asked already.
+pub fn Volume.cut_again(edit self, cradle: NamedCradle, id: Int) {
+  claim @differs_only_in_requests(old self)
+  claim @wants_again(cradle) == @cut.has(CutCradle(cradle))
+  claim every request in old @requests { @requests.has(request) }
+  claim every request in @requests {
+    (old @requests).has(request) or request == Request { cradle: CutCradle(cradle), id }
+  }
+
+  if @wants_again(cradle) or not @cut.has(CutCradle(cradle)) { return }
+  @requests.push(Request { cradle: CutCradle(cradle), id })
+}
+
+pub fn Volume.cancel_replacement(edit self, cradle: NamedCradle) {
+  claim @differs_only_in_requests(old self)
+  claim identical(@requests, (old @requests).filter(it => it.cradle != CutCradle(cradle)))
+
+  @requests.retain(it => it.cradle != CutCradle(cradle))
 }

@@ -27,7 +27,9 @@ pub view CradleList(exhibit: Exhibit, design: read Design?) {
       }
     </ul>
     if design is some(found) {
-      if found.proposal is none { <span class="muted">"Nothing is left to cut."</span> }
+      if found.proposal is none and exhibit.volume.requests.is_empty() {
+        <span class="muted">"Nothing is left to cut."</span>
+      }
       <button class="small" disabled={not exhibit.can_mark(found)} on.click={mark()}>
         <Icon name={icons.scissors}/>"Mark as cut"
       </button>
@@ -37,6 +39,7 @@ pub view CradleList(exhibit: Exhibit, design: read Design?) {
 
 view Entry(exhibit: Exhibit, cradle: NamedCradle, openings: Int?) {
   state = if cradle.is_cut { "cut" } else { "still to cut" }
+  is_wanted = exhibit.volume.wants_again(cradle)
 
   <li class.made={cradle.is_cut}>
     <div class="about">
@@ -50,15 +53,29 @@ view Entry(exhibit: Exhibit, cradle: NamedCradle, openings: Int?) {
         if openings == 0 { " It has no opening, and can’t be printed." }
         " {reach_of(exhibit, cradle)}"
       }
+      if is_wanted { <strong class="wanted">" A replacement is wanted."</strong> }
     </div>
     if cradle.is_cut {
-      <button
-        class="ghost small"
-        aria-label="Unmark {cradle.name()}"
-        on.click={bench.unmark(exhibit.id, cradle)}
-      >
-        "Unmark"
-      </button>
+      label = if is_wanted { "Cancel replacement" } else { "Cut again" }
+      <div class="actions">
+        // It's one button, so that it keeps the focus.
+        <button
+          class="ghost small"
+          aria-label="{label}: {cradle.name()}"
+          on.click={
+            if is_wanted { bench.cancel_replacement(cradle) } else { bench.cut_again(cradle) }
+          }
+        >
+          {label}
+        </button>
+        <button
+          class="ghost small"
+          aria-label="Unmark {cradle.name()}"
+          on.click={bench.unmark(exhibit.id, cradle)}
+        >
+          "Unmark"
+        </button>
+      </div>
     }
   </li>
 }

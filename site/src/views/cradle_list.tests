@@ -1,6 +1,6 @@
 import test_tabs { BrowserTab, css, open_tab, role }
 import ../rules/book { Opening }
-import ../steps { choose_file, enter, open_octavo }
+import ../steps { cancel_replacement, choose_file, cut_again, enter, open_octavo, open_spoiled }
 
 with test_tabs
 
@@ -164,4 +164,64 @@ test "a cut cradle's range isn't given by an old limit while the new one is refu
     == ["Cradle A is cut, at 120° in 2 mm card. Cradle A suits only pp. 200–201."]
   enter(tab, "Widest angle", "92.5")
   expect cradles_in(tab) == ["Cradle A is cut, at 120° in 2 mm card."]
+}
+
+const a_is_cut = "Cradle A is cut, at 120° in 2 mm card."
+const a_is_wanted = a_is_cut + " A replacement is wanted."
+
+test "asking for a replacement, or cancelling it, changes neither the verdict nor what's printed" {
+  set_time_limit(120s)
+  tab = open_and_cut([100])
+  tab.click("Print Cradle A")
+  printed = tab.texts(css("dialog :is(.purpose, .sheet text)"))
+  tab.click("Cancel")
+
+  for (button, about) in [(cut_again, a_is_wanted), (cancel_replacement, a_is_cut)] {
+    tab.click(button)
+    expect cradles_in(tab) == [about] and tab.count(css("[readonly]")) == 5
+    expect tab.is_focused(css(".made .actions :first-child"))
+    expect tab.is_visible("One cradle will last the show") and tab.is_disabled("Mark as cut")
+    expect tab.is_visible("Nothing is left to cut.") == (about == a_is_cut)
+    tab.click("Print Cradle A")
+    expect tab.texts(css("dialog :is(.purpose, .sheet text)")) == printed
+    tab.click("Cancel")
+  }
+}
+
+test "a request outlasts a reload and the book's own Mark as cut, and shows in another tab" {
+  set_time_limit(120s)
+  tab = open_spoiled()
+  tab.reload()
+  enter(tab, "Openings to add", "236-237")
+  expect not tab.is_visible("Cut again: Cradle B")
+  tab.click("Mark as cut")
+  other = open_tab("/")
+  expect cradles_in(other) == [a_is_wanted, "Cradle B is cut, at 120° in 2 mm card."]
+
+  for step in ["Cut again: Cradle B", cancel_replacement] { other.click(step) }
+  expect cradles_in(tab)
+    == [a_is_cut, "Cradle B is cut, at 120° in 2 mm card. A replacement is wanted."]
+  expect holders_in(tab) == ["A", "B"]
+}
+
+test "unmarking a cradle drops its request" {
+  set_time_limit(120s)
+  tab = open_spoiled()
+  for step in ["Unmark Cradle A", "Cancel"] { tab.click(step) }
+  expect cradles_in(tab) == [a_is_wanted]
+
+  for step in ["Unmark Cradle A", "Unmark it", "Mark as cut"] { tab.click(step) }
+  expect cradles_in(tab) == [a_is_cut] and tab.is_visible("Nothing is left to cut.")
+  tab.click("Cutting list")
+  expect tab.texts(css(".left-out li")) == ["Entry 1: Octavo Nothing is left to cut."]
+}
+
+test "a cut cradle's buttons fit a phone" {
+  set_time_limit(120s)
+  tab = open_spoiled()
+  enter(tab, "Widest angle", "110")
+  tab.resize(360, 800)
+  expect not tab.overflows_horizontally(css("html"))
+    and not tab.overflows_horizontally(css(".made"))
+  for step in [cancel_replacement, cut_again] { tab.click(step) }
 }

@@ -43,6 +43,11 @@ def octavo(entry=1, **changes):
     return {"id": entry, "title": "Octavo", "book": BOOK, "openings": [100], "card": 2, **changes}
 
 
+def spoiled(**changes):
+    cradle = {"letter": 0, "angle": 120, "cut_for": 100, "card": 2}
+    return octavo(book={**BOOK, "cut": [cradle], "requests": [{"cradle": cradle, "id": 1}]}, **changes)
+
+
 def show(exhibits, board):
     tab.show({"exhibits": exhibits, "next_id": 1000})
     tab.click("Cutting list")
@@ -158,6 +163,21 @@ class Files(unittest.TestCase):
         pieces = largest_first(boards_in(save([octavo(book={**BOOK, "cut": cut}, openings=[100, 118])])))
         self.assertEqual([piece.tags() for piece in pieces], [["Entry 1 · Cradle B"]] * 4)
         self.assert_lengths(pieces[0].size, [564.8, 200])
+
+    def test_a_replacement_has_the_pieces_and_labels_of_the_original(self):
+        boards = boards_in(save([spoiled()]))
+        self.assertEqual(list(boards), ["2mm-board-1.svg"])
+        pieces = largest_first(boards)
+        sizes = [side for piece in pieces for side in piece.size]
+        self.assert_lengths(sizes, [558.5, 200, 323.8, 97.3, 323.8, 97.3, 315.8, 200])
+        self.assertEqual([piece.tags() for piece in pieces], [["Entry 1 · Cradle A"]] * 4)
+
+        boards = boards_in(save([spoiled(card=1, openings=[100, 118])]))
+        self.assertEqual(list(boards), ["1mm-board-1.svg", "2mm-board-1.svg"])
+        self.assert_lengths(max(it.size for it in boards["2mm-board-1.svg"].pieces), [558.5, 200])
+
+        middle, *_, wall, other_wall = largest_first(boards_in(save([spoiled()], (578, 400))))
+        self.assert_lengths(middle.size + wall.size + other_wall.size, [350, 200] + [200, 104.3] * 2)
 
     def test_thirty_octavos_share_boards_that_match_their_drawings(self):
         exhibits = [octavo(entry) for entry in range(1, 31)]

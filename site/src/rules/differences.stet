@@ -23,6 +23,7 @@ fn facts(exhibit: Exhibit) -> List<(Text, Text)> {
   var all: List<(Text, Text)> = [
     entry(exhibit, :limit),
     ("Cut cradles", or_none(cradles.join("; "))),
+    ("Replacement wanted", or_none(exhibit.volume.spoiled().map(it => it.name()).join(", "))),
   ]
   for measure in Measure.all {
     if measure != :limit { all.push(entry(exhibit, measure)) }

@@ -38,3 +38,14 @@ test "a difference in any one part is shown, and only if there is one" (other: E
   )
   expect rows(theirs).is_empty() == (theirs == plain)
 }
+
+test "each cradle that a replacement is wanted for is named" {
+  var mine = Exhibit { ..plain, openings: [20, 100, 180], has_one_cradle: false }
+  mine.mark_as_cut()
+  var theirs = copy mine
+  cradles = mine.volume.cut_cradles()
+  mine.volume.cut_again(cradles[1], 1)
+  for at in [2, 0] { theirs.volume.cut_again(cradles[at], at) }
+  expect differences(mine, theirs)
+    == [Difference { label: "Replacement wanted", mine: "Cradle B", theirs: "Cradle A, Cradle C" }]
+}

@@ -61,7 +61,7 @@ pub fn Exhibition.arrivals(self, incoming: [Exhibit]) -> List<Arrival> {
     // A file that was edited by hand may list an opening twice.
     var tidy = Exhibit { ..exhibit, openings: [] }
     tidy.add_openings(exhibit.openings)
-    if unmatched.find_where(it => Exhibit { ..it, id: tidy.id } == tidy) is some(position) {
+    if unmatched.find_where(it => are_alike(it, tidy)) is some(position) {
       _ = unmatched.remove(position)
     } else {
       differing.push(tidy)
@@ -84,6 +84,11 @@ pub fn Exhibition.arrivals(self, incoming: [Exhibit]) -> List<Arrival> {
   }
 
   found
+}
+
+fn are_alike(mine: Exhibit, theirs: Exhibit) -> Bool {
+  mine.volume.is_like(theirs.volume)
+    and Exhibit { ..mine, id: theirs.id, volume: theirs.volume } == theirs
 }
 
 pub fn Exhibition.questions(self, incoming: [Exhibit]) -> List<Question> {

@@ -88,3 +88,21 @@ test "books pair off as the owner's rule says, and each pair ends as she chose" 
 
   expect after.take_in(file, answers) is not none and after == expected
 }
+
+// The Micrographia has two cradles. Each request is a letter and an id.
+fn asking_for(requests: [(Int, Int)]) -> Exhibit {
+  var exhibit = samples[2]
+  exhibit.mark_as_cut()
+  for (letter, id) in requests {
+    exhibit.volume.cut_again(exhibit.volume.cut_cradles()[letter], id)
+  }
+
+  exhibit
+}
+
+test "books differ in which replacements are wanted, and not in when she asked" {
+  hers = Exhibition { exhibits: [asking_for([(0, 1), (1, 2)])], next_id: 9 }
+  expect hers.arrivals([asking_for([(1, 3), (0, 4)])]).is_empty()
+  expect hers.questions([asking_for([(each(0, 1), 1)])]).size == 1
+  expect hers.questions([asking_for([])]).size == 1
+}

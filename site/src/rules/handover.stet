@@ -3,6 +3,7 @@ import json { Json }
 import ./board { Board }
 import ./book { Book }
 import ./exhibit { Exhibit }
+import ./kit { Kit }
 import ./listing { Listing, standing }
 import ./volume { CutCradle }
 
@@ -14,16 +15,19 @@ pub data Handover is Json { books: List<SavedBook> = [] }
 
 pub fn Handover.new(listings: [Listing]) -> Handover {
   books = listings.filter_map(listing => {
-    cradles = listing.kits().map(kit => kit.job.cradle)
     SavedBook {
       entry: listing.entry,
       title: listing.title,
-      book: (try cradles.first()).shape.book,
-      cradles: cradles.map(it => CutCradle(it)),
+      book: (try listing.kits().first()).job.cradle.shape.book,
+      cradles: uncut_in(listing.kits()),
     }
   })
 
   Handover { books }
+}
+
+fn uncut_in(kits: [Kit]) -> List<CutCradle> {
+  kits.filter(kit => not kit.job.cradle.is_cut).map(kit => CutCradle(kit.job.cradle))
 }
 
 fn SavedBook.has_sizes_of(self, exhibit: Exhibit) -> Bool {
@@ -42,11 +46,7 @@ fn SavedBook.progress(self, exhibit: Exhibit, board: Board?) -> Progress {
   has_sizes = @has_sizes_of(exhibit)
   if has_sizes and @cradles.all(it => exhibit.volume.cut.has(it)) { return :already_cut }
   :listed(kits) = standing(exhibit, board else return :unlisted) else return :unlisted
-  if has_sizes and kits.map(kit => CutCradle(kit.job.cradle)) == @cradles {
-    :ready
-  } else {
-    :changed
-  }
+  if has_sizes and uncut_in(kits) == @cradles { :ready } else { :changed }
 }
 
 // `title` is the book's present one, unless it has gone.
@@ -58,7 +58,7 @@ pub fn Handover.mark(self, edit exhibits: List<Exhibit>, board: Board?) -> List<
   claim exhibits.size == (old exhibits).size
   claim every i, before in old exhibits { @only_marks_what_was_saved(before, exhibits[i]) }
 
-  // A book is left alone unless it's listed, with exactly the cradles that were saved.
+  // A book is left alone unless it's listed, with exactly the uncut cradles that were saved.
   claim every i, before in old exhibits {
     identical(exhibits[i], before) or @matches(before, board)
   }
@@ -88,7 +88,9 @@ spec fn Handover.only_marks_what_was_saved(self, before: Exhibit, after: Exhibit
 
 spec fn Handover.matches(self, exhibit: Exhibit, board: Board?) -> Bool {
   board is some(given) and standing(exhibit, given) is :listed(kits) and any saved in @books {
-    saved.entry == exhibit.id and saved.cradles == kits.map(it => CutCradle(it.job.cradle))
+    saved.entry == exhibit.id
+      and saved.cradles
+        == kits.filter(it => not it.job.cradle.is_cut).map(it => CutCradle(it.job.cradle))
   }
 }
 

@@ -5,6 +5,7 @@ import ./exhibit { Exhibit }
 import ./kit { Kit }
 import ./print_job { PrintJob, approve }
 import ./schedule { Schedule }
+import ./volume { Volume }
 
 pub type Reason =
   | not_designed
@@ -14,27 +15,43 @@ pub type Reason =
   | nothing_to_cut
   | too_large(needs: Board)
 
-// A book that's listed has a kit for each of its uncut cradles.
+// A book that's listed has a kit for each of its uncut cradles and its replacements. A
+// replacement's is made from the original, so its cradle `is_cut`.
 pub type Standing = listed(List<Kit>) | left_out(Reason)
 
 pub fn standing(exhibit: Exhibit, board: Board) -> Standing {
-  // Its uncut cradles are listed all together, and only if they'll last and every piece fits.
+  // Its cradles are listed all together, and only if they'll last and every piece fits.
   claim if result is :listed(kits) {
     exhibit.unfinished.is_empty()
       and exhibit.outcome() is :designed(design)
       and design.verdict() is :one_lasts | :several_last
       and not kits.is_empty()
-      and identical(kits.map(it => it.job.cradle), design.schedule.uncut())
+      and identical(kits.map(it => it.job.cradle), to_cut(exhibit.volume, design.schedule))
       and every kit in kits { kit.cutouts.all(it => board.takes(it.extent)) }
   }
 
-  // Nothing is listed that's cut already, or that's for any but the book's present sizes and limit.
+  // Nothing is listed that's cut already, unless she asked, or that's for any but the book's
+  // present sizes and limit.
   claim if result is :listed(kits) {
     every kit in kits {
-      not kit.job.cradle.is_cut
+      (not kit.job.cradle.is_cut or exhibit.volume.wants_again(kit.job.cradle))
         and exhibit.volume.limit is some(limit)
         and kit.job.cradle.shape.angle <= limit
         and exhibit.volume.has_numbers_of(kit.job.cradle.shape.book)
+    }
+  }
+
+  // Whatever is listed under a cut cradle's letter is a replacement, with its shape and card.
+  claim if result is :listed(kits) {
+    every kit in kits {
+      every cut in exhibit.volume.cut {
+        if kit.job.cradle.letter == cut.letter {
+          kit.job.cradle.is_cut
+            and kit.job.cradle.shape.angle == cut.angle
+            and kit.job.cradle.shape.cut_for == cut.cut_for
+            and kit.cutouts.all(it => it.card == cut.card)
+        }
+      }
     }
   }
 
@@ -43,7 +60,7 @@ pub fn standing(exhibit: Exhibit, board: Board) -> Standing {
     == (exhibit.unfinished.is_empty()
       and exhibit.outcome() is :designed(design)
       and design.verdict() is :one_lasts | :several_last
-      and not design.schedule.uncut().is_empty())
+      and not to_cut(exhibit.volume, design.schedule).is_empty())
 
   if not exhibit.unfinished.is_empty() { return :left_out(:unfinished) }
   :designed(design) = exhibit.outcome() else return :left_out(:not_designed)
@@ -53,12 +70,34 @@ pub fn standing(exhibit: Exhibit, board: Board) -> Standing {
     :one_lasts | :several_last => {}
   }
 
-  jobs = design.schedule.uncut().map(it => job_for(it, design.schedule))
+  jobs = to_cut(exhibit.volume, design.schedule).map(it => job_for(it, design.schedule))
   if jobs.is_empty() { return :left_out(:nothing_to_cut) }
   kits = jobs.map(job => Kit.for_board(exhibit.id, job, board))
   if kits.all(kit => kit.cutouts.all(it => board.takes(it.extent))) { return :listed(kits) }
   smallest = jobs.flat_map(job => Kit(exhibit.id, job, true).cutouts.map(it => it.extent))
   :left_out(:too_large(smallest_board(smallest)))
+}
+
+// A cut cradle with no opening can't be printed, so it can't be cut again either.
+fn to_cut(volume: Volume, schedule: Schedule) -> List<NamedCradle> {
+  claim every j in 0..result.size {
+    every i in 0..j { result[i].letter < result[j].letter }
+  }
+
+  claim every cradle in result {
+    any it in schedule.cradles { identical(it, cradle) }
+  }
+
+  claim every cradle in schedule.cradles {
+    (any it in result { identical(it, cradle) })
+      == (not cradle.is_cut
+        or (volume.wants_again(cradle)
+          and any booking in schedule.bookings { booking.cradle.letter == cradle.letter }))
+  }
+
+  schedule.cradles
+    .filter(it => not it.is_cut or (volume.wants_again(it) and schedule.uses(it)))
+    .sorted_by(it => it.letter)
 }
 
 // It passes the same gate as a cradle that's printed.
@@ -67,17 +106,27 @@ fn job_for(cradle: NamedCradle, schedule: Schedule) -> PrintJob {
   claim identical(result.cradle, cradle)
 
   at = schedule.bookings.find_where(it => it.cradle.letter == cradle.letter)
-  job = approve(schedule, at else panic("a new cradle is made for an opening"))
+  job = approve(schedule, at else panic("a cradle to cut has an opening"))
   job else panic("a cradle that lasts is within its limit")
 }
 
 // `entry` is the book's id.
-pub data Listing { key entry: Int, title: Text, standing: Standing }
+pub data Listing { key entry: Int, title: Text, standing: Standing, volume: Volume }
 
 pub fn Listing.new(exhibit: Exhibit, board: Board) -> Listing {
-  Listing { entry: exhibit.id, title: exhibit.name(), standing: standing(exhibit, board) }
+  Listing {
+    entry: exhibit.id,
+    title: exhibit.name(),
+    standing: standing(exhibit, board),
+    volume: exhibit.volume,
+  }
 }
 
 pub fn Listing.kits(self) -> [Kit] {
   if @standing is :listed(kits) { kits } else { [] }
+}
+
+// The cradles whose replacements are wanted, but aren't listed.
+pub fn Listing.passed_over(self) -> List<NamedCradle> {
+  @volume.spoiled().filter(cradle => @kits().all(it => it.job.cradle.letter != cradle.letter))
 }

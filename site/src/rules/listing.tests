@@ -1,5 +1,6 @@
 import ./board { BoardSide }
-import ./book { Book, Opening }
+import ./book { Angle, Book, Opening }
+import ./cradle { Card }
 import ./fixtures { Sample, octavo, within }
 import ./volume { Volume, unmeasured }
 
@@ -70,4 +71,52 @@ test "a book is listed on just those boards that are as large as the one that it
     expected: Reason? = if is_enough { none } else { Reason.too_large(needs) }
     expect reason_for(exhibit, board) == expected
   }
+}
+
+fn spoiled(take exhibit: Exhibit) -> Exhibit {
+  exhibit.mark_as_cut()
+  for id, cradle in exhibit.volume.cut_cradles() { exhibit.volume.cut_again(cradle, id) }
+  exhibit
+}
+
+test "a replacement comes after a new cradle with an earlier letter" {
+  var exhibit = spoiled(Exhibit { ..plain, openings: [20, 100], has_one_cradle: false })
+  exhibit.volume.unmark(exhibit.volume.cut_cradles()[0])
+  expect Listing(exhibit, usual).kits().map(it => (it.job.cradle.name(), it.job.cradle.is_cut))
+    == [("Cradle A", false), ("Cradle B", true)]
+}
+
+test "a replacement waits with a book that's left out" {
+  (exhibit, reason) = each(
+    (
+      Exhibit { ..spoiled(plain), unfinished: Map.of([0], _ => (:limit, "92.5")) },
+      Reason.unfinished,
+    ),
+    (Exhibit { ..spoiled(plain), openings: [100, 20], angle: 121 }, Reason.too_wide),
+    (Exhibit { ..spoiled(plain), openings: [] }, Reason.not_designed),
+  )
+  expect reason_for(exhibit, usual) == reason
+  expect Listing(exhibit, usual).passed_over() == exhibit.volume.cut_cradles()
+}
+
+test "replacements have the very pieces and labels of the originals, whatever Card and angle say" (
+  sample: Sample,
+  other: Opening,
+  sides: (BoardSide, BoardSide),
+  card: Card,
+  angle: Angle?,
+) {
+  first = Exhibit {
+    ..plain,
+    volume: Volume(sample.book),
+    openings: [sample.cradle().cut_for, within(sample.book, other)],
+    card: sample.card(),
+    has_one_cradle: false,
+  }
+
+  board = each(Board(sides.0, sides.1), Board(3000, 3000))
+  again = Exhibit { ..spoiled(first), card, angle }
+  expect Listing(again, board).kits().map(it => it.cutouts)
+    == Listing(first, board).kits().map(it => it.cutouts)
+  expect reason_for(again, board) == reason_for(first, board)
 }

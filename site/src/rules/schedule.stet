@@ -156,7 +156,11 @@ pub fn Schedule.in_use(self) -> List<NamedCradle> {
     any cradle in result { identical(booking.cradle, cradle) }
   }
 
-  @cradles.filter(cradle => @bookings.any(it => it.cradle.letter == cradle.letter))
+  @cradles.filter(cradle => @uses(cradle))
+}
+
+pub fn Schedule.uses(self, cradle: NamedCradle) -> Bool {
+  @bookings.any(it => it.cradle.letter == cradle.letter)
 }
 
 pub fn Schedule.support(self, booking: Booking) -> Support {

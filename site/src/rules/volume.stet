@@ -148,6 +148,15 @@ pub fn Volume.wants_again(self, cradle: NamedCradle) -> Bool {
   @requests.any(it => it.cradle == CutCradle(cradle))
 }
 
+// The cut cradles that she wants another of.
+pub fn Volume.spoiled(self) -> List<NamedCradle> { @cut_cradles().filter(it => @wants_again(it)) }
+
+// It makes no difference when she asked for a replacement, or in what order.
+pub fn Volume.is_like(self, other: Volume) -> Bool {
+  Volume { ..self, requests: [] } == Volume { ..other, requests: [] }
+    and @spoiled() == other.spoiled()
+}
+
 pub spec fn Volume.differs_only_in_requests(self, other: Volume) -> Bool {
   identical(
     (@height, @width, @block, @cover, @leaves, @limit, @cut),

@@ -4,8 +4,8 @@ import ../rules/cutting_list { Batch, CuttingList }
 import ../rules/plot { Plot }
 import ../rules/zip { Member }
 import ./cutting_words {
-  batch_line, board_size, entry_name, hinge_advice, kit_line, order_line, parted_lines, reason_line,
-  totals,
+  batch_line, board_size, entry_name, hinge_advice, kit_line, left_out_lines, order_line,
+  parted_lines, totals,
 }
 import ./layers { Layer, placement }
 
@@ -42,10 +42,9 @@ fn as_text(list: CuttingList) -> Text {
   lines += ["", totals(list.books)]
   for book in list.books {
     name = "  {entry_name(book.entry, book.title)}"
-    match book.standing {
-      :listed(kits) => lines += [name] + kits.map(it => "    {kit_line(it)}")
-      :left_out(reason) => left_out += [name, "    {reason_line(reason)}"]
-    }
+    if book.standing is :listed(kits) { lines += [name] + kits.map(it => "    {kit_line(it)}") }
+    reasons = left_out_lines(book)
+    if not reasons.is_empty() { left_out += [name] + reasons.map(it => "    {it}") }
   }
 
   parted = parted_lines(list.books).map(it => "  {it}")

@@ -45,3 +45,24 @@ test "the list's text has the boards, each number's title, the parted strips and
     """
   expect not files[1..].any(it => it.content.contains("Entry 4"))
 }
+
+test "the text calls a replacement that, and names one that's left out" {
+  var exhibit = octavo_at([20, 100])
+  exhibit.has_one_cradle = false
+  exhibit.mark_as_cut()
+  for id, cradle in exhibit.volume.cut_cradles() { exhibit.volume.cut_again(cradle, id) }
+  exhibit.openings = [100]
+
+  files = files_for(CuttingList([exhibit], Board(1016, 813)))
+  expect files[0].content.ends_with("""
+    1 cradle in 4 pieces
+      Entry 1: Octavo
+        Replacement for Cradle B, at 120° in 2 mm card, has 4 pieces.
+
+    Left out
+      Entry 1: Octavo
+        The replacement for Cradle A is left out, since that cradle has no opening and can’t be printed.
+
+    """)
+  expect files.size == 2 and not files[1].content.contains("Cradle A")
+}

@@ -9,7 +9,7 @@ import ../rules/handover { Finding }
 import ../rules/listing { Listing }
 import ./boards { Boards }
 import ./cutting_words {
-  entry_name, hinge_advice, kit_line, order_line, parted_lines, reason_line, totals,
+  entry_name, hinge_advice, kit_line, left_out_lines, order_line, parted_lines, totals,
 }
 
 pub view CuttingDialog(on.close) {
@@ -118,6 +118,7 @@ fn warning(finding: Finding) -> Text? {
 
 view Books(listings: [Listing]) {
   live parted = parted_lines(listings)
+  live left_out = listings.filter(it => not left_out_lines(it).is_empty())
 
   <section class="listed">
     <h3 class="eyebrow" role="status">{totals(listings)}</h3>
@@ -130,15 +131,16 @@ view Books(listings: [Listing]) {
       }
     </ul>
   </section>
-  if listings.any(it => it.standing is :left_out(_)) {
+  if not @left_out.is_empty() {
     <section class="left-out">
       <h3 class="eyebrow">"Left out"</h3>
       <ul class="books">
-        for book in listings {
-          :left_out(reason) = book.standing else continue
+        for book in @left_out {
+          is_finished =
+            book.standing is :left_out(:nothing_to_cut) and book.passed_over().is_empty()
           <li>
             <strong>{entry_name(book.entry, book.title)}</strong>
-            <small class.finished={reason == :nothing_to_cut}>{reason_line(reason)}</small>
+            for line in left_out_lines(book) { <small class.finished={is_finished}>{line}</small> }
           </li>
         }
       </ul>

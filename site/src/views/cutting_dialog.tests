@@ -1,5 +1,5 @@
 import test_tabs { BrowserTab, css, open_tab, role }
-import ../steps { enter, open_octavo, open_with_all }
+import ../steps { cancel_replacement, enter, open_octavo, open_spoiled, open_with_all }
 
 with test_tabs
 
@@ -120,7 +120,7 @@ test "the list follows a change in another tab" {
   expect tab.is_visible(no_list) and not tab.is_visible(css(".listed"))
 }
 
-test "a cut cradle is never listed" {
+test "a cut cradle isn't listed if she hasn't asked for another" {
   set_time_limit(120s)
   tab = open_octavo([100])
   for step in ["Mark as cut", "Cutting list"] { tab.click(step) }
@@ -148,4 +148,69 @@ test "each board is drawn, and the list fits a phone" {
   tab.resize(360, 800)
   expect not tab.overflows_horizontally(css("dialog"))
   expect tab.bounding_box(css("dialog")).width <= 360.0
+}
+
+const replacement = "Replacement for Cradle A, at 120° in 2 mm card, has 4 pieces."
+
+fn listed_in(tab: BrowserTab) -> List<Text> { tab.texts(css(".listed small")) }
+
+test "a replacement is listed until she cancels it" {
+  set_time_limit(120s)
+  tab = open_spoiled()
+  enter(tab, "Cradle angle", each("100", "130"))
+  tab.click("Cutting list")
+  expect listed_in(tab) == [replacement] and totals_in(tab) == "1 cradle in 4 pieces"
+  expect tab.texts(css(".order")) == ["Boards needed: 1 of 2 mm."] and left_out_in(tab).is_empty()
+
+  for step in ["Close", cancel_replacement, "Cutting list"] { tab.click(step) }
+  expect left_out_in(tab) == ["Entry 1: Octavo Nothing is left to cut."] and tab.is_disabled(save)
+}
+
+test "a replacement keeps its card beside a new cradle, and outlasts the book's own Mark as cut" {
+  set_time_limit(120s)
+  tab = open_spoiled()
+  enter(tab, "Card", "1")
+  enter(tab, "Openings to add", "236-237")
+  tab.click("Cutting list")
+  expect listed_in(tab) == [replacement, "Cradle B, at 120° in 1 mm card, has 4 pieces."]
+  expect totals_in(tab) == "2 cradles in 8 pieces"
+  expect tab.texts(css(".order")) == ["Boards needed: 1 of 1 mm and 1 of 2 mm."]
+
+  for step in ["Close", "Mark as cut", "Cutting list"] { tab.click(step) }
+  expect listed_in(tab) == [replacement]
+}
+
+test "a smaller board parts a replacement's strip, and then won't do" {
+  set_time_limit(120s)
+  tab = open_spoiled()
+  tab.click("Cutting list")
+  set_board(tab, "578", "400")
+  expect listed_in(tab) == [replacement.replace("4 pieces", "6 pieces")]
+  expect tab.texts(css(".parted li")) == ["Entry 1: Octavo, Cradle A"]
+
+  set_board(tab, "369", "220")
+  expect tab.texts(css(".left-out small")) == [
+    "Too large for this board. It needs 370 × 220 mm.",
+    "The replacement for Cradle A is left out with its book.",
+  ]
+}
+
+test "a replacement that can't be printed is named, and its book's other cradle is still listed" {
+  set_time_limit(120s)
+  tab = open_spoiled()
+  enter(tab, "Widest angle", "110")
+  tab.click("Cutting list")
+  expect listed_in(tab) == ["Cradle B, at 110° in 2 mm card, has 4 pieces."]
+  expect left_out_in(tab) == [
+    "Entry 1: Octavo The replacement for Cradle A is left out, since it’s 120° and the limit is 110°.",
+  ]
+
+  tab.click("Close")
+  enter(tab, "Widest angle", "120")
+  enter(tab, "Openings to add", "236-237")
+  for step in ["Remove pp. 200–201", "Mark as cut", "Cutting list"] { tab.click(step) }
+  expect totals_in(tab) == "Nothing is listed"
+    and tab.texts(css(".left-out small")) == [
+      "The replacement for Cradle A is left out, since that cradle has no opening and can’t be printed.",
+    ]
 }

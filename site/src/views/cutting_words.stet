@@ -1,5 +1,6 @@
 // What the cutting list says, on the screen and in its file.
 import ../rules/board { Board }
+import ../rules/cradle { NamedCradle }
 import ../rules/cutting_list { Batch }
 import ../rules/kit { Kit }
 import ../rules/listing { Listing, Reason }
@@ -20,7 +21,8 @@ pub fn totals(listings: [Listing]) -> Text {
 
 pub fn kit_line(kit: Kit) -> Text {
   cradle = kit.job.cradle
-  "{cradle.name()}, at {cradle.shape.angle}° in {cradle.card} mm card, has {kit.cutouts.size} pieces."
+  name = if cradle.is_cut { "Replacement for {cradle.name()}" } else { cradle.name() }
+  "{name}, at {cradle.shape.angle}° in {cradle.card} mm card, has {kit.cutouts.size} pieces."
 }
 
 pub const hinge_advice =
@@ -36,7 +38,27 @@ pub fn parted_lines(listings: [Listing]) -> List<Text> {
   })
 }
 
-pub fn reason_line(reason: Reason) -> Text {
+// Why the book is left out, if it is, and then why each of its replacements is.
+pub fn left_out_lines(book: Listing) -> List<Text> {
+  passed_over = book.passed_over()
+  match book.standing {
+    :left_out(:nothing_to_cut) if passed_over.is_empty() => [reason_line(:nothing_to_cut)]
+    :left_out(:nothing_to_cut) | :listed(_) => passed_over.map(
+      it => passed_over_line(it, ", since that cradle has no opening and can’t be printed")
+    )
+    :left_out(reason) =>
+      [reason_line(reason)] + passed_over.map(it => passed_over_line(it, " with its book"))
+  }
+}
+
+// One that's wider than the limit is left out for that, whatever else is wrong.
+fn passed_over_line(cradle: NamedCradle, why: Str) -> Text {
+  start = "The replacement for {cradle.name()} is left out"
+  if not cradle.is_unusable() { return "{start}{why}." }
+  "{start}, since it’s {cradle.shape.angle}° and the limit is {cradle.shape.book.limit}°."
+}
+
+fn reason_line(reason: Reason) -> Text {
   match reason {
     :not_designed => "Not designed yet."
     :unfinished => "{unfinished_headline}."

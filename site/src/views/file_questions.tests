@@ -1,7 +1,7 @@
 import json
 import test_tabs { BrowserTab, css, open_tab }
 import ../rules/exhibit { Exhibit }
-import ../steps { choose_file, enter, octavo_at, open_with_all }
+import ../steps { cancel_replacement, choose_file, enter, octavo_at, open_spoiled, open_with_all }
 
 with test_tabs
 
@@ -68,4 +68,18 @@ test "if another tab changes her book meanwhile, she's asked again" {
     "Cut cradles Cradle A, at 90° in 2 mm card, shaped for pp. 200–201 None",
   ]
   expect tab.count(css(".question :checked")) == 0 and tab.is_disabled("Confirm")
+}
+
+test "a request is saved in the file, and she chooses whether to take it back" {
+  set_time_limit(120s)
+  tab = open_spoiled()
+  for step in ["All books (1)", "Save to a file", "Close", cancel_replacement, "All books (1)"] {
+    tab.click(step)
+  }
+
+  choose_file(tab, tab.downloads()[0].text())
+  expect tab.texts(rows) == ["Replacement wanted None Cradle A"]
+  choice = each("Keep mine", "Take the file’s")
+  for step in [choice, "Confirm", "Close"] { tab.click(step) }
+  expect tab.has_text(css(".made"), "A replacement is wanted") == (choice == "Take the file’s")
 }

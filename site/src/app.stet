@@ -24,8 +24,9 @@ claim before Window.print() { approve returned some(_) }
 // A cut cradle is only unmarked once she has confirmed it.
 claim before Volume.unmark(_, _) { dialog.confirm returned true }
 
-// The cutting list marks nothing until she has confirmed it.
+// The cutting list marks nothing, and ends no request, until she has confirmed it.
 claim before Handover.mark(_, _, _) { dialog.confirm returned true }
+claim before Handover.end_requests(_, _) { dialog.confirm returned true }
 
 view Page() {
   <div on.keydown={commands.hear(event)}>

@@ -7,7 +7,7 @@ import ./rules/book { Opening }
 import ./rules/cradle { NamedCradle }
 import ./rules/exhibit { Design, Exhibit }
 import ./rules/exhibition { Answer, Exhibition, Question, Tally }
-import ./rules/handover { Finding, Handover }
+import ./rules/handover { Handover, Report }
 import ./rules/measure { Measure }
 import ./rules/sheets { Paper }
 
@@ -108,8 +108,11 @@ pub action unmark(id: Int, cradle: NamedCradle) {
 }
 
 // The books are compared as they're saved now, which may be newer than what this tab shows.
-pub fn mark_saved(handover: Handover, board: Board?) -> List<Finding> {
-  @saved.change(it => handover.mark(edit it.exhibits, board))
+pub fn mark_saved(handover: Handover, board: Board?) -> Report {
+  @saved.change(it => {
+    findings = handover.mark(edit it.exhibits, board)
+    Report { findings, ended: handover.end_requests(edit it.exhibits) }
+  })
 }
 
 pub fn choose(id: Int) { @chosen_id.set(id) }

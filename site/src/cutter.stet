@@ -6,7 +6,7 @@ import widgets/toasts
 import ./bench
 import ./rules/board { BoardEntry }
 import ./rules/cutting_list { CuttingList }
-import ./rules/handover { Finding, Handover }
+import ./rules/handover { Handover, Report }
 import ./rules/zip
 import ./views/cutter_files { files_for }
 
@@ -16,7 +16,7 @@ live saved_entry = storage.slot("board", BoardEntry {})
 live handover = storage.slot(handover_key, Handover {}, shows_notice: false)
 
 // What the latest marking found.
-pub var findings: List<Finding> = []
+pub var report: Report? = none
 
 pub live entry = @saved_entry.value
 pub live board = @entry.board()
@@ -39,7 +39,7 @@ pub fn save(list: CuttingList) {
   }
 }
 
-pub fn clear_findings() { @findings = [] }
+pub fn clear_findings() { @report = none }
 
 pub action mark_saved() {
   skip if running
@@ -56,14 +56,19 @@ pub action mark_saved() {
     }
 
     if @handover.value == asked {
-      @findings = bench.mark_saved(asked, @board)
+      @report = bench.mark_saved(asked, @board)
       return
     }
   }
 }
 
 fn question(asked: Handover) -> Text {
-  cradles = asked.books.sum(it => it.cradles.size).with_noun("cradle", "cradles")
-  "The last ZIP that you saved has {cradles}, for {asked.books.size.with_noun("book", "books")}. "
+  replacements = asked.books.sum(it => it.requests.size)
+  cradles = (asked.books.sum(it => it.cradles.size) + replacements).with_noun("cradle", "cradles")
+  books = asked.books.size.with_noun("book", "books")
+  detail = "The last ZIP that you saved has {cradles}, for {books}. "
     + "A book that has changed since then won’t be marked."
+  if replacements == 0 { return detail }
+  included = replacements.with_noun("replacement, whose request", "replacements, whose requests")
+  "{detail} The ZIP includes {included} will end even so. Any later request will stay."
 }

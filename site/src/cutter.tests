@@ -1,5 +1,8 @@
 import test_tabs { BrowserTab, css, open_tab }
-import ./steps { enter, octavo_at, open_octavo, open_with_all }
+import ./steps {
+  cancel_replacement, choose_file, cut_again, enter, octavo_at, open_octavo, open_spoiled,
+  open_with_all,
+}
 
 with test_tabs
 
@@ -94,4 +97,68 @@ test "if the browser can't remember a ZIP, the one before isn't taken for it" {
   tab.reload()
   tab.click("Cutting list")
   expect tab.is_disabled(mark_button)
+}
+
+const a_is_cut = "Cradle A is cut, at 120° in 2 mm card."
+const a_is_wanted = a_is_cut + " A replacement is wanted."
+const one_ended = "1 replacement is cut, and no longer wanted."
+
+fn report_in(tab: BrowserTab) -> List<Text> { tab.texts(css(".findings :is(p:not(.warned), li)")) }
+
+test "marking ends a request that was saved, and not one that she makes afterwards" {
+  set_time_limit(120s)
+  tab = open_spoiled()
+  press_all(tab, ["Cutting list", save_button])
+  tab.reload()
+  press_all(tab, ["Cutting list", mark_button])
+  expect tab.has_text(css("dialog.confirm"), "has 1 cradle, for 1 book.")
+  expect tab.has_text(css("dialog.confirm"), "includes 1 replacement, whose request will end")
+  tab.click("Cancel")
+  expect cradles_in(tab) == [a_is_wanted]
+
+  press_all(tab, [mark_button, "Mark them"])
+  expect report_in(tab) == [one_ended] and cradles_in(tab) == [a_is_cut]
+  expect tab.texts(css(".left-out li")) == ["Entry 1: Octavo Nothing is left to cut."]
+
+  press_all(tab, ["Close", cut_again, "Cutting list", mark_button, "Mark them"])
+  expect report_in(tab) == ["Those cradles are all marked already."]
+  expect cradles_in(tab) == [a_is_wanted]
+  expect tab.texts(css(".listed small"))
+    == ["Replacement for Cradle A, at 120° in 2 mm card, has 4 pieces."]
+}
+
+test "a request ends whether or not its book's uncut cradle has changed" {
+  set_time_limit(120s)
+  tab = open_spoiled()
+  enter(tab, "Openings to add", "236-237")
+  press_all(tab, ["Cutting list", save_button, "Close"])
+  (card, state, told) = each(
+    ("1", "still to cut", [one_ended, "Entry 1: Octavo has changed since you saved."]),
+    ("2", "cut", ["Marked the cradles of 1 book as cut.", one_ended]),
+  )
+  enter(tab, "Card", card)
+  press_all(tab, ["Cutting list", mark_button, "Mark them"])
+  expect report_in(tab) == told.map(it => "{it}")
+  expect cradles_in(tab) == [a_is_cut, "Cradle B is {state}, at 120° in {card} mm card."]
+}
+
+test "a request that another tab makes afresh while she's being asked stays" {
+  set_time_limit(120s)
+  tab = open_spoiled()
+  press_all(tab, ["Cutting list", save_button, mark_button])
+  press_all(open_tab("/"), [cancel_replacement, cut_again])
+  tab.click("Mark them")
+  expect cradles_in(tab) == [a_is_wanted] and not tab.is_visible(one_ended)
+}
+
+test "a request that comes back from a file ends only if it's the one that was saved" {
+  set_time_limit(120s)
+  tab = open_spoiled()
+  press_all(tab, ["Cutting list", save_button, "Close"])
+  is_later = each(true, false)
+  if is_later { press_all(tab, [cancel_replacement, cut_again]) }
+  press_all(tab, ["All books (1)", "Save to a file", "Close", cancel_replacement, "All books (1)"])
+  choose_file(tab, tab.downloads()[1].text())
+  press_all(tab, ["Take the file’s", "Confirm", "Close", "Cutting list", mark_button, "Mark them"])
+  expect cradles_in(tab) == [if is_later { a_is_wanted } else { a_is_cut }]
 }

@@ -180,6 +180,17 @@ pub fn Exhibit.outcome(self) -> Outcome {
   :designed(Design { run, proposal, schedule: Schedule(run, cut, proposal?.plan, @card) })
 }
 
+pub spec fn Exhibit.differs_only_in_requests(self, other: Exhibit) -> Bool {
+  @volume.differs_only_in_requests(other.volume)
+    and identical(Exhibit { ..self, volume: other.volume }, other)
+}
+
+// So making, cancelling or ending one changes no cradle, cut or not, and moves no opening.
+pub proof fn requests_change_no_design(before: Exhibit, after: Exhibit) {
+  require after.differs_only_in_requests(before)
+  claim identical(after.outcome(), before.outcome())
+}
+
 // Once a cradle is cut, the other openings get as many as they need.
 fn Exhibit.tries_one(self) -> Bool { @has_one_cradle and @volume.cut.is_empty() }
 

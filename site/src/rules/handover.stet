@@ -5,10 +5,17 @@ import ./book { Book }
 import ./exhibit { Exhibit }
 import ./kit { Kit }
 import ./listing { Listing, standing }
-import ./volume { CutCradle }
+import ./volume { CutCradle, Request }
 
-// A cradle's shape comes from its book's five sizes, and not from the limit.
-pub data SavedBook { entry: Int, title: Text, book: Book, cradles: List<CutCradle> }
+// A cradle's shape comes from its book's five sizes, and not from the limit. `cradles` were uncut,
+// and `requests` are those whose replacements were saved with them.
+pub data SavedBook {
+  entry: Int,
+  title: Text,
+  book: Book,
+  cradles: List<CutCradle>,
+  requests: List<Request> = [],
+}
 
 // It has no books until she has saved a ZIP.
 pub data Handover is Json { books: List<SavedBook> = [] }
@@ -20,6 +27,9 @@ pub fn Handover.new(listings: [Listing]) -> Handover {
       title: listing.title,
       book: (try listing.kits().first()).job.cradle.shape.book,
       cradles: uncut_in(listing.kits()),
+      requests: listing.volume.requests.filter(
+        request => listing.kits().any(kit => CutCradle(kit.job.cradle) == request.cradle)
+      ),
     }
   })
 
@@ -44,9 +54,14 @@ fn SavedBook.progress(self, exhibit: Exhibit, board: Board?) -> Progress {
   }
 
   has_sizes = @has_sizes_of(exhibit)
-  if has_sizes and @cradles.all(it => exhibit.volume.cut.has(it)) { return :already_cut }
+  saved = @cradles + @requests.map(it => it.cradle)
+  if has_sizes and saved.all(it => exhibit.volume.cut.has(it)) { return :already_cut }
   :listed(kits) = standing(exhibit, board else return :unlisted) else return :unlisted
-  if has_sizes and uncut_in(kits) == @cradles { :ready } else { :changed }
+  if has_sizes and not @cradles.is_empty() and uncut_in(kits) == @cradles {
+    :ready
+  } else {
+    :changed
+  }
 }
 
 // `title` is the book's present one, unless it has gone.
@@ -61,6 +76,10 @@ pub fn Handover.mark(self, edit exhibits: List<Exhibit>, board: Board?) -> List<
   // A book is left alone unless it's listed, with exactly the uncut cradles that were saved.
   claim every i, before in old exhibits {
     identical(exhibits[i], before) or @matches(before, board)
+  }
+
+  claim every i, before in old exhibits {
+    identical(exhibits[i].volume.requests, before.volume.requests)
   }
 
   // Every saved book is reported on.
@@ -103,6 +122,7 @@ fn SavedBook.find(self, exhibits: [Exhibit], board: Board?) -> Finding {
 
 fn Handover.marked(self, take exhibit: Exhibit, board: Board?) -> Exhibit {
   claim @only_marks_what_was_saved(old exhibit, result)
+  claim identical(result.volume.requests, old exhibit.volume.requests)
   claim identical(result, old exhibit) or @matches(old exhibit, board)
 
   if @books.any(it => it.entry == exhibit.id and it.progress(exhibit, board) == :ready) {
@@ -111,3 +131,39 @@ fn Handover.marked(self, take exhibit: Exhibit, board: Board?) -> Exhibit {
 
   exhibit
 }
+
+// Ends the requests whose replacements were saved, however their books stand now, and returns how
+// many there were.
+pub fn Handover.end_requests(self, edit exhibits: List<Exhibit>) -> Int {
+  claim exhibits.size == (old exhibits).size
+  claim every i, before in old exhibits { exhibits[i].differs_only_in_requests(before) }
+
+  // A request ends just if that very one was saved, for that very book.
+  claim every i, before in old exhibits {
+    every request: Request {
+      exhibits[i].volume.requests.has(request)
+        == (before.volume.requests.has(request) and not any saved in @books {
+          saved.entry == before.id and saved.has_sizes_of(before) and saved.requests.has(request)
+        })
+    }
+  }
+
+  claim result == count_requests(old exhibits) - count_requests(exhibits)
+
+  wanted = count_requests(exhibits)
+  exhibits = exhibits.map(exhibit => @without_met_requests(exhibit))
+  wanted - count_requests(exhibits)
+}
+
+fn count_requests(exhibits: [Exhibit]) -> Int { exhibits.sum(it => it.volume.requests.size) }
+
+fn Handover.without_met_requests(self, take exhibit: Exhibit) -> Exhibit {
+  met = @books
+    .filter(it => it.entry == exhibit.id and it.has_sizes_of(exhibit))
+    .flat_map(it => it.requests)
+  exhibit.volume.end_requests(met)
+  exhibit
+}
+
+// What came of marking the last ZIP. `ended` is a number of requests.
+pub data Report { findings: List<Finding>, ended: Int }

@@ -1,3 +1,4 @@
+import json
 import ./book { Angle }
 import ./cradle { Card, NamedCradle }
 import ./fixtures { octavo }
@@ -117,4 +118,92 @@ test "whatever happens before and after she saves, just the pieces that were sav
   expect is_cut.filter(it => not was_cut.has(it)) == (if is_same { saved } else { [] })
   expect findings.any(it => it.progress is :changed | :unlisted)
     == not saved.all(it => is_cut.has(it))
+}
+
+fn spoiled(id: Int) -> Exhibit {
+  var exhibit = octavo_numbered(id)
+  exhibit.mark_as_cut()
+  exhibit.volume.cut_again(exhibit.volume.cut_cradles()[0], 7)
+  exhibit
+}
+
+test "a saved request ends though its book is no longer listed, but a twin's doesn't" {
+  var exhibits: List<Exhibit> = [spoiled(1), spoiled(2), spoiled(3)]
+  handover = saved_from(exhibits[..2])
+  exhibits[0].unfinished[:limit] = "92.5"
+  exhibits[1].volume.set_limit(100)
+  expect handover.end_requests(edit exhibits) == 2
+  expect exhibits.map(it => it.volume.requests.size) == [0, 0, 1]
+}
+
+test "a request whose replacement was left out of the ZIP stays" {
+  var exhibits: List<Exhibit> = [Exhibit { ..spoiled(1), openings: [0] }]
+  handover = saved_from(exhibits)
+  expect handover.mark(edit exhibits, usual).map(it => it.progress) == [Progress.ready]
+  expect handover.end_requests(edit exhibits) == 0 and exhibits[0].volume.requests.size == 1
+}
+
+test "she's warned of a replacement whose original has been unmarked since" {
+  var exhibits: List<Exhibit> = [spoiled(1)]
+  handover = saved_from(exhibits)
+  exhibits[0].volume.unmark(exhibits[0].volume.cut_cradles()[0])
+  if each(true, false) {
+    exhibits[0].angle = 100
+    exhibits[0].mark_as_cut()
+    exhibits[0].volume.cut_again(exhibits[0].volume.cut_cradles()[0], 8)
+  }
+
+  before = copy exhibits
+  expect handover.mark(edit exhibits, usual).map(it => it.progress) == [Progress.changed]
+  expect handover.end_requests(edit exhibits) == 0 and exhibits == before
+}
+
+test "a ZIP that was saved before there were requests is still read" {
+  handover = saved_from([octavo_numbered(1)])
+  older = json.encode(handover).replace(`,"requests":[]`, "")
+  expect not older.contains("requests") and json.try_decode<Handover>(older) == handover
+}
+
+type Step = change(Change) | ask(Few) | cancel(Few) | save | mark_saved
+
+// The owner's rule, worked without ids: each letter that's wanted says whether it's in the last
+// ZIP.
+test "through any steps, just the requests that were in the last ZIP end" (steps: [Step; 16]) {
+  var exhibit = Exhibit { ..octavo_numbered(1), openings: [100, 0], has_one_cradle: false }
+  exhibit.mark_as_cut()
+  var handover = Handover {}, is_saved = Map<Int, Bool>()
+  for id, step in steps[..] + [Step.mark_saved] {
+    (cut, outcome) = (exhibit.volume.cut_cradles(), exhibit.outcome())
+    match step {
+      :change(change) => exhibit = changed(exhibit, [change])
+      :ask(i) => if cut.get(i) is some(cradle) {
+        exhibit.volume.cut_again(cradle, id)
+        _ = is_saved.get_or_insert(cradle.letter, false)
+      }
+      :cancel(i) => if cut.get(i) is some(cradle) {
+        exhibit.volume.cancel_replacement(cradle)
+        _ = is_saved.swap_remove(cradle.letter)
+      }
+      :save => {
+        handover = saved_from([exhibit])
+        listed = listed_cradles(exhibit)
+        expect listed.all(it => it.is_cut == is_saved.has(it.letter))
+        expect listed.all(it => not it.is_cut or cut.has(it))
+        for letter in is_saved.keys() { is_saved[letter] = listed.any(it => it.letter == letter) }
+      }
+      :mark_saved => {
+        var exhibits: List<Exhibit> = [exhibit]
+        expect handover.end_requests(edit exhibits) == is_saved.count((_, it) => it)
+        exhibit = exhibits[0]
+        is_saved.retain((_, it) => not it)
+      }
+    }
+
+    if step is not :change(_) {
+      expect exhibit.volume.cut_cradles() == cut and exhibit.outcome() == outcome
+    }
+
+    is_saved.retain((letter, _) => exhibit.volume.cut.any(it => it.letter == letter))
+    expect exhibit.volume.spoiled().map(it => Int(it.letter)) == is_saved.keys().sorted()
+  }
 }

@@ -183,3 +183,10 @@ pub fn Volume.cancel_replacement(edit self, cradle: NamedCradle) {
 
   @requests.retain(it => it.cradle != CutCradle(cradle))
 }
+
+pub fn Volume.end_requests(edit self, met: [Request]) {
+  claim @differs_only_in_requests(old self)
+  claim identical(@requests, (old @requests).filter(it => not met.has(it)))
+
+  @requests.retain(it => not met.has(it))
+}

@@ -49,7 +49,9 @@ pub view CuttingDialog(on.close) {
         <Icon name={icons.download}/>"Save for the cutter"
       </button>
     </div>
-    if not cutter.findings.is_empty() { <Findings findings={cutter.findings}/> }
+    if cutter.report is some(report) {
+      <Findings findings={report.findings} ended={report.ended}/>
+    }
     if @list is some(list) {
       if not list.batches.is_empty() { <p class="order">{order_line(list.batches)}</p> }
       <Books listings={list.books}/>
@@ -81,20 +83,21 @@ view SideField(label: Literal, text: Str, on.enter: Text) {
   </label>
 }
 
-view Findings(findings: [Finding]) {
+view Findings(findings: [Finding], ended: Int) {
   marked = findings.count(it => it.progress == :ready)
   warnings = findings.filter_map(it => warning(it))
 
   <div class="findings" role="alert">
-    <p>
-      if findings.all(it => it.progress == :already_cut) {
-        "Those cradles are all marked already."
-      } else if marked == 0 {
-        "Nothing was marked."
-      } else {
-        "Marked the cradles of {marked.with_noun("book", "books")} as cut."
-      }
-    </p>
+    if marked > 0 {
+      <p>"Marked the cradles of {marked.with_noun("book", "books")} as cut."</p>
+    }
+    if ended > 0 {
+      <p>"{ended.with_noun("replacement is", "replacements are")} cut, and no longer wanted."</p>
+    } else if findings.all(it => it.progress == :already_cut) {
+      <p>"Those cradles are all marked already."</p>
+    } else if marked == 0 {
+      <p>"Nothing was marked."</p>
+    }
     if not warnings.is_empty() {
       <p class="warned">
         "Check before you use what was cut for these books, which weren’t marked:"

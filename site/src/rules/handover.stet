@@ -21,6 +21,16 @@ pub data SavedBook {
 pub data Handover is Json { books: List<SavedBook> = [] }
 
 pub fn Handover.new(listings: [Listing]) -> Handover {
+  // A request is recorded only if its replacement is listed.
+  claim every saved in result.books {
+    every request in saved.requests {
+      any listing in listings {
+        listing.entry == saved.entry
+          and any kit in listing.kits() { CutCradle(kit.job.cradle) == request.cradle }
+      }
+    }
+  }
+
   books = listings.filter_map(listing => {
     SavedBook {
       entry: listing.entry,
@@ -37,6 +47,10 @@ pub fn Handover.new(listings: [Listing]) -> Handover {
 }
 
 fn uncut_in(kits: [Kit]) -> List<CutCradle> {
+  claim every kit in kits {
+    kit.job.cradle.is_cut or result.has(CutCradle(kit.job.cradle))
+  }
+
   kits.filter(kit => not kit.job.cradle.is_cut).map(kit => CutCradle(kit.job.cradle))
 }
 
@@ -139,14 +153,7 @@ pub fn Handover.end_requests(self, edit exhibits: List<Exhibit>) -> Int {
   claim every i, before in old exhibits { exhibits[i].differs_only_in_requests(before) }
 
   // A request ends just if that very one was saved, for that very book.
-  claim every i, before in old exhibits {
-    every request: Request {
-      exhibits[i].volume.requests.has(request)
-        == (before.volume.requests.has(request) and not any saved in @books {
-          saved.entry == before.id and saved.has_sizes_of(before) and saved.requests.has(request)
-        })
-    }
-  }
+  claim every i, before in old exhibits { @ends_just_what_was_saved(before, exhibits[i]) }
 
   claim result == count_requests(old exhibits) - count_requests(exhibits)
 
@@ -155,12 +162,27 @@ pub fn Handover.end_requests(self, edit exhibits: List<Exhibit>) -> Int {
   wanted - count_requests(exhibits)
 }
 
+spec fn Handover.ends_just_what_was_saved(self, before: Exhibit, after: Exhibit) -> Bool {
+  every request: Request {
+    after.volume.requests.has(request)
+      == (before.volume.requests.has(request) and not any saved in @books {
+        saved.entry == before.id and saved.has_sizes_of(before) and saved.requests.has(request)
+      })
+  }
+}
+
 fn count_requests(exhibits: [Exhibit]) -> Int { exhibits.sum(it => it.volume.requests.size) }
 
 fn Handover.without_met_requests(self, take exhibit: Exhibit) -> Exhibit {
-  met = @books
-    .filter(it => it.entry == exhibit.id and it.has_sizes_of(exhibit))
-    .flat_map(it => it.requests)
+  claim result.differs_only_in_requests(old exhibit)
+  claim @ends_just_what_was_saved(old exhibit, result)
+
+  met = exhibit.volume.requests.filter(request => {
+    @books.any(
+      it => it.entry == exhibit.id and it.has_sizes_of(exhibit) and it.requests.has(request)
+    )
+  })
+
   exhibit.volume.end_requests(met)
   exhibit
 }

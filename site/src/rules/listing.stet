@@ -30,6 +30,11 @@ pub fn standing(exhibit: Exhibit, board: Board) -> Standing {
       and every kit in kits { kit.cutouts.all(it => board.takes(it.extent)) }
   }
 
+  // No uncut cradle is missed, whatever she has asked for.
+  claim if result is :listed(kits) and exhibit.outcome() is :designed(design) {
+    has_all_uncut(kits, design.schedule)
+  }
+
   // Nothing is listed that's cut already, unless she asked, or that's for any but the book's
   // present sizes and limit.
   claim if result is :listed(kits) {
@@ -73,9 +78,17 @@ pub fn standing(exhibit: Exhibit, board: Board) -> Standing {
   jobs = to_cut(exhibit.volume, design.schedule).map(it => job_for(it, design.schedule))
   if jobs.is_empty() { return :left_out(:nothing_to_cut) }
   kits = jobs.map(job => Kit.for_board(exhibit.id, job, board))
+  prove identical(kits.map(it => it.job.cradle), to_cut(exhibit.volume, design.schedule))
+  prove has_all_uncut(kits, design.schedule)
   if kits.all(kit => kit.cutouts.all(it => board.takes(it.extent))) { return :listed(kits) }
   smallest = jobs.flat_map(job => Kit(exhibit.id, job, true).cutouts.map(it => it.extent))
   :left_out(:too_large(smallest_board(smallest)))
+}
+
+spec fn has_all_uncut(kits: [Kit], schedule: Schedule) -> Bool {
+  every cradle in schedule.uncut() {
+    any kit in kits { identical(kit.job.cradle, cradle) }
+  }
 }
 
 // A cut cradle with no opening can't be printed, so it can't be cut again either.
@@ -86,6 +99,11 @@ fn to_cut(volume: Volume, schedule: Schedule) -> List<NamedCradle> {
 
   claim every cradle in result {
     any it in schedule.cradles { identical(it, cradle) }
+  }
+
+  // It has every uncut cradle, and just those cut ones that are wanted again and have an opening.
+  claim every cradle in schedule.uncut() {
+    any it in result { identical(it, cradle) }
   }
 
   claim every cradle in schedule.cradles {

@@ -75,14 +75,19 @@ pub fn standing(exhibit: Exhibit, board: Board) -> Standing {
     :one_lasts | :several_last => {}
   }
 
-  jobs = to_cut(exhibit.volume, design.schedule).map(it => job_for(it, design.schedule))
-  if jobs.is_empty() { return :left_out(:nothing_to_cut) }
-  kits = jobs.map(job => Kit.for_board(exhibit.id, job, board))
-  prove identical(kits.map(it => it.job.cradle), to_cut(exhibit.volume, design.schedule))
-  prove has_all_uncut(kits, design.schedule)
+  kits = kits_for(exhibit, design.schedule, board)
+  if kits.is_empty() { return :left_out(:nothing_to_cut) }
   if kits.all(kit => kit.cutouts.all(it => board.takes(it.extent))) { return :listed(kits) }
-  smallest = jobs.flat_map(job => Kit(exhibit.id, job, true).cutouts.map(it => it.extent))
+  smallest = kits.flat_map(kit => Kit(exhibit.id, kit.job, true).cutouts.map(it => it.extent))
   :left_out(:too_large(smallest_board(smallest)))
+}
+
+fn kits_for(exhibit: Exhibit, schedule: Schedule, board: Board) -> List<Kit> {
+  claim identical(result.map(it => it.job.cradle), to_cut(exhibit.volume, schedule))
+  claim has_all_uncut(result, schedule)
+
+  to_cut(exhibit.volume, schedule)
+    .map(it => Kit.for_board(exhibit.id, job_for(it, schedule), board))
 }
 
 spec fn has_all_uncut(kits: [Kit], schedule: Schedule) -> Bool {

@@ -113,8 +113,8 @@ Angles and gaps here are the model's, as `fit` in resting.stet works them out. E
 - *Not checked:* any other browser, or a real printer. So measure the rulers.
 
 **A cradle that can't be printed never reaches a cutter's file.** The cutter's pieces are made only from print jobs, so each has passed `approve`.
-- *Proved:* a book is listed only if no measurement is unfinished, its verdict is that its cradles will last, and every piece's rectangle fits the board. Then just its uncut cradles are listed, for its present sizes and limit. Any other book that's finished, will last and has a cradle to cut is called too large.
-- *Only tested:* which reason each other book is given, that a strip is parted only if it has to be, and that a book is listed on just the boards that are as large as the one that it's said to need.
+- *Proved:* a book is listed only if no measurement is unfinished, its verdict is that its cradles will last, and every piece's rectangle fits the board. Then just its uncut cradles are listed, with the replacements that are wanted for cut ones that have an opening, all in order of letter and for its present sizes and limit. Any other book that's finished, will last and has a cradle to cut is called too large.
+- *Only tested:* which reason each other book or replacement is given, that a strip is parted only if it has to be, and that a book is listed on just the boards that are as large as the one that it's said to need.
 
 **Every listed piece is on exactly one board of its own card, at true size, within the margins and clear of the others.**
 - *Proved:* the rectangle given for each listed piece is on just one board of its card, once, at its own size, at least 10 mm from the edges and 5 mm from every other. Nothing else is on a board, no board is empty, and the thinnest card comes first.
@@ -122,8 +122,18 @@ Angles and gaps here are the model's, as `fit` in resting.stet works them out. E
 - *Tested:* test/cutter.py saves ZIPs from Chromium, and reads them with Python's own libraries. The SVGs have the right sizes, layers and lengths, have no line twice, and match their drawings. A list of 102 cradles opens within two seconds.
 
 **The list never marks a cradle that differs from the one that was saved.**
-- *Proved:* each cradle that the list marks is in the record of the ZIP, for that very book, with the same letter, angle, opening, card and five sizes. A book is changed only if it's listed, with exactly the saved cradles. The page only marks after a yes.
+- *Proved:* each cradle that the list marks is in the record of the ZIP, for that very book, with the same letter, angle, opening, card and five sizes. A book is marked only if it's listed, with exactly the saved uncut cradles. The page only marks after a yes.
 - *Only tested:* that the record is of the last ZIP, after a reload or from another tab, that every matching book does get marked, and the warnings. Over generated changes, what's marked is compared with the pieces that were saved.
+
+**A replacement has exactly the shape and card of the cradle that it replaces.**
+- *Proved:* whatever is listed under a cut cradle's letter is a replacement that she asked for, with that cradle's angle, opening, card and five sizes.
+- *Only tested:* that its pieces and labels are the very ones that the original had, on generated books with Card and Cradle angle changed, and in a saved ZIP.
+
+**Making, cancelling or ending a request changes no cradle, and moves no opening to another.**
+- *Proved:* each of the three changes nothing in a book's `Volume` but its requests, and two books that differ only in requests have the same design.
+- *Proved:* a request is always for a cut cradle, which has at most one. Unmarking drops just that cradle's, and marking as cut leaves them all alone.
+- *Proved:* the record of a ZIP has only requests whose replacements are listed. The list ends just those that are in the record, for that very book and its five sizes, and only after a yes. The number that it returns is the number that ended.
+- *Only tested:* that every listed replacement is recorded, and that a later request stays, against a slow model. That rests on each request's id, a random number of up to 15 digits. Also only tested are the buttons, and that a request outlasts a reload, shows in other tabs and travels in a file.
 
 **The verdict is honest.** Where a book has cut cradles, the points about the fewest cradles and the angle are about the openings that are left over.
 - *Proved:* a design has every planned opening, in order, in a cradle for that book, with her tolerance. New cradles have any angle that she chose. It's said to last just when every gap is within the tolerance and every angle within the limit, and the number of cradles that she's then told is the number in use. The leaves' thickness on the two sides adds up to the whole.

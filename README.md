@@ -63,7 +63,7 @@ The brief leaves these open. The first deserves a conservator's eye.
 - **Card is scored on the outside of each fold,** nearly through, and taken to hinge on the inside face. The panels, the ribs and their tabs all allow for that, and the printout gives the depth.
 - **A measurement that can't be read stays in its field,** and its book gets no verdict and no printout until it's corrected or Escape drops it. It's saved with the book, and so is one that was still being typed when the page closed.
 - **A cradle that leaves a cover hanging can be marked as cut,** since it can be printed. It then keeps only the openings that it suits, which may be none.
-- **Card that's too thick for the spine** stops the whole design if it needs a new cradle. The cut cradles stay listed, and a replacement has its own card.
+- **Card that's too thick for the spine** stops the whole design if it needs a new cradle. The book's cut cradles are still shown, but its replacements wait until there's a design.
 - **If another tab changes a book while she's being asked about it,** she's asked again.
 - **A book's entry number** is the one that it got when it was added to this browser. One that's removed and then added from a file has a new number, so an earlier ZIP doesn't mark it.
 - **A cradle's shape is its book's five sizes and the opening that it's cut for.** A change to the title, the limit, the largest gap or the board doesn't stop a saved cradle from being marked, so long as it's still listed and still the same.
@@ -79,21 +79,24 @@ The brief leaves these open. The first deserves a conservator's eye.
 
 ## The rules, and how each is checked
 
-Angles and gaps here are the model's, as `fit` in resting.stet works them out. Every proof takes them as given, and says nothing about a call that panics. The trigonometry is only tested: against answers worked out by hand, and on generated books, where each cover has to fall until it meets card. What the views draw and write is only tested too, even where they show a proved figure.
+*Proved* means for every input, unless the page stops with an error. *Tested* means on examples. These three are only tested, for every rule below:
+- **The angles and gaps.** They come from the model of the book, and every proof takes them as given. They're tested against answers worked out by hand, and on generated books, where each cover has to fall until it meets card.
+- **What the page draws and writes, and what its buttons do,** even where it shows a proved figure.
+- **That what's saved comes back the same,** after a reload, in another tab or from a file.
 
-**A cradle that opens the book past its limit is never printed.** That's checked on every call of `approve`, in print_job.stet.
-- *Proved:* no print job exists whose cradle is wider than the limit, or lets a cover droop past it at one of the job's openings. Those are just the openings that are planned for that cradle, in order. A cradle is refused just when one of them goes past the limit. The page never opens the browser's print dialog without an approval before it.
-- *Proved:* the job's list of hanging covers, which the printed warning gives, has just those of its openings whose gap is over the tolerance.
-- *Proved:* every opening in the range that a cradle "suits" is within the limit and the tolerance, and the range can't be extended at either end.
+**A cradle that opens the book past its limit is never printed.** That's checked each time that a cradle is approved for printing.
+- *Proved:* a cradle is refused just when it's wider than the limit, or lets a cover droop past it at an opening that's planned for it. The page never opens the browser's print dialog without an approval before it.
+- *Proved:* a cradle's warning is for just those of its openings where a cover hangs.
+- *Proved:* every opening in the range that a cradle "suits" is within the limit and the largest gap, and the range can't be extended at either end.
 - *Proved:* entering one measurement leaves all the others alone, and leaves other unfinished entries unfinished.
-- *Only tested:* that a number is read as she typed it, and that an unfinished entry locks Print, after a reload, in another tab or from a file.
-- *Tested:* what reaches paper is that job's sheets and nothing else, even by the browser's own Print command, with its own range and warning.
+- *Only tested:* that a number is read as she typed it, and that an unfinished entry locks Print.
+- *Tested:* what reaches paper is the approved cradle's sheets and nothing else, even by the browser's own Print command, with its own range and warning.
 
 **A cut cradle never changes, and is never given an opening at which the book would pass its present limit or largest gap.**
-- *Proved:* no method of a book's `Volume` alters a cut cradle or the sizes that it was cut to, and only unmarking removes one. The page only unmarks after a yes. Removing a book, or taking a file's, goes round those, since it drops the whole entry.
+- *Proved:* a cut cradle, and the sizes that it was cut to, stay as they are when she sets a size or the limit, marks another cradle or changes a request. The page only unmarks after a yes. This doesn't cover removing a book or taking a file's, which drop the whole entry.
 - *Proved:* wherever an opening has a cut cradle's letter, it has that cradle's angle, shape and card, and is within the present limit and largest gap.
 - *Proved:* of the cut cradles that suit an opening, it gets the one with the smallest gap, and then the earliest letter. It gets a new cradle only if none suits it, from a plan for just such openings. No two cradles share a letter.
-- *Only tested:* that marking records the cradles as they'd be printed, and that new ones take the earliest letters, against a slow model over generated runs of changes. So are "Do not use", and that cut cradles outlast a reload or a file.
+- *Only tested:* that marking records the cradles as they'd be printed, and that new ones take the earliest letters, against a slow model over generated runs of changes. So is "Do not use".
 
 **A new book never prints from a size or a limit that nobody entered.**
 - *Proved:* a book has a design only if it has all six numbers, and every opening's cradle is for just those.
@@ -112,9 +115,9 @@ Angles and gaps here are the model's, as `fit` in resting.stet works them out. E
 - *Tested:* test/paper.py has Chromium print two books to PDF on all four papers. Each page is its paper's size, and each sheet has a page of its own, with two rulers of 100 mm. Lines and words are black on white. Joined by their marks, the sheets show every cut, score and rib line of the pattern on screen, within 0.05 mm and in the right dashes.
 - *Not checked:* any other browser, or a real printer. So measure the rulers.
 
-**A cradle that can't be printed never reaches a cutter's file.** The cutter's pieces are made only from print jobs, so each has passed `approve`.
-- *Proved:* a book is listed only if no measurement is unfinished, its verdict is that its cradles will last, and every piece's rectangle fits the board. Then just its uncut cradles are listed, with the replacements that are wanted for cut ones that have an opening, all in order of letter and for its present sizes and limit. Any other book that's finished, will last and has a cradle to cut is called too large.
-- *Only tested:* which reason each other book or replacement is given, that a strip is parted only if it has to be, and that a book is listed on just the boards that are as large as the one that it's said to need.
+**A cradle that can't be printed never reaches a cutter's file.** The cutter's pieces are made only from cradles that have been approved for printing.
+- *Proved:* a book is listed only if no measurement is unfinished, its verdict is that its cradles will last, and every piece's rectangle fits the board. Then all its uncut cradles are listed. Whatever is listed is in order of letter, and for the book's present sizes and limit. If a book is finished, will last and has a cradle to cut, the only reason for leaving it out is "too large".
+- *Only tested:* that the list has just the replacements that she asked for and that can be printed, and which reason is given for whatever is left out. Also only tested are that a strip is parted only if it has to be, and that the board a book is said to need is the smallest that will do.
 
 **Every listed piece is on exactly one board of its own card, at true size, within the margins and clear of the others.**
 - *Proved:* the rectangle given for each listed piece is on just one board of its card, once, at its own size, at least 10 mm from the edges and 5 mm from every other. Nothing else is on a board, no board is empty, and the thinnest card comes first.
@@ -122,26 +125,26 @@ Angles and gaps here are the model's, as `fit` in resting.stet works them out. E
 - *Tested:* test/cutter.py saves ZIPs from Chromium, and reads them with Python's own libraries. The SVGs have the right sizes, layers and lengths, have no line twice, and match their drawings. A list of 102 cradles opens within two seconds.
 
 **The list never marks a cradle that differs from the one that was saved.**
-- *Proved:* each cradle that the list marks is in the record of the ZIP, for that very book, with the same letter, angle, opening, card and five sizes. A book is marked only if it's listed, with exactly the saved uncut cradles. The page only marks after a yes.
-- *Only tested:* that the record is of the last ZIP, after a reload or from another tab, that every matching book does get marked, and the warnings. Over generated changes, what's marked is compared with the pieces that were saved.
+- *Proved:* each cradle that the list marks is in the page's record of the ZIP, for that very book, with the same letter, angle, opening, card and five sizes. A book is marked only if it's listed, with exactly the recorded uncut cradles. The page only marks after a yes.
+- *Only tested:* that the record has just the cradles that went into the last ZIP, that every matching book does get marked, and the warnings. Over generated changes, what's marked is compared with the pieces that were saved.
 
 **A replacement has exactly the shape and card of the cradle that it replaces.**
-- *Proved:* whatever is listed under a cut cradle's letter is a replacement that she asked for, with that cradle's angle, opening, card and five sizes.
+- *Proved:* whatever is listed under a cut cradle's letter has that cradle's angle, opening, card and five sizes.
 - *Only tested:* that its pieces and labels are the very ones that the original had, on generated books with Card and Cradle angle changed, and in a saved ZIP.
 
 **Making, cancelling or ending a request changes no cradle, and moves no opening to another.**
-- *Proved:* each of the three changes nothing in a book's `Volume` but its requests, and two books that differ only in requests have the same design.
+- *Proved:* none of the three changes a book's sizes, limit or cut cradles, and two books that differ only in requests have the same design.
 - *Proved:* a request is always for a cut cradle, which has at most one. Unmarking drops just that cradle's, and marking as cut leaves them all alone.
-- *Proved:* the record of a ZIP has only requests whose replacements are listed. The list ends just those that are in the record, for that very book and its five sizes, and only after a yes. The number that it returns is the number that ended.
-- *Only tested:* that every listed replacement is recorded, and that a later request stays, against a slow model. That rests on each request's id, a random number of up to 15 digits. Also only tested are the buttons, and that a request outlasts a reload, shows in other tabs and travels in a file.
+- *Proved:* the record of a ZIP has only requests whose replacements are listed. The list ends a request only if it's in that record, for that very book, and only after a yes.
+- *Only tested:* that every request in the ZIP does end, that she's told the right number, and that a later request stays, against a slow model. Requests are told apart by a random number of up to 15 digits.
 
 **The verdict is honest.** Where a book has cut cradles, the points about the fewest cradles and the angle are about the openings that are left over.
-- *Proved:* a design has every planned opening, in order, in a cradle for that book, with her tolerance. New cradles have any angle that she chose. It's said to last just when every gap is within the tolerance and every angle within the limit, and the number of cradles that she's then told is the number in use. The leaves' thickness on the two sides adds up to the whole.
-- *Proved, if the gaps are orderly:* the number of cradles that she's told she needs leaves no cover hanging, and no fewer could do that at those cradles' angle, except as the next point says. She's told that one cradle won't last only if none at the angle shown would. A narrower angle may need fewer.
+- *Proved:* a design has every planned opening, in order, in a cradle for that book, judged by her largest gap. If she chose an angle, new cradles have it. It's said to last just when no cover hangs and no opening is past the limit, and "one cradle" then means that just one is in use. The leaves' thickness on the two sides adds up to the whole.
+- *Proved, if the gaps are orderly (see below):* the number of cradles that she's told she needs leaves no cover hanging, and no fewer could do that at those cradles' angle, except as the next point says. She's told that one cradle won't last only if none at the angle shown would. A narrower angle may need fewer.
 - *Checked on every call:* once she accepts the cradles that she's offered, at the page's own angle, none takes the book past its limit. Where the fewest would, even at 30°, she's offered more, and that number isn't proved to be the least.
-- *Only tested:* that the gaps are orderly, which is `gaps_are_orderly` in plan.stet. It means that bringing an opening and a cradle's cut nearer never makes a cover hang, and that rounding keeps the order of gaps. The planner is also tested against a search of every leaf.
+- *Only tested:* that the gaps are orderly. In other words, bringing an opening and a cradle's cut nearer never makes a cover hang, and rounding keeps the order of gaps. The planner is also tested against a search of every leaf.
 - *Only tested:* adding the cut cradles that are in use to the number that she needs.
-- *Proved:* the search for an angle finds the widest, up to the limit, at which the plan that it's given is safe, or else 30°. That it's given the right plan is only tested.
+- *Only tested:* that the page's own angle is the widest safe one, and that she's offered more than the fewest cradles only when the limit calls for it. The search is proved, but the check of safety that it relies on could be too strict.
 
 ## The code
 

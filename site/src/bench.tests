@@ -118,3 +118,30 @@ test "whatever she changes later, Cradle A is the one that she cut, and is only 
     expect figures[3] <= number_in(tab.value("Widest angle"))
   }
 }
+
+const check_it = "Check it, and press Enter"
+
+test "passing through a half-typed size doesn't take it, and Enter, Escape or more typing ends it" {
+  set_time_limit(180s)
+  tab = open_octavo([100])
+  tab.type("Text block", "4")
+  tab.reload()
+  tab.press_in("Width", "tab")
+  expect tab.is_focused("Text block")
+  tab.press("tab")
+  for field in ["Text block", "Title"] { tab.click(field) }
+  expect tab.is_visible(check_it) and tab.is_disabled("Print Cradle A")
+
+  tab.set_printing(true)
+  expect tab.is_visible("No pattern was printed") and tab.count(css(".sheet")) == 0
+  tab.set_printing(false)
+  tab.click("Cutting list")
+  expect tab.texts(css(".left-out li")) == ["Entry 1: Octavo A measurement is unfinished."]
+  tab.click("Close")
+
+  (key, block) = each(("enter", "4"), ("escape", "40"), ("tab", "45"))
+  if key == "tab" { tab.type("Text block", "45") }
+  tab.press_in("Text block", key)
+  expect tab.value("Text block") == block and not tab.is_visible(check_it)
+  expect tab.is_enabled("Print Cradle A")
+}

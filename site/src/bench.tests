@@ -1,5 +1,6 @@
+import json
 import test_tabs { BrowserTab, css, open_tab }
-import ./steps { choose_file, enter, octavo_entries, open_octavo }
+import ./steps { choose_file, enter, octavo_at, octavo_entries, open_octavo }
 
 with test_tabs
 
@@ -144,4 +145,68 @@ test "passing through a half-typed size doesn't take it, and Enter, Escape or mo
   tab.press_in("Text block", key)
   expect tab.value("Text block") == block and not tab.is_visible(check_it)
   expect tab.is_enabled("Print Cradle A")
+}
+
+type Few = Int where 0 <= it <= 2
+type Move = type_here(Few) | type_elsewhere(Few) | reload | tab_out | click_out | enter | escape
+
+fn saved_in(tab: BrowserTab) -> Exhibition {
+  json.try_decode<Exhibition>(tab.stored(:local, "exhibition") else "") else panic("it's saved")
+}
+
+// One of the first numbers in a measurement's range.
+fn number_for(measure: Measure, i: Few) -> Text {
+  lowest = measure.range.cut(' ').0.to_float() else panic("it's a number")
+  "{lowest + F64(i)}"
+}
+
+test "whatever she does in a field, a number counts only if she typed it there or pressed Enter" (
+  measure: Measure,
+  moves: [Move; 12],
+) {
+  set_time_limit(300s)
+  (tab, field) = (open_octavo([100]), measure.label)
+  var taken = measure.taken(octavo_at([100])), entry: Text? = none, is_hers = false
+  for move in moves {
+    tab.focus(field)
+    match move {
+      :type_here(i) => {
+        tab.type(field, number_for(measure, i))
+        (entry, is_hers) = (number_for(measure, i), true)
+      }
+      :type_elsewhere(i) => {
+        if entry == number_for(measure, i) { continue }
+        (entry, is_hers) = (number_for(measure, i), false)
+        var other = saved_in(tab)
+        other.exhibits[0].unfinished[measure] = number_for(measure, i)
+        tab.store(:local, "exhibition", json.encode(other))
+      }
+      :reload => tab.reload()
+      :tab_out => tab.press("tab")
+      :click_out => tab.click("Title")
+      :enter => tab.press("enter")
+      :escape => tab.press("escape")
+    }
+
+    if move == :reload { is_hers = false }
+    if move == :escape { entry = none }
+    if entry is some(text) and (move == :enter or (is_hers and move is :tab_out | :click_out)) {
+      (taken, entry) = (text.to_float(), none)
+    }
+
+    book = saved_in(tab).exhibits[0]
+    expect measure.taken(book) == taken and book.unfinished.get(measure) == entry
+    expect tab.is_visible(check_it) == (entry is not none and not is_hers)
+    if entry is not none { expect tab.count(css(".sheet")) == 0 }
+  }
+}
+
+test "however an entry came back to her, passing through its field doesn't take it" {
+  set_time_limit(300s)
+  var tab = open_octavo([100])
+  tab.type("Widest angle", "130")
+  tab.reload()
+  tab = come_back(tab, each(Detour.all))
+  tab.press_in("Widest angle", "tab")
+  expect tab.is_visible(check_it) and tab.is_disabled("Print Cradle A")
 }

@@ -62,6 +62,7 @@ The brief leaves these open. The first deserves a conservator's eye.
 - **The cradle** is one strip that makes two walls, two slopes and a bed for the spine. It's glued to a base over two or more ribs, which hold its angle. The book overhangs it by 3 mm.
 - **Card is scored on the outside of each fold,** nearly through, and taken to hinge on the inside face. The panels, the ribs and their tabs all allow for that, and the printout gives the depth.
 - **A measurement that can't be read stays in its field,** and its book gets no verdict and no printout until it's corrected or Escape drops it. It's saved with the book, and so is one that was still being typed when the page closed.
+- **An entry that she didn't just type is hers to check,** whether it's from before a reload, another tab or a file. It stays unfinished until she presses Enter or Escape in it, or types in it and leaves. Retyping the same number counts. The slider and its switch replace an entry in Cradle angle.
 - **A cradle that leaves a cover hanging can be marked as cut,** since it can be printed. It then keeps only the openings that it suits, which may be none.
 - **Card that's too thick for the spine** stops the whole design if it needs a new cradle. The book's cut cradles are still shown, but its replacements wait until there's a design.
 - **If another tab changes a book while she's being asked about it,** she's asked again.
@@ -91,6 +92,10 @@ The brief leaves these open. The first deserves a conservator's eye.
 - *Proved:* entering one measurement leaves all the others alone, and leaves other unfinished entries unfinished.
 - *Only tested:* that a number is read as she typed it, and that an unfinished entry locks Print.
 - *Tested:* what reaches paper is the approved cradle's sheets and nothing else, even by the browser's own Print command, with its own range and warning.
+
+**Nothing is printed or cut from an unfinished entry that she hasn't confirmed.**
+- *Proved:* finishing a field takes its entry if that can be read and is the very text that was confirmed. An unconfirmed entry changes no number, and stays unless it's blank. A book with an unfinished entry is never on the cutting list.
+- *Only tested:* that just Enter, or typing and then leaving, confirms an entry, on generated runs of keys, clicks, reloads and another tab's typing. So is that such a book gives no sheets.
 
 **A cut cradle never changes, and is never given an opening at which the book would pass its present limit or largest gap.**
 - *Proved:* a cut cradle, and the sizes that it was cut to, stay as they are when she sets a size or the limit, marks another cradle or changes a request. The page only unmarks after a yes. This doesn't cover removing a book or taking a file's, which drop the whole entry.

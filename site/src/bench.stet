@@ -20,8 +20,8 @@ live saved = storage.slot(saved_key, Exhibition.of_samples())
 live chosen_id = storage.slot("chosen book", 0, area: :tab)
 var wanted_opening: Opening? = none
 
-// The field that she's typing in, whose text isn't complained of until she has finished.
-pub var typing: Measure? = none
+// What she has typed in this tab, in a field that she hasn't left yet.
+var just_typed: (Measure, Text)? = none
 
 pub live exhibits = @saved.value.exhibits
 pub live paper = @saved.value.paper
@@ -29,6 +29,11 @@ pub live is_unreadable = @saved.is_unreadable
 
 pub live current: Exhibit? =
   @exhibits.get(@exhibits.find_where(it => it.id == @chosen_id.value) else 0)
+
+// The field that she's typing in, whose text isn't complained of until she has finished. If another
+// tab replaces that text, it's no longer hers.
+pub live typing: Measure? =
+  Measure.all.first_where(it => entry_in(it) is some(text) and @just_typed == (it, text))
 
 // A field that she has left unfinished.
 pub live refused: Measure? = @current?.unfinished.keys().first_where(it => it != @typing)
@@ -59,30 +64,28 @@ pub fn change(make_change: pure fn(edit Exhibit)) {
 }
 
 pub fn type_entry(measure: Measure, text: Str) {
-  @typing = measure
+  @just_typed = (measure, text)
   change(it => it.unfinished[measure] = text)
 }
 
 pub fn drop_entry(measure: Measure) {
-  @typing = none
-  if has_entry(measure) { change(it => _ = it.unfinished.swap_remove(measure)) }
+  @just_typed = none
+  if entry_in(measure) is not none { change(it => _ = it.unfinished.swap_remove(measure)) }
 }
 
-pub fn finish_entry(measure: Measure) {
-  @typing = none
-  if not has_entry(measure) { return }
-  change(it => {
-    text = it.unfinished.get(measure) else return
-    if measure.entered(it, text) is some(changed) {
-      it = changed
-    } else if text.is_blank() and it.missing().has(measure) {
-      // The field is just as empty as it was, which is nothing to complain of.
-      _ = it.unfinished.swap_remove(measure)
-    }
-  })
+pub fn confirm_entry(measure: Measure) { finish_entry(measure, entry_in(measure)) }
+
+// Leaving a field confirms only what she has just typed in it.
+pub fn leave_entry(measure: Measure) {
+  finish_entry(measure, if @typing == measure { entry_in(measure) } else { none })
 }
 
-fn has_entry(measure: Measure) -> Bool { @current?.unfinished.has(measure) else false }
+fn finish_entry(measure: Measure, confirmed: Text?) {
+  @just_typed = none
+  if entry_in(measure) is not none { change(it => measure.finish(edit it, confirmed)) }
+}
+
+fn entry_in(measure: Measure) -> Text? { @current?.unfinished.get(measure) }
 
 pub fn cut_again(cradle: NamedCradle) {
   id = Random.below(request_ids)
@@ -143,6 +146,13 @@ pub action remove(id: Int) {
 task clear_for_next_book {
   restart on @current_id
 
-  @typing = none
+  @just_typed = none
   @wanted_opening = none
+}
+
+// Once she has been asked to check an entry, it isn't hers again if another tab types it back.
+task forget_replaced_typing {
+  run while @just_typed is not none and @typing is none
+
+  @just_typed = none
 }

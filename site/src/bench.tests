@@ -1,4 +1,5 @@
 import json
+import random
 import test_tabs { BrowserTab, css, open_tab }
 import ./steps { choose_file, enter, octavo_at, octavo_entries, open_octavo }
 
@@ -147,38 +148,38 @@ test "passing through a half-typed size doesn't take it, and Enter, Escape or mo
   expect tab.is_enabled("Print Cradle A")
 }
 
-type Few = Int where 0 <= it <= 2
-type Move = type_here(Few) | type_elsewhere(Few) | reload | tab_out | click_out | enter | escape
+type Move = type_here | type_elsewhere | reload | tab_out | click_out | enter | escape
 
 fn saved_in(tab: BrowserTab) -> Exhibition {
   json.try_decode<Exhibition>(tab.stored(:local, "exhibition") else "") else panic("it's saved")
 }
 
 // One of the first numbers in a measurement's range.
-fn number_for(measure: Measure, i: Few) -> Text {
+fn number_for(measure: Measure, i: Int) -> Text {
   lowest = measure.range.cut(' ').0.to_float() else panic("it's a number")
   "{lowest + F64(i)}"
 }
 
-test "whatever she does in a field, a number counts only if she typed it there or pressed Enter" (
-  measure: Measure,
-  moves: [Move; 12],
-) {
+test "whatever she does in a field, a number counts only if she typed it there or pressed Enter" {
   set_time_limit(300s)
+  measure = each(Measure.all)
   (tab, field) = (open_octavo([100]), measure.label)
+  var rng = random.new(u64(Int(measure)))
   var taken = measure.taken(octavo_at([100])), entry: Text? = none, is_hers = false
-  for move in moves {
+  for _ in 0..50 {
+    move = Move.all[rng.below(Move.all.size)]
+    number = number_for(measure, rng.below(3))
     tab.focus(field)
     match move {
-      :type_here(i) => {
-        tab.type(field, number_for(measure, i))
-        (entry, is_hers) = (number_for(measure, i), true)
+      :type_here => {
+        tab.type(field, number)
+        (entry, is_hers) = (number, true)
       }
-      :type_elsewhere(i) => {
-        if entry == number_for(measure, i) { continue }
-        (entry, is_hers) = (number_for(measure, i), false)
+      :type_elsewhere => {
+        if entry == number { continue }
+        (entry, is_hers) = (number, false)
         var other = saved_in(tab)
-        other.exhibits[0].unfinished[measure] = number_for(measure, i)
+        other.exhibits[0].unfinished[measure] = number
         tab.store(:local, "exhibition", json.encode(other))
       }
       :reload => tab.reload()
@@ -209,4 +210,24 @@ test "however an entry came back to her, passing through its field doesn't take 
   tab = come_back(tab, each(Detour.all))
   tab.press_in("Widest angle", "tab")
   expect tab.is_visible(check_it) and tab.is_disabled("Print Cradle A")
+  expect tab.count(css(".sheet")) == 0
+}
+
+test "what another tab types over hers is hers to check, even if it then types hers back" {
+  set_time_limit(120s)
+  (tab, other) = (open_octavo([100]), open_tab("/"))
+  tab.type("Text block", "4")
+  for text in ["5", "4"] { other.type("Text block", text) }
+  tab.press("tab")
+  expect tab.is_visible(check_it) and tab.is_disabled("Print Cradle A")
+}
+
+test "one Escape drops an entry that she was asked to check, even after more typing" {
+  tab = open_octavo([100])
+  tab.type("Text block", "4")
+  tab.reload()
+  tab.focus("Text block")
+  tab.type("Text block", "45")
+  for key in ["escape", "tab"] { tab.press(key) }
+  expect tab.value("Text block") == "40"
 }

@@ -79,3 +79,30 @@ pub fn Measure.entered(self, take exhibit: Exhibit, text: Str) -> Exhibit? {
   _ = exhibit.unfinished.swap_remove(self)
   exhibit
 }
+
+// Takes this field's entry, if it can be read and is the very text that she has `confirmed`. Any
+// other may be only the start of a number.
+pub fn Measure.finish(self, edit exhibit: Exhibit, confirmed: Text?) {
+  claim if confirmed is some(text) and (old exhibit).unfinished.get(self) == text {
+    if @entered(old exhibit, text) is some(changed) { identical(exhibit, changed) }
+  }
+
+  claim if (old exhibit).unfinished.get(self) != confirmed {
+    every measure: Measure {
+      identical(measure.taken(exhibit), measure.taken(old exhibit))
+    }
+  }
+
+  // An unconfirmed entry goes on locking its book, unless it's blank.
+  claim if (old exhibit).unfinished.get(self) is some(text) and confirmed != text {
+    text.is_blank() or identical(exhibit, old exhibit)
+  }
+
+  text = exhibit.unfinished.get(self) else return
+  if confirmed == text and @entered(exhibit, text) is some(changed) {
+    exhibit = changed
+  } else if text.is_blank() and exhibit.missing().has(self) {
+    // The field is just as empty as it was, which is nothing to complain of.
+    _ = exhibit.unfinished.swap_remove(self)
+  }
+}

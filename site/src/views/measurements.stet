@@ -105,8 +105,8 @@ view Field(measure: Measure, hint: Literal, found: Angle? = none) {
   live entry = bench.current?.unfinished.get(measure)
   live is_refused = @entry is not none and bench.typing != measure
 
-  // A tooltip would take the Escape that's meant to drop a refused entry.
-  live tip: Literal? = if @is_refused { none } else { hint }
+  // A tooltip would take the Escape that's meant to drop an entry.
+  live tip: Literal? = if @entry is none { hint } else { none }
 
   <label class="measure" class.refused={@is_refused}>
     {measure.label}
@@ -119,9 +119,9 @@ view Field(measure: Measure, hint: Literal, found: Angle? = none) {
         readonly={@is_locked}
         value={@entry else @shown}
         on.input={bench.type_entry(measure, value)}
-        on.change={bench.finish_entry(measure)}
-        on.blur={bench.finish_entry(measure)}
-        on.keydown.enter={bench.finish_entry(measure)}
+        on.change={bench.leave_entry(measure)}
+        on.blur={bench.leave_entry(measure)}
+        on.keydown.enter={bench.confirm_entry(measure)}
         on.keydown.escape={bench.drop_entry(measure)}
       />
       <span class="muted">{measure.unit}</span>

@@ -162,3 +162,36 @@ test "a request that comes back from a file ends only if it's the one that was s
   press_all(tab, ["Take the file’s", "Confirm", "Close", "Cutting list", mark_button, "Mark them"])
   expect cradles_in(tab) == [if is_later { a_is_wanted } else { a_is_cut }]
 }
+
+fn too_wide_for(limit: Int) -> Text {
+  "Do not use Cradle A for Entry 1: Octavo. It’s 120°, and the book’s limit is {limit}°."
+}
+
+test "marking warns of a replacement that's now wider than the limit, and still ends its request" {
+  set_time_limit(120s)
+  tab = open_spoiled()
+  press_all(tab, ["Cutting list", save_button, "Close"])
+  limit = each(119, 120)
+  enter(tab, "Widest angle", "{limit}")
+  press_all(tab, ["Cutting list", mark_button, "Mark them"])
+  expect report_in(tab) == if limit == 119 { [too_wide_for(119), one_ended] } else { [one_ended] }
+}
+
+test "marking warns of a new cradle that's now wider than the limit, marked already or not" {
+  set_time_limit(120s)
+  tab = open_octavo([100])
+  press_all(tab, ["Cutting list", save_button, "Close"])
+  is_marked = each(true, false)
+  if is_marked { tab.click("Mark as cut") }
+  enter(tab, "Widest angle", "110")
+  before = cradles_in(tab)
+  press_all(tab, ["Cutting list", mark_button, "Mark them"])
+
+  others: List<Text> = if is_marked {
+    ["Those cradles are all marked already."]
+  } else {
+    ["Nothing was marked.", "Entry 1: Octavo has changed since you saved."]
+  }
+
+  expect report_in(tab) == [too_wide_for(110)] + others and cradles_in(tab) == before
+}

@@ -114,7 +114,8 @@ pub action unmark(id: Int, cradle: NamedCradle) {
 pub fn mark_saved(handover: Handover, board: Board?) -> Report {
   @saved.change(it => {
     findings = handover.mark(edit it.exhibits, board)
-    Report { findings, ended: handover.end_requests(edit it.exhibits) }
+    ended = handover.end_requests(edit it.exhibits)
+    Report { findings, ended, too_wide: handover.too_wide(it.exhibits) }
   })
 }
 

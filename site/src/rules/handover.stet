@@ -1,7 +1,7 @@
 // What went to the workshop in a ZIP, and marking just that as cut, whatever has changed since.
 import json { Json }
 import ./board { Board }
-import ./book { Book }
+import ./book { Angle, Book }
 import ./exhibit { Exhibit }
 import ./kit { Kit }
 import ./listing { Listing, standing }
@@ -187,5 +187,36 @@ fn Handover.without_met_requests(self, take exhibit: Exhibit) -> Exhibit {
   exhibit
 }
 
+// A cradle that went to the workshop, with its book's present title and limit.
+pub data TooWide { entry: Int, title: Text, cradle: CutCradle, limit: Angle }
+
+// The saved cradles that she mustn't use, whatever else has become of their books.
+pub fn Handover.too_wide(self, exhibits: [Exhibit]) -> List<TooWide> {
+  // None that would open its book past the limit goes unmentioned, new or a replacement.
+  claim every saved in @books {
+    every exhibit in exhibits {
+      every cradle: CutCradle {
+        if saved.has(cradle) and exhibit.id == saved.entry and exhibit.volume.limit is some(limit) {
+          cradle.angle <= limit
+            or result.has(TooWide { entry: exhibit.id, title: exhibit.name(), cradle, limit })
+        }
+      }
+    }
+  }
+
+  // She's warned off no other.
+  claim every it in result {
+    it.cradle.angle > it.limit
+      and (any saved in @books { saved.entry == it.entry and saved.has(it.cradle) })
+      and any exhibit in exhibits { exhibit.id == it.entry and exhibit.volume.limit == it.limit }
+  }
+
+  []
+}
+
+spec fn SavedBook.has(self, cradle: CutCradle) -> Bool {
+  @cradles.has(cradle) or any request in @requests { request.cradle == cradle }
+}
+
 // What came of marking the last ZIP. `ended` is a number of requests.
-pub data Report { findings: List<Finding>, ended: Int }
+pub data Report { findings: List<Finding>, ended: Int, too_wide: List<TooWide> }

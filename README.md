@@ -43,7 +43,7 @@ When you add a file, identical books pair off first, and then the rest by title,
 3. Each board has one thickness of card, and books share boards. Pieces keep 10 mm from its edges and 5 mm from each other, and may be turned but never mirrored or scaled. The layout uses few boards, but **it needn't be the fewest.** The same books and board always give the same layout.
 4. A strip that won't fit whole is parted at the top of each wall. Hinge its three pieces with tape on the inside, where it can't touch the book. On paper it stays whole.
 5. **Save for the cutter** downloads a ZIP, with the list as text and a true-size SVG of each board. Its layers are Cut, Score face, Score back and Pen. Each piece is labelled with its book's entry number and its cradle's name.
-6. **Mark saved cradles as cut** goes by the last ZIP that this browser saved. Once you confirm, it marks each book that's listed now, and whose uncut cradles are exactly that ZIP's, in letter, angle, shape and card. It warns of every other book in the ZIP, unless its cradles are already cut just as saved. It also ends the requests whose replacements are in that ZIP, however their books now stand, and says how many. A request that was made since then stays.
+6. **Mark saved cradles as cut** goes by the last ZIP that this browser saved. Once you confirm, it marks each book that's listed now, and whose uncut cradles are exactly that ZIP's, in letter, angle, shape and card. It warns of every other book in the ZIP, unless its cradles are already cut just as saved. It also ends the requests whose replacements are in that ZIP, however their books now stand, and says how many. A request that was made since then stays. First of all, it says not to use each cradle of that ZIP whose angle is over its book's present limit, new or a replacement, and marked or not.
 
 Five rules always hold:
 - A cradle that can't be printed never reaches a cutter's file.
@@ -71,6 +71,7 @@ The brief leaves these open. The first deserves a conservator's eye.
 - **A replacement for a cradle that can't be printed is left out,** since no such cradle may reach a cutter's file. That's one with no opening, or one that's wider than the present limit. Its request stays, and the rest of its book is still listed.
 - **Otherwise a replacement is listed with its book, or not at all.** It waits while a measurement is unfinished, or while another of the book's cradles is too wide or too large. If it's too large itself, so is the book.
 - **A replacement in a ZIP only ends the request that it was saved for.** One that's cancelled and made again is a new request, though that alone doesn't make two books differ. One that comes back from a file is the same request, if its book has the same entry number. If the original has been unmarked, the ZIP doesn't mark it again.
+- **A saved cradle is judged by the limit that's in force,** and not by one that's unfinished. A book that has been removed has no limit, so she's only warned that it has gone.
 - **While a side of the board can't be read,** there's no list to mark from, so Mark saved cradles as cut is off too.
 - **A piece is laid out by the rectangle round it,** rounded up to whole millimetres, so ribs don't nest in each other.
 - **Openings may be added before the leaves are counted,** and are checked against them afterwards.
@@ -131,7 +132,8 @@ The brief leaves these open. The first deserves a conservator's eye.
 
 **The list never marks a cradle that differs from the one that was saved.**
 - *Proved:* each cradle that the list marks is in the page's record of the ZIP, for that very book, with the same letter, angle, opening, card and five sizes. A book is marked only if it's listed, with exactly the recorded uncut cradles. The page only marks after a yes.
-- *Only tested:* that the record has just the cradles that went into the last ZIP, that every matching book does get marked, and the warnings. Over generated changes, what's marked is compared with the pieces that were saved.
+- *Proved:* the cradles that she's told not to use are just those in the record whose angle is over their book's present limit, replacements included.
+- *Only tested:* that the record has just the cradles that went into the last ZIP, that every matching book does get marked, and the other warnings. Over generated changes, what's marked is compared with the pieces that were saved.
 
 **A replacement has exactly the shape and card of the cradle that it replaces.**
 - *Proved:* whatever is listed under a cut cradle's letter has that cradle's angle, opening, card and five sizes.

@@ -30,9 +30,11 @@ pub type Letter = Size
 pub data NamedCradle { key letter: Letter, shape: Cradle, card: Card, is_cut: Bool }
 
 // Cradles are numbered once the letters run out.
-pub fn NamedCradle.name(self) -> Text {
-  if @letter < 26 { "Cradle {Char(u8(65 + @letter))}" } else { "Cradle {@letter + 1}" }
+pub fn cradle_name(letter: Letter) -> Text {
+  if letter < 26 { "Cradle {Char(u8(65 + letter))}" } else { "Cradle {letter + 1}" }
 }
+
+pub fn NamedCradle.name(self) -> Text { cradle_name(@letter) }
 
 // She has it, but the limit has since been lowered past it.
 pub fn NamedCradle.is_unusable(self) -> Bool { @is_cut and @shape.angle > @shape.book.limit }

@@ -54,6 +54,8 @@ fn uncut_in(kits: [Kit]) -> List<CutCradle> {
   kits.filter(kit => not kit.job.cradle.is_cut).map(kit => CutCradle(kit.job.cradle))
 }
 
+fn SavedBook.all_cradles(self) -> List<CutCradle> { @cradles + @requests.map(it => it.cradle) }
+
 fn SavedBook.has_sizes_of(self, exhibit: Exhibit) -> Bool {
   exhibit.volume.book() is some(book) and Book { ..book, limit: @book.limit } == @book
 }
@@ -68,8 +70,7 @@ fn SavedBook.progress(self, exhibit: Exhibit, board: Board?) -> Progress {
   }
 
   has_sizes = @has_sizes_of(exhibit)
-  saved = @cradles + @requests.map(it => it.cradle)
-  if has_sizes and saved.all(it => exhibit.volume.cut.has(it)) { return :already_cut }
+  if has_sizes and @all_cradles().all(it => exhibit.volume.cut.has(it)) { return :already_cut }
   :listed(kits) = standing(exhibit, board else return :unlisted) else return :unlisted
   if has_sizes and not @cradles.is_empty() and uncut_in(kits) == @cradles {
     :ready
@@ -211,7 +212,35 @@ pub fn Handover.too_wide(self, exhibits: [Exhibit]) -> List<TooWide> {
       and any exhibit in exhibits { exhibit.id == it.entry and exhibit.volume.limit == it.limit }
   }
 
-  []
+  var found = List<TooWide>()
+  for saved in @books {
+    for exhibit in exhibits { found += saved.too_wide_for(exhibit) }
+  }
+
+  found
+}
+
+fn SavedBook.too_wide_for(self, exhibit: Exhibit) -> List<TooWide> {
+  claim every cradle: CutCradle {
+    if @has(cradle) and exhibit.id == @entry and exhibit.volume.limit is some(limit) {
+      cradle.angle <= limit
+        or result.has(TooWide { entry: exhibit.id, title: exhibit.name(), cradle, limit })
+    }
+  }
+
+  claim every it in result {
+    it.cradle.angle > it.limit
+      and @has(it.cradle)
+      and it.entry == @entry
+      and exhibit.id == @entry
+      and exhibit.volume.limit == it.limit
+  }
+
+  if exhibit.id != @entry { return [] }
+  limit = exhibit.volume.limit else return []
+  @all_cradles()
+    .filter(it => it.angle > limit)
+    .map(cradle => TooWide { entry: exhibit.id, title: exhibit.name(), cradle, limit })
 }
 
 spec fn SavedBook.has(self, cradle: CutCradle) -> Bool {

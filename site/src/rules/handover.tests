@@ -207,3 +207,22 @@ test "through any steps, just the requests that were in the last ZIP end" (steps
     expect exhibit.volume.spoiled().map(it => Int(it.letter)) == is_saved.keys().sorted()
   }
 }
+
+test "each saved cradle is judged by its own book's limit, however that book stands now" {
+  var exhibits: List<Exhibit> = [spoiled(1), octavo_numbered(2), octavo_numbered(3), spoiled(4)]
+  exhibits[0].openings.push(0)
+  exhibits[0].angle = 105
+  handover = saved_from(exhibits)
+  exhibits[0].volume.set_limit(104)
+  exhibits[1].volume.set_limit(110)
+  exhibits[2].volume.set_limit(109)
+  exhibits[2].volume.set_size(:height(300.0))
+  exhibits[2].unfinished[:limit] = "180"
+  _ = exhibits.pop()
+
+  found = handover.too_wide(exhibits).map(it => {
+    "{it.entry}: {it.cradle.letter} is {it.cradle.angle} of {it.limit}"
+  })
+
+  expect found == ["1: 1 is 105 of 104", "1: 0 is 110 of 104", "3: 0 is 110 of 109"]
+}

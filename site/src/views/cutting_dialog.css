@@ -26,5 +26,7 @@ section p, .parted ul { margin: 8px 0 0 }
 
 .findings { margin-bottom: 14px; padding: 6px 14px; border: 1px solid var(--good); border-radius: 8px; overflow-wrap: anywhere }
 .findings:has(.warned) { border-color: var(--caution) }
+.findings:has(.unusable) { border-color: var(--alarm) }
 .findings :is(p, ul) { margin: 4px 0 }
 .warned { color: var(--caution) }
+.unusable { font-weight: 700; color: var(--alarm) }

@@ -4,8 +4,9 @@ import widgets/dialog
 import ../bench
 import ../cutter
 import ../rules/board { longest_side, read_side, shortest_side }
+import ../rules/cradle { cradle_name }
 import ../rules/cutting_list { CuttingList }
-import ../rules/handover { Finding }
+import ../rules/handover { Finding, TooWide }
 import ../rules/listing { Listing }
 import ./boards { Boards }
 import ./cutting_words {
@@ -50,7 +51,7 @@ pub view CuttingDialog(on.close) {
       </button>
     </div>
     if cutter.report is some(report) {
-      <Findings findings={report.findings} ended={report.ended}/>
+      <Findings findings={report.findings} ended={report.ended} too_wide={report.too_wide}/>
     }
     if @list is some(list) {
       if not list.batches.is_empty() { <p class="order">{order_line(list.batches)}</p> }
@@ -83,11 +84,12 @@ view SideField(label: Literal, text: Str, on.enter: Text) {
   </label>
 }
 
-view Findings(findings: [Finding], ended: Int) {
+view Findings(findings: [Finding], ended: Int, too_wide: [TooWide]) {
   marked = findings.count(it => it.progress == :ready)
   warnings = findings.filter_map(it => warning(it))
 
   <div class="findings" role="alert">
+    for i, it in too_wide key i { <p class="unusable">{do_not_use(it)}</p> }
     if marked > 0 {
       <p>"Marked the cradles of {marked.with_noun("book", "books")} as cut."</p>
     }
@@ -107,6 +109,11 @@ view Findings(findings: [Finding], ended: Int) {
       </ul>
     }
   </div>
+}
+
+fn do_not_use(it: TooWide) -> Text {
+  "Do not use {cradle_name(it.cradle.letter)} for {entry_name(it.entry, it.title)}. "
+    + "It’s {it.cradle.angle}°, and the book’s limit is {it.limit}°."
 }
 
 fn warning(finding: Finding) -> Text? {

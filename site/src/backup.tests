@@ -1,5 +1,8 @@
-import test_tabs { BrowserTab, css, open_tab, role }
+import test_tabs { BrowserTab, css, open_tab, role, wait }
+import ./rules/book { Book }
+import ./rules/fixtures { octavo }
 import ./rules/measure { Measure }
+import ./rules/volume { Volume }
 import ./steps { choose_file, enter, octavo_at, octavo_entries, open_octavo }
 
 with test_tabs
@@ -115,4 +118,62 @@ test "whatever was changed at the office, the workshop is shown it, and nothing 
   choose_file(workshop, office.downloads()[0].text())
   expect saved_in(workshop) == original
   expect workshop.has_text(css(".question"), shown)
+}
+
+fn octavo_numbered(id: Int) -> Exhibit { Exhibit { ..octavo_at([100]), id } }
+
+fn quarto_numbered(id: Int) -> Exhibit {
+  volume = Volume(Book { ..octavo, height: 260.0, width: 200.0 })
+  Exhibit { ..octavo_numbered(id), title: "Quarto", volume }
+}
+
+fn add_to_fresh_browser(file: List<Exhibit>) -> BrowserTab {
+  tab = open_tab("/")
+  tab.click("All books (5)")
+  choose_file(tab, json.encode(file))
+  tab
+}
+
+const renumbered = css(".renumbered li")
+
+test "a file's books keep their numbers in a fresh browser, and so do their pieces" {
+  set_time_limit(120s)
+  var spoiled = octavo_numbered(7)
+  spoiled.mark_as_cut()
+  spoiled.volume.cut_again(spoiled.volume.cut_cradles()[0], 1)
+  tab = add_to_fresh_browser([spoiled, quarto_numbered(8)])
+  expect tab.is_visible("Added 2 books.") and tab.count(renumbered) == 0
+
+  for step in ["Close", "New book", "Cutting list", "Save for the cutter"] { tab.click(step) }
+  expect tab.texts(css(".listed li"))[4..] == [
+    "Entry 7: Octavo Replacement for Cradle A, at 120° in 2 mm card, has 4 pieces.",
+    "Entry 8: Quarto Cradle A, at 120° in 2 mm card, has 4 pieces.",
+  ]
+  expect tab.texts(css(".left-out strong"))[1..] == ["Entry 9: Untitled book"]
+
+  // The ZIP isn't compressed.
+  zip = tab.downloads()[0].body.utf8_lossy()
+  pieces = [6, 7, 8].map(entry => zip.split_text("Entry {entry} · Cradle A").list().size - 1)
+  expect pieces == [0, 4, 4]
+}
+
+test "she's told of each book that's added under another number, until she dismisses that" {
+  set_time_limit(120s)
+  file: List<Exhibit> = [octavo_numbered(3), quarto_numbered(6)]
+  tab = add_to_fresh_browser(file)
+  first = "Octavo was Entry 3 in its file, and is now Entry 7."
+  expect tab.texts(renumbered) == [first]
+
+  tab.click("Remove Quarto")
+  choose_file(tab, json.encode(file))
+  expect tab.is_visible("Added 1 book.")
+  wait(1m)
+  tab.reload()
+  expect tab.texts(renumbered) == [first, "Quarto was Entry 6 in its file, and is now Entry 8."]
+
+  tab.click("Dismiss the new numbers")
+  tab.reload()
+  expect tab.count(renumbered) == 0
+  tab.click("Cutting list")
+  expect tab.texts(css(".listed strong"))[4..] == ["Entry 7: Octavo", "Entry 8: Quarto"]
 }

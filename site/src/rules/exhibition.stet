@@ -5,7 +5,20 @@ import ./exhibit { Exhibit }
 import ./samples { samples }
 import ./sheets { Paper }
 
-pub data Exhibition is Json { exhibits: List<Exhibit>, next_id: Int, paper: Paper = :a4 }
+// A file can't use up the numbers that are short enough for a label.
+const highest_kept_id = 9999
+
+// A book that `was` one entry in its file, and is `now` another.
+pub data Renumbering { title: Text, was: Int, now: Int }
+
+// A book's id is its entry number. `next_id` is above every one that has been given, even to a book
+// that has gone. `renumberings` are those that she hasn't dismissed.
+pub data Exhibition is Json {
+  exhibits: List<Exhibit>,
+  next_id: Int,
+  paper: Paper = :a4,
+  renumberings: List<Renumbering> = [],
+}
 
 pub fn Exhibition.of_samples() -> Exhibition {
   Exhibition { exhibits: samples, next_id: samples.size + 1 }
@@ -18,6 +31,8 @@ pub fn Exhibition.change(edit self, id: Int, make_change: pure fn(edit Exhibit))
 
 // The book gets an id of its own, which is returned.
 pub fn Exhibition.add(edit self, exhibit: Exhibit) -> Int {
+  claim old @next_id <= result < @next_id
+
   @exhibits.push(Exhibit { ..exhibit, id: @next_id })
   @next_id += 1
   @next_id - 1
@@ -116,6 +131,13 @@ pub fn Exhibition.take_in(edit self, incoming: [Exhibit], answers: [Answer]) -> 
     }
   }
 
+  // No book that's added has a number that was given before, or that another of them has.
+  claim @next_id >= old @next_id
+  claim every j in (old @exhibits).size..@exhibits.size {
+    old @next_id <= @exhibits[j].id < @next_id
+      and every i in (old @exhibits).size..j { @exhibits[i].id != @exhibits[j].id }
+  }
+
   var added = List<Exhibit>(), taken = List<Question>()
   for arrival in @arrivals(incoming) {
     match arrival {
@@ -139,6 +161,34 @@ pub fn Exhibition.take_in(edit self, incoming: [Exhibit], answers: [Answer]) -> 
     }
   })
 
-  for exhibit in added { _ = @add(exhibit) }
+  @add_from_file(added)
   Tally { added: added.size, replaced: taken.size }
+}
+
+fn Exhibition.add_from_file(edit self, books: [Exhibit]) {
+  spec start = (old @exhibits).size
+  claim @exhibits.size == start + books.size and @next_id >= old @next_id
+  claim every i, mine in old @exhibits { identical(@exhibits[i], mine) }
+  claim every j in start..@exhibits.size {
+    old @next_id <= @exhibits[j].id < @next_id
+      and every i in start..j { @exhibits[i].id != @exhibits[j].id }
+  }
+
+  // The first book with a number keeps it, if it's new to this browser and not too long.
+  claim every j, book in books {
+    if old @next_id <= book.id <= 9999 and every i in 0..j { books[i].id != book.id } {
+      identical(@exhibits[start + j], book)
+    }
+  }
+
+  // No number changes without her being told.
+  claim every j, book in books {
+    @exhibits[start + j].id == book.id or @renumberings.has(Renumbering {
+      title: book.name(),
+      was: book.id,
+      now: @exhibits[start + j].id,
+    })
+  }
+
+  for book in books { _ = @add(book) }
 }

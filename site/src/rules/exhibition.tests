@@ -106,3 +106,52 @@ test "books differ in which replacements are wanted, and not in when she asked" 
   expect hers.questions([asking_for([(each(0, 1), 1)])]).size == 1
   expect hers.questions([asking_for([])]).size == 1
 }
+
+// Few enough to repeat, on both sides of what a browser has given and of what a file may keep.
+const file_numbers: List<Int> = [-1, 0, 1, 2, 3, 4, 6, 9, 9998, 9999, 10_000, 10_001]
+
+type Step = new_book | remove(u8) | undo | file([u8; 4])
+
+test "through any steps, books are numbered by the owner's rule, and no number is given twice" (
+  steps: [Step; 8],
+) {
+  var exhibition = Exhibition { exhibits: [], next_id: 1 }, removed = List<Removed>()
+  var owners = Map<Int, Text>(), told = List<Renumbering>()
+  for turn, step in steps {
+    highest = owners.keys().max() else 0
+    match step {
+      :new_book => expect exhibition.add(Exhibit { ..samples[0], title: "{turn}" }) == highest + 1
+      :remove(i) => if exhibition.exhibits.get(Int(i) % 4)?.id is some(id) {
+        removed.push(exhibition.remove(id) else panic("it's there"))
+      }
+      :undo => if removed.pop() is some(it) { exhibition.restore(it) }
+      :file(picks) => {
+        theirs = picks.map(it => file_numbers[Int(it) % file_numbers.size])
+        file = List.filled_by(4, i => Exhibit { ..samples[0], title: "{turn}.{i}", id: theirs[i] })
+        var kept = Map<Int, Int>()
+        for i, id in theirs {
+          if highest < id < 10_000 and theirs.find(id) == i { kept[i] = id }
+        }
+
+        var last = kept.values().max() else highest, expected = copy exhibition.exhibits
+        for i, book in file {
+          if not kept.has(i) { last += 1 }
+          now = kept.get(i) else last
+          expected.push(Exhibit { ..book, id: now })
+          if now != book.id {
+            told.push(Renumbering { title: book.title, was: book.id, now })
+          }
+        }
+
+        expect exhibition.take_in(file, []) is not none
+        expect exhibition.exhibits.map(it => it.id) == expected.map(it => it.id)
+        expect exhibition.exhibits == expected
+      }
+    }
+
+    expect exhibition.renumberings == told
+    for book in exhibition.exhibits {
+      expect owners.get_or_insert(book.id, book.title) == book.title
+    }
+  }
+}

@@ -13,6 +13,8 @@ A web page that designs a cut-and-fold card cradle for a rare book, and says whe
 - **No real cradle has been tried,** in any card or under any binding. The scores leave a hinge of only 0.2 mm, which may need tape, and nothing checks the card's strength.
 - **A repeated opening keeps only its first place,** so if a show returns to one, the change of cradle for the return isn't listed.
 - **An entry needn't outlast a crash.** A browser that's killed just after a change can come back with the old value. The same goes for its record of the last ZIP.
+- **Two browsers that number books separately can still clash.** Each may give one number to a different book, so their pieces and sheets can bear the same label. Add new books in just one, and carry them to the other in a file.
+- **A browser remembers its numbers along with its books.** If those are cleared or can't be read, it starts again like a fresh one.
 - **No real cutter has read the files.** Labels are SVG text, which a cutter's program may need to turn into paths. Every layer is seen from the card's face, so Score back has to be flipped along with the board.
 - **The pen writes on the face that the book lies on,** so ask the conservator what it may write with.
 - **The page can't tell if a download was cancelled.** Pressing Save for the cutter counts as saving.
@@ -33,6 +35,8 @@ If a cut cradle is spoiled, **Cut again** asks for one replacement, which goes o
 **All books** lists the whole exhibition, and saves it to a file. The samples' measurements are invented.
 
 When you add a file, identical books pair off first, and then the rest by title, in order, ignoring case and outer spaces. Blank titles don't pair. For each such pair you're shown what differs, and choose **Keep mine**, **Take the file's** or **Keep both**. Taking the file's replaces the whole entry, cut cradles and requests included. Nothing is changed or added until you confirm.
+
+A book that's added from a file keeps its entry number, if that's higher than any that this browser had given before that file, and is at most 9999. If the file repeats a number, the first book that's added keeps it. The other added books then get the next numbers, in order. Taking the file's keeps your book's number. Whenever a book is added or taken under another number than its file's, the page gives its title and both numbers until you dismiss that, even after a reload.
 
 ## The cutting list
 
@@ -66,7 +70,7 @@ The brief leaves these open. The first deserves a conservator's eye.
 - **A cradle that leaves a cover hanging can be marked as cut,** since it can be printed. It then keeps only the openings that it suits, which may be none.
 - **Card that's too thick for the spine** stops the whole design if it needs a new cradle. The book's cut cradles are still shown, but its replacements wait until there's a design.
 - **If another tab changes a book while she's being asked about it,** she's asked again.
-- **A book's entry number** is the one that it got when it was added to this browser. One that's removed and then added from a file has a new number, so an earlier ZIP doesn't mark it.
+- **A book's entry number** never changes while it's in this browser. One that's removed and then added from a file has a new number, so an earlier ZIP doesn't mark it. A file's book that's identical to one of hers is neither added nor taken, so she isn't told of its number.
 - **A cradle's shape is its book's five sizes and the opening that it's cut for.** A change to the title, the limit, the largest gap or the board doesn't stop a saved cradle from being marked, so long as it's still listed and still the same.
 - **A replacement for a cradle that can't be printed is left out,** since no such cradle may reach a cutter's file. That's one with no opening, or one that's wider than the present limit. Its request stays, and the rest of its book is still listed.
 - **Otherwise a replacement is listed with its book, or not at all.** It waits while a measurement is unfinished, or while another of the book's cradles is too wide or too large. If it's too large itself, so is the book.
@@ -111,6 +115,10 @@ The brief leaves these open. The first deserves a conservator's eye.
 **A file never changes one of her books unless she chooses that.**
 - *Proved:* taking in a file leaves each of her books as it was, in its place, unless there's an answer of "Take the file's" about that very book. While any pair that was found is unanswered, nothing changes at all.
 - *Only tested:* finding the pairs and carrying out each choice, against a slow model. So are the list of what differs, and that the answers are those that she gave.
+
+**In one browser, no entry number is ever given to two books.**
+- *Proved:* a new book, and each one that's added from a file, gets a number that isn't below the browser's count, which then stands above it. No two from one file get the same. Of the books that a file adds, the first with a number keeps it if it's that high and at most 9999, and any whose number changes is noted for her.
+- *Only tested:* that removing and Undo give no number twice, that the other books get just the next numbers, and the note for a book that's taken, against slow models.
 
 **The pattern folds into the shape on screen, allowing for the card.**
 - *Only tested:* on generated cradles, separate code folds the flat strip along its scores, and every corner lands within 0.001 mm of the cross-section's. The ribs touch the strip's underside, and their tabs lie flush. Page tests compare the printed scores with the drawn panels.
@@ -161,5 +169,6 @@ The page uses Stet's look, icons, data_table, sortable, zoomable, uploads, dialo
 - combobox's MultiSelect, since openings are typed and put in order, and each is a button that turns the book.
 - data_table in the cutting list, whose books are lists of the same sentences as its text file, with no columns to sort.
 - diff_view, since two books differ by named fields, which a table shows, and not by lines or prose.
+- toasts for changed entry numbers, since thirty can come at once, and they have to outlast a reload.
 - menus, since a plain select is enough for a book or a paper.
 - panes, since the panels have to restack on a phone, and the pattern has its own zoom.

@@ -25,6 +25,7 @@ var just_typed: (Measure, Text)? = none
 
 pub live exhibits = @saved.value.exhibits
 pub live paper = @saved.value.paper
+pub live renumberings = @saved.value.renumberings
 pub live is_unreadable = @saved.is_unreadable
 
 pub live current: Exhibit? =
@@ -132,6 +133,11 @@ pub fn questions(incoming: [Exhibit]) -> List<Question> { @saved.value.questions
 
 pub fn take_in(incoming: [Exhibit], answers: [Answer]) -> Tally? {
   @saved.change(it => it.take_in(incoming, answers))
+}
+
+pub fn dismiss_renumberings() {
+  seen = @renumberings
+  @saved.change(it => it.dismiss(seen))
 }
 
 pub action remove(id: Int) {

@@ -161,6 +161,7 @@ pub fn Exhibition.take_in(edit self, incoming: [Exhibit], answers: [Answer]) -> 
     }
   })
 
+  for question in taken { @note_number(question.theirs, question.mine.id) }
   @add_from_file(added)
   Tally { added: added.size, replaced: taken.size }
 }
@@ -190,5 +191,40 @@ fn Exhibition.add_from_file(edit self, books: [Exhibit]) {
     })
   }
 
-  for book in books { _ = @add(book) }
+  // The numbers that are kept are set aside first, so that the other books get later ones.
+  unused = copy @next_id
+  for book in books {
+    if book.id <= highest_kept_id { @next_id = max(@next_id, book.id + 1) }
+  }
+
+  spec past_kept = @next_id
+  prove every book in books { book.id > highest_kept_id or book.id < past_kept }
+  for i, book in books {
+    invariant @exhibits.size == start + i and @next_id >= past_kept
+    invariant every j in start..start + i {
+      @exhibits[j].id >= past_kept or @exhibits[j].id == books[j - start].id
+    }
+
+    invariant every j in start..start + i {
+      unused <= @exhibits[j].id < @next_id
+        and every k in start..j { @exhibits[k].id != @exhibits[j].id }
+    }
+
+    if unused <= book.id <= highest_kept_id and books[..i].all(it => it.id != book.id) {
+      @exhibits.push(book)
+    } else {
+      @note_number(book, @add(book))
+    }
+  }
+}
+
+fn Exhibition.note_number(edit self, theirs: Exhibit, now: Int) {
+  if now != theirs.id {
+    @renumberings.push(Renumbering { title: theirs.name(), was: theirs.id, now })
+  }
+}
+
+// Another tab may have added to them since she looked.
+pub fn Exhibition.dismiss(edit self, seen: [Renumbering]) {
+  @renumberings.retain(it => not seen.has(it))
 }

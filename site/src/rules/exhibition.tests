@@ -64,12 +64,13 @@ test "books pair off as the owner's rule says, and each pair ends as she chose" 
     if twin is some(mine) { _ = used.add(mine.id) } else { rest.push(theirs) }
   }
 
-  var expected = copy before, answers = List<Answer>()
+  // Her browser has given all of the file's numbers, so no book keeps its own.
+  var expected = copy before, answers = List<Answer>(), numbers = Map<Int, Int>()
   for i, theirs in rest {
     at = before.exhibits.find_where(
       it => not used.has(it.id) and group_of(it) == group_of(theirs) and group_of(it) != 0
     ) else {
-      _ = expected.add(theirs)
+      numbers[theirs.id] = expected.add(theirs)
       continue
     }
 
@@ -77,7 +78,8 @@ test "books pair off as the owner's rule says, and each pair ends as she chose" 
     _ = used.add(mine.id)
     answers.push(Answer { question: Question { mine, theirs }, choice: choices[i] })
     if choices[i] == :take_theirs { expected.exhibits[at] = Exhibit { ..theirs, id: mine.id } }
-    if choices[i] == :keep_both { _ = expected.add(theirs) }
+    if choices[i] == :keep_both { numbers[theirs.id] = expected.add(theirs) }
+    if choices[i] == :take_theirs { numbers[theirs.id] = mine.id }
   }
 
   var after = copy before
@@ -86,7 +88,15 @@ test "books pair off as the owner's rule says, and each pair ends as she chose" 
     expect after.take_in(file, answers[1..]) is none and after == before
   }
 
-  expect after.take_in(file, answers) is not none and after == expected
+  expect after.take_in(file, answers) is not none
+  after.renumberings.sort_by(it => it.was)
+  for theirs in file {
+    if numbers.get(theirs.id) is some(now) and now != theirs.id {
+      expected.renumberings.push(Renumbering { title: theirs.name(), was: theirs.id, now })
+    }
+  }
+
+  expect after == expected
 }
 
 // The Micrographia has two cradles. Each request is a letter and an id.
@@ -154,4 +164,26 @@ test "through any steps, books are numbered by the owner's rule, and no number i
       expect owners.get_or_insert(book.id, book.title) == book.title
     }
   }
+}
+
+test "a repeated number goes to the first book that's added, and Keep both adds like any other" {
+  var hers = Exhibition.of_samples()
+  changed = Exhibit { ..samples[1], id: 9, card: 3.0 }
+  file: List<Exhibit> = [
+    Exhibit { ..samples[0], id: 9 },
+    changed,
+    Exhibit { ..changed, title: "New" },
+  ]
+  _ = hers.take_in(file, [Answer { question: hers.questions(file)[0], choice: :keep_both }])
+  expect hers.exhibits.map(it => it.id) == [1, 2, 3, 4, 5, 9, 10]
+  expect hers.renumberings == [Renumbering { title: "New", was: 9, now: 10 }]
+}
+
+test "dismissing leaves a change of number that she hasn't seen" {
+  var hers = Exhibition.of_samples()
+  _ = hers.take_in([Exhibit { ..samples[0], title: "One" }], [])
+  seen = copy hers.renumberings
+  _ = hers.take_in([Exhibit { ..samples[0], title: "" }], [])
+  hers.dismiss(seen)
+  expect hers.renumberings == [Renumbering { title: "Untitled book", was: 1, now: 7 }]
 }

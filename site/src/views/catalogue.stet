@@ -8,6 +8,7 @@ import ../backup
 import ../bench
 import ../rules/exhibit { Exhibit }
 import ../rules/resting { Support }
+import ./renumberings { Renumberings }
 import ./verdict { headline, tone, unfinished_headline }
 import ./words { progress, warning }
 
@@ -84,6 +85,7 @@ pub view Catalogue(on.close) {
         <Icon name={icons.upload}/>"Add from a file"
       </uploads.FileButton>
     </div>
+    <Renumberings/>
     <data_table.Table
       table={@table}
       label="Books in the exhibition"

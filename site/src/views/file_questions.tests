@@ -83,3 +83,17 @@ test "a request is saved in the file, and she chooses whether to take it back" {
   for step in [choice, "Confirm", "Close"] { tab.click(step) }
   expect tab.has_text(css(".made"), "A replacement is wanted") == (choice == "Take the file’s")
 }
+
+test "taking the file's keeps her book's number, and she's told if the file had another" {
+  set_time_limit(120s)
+  id = each(1, 12)
+  tab = offer([octavo_at([100])], [Exhibit { ..octavo_at([100], limit: 100), id }])
+  for step in ["Take the file’s", "Confirm", "Close", "New book", "Cutting list"] {
+    tab.click(step)
+  }
+
+  expect tab.texts(css(".books strong")) == ["Entry 1: Octavo", "Entry 2: Untitled book"]
+  tab.click("Close")
+  expect tab.texts(css(".renumbered li")).join("")
+    == if id == 1 { "" } else { "Octavo was Entry 12 in its file, and is now Entry 1." }
+}

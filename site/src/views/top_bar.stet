@@ -7,6 +7,7 @@ import ./catalogue { Catalogue }
 import ./cutting_dialog { CuttingDialog }
 import ./help { Help }
 import ./print_dialog { PrintButton }
+import ./renumberings { Renumberings }
 
 pub view TopBar() {
   var shows_catalogue = false
@@ -35,7 +36,7 @@ pub view TopBar() {
     }
   </header>
   if commands.shows_help { <Help/> }
-  if @shows_catalogue { <Catalogue on.close={@shows_catalogue = false}/> }
+  if @shows_catalogue { <Catalogue on.close={@shows_catalogue = false}/> } else { <Renumberings/> }
   if @shows_cutting_list { <CuttingDialog on.close={@shows_cutting_list = false}/> }
 }
 

@@ -1,0 +1,6 @@
+.renumbered { margin: 10px 10px 0; padding: 9px 14px; border-color: var(--caution) }
+:global(dialog) .renumbered { margin: 0 0 10px }
+.row { flex-wrap: nowrap; justify-content: space-between }
+p { margin: 0; color: var(--caution) }
+button { flex: none }
+ul { max-height: 25vh; margin: 4px 0 0; padding: 0; overflow-y: auto; overflow-wrap: anywhere; list-style: none }

@@ -3,7 +3,7 @@ import ../rules/cradle { Cradle }
 import ../rules/fixtures { octavo }
 import ../rules/folding { fold }
 import ../rules/pattern { Pattern }
-import ../steps { enter, octavo_entries, open_octavo, points_of }
+import ../steps { enter, octavo_at, octavo_entries, open_octavo, open_with_all, points_of }
 
 with test_tabs
 
@@ -212,4 +212,18 @@ test "the first page reminds her to mark the cradle as cut, until she has" {
   tab.click("Mark as cut")
   tab.set_printing(true)
   expect tab.has_text(css(".instructions"), "You’ve already used “Mark as cut”")
+}
+
+test "two volumes with one title each have their own number on the first page and every sheet" {
+  set_time_limit(120s)
+  tab = open_with_all([octavo_at([100]), octavo_at([100])])
+  for (entry, block, strip) in [(1, 40, 559), (2, 46, 565)] {
+    if entry == 2 { tab.click("Next book") }
+    enter(tab, "Text block", "{block}")
+    tab.set_printing(true)
+    expect tab.texts(css(".instructions h2")) == ["Entry {entry}: Octavo · Cradle A"]
+    expect tab.texts(css(".sheet > text", showing: "Entry")) == List.filled(8, "Entry {entry}")
+    expect tab.has_text(css(".purpose"), "The longest piece is {strip} × 200 mm.")
+    tab.set_printing(false)
+  }
 }

@@ -1,5 +1,7 @@
-import test_tabs { BrowserTab, css }
+import json
+import test_tabs { BoundingBox, BrowserTab, css, open_blank_tab }
 import ../rules/cradle { Cradle }
+import ../rules/exhibition { Exhibition }
 import ../rules/fixtures { octavo }
 import ../rules/folding { fold }
 import ../rules/pattern { Pattern }
@@ -225,5 +227,54 @@ test "two volumes with one title each have their own number on the first page an
     expect tab.texts(css(".sheet > text", showing: "Entry")) == List.filled(8, "Entry {entry}")
     expect tab.has_text(css(".purpose"), "The longest piece is {strip} × 200 mm.")
     tab.set_printing(false)
+  }
+}
+
+fn are_apart(a: BoundingBox, b: BoundingBox) -> Bool {
+  a.x + a.width <= b.x or b.x + b.width <= a.x or a.y + a.height <= b.y or b.y + b.height <= a.y
+}
+
+// W is the widest capital, and a title is cut short after 56 bytes.
+const titles: List<Text> = ["", "O", "W".repeat(56), "W".repeat(200), "ספר תהלים 12", "Entry 3"]
+
+fn open_numbered(id: Int, title: Str) -> BrowserTab {
+  tab = open_blank_tab()
+  exhibits: List<Exhibit> = [Exhibit { ..octavo_at([100], title: title), id }]
+  tab.store(:local, "exhibition", json.encode(Exhibition { exhibits, next_id: id + 1 }))
+  tab.visit("/")
+  tab
+}
+
+test "whatever its title, a book's number is whole on every sheet, and clear of all else" {
+  set_time_limit(300s)
+  id = each(2, 10_000)
+  tab = open_numbered(id, each(titles))
+  tab.set_printing(true)
+  expect tab.texts(css(".instructions h2"))[0].starts_with("Entry {id}: ")
+  expect tab.texts(css(".sheet .entry")) == List.filled(8, "Entry {id}")
+
+  numbers = tab.bounding_boxes(css(".sheet .entry"))
+  others = tab.bounding_boxes(css(".sheet > text:not(.entry)"))
+  for i, sheet in tab.bounding_boxes(css(".sheet")) {
+    number = numbers[i]
+    expect sheet.x <= number.x and number.x + number.width <= sheet.x + sheet.width + 0.5
+    expect sheet.y <= number.y and others.all(it => are_apart(it, number))
+  }
+
+  expect others.all(one => others.all(other => one == other or are_apart(one, other)))
+}
+
+test "whatever its title, a book's own page has its number beside it, on a desk and a phone" {
+  set_time_limit(300s)
+  tab = open_numbered(10_000, each(titles))
+  for width in [1366, 320] {
+    tab.resize(width, 800)
+    expect tab.texts(css(".console .entry")) == ["Entry 10000", "Entry 10000"]
+    places = tab.bounding_boxes(css(".picker select, #title"))
+    for i, number in tab.bounding_boxes(css(".console .entry")) {
+      expect are_apart(number, places[i]) and (number.y - places[i].y).abs() < 30.0
+    }
+
+    expect not tab.overflows_horizontally(css("html"))
   }
 }

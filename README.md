@@ -25,7 +25,7 @@ A web page that designs a cut-and-fold card cradle for a rare book, and says whe
 2. Add the openings that you'll show, by page (`57, 112-113`) or by folio (`28v`). Count from the book's first leaf, flyleaves and plates included.
 3. Step through them. Wherever a cover would hang, the gap under it glows amber.
 4. Read the verdict. If one cradle won't last, the page offers the fewest that will, and says when to change over.
-5. Print each cradle at 100%, on A4, A3, Letter or Tabloid. The first page says how to make it.
+5. Print each cradle at 100%, on A4, A3, Letter or Tabloid. The first page says how to make it. That page and every sheet give the book's entry number, which is beside its title on the screen.
 6. When you cut them, press **Mark as cut**, which marks all of the book's uncut cradles if all can be printed. Until you do, any change may redesign them.
 
 A cut cradle keeps its letter, angle, shape and card until you unmark it, and the book's five sizes are locked meanwhile. Each opening goes to the cut cradle that suits it with the smallest gap as shown, and then the earliest letter. The rest get as many new cradles as they need, with the earliest free letters, and Card and Cradle angle affect only those. A cut cradle with no opening can't be printed, and one that's wider than the present limit is marked "Do not use".
@@ -80,7 +80,7 @@ The brief leaves these open. The first deserves a conservator's eye.
 - **A piece is laid out by the rectangle round it,** rounded up to whole millimetres, so ribs don't nest in each other.
 - **Openings may be added before the leaves are counted,** and are checked against them afterwards.
 - **`1,200` is refused as an opening,** since it could be one page or two.
-- **A long title is cut short on each sheet,** and given an entry number to tell volumes apart. The first page has both that and the whole title.
+- **A long title is cut short on each sheet,** and the first page has it whole.
 - **If the browser's saved books can't be read,** the page says so, and offers them as a file, which can be added back once it's mended.
 
 ## The rules, and how each is checked
@@ -127,6 +127,7 @@ The brief leaves these open. The first deserves a conservator's eye.
 **It prints at true size, black on white, with check rulers and joining marks.**
 - *Proved:* every millimetre of the rectangle given for each piece is on some sheet. Finding those rectangles is only tested.
 - *Tested:* test/paper.py has Chromium print two books to PDF on all four papers. Each page is its paper's size, and each sheet has a page of its own, with two rulers of 100 mm. Lines and words are black on white. Joined by their marks, the sheets show every cut, score and rib line of the pattern on screen, within 0.05 mm and in the right dashes.
+- *Tested:* the book's entry number is on the first page and every sheet, whole and clear of the other words, for blank, long and wide titles.
 - *Not checked:* any other browser, or a real printer. So measure the rulers.
 
 **A cradle that can't be printed never reaches a cutter's file.** The cutter's pieces are made only from cradles that have been approved for printing.

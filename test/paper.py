@@ -115,6 +115,11 @@ class Pages(unittest.TestCase):
         )
 
     @for_each_printout
+    def test_every_page_gives_the_books_number(self, printout):
+        for page in printout.pages:
+            self.assertIn("Entry 1", page.text)
+
+    @for_each_printout
     def test_each_sheet_has_two_rulers_of_100_mm(self, printout):
         for page in printout.pages[1:]:
             across, up = (it.segments[0][1] - it.segments[0][0] for it in page.strokes if is_ruler(it))

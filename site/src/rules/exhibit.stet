@@ -31,10 +31,15 @@ pub fn Exhibit.name(self) -> Str {
   if @title.is_blank() { "Untitled book" } else { @title }
 }
 
-// An early title page can run to a paragraph, and a sheet has one line for it. The volumes of a
-// set start alike, so a title that's cut short gets the book's id.
+// An early title page can run to a paragraph, and a sheet has one line for it.
+pub fn Exhibit.short_title(self) -> Text {
+  if @name().size <= 56 { @name() } else { "{@name().first_bytes(44)}…" }
+}
+
+// For where the book's id isn't shown. The volumes of a set start alike, so a title that's cut
+// short gets it.
 pub fn Exhibit.short_name(self) -> Text {
-  if @name().size <= 56 { @name() } else { "{@name().first_bytes(44)}… (entry {@id})" }
+  if @short_title() == @name() { @name() } else { "{@short_title()} (entry {@id})" }
 }
 
 // The numbers that she has still to enter. The page can find a cradle's angle for itself.

@@ -49,10 +49,7 @@ test "a list is read as the pages that she meant, or else it's refused for its c
   expect found == meant
 }
 
-test "books whose titles differ anywhere have different names on their sheets" (
-  before: u8,
-  after: u8,
-) {
+test "books whose titles differ anywhere have different short names" (before: u8, after: u8) {
   letter = each("a", "λ")
   names = [1, 2].map(id => {
     title = "{letter.repeat(Int(before))}{id}{letter.repeat(Int(after))}"

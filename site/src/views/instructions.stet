@@ -4,6 +4,7 @@ import ../rules/exhibit { Exhibit }
 import ../rules/pieces { score_depth }
 import ../rules/print_job { PrintJob }
 import ../rules/sheets { Paper }
+import ./cutting_words { entry_name }
 import ./pattern_lines { Legend, PieceLines }
 import ./words { extent, reach_of }
 
@@ -19,9 +20,13 @@ fn steps(card: F64) -> List<Text> {
   ]
 }
 
+pub fn heading(job: PrintJob, exhibit: Exhibit) -> Text {
+  "{entry_name(exhibit.id, exhibit.short_title())} · {job.cradle.name()}"
+}
+
 pub view Instructions(job: PrintJob, exhibit: Exhibit, paper: Paper) {
   <article class="instructions">
-    <h2>"{exhibit.short_name()} · {job.cradle.name()}"</h2>
+    <h2>{heading(job, exhibit)}</h2>
     <Purpose job={job} exhibit={exhibit}/>
     <p class="keep">"Keep this page in case your plans change. {reach_of(exhibit, job.cradle)}"</p>
     <p class="reminder">
@@ -40,7 +45,7 @@ pub view Instructions(job: PrintJob, exhibit: Exhibit, paper: Paper) {
 }
 
 pub view Purpose(job: PrintJob, exhibit: Exhibit) {
-  if exhibit.short_name() != exhibit.name() { <p class="full-title">{exhibit.name()}</p> }
+  if exhibit.short_title() != exhibit.name() { <p class="full-title">{exhibit.name()}</p> }
   <p class="purpose">
     "It’s cut for {job.openings.map(it => exhibit.write(it)).join(", ")}. "
     "Its angle is {job.cradle.shape.angle}°, and the book’s limit is {job.cradle.shape.book.limit}°. "

@@ -3,6 +3,8 @@ fieldset { display: grid; grid-template-columns: 1fr 1fr; align-content: start; 
 legend { margin-bottom: 10px }
 label { align-content: start; min-width: 0; margin: 0; font-size: 13px; font-weight: 400 }
 .whole { grid-column: 1 / -1 }
+.titled { display: flex; justify-content: space-between }
+.entry { font-family: var(--font-mono); color: var(--vellum) }
 select, .input, aside :global(input:not([type=checkbox])) { width: 100%; min-width: 0 }
 .input :global(input) { font-family: var(--font-mono) }
 .refused .input { outline: 2px solid var(--alarm) }

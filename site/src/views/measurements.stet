@@ -19,9 +19,10 @@ view BookFields(exhibit: Exhibit) {
     <legend class="eyebrow">"The book, closed"</legend>
     <ClosedBook volume={exhibit.volume}/>
     <label class="whole">
-      "Title"
+      <span class="titled">"Title"<span class="entry">"Entry {exhibit.id}"</span></span>
       <input
         id="title"
+        aria-label="Title"
         placeholder="Untitled book"
         value={exhibit.title}
         on.input={bench.change(it => it.title = copy value)}

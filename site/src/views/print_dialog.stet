@@ -7,7 +7,7 @@ import ../rules/exhibit { Exhibit }
 import ../rules/print_job { PrintJob }
 import ../rules/schedule { Schedule }
 import ../rules/sheets { Paper }
-import ./instructions { Purpose }
+import ./instructions { Purpose, heading }
 import ./printout { Sheets }
 
 pub view PrintButton(exhibit: Exhibit, schedule: Schedule) {
@@ -28,7 +28,7 @@ view Preview(job: PrintJob, exhibit: Exhibit) {
   live count = job.pattern.tiles(bench.paper).size
 
   <dialog.Dialog class="roomy" aria-label="Print preview" on.close={press.set_previewing(false)}>
-    <h2>"{exhibit.short_name()} · {job.cradle.name()}"</h2>
+    <h2>{heading(job, exhibit)}</h2>
     <Purpose job={job} exhibit={exhibit}/>
     <div class="proofs"><Sheets job={job} exhibit={exhibit}/></div>
     <p class="muted">

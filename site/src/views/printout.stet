@@ -24,10 +24,17 @@ pub view Printout() {
 
 pub view Sheets(job: PrintJob, exhibit: Exhibit) {
   live tiles = job.pattern.tiles(bench.paper)
-  live caption = "{exhibit.short_name()} · {job.cradle.name()} · {job.cradle.shape.angle}° · {job.cradle.card} mm card"
+  live caption = "{exhibit.short_title()} · {job.cradle.name()} · {job.cradle.shape.angle}° · {job.cradle.card} mm card"
 
   for index in 0..@tiles.size {
-    <Sheet job={job} caption={@caption} paper={bench.paper} tiles={@tiles} index={index}/>
+    <Sheet
+      job={job}
+      entry={exhibit.id}
+      caption={@caption}
+      paper={bench.paper}
+      tiles={@tiles}
+      index={index}
+    />
   }
 }
 

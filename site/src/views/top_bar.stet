@@ -55,6 +55,7 @@ view BookPicker(id: Int) {
     >
       <Icon name={icons.chevron_left}/>
     </button>
+    <span class="entry">"Entry {id}"</span>
     <select aria-label="Book" value={id} on.change={bench.choose(value)}>
       for exhibit in bench.exhibits {
         <option value="{exhibit.id}">{exhibit.name()}</option>

@@ -3,4 +3,4 @@
 .row { flex-wrap: nowrap; justify-content: space-between }
 p { margin: 0; color: var(--caution) }
 button { flex: none }
-ul { max-height: 25vh; margin: 4px 0 0; padding: 0; overflow-y: auto; overflow-wrap: anywhere; list-style: none }
+ul { margin: 4px 0 0; padding: 0; overflow-wrap: anywhere; list-style: none }

@@ -1,8 +1,8 @@
-import test_tabs { css, open_tab }
+import test_tabs { BrowserTab, css, open_tab }
 import ./rules/book { Opening }
 import ./rules/fixtures { Sample, within }
 import ./rules/volume { Volume }
-import ./steps { enter, open_with }
+import ./steps { enter, open_octavo, open_with }
 
 with test_tabs
 
@@ -87,4 +87,40 @@ test "for any book, Print is locked just when an angle that's shown is past the 
   }
 
   expect tab.is_disabled("Print Cradle A") == (widest > F64(sample.book.limit))
+}
+
+fn open_pamphlet(block: Str, cover: Str) -> BrowserTab {
+  tab = open_octavo([100])
+  for (field, text) in [("Text block", block), ("Each cover", cover)] { enter(tab, field, text) }
+  tab
+}
+
+fn advice_to_use(card: Str) -> List<Text> {
+  ["This card is too thick to fold round so thin a spine. Use {card} mm or less."]
+}
+
+test "card of half the spine can be printed, saved for the cutter and marked as cut" {
+  set_time_limit(120s)
+  (block, cover, card) = each(("2.8", "0.2", "1.6"), ("1.4", "0.1", "0.8"), ("1.2", "0.3", "0.9"))
+  tab = open_pamphlet(block, cover)
+  enter(tab, "Card", "{card}1")
+  expect tab.texts(css(".blocked")) == advice_to_use(card)
+  enter(tab, "Card", card)
+  expect tab.is_visible("One cradle will last the show") and tab.is_visible("Cradle A · 120°")
+
+  for step in ["Print Cradle A", "Cancel", "Cutting list", "Save for the cutter", "Close"] {
+    tab.click(step)
+  }
+
+  expect tab.downloads().size == 1
+  tab.click("Mark as cut")
+  tab.reload()
+  expect tab.texts(css(".verdict .about")) == ["Cradle A is cut, at 120° in {card} mm card."]
+}
+
+test "advice that has to be rounded still gives a cradle, and so does half the spine" {
+  tab = open_pamphlet("2.825", "0.2")
+  expect tab.texts(css(".blocked")) == advice_to_use("1.612")
+  enter(tab, "Card", each("1.612", "1.6125"))
+  expect tab.is_visible("One cradle will last the show")
 }

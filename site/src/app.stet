@@ -83,6 +83,6 @@ fn advice(exhibit: Exhibit, problem: Problem) -> Text {
       "A book of {leaves} leaves has no {exhibit.write(opening)}. "
         + "Correct the leaves, or remove that opening."
     :card_too_thick(most) =>
-      "This card is too thick to fold round so thin a spine. Use {most.round_to(3)} mm or less."
+      "This card is too thick to fold round so thin a spine. Use {most} mm or less."
   }
 }

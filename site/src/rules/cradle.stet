@@ -75,6 +75,13 @@ pub fn Cradle.edge(self, side: Side) -> Point {
 // Thicker card than this would leave no room between the two scores of the bed.
 pub fn thickest_card(book: Book) -> F64 { book.spine() / 2.0 }
 
+// The figure that she's told to keep to, in whole thousandths.
+pub fn advised_card(book: Book) -> F64 {
+  claim book.spine() / 2.0 - 0.001 <= result <= thickest_card(book)
+
+  thickest_card(book).round_to(3)
+}
+
 pub table Part | label: Str {
   tab          | "Glue tab"
   wall         | "Wall"

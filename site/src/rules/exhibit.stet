@@ -1,7 +1,7 @@
 // What the curator has entered about one book, and the design that follows from it.
 import json { Json }
 import ./book { Angle, Book, Leaves, Opening, most_leaves }
-import ./cradle { Card, thickest_card }
+import ./cradle { Card, advised_card, thickest_card }
 import ./measure { Measure }
 import ./numbering { Numbering }
 import ./plan { Plan, Run }
@@ -179,10 +179,20 @@ pub fn Exhibit.outcome(self) -> Outcome {
   run = Run { book, openings: @openings, tolerance: @tolerance }
   cut = @volume.cut_cradles()
   rest = left_over(run, cut)
-  most = thickest_card(book)
-  if rest is not none and @card > most { return :blocked(:card_too_thick(most)) }
+  if rest is not none and @card > thickest_card(book) {
+    return :blocked(:card_too_thick(advised_card(book)))
+  }
+
   proposal = rest.map(it => @propose(it))
   :designed(Design { run, proposal, schedule: Schedule(run, cut, proposal?.plan, @card) })
+}
+
+// The page never refuses the card that it advises, or any that's thinner.
+pub proof fn advised_card_is_taken(exhibit: Exhibit, card: Card) {
+  claim if exhibit.outcome() is :blocked(:card_too_thick(most)) {
+    Card.of(most) is not none
+      and (card > most or Exhibit { ..exhibit, card }.outcome() is :designed(_))
+  }
 }
 
 pub spec fn Exhibit.differs_only_in_requests(self, other: Exhibit) -> Bool {

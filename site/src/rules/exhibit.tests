@@ -1,3 +1,4 @@
+import json
 import ./fixtures { octavo }
 import ./samples { samples }
 
@@ -57,4 +58,35 @@ test "books whose titles differ anywhere have different short names" (before: u8
   })
 
   expect names[0] != names[1] and names[0].char_count() <= 56
+}
+
+fn with_entry(exhibit: Exhibit, measure: Measure, text: Str) -> Exhibit {
+  measure.entered(exhibit, text) else panic("{text} is in range")
+}
+
+// Sizes are worked in ten-thousandths of a millimetre, which are exact, and typed as decimals.
+fn decimal(size: Int) -> Text { "{size / 10_000}.{(size % 10_000).zero_pad(4)}" }
+
+type Thousandths = Int where 0 <= it <= 1500
+
+test "whatever sizes she types, half the spine and the advice are taken, and nothing thicker" (
+  more_block: Thousandths,
+  more_cover: Thousandths,
+) {
+  step = each(10, 100, 1000)
+  (block, cover) = (10_000 + 10 * more_block / step * step, 1000 + 10 * more_cover / step * step)
+  half = block / 2 + cover
+  pamphlet = with_entry(with_entry(plain, :block, decimal(block)), :cover, decimal(cover))
+  :blocked(:card_too_thick(most)) = with_entry(pamphlet, :card, decimal(half + 1)).outcome() else {
+    panic("card that's over half the spine was taken")
+  }
+
+  for card in [decimal(half), "{most}"] {
+    var exhibit = with_entry(pamphlet, :card, card)
+    exhibit.mark_as_cut()
+    expect exhibit.volume.cut.size == 1
+    expect json.try_decode<Exhibit>(json.encode(exhibit)) == exhibit
+  }
+
+  expect decimal(half / 10 * 10).to_float() == most
 }

@@ -68,6 +68,7 @@ The brief leaves these open. The first deserves a conservator's eye.
 - **A measurement that can't be read stays in its field,** and its book gets no verdict and no printout until it's corrected or Escape drops it. It's saved with the book, and so is one that was still being typed when the page closed.
 - **An entry that she didn't just type is hers to check,** whether it's from before a reload, another tab or a file. It stays unfinished until she presses Enter or Escape in it, or types in it and leaves. Retyping the same number counts. The slider and its switch replace an entry in Cradle angle.
 - **A cradle that leaves a cover hanging can be marked as cut,** since it can be printed. It then keeps only the openings that it suits, which may be none.
+- **Card may be half as thick as the spine,** give or take a billionth of a millimetre for the computer's arithmetic. The page's advice is that, rounded down to a thousandth.
 - **Card that's too thick for the spine** stops the whole design if it needs a new cradle. The book's cut cradles are still shown, but its replacements wait until there's a design.
 - **If another tab changes a book while she's being asked about it,** she's asked again.
 - **A book's entry number** never changes while it's in this browser. One that's removed and then added from a file has a new number, so an earlier ZIP doesn't mark it. A file's book that's identical to one of hers is neither added nor taken, so she isn't told of its number.
@@ -119,6 +120,10 @@ The brief leaves these open. The first deserves a conservator's eye.
 **In one browser, no entry number is ever given to two books.**
 - *Proved:* a new book, and each one that's added from a file, gets a number that isn't below the browser's count, which then stands above it. No two from one file get the same. Of the books that a file adds, the first with a number keeps it if it's that high and at most 9999, and any whose number changes is noted for her.
 - *Only tested:* that removing and Undo give no number twice, that the other books get just the next numbers, and the note for a book that's taken, against slow models.
+
+**The page never refuses the card that it advises.**
+- *Proved:* the thickness that's advised is in Card's range and within 0.001 mm of half the spine, and the book has a design in that card or any thinner.
+- *Only tested:* that the advice is read back as it's shown, and that exactly half the spine is taken when the sizes are typed as decimals, against whole-number arithmetic.
 
 **The pattern folds into the shape on screen, allowing for the card.**
 - *Only tested:* on generated cradles, separate code folds the flat strip along its scores, and every corner lands within 0.001 mm of the cross-section's. The ribs touch the strip's underside, and their tabs lie flush. Page tests compare the printed scores with the drawn panels.

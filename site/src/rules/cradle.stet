@@ -72,14 +72,18 @@ pub fn Cradle.edge(self, side: Side) -> Point {
   @seat(side).toward(outward(side, @pitch()), @slope_length())
 }
 
-// Thicker card than this would leave no room between the two scores of the bed.
-pub fn thickest_card(book: Book) -> F64 { book.spine() / 2.0 }
+// In floats, 2.8 + 0.4 is just under 3.2. This is more than any such error, and too little to
+// measure.
+pub const dust = 1e-9
 
-// The figure that she's told to keep to, in whole thousandths.
+// Thicker card than this would leave no room between the two scores of the bed.
+pub fn thickest_card(book: Book) -> F64 { book.spine() / 2.0 + dust }
+
+// The figure that she's told to keep to. It's rounded down, to a thousandth.
 pub fn advised_card(book: Book) -> F64 {
   claim book.spine() / 2.0 - 0.001 <= result <= thickest_card(book)
 
-  thickest_card(book).round_to(3)
+  ((book.spine() + dust) / 2.0 * 1000.0).floor() / 1000.0
 }
 
 pub table Part | label: Str {

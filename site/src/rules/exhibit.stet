@@ -170,6 +170,15 @@ pub fn Exhibit.outcome(self) -> Outcome {
         any cradle in @volume.cut_cradles() { suits(cradle.shape, opening, @tolerance) }
       }))
 
+  // She's advised on her card only when nothing else is wrong.
+  claim if result is :blocked(:card_too_thick(most)) {
+    @volume.book() is some(book)
+      and Card.of(most) is not none
+      and book.spine() / 2.0 - 0.001 <= most <= thickest_card(book) < @card
+      and not @openings.is_empty()
+      and @openings.all(it => it <= book.leaves)
+  }
+
   book = @volume.book() else return :blocked(:unmeasured)
   if @openings.is_empty() { return :blocked(:no_openings) }
   if @openings.first_where(it => it > book.leaves) is some(opening) {
@@ -189,10 +198,8 @@ pub fn Exhibit.outcome(self) -> Outcome {
 
 // The page never refuses the card that it advises, or any that's thinner.
 pub proof fn advised_card_is_taken(exhibit: Exhibit, card: Card) {
-  claim if exhibit.outcome() is :blocked(:card_too_thick(most)) {
-    Card.of(most) is not none
-      and (card > most or Exhibit { ..exhibit, card }.outcome() is :designed(_))
-  }
+  require exhibit.outcome() is :blocked(:card_too_thick(most)) and card <= most
+  claim if Exhibit { ..exhibit, card }.outcome() returns outcome { outcome is :designed(_) }
 }
 
 pub spec fn Exhibit.differs_only_in_requests(self, other: Exhibit) -> Bool {

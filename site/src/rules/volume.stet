@@ -2,7 +2,7 @@
 // defaults, since a made-up one could harm it.
 import json { Json }
 import ./book { Angle, Block, Book, Cover, Height, Leaves, Opening, Width }
-import ./cradle { Card, Cradle, Letter, NamedCradle, thickest_card }
+import ./cradle { Card, Cradle, Letter, NamedCradle, dust, thickest_card }
 
 // The rest of its shape comes from the book's sizes.
 pub data CutCradle { letter: Letter, angle: Angle, cut_for: Opening, card: Card }
@@ -29,7 +29,7 @@ pub type Volume {
       and @cover is some(cover)
       and @leaves is some(leaves)
       and cradle.cut_for <= leaves
-      and cradle.card <= (block + 2.0 * cover) / 2.0
+      and cradle.card <= (block + 2.0 * cover) / 2.0 + dust
   }
   // allow(slow-guard): a book has only a few cradles.
   claim every request in @requests { @cut.has(request.cradle) }

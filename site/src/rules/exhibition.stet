@@ -140,6 +140,12 @@ pub fn Exhibition.take_in(edit self, incoming: [Exhibit], answers: [Answer]) -> 
 
   var added = List<Exhibit>(), taken = List<Question>()
   for arrival in @arrivals(incoming) {
+    invariant every it in taken {
+      any answer in answers {
+        answer.choice == :take_theirs and identical(answer.question, it)
+      }
+    }
+
     match arrival {
       :unpaired(theirs) => added.push(theirs)
       :paired(question) => {
@@ -153,6 +159,20 @@ pub fn Exhibition.take_in(edit self, incoming: [Exhibit], answers: [Answer]) -> 
     }
   }
 
+  @take_from_file(taken)
+  @add_from_file(added)
+  Tally { added: added.size, replaced: taken.size }
+}
+
+fn Exhibition.take_from_file(edit self, taken: [Question]) {
+  claim @exhibits.size == (old @exhibits).size and @next_id == old @next_id
+  claim every i, mine in old @exhibits {
+    identical(@exhibits[i], mine) or any it in taken {
+      it.mine == mine and identical(@exhibits[i], Exhibit { ..it.theirs, id: mine.id })
+    }
+  }
+
+  for question in taken { @note_number(question.theirs, question.mine.id) }
   @exhibits = @exhibits.map(mine => {
     if taken.first_where(it => it.mine == mine) is some(question) {
       Exhibit { ..question.theirs, id: mine.id }
@@ -160,10 +180,6 @@ pub fn Exhibition.take_in(edit self, incoming: [Exhibit], answers: [Answer]) -> 
       mine
     }
   })
-
-  for question in taken { @note_number(question.theirs, question.mine.id) }
-  @add_from_file(added)
-  Tally { added: added.size, replaced: taken.size }
 }
 
 fn Exhibition.add_from_file(edit self, books: [Exhibit]) {

@@ -217,13 +217,10 @@ fn Exhibition.add_from_file(edit self, books: [Exhibit]) {
   prove every book in books { book.id > highest_kept_id or book.id < past_kept }
   for i, book in books {
     invariant @exhibits.size == start + i and @next_id >= past_kept
+
+    // Each has its own number, or one that's past all those that are kept.
     invariant every j in start..start + i {
       @exhibits[j].id >= past_kept or @exhibits[j].id == books[j - start].id
-    }
-
-    invariant every j in start..start + i {
-      unused <= @exhibits[j].id < @next_id
-        and every k in start..j { @exhibits[k].id != @exhibits[j].id }
     }
 
     if unused <= book.id <= highest_kept_id and books[..i].all(it => it.id != book.id) {

@@ -47,7 +47,7 @@ A book that's added from a file keeps its entry number, if that's higher than an
 3. Each board has one thickness of card, and books share boards. Pieces keep 10 mm from its edges and 5 mm from each other, and may be turned but never mirrored or scaled. The layout uses few boards, but **it needn't be the fewest.** The same books and board always give the same layout.
 4. A strip that won't fit whole is parted at the top of each wall. Hinge its three pieces with tape on the inside, where it can't touch the book. On paper it stays whole.
 5. **Save for the cutter** downloads a ZIP, with the list as text and a true-size SVG of each board. Its layers are Cut, Score face, Score back and Pen. Each piece is labelled with its book's entry number and its cradle's name.
-6. **Mark saved cradles as cut** goes by the last ZIP that this browser saved. Once you confirm, it marks each book that's listed now, and whose uncut cradles are exactly that ZIP's, in letter, angle, shape and card. It warns of every other book in the ZIP, unless its cradles are already cut just as saved. It also ends the requests whose replacements are in that ZIP, however their books now stand, and says how many. A request that was made since then stays. First of all, it says not to use each cradle of that ZIP whose angle is over its book's present limit, new or a replacement, and marked or not.
+6. **Mark saved cradles as cut** goes by the last ZIP that this browser saved. Once you confirm, it marks each book that's listed now, and whose uncut cradles are exactly that ZIP's, in letter, angle, shape and card. It warns of every other book in the ZIP, unless its cradles are already cut just as saved. It also ends the requests whose replacements are in that ZIP, however their books now stand, and says how many. A request that was made since then stays. Above all that, it tells you not to use each cradle of that ZIP whose angle is over its book's present limit, new or a replacement, and marked or not.
 
 Five rules always hold:
 - A cradle that can't be printed never reaches a cutter's file.

@@ -31,7 +31,7 @@ pub fn Exhibition.change(edit self, id: Int, make_change: pure fn(edit Exhibit))
 
 // The book gets an id of its own, which is returned.
 pub fn Exhibition.add(edit self, exhibit: Exhibit) -> Int {
-  claim old @next_id <= result < @next_id
+  claim @exhibits.last()?.id == result and old @next_id <= result < @next_id
 
   @exhibits.push(Exhibit { ..exhibit, id: @next_id })
   @next_id += 1

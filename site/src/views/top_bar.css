@@ -19,7 +19,7 @@ nav { display: flex; flex: 1 1 100%; flex-wrap: wrap; gap: 4px; order: 1; min-wi
 .entry { margin-right: 6px; font: 13px var(--font-mono); white-space: nowrap; color: var(--vellum) }
 select { flex: 1; width: 0; min-width: 0 }
 
-@media (min-width: 1240px) {
+@media (min-width: 1270px) {
   h1 { width: 246px; padding-left: 6px }
   nav { flex-basis: 0; order: 0 }
 }

@@ -15,9 +15,9 @@ import zipfile
 from xml.etree import ElementTree
 
 from support import chromium
+from support.books import BOOK, octavo
 
 SVG, INKSCAPE = "{http://www.w3.org/2000/svg}", "{http://www.inkscape.org/namespaces/inkscape}"
-BOOK = {"height": 206, "width": 153, "block": 40, "cover": 5, "leaves": 200, "limit": 120}
 
 # Each drawing's layers, with their colors, paths and words.
 DRAWINGS = """
@@ -37,10 +37,6 @@ def setUpModule():
 
 def tearDownModule():
     stack.close()
-
-
-def octavo(entry=1, **changes):
-    return {"id": entry, "title": "Octavo", "book": BOOK, "openings": [100], "card": 2, **changes}
 
 
 def spoiled(**changes):
@@ -180,12 +176,12 @@ class Files(unittest.TestCase):
         self.assert_lengths(middle.size + wall.size + other_wall.size, [350, 200] + [200, 104.3] * 2)
 
     def test_thirty_octavos_share_boards_that_match_their_drawings(self):
-        exhibits = [octavo(entry) for entry in range(1, 31)]
+        exhibits = [octavo(number) for number in range(1, 31)]
         saved = save(exhibits)
         boards = boards_in(saved)
         self.assertLessEqual(len(boards), 12)
         tags = sorted(piece.tags() for piece in largest_first(boards))
-        self.assertEqual(tags, sorted([[f"Entry {entry} · Cradle A"] for entry in range(1, 31)] * 4))
+        self.assertEqual(tags, sorted([[f"Entry {number} · Cradle A"] for number in range(1, 31)] * 4))
 
         for board, drawing in zip(boards.values(), tab.evaluate(DRAWINGS), strict=True):
             layers = board.layers.items()
@@ -203,7 +199,7 @@ class Files(unittest.TestCase):
 
     def test_a_hundred_of_the_largest_cradles_are_all_saved(self):
         book = {**BOOK, "height": 1000, "width": 700, "block": 250, "cover": 25, "limit": 100}
-        boards = boards_in(save([octavo(entry, book=book) for entry in range(1, 101)], (3000, 3000)))
+        boards = boards_in(save([octavo(number, book=book) for number in range(1, 101)], (3000, 3000)))
         self.assertEqual(len(largest_first(boards)), 1000)
 
 
@@ -211,7 +207,7 @@ class Speed(unittest.TestCase):
     def test_a_hundred_large_cradles_open_within_two_seconds(self):
         book = {"height": 520, "width": 360, "block": 90, "cover": 14, "leaves": 190, "limit": 130}
         plan = {"openings": [1, 88, 92, 171], "tolerance": 4, "has_one_cradle": False}
-        exhibits = [octavo(entry, book=book, **plan) for entry in range(1, 35)]
+        exhibits = [octavo(number, book=book, **plan) for number in range(1, 35)]
         show(exhibits, (1016, 813))
 
         # It takes the best of three, since other tests share the machine.

@@ -11,6 +11,7 @@ import unittest
 from dataclasses import dataclass
 
 from support import chromium, pdf
+from support.books import octavo
 
 # From the standards, and not from sheets.stet. A size is width + height j, in millimetres.
 PAPERS = {
@@ -23,10 +24,8 @@ PAPERS = {
 # An office printer can't reach the last quarter inch.
 UNPRINTABLE = 6.35 + 6.35j
 
-BOOK = {"height": 206, "width": 153, "block": 40, "cover": 5, "leaves": 200, "limit": 120}
-
 # A cover hangs at two of these openings, so the first page has its warning.
-OCTAVO = {"id": 1, "title": "Octavo", "book": BOOK, "openings": [40, 60, 80], "card": 2}
+OCTAVO = octavo(openings=[40, 60, 80])
 
 # A long title, and a page turn each week for half a year, make a full first page.
 FOLIO = {

@@ -6,21 +6,21 @@ import os
 import unittest
 
 from support import chromium
+from support.books import BOOK, octavo
 
 
-def octavo(limit):
-    book = {"height": 206, "width": 153, "block": 40, "cover": 5, "leaves": 200, "limit": limit}
-    return {"id": 1, "title": "Octavo", "book": book, "openings": [100]}
+def limited_to(limit):
+    return octavo(book={**BOOK, "limit": limit})
 
 
 class TwoFiles(unittest.TestCase):
     def test_the_second_waits_and_is_compared_with_what_the_first_left(self):
         with chromium.open_tab(os.environ["SITE"]) as tab:
-            tab.show({"exhibits": [octavo(120)], "next_id": 2})
+            tab.show({"exhibits": [limited_to(120)], "next_id": 2})
             tab.click("All books")
             tab.evaluate(f"""
                 const chosen = new DataTransfer(), input = {tab.find("input[type=file]", "")}
-                for (const book of {json.dumps([octavo(110), octavo(100)])})
+                for (const book of {json.dumps([limited_to(110), limited_to(100)])})
                   chosen.items.add(new File([JSON.stringify([book])], "books.json"))
                 input.files = chosen.files
                 input.dispatchEvent(new Event("change", {{ bubbles: true }}))""")

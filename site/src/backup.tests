@@ -1,9 +1,7 @@
 import test_tabs { BrowserTab, css, open_tab, role, wait }
-import ./rules/book { Book }
-import ./rules/fixtures { octavo }
+import ./rules/fixtures { octavo_at, quarto_at, spoiled }
 import ./rules/measure { Measure }
-import ./rules/volume { Volume }
-import ./steps { choose_file, enter, octavo_at, octavo_entries, open_octavo }
+import ./steps { choose_file, enter, octavo_entries, open_octavo }
 
 with test_tabs
 
@@ -120,13 +118,6 @@ test "whatever was changed at the office, the workshop is shown it, and nothing 
   expect workshop.has_text(css(".question"), shown)
 }
 
-fn octavo_numbered(id: Int) -> Exhibit { Exhibit { ..octavo_at([100]), id } }
-
-fn quarto_numbered(id: Int) -> Exhibit {
-  volume = Volume(Book { ..octavo, height: 260.0, width: 200.0 })
-  Exhibit { ..octavo_numbered(id), title: "Quarto", volume }
-}
-
 fn add_to_fresh_browser(file: List<Exhibit>) -> BrowserTab {
   tab = open_tab("/")
   tab.click("All books (5)")
@@ -138,10 +129,7 @@ const renumbered = css(".renumbered li")
 
 test "a file's books keep their numbers in a fresh browser, and so do their pieces" {
   set_time_limit(120s)
-  var spoiled = octavo_numbered(7)
-  spoiled.mark_as_cut()
-  spoiled.volume.cut_again(spoiled.volume.cut_cradles()[0], 1)
-  tab = add_to_fresh_browser([spoiled, quarto_numbered(8)])
+  tab = add_to_fresh_browser([spoiled(octavo_at([100], id: 7)), quarto_at([100], id: 8)])
   expect tab.is_visible("Added 2 books.") and tab.count(renumbered) == 0
 
   for step in ["Close", "New book", "Cutting list", "Save for the cutter"] { tab.click(step) }
@@ -159,7 +147,7 @@ test "a file's books keep their numbers in a fresh browser, and so do their piec
 
 test "she's told of each book that's added under another number, until she dismisses that" {
   set_time_limit(120s)
-  file: List<Exhibit> = [octavo_numbered(3), quarto_numbered(6)]
+  file: List<Exhibit> = [octavo_at([100], id: 3), quarto_at([100], id: 6)]
   tab = add_to_fresh_browser(file)
   first = "Octavo was Entry 3 in its file, and is now Entry 7."
   expect tab.texts(renumbered) == [first]

@@ -1,7 +1,8 @@
 import json
 import random
 import test_tabs { BrowserTab, css, open_tab }
-import ./steps { choose_file, enter, octavo_at, octavo_entries, open_octavo }
+import ./rules/fixtures { octavo_at }
+import ./steps { choose_file, enter, octavo_entries, open_octavo }
 
 with test_tabs
 

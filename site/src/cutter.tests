@@ -1,7 +1,7 @@
 import test_tabs { BrowserTab, css, open_tab }
+import ./rules/fixtures { octavo_at }
 import ./steps {
-  cancel_replacement, choose_file, cut_again, enter, octavo_at, open_octavo, open_spoiled,
-  open_with_all,
+  cancel_replacement, choose_file, cut_again, enter, open_octavo, open_spoiled, open_with_all,
 }
 
 with test_tabs

@@ -1,12 +1,11 @@
 // Steps that the page tests share.
 import json
 import test_tabs { BrowserTab, css, open_blank_tab }
-import ./rules/book { Angle, Book, Opening }
+import ./rules/book { Angle, Opening }
 import ./rules/exhibit { Exhibit }
 import ./rules/exhibition { Exhibition }
-import ./rules/fixtures { octavo }
+import ./rules/fixtures { octavo_at }
 import ./rules/geometry { Point, point }
-import ./rules/volume { Volume }
 
 pub const octavo_entries: List<(Text, Text)> = [
   ("Height", "206"),
@@ -16,10 +15,6 @@ pub const octavo_entries: List<(Text, Text)> = [
   ("Leaves", "200"),
   ("Widest angle", "120"),
 ]
-
-pub fn octavo_at(openings: [Opening], limit: Angle = 120, title: Str = "Octavo") -> Exhibit {
-  Exhibit { id: 1, title, volume: Volume(Book { ..octavo, limit }), openings, card: 2.0 }
-}
 
 // Opens the page on an exhibition whose only book has round numbers.
 pub fn open_octavo(openings: [Opening], limit: Angle = 120) -> BrowserTab {

@@ -1,17 +1,10 @@
-import ./fixtures { octavo }
+import ./fixtures { octavo_at, usual_board }
 import ./samples { samples }
-import ./volume { Volume }
 
-const usual = Board(1016, 813)
-
-fn octavos(count: Int) -> List<Exhibit> {
-  List.filled_by(count, i => {
-    Exhibit { id: i + 1, title: "Octavo", volume: Volume(octavo), openings: [100], card: 2.0 }
-  })
-}
+fn octavos(count: Int) -> List<Exhibit> { List.filled_by(count, i => octavo_at([100], id: i + 1)) }
 
 fn boards_for(exhibits: [Exhibit]) -> List<(F64, Int)> {
-  CuttingList(exhibits, usual).batches.map(it => (F64(it.card), Int(it.nests.size)))
+  CuttingList(exhibits, usual_board).batches.map(it => (F64(it.card), Int(it.nests.size)))
 }
 
 test "the samples take few boards, thinnest first" {
@@ -28,6 +21,6 @@ test "books share a board only if their card is the same" {
 }
 
 test "thirty octavos take at most twelve boards" {
-  [batch] = CuttingList(octavos(30), usual).batches else panic("they have one thickness")
+  [batch] = CuttingList(octavos(30), usual_board).batches else panic("they have one thickness")
   expect batch.nests.size <= 12 and batch.nests.sum(it => it.spots.size) == 120
 }

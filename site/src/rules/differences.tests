@@ -1,8 +1,7 @@
-import ./fixtures { octavo }
+import ./fixtures { octavo, octavo_at }
 import ./samples { blank }
-import ./volume { Volume }
 
-const plain = Exhibit { id: 1, title: "Octavo", volume: Volume(octavo), openings: [100] }
+const plain = Exhibit { ..octavo_at([100]), card: 1.5 }
 
 fn rows(theirs: Exhibit) -> List<Text> {
   differences(plain, theirs).map(it => "{it.label}: {it.mine} / {it.theirs}")

@@ -1,8 +1,8 @@
 import json
-import ./fixtures { octavo }
+import ./fixtures { octavo, octavo_at }
 import ./samples { samples }
 
-const plain = Exhibit { id: 1, title: "Octavo", volume: Volume(octavo), openings: [100] }
+const plain = Exhibit { ..octavo_at([100]), card: 1.5 }
 
 fn verdict_on(exhibit: Exhibit) -> Verdict? {
   if exhibit.outcome() is :designed(design) { design.verdict() } else { none }

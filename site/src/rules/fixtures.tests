@@ -1,6 +1,10 @@
+// Books and cradles that the tests share.
+import ./board { Board }
 import ./book { Angle, Book, Opening }
 import ./cradle { Card, Cradle, thickest_card }
+import ./exhibit { Exhibit }
 import ./geometry { Point }
+import ./volume { Volume }
 
 // Its numbers are round, so that answers can be worked out by hand. The spine is 50 mm across.
 pub const octavo = Book {
@@ -11,6 +15,31 @@ pub const octavo = Book {
   leaves: 200,
   limit: 120,
 }
+
+// The Octavo as it's planned in the tickets, in 2 mm card.
+pub fn octavo_at(
+  openings: [Opening],
+  limit: Angle = 120,
+  title: Str = "Octavo",
+  id: Int = 1,
+) -> Exhibit {
+  Exhibit { id, title, volume: Volume(Book { ..octavo, limit }), openings, card: 2.0 }
+}
+
+// The same, but taller and wider.
+pub fn quarto_at(openings: [Opening], id: Int = 2) -> Exhibit {
+  volume = Volume(Book { ..octavo, height: 260.0, width: 200.0 })
+  Exhibit { ..octavo_at(openings, title: "Quarto", id: id), volume }
+}
+
+// Marks all of a book's cradles as cut, and asks for a replacement for each.
+pub fn spoiled(take exhibit: Exhibit) -> Exhibit {
+  exhibit.mark_as_cut()
+  for id, cradle in exhibit.volume.cut_cradles() { exhibit.volume.cut_again(cradle, id) }
+  exhibit
+}
+
+pub const usual_board = Board(1016, 813)
 
 pub fn is_near(a: F64, b: F64) -> Bool { (a - b).abs() < 0.001 }
 

@@ -1,21 +1,20 @@
 import json
 import ./book { Angle }
 import ./cradle { Card, NamedCradle }
-import ./fixtures { octavo }
+import ./fixtures { octavo_at, spoiled, usual_board }
 import ./pattern { Pattern }
-import ./volume { Dimension, Volume }
+import ./volume { Dimension }
 
-const usual = Board(1016, 813)
+// Its cradle is narrower than its limit, so a lower limit needn't change it.
+fn narrow_octavo(id: Int) -> Exhibit { Exhibit { ..octavo_at([100], id: id), angle: 110 } }
 
-fn octavo_numbered(id: Int) -> Exhibit {
-  Exhibit { id, title: "Octavo", volume: Volume(octavo), openings: [100], card: 2.0, angle: 110 }
+fn saved_from(exhibits: [Exhibit]) -> Handover {
+  Handover(exhibits.map(it => Listing(it, usual_board)))
 }
 
-fn saved_from(exhibits: [Exhibit]) -> Handover { Handover(exhibits.map(it => Listing(it, usual))) }
-
 // Saves one book, changes it, and marks it.
-fn progress_after(make_change: pure fn(edit Exhibit), board: Board? = usual) -> Progress {
-  var exhibits: List<Exhibit> = [octavo_numbered(1)]
+fn progress_after(make_change: pure fn(edit Exhibit), board: Board? = usual_board) -> Progress {
+  var exhibits: List<Exhibit> = [narrow_octavo(1)]
   handover = saved_from(exhibits)
   make_change(edit exhibits[0])
   before = copy exhibits
@@ -64,11 +63,11 @@ test "a book is already cut only if that was just as it was saved" {
 }
 
 test "a twin that wasn't in the ZIP isn't marked in place of a book that has gone" {
-  handover = saved_from([octavo_numbered(1)])
-  var exhibits: List<Exhibit> = [octavo_numbered(2)]
-  expect handover.mark(edit exhibits, usual)
+  handover = saved_from([narrow_octavo(1)])
+  var exhibits: List<Exhibit> = [narrow_octavo(2)]
+  expect handover.mark(edit exhibits, usual_board)
     == [Finding { entry: 1, title: "Octavo", progress: :removed }]
-  expect exhibits == [octavo_numbered(2)]
+  expect exhibits == [narrow_octavo(2)]
 }
 
 type Few = Int where 0 <= it <= 2
@@ -100,18 +99,18 @@ fn as_made(cradles: [NamedCradle]) -> List<(Int, F64, Pattern)> {
 }
 
 fn listed_cradles(exhibit: Exhibit) -> List<NamedCradle> {
-  Listing(exhibit, usual).kits().map(it => it.job.cradle)
+  Listing(exhibit, usual_board).kits().map(it => it.job.cradle)
 }
 
 test "whatever happens before and after she saves, just the pieces that were saved are marked" (
   before: [Change; 4],
   after: [Change; 2],
 ) {
-  start = changed(Exhibit { ..octavo_numbered(1), has_one_cradle: false }, before)
+  start = changed(Exhibit { ..narrow_octavo(1), has_one_cradle: false }, before)
   now = changed(start, after)
   saved = as_made(listed_cradles(start))
   var exhibits: List<Exhibit> = [now]
-  findings = saved_from([start]).mark(edit exhibits, usual)
+  findings = saved_from([start]).mark(edit exhibits, usual_board)
 
   is_same = not saved.is_empty() and as_made(listed_cradles(now)) == saved
   (was_cut, is_cut) = (as_made(now.volume.cut_cradles()), as_made(exhibits[0].volume.cut_cradles()))
@@ -120,15 +119,10 @@ test "whatever happens before and after she saves, just the pieces that were sav
     == not saved.all(it => is_cut.has(it))
 }
 
-fn spoiled(id: Int) -> Exhibit {
-  var exhibit = octavo_numbered(id)
-  exhibit.mark_as_cut()
-  exhibit.volume.cut_again(exhibit.volume.cut_cradles()[0], 7)
-  exhibit
-}
-
 test "a saved request ends though its book is no longer listed, but a twin's doesn't" {
-  var exhibits: List<Exhibit> = [spoiled(1), spoiled(2), spoiled(3)]
+  var exhibits: List<Exhibit> = [
+    spoiled(narrow_octavo(1)), spoiled(narrow_octavo(2)), spoiled(narrow_octavo(3)),
+  ]
   handover = saved_from(exhibits[..2])
   exhibits[0].unfinished[:limit] = "92.5"
   exhibits[1].volume.set_limit(100)
@@ -137,14 +131,14 @@ test "a saved request ends though its book is no longer listed, but a twin's doe
 }
 
 test "a request whose replacement was left out of the ZIP stays" {
-  var exhibits: List<Exhibit> = [Exhibit { ..spoiled(1), openings: [0] }]
+  var exhibits: List<Exhibit> = [Exhibit { ..spoiled(narrow_octavo(1)), openings: [0] }]
   handover = saved_from(exhibits)
-  expect handover.mark(edit exhibits, usual).map(it => it.progress) == [Progress.ready]
+  expect handover.mark(edit exhibits, usual_board).map(it => it.progress) == [Progress.ready]
   expect handover.end_requests(edit exhibits) == 0 and exhibits[0].volume.requests.size == 1
 }
 
 test "she's warned of a replacement whose original has been unmarked since" {
-  var exhibits: List<Exhibit> = [spoiled(1)]
+  var exhibits: List<Exhibit> = [spoiled(narrow_octavo(1))]
   handover = saved_from(exhibits)
   exhibits[0].volume.unmark(exhibits[0].volume.cut_cradles()[0])
   if each(true, false) {
@@ -154,12 +148,12 @@ test "she's warned of a replacement whose original has been unmarked since" {
   }
 
   before = copy exhibits
-  expect handover.mark(edit exhibits, usual).map(it => it.progress) == [Progress.changed]
+  expect handover.mark(edit exhibits, usual_board).map(it => it.progress) == [Progress.changed]
   expect handover.end_requests(edit exhibits) == 0 and exhibits == before
 }
 
 test "a ZIP that was saved before there were requests is still read" {
-  handover = saved_from([octavo_numbered(1)])
+  handover = saved_from([narrow_octavo(1)])
   older = json.encode(handover).replace(`,"requests":[]`, "")
   expect not older.contains("requests") and json.try_decode<Handover>(older) == handover
 }
@@ -169,7 +163,7 @@ type Step = change(Change) | ask(Few) | cancel(Few) | save | mark_saved
 // The owner's rule, worked without ids: each letter that's wanted says whether it's in the last
 // ZIP.
 test "through any steps, just the requests that were in the last ZIP end" (steps: [Step; 16]) {
-  var exhibit = Exhibit { ..octavo_numbered(1), openings: [100, 0], has_one_cradle: false }
+  var exhibit = Exhibit { ..narrow_octavo(1), openings: [100, 0], has_one_cradle: false }
   exhibit.mark_as_cut()
   var handover = Handover {}, is_saved = Map<Int, Bool>()
   for id, step in steps[..] + [Step.mark_saved] {
@@ -209,7 +203,9 @@ test "through any steps, just the requests that were in the last ZIP end" (steps
 }
 
 test "each saved cradle is judged by its own book's limit, however that book stands now" {
-  var exhibits: List<Exhibit> = [spoiled(1), octavo_numbered(2), octavo_numbered(3), spoiled(4)]
+  var exhibits: List<Exhibit> = [
+    spoiled(narrow_octavo(1)), narrow_octavo(2), narrow_octavo(3), spoiled(narrow_octavo(4)),
+  ]
   exhibits[0].openings.push(0)
   exhibits[0].angle = 105
   handover = saved_from(exhibits)

@@ -1,29 +1,27 @@
 import ./board { BoardSide }
 import ./book { Angle, Book, Opening }
 import ./cradle { Card }
-import ./fixtures { Sample, octavo, within }
+import ./fixtures { Sample, octavo, octavo_at, spoiled, usual_board, within }
 import ./volume { Volume, unmeasured }
 
-const plain = Exhibit { id: 1, title: "Octavo", volume: Volume(octavo), openings: [100], card: 2.0 }
-
-const usual = Board(1016, 813)
+const plain = octavo_at([100])
 
 fn reason_for(exhibit: Exhibit, board: Board) -> Reason? {
   if standing(exhibit, board) is :left_out(reason) { reason } else { none }
 }
 
 test "each book that's left out has its reason" {
-  expect reason_for(plain, usual) is none
-  expect reason_for(Exhibit { ..plain, volume: unmeasured }, usual) == Reason.not_designed
-  expect reason_for(Exhibit { ..plain, openings: [] }, usual) == Reason.not_designed
-  expect reason_for(Exhibit { ..plain, angle: 121 }, usual) == Reason.too_wide
-  expect reason_for(Exhibit { ..plain, openings: [20, 180] }, usual) == Reason.will_not_last
+  expect reason_for(plain, usual_board) is none
+  expect reason_for(Exhibit { ..plain, volume: unmeasured }, usual_board) == Reason.not_designed
+  expect reason_for(Exhibit { ..plain, openings: [] }, usual_board) == Reason.not_designed
+  expect reason_for(Exhibit { ..plain, angle: 121 }, usual_board) == Reason.too_wide
+  expect reason_for(Exhibit { ..plain, openings: [20, 180] }, usual_board) == Reason.will_not_last
 
   var changed = plain
   changed.mark_as_cut()
-  expect reason_for(changed, usual) == Reason.nothing_to_cut
+  expect reason_for(changed, usual_board) == Reason.nothing_to_cut
   changed.unfinished[:limit] = "92.5"
-  expect reason_for(changed, usual) == Reason.unfinished
+  expect reason_for(changed, usual_board) == Reason.unfinished
 }
 
 test "the octavo needs 370 by 220" {
@@ -37,7 +35,7 @@ test "if one of a book's cradles is too large, none is listed" {
   squat = Exhibit { ..plain, volume: Volume(Book { ..octavo, height: 100.0, width: 330.0 }) }
   expect reason_for(squat, Board(724, 210)) is none
   both = Exhibit { ..squat, openings: [100, 0], has_one_cradle: false }
-  expect Listing(both, usual).kits().size == 2
+  expect Listing(both, usual_board).kits().size == 2
   expect reason_for(both, Board(724, 210)) is some(:too_large(_))
 }
 
@@ -73,16 +71,12 @@ test "a book is listed on just those boards that are as large as the one that it
   }
 }
 
-fn spoiled(take exhibit: Exhibit) -> Exhibit {
-  exhibit.mark_as_cut()
-  for id, cradle in exhibit.volume.cut_cradles() { exhibit.volume.cut_again(cradle, id) }
-  exhibit
-}
-
 test "a replacement comes after a new cradle with an earlier letter" {
   var exhibit = spoiled(Exhibit { ..plain, openings: [20, 100], has_one_cradle: false })
   exhibit.volume.unmark(exhibit.volume.cut_cradles()[0])
-  expect Listing(exhibit, usual).kits().map(it => (it.job.cradle.name(), it.job.cradle.is_cut))
+  expect Listing(exhibit, usual_board)
+      .kits()
+      .map(it => (it.job.cradle.name(), it.job.cradle.is_cut))
     == [("Cradle A", false), ("Cradle B", true)]
 }
 
@@ -95,8 +89,8 @@ test "a replacement waits with a book that's left out" {
     (Exhibit { ..spoiled(plain), openings: [100, 20], angle: 121 }, Reason.too_wide),
     (Exhibit { ..spoiled(plain), openings: [] }, Reason.not_designed),
   )
-  expect reason_for(exhibit, usual) == reason
-  expect Listing(exhibit, usual).passed_over() == exhibit.volume.cut_cradles()
+  expect reason_for(exhibit, usual_board) == reason
+  expect Listing(exhibit, usual_board).passed_over() == exhibit.volume.cut_cradles()
 }
 
 test "replacements have the very pieces and labels of the originals, whatever Card and angle say" (

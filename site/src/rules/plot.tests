@@ -1,8 +1,8 @@
 import ./board { BoardSide }
-import ./book { Book, Opening }
+import ./book { Opening }
 import ./cutting_list { CuttingList }
 import ./exhibit { Exhibit }
-import ./fixtures { Sample, is_near, within }
+import ./fixtures { Sample, is_near, usual_board, within }
 import ./geometry { Bounds, bounds_of }
 import ./pattern { Pattern }
 import ./volume { Volume }
@@ -97,7 +97,7 @@ test "the boards have each piece of each cradle that should be listed, once, and
   sides: (BoardSide, BoardSide),
 ) {
   set_time_limit(120s)
-  board = each(Board(sides.0, sides.1), Board(1016, 813), Board(3000, 3000))
+  board = each(Board(sides.0, sides.1), usual_board, Board(3000, 3000))
   exhibits = List.filled_by(show.size, i => show[i].exhibit(i + 1))
   var found = pieces_on(CuttingList(exhibits, board))
 

@@ -1,13 +1,9 @@
 import ./book { Angle, Book }
 import ./cradle { Cradle, thickest_card }
 import ./exhibit { Exhibit }
-import ./fixtures { octavo, within }
+import ./fixtures { octavo, octavo_at, within }
 import ./print_job { approve }
 import ./volume { Volume }
-
-fn octavo_at(openings: [Opening]) -> Exhibit {
-  Exhibit { id: 1, title: "Octavo", volume: Volume(octavo), openings, card: 2.0 }
-}
 
 fn schedule_of(exhibit: Exhibit) -> Schedule {
   :designed(design) = exhibit.outcome() else panic("it has a design")

@@ -1,12 +1,12 @@
 import ../rules/board { Board }
 import ../rules/exhibit { Exhibit }
-import ../steps { octavo_at }
+import ../rules/fixtures { octavo_at, spoiled, usual_board }
 
 test "the list's text has the boards, each number's title, the parted strips and what's left out" {
   exhibits = [
     octavo_at([100], title: "Psalter"),
-    Exhibit { ..octavo_at([100], title: "Wide"), id: 4, angle: 121 },
-    Exhibit { ..octavo_at([100], title: ""), id: 7, card: 0.6 },
+    Exhibit { ..octavo_at([100], title: "Wide", id: 4), angle: 121 },
+    Exhibit { ..octavo_at([100], title: "", id: 7), card: 0.6 },
   ]
 
   files = files_for(CuttingList(exhibits, Board(578, 400)))
@@ -47,13 +47,10 @@ test "the list's text has the boards, each number's title, the parted strips and
 }
 
 test "the text calls a replacement that, and names one that's left out" {
-  var exhibit = octavo_at([20, 100])
-  exhibit.has_one_cradle = false
-  exhibit.mark_as_cut()
-  for id, cradle in exhibit.volume.cut_cradles() { exhibit.volume.cut_again(cradle, id) }
+  var exhibit = spoiled(Exhibit { ..octavo_at([20, 100]), has_one_cradle: false })
   exhibit.openings = [100]
 
-  files = files_for(CuttingList([exhibit], Board(1016, 813)))
+  files = files_for(CuttingList([exhibit], usual_board))
   expect files[0].content.ends_with("""
     1 cradle in 4 pieces
       Entry 1: Octavo

@@ -1,7 +1,8 @@
 import json
 import test_tabs { BrowserTab, css, open_tab }
 import ../rules/exhibit { Exhibit }
-import ../steps { cancel_replacement, choose_file, enter, octavo_at, open_spoiled, open_with_all }
+import ../rules/fixtures { octavo_at }
+import ../steps { cancel_replacement, choose_file, enter, open_spoiled, open_with_all }
 
 with test_tabs
 
@@ -87,7 +88,7 @@ test "a request is saved in the file, and she chooses whether to take it back" {
 test "taking the file's keeps her book's number, and she's told if the file had another" {
   set_time_limit(120s)
   id = each(1, 12)
-  tab = offer([octavo_at([100])], [Exhibit { ..octavo_at([100], limit: 100), id }])
+  tab = offer([octavo_at([100])], [octavo_at([100], limit: 100, id: id)])
   for step in ["Take the file’s", "Confirm", "Close", "New book", "Cutting list"] {
     tab.click(step)
   }

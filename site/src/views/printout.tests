@@ -2,10 +2,10 @@ import json
 import test_tabs { BoundingBox, BrowserTab, css, open_blank_tab }
 import ../rules/cradle { Cradle }
 import ../rules/exhibition { Exhibition }
-import ../rules/fixtures { octavo }
+import ../rules/fixtures { octavo, octavo_at }
 import ../rules/folding { fold }
 import ../rules/pattern { Pattern }
-import ../steps { enter, octavo_at, octavo_entries, open_octavo, open_with_all, points_of }
+import ../steps { enter, octavo_entries, open_octavo, open_with_all, points_of }
 
 with test_tabs
 
@@ -239,7 +239,7 @@ const titles: List<Text> = ["", "O", "W".repeat(56), "W".repeat(200), "ספר ת
 
 fn open_numbered(id: Int, title: Str) -> BrowserTab {
   tab = open_blank_tab()
-  exhibits: List<Exhibit> = [Exhibit { ..octavo_at([100], title: title), id }]
+  exhibits: List<Exhibit> = [octavo_at([100], title: title, id: id)]
   tab.store(:local, "exhibition", json.encode(Exhibition { exhibits, next_id: id + 1 }))
   tab.visit("/")
   tab

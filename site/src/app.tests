@@ -2,7 +2,7 @@ import test_tabs { BrowserTab, css, open_tab }
 import ./rules/book { Opening }
 import ./rules/fixtures { Sample, within }
 import ./rules/volume { Volume }
-import ./steps { enter, open_octavo, open_with }
+import ./steps { cradles_in, enter, open_octavo, open_with, press_all, save_button }
 
 with test_tabs
 
@@ -108,14 +108,12 @@ test "card of half the spine can be printed, saved for the cutter and marked as 
   enter(tab, "Card", card)
   expect tab.is_visible("One cradle will last the show") and tab.is_visible("Cradle A · 120°")
 
-  for step in ["Print Cradle A", "Cancel", "Cutting list", "Save for the cutter", "Close"] {
-    tab.click(step)
-  }
+  press_all(tab, ["Print Cradle A", "Cancel", "Cutting list", save_button, "Close"])
 
   expect tab.downloads().size == 1
   tab.click("Mark as cut")
   tab.reload()
-  expect tab.texts(css(".verdict .about")) == ["Cradle A is cut, at 120° in {card} mm card."]
+  expect cradles_in(tab) == ["Cradle A is cut, at 120° in {card} mm card."]
 }
 
 test "advice that has to be rounded still gives a cradle, and so does half the spine" {

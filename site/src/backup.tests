@@ -1,13 +1,11 @@
 import test_tabs { BrowserTab, css, open_tab, role, wait }
 import ./rules/fixtures { octavo_at, quarto_at, spoiled }
 import ./rules/measure { Measure }
-import ./steps { choose_file, enter, octavo_entries, open_octavo }
+import ./steps {
+  choose_file, enter, octavo_fields, open_octavo, press_all, save_button, saved_text_in,
+}
 
 with test_tabs
-
-fn saved_in(tab: BrowserTab) -> Text {
-  tab.stored(:local, "exhibition") else panic("none is saved")
-}
 
 test "a saved file adds its books to another browser's, and only once" {
   office = open_octavo([95, 105])
@@ -36,9 +34,7 @@ test "a file with an impossible limit is refused" {
 
 test "two volumes that are entered alike both come back from a file" {
   office = open_octavo([100])
-  for step in ["New book", "Previous book", "New book", "All books (3)", "Save to a file"] {
-    office.click(step)
-  }
+  press_all(office, ["New book", "Previous book", "New book", "All books (3)", "Save to a file"])
 
   workshop = open_tab("/", browser: "workshop")
   workshop.click("All books (5)")
@@ -49,7 +45,7 @@ test "two volumes that are entered alike both come back from a file" {
 test "she's told if the samples have taken the place of books that can't be read" {
   tab = open_octavo([100])
   expect not tab.is_visible(role(:alert))
-  tab.store(:local, "exhibition", saved_in(tab).replace("120", "25"))
+  tab.store(:local, "exhibition", saved_text_in(tab).replace("120", "25"))
   tab.reload()
   expect tab.has_text(role(:alert), "The books that were saved in this browser can’t be read")
 }
@@ -58,7 +54,7 @@ test "however her books are damaged, she can save them as they are, and add them
   set_time_limit(300s)
   tab = open_octavo([100])
   (good, bad) = each(("120", "-120"), ("a4", "a0"), ("title", "name"), ("]", "?"))
-  damaged = saved_in(tab).replace(good, bad)
+  damaged = saved_text_in(tab).replace(good, bad)
   tab.store(:local, "exhibition", damaged)
   if each(true, false) { tab.reload() }
   tab.click("Save them to a file")
@@ -84,7 +80,7 @@ test "a book that an earlier release saved loads as it was, from the browser or 
     tab.click(css(".title", text: "Octavo"))
   }
 
-  for (field, text) in octavo_entries { expect tab.value(field) == text }
+  for (field, text) in octavo_fields { expect tab.value(field) == text }
   expect tab.is_visible("559 × 200 mm") and tab.is_enabled("Print Cradle A")
 }
 
@@ -98,7 +94,7 @@ test "a lowered limit doesn't arrive as a second book without her say" {
 test "whatever was changed at the office, the workshop is shown it, and nothing happens unasked" {
   set_time_limit(300s)
   office = open_octavo([100])
-  original = saved_in(office)
+  original = saved_text_in(office)
   workshop = open_tab("/", browser: "workshop")
   workshop.store(:local, "exhibition", original)
   workshop.click("All books (1)")
@@ -112,9 +108,9 @@ test "whatever was changed at the office, the workshop is shown it, and nothing 
       ]
   )
   enter(office, field, text)
-  for step in ["All books (1)", "Save to a file"] { office.click(step) }
+  press_all(office, ["All books (1)", "Save to a file"])
   choose_file(workshop, office.downloads()[0].text())
-  expect saved_in(workshop) == original
+  expect saved_text_in(workshop) == original
   expect workshop.has_text(css(".question"), shown)
 }
 
@@ -132,7 +128,7 @@ test "a file's books keep their numbers in a fresh browser, and so do their piec
   tab = add_to_fresh_browser([spoiled(octavo_at([100], id: 7)), quarto_at([100], id: 8)])
   expect tab.is_visible("Added 2 books.") and tab.count(renumbered) == 0
 
-  for step in ["Close", "New book", "Cutting list", "Save for the cutter"] { tab.click(step) }
+  press_all(tab, ["Close", "New book", "Cutting list", save_button])
   expect tab.texts(css(".listed li"))[4..] == [
     "Entry 7: Octavo Replacement for Cradle A, at 120° in 2 mm card, has 4 pieces.",
     "Entry 8: Quarto Cradle A, at 120° in 2 mm card, has 4 pieces.",

@@ -2,7 +2,9 @@ import json
 import random
 import test_tabs { BrowserTab, css, open_tab }
 import ./rules/fixtures { octavo_at }
-import ./steps { choose_file, enter, octavo_entries, open_octavo }
+import ./steps {
+  choose_file, enter, left_out_in, octavo_fields, open_octavo, press_all, saved_exhibition_in,
+}
 
 with test_tabs
 
@@ -11,12 +13,12 @@ type Detour = another_book | reload | another_tab | removal | another_computer
 
 fn come_back(tab: BrowserTab, detour: Detour) -> BrowserTab {
   match detour {
-    :another_book => for step in ["New book", "Previous book"] { tab.click(step) }
+    :another_book => press_all(tab, ["New book", "Previous book"])
     :reload => tab.reload()
     :another_tab => return open_tab("/")
-    :removal => for step in ["All books (1)", "Remove Octavo", "Undo", "Close"] { tab.click(step) }
+    :removal => press_all(tab, ["All books (1)", "Remove Octavo", "Undo", "Close"])
     :another_computer => {
-      for step in ["All books (1)", "Save to a file"] { tab.click(step) }
+      press_all(tab, ["All books (1)", "Save to a file"])
       workshop = open_tab("/", browser: "workshop")
       workshop.click("All books (5)")
       choose_file(workshop, tab.downloads()[0].text())
@@ -66,14 +68,14 @@ test "a number that was left as the page closed is taken once she has checked it
 
 test "whichever number a new book lacks, and wherever she has been since, it has no cradle" {
   set_time_limit(300s)
-  at = each(0..octavo_entries.size)
-  (lacking, number) = octavo_entries[at]
+  at = each(0..octavo_fields.size)
+  (lacking, number) = octavo_fields[at]
   first = open_octavo([])
-  for step in ["All books (1)", "Remove Octavo", "Close"] { first.click(step) }
+  press_all(first, ["All books (1)", "Remove Octavo", "Close"])
   first.reload()
   first.click("New book")
   first.type("Title", "Octavo")
-  for (field, text) in octavo_entries {
+  for (field, text) in octavo_fields {
     if field != lacking { enter(first, field, text) }
   }
 
@@ -139,7 +141,7 @@ test "passing through a half-typed size doesn't take it, and Enter, Escape or mo
   expect tab.is_visible("No pattern was printed") and tab.count(css(".sheet")) == 0
   tab.set_printing(false)
   tab.click("Cutting list")
-  expect tab.texts(css(".left-out li")) == ["Entry 1: Octavo A measurement is unfinished."]
+  expect left_out_in(tab) == ["Entry 1: Octavo A measurement is unfinished."]
   tab.click("Close")
 
   (key, block) = each(("enter", "4"), ("escape", "40"), ("tab", "45"))
@@ -150,10 +152,6 @@ test "passing through a half-typed size doesn't take it, and Enter, Escape or mo
 }
 
 type Move = type_here | type_elsewhere | reload | tab_out | click_out | enter | escape
-
-fn saved_in(tab: BrowserTab) -> Exhibition {
-  json.try_decode<Exhibition>(tab.stored(:local, "exhibition") else "") else panic("it's saved")
-}
 
 // One of the first numbers in a measurement's range.
 fn number_for(measure: Measure, i: Int) -> Text {
@@ -179,7 +177,7 @@ test "whatever she does in a field, a number counts only if she typed it there o
       :type_elsewhere => {
         if entry == number { continue }
         (entry, is_hers) = (number, false)
-        var other = saved_in(tab)
+        var other = saved_exhibition_in(tab)
         other.exhibits[0].unfinished[measure] = number
         tab.store(:local, "exhibition", json.encode(other))
       }
@@ -196,7 +194,7 @@ test "whatever she does in a field, a number counts only if she typed it there o
       (taken, entry) = (text.to_float(), none)
     }
 
-    book = saved_in(tab).exhibits[0]
+    book = saved_exhibition_in(tab).exhibits[0]
     expect measure.taken(book) == taken and book.unfinished.get(measure) == entry
     expect tab.is_visible(check_it) == (entry is not none and not is_hers)
     if entry is not none { expect tab.count(css(".sheet")) == 0 }

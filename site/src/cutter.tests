@@ -1,19 +1,11 @@
 import test_tabs { BrowserTab, css, open_tab }
 import ./rules/fixtures { octavo_at }
 import ./steps {
-  cancel_replacement, choose_file, cut_again, enter, open_octavo, open_spoiled, open_with_all,
+  a_is_cut, a_is_wanted, cancel_replacement, choose_file, cradles_in, cut_again, enter, left_out_in,
+  mark_button, open_octavo, open_spoiled, open_with_all, press_all, save_button,
 }
 
 with test_tabs
-
-const save_button = "Save for the cutter"
-const mark_button = "Mark saved cradles as cut"
-
-fn press_all(tab: BrowserTab, buttons: [Text]) {
-  for button in buttons { tab.click(button) }
-}
-
-fn cradles_in(tab: BrowserTab) -> List<Text> { tab.texts(css(".verdict .about")) }
 
 fn warnings_in(tab: BrowserTab) -> List<Text> { tab.texts(css(".findings li")) }
 
@@ -99,8 +91,6 @@ test "if the browser can't remember a ZIP, the one before isn't taken for it" {
   expect tab.is_disabled(mark_button)
 }
 
-const a_is_cut = "Cradle A is cut, at 120° in 2 mm card."
-const a_is_wanted = a_is_cut + " A replacement is wanted."
 const one_ended = "1 replacement is cut, and no longer wanted."
 
 fn report_in(tab: BrowserTab) -> List<Text> { tab.texts(css(".findings :is(p:not(.warned), li)")) }
@@ -118,7 +108,7 @@ test "marking ends a request that was saved, and not one that she makes afterwar
 
   press_all(tab, [mark_button, "Mark them"])
   expect report_in(tab) == [one_ended] and cradles_in(tab) == [a_is_cut]
-  expect tab.texts(css(".left-out li")) == ["Entry 1: Octavo Nothing is left to cut."]
+  expect left_out_in(tab) == ["Entry 1: Octavo Nothing is left to cut."]
 
   press_all(tab, ["Close", cut_again, "Cutting list", mark_button, "Mark them"])
   expect report_in(tab) == ["Those cradles are all marked already."]

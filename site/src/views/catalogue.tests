@@ -1,5 +1,5 @@
 import test_tabs { css, open_tab }
-import ../steps { enter, octavo_entries, open_octavo }
+import ../steps { enter, octavo_fields, open_octavo, press_all }
 
 with test_tabs
 
@@ -27,7 +27,7 @@ test "a new book can be printed once it has its numbers and an opening" {
   expect tab.is_focused("Title") and not tab.is_visible("Print Cradle A")
   tab.type("Title", "Psalter")
   enter(tab, "Openings to add", "31")
-  for (field, text) in octavo_entries { enter(tab, field, text) }
+  for (field, text) in octavo_fields { enter(tab, field, text) }
   expect tab.is_enabled("Print Cradle A")
   expect tab.texts(css(".picker option")) == ["Octavo", "Psalter"]
 }
@@ -56,7 +56,7 @@ test "the list says which cradles are cut, which are still to cut, and which not
   set_time_limit(120s)
   tab = open_octavo([100, 118])
   row = css("tr:has(.title)")
-  for step in ["Mark as cut", "All books (1)"] { tab.click(step) }
+  press_all(tab, ["Mark as cut", "All books (1)"])
   expect tab.texts(row) == ["Octavo 120° 2 1 One cradle will last the show Cradle A is cut."]
 
   tab.click("Close")
@@ -67,9 +67,7 @@ test "the list says which cradles are cut, which are still to cut, and which not
       + "Cradle A is cut. Cradle B is still to cut. Do not use Cradle A.",
   ]
 
-  for step in ["Close", "Remove pp. 200–201", "Remove pp. 236–237", "All books (1)"] {
-    tab.click(step)
-  }
+  press_all(tab, ["Close", "Remove pp. 200–201", "Remove pp. 236–237", "All books (1)"])
 
   expect tab.texts(row) == ["Octavo 110° 0 Not designed yet Cradle A is cut. Do not use Cradle A."]
 }

@@ -1,19 +1,13 @@
 import test_tabs { BrowserTab, css, open_tab, role }
-import ../rules/book { Opening }
-import ../steps { cancel_replacement, choose_file, cut_again, enter, open_octavo, open_spoiled }
+import ../steps {
+  a_is_cut, a_is_wanted, cancel_replacement, choose_file, cradles_in, cut_again, enter, left_out_in,
+  open_and_cut, open_octavo, open_spoiled, press_all, saved_text_in, verdict_in,
+}
 
 with test_tabs
 
-fn cradles_in(tab: BrowserTab) -> List<Text> { tab.texts(css(".verdict .about")) }
-
 fn holders_in(tab: BrowserTab) -> List<Text> {
   tab.texts(css(".opening small")).map(it => it.replace("Cradle ", "").replace(" · supported", ""))
-}
-
-fn open_and_cut(openings: [Opening]) -> BrowserTab {
-  tab = open_octavo(openings)
-  tab.click("Mark as cut")
-  tab
 }
 
 test "a cut cradle and a new one are the same after a reload, and from a file" {
@@ -23,7 +17,7 @@ test "a cut cradle and a new one are the same after a reload, and from a file" {
   for detour in ["", "reload", "file"] {
     if detour == "reload" { tab.reload() }
     if detour == "file" {
-      for step in ["All books (1)", "Save to a file", "Remove Octavo"] { tab.click(step) }
+      press_all(tab, ["All books (1)", "Save to a file", "Remove Octavo"])
       choose_file(tab, tab.downloads()[0].text())
       tab.click("Close")
     }
@@ -33,7 +27,7 @@ test "a cut cradle and a new one are the same after a reload, and from a file" {
       "Cradle B is still to cut, at 120° in 2 mm card.",
     ]
     expect holders_in(tab) == ["A", "B"] and not tab.is_visible("Try just one")
-    expect tab.texts(css(".verdict :is(h2, p)"))
+    expect verdict_in(tab)
       == ["2 cradles will see it through", "Start on Cradle A. Change to Cradle B for pp. 236–237."]
   }
 }
@@ -41,10 +35,10 @@ test "a cut cradle and a new one are the same after a reload, and from a file" {
 test "once she confirms, an unmarked cradle is forgotten" {
   tab = open_and_cut([100])
   enter(tab, "Openings to add", "236-237")
-  for step in ["Unmark Cradle A", "Cancel"] { tab.click(step) }
+  press_all(tab, ["Unmark Cradle A", "Cancel"])
   expect holders_in(tab) == ["A", "B"]
 
-  for step in ["Unmark Cradle A", "Unmark it"] { tab.click(step) }
+  press_all(tab, ["Unmark Cradle A", "Unmark it"])
   expect cradles_in(tab) == ["Cradle A is still to cut, at 118° in 2 mm card."]
   expect tab.is_visible(
     "The largest gap is 2.8 mm, and the book opens to 119.1° of the 120° allowed."
@@ -56,9 +50,7 @@ test "a cut cradle takes a new opening that it suits, and prints as it did" {
   tab = open_octavo([100, 118])
   tab.click("Print Cradle A")
   sheets = tab.texts(css("dialog .sheet text"))
-  for step in ["Cancel", "Mark as cut", "Remove pp. 200–201", "Remove pp. 236–237"] {
-    tab.click(step)
-  }
+  press_all(tab, ["Cancel", "Mark as cut", "Remove pp. 200–201", "Remove pp. 236–237"])
 
   enter(tab, "Openings to add", "210-211")
   enter(tab, "Card", "1")
@@ -117,9 +109,9 @@ test "nothing can be marked while any uncut cradle can't be printed" {
 
 test "cut cradles keep their letters when another is unmarked, and the changeovers follow" {
   tab = open_octavo([20, 100, 180])
-  for step in ["Use 3 cradles", "Mark as cut", "Remove pp. 40–41", "Unmark Cradle A", "Unmark it"] {
-    tab.click(step)
-  }
+  press_all(tab, [
+    "Use 3 cradles", "Mark as cut", "Remove pp. 40–41", "Unmark Cradle A", "Unmark it",
+  ])
 
   enter(tab, "Openings to add", "120")
   enter(tab, "Cradle angle", "100")
@@ -138,7 +130,7 @@ test "her yes doesn't unmark a different Cradle A that another tab has cut meanw
   tab = open_and_cut([100])
   tab.click("Unmark Cradle A")
   other = open_tab("/")
-  for step in ["Unmark Cradle A", "Unmark it"] { other.click(step) }
+  press_all(other, ["Unmark Cradle A", "Unmark it"])
   enter(other, "Widest angle", "100")
   other.click("Mark as cut")
   tab.click("Unmark it")
@@ -147,12 +139,7 @@ test "her yes doesn't unmark a different Cradle A that another tab has cut meanw
 
 test "a cradle that another tab has redesigned isn't marked before she has seen it" {
   tab = open_octavo([100])
-  tab.store(
-    :local,
-    "exhibition",
-    tab.stored(:local, "exhibition")?.replace("120", "100"),
-    is_heard: false,
-  )
+  tab.store(:local, "exhibition", saved_text_in(tab).replace("120", "100"), is_heard: false)
   tab.click("Mark as cut")
   expect cradles_in(tab) == ["Cradle A is still to cut, at 100° in 2 mm card."]
 }
@@ -165,9 +152,6 @@ test "a cut cradle's range isn't given by an old limit while the new one is refu
   enter(tab, "Widest angle", "92.5")
   expect cradles_in(tab) == ["Cradle A is cut, at 120° in 2 mm card."]
 }
-
-const a_is_cut = "Cradle A is cut, at 120° in 2 mm card."
-const a_is_wanted = a_is_cut + " A replacement is wanted."
 
 test "asking for a replacement, or cancelling it, changes neither the verdict nor what's printed" {
   set_time_limit(120s)
@@ -198,7 +182,7 @@ test "a request outlasts a reload and the book's own Mark as cut, and shows in a
   other = open_tab("/")
   expect cradles_in(other) == [a_is_wanted, "Cradle B is cut, at 120° in 2 mm card."]
 
-  for step in ["Cut again: Cradle B", cancel_replacement] { other.click(step) }
+  press_all(other, ["Cut again: Cradle B", cancel_replacement])
   expect cradles_in(tab)
     == [a_is_cut, "Cradle B is cut, at 120° in 2 mm card. A replacement is wanted."]
   expect holders_in(tab) == ["A", "B"]
@@ -207,13 +191,13 @@ test "a request outlasts a reload and the book's own Mark as cut, and shows in a
 test "unmarking a cradle drops its request" {
   set_time_limit(120s)
   tab = open_spoiled()
-  for step in ["Unmark Cradle A", "Cancel"] { tab.click(step) }
+  press_all(tab, ["Unmark Cradle A", "Cancel"])
   expect cradles_in(tab) == [a_is_wanted]
 
-  for step in ["Unmark Cradle A", "Unmark it", "Mark as cut"] { tab.click(step) }
+  press_all(tab, ["Unmark Cradle A", "Unmark it", "Mark as cut"])
   expect cradles_in(tab) == [a_is_cut] and tab.is_visible("Nothing is left to cut.")
   tab.click("Cutting list")
-  expect tab.texts(css(".left-out li")) == ["Entry 1: Octavo Nothing is left to cut."]
+  expect left_out_in(tab) == ["Entry 1: Octavo Nothing is left to cut."]
 }
 
 test "a cut cradle's buttons fit a phone" {
@@ -223,5 +207,5 @@ test "a cut cradle's buttons fit a phone" {
   tab.resize(360, 800)
   expect not tab.overflows_horizontally(css("html"))
     and not tab.overflows_horizontally(css(".made"))
-  for step in [cancel_replacement, cut_again] { tab.click(step) }
+  press_all(tab, [cancel_replacement, cut_again])
 }

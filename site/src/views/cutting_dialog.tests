@@ -1,10 +1,12 @@
 import test_tabs { BrowserTab, css, open_tab, role }
-import ../steps { cancel_replacement, enter, open_octavo, open_spoiled, open_with_all }
+import ../steps {
+  cancel_replacement, enter, left_out_in, open_octavo, open_spoiled, open_with_all, press_all,
+  save_button,
+}
 
 with test_tabs
 
 const no_list = "There’s no list until both sides of your board are right."
-const save = "Save for the cutter"
 
 fn set_board(tab: BrowserTab, length: Str, width: Str) {
   tab.type("Board length", length)
@@ -23,7 +25,7 @@ test "her board outlasts a reload, and isn't in the file of books" {
   tab.click("Cutting list")
   expect board_in(tab) == ["777", "1234"]
 
-  for step in ["Close", "All books (1)", "Save to a file"] { tab.click(step) }
+  press_all(tab, ["Close", "All books (1)", "Save to a file"])
   expect not tab.downloads()[0].text().contains("1234")
 }
 
@@ -35,7 +37,7 @@ test "a bad side gets a complaint, and there's no list until it's corrected" {
   tab.type(field, each("199", "3001", "600.5"))
   for _ in 0..2 {
     expect tab.texts(css("dialog [role=alert]")) == ["A whole number, 200 to 3000"]
-    expect tab.is_visible(no_list) and tab.is_disabled(save)
+    expect tab.is_visible(no_list) and tab.is_disabled(save_button)
     tab.reload()
     tab.click("Cutting list")
   }
@@ -45,8 +47,6 @@ test "a bad side gets a complaint, and there's no list until it's corrected" {
 }
 
 fn totals_in(tab: BrowserTab) -> Text { tab.texts(css(".listed h3"))[0] }
-
-fn left_out_in(tab: BrowserTab) -> List<Text> { tab.texts(css(".left-out li")) }
 
 test "of the samples, the Herball is left out, and only the Antiphonal's strips are parted" {
   set_time_limit(120s)
@@ -70,7 +70,7 @@ test "of the samples, the Herball is left out, and only the Antiphonal's strips 
     "8 boards of 2.5 mm card, scored 2.3 mm deep",
   ]
 
-  for step in ["Close", "Use 2 cradles", "Cutting list"] { tab.click(step) }
+  press_all(tab, ["Close", "Use 2 cradles", "Cutting list"])
   expect totals_in(tab) == "9 cradles in 52 pieces" and not tab.is_visible(css(".left-out"))
 }
 
@@ -85,17 +85,17 @@ test "a smaller board parts the strip, which stays whole on paper, and then won'
 
   for (length, width) in [("369", "220"), ("370", "219")] {
     set_board(tab, length, width)
-    expect totals_in(tab) == "Nothing is listed" and tab.is_disabled(save)
+    expect totals_in(tab) == "Nothing is listed" and tab.is_disabled(save_button)
     expect left_out_in(tab) == ["Entry 1: Octavo Too large for this board. It needs 370 × 220 mm."]
   }
 
   for (length, width) in [("370", "220"), ("578", "400")] {
     set_board(tab, length, width)
-    expect totals_in(tab) == "1 cradle in 6 pieces" and tab.is_enabled(save)
+    expect totals_in(tab) == "1 cradle in 6 pieces" and tab.is_enabled(save_button)
     expect tab.texts(css(".parted li")) == ["Entry 1: Octavo, Cradle A"]
   }
 
-  for step in ["Close", "Print Cradle A"] { tab.click(step) }
+  press_all(tab, ["Close", "Print Cradle A"])
   expect tab.has_text(css("dialog .purpose"), "The longest piece is 559 × 200 mm.")
   expect tab.is_visible("Print 8 sheets")
 }
@@ -110,11 +110,11 @@ test "the list follows a change in another tab" {
 
   other = open_tab("/")
   enter(other, "Widest angle", "110")
-  expect left_out_in(tab) == ["Entry 1: Octavo Too wide to print."] and tab.is_disabled(save)
+  expect left_out_in(tab) == ["Entry 1: Octavo Too wide to print."] and tab.is_disabled(save_button)
   enter(other, "Widest angle", "92.5")
   expect left_out_in(tab) == ["Entry 1: Octavo A measurement is unfinished."]
 
-  for step in ["New book", "Cutting list"] { other.click(step) }
+  press_all(other, ["New book", "Cutting list"])
   expect left_out_in(tab)[1] == "Entry 2: Untitled book Not designed yet."
   other.type("Board width", "199")
   expect tab.is_visible(no_list) and not tab.is_visible(css(".listed"))
@@ -123,7 +123,7 @@ test "the list follows a change in another tab" {
 test "a cut cradle isn't listed if she hasn't asked for another" {
   set_time_limit(120s)
   tab = open_octavo([100])
-  for step in ["Mark as cut", "Cutting list"] { tab.click(step) }
+  press_all(tab, ["Mark as cut", "Cutting list"])
   expect left_out_in(tab) == ["Entry 1: Octavo Nothing is left to cut."]
 
   tab.click("Close")
@@ -162,8 +162,9 @@ test "a replacement is listed until she cancels it" {
   expect listed_in(tab) == [replacement] and totals_in(tab) == "1 cradle in 4 pieces"
   expect tab.texts(css(".order")) == ["Boards needed: 1 of 2 mm."] and left_out_in(tab).is_empty()
 
-  for step in ["Close", cancel_replacement, "Cutting list"] { tab.click(step) }
-  expect left_out_in(tab) == ["Entry 1: Octavo Nothing is left to cut."] and tab.is_disabled(save)
+  press_all(tab, ["Close", cancel_replacement, "Cutting list"])
+  expect left_out_in(tab) == ["Entry 1: Octavo Nothing is left to cut."]
+    and tab.is_disabled(save_button)
 }
 
 test "a replacement keeps its card beside a new cradle, and outlasts the book's own Mark as cut" {
@@ -176,7 +177,7 @@ test "a replacement keeps its card beside a new cradle, and outlasts the book's 
   expect totals_in(tab) == "2 cradles in 8 pieces"
   expect tab.texts(css(".order")) == ["Boards needed: 1 of 1 mm and 1 of 2 mm."]
 
-  for step in ["Close", "Mark as cut", "Cutting list"] { tab.click(step) }
+  press_all(tab, ["Close", "Mark as cut", "Cutting list"])
   expect listed_in(tab) == [replacement]
 }
 
@@ -208,7 +209,7 @@ test "a replacement that can't be printed is named, and its book's other cradle 
   tab.click("Close")
   enter(tab, "Widest angle", "120")
   enter(tab, "Openings to add", "236-237")
-  for step in ["Remove pp. 200–201", "Mark as cut", "Cutting list"] { tab.click(step) }
+  press_all(tab, ["Remove pp. 200–201", "Mark as cut", "Cutting list"])
   expect totals_in(tab) == "Nothing is listed"
     and tab.texts(css(".left-out small")) == [
       "The replacement for Cradle A is left out, since that cradle has no opening and can’t be printed.",

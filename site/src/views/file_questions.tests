@@ -2,7 +2,7 @@ import json
 import test_tabs { BrowserTab, css, open_tab }
 import ../rules/exhibit { Exhibit }
 import ../rules/fixtures { octavo_at }
-import ../steps { cancel_replacement, choose_file, enter, open_spoiled, open_with_all }
+import ../steps { cancel_replacement, choose_file, enter, open_spoiled, open_with_all, press_all }
 
 with test_tabs
 
@@ -42,7 +42,7 @@ test "each choice does what it says, once she confirms" {
     ("Keep both", "Octavo, octavo, Psalter", 120, "Added 2 books."),
   )
   tab = offer_lower_limit()
-  for step in ["Take the file’s", choice, "Confirm"] { tab.click(step) }
+  press_all(tab, ["Take the file’s", choice, "Confirm"])
   expect tab.texts(css(".title")).join(", ") == titles and tab.is_visible(report)
   tab.reload()
   expect tab.is_visible("Cradle A · {angle}°")
@@ -74,14 +74,12 @@ test "if another tab changes her book meanwhile, she's asked again" {
 test "a request is saved in the file, and she chooses whether to take it back" {
   set_time_limit(120s)
   tab = open_spoiled()
-  for step in ["All books (1)", "Save to a file", "Close", cancel_replacement, "All books (1)"] {
-    tab.click(step)
-  }
+  press_all(tab, ["All books (1)", "Save to a file", "Close", cancel_replacement, "All books (1)"])
 
   choose_file(tab, tab.downloads()[0].text())
   expect tab.texts(rows) == ["Replacement wanted None Cradle A"]
   choice = each("Keep mine", "Take the file’s")
-  for step in [choice, "Confirm", "Close"] { tab.click(step) }
+  press_all(tab, [choice, "Confirm", "Close"])
   expect tab.has_text(css(".made"), "A replacement is wanted") == (choice == "Take the file’s")
 }
 
@@ -89,9 +87,7 @@ test "taking the file's keeps her book's number, and she's told if the file had 
   set_time_limit(120s)
   id = each(1, 12)
   tab = offer([octavo_at([100])], [octavo_at([100], limit: 100, id: id)])
-  for step in ["Take the file’s", "Confirm", "Close", "New book", "Cutting list"] {
-    tab.click(step)
-  }
+  press_all(tab, ["Take the file’s", "Confirm", "Close", "New book", "Cutting list"])
 
   expect tab.texts(css(".books strong")) == ["Entry 1: Octavo", "Entry 2: Untitled book"]
   tab.click("Close")

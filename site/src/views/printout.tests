@@ -5,7 +5,7 @@ import ../rules/exhibition { Exhibition }
 import ../rules/fixtures { octavo, octavo_at }
 import ../rules/folding { fold }
 import ../rules/pattern { Pattern }
-import ../steps { enter, octavo_entries, open_octavo, open_with_all, points_of }
+import ../steps { enter, octavo_fields, open_octavo, open_with_all, points_of }
 
 with test_tabs
 
@@ -193,7 +193,7 @@ test "a book with its sizes but no limit gives no sheets, until the limit is ent
   set_time_limit(180s)
   tab = open_octavo([100])
   tab.click("New book")
-  for (field, text) in octavo_entries[..5] { enter(tab, field, text) }
+  for (field, text) in octavo_fields[..5] { enter(tab, field, text) }
   enter(tab, "Openings to add", "200")
   for _ in 0..2 {
     expect tab.has_text(css(".blocked"), ". Widest angle is missing.")

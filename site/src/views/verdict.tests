@@ -1,10 +1,8 @@
-import test_tabs { BrowserTab, css }
+import test_tabs { css }
 import ../rules/measure { Measure }
-import ../steps { enter, open_octavo }
+import ../steps { enter, open_octavo, verdict_in }
 
 with test_tabs
-
-fn verdict_in(tab: BrowserTab) -> List<Text> { tab.texts(css(".verdict :is(h2, p)")) }
 
 test "close openings need one cradle" {
   // Five leaves are 1 mm, which lifts a joint by 2 cos² 30.5°, or 1.48 mm.

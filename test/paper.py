@@ -135,6 +135,18 @@ class Pages(unittest.TestCase):
                     self.assertTrue(is_within(stroke.bounds(), reach))
 
 
+class Refusal(unittest.TestCase):
+    def test_no_sheet_is_printed_while_she_is_still_typing(self):
+        with chromium.open_tab(os.environ["SITE"]) as tab:
+            tab.show({"exhibits": [octavo()], "next_id": 2})
+            field = tab.find("[aria-label='Widest angle']", "")
+            tab.evaluate(f"{field}.focus(), {field}.select(), true")
+            tab.call("Input.insertText", text="110")
+            tab.find(".printout p", "unfinished")
+            (page,) = pdf.read_pages(tab.print())
+        self.assertIn("A measurement is unfinished. Correct it or press Enter, and print again.", page.text)
+
+
 def marks_on(page):
     """The middle of each joining mark, with the number of the sheet that it names."""
     middles = [sum(stroke.bounds()) / 2 for stroke in page.strokes if stroke.is_curved]

@@ -1,9 +1,10 @@
 import json
 import random
-import test_tabs { BrowserTab, css, open_tab }
+import test_tabs { BrowserTab, css, open_tab, role }
 import ./rules/fixtures { octavo_at }
 import ./steps {
-  choose_file, enter, left_out_in, octavo_fields, open_octavo, press_all, saved_exhibition_in,
+  choose_file, enter, left_out_in, octavo_fields, open_octavo, open_with, press_all,
+  saved_exhibition_in, verdict_in,
 }
 
 with test_tabs
@@ -229,4 +230,31 @@ test "one Escape drops an entry that she was asked to check, even after more typ
   tab.type("Text block", "45")
   for key in ["escape", "tab"] { tab.press(key) }
   expect tab.value("Text block") == "40"
+}
+
+test "while she's still typing, nothing is complained of, but nothing is marked or printed" {
+  set_time_limit(120s)
+  tab = open_octavo([100])
+  tab.type("Widest angle", "110")
+  expect not tab.is_visible(role(:alert)) and verdict_in(tab)[0] == "One cradle will last the show"
+  expect tab.is_enabled("Print Cradle A") and tab.is_disabled("Mark as cut")
+
+  // Turning on the print styles would hide the field, which counts as leaving it. So test/paper.py
+  // reads what the browser's own Print says.
+  expect tab.count(css(".sheet")) == 0
+}
+
+test "a locked size that was saved unfinished can only be dropped" {
+  var exhibit = octavo_at([100])
+  exhibit.mark_as_cut()
+  exhibit.unfinished[:height] = "210"
+  tab = open_with(exhibit)
+  for _ in 0..2 {
+    expect tab.value("Height") == "210" and tab.is_visible("It’s locked, so press Escape")
+    expect verdict_in(tab)[0] == "A measurement is unfinished"
+    tab.press_in("Height", "enter")
+  }
+
+  tab.press_in("Height", "escape")
+  expect tab.value("Height") == "206" and verdict_in(tab)[0] == "One cradle will last the show"
 }

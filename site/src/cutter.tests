@@ -1,5 +1,5 @@
 import test_tabs { BrowserTab, css, open_tab }
-import ./rules/fixtures { octavo_at }
+import ./rules/fixtures { octavo_at, quarto_at }
 import ./steps {
   a_is_cut, a_is_wanted, cancel_replacement, choose_file, cradles_in, cut_again, enter, left_out_in,
   mark_button, open_octavo, open_spoiled, open_with_all, press_all, save_button,
@@ -184,4 +184,25 @@ test "marking warns of a new cradle that's now wider than the limit, marked alre
   }
 
   expect report_in(tab) == [too_wide_for(110)] + others and cradles_in(tab) == before
+}
+
+test "of two replacements, she's warned of the one that's now too wide, and both requests end" {
+  set_time_limit(120s)
+  tab = open_with_all([octavo_at([100]), quarto_at([100])])
+  press_all(tab, ["Mark as cut", cut_again, "Next book", "Mark as cut", cut_again])
+  press_all(tab, ["Cutting list", save_button, "Close"])
+  enter(tab, "Widest angle", "100")
+  press_all(tab, ["Cutting list", mark_button])
+  for part in [
+    "has 2 cradles, for 2 books",
+    "includes 2 replacements, whose requests will end even so",
+  ] {
+    expect tab.has_text(css("dialog.confirm"), part)
+  }
+
+  tab.click("Mark them")
+  expect report_in(tab) == [
+    "Do not use Cradle A for Entry 2: Quarto. It’s 120°, and the book’s limit is 100°.",
+    "2 replacements are cut, and no longer wanted.",
+  ]
 }

@@ -1,5 +1,6 @@
 import test_tabs { css, open_tab }
-import ../steps { enter, octavo_fields, open_octavo, press_all }
+import ../rules/fixtures { octavo_at, quarto_at }
+import ../steps { enter, octavo_fields, open_octavo, open_with, open_with_all, press_all }
 
 with test_tabs
 
@@ -70,4 +71,29 @@ test "the list says which cradles are cut, which are still to cut, and which not
   press_all(tab, ["Close", "Remove pp. 200–201", "Remove pp. 236–237", "All books (1)"])
 
   expect tab.texts(row) == ["Octavo 110° 0 Not designed yet Cradle A is cut. Do not use Cradle A."]
+}
+
+test "two cradles that are both too wide are named together, beside the two that replace them" {
+  set_time_limit(120s)
+  tab = open_with(Exhibit { ..octavo_at([10, 190]), has_one_cradle: false })
+  tab.click("Mark as cut")
+  enter(tab, "Widest angle", "110")
+  tab.click("All books (1)")
+  expect tab.texts(css("td :is(.toned, small, .unusable)")) == [
+    "2 cradles will see it through",
+    "Cradle A and Cradle B are cut. Cradle C and Cradle D are still to cut.",
+    "Do not use Cradle A or Cradle B.",
+  ]
+}
+
+test "a removed book is named, with its number if its title has to be cut short" {
+  set_time_limit(120s)
+  (title, told) = each(
+    ("Octavo", "Removed Octavo"),
+    ("W".repeat(56), "Removed {"W".repeat(56)}"),
+    ("W".repeat(57), "Removed {"W".repeat(44)}… (entry 3)"),
+  )
+  tab = open_with_all([quarto_at([100]), quarto_at([100]), octavo_at([100], title: title)])
+  press_all(tab, ["All books (3)", "Remove {title}"])
+  expect tab.is_visible(told)
 }

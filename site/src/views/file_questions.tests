@@ -94,3 +94,19 @@ test "taking the file's keeps her book's number, and she's told if the file had 
   expect tab.texts(css(".renumbered li")).join("")
     == if id == 1 { "" } else { "Octavo was Entry 12 in its file, and is now Entry 1." }
 }
+
+test "a file's book is asked about under her title, but arrives as a second book under another" {
+  set_time_limit(120s)
+  tab = offer([octavo_at([100])], [octavo_at([100], limit: 90)])
+  press_all(tab, ["Keep mine", "Confirm"])
+  expect tab.is_visible("Kept your books as they were.")
+
+  choose_file(tab, json.encode([octavo_at([100], limit: 90, title: "Octavo, 1597")]))
+  expect tab.count(css(".question")) == 0 and tab.is_visible("Added 1 book.")
+  expect tab.is_visible("Octavo, 1597 was Entry 1 in its file, and is now Entry 2.")
+  press_all(tab, ["Close", "Cutting list"])
+  expect tab.texts(css(".listed li")) == [
+    "Entry 1: Octavo Cradle A, at 120° in 2 mm card, has 4 pieces.",
+    "Entry 2: Octavo, 1597 Cradle A, at 90° in 2 mm card, has 4 pieces.",
+  ]
+}

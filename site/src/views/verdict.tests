@@ -1,6 +1,8 @@
-import test_tabs { css }
+import test_tabs { BrowserTab, css }
+import ../rules/book { Opening }
+import ../rules/fixtures { octavo_at }
 import ../rules/measure { Measure }
-import ../steps { enter, open_octavo, verdict_in }
+import ../steps { enter, left_out_in, open_octavo, open_with, press_all, verdict_in }
 
 with test_tabs
 
@@ -89,4 +91,37 @@ test "a cradle that she has cut isn't redesigned for a new opening" {
   expect tab.is_visible("Cradle B · 120°")
   tab.click("Previous opening")
   expect tab.is_visible("Cradle A · 120°")
+}
+
+// What the browser's own Print says in place of a pattern.
+fn refusal_in(tab: BrowserTab) -> List<Text> {
+  tab.set_printing(true)
+  expect tab.count(css(".sheet")) == 0
+  reasons = tab.texts(css(".printout > p"))
+  tab.set_printing(false)
+  reasons
+}
+
+test "a cradle that's too wide is called that alike wherever she looks" {
+  set_time_limit(120s)
+  tab = open_octavo([100])
+  enter(tab, "Cradle angle", "130")
+  why = "Cradle A is locked. It opens the book to 130.0° at pp. 200–201, and the limit is 120°."
+  expect verdict_in(tab) == ["Too wide to print", why] and refusal_in(tab) == [why]
+  tab.click("All books (1)")
+  expect tab.texts(css("td .toned")) == ["Too wide to print"]
+  press_all(tab, ["Close", "Cutting list"])
+  expect left_out_in(tab) == ["Entry 1: Octavo Too wide to print."]
+
+  press_all(tab, ["Close", "Remove pp. 200–201"])
+  expect refusal_in(tab) == ["There is no cradle on the screen yet."]
+}
+
+test "cradles are numbered once the letters run out" {
+  set_time_limit(120s)
+  openings = List.filled_by(29, i => Opening(7 * i))
+  tab = open_with(Exhibit { ..octavo_at(openings), tolerance: 0.5, has_one_cradle: false })
+  expect verdict_in(tab)[0] == "29 cradles will see it through"
+  expect tab.texts(css(".opening small"))[25..]
+    == ["Z", "27", "28", "29"].map(it => "Cradle {it} · supported")
 }

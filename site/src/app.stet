@@ -5,8 +5,8 @@ import ./backup
 import ./bench
 import ./commands
 import ./rules/exhibit { Exhibit, Problem }
-import ./rules/handover { Handover }
 import ./rules/print_job { approve }
+import ./rules/saved_marking { mark_saved }
 import ./rules/volume { Volume }
 import ./views/file_questions { FileQuestions }
 import ./views/measurements { Measurements }
@@ -25,8 +25,8 @@ claim before Window.print() { approve returned some(_) }
 claim before Volume.unmark(_, _) { dialog.confirm returned true }
 
 // The cutting list marks nothing, and ends no request, until she has confirmed it.
-claim before Handover.mark(_, _, _) { dialog.confirm returned true }
-claim before Handover.end_requests(_, _) { dialog.confirm returned true }
+claim before mark_saved(_, _, _) { dialog.confirm returned true }
+claim before Volume.end_requests(_, _) { dialog.confirm returned true }
 
 view Page() {
   <div on.keydown={commands.hear(event)}>

@@ -7,8 +7,9 @@ import ./rules/book { Opening }
 import ./rules/cradle { NamedCradle }
 import ./rules/exhibit { Design, Exhibit }
 import ./rules/exhibition { Answer, Exhibition, Question, Tally }
-import ./rules/handover { Handover, Report }
+import ./rules/handover { Handover }
 import ./rules/measure { Measure }
+import ./rules/saved_marking { Report }
 import ./rules/sheets { Paper }
 
 const saved_key = "exhibition"
@@ -113,11 +114,7 @@ pub action unmark(id: Int, cradle: NamedCradle) {
 
 // The books are compared as they're saved now, which may be newer than what this tab shows.
 pub fn mark_saved(handover: Handover, board: Board?) -> Report {
-  @saved.change(it => {
-    findings = handover.mark(edit it.exhibits, board)
-    ended = handover.end_requests(edit it.exhibits)
-    Report { findings, ended, too_wide: handover.too_wide(it.exhibits) }
-  })
+  @saved.change(it => saved_marking.mark_saved(handover, edit it.exhibits, board))
 }
 
 pub fn choose(id: Int) { @chosen_id.set(id) }

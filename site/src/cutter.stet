@@ -6,7 +6,8 @@ import widgets/toasts
 import ./bench
 import ./rules/board { BoardEntry }
 import ./rules/cutting_list { CuttingList }
-import ./rules/handover { Handover, Report }
+import ./rules/handover { Handover }
+import ./rules/saved_marking { Report }
 import ./rules/zip
 import ./views/cutter_files { files_for }
 

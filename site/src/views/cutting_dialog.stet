@@ -6,8 +6,8 @@ import ../cutter
 import ../rules/board { longest_side, read_side, shortest_side }
 import ../rules/cradle { cradle_name }
 import ../rules/cutting_list { CuttingList }
-import ../rules/handover { Finding, TooWide }
 import ../rules/listing { Listing }
+import ../rules/saved_marking { Finding, TooWide }
 import ./boards { Boards }
 import ./cutting_words {
   entry_name, hinge_advice, kit_line, left_out_lines, order_line, parted_lines, totals,
@@ -85,7 +85,7 @@ view SideField(label: Literal, text: Str, on.enter: Text) {
 }
 
 view Findings(findings: [Finding], ended: Int, too_wide: [TooWide]) {
-  marked = findings.count(it => it.progress == :ready)
+  marked = findings.count(it => it.fate == :ready)
   warnings = findings.filter_map(it => warning(it))
 
   <div class="findings" role="alert">
@@ -95,7 +95,7 @@ view Findings(findings: [Finding], ended: Int, too_wide: [TooWide]) {
     }
     if ended > 0 {
       <p>"{ended.with_noun("replacement is", "replacements are")} cut, and no longer wanted."</p>
-    } else if findings.all(it => it.progress == :already_cut) {
+    } else if findings.all(it => it.fate == :already_cut) {
       <p>"Those cradles are all marked already."</p>
     } else if marked == 0 {
       <p>"Nothing was marked."</p>
@@ -118,7 +118,7 @@ fn do_not_use(it: TooWide) -> Text {
 
 fn warning(finding: Finding) -> Text? {
   name = entry_name(finding.entry, finding.title)
-  match finding.progress {
+  match finding.fate {
     :ready | :already_cut => none
     :changed => "{name} has changed since you saved."
     :unlisted => "{name} is no longer listed, as it or your board has changed since you saved."

@@ -1,10 +1,10 @@
 // Which cradles a book needs for its run of openings.
 import ./book { Angle, Book, Opening, Side, narrowest_angle }
 import ./cradle { Cradle }
-import ./resting { Fit, Support, Tolerance, fit, rest, suits, support }
+import ./resting { Fit, Support, Tolerance, fit, rest, support }
 import ./spans { Span, fewest_places, none_has_fewer }
 
-part proofs/plan
+part specs/plan, proofs/plan
 
 // A visitor can hardly see into a book that's open less than this.
 const narrowest_readable_angle = 75
@@ -76,112 +76,6 @@ pub fn Run.choices(self, angle: Angle?) -> Choices {
   fitted = @fitted_plan(angle else @widest_safe_angle(it => @fitted_plan(it)))
   if angle is not none or fitted.is_safe() { return Choices { single, fitted } }
   Choices { single, fitted: @divided_plan() }
-}
-
-// The plan has every opening of the run, in order, each in a cradle for this book, and it's judged
-// by the run's tolerance.
-pub spec fn Run.is_planned_by(self, plan: Plan) -> Bool {
-  plan.tolerance == @tolerance
-    and plan.turns.size == @openings.size
-    and every i, turn in plan.turns {
-      turn.opening == @openings[i] and identical(turn.cradle.book, @book)
-    }
-}
-
-// No cover hangs at `opening`, in the cradle that's cut for `cut`.
-pub spec fn Run.holds(self, angle: Angle, cut: Opening, opening: Opening) -> Bool {
-  opaque
-  fit(@cradle(angle, cut), opening).gap <= @tolerance
-}
-
-pub spec fn Run.holds_all(self, angle: Angle, cut: Opening, openings: [Opening]) -> Bool {
-  every opening in openings { @holds(angle, cut, opening) }
-}
-
-// If one cradle at the plan's angle could hold every opening, the plan leaves no cover hanging.
-pub spec fn Run.hangs_only_if_it_must(self, plan: Plan) -> Bool {
-  opaque
-  every cut in 0..=@book.leaves {
-    if @gaps_are_orderly(plan.angle) and @holds_all(plan.angle, cut, @openings) {
-      every turn in plan.turns { @holds(plan.angle, turn.cradle.cut_for, turn.opening) }
-    }
-  }
-}
-
-// No cover hangs in the plan, and no smaller set of cradles at its angle could do that.
-pub spec fn Run.has_fewest_cradles(self, plan: Plan) -> Bool {
-  if @gaps_are_orderly(plan.angle) {
-    (every turn in plan.turns { @holds(plan.angle, turn.cradle.cut_for, turn.opening) })
-      and @takes_at_least(plan.angle, plan.cradles().size)
-  }
-}
-
-// Even at the narrowest angle, the fewest cradles would let a cover droop past the limit, and this
-// plan's don't.
-pub spec fn Run.has_more_for_the_limit(self, plan: Plan) -> Bool {
-  plan.angle == narrowest_angle
-    and @is_suited_by(plan)
-    and not @fitted_plan(narrowest_angle).is_safe()
-}
-
-spec fn Run.is_suited_by(self, plan: Plan) -> Bool {
-  every turn in plan.turns {
-    turn.fit().opens_to <= 10 * @book.limit and turn.fit().gap <= @tolerance
-  }
-}
-
-pub spec fn Run.takes_at_least(self, angle: Angle, count: Int) -> Bool {
-  every cuts: List<Opening> {
-    if @is_held_by(angle, cuts) { cuts.size >= count }
-  }
-}
-
-spec fn Run.is_held_by(self, angle: Angle, cuts: [Opening]) -> Bool {
-  every opening in @openings {
-    any cut in cuts { cut <= @book.leaves and @holds(angle, cut, opening) }
-  }
-}
-
-// What the planner takes on trust about the trigonometry, which the prover can't follow. It's
-// tested in plan.tests.
-pub spec fn Run.gaps_are_orderly(self, angle: Angle) -> Bool {
-  opaque
-  @nearer_holds(angle) and @smaller_holds(angle)
-}
-
-// Bringing an opening and a cut nearer to each other never makes a cover hang.
-spec fn Run.nearer_holds(self, angle: Angle) -> Bool {
-  opaque
-  every cut in 0..=@book.leaves {
-    every opening in 0..=@book.leaves {
-      every between in min(cut, opening)..=max(cut, opening) {
-        if @holds(angle, cut, opening) {
-          @holds(angle, between, opening) and @holds(angle, cut, between)
-        }
-      }
-    }
-  }
-}
-
-// Rounding keeps the order of gaps, so one that's held is smaller than one that hangs.
-spec fn Run.smaller_holds(self, angle: Angle) -> Bool {
-  opaque
-  every cut in 0..=@book.leaves {
-    every opening in 0..=@book.leaves {
-      every other_cut in 0..=@book.leaves {
-        every other in 0..=@book.leaves {
-          if @holds(angle, cut, opening) and not @holds(angle, other_cut, other) {
-            @gap(angle, cut, opening) < @gap(angle, other_cut, other)
-          }
-        }
-      }
-    }
-  }
-}
-
-spec fn Run.gap(self, angle: Angle, cut: Opening, opening: Opening) -> F64 {
-  opaque
-  exact_gap(@cradle(angle, cut), opening)
 }
 
 // A narrower book moves its joints less, so it may need only one cradle where a wide one needs two.
@@ -342,40 +236,6 @@ fn Run.cuts_that_hold(self, angle: Angle, opening: Opening) -> Span {
   span = span_around(opening, @book, cut => fit(@cradle(angle, cut), opening).gap <= @tolerance)
   proof search_finds_the_span(self, angle, opening, span)
   span
-}
-
-// The stretch of openings that a cradle suits, planned or not. It's none for one that's too wide.
-// She'll turn the book on the word of this, so it tries each opening, and doesn't search by halves.
-pub fn reach(cradle: Cradle, tolerance: Tolerance) -> Span? {
-  require cradle.cut_for <= cradle.book.leaves
-
-  claim (result is none) == (cradle.angle > cradle.book.limit)
-  claim if result is some(span) {
-    every opening in span.first..=span.last { suits(cradle, opening, tolerance) }
-  }
-
-  // It runs from the cut to the book's covers, or else to an opening that the cradle doesn't suit.
-  claim if result is some(span) {
-    span.first <= cradle.cut_for <= span.last <= cradle.book.leaves
-      and (span.first == 0 or not suits(cradle, span.first - 1, tolerance))
-      and (span.last == cradle.book.leaves or not suits(cradle, span.last + 1, tolerance))
-  }
-
-  if cradle.angle > cradle.book.limit { return none }
-  var first = cradle.cut_for, last = cradle.cut_for
-  while first > 0 and support(cradle, first - 1, tolerance) == :supported {
-    invariant every opening in first..=last { suits(cradle, opening, tolerance) }
-
-    first -= 1
-  }
-
-  while last < cradle.book.leaves and support(cradle, last + 1, tolerance) == :supported {
-    invariant every opening in first..=last { suits(cradle, opening, tolerance) }
-
-    last += 1
-  }
-
-  Span { first, last }
 }
 
 fn span_around(middle: Opening, book: Book, holds: fn(Opening) -> Bool) -> Span {

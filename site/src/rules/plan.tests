@@ -129,20 +129,6 @@ test "a fitted plan has as few cradles as a slow search finds" (
   expect plan.turns.all(turn => turn.fit().gap <= tolerance)
 }
 
-test "a cradle's reach is just the openings that it supports" (
-  book: Book,
-  cut: Opening,
-  margin: u8,
-  tolerance: Tolerance,
-) {
-  angle = max(book.limit - Int(margin % 20), narrowest_angle)
-  cradle = Cradle { book, angle, cut_for: within(book, cut) }
-  span = reach(cradle, tolerance) else panic("it's within the limit")
-  for opening in 0..=book.leaves {
-    expect span.has(opening) == (support(cradle, opening, tolerance) == :supported)
-  }
-}
-
 // These two tests try what `gaps_are_orderly` assumes. One has every cut and opening of a short
 // book.
 test "the gaps are orderly at the ends of every range" {

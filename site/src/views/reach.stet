@@ -3,7 +3,7 @@
 import ../bench
 import ../rules/book { Opening }
 import ../rules/exhibit { Exhibit }
-import ../rules/plan { reach }
+import ../rules/reach { reach }
 import ../rules/schedule { Schedule }
 import ./words { reach_of }
 

@@ -2,7 +2,7 @@
 import ../rules/cradle { NamedCradle }
 import ../rules/exhibit { Exhibit }
 import ../rules/geometry { Bounds }
-import ../rules/plan { reach }
+import ../rules/reach { reach }
 
 pub fn mm(length: F64) -> Text { "{length.to_fixed(1)} mm" }
 

@@ -4,7 +4,8 @@ import json
 import widgets/toasts
 import ./bench
 import ./rules/exhibit { Exhibit }
-import ./rules/exhibition { Answer, Exhibition, Tally }
+import ./rules/exhibition { Exhibition }
+import ./rules/intake { Answer, Tally }
 
 // The books of a file that's waiting for her answers.
 var incoming: List<Exhibit>? = none

@@ -6,8 +6,9 @@ import ./rules/board { Board }
 import ./rules/book { Opening }
 import ./rules/cradle { NamedCradle }
 import ./rules/exhibit { Design, Exhibit }
-import ./rules/exhibition { Answer, Exhibition, Question, Tally }
+import ./rules/exhibition { Exhibition }
 import ./rules/handover { Handover }
+import ./rules/intake { Answer, Question, Tally }
 import ./rules/measure { Measure }
 import ./rules/saved_marking { Report }
 import ./rules/sheets { Paper }
@@ -126,10 +127,10 @@ pub fn step_book(books: Int) {
 
 pub fn add(exhibit: Exhibit) { choose(@saved.change(it => it.add(exhibit))) }
 
-pub fn questions(incoming: [Exhibit]) -> List<Question> { @saved.value.questions(incoming) }
+pub fn questions(incoming: [Exhibit]) -> List<Question> { intake.questions(@saved.value, incoming) }
 
 pub fn take_in(incoming: [Exhibit], answers: [Answer]) -> Tally? {
-  @saved.change(it => it.take_in(incoming, answers))
+  @saved.change(it => intake.take_in(edit it, incoming, answers))
 }
 
 pub fn dismiss_renumberings() {

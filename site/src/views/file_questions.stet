@@ -4,7 +4,7 @@ import widgets/dialog
 import ../backup
 import ../bench
 import ../rules/differences { differences }
-import ../rules/exhibition { Answer, Choice, Question }
+import ../rules/intake { Answer, Choice, Question }
 
 pub view FileQuestions(questions: List<Question>) {
   <dialog.AlertDialog class="roomy" aria-label="Books that differ" on.close={backup.cancel()}>

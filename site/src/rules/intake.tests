@@ -1,4 +1,6 @@
 import ./book { Angle }
+import ./exhibition { Removed }
+import ./samples { samples }
 
 fn exhibition_of(picks: [u8]) -> Exhibition {
   var exhibition = Exhibition { exhibits: [], next_id: 1 }
@@ -16,7 +18,7 @@ test "a file leaves her books alone, and she ends with as many copies of each as
 ) {
   (before, file) = (exhibition_of(hers), exhibition_of(saved))
   var after = copy before
-  added = after.take_in(file.exhibits, [])?.added else panic("there's nothing to ask")
+  added = take_in(edit after, file.exhibits, [])?.added else panic("there's nothing to ask")
 
   expect after.exhibits[..hers.size] == before.exhibits and after.exhibits.size == hers.size + added
   expect Set.of(after.exhibits.map(it => it.id)).size == after.exhibits.size
@@ -83,12 +85,12 @@ test "books pair off as the owner's rule says, and each pair ends as she chose" 
   }
 
   var after = copy before
-  expect after.questions(file) == answers.map(it => it.question)
+  expect questions(after, file) == answers.map(it => it.question)
   if not answers.is_empty() {
-    expect after.take_in(file, answers[1..]) is none and after == before
+    expect take_in(edit after, file, answers[1..]) is none and after == before
   }
 
-  expect after.take_in(file, answers) is not none
+  expect take_in(edit after, file, answers) is not none
   after.renumberings.sort_by(it => it.was)
   for theirs in file {
     if numbers.get(theirs.id) is some(now) and now != theirs.id {
@@ -112,9 +114,9 @@ fn asking_for(requests: [(Int, Int)]) -> Exhibit {
 
 test "books differ in which replacements are wanted, and not in when she asked" {
   hers = Exhibition { exhibits: [asking_for([(0, 1), (1, 2)])], next_id: 9 }
-  expect hers.arrivals([asking_for([(1, 3), (0, 4)])]).is_empty()
-  expect hers.questions([asking_for([(each(0, 1), 1)])]).size == 1
-  expect hers.questions([asking_for([])]).size == 1
+  expect arrivals(hers, [asking_for([(1, 3), (0, 4)])]).is_empty()
+  expect questions(hers, [asking_for([(each(0, 1), 1)])]).size == 1
+  expect questions(hers, [asking_for([])]).size == 1
 }
 
 // Few enough to repeat, on both sides of what a browser has given and of what a file may keep.
@@ -153,7 +155,7 @@ test "through any steps, books are numbered by the owner's rule, and no number i
           }
         }
 
-        expect exhibition.take_in(file, []) is not none
+        expect take_in(edit exhibition, file, []) is not none
         expect exhibition.exhibits.map(it => it.id) == expected.map(it => it.id)
         expect exhibition.exhibits == expected
       }
@@ -174,16 +176,16 @@ test "a repeated number goes to the first book that's added, and Keep both adds 
     changed,
     Exhibit { ..changed, title: "New" },
   ]
-  _ = hers.take_in(file, [Answer { question: hers.questions(file)[0], choice: :keep_both }])
+  _ = take_in(edit hers, file, [Answer { question: questions(hers, file)[0], choice: :keep_both }])
   expect hers.exhibits.map(it => it.id) == [1, 2, 3, 4, 5, 9, 10]
   expect hers.renumberings == [Renumbering { title: "New", was: 9, now: 10 }]
 }
 
 test "dismissing leaves a change of number that she hasn't seen" {
   var hers = Exhibition.of_samples()
-  _ = hers.take_in([Exhibit { ..samples[0], title: "One" }], [])
+  _ = take_in(edit hers, [Exhibit { ..samples[0], title: "One" }], [])
   seen = copy hers.renumberings
-  _ = hers.take_in([Exhibit { ..samples[0], title: "" }], [])
+  _ = take_in(edit hers, [Exhibit { ..samples[0], title: "" }], [])
   hers.dismiss(seen)
   expect hers.renumberings == [Renumbering { title: "Untitled book", was: 1, now: 7 }]
 }

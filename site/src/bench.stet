@@ -7,6 +7,7 @@ import ./rules/book { Opening }
 import ./rules/cradle { NamedCradle }
 import ./rules/exhibit { Design, Exhibit }
 import ./rules/exhibition { Exhibition }
+import ./rules/form
 import ./rules/handover { Handover }
 import ./rules/intake { Answer, Question, Tally }
 import ./rules/measure { Measure }
@@ -85,7 +86,7 @@ pub fn leave_entry(measure: Measure) {
 
 fn finish_entry(measure: Measure, confirmed: Text?) {
   @just_typed = none
-  if entry_in(measure) is not none { change(it => measure.finish(edit it, confirmed)) }
+  if entry_in(measure) is not none { change(it => form.finish(edit it, measure, confirmed)) }
 }
 
 fn entry_in(measure: Measure) -> Text? { @current?.unfinished.get(measure) }

@@ -165,7 +165,7 @@ test "whatever she does in a field, a number counts only if she typed it there o
   measure = each(Measure.all)
   (tab, field) = (open_octavo([100]), measure.label)
   var rng = random.new(u64(Int(measure)))
-  var taken = measure.taken(octavo_at([100])), entry: Text? = none, is_hers = false
+  var taken = form.taken(octavo_at([100]), measure), entry: Text? = none, is_hers = false
   for _ in 0..50 {
     move = Move.all[rng.below(Move.all.size)]
     number = number_for(measure, rng.below(3))
@@ -196,7 +196,7 @@ test "whatever she does in a field, a number counts only if she typed it there o
     }
 
     book = saved_exhibition_in(tab).exhibits[0]
-    expect measure.taken(book) == taken and book.unfinished.get(measure) == entry
+    expect form.taken(book, measure) == taken and book.unfinished.get(measure) == entry
     expect tab.is_visible(check_it) == (entry is not none and not is_hers)
     if entry is not none { expect tab.count(css(".sheet")) == 0 }
   }

@@ -1,6 +1,7 @@
 // What differs between one of her books and a file's, in words.
 import fields
 import ./exhibit { Exhibit }
+import ./form
 import ./measure { Measure }
 
 pub data Difference { label: Text, mine: Text, theirs: Text }
@@ -43,7 +44,7 @@ fn or_none(list: Str) -> Text {
 }
 
 fn entry(exhibit: Exhibit, measure: Measure) -> (Text, Text) {
-  var text: Text = match measure.taken(exhibit) {
+  var text: Text = match form.taken(exhibit, measure) {
     some(number) if measure.is_whole() => "{number}{measure.unit}"
     some(number) => "{number} {measure.unit}"
     none if measure == :angle => "The widest that’s safe"

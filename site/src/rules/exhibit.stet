@@ -42,43 +42,10 @@ pub fn Exhibit.short_name(self) -> Text {
   if @short_title() == @name() { @name() } else { "{@short_title()} (entry {@id})" }
 }
 
-// The numbers that she has still to enter. The page can find a cradle's angle for itself.
-pub fn Exhibit.missing(self) -> List<Measure> {
-  claim result.is_empty() == (@volume.book() is not none)
-
-  Measure.all.filter(it => it != :angle and it.taken(self) is none)
-}
-
 // She may plan openings before she has counted the leaves, and they're checked once she has.
-fn Exhibit.last_leaf(self) -> Leaves { @volume.leaves else most_leaves }
+pub fn Exhibit.last_leaf(self) -> Leaves { @volume.leaves else most_leaves }
 
 pub fn Exhibit.write(self, opening: Opening) -> Text { @numbering.write(opening, @last_leaf()) }
-
-pub type Unreadable = no_such_page(Text) | one_number_or_two(Text)
-
-// Reads a list such as "57, 112-113".
-pub fn Exhibit.parse_openings(self, text: Str) -> List<Opening> {
-  var openings = List<Opening>()
-  entries = text.split(',').list()
-  for i, entry in entries {
-    if entry.is_blank() { continue }
-    if entries.get(i + 1) is some(next) and could_be_one_number(entry, next) {
-      fail Unreadable.one_number_or_two("{entry},{next}".trim())
-    }
-
-    opening = @numbering.parse(entry, @last_leaf()) else fail Unreadable.no_such_page(entry.trim())
-    openings.push(opening)
-  }
-
-  openings
-}
-
-// A comma with one digit before it and three after may mark the thousands, as in "1,200".
-fn could_be_one_number(before: [u8], after: [u8]) -> Bool {
-  leading_digits(before.reversed()) == 1 and leading_digits(after) == 3
-}
-
-fn leading_digits(text: [u8]) -> Int { text.find_where(it => not it.is_digit()) else text.size }
 
 // An opening that's already planned keeps its place in the run.
 pub fn Exhibit.add_openings(edit self, openings: [Opening]) {

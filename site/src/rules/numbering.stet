@@ -18,6 +18,32 @@ pub fn Numbering.write(self, opening: Opening, leaves: Leaves) -> Text {
   }
 }
 
+pub type Unreadable = no_such_page(Text) | one_number_or_two(Text)
+
+// Reads a list such as "57, 112-113".
+pub fn Numbering.parse_list(self, text: Str, leaves: Leaves) -> List<Opening> {
+  var openings = List<Opening>()
+  items = text.split(',').list()
+  for i, item in items {
+    if item.is_blank() { continue }
+    if items.get(i + 1) is some(next) and could_be_one_number(item, next) {
+      fail Unreadable.one_number_or_two("{item},{next}".trim())
+    }
+
+    opening = @parse(item, leaves) else fail Unreadable.no_such_page(item.trim())
+    openings.push(opening)
+  }
+
+  openings
+}
+
+// A comma with one digit before it and three after may mark the thousands, as in "1,200".
+fn could_be_one_number(before: [u8], after: [u8]) -> Bool {
+  leading_digits(before.reversed()) == 1 and leading_digits(after) == 3
+}
+
+fn leading_digits(text: [u8]) -> Int { text.find_where(it => not it.is_digit()) else text.size }
+
 // Reads one page, or two that face each other, as the opening that shows them.
 pub fn Numbering.parse(self, text: Str, leaves: Leaves) -> Opening? {
   claim if result is some(opening) { opening <= leaves }

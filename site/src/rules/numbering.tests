@@ -19,3 +19,22 @@ test "what's written reads back" (numbering: Numbering, turned: Opening, leaves:
   opening = min(turned, leaves)
   expect numbering.parse(numbering.write(opening, leaves), leaves) == opening
 }
+
+test "a list is read as the pages that she meant, or else it's refused for its commas" (
+  numbering: Numbering,
+  places: [Opening; 3],
+) {
+  meant = places.map(it => Opening(max(it, 1)))
+  (separator, marks_thousands) = (each(", ", ","), each(false, true))
+  pages = meant.map(opening => {
+    (number, side) = if numbering == :pages { (2 * opening, "") } else { (Int(opening), "v") }
+    if marks_thousands { "{number.with_commas()}{side}" } else { "{number}{side}" }
+  })
+
+  found = numbering.parse_list(pages.join(separator), 5000) catch _ {
+    expect pages.any(it => it.has(',')) or (separator == "," and pages.any(it => it.size == 1))
+    return
+  }
+
+  expect found == meant
+}

@@ -2,6 +2,7 @@
 import ../bench
 import ../rules/book { Angle, narrowest_angle }
 import ../rules/exhibit { Exhibit }
+import ../rules/form
 import ../rules/measure { Measure }
 import ../rules/numbering { Numbering }
 import ./closed_book { ClosedBook }
@@ -100,8 +101,8 @@ view CradleFields(exhibit: Exhibit) {
 
 // `found` is the page's own choice, which shows until she enters one.
 view Field(measure: Measure, hint: Literal, found: Angle? = none) {
-  live taken = if bench.current is some(exhibit) { measure.taken(exhibit) } else { none }
-  live is_locked = bench.current is some(exhibit) and measure.is_locked(exhibit)
+  live taken = if bench.current is some(exhibit) { form.taken(exhibit, measure) } else { none }
+  live is_locked = bench.current is some(exhibit) and form.is_locked(exhibit, measure)
   live shown = @taken.map(it => "{it}") else (found.map(it => "{it}") else "")
   live entry = bench.current?.unfinished.get(measure)
   live is_refused = @entry is not none and bench.typing != measure
@@ -135,7 +136,7 @@ view Field(measure: Measure, hint: Literal, found: Angle? = none) {
 
 // A number that was left as the page closed may be only the start of the one that she meant.
 fn complaint(measure: Measure, exhibit: Exhibit, text: Str) -> Text {
-  if measure.entered(exhibit, text) is not none { return "Check it, and press Enter" }
-  if measure.is_locked(exhibit) { return "It’s locked, so press Escape" }
+  if form.entered(exhibit, measure, text) is not none { return "Check it, and press Enter" }
+  if form.is_locked(exhibit, measure) { return "It’s locked, so press Escape" }
   if measure.is_whole() { "A whole number, {measure.range}" } else { "{measure.range} mm" }
 }

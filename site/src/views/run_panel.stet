@@ -80,12 +80,12 @@ view AddOpenings(exhibit: Exhibit) {
   var complaint = ""
 
   fn add() {
-    openings = exhibit.parse_openings(@typed) catch e {
+    openings = exhibit.numbering.parse_list(@typed, exhibit.last_leaf()) catch e {
       @complaint = match e {
-        :no_such_page(entry) => "“{entry}” isn’t an opening of {this_book(exhibit)}. "
+        :no_such_page(item) => "“{item}” isn’t an opening of {this_book(exhibit)}. "
           + "Give one page, or two that face each other."
-        :one_number_or_two(entry) =>
-          "“{entry}” could be one number or two. Leave out the comma, or put a space after it."
+        :one_number_or_two(item) =>
+          "“{item}” could be one number or two. Leave out the comma, or put a space after it."
       }
 
       return

@@ -1,6 +1,7 @@
 // How figures are written on the screen and on paper.
 import ../rules/cradle { NamedCradle }
 import ../rules/exhibit { Exhibit }
+import ../rules/form
 import ../rules/geometry { Bounds }
 import ../rules/reach { reach }
 
@@ -19,7 +20,7 @@ fn these_are(names: [Text]) -> Text {
 }
 
 pub fn what_is_missing(exhibit: Exhibit) -> Text {
-  labels = exhibit.missing().map(it => "{it.label}")
+  labels = form.missing(exhibit).map(it => "{it.label}")
   "{these_are(labels)} missing"
 }
 

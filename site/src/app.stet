@@ -4,7 +4,8 @@ import widgets/tooltips
 import ./backup
 import ./bench
 import ./commands
-import ./rules/exhibit { Exhibit, Problem }
+import ./rules/design { Problem }
+import ./rules/exhibit { Exhibit }
 import ./rules/print_job { approve }
 import ./rules/saved_marking { mark_saved }
 import ./rules/volume { Volume }

@@ -5,7 +5,8 @@ import widgets/toasts
 import ./rules/board { Board }
 import ./rules/book { Opening }
 import ./rules/cradle { NamedCradle }
-import ./rules/exhibit { Design, Exhibit }
+import ./rules/design { Design, outcome_of }
+import ./rules/exhibit { Exhibit }
 import ./rules/exhibition { Exhibition }
 import ./rules/form
 import ./rules/handover { Handover }
@@ -43,7 +44,7 @@ pub live typing: Measure? =
 pub live refused: Measure? = @current?.unfinished.keys().first_where(it => it != @typing)
 
 pub live current_id = @current?.id
-pub live outcome = @current?.outcome()
+pub live outcome = @current.map(outcome_of)
 pub live design: Design? = if @outcome is some(:designed(design)) { design } else { none }
 
 // The place in the run of the opening that's showing.

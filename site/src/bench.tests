@@ -2,6 +2,7 @@ import json
 import random
 import test_tabs { BrowserTab, css, open_tab, role }
 import ./rules/fixtures { octavo_at }
+import ./rules/marking { mark_as_cut }
 import ./steps {
   choose_file, enter, left_out_in, octavo_fields, open_octavo, open_with, press_all,
   saved_exhibition_in, verdict_in,
@@ -246,7 +247,7 @@ test "while she's still typing, nothing is complained of, but nothing is marked 
 
 test "a locked size that was saved unfinished can only be dropped" {
   var exhibit = octavo_at([100])
-  exhibit.mark_as_cut()
+  mark_as_cut(edit exhibit)
   exhibit.unfinished[:height] = "210"
   tab = open_with(exhibit)
   for _ in 0..2 {

@@ -1,4 +1,5 @@
 import ./fixtures { octavo, octavo_at }
+import ./marking { mark_as_cut }
 import ./samples { blank }
 
 const plain = Exhibit { ..octavo_at([100]), card: 1.5 }
@@ -11,7 +12,7 @@ test "the limit comes first, and then the cut cradles" {
   var theirs = Exhibit { ..plain, title: "octavo ", angle: 90 }
   theirs.volume.set_size(:height(206.25))
   theirs.volume.set_limit(100)
-  theirs.mark_as_cut()
+  mark_as_cut(edit theirs)
   theirs.unfinished[:limit] = "92.5"
   expect rows(theirs) == [
     "Widest angle: 120° / 100°, with “92.5” unfinished",
@@ -40,7 +41,7 @@ test "a difference in any one part is shown, and only if there is one" (other: E
 
 test "each cradle that a replacement is wanted for is named" {
   var mine = Exhibit { ..plain, openings: [20, 100, 180], has_one_cradle: false }
-  mine.mark_as_cut()
+  mark_as_cut(edit mine)
   var theirs = copy mine
   cradles = mine.volume.cut_cradles()
   mine.volume.cut_again(cradles[1], 1)

@@ -1,39 +1,10 @@
-import ./fixtures { octavo, octavo_at }
-import ./samples { samples }
-
-const plain = Exhibit { ..octavo_at([100]), card: 1.5 }
-
-fn verdict_on(exhibit: Exhibit) -> Verdict? {
-  if exhibit.outcome() is :designed(design) { design.verdict() } else { none }
-}
-
-test "each kind of run gets its verdict" {
-  expect verdict_on(plain) == :one_lasts
-  expect verdict_on(Exhibit { ..plain, angle: 121 }) == :past_limit
-  expect verdict_on(Exhibit { ..plain, openings: [20, 180] }) == :needs_more
-  expect verdict_on(Exhibit { ..plain, openings: [20, 180], has_one_cradle: false })
-    == :several_last
-}
-
-test "entries that don't go together block the design" {
-  expect Exhibit { ..plain, openings: [] }.outcome() == :blocked(:no_openings)
-  expect Exhibit { ..plain, openings: [200, 201] }.outcome() == :blocked(:past_last_leaf(201, 200))
-
-  pamphlet = Book { ..octavo, block: 1.0, cover: 0.5 }
-  expect Exhibit { ..plain, volume: Volume(pamphlet) }.outcome() == :blocked(:card_too_thick(1.0))
-  expect verdict_on(Exhibit { ..plain, volume: Volume(pamphlet), card: 1.0 }) == :one_lasts
-}
-
-test "the first sample has a decision to make, and the rest are ready to cut" {
-  expected: List<Verdict> = [:needs_more, :one_lasts, :several_last, :one_lasts, :several_last]
-  expect samples.filter_map(verdict_on) == expected
-}
+import ./fixtures { octavo_at }
 
 test "books whose titles differ anywhere have different short names" (before: u8, after: u8) {
   letter = each("a", "λ")
   names = [1, 2].map(id => {
     title = "{letter.repeat(Int(before))}{id}{letter.repeat(Int(after))}"
-    Exhibit { ..plain, id, title }.short_name()
+    octavo_at([100], title: title, id: id).short_name()
   })
 
   expect names[0] != names[1] and names[0].char_count() <= 56

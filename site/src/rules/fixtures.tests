@@ -4,6 +4,7 @@ import ./book { Angle, Book, Opening }
 import ./cradle { Card, Cradle, thickest_card }
 import ./exhibit { Exhibit }
 import ./geometry { Point }
+import ./marking { mark_as_cut }
 import ./volume { Volume }
 
 // Its numbers are round, so that answers can be worked out by hand. The spine is 50 mm across.
@@ -34,7 +35,7 @@ pub fn quarto_at(openings: [Opening], id: Int = 2) -> Exhibit {
 
 // Marks all of a book's cradles as cut, and asks for a replacement for each.
 pub fn spoiled(take exhibit: Exhibit) -> Exhibit {
-  exhibit.mark_as_cut()
+  mark_as_cut(edit exhibit)
   for id, cradle in exhibit.volume.cut_cradles() { exhibit.volume.cut_again(cradle, id) }
   exhibit
 }

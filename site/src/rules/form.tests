@@ -1,5 +1,7 @@
 import json
+import ./design { outcome_of }
 import ./fixtures { octavo_at }
+import ./marking { mark_as_cut }
 import ./samples { samples }
 
 test "each field takes just the range that it says" {
@@ -22,7 +24,7 @@ test "a unit or a decimal comma is understood, but the wrong unit isn't" {
 
 test "a cut cradle locks the book's five sizes, and nothing else" {
   var exhibit = copy samples[1]
-  exhibit.mark_as_cut()
+  mark_as_cut(edit exhibit)
   open = Measure.all.filter(it => entered(exhibit, it, it.range.cut(' ').0) is not none)
   expect open == [:limit, :tolerance, :card, :angle]
 }
@@ -45,13 +47,15 @@ test "whatever sizes she types, half the spine and the advice are taken, and not
   half = block / 2 + cover
   pamphlet =
     with_typed(with_typed(octavo_at([100]), :block, decimal(block)), :cover, decimal(cover))
-  :blocked(:card_too_thick(most)) = with_typed(pamphlet, :card, decimal(half + 1)).outcome() else {
+  :blocked(:card_too_thick(most)) = outcome_of(
+    with_typed(pamphlet, :card, decimal(half + 1))
+  ) else {
     panic("card that's over half the spine was taken")
   }
 
   for card in [decimal(half), "{most}"] {
     var exhibit = with_typed(pamphlet, :card, card)
-    exhibit.mark_as_cut()
+    mark_as_cut(edit exhibit)
     expect exhibit.volume.cut.size == 1
     expect json.try_decode<Exhibit>(json.encode(exhibit)) == exhibit
   }

@@ -1,5 +1,6 @@
 import ./book { Angle }
 import ./exhibition { Removed }
+import ./marking { mark_as_cut }
 import ./samples { samples }
 
 fn exhibition_of(picks: [u8]) -> Exhibition {
@@ -104,7 +105,7 @@ test "books pair off as the owner's rule says, and each pair ends as she chose" 
 // The Micrographia has two cradles. Each request is a letter and an id.
 fn asking_for(requests: [(Int, Int)]) -> Exhibit {
   var exhibit = samples[2]
-  exhibit.mark_as_cut()
+  mark_as_cut(edit exhibit)
   for (letter, id) in requests {
     exhibit.volume.cut_again(exhibit.volume.cut_cradles()[letter], id)
   }

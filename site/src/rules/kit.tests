@@ -1,5 +1,6 @@
 import ./board { smallest_board }
 import ./book { Book }
+import ./design { outcome_of }
 import ./exhibit { Exhibit }
 import ./fixtures { Sample, extremes, is_near, octavo }
 import ./geometry { Point, point }
@@ -16,7 +17,7 @@ fn job_for(sample: Sample) -> PrintJob {
     angle: sample.angle,
   }
 
-  :designed(design) = exhibit.outcome() else panic("a sample can be designed")
+  :designed(design) = outcome_of(exhibit) else panic("a sample can be designed")
   approve(design.schedule, 0) else panic("it's within its limit")
 }
 

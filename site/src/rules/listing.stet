@@ -1,6 +1,7 @@
 // Whether a book's cradles go on the cutting list, and if not, why.
 import ./board { Board, smallest_board }
 import ./cradle { NamedCradle }
+import ./design { outcome_of }
 import ./exhibit { Exhibit }
 import ./kit { Kit }
 import ./print_job { PrintJob, approve }
@@ -23,7 +24,7 @@ pub fn standing(exhibit: Exhibit, board: Board) -> Standing {
   // Its cradles are listed all together, and only if they'll last and every piece fits.
   claim if result is :listed(kits) {
     exhibit.unfinished.is_empty()
-      and exhibit.outcome() is :designed(design)
+      and outcome_of(exhibit) is :designed(design)
       and design.verdict() is :one_lasts | :several_last
       and not kits.is_empty()
       and identical(kits.map(it => it.job.cradle), to_cut(exhibit.volume, design.schedule))
@@ -31,7 +32,7 @@ pub fn standing(exhibit: Exhibit, board: Board) -> Standing {
   }
 
   // No uncut cradle is missed, whatever she has asked for.
-  claim if result is :listed(kits) and exhibit.outcome() is :designed(design) {
+  claim if result is :listed(kits) and outcome_of(exhibit) is :designed(design) {
     has_all_uncut(kits, design.schedule)
   }
 
@@ -63,12 +64,12 @@ pub fn standing(exhibit: Exhibit, board: Board) -> Standing {
   // Only its size keeps a book off the list if it's finished, will last, and has a cradle to cut.
   claim (result is :listed(_) | :left_out(:too_large(_)))
     == (exhibit.unfinished.is_empty()
-      and exhibit.outcome() is :designed(design)
+      and outcome_of(exhibit) is :designed(design)
       and design.verdict() is :one_lasts | :several_last
       and not to_cut(exhibit.volume, design.schedule).is_empty())
 
   if not exhibit.unfinished.is_empty() { return :left_out(:unfinished) }
-  :designed(design) = exhibit.outcome() else return :left_out(:not_designed)
+  :designed(design) = outcome_of(exhibit) else return :left_out(:not_designed)
   match design.verdict() {
     :past_limit => return :left_out(:too_wide)
     :needs_more => return :left_out(:will_not_last)

@@ -2,6 +2,7 @@ import ./board { BoardSide }
 import ./book { Angle, Book, Opening }
 import ./cradle { Card }
 import ./fixtures { Sample, octavo, octavo_at, spoiled, usual_board, within }
+import ./marking { mark_as_cut }
 import ./volume { Volume, unmeasured }
 
 const plain = octavo_at([100])
@@ -18,7 +19,7 @@ test "each book that's left out has its reason" {
   expect reason_for(Exhibit { ..plain, openings: [20, 180] }, usual_board) == Reason.will_not_last
 
   var changed = plain
-  changed.mark_as_cut()
+  mark_as_cut(edit changed)
   expect reason_for(changed, usual_board) == Reason.nothing_to_cut
   changed.unfinished[:limit] = "92.5"
   expect reason_for(changed, usual_board) == Reason.unfinished

@@ -1,9 +1,11 @@
 import ./board { BoardSide }
 import ./book { Opening }
 import ./cutting_list { CuttingList }
+import ./design { outcome_of }
 import ./exhibit { Exhibit }
 import ./fixtures { Sample, is_near, usual_board, within }
 import ./geometry { Bounds, bounds_of }
+import ./marking { mark_as_cut }
 import ./pattern { Pattern }
 import ./volume { Volume }
 
@@ -87,7 +89,7 @@ fn Entered.exhibit(self, id: Int) -> Exhibit {
     has_one_cradle: @has_one_cradle,
   }
 
-  if @is_cut { exhibit.mark_as_cut() }
+  if @is_cut { mark_as_cut(edit exhibit) }
   exhibit.add_openings([within(@sample.book, @other)])
   exhibit
 }
@@ -102,7 +104,7 @@ test "the boards have each piece of each cradle that should be listed, once, and
   var found = pieces_on(CuttingList(exhibits, board))
 
   for exhibit in exhibits {
-    :designed(design) = exhibit.outcome() else continue
+    :designed(design) = outcome_of(exhibit) else continue
     if design.verdict() is :needs_more | :past_limit { continue }
 
     var wanted = List<(Text, Piece)>()

@@ -1,9 +1,11 @@
 // One press of "Mark them", which brings her books up to date with the last ZIP.
 import ./board { Board }
 import ./book { Angle }
+import ./design { outcome_of }
 import ./exhibit { Exhibit }
 import ./handover { Handover, SavedBook, uncut_in }
 import ./listing { standing }
+import ./marking { mark_as_cut }
 import ./volume { CutCradle, Request }
 
 part specs/saved_marking
@@ -122,7 +124,7 @@ fn updated(
     )
   })
 
-  if pairs.any(it => it.at == at and it.fate == :ready) { exhibit.mark_as_cut() }
+  if pairs.any(it => it.at == at and it.fate == :ready) { mark_as_cut(edit exhibit) }
   exhibit.volume.end_requests(met)
   exhibit
 }

@@ -1,4 +1,5 @@
 import ./cradle { Card, NamedCradle }
+import ./design { outcome_of }
 import ./fixtures { octavo_at, spoiled, usual_board }
 import ./listing { Listing }
 import ./pattern { Pattern }
@@ -51,13 +52,13 @@ test "a book that isn't listed now isn't marked" {
 
 test "a book is already cut only if that was just as it was saved" {
   expect fate_after(it => {
-    it.mark_as_cut()
+    mark_as_cut(edit it)
     it.openings.push(0)
   }) == :already_cut
 
   expect fate_after(it => {
     it.volume.set_size(:height(207.0))
-    it.mark_as_cut()
+    mark_as_cut(edit it)
   }) == :unlisted
 }
 
@@ -84,7 +85,7 @@ fn changed(take exhibit: Exhibit, changes: [Change]) -> Exhibit {
       :width(i) => if exhibit.volume.cut.is_empty() {
         exhibit.volume.set_size(:width(F64(153 + i)))
       }
-      :mark => exhibit.mark_as_cut()
+      :mark => mark_as_cut(edit exhibit)
       :unmark(i) => if exhibit.volume.cut_cradles().get(i) is some(it) { exhibit.volume.unmark(it) }
     }
   }
@@ -142,7 +143,7 @@ test "she's warned of a replacement whose original has been unmarked since" {
   exhibits[0].volume.unmark(exhibits[0].volume.cut_cradles()[0])
   if each(true, false) {
     exhibits[0].angle = 100
-    exhibits[0].mark_as_cut()
+    mark_as_cut(edit exhibits[0])
     exhibits[0].volume.cut_again(exhibits[0].volume.cut_cradles()[0], 8)
   }
 
@@ -158,10 +159,10 @@ type Step = change(Change) | ask(Few) | cancel(Few) | save | mark_saved
 // ZIP.
 test "through any steps, just the requests that were in the last ZIP end" (steps: [Step; 16]) {
   var exhibit = Exhibit { ..narrow_octavo(1), openings: [100, 0], has_one_cradle: false }
-  exhibit.mark_as_cut()
+  mark_as_cut(edit exhibit)
   var handover = Handover {}, is_saved = Map<Int, Bool>()
   for id, step in steps[..] + [Step.mark_saved] {
-    (cut, outcome) = (exhibit.volume.cut_cradles(), exhibit.outcome())
+    (cut, outcome) = (exhibit.volume.cut_cradles(), outcome_of(exhibit))
     match step {
       :change(change) => exhibit = changed(exhibit, [change])
       :ask(i) => if cut.get(i) is some(cradle) {
@@ -190,7 +191,7 @@ test "through any steps, just the requests that were in the last ZIP end" (steps
     }
 
     if step is not :change(_) {
-      expect exhibit.volume.cut_cradles() == cut and exhibit.outcome() == outcome
+      expect exhibit.volume.cut_cradles() == cut and outcome_of(exhibit) == outcome
     }
 
     is_saved.retain((letter, _) => exhibit.volume.cut.any(it => it.letter == letter))

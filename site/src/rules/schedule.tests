@@ -1,12 +1,14 @@
 import ./book { Angle, Book }
 import ./cradle { Cradle, thickest_card }
+import ./design { outcome_of }
 import ./exhibit { Exhibit }
 import ./fixtures { octavo, octavo_at, within }
+import ./marking { mark_as_cut }
 import ./print_job { approve }
 import ./volume { Volume }
 
 fn schedule_of(exhibit: Exhibit) -> Schedule {
-  :designed(design) = exhibit.outcome() else panic("it has a design")
+  :designed(design) = outcome_of(exhibit) else panic("it has a design")
   design.schedule
 }
 
@@ -36,18 +38,18 @@ test "new cradles take the letters between those that are cut, in the order that
 test "a cradle that was cut though a cover hangs keeps only the openings that it suits" {
   var exhibit = octavo_at([80, 100, 120])
   expect letters(exhibit) == [0, 0, 0]
-  exhibit.mark_as_cut()
+  mark_as_cut(edit exhibit)
   expect letters(exhibit) == [1, 0, 2]
 }
 
 test "card that's too thick only matters if something is left to cut" {
   pamphlet = Book { ..octavo, block: 1.0, cover: 0.5 }
   var exhibit = Exhibit { ..octavo_at([100]), volume: Volume(pamphlet), card: 1.0 }
-  exhibit.mark_as_cut()
+  mark_as_cut(edit exhibit)
   exhibit.card = 2.0
   expect letters(exhibit) == [0]
   exhibit.add_openings([20])
-  expect exhibit.outcome() == :blocked(:card_too_thick(1.0))
+  expect outcome_of(exhibit) == :blocked(:card_too_thick(1.0))
 }
 
 // An opening that's near one of hers is the likeliest to share a cradle.
@@ -89,7 +91,7 @@ fn expected_bookings(exhibit: Exhibit, book: Book, printed: [NamedCradle]) -> Li
   free = List
     .filled_by(printed.size + openings.size, i => Letter(i))
     .filter(letter => printed.all(it => it.letter != letter))
-  if alone.outcome() is :designed(design) {
+  if outcome_of(alone) is :designed(design) {
     for it in design.schedule.bookings {
       holders[it.opening] = NamedCradle { ..it.cradle, letter: free[it.cradle.letter] }
     }
@@ -130,14 +132,14 @@ test "through any changes, the openings go where the owner's rule puts them" (
         before = schedule_of(exhibit)
         jobs = List.filled_by(before.bookings.size, at => approve(before, at))
         if jobs.all(it => it is not none) { printed += before.uncut() }
-        exhibit.mark_as_cut()
+        mark_as_cut(edit exhibit)
       }
       :unmark(pick) => if not printed.is_empty() {
         exhibit.volume.unmark(printed.remove(Int(pick) % printed.size))
       }
     }
 
-    :designed(design) = exhibit.outcome() else panic("it has a design")
+    :designed(design) = outcome_of(exhibit) else panic("it has a design")
     expected = expected_bookings(exhibit, book, printed)
     expect design.schedule.bookings == expected and exhibit.volume.cut.size == printed.size
     if not printed.is_empty() or not exhibit.has_one_cradle {

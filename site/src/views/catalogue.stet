@@ -6,6 +6,7 @@ import extra/data_table
 import widgets/dialog
 import ../backup
 import ../bench
+import ../rules/design { outcome_of }
 import ../rules/exhibit { Exhibit }
 import ../rules/resting { Support }
 import ./renumberings { Renumberings }
@@ -28,7 +29,7 @@ pub Listing is fields.Fields
 
 fn listing(exhibit: Exhibit) -> Listing {
   is_finished = exhibit.unfinished.is_empty()
-  design = if is_finished and exhibit.outcome() is :designed(found) { some(found) } else { none }
+  design = if is_finished and outcome_of(exhibit) is :designed(found) { some(found) } else { none }
   cradles = design?.schedule.cradles else exhibit.volume.cut_cradles()
   Listing {
     id: exhibit.id,

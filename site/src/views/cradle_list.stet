@@ -2,7 +2,9 @@
 import icons { Icon }
 import ../bench
 import ../rules/cradle { NamedCradle }
-import ../rules/exhibit { Design, Exhibit }
+import ../rules/design { Design }
+import ../rules/exhibit { Exhibit }
+import ../rules/marking { can_mark, mark_as_cut }
 import ./words { reach_of }
 
 // With no design, there are only those that she has cut.
@@ -13,7 +15,7 @@ pub view CradleList(exhibit: Exhibit, design: read Design?) {
   // If another tab has just changed the book, its cradles aren't the ones that she's looking at.
   fn mark() {
     seen = exhibit
-    bench.change(it => if it == seen { it.mark_as_cut() })
+    bench.change(it => if it == seen { mark_as_cut(edit it) })
   }
 
   <div class="cradles">
@@ -30,7 +32,7 @@ pub view CradleList(exhibit: Exhibit, design: read Design?) {
       if found.proposal is none and exhibit.volume.requests.is_empty() {
         <span class="muted">"Nothing is left to cut."</span>
       }
-      <button class="small" disabled={not exhibit.can_mark(found)} on.click={mark()}>
+      <button class="small" disabled={not can_mark(exhibit, found)} on.click={mark()}>
         <Icon name={icons.scissors}/>"Mark as cut"
       </button>
     }

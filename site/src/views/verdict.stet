@@ -1,7 +1,8 @@
 // The answer to the curator's question, and what she can do about it.
 import icons { Icon }
 import ../bench
-import ../rules/exhibit { Design, Exhibit }
+import ../rules/design { Design }
+import ../rules/exhibit { Exhibit }
 import ../rules/measure { Measure }
 import ../rules/resting { Support }
 import ../rules/schedule { Booking }

@@ -92,7 +92,7 @@ spec fn has_pairs_for(pairs: [Pair], saved: SavedBook, exhibits: [Exhibit]) -> B
 
 spec fn is_just_as_saved(saved: SavedBook, exhibit: Exhibit, board: Board?) -> Bool {
   saved.has_sizes_of(exhibit)
-    and exhibit.outcome() is :designed(design)
+    and outcome_of(exhibit) is :designed(design)
     and (every it in design.schedule.uncut() { saved.cradles.has(CutCradle(it)) })
     and board is some(given)
     and standing(exhibit, given) is :listed(kits)

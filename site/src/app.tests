@@ -26,7 +26,7 @@ test "measurements reshape the cradle, and are there after a reload" {
   expect tab.value("Width") == "103" and not tab.is_checked("Find the widest safe angle")
 }
 
-test "an entry that's blank, out of range or not a number changes nothing" {
+test "text that's blank, out of range or not a number changes nothing" {
   tab = open_tab("/")
   enter(tab, "Width", each("", "1000", "-5", "wide"))
   tab.reload()

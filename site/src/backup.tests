@@ -137,7 +137,7 @@ test "a file's books keep their numbers in a fresh browser, and so do their piec
 
   // The ZIP isn't compressed.
   zip = tab.downloads()[0].body.utf8_lossy()
-  pieces = [6, 7, 8].map(entry => zip.split_text("Entry {entry} · Cradle A").list().size - 1)
+  pieces = [6, 7, 8].map(id => zip.split_text("Entry {id} · Cradle A").list().size - 1)
   expect pieces == [0, 4, 4]
 }
 

@@ -38,7 +38,7 @@ pub live current: Exhibit? =
 // The field that she's typing in, whose text isn't complained of until she has finished. If another
 // tab replaces that text, it's no longer hers.
 pub live typing: Measure? =
-  Measure.all.first_where(it => entry_in(it) is some(text) and @just_typed == (it, text))
+  Measure.all.first_where(it => unfinished_in(it) is some(text) and @just_typed == (it, text))
 
 // A field that she has left unfinished.
 pub live refused: Measure? = @current?.unfinished.keys().first_where(it => it != @typing)
@@ -68,29 +68,29 @@ pub fn change(make_change: pure fn(edit Exhibit)) {
   @saved.change(it => it.change(id, make_change))
 }
 
-pub fn type_entry(measure: Measure, text: Str) {
+pub fn type_into(measure: Measure, text: Str) {
   @just_typed = (measure, text)
   change(it => it.unfinished[measure] = text)
 }
 
-pub fn drop_entry(measure: Measure) {
+pub fn drop_unfinished(measure: Measure) {
   @just_typed = none
-  if entry_in(measure) is not none { change(it => _ = it.unfinished.swap_remove(measure)) }
+  if unfinished_in(measure) is not none { change(it => _ = it.unfinished.swap_remove(measure)) }
 }
 
-pub fn confirm_entry(measure: Measure) { finish_entry(measure, entry_in(measure)) }
+pub fn confirm_unfinished(measure: Measure) { finish_field(measure, unfinished_in(measure)) }
 
 // Leaving a field confirms only what she has just typed in it.
-pub fn leave_entry(measure: Measure) {
-  finish_entry(measure, if @typing == measure { entry_in(measure) } else { none })
+pub fn leave_field(measure: Measure) {
+  finish_field(measure, if @typing == measure { unfinished_in(measure) } else { none })
 }
 
-fn finish_entry(measure: Measure, confirmed: Text?) {
+fn finish_field(measure: Measure, confirmed: Text?) {
   @just_typed = none
-  if entry_in(measure) is not none { change(it => form.finish(edit it, measure, confirmed)) }
+  if unfinished_in(measure) is not none { change(it => form.finish(edit it, measure, confirmed)) }
 }
 
-fn entry_in(measure: Measure) -> Text? { @current?.unfinished.get(measure) }
+fn unfinished_in(measure: Measure) -> Text? { @current?.unfinished.get(measure) }
 
 pub fn cut_again(cradle: NamedCradle) {
   id = Random.below(request_ids)
@@ -157,7 +157,7 @@ task clear_for_next_book {
   @wanted_opening = none
 }
 
-// Once she has been asked to check an entry, it isn't hers again if another tab types it back.
+// Once she has been asked to check a number, it isn't hers again if another tab types it back.
 task forget_replaced_typing {
   run while @just_typed is not none and @typing is none
 

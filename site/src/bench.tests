@@ -166,7 +166,7 @@ test "whatever she does in a field, a number counts only if she typed it there o
   measure = each(Measure.all)
   (tab, field) = (open_octavo([100]), measure.label)
   var rng = random.new(u64(Int(measure)))
-  var taken = form.taken(octavo_at([100]), measure), entry: Text? = none, is_hers = false
+  var taken = form.taken(octavo_at([100]), measure), unfinished: Text? = none, is_hers = false
   for _ in 0..50 {
     move = Move.all[rng.below(Move.all.size)]
     number = number_for(measure, rng.below(3))
@@ -174,11 +174,11 @@ test "whatever she does in a field, a number counts only if she typed it there o
     match move {
       :type_here => {
         tab.type(field, number)
-        (entry, is_hers) = (number, true)
+        (unfinished, is_hers) = (number, true)
       }
       :type_elsewhere => {
-        if entry == number { continue }
-        (entry, is_hers) = (number, false)
+        if unfinished == number { continue }
+        (unfinished, is_hers) = (number, false)
         var other = saved_exhibition_in(tab)
         other.exhibits[0].unfinished[measure] = number
         tab.store(:local, "exhibition", json.encode(other))
@@ -191,19 +191,20 @@ test "whatever she does in a field, a number counts only if she typed it there o
     }
 
     if move == :reload { is_hers = false }
-    if move == :escape { entry = none }
-    if entry is some(text) and (move == :enter or (is_hers and move is :tab_out | :click_out)) {
-      (taken, entry) = (text.to_float(), none)
+    if move == :escape { unfinished = none }
+    if unfinished is some(text)
+        and (move == :enter or (is_hers and move is :tab_out | :click_out)) {
+      (taken, unfinished) = (text.to_float(), none)
     }
 
     book = saved_exhibition_in(tab).exhibits[0]
-    expect form.taken(book, measure) == taken and book.unfinished.get(measure) == entry
-    expect tab.is_visible(check_it) == (entry is not none and not is_hers)
-    if entry is not none { expect tab.count(css(".sheet")) == 0 }
+    expect form.taken(book, measure) == taken and book.unfinished.get(measure) == unfinished
+    expect tab.is_visible(check_it) == (unfinished is not none and not is_hers)
+    if unfinished is not none { expect tab.count(css(".sheet")) == 0 }
   }
 }
 
-test "however an entry came back to her, passing through its field doesn't take it" {
+test "however unfinished text came back to her, passing through its field doesn't take it" {
   set_time_limit(300s)
   var tab = open_octavo([100])
   tab.type("Widest angle", "130")
@@ -223,7 +224,7 @@ test "what another tab types over hers is hers to check, even if it then types h
   expect tab.is_visible(check_it) and tab.is_disabled("Print Cradle A")
 }
 
-test "one Escape drops an entry that she was asked to check, even after more typing" {
+test "one Escape drops a number that she was asked to check, even after more typing" {
   tab = open_octavo([100])
   tab.type("Text block", "4")
   tab.reload()

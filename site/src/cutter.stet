@@ -4,7 +4,7 @@ import storage
 import widgets/dialog
 import widgets/toasts
 import ./bench
-import ./rules/board { BoardEntry }
+import ./rules/board { TypedBoard }
 import ./rules/cutting_list { CuttingList }
 import ./rules/handover { Handover }
 import ./rules/saved_marking { Report }
@@ -13,18 +13,18 @@ import ./views/cutter_files { files_for }
 
 const handover_key = "last ZIP"
 
-live saved_entry = storage.slot("board", BoardEntry {})
+live saved_board = storage.slot("board", TypedBoard {})
 live handover = storage.slot(handover_key, Handover {}, shows_notice: false)
 
 // What the latest marking found.
 pub var report: Report? = none
 
-pub live entry = @saved_entry.value
-pub live board = @entry.board()
+pub live typed_board = @saved_board.value
+pub live board = @typed_board.board()
 pub live has_saved = not @handover.value.books.is_empty()
 
-pub fn type_length(text: Str) { @saved_entry.change(it => it.length = text) }
-pub fn type_width(text: Str) { @saved_entry.change(it => it.width = text) }
+pub fn type_length(text: Str) { @saved_board.change(it => it.length = text) }
+pub fn type_width(text: Str) { @saved_board.change(it => it.width = text) }
 
 pub fn save(list: CuttingList) {
   Files.download(File([zip.archive(files_for(list))], "cutting-list.zip", type: "application/zip"))

@@ -46,10 +46,10 @@ pub fn smallest_board(extents: [Extent]) -> Board {
   Board { long, short }
 }
 
-// Her board as she typed it, so that a bad entry stays in its field until she corrects it.
-pub data BoardEntry is Json { length: Text = "1016", width: Text = "813" }
+// Her board as she typed it, so that a bad side stays in its field until she corrects it.
+pub data TypedBoard is Json { length: Text = "1016", width: Text = "813" }
 
-pub fn BoardEntry.board(self) -> Board? { Board(try read_side(@length), try read_side(@width)) }
+pub fn TypedBoard.board(self) -> Board? { Board(try read_side(@length), try read_side(@width)) }
 
 // Like a book's measurements, it may end with its unit.
 pub fn read_side(text: Str) -> BoardSide? {

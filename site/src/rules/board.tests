@@ -1,5 +1,5 @@
 test "the sides may come in either order" (one: BoardSide, other: BoardSide) {
-  board = BoardEntry { length: "{one}", width: " {other} mm" }.board() else panic("both are good")
+  board = TypedBoard { length: "{one}", width: " {other} mm" }.board() else panic("both are good")
   expect [board.short, board.long] == [one, other].sorted()
 }
 

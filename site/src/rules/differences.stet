@@ -22,12 +22,12 @@ fn facts(exhibit: Exhibit) -> List<(Text, Text)> {
   })
 
   var all: List<(Text, Text)> = [
-    entry(exhibit, :limit),
+    fact_of(exhibit, :limit),
     ("Cut cradles", or_none(cradles.join("; "))),
     ("Replacement wanted", or_none(exhibit.volume.spoiled().map(it => it.name()).join(", "))),
   ]
   for measure in Measure.all {
-    if measure != :limit { all.push(entry(exhibit, measure)) }
+    if measure != :limit { all.push(fact_of(exhibit, measure)) }
   }
 
   all.push(("Openings", or_none(exhibit.openings.map(it => exhibit.write(it)).join(", "))))
@@ -43,7 +43,7 @@ fn or_none(list: Str) -> Text {
   if list.is_empty() { "None" } else { list }
 }
 
-fn entry(exhibit: Exhibit, measure: Measure) -> (Text, Text) {
+fn fact_of(exhibit: Exhibit, measure: Measure) -> (Text, Text) {
   var text: Text = match form.taken(exhibit, measure) {
     some(number) if measure.is_whole() => "{number}{measure.unit}"
     some(number) => "{number} {measure.unit}"

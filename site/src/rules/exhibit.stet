@@ -11,7 +11,8 @@ import ./numbering { Numbering }
 import ./resting { Tolerance }
 import ./volume { Volume }
 
-// With no `angle`, the widest safe one is found. `has_one_cradle` is true until she accepts more.
+// `id` is what the page calls the book's entry number. With no `angle`, the widest safe one is
+// found. `has_one_cradle` is true until she accepts more.
 pub data Exhibit {
   key id: Int,
   title: Text,

@@ -4,11 +4,11 @@ import ./exhibit { Exhibit }
 import ./samples { samples }
 import ./sheets { Paper }
 
-// A book that `was` one entry in its file, and is `now` another.
+// A book whose id `was` one number in its file, and is `now` another.
 pub data Renumbering { title: Text, was: Int, now: Int }
 
-// A book's id is its entry number. `next_id` is above every one that has been given, even to a book
-// that has gone. `renumberings` are those that she hasn't dismissed.
+// `next_id` is above every id that has been given, even to a book that has gone. `renumberings` are
+// those that she hasn't dismissed.
 pub data Exhibition is Json {
   exhibits: List<Exhibit>,
   next_id: Int,

@@ -35,7 +35,7 @@ pub fn missing(exhibit: Exhibit) -> List<Measure> {
 // The exhibit with `text` entered, or none if it's locked or no number in range. It may end with
 // its unit.
 pub fn entered(take exhibit: Exhibit, measure: Measure, text: Str) -> Exhibit? {
-  // Only its own field changes a number or fills it in, and no field finishes another's entry.
+  // Only its own field changes a number or fills it in, and no field finishes another's text.
   claim if result is some(changed) and measure != :limit {
     changed.volume.limit == old exhibit.volume.limit
   }
@@ -71,7 +71,7 @@ pub fn entered(take exhibit: Exhibit, measure: Measure, text: Str) -> Exhibit? {
   exhibit
 }
 
-// Takes this field's entry, if it can be read and is the very text that she has `confirmed`. Any
+// Takes this field's unfinished text, if it can be read and is just what she has `confirmed`. Any
 // other may be only the start of a number.
 pub fn finish(edit exhibit: Exhibit, measure: Measure, confirmed: Text?) {
   claim if confirmed is some(text) and (old exhibit).unfinished.get(measure) == text {
@@ -82,7 +82,7 @@ pub fn finish(edit exhibit: Exhibit, measure: Measure, confirmed: Text?) {
     every it: Measure { identical(taken(exhibit, it), taken(old exhibit, it)) }
   }
 
-  // An unconfirmed entry goes on locking its book, unless it's blank.
+  // Unconfirmed text goes on locking its book, unless it's blank.
   claim if (old exhibit).unfinished.get(measure) is some(text) and confirmed != text {
     text.is_blank() or identical(exhibit, old exhibit)
   }

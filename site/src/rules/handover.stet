@@ -9,12 +9,14 @@ import ./volume { CutCradle, Request }
 // A cradle's shape comes from its book's five sizes, and not from the limit. `cradles` were uncut,
 // and `requests` are those whose replacements were saved with them.
 pub data SavedBook {
-  entry: Int,
+  id: Int,
   title: Text,
   book: Book,
   cradles: List<CutCradle>,
   requests: List<Request> = [],
 }
+
+pub SavedBook is Json { id as "entry" }
 
 // It has no books until she has saved a ZIP.
 pub data Handover is Json { books: List<SavedBook> = [] }
@@ -24,7 +26,7 @@ pub fn Handover.new(listings: [Listing]) -> Handover {
   claim every saved in result.books {
     every request in saved.requests {
       any listing in listings {
-        listing.entry == saved.entry
+        listing.id == saved.id
           and any kit in listing.kits() { CutCradle(kit.job.cradle) == request.cradle }
       }
     }
@@ -32,7 +34,7 @@ pub fn Handover.new(listings: [Listing]) -> Handover {
 
   books = listings.filter_map(listing => {
     SavedBook {
-      entry: listing.entry,
+      id: listing.id,
       title: listing.title,
       book: (try listing.kits().first()).job.cradle.shape.book,
       cradles: uncut_in(listing.kits()),

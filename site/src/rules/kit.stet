@@ -22,12 +22,12 @@ pub type Kit {
   claim every cutout in @cutouts { cutout.card == @job.cradle.card }
   claim @cutouts.size == (if @is_parted { 3 } else { 1 }) + 1 + @job.pattern.ribs.size
 
-// `entry` is the number of the cradle's book.
-pub fn Kit.new(entry: Int, job: PrintJob, is_parted: Bool) -> Kit {
+// `id` is that of the cradle's book.
+pub fn Kit.new(id: Int, job: PrintJob, is_parted: Bool) -> Kit {
   claim identical(result.job, job) and result.is_parted == is_parted
 
   (cradle, pattern) = (job.cradle, job.pattern)
-  tag = "Entry {entry} · {cradle.name()}"
+  tag = "Entry {id} · {cradle.name()}"
   strips: List<Piece> = if is_parted {
     thirds = pieces.parted_deck(cradle.shape.section(cradle.card), cradle.shape.depth())
     [
@@ -47,10 +47,10 @@ pub fn Kit.new(entry: Int, job: PrintJob, is_parted: Bool) -> Kit {
 }
 
 // The strip is parted only if it has to be.
-pub fn Kit.for_board(entry: Int, job: PrintJob, board: Board) -> Kit {
+pub fn Kit.for_board(id: Int, job: PrintJob, board: Board) -> Kit {
   claim identical(result.job, job)
 
-  Kit(entry, job, not board.takes(extent_of(job.pattern.deck.piece)))
+  Kit(id, job, not board.takes(extent_of(job.pattern.deck.piece)))
 }
 
 fn extent_of(piece: Piece) -> Extent {

@@ -134,12 +134,12 @@ fn job_for(cradle: NamedCradle, schedule: Schedule) -> PrintJob {
   job else panic("a cradle that lasts is within its limit")
 }
 
-// `entry` is the book's id.
-pub data Listing { key entry: Int, title: Text, standing: Standing, volume: Volume }
+// How one book stands on the cutting list.
+pub data Listing { key id: Int, title: Text, standing: Standing, volume: Volume }
 
 pub fn Listing.new(exhibit: Exhibit, board: Board) -> Listing {
   Listing {
-    entry: exhibit.id,
+    id: exhibit.id,
     title: exhibit.name(),
     standing: standing(exhibit, board),
     volume: exhibit.volume,

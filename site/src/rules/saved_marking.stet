@@ -14,10 +14,10 @@ part specs/saved_marking
 pub type Fate = ready | already_cut | changed | unlisted | removed
 
 // `title` is the book's present one, unless it has gone.
-pub data Finding { key entry: Int, title: Text, fate: Fate }
+pub data Finding { key id: Int, title: Text, fate: Fate }
 
 // A cradle that went to the workshop, with its book's present title and limit.
-pub data TooWide { entry: Int, title: Text, cradle: CutCradle, limit: Angle }
+pub data TooWide { id: Int, title: Text, cradle: CutCradle, limit: Angle }
 
 // All that she's told, in the ZIP's order. `ended` is a number of requests.
 pub data Report { findings: List<Finding>, ended: Int, too_wide: List<TooWide> }
@@ -44,7 +44,7 @@ pub fn mark_saved(handover: Handover, edit exhibits: List<Exhibit>, board: Board
   claim result.ended == count_requests(old exhibits) - count_requests(exhibits)
 
   // Every saved book is reported on.
-  claim result.findings.map(it => it.entry) == handover.books.map(it => it.entry)
+  claim result.findings.map(it => it.id) == handover.books.map(it => it.id)
   claim names_all_too_wide(result.too_wide, handover, old exhibits)
   claim names_only_too_wide(result.too_wide, handover, old exhibits)
 
@@ -58,14 +58,14 @@ pub fn mark_saved(handover: Handover, edit exhibits: List<Exhibit>, board: Board
 // There's a finding for each saved book, and a pair for each one that she still has.
 fn pair_up(handover: Handover, exhibits: [Exhibit], board: Board?) -> (List<Pair>, List<Finding>) {
   claim are_the_pairs(result.0, handover, exhibits, board)
-  claim result.1.map(it => it.entry) == handover.books.map(it => it.entry)
+  claim result.1.map(it => it.id) == handover.books.map(it => it.id)
 
   var pairs = List<Pair>(), findings = List<Finding>()
   for saved in handover.books {
     found = pairs_for(saved, exhibits, board)
     findings.push(match found.first() {
-      some(it) => Finding { entry: saved.entry, title: exhibits[it.at].name(), fate: it.fate }
-      none => Finding { entry: saved.entry, title: saved.title, fate: :removed }
+      some(it) => Finding { id: saved.id, title: exhibits[it.at].name(), fate: it.fate }
+      none => Finding { id: saved.id, title: saved.title, fate: :removed }
     })
 
     pairs += found
@@ -81,7 +81,7 @@ fn pairs_for(saved: SavedBook, exhibits: [Exhibit], board: Board?) -> List<Pair>
 
   var pairs = List<Pair>()
   for at, exhibit in exhibits {
-    if exhibit.id == saved.entry {
+    if exhibit.id == saved.id {
       pairs.push(Pair { saved, at, fate: fate_of(saved, exhibit, board) })
     }
   }
@@ -135,7 +135,7 @@ fn too_wide_among(pairs: [Pair], exhibits: [Exhibit]) -> List<TooWide> {
     every cradle: CutCradle {
       if was_saved(cradle, pair.saved) and exhibit.volume.limit is some(limit) {
         cradle.angle <= limit
-          or result.has(TooWide { entry: exhibit.id, title: exhibit.name(), cradle, limit })
+          or result.has(TooWide { id: exhibit.id, title: exhibit.name(), cradle, limit })
       }
     }
   }
@@ -143,7 +143,7 @@ fn too_wide_among(pairs: [Pair], exhibits: [Exhibit]) -> List<TooWide> {
   claim every it in result {
     it.cradle.angle > it.limit and any pair in pairs {
       was_saved(it.cradle, pair.saved)
-        and it.entry == exhibits[pair.at].id
+        and it.id == exhibits[pair.at].id
         and exhibits[pair.at].volume.limit == it.limit
     }
   }
@@ -154,7 +154,7 @@ fn too_wide_among(pairs: [Pair], exhibits: [Exhibit]) -> List<TooWide> {
     limit = exhibit.volume.limit else continue
     found += pair.saved.all_cradles()
       .filter(it => it.angle > limit)
-      .map(cradle => TooWide { entry: exhibit.id, title: exhibit.name(), cradle, limit })
+      .map(cradle => TooWide { id: exhibit.id, title: exhibit.name(), cradle, limit })
   }
 
   found

@@ -66,7 +66,7 @@ test "a twin that wasn't in the ZIP isn't marked in place of a book that has gon
   handover = saved_from([narrow_octavo(1)])
   var exhibits: List<Exhibit> = [narrow_octavo(2)]
   expect mark_saved(handover, edit exhibits, usual_board).findings
-    == [Finding { entry: 1, title: "Octavo", fate: :removed }]
+    == [Finding { id: 1, title: "Octavo", fate: :removed }]
   expect exhibits == [narrow_octavo(2)]
 }
 
@@ -214,7 +214,7 @@ test "each saved cradle is judged by its own book's limit, however that book sta
   _ = exhibits.pop()
 
   found = mark_saved(handover, edit exhibits, usual_board).too_wide.map(it => {
-    "{it.entry}: {it.cradle.letter} is {it.cradle.angle} of {it.limit}"
+    "{it.id}: {it.cradle.letter} is {it.cradle.angle} of {it.limit}"
   })
 
   expect found == ["1: 1 is 105 of 104", "1: 0 is 110 of 104", "3: 0 is 110 of 109"]

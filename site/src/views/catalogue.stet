@@ -11,9 +11,9 @@ import ../rules/exhibit { Exhibit }
 import ../rules/resting { Support }
 import ./renumberings { Renumberings }
 import ./verdict { headline, tone, unfinished_headline }
-import ./words { progress, warning }
+import ./words { which_are_cut, warning }
 
-pub data Listing {
+pub data BookRow {
   id: Int,
   title: Text,
   limit: Int?,
@@ -21,17 +21,17 @@ pub data Listing {
   cradles: Int?,
   verdict: Text,
   tone: Support?,
-  progress: Text,
+  cut_so_far: Text,
   warning: Text,
 }
 
-pub Listing is fields.Fields
+pub BookRow is fields.Fields
 
-fn listing(exhibit: Exhibit) -> Listing {
+fn row_for(exhibit: Exhibit) -> BookRow {
   is_finished = exhibit.unfinished.is_empty()
   design = if is_finished and outcome_of(exhibit) is :designed(found) { some(found) } else { none }
   cradles = design?.schedule.cradles else exhibit.volume.cut_cradles()
-  Listing {
+  BookRow {
     id: exhibit.id,
     title: exhibit.name(),
     limit: exhibit.volume.limit,
@@ -43,25 +43,25 @@ fn listing(exhibit: Exhibit) -> Listing {
       unfinished_headline
     },
     tone: design.map(tone),
-    progress: progress(cradles),
+    cut_so_far: which_are_cut(cradles),
     warning: warning(cradles),
   }
 }
 
 pub view Catalogue(on.close) {
-  live listings = bench.exhibits.map(listing)
-  live cradles = @listings.sum(it => it.cradles else 0)
+  live rows = bench.exhibits.map(row_for)
+  live cradles = @rows.sum(it => it.cradles else 0)
   live columns = [
     data_table.column("title", "Title", width: 235, cell_class: "wrap"),
     data_table.column("limit", "Limit", width: 75),
     data_table.column("openings", "Openings", width: 105),
     data_table.column("cradles", "Cradles needed", width: 140),
     data_table.column("verdict", "Verdict", width: 310, cell_class: "wrap", also_shows: [
-      "progress", "warning",
+      "cut_so_far", "warning",
     ]),
     data_table.actions_column("Actions"),
   ]
-  live table = data_table.table(@listings, it => "{it.id}", @columns, is_paged: false)
+  live table = data_table.table(@rows, it => "{it.id}", @columns, is_paged: false)
 
   fn open(id: Int) {
     bench.choose(id)
@@ -71,7 +71,7 @@ pub view Catalogue(on.close) {
   <dialog.Dialog class="roomy" aria-label="The exhibition" on.close={on.close()}>
     <header class="row">
       <h2>
-        "{@listings.size.with_noun("book", "books")}, needing {@cradles.with_noun("cradle", "cradles")}"
+        "{@rows.size.with_noun("book", "books")}, needing {@cradles.with_noun("cradle", "cradles")}"
       </h2>
       <button class="ghost icon end" aria-label="Close" on.click={on.close()}>
         <Icon name={icons.x}/>
@@ -99,7 +99,7 @@ pub view Catalogue(on.close) {
           "limit" => if book.limit is some(limit) { "{limit}°" }
           "verdict" => <div>
             <span class="toned {book.tone?.name else "muted"}">{book.verdict}</span>
-            <small>{book.progress}</small>
+            <small>{book.cut_so_far}</small>
             <strong class="unusable">{book.warning}</strong>
           </div>
           "actions" => <button

@@ -21,7 +21,7 @@ pub view CradleList(exhibit: Exhibit, design: read Design?) {
   <div class="cradles">
     <ul aria-label="Cradles">
       for cradle in @cradles {
-        <Entry
+        <CradleRow
           exhibit={exhibit}
           cradle={cradle}
           openings={design?.schedule.openings_in(cradle).size}
@@ -39,7 +39,7 @@ pub view CradleList(exhibit: Exhibit, design: read Design?) {
   </div>
 }
 
-view Entry(exhibit: Exhibit, cradle: NamedCradle, openings: Int?) {
+view CradleRow(exhibit: Exhibit, cradle: NamedCradle, openings: Int?) {
   state = if cradle.is_cut { "cut" } else { "still to cut" }
   is_wanted = exhibit.volume.wants_again(cradle)
 

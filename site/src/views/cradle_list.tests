@@ -91,7 +91,7 @@ test "a lower limit takes a cut cradle's openings, and a still lower one rules i
   ]
 }
 
-test "she's warned off a cradle even with no openings, or an entry unfinished" {
+test "she's warned off a cradle even with no openings, or a measurement unfinished" {
   tab = open_and_cut([100])
   enter(tab, "Widest angle", "119")
   if each(true, false) { tab.click("Remove pp. 200–201") } else { enter(tab, "Card", "thick") }

@@ -41,7 +41,7 @@ fn as_text(list: CuttingList) -> Text {
   var left_out = List<Text>()
   lines += ["", totals(list.books)]
   for book in list.books {
-    name = "  {entry_name(book.entry, book.title)}"
+    name = "  {entry_name(book.id, book.title)}"
     if book.standing is :listed(kits) { lines += [name] + kits.map(it => "    {kit_line(it)}") }
     reasons = left_out_lines(book)
     if not reasons.is_empty() { left_out += [name] + reasons.map(it => "    {it}") }

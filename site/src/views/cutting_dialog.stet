@@ -31,10 +31,14 @@ pub view CuttingDialog(on.close) {
     <div class="row tools">
       <SideField
         label="Board length"
-        text={cutter.entry.length}
+        text={cutter.typed_board.length}
         on.enter={cutter.type_length(value)}
       />
-      <SideField label="Board width" text={cutter.entry.width} on.enter={cutter.type_width(value)}/>
+      <SideField
+        label="Board width"
+        text={cutter.typed_board.width}
+        on.enter={cutter.type_width(value)}
+      />
       <button
         class="end"
         disabled={not cutter.has_saved or @list is none}
@@ -112,12 +116,12 @@ view Findings(findings: [Finding], ended: Int, too_wide: [TooWide]) {
 }
 
 fn do_not_use(it: TooWide) -> Text {
-  "Do not use {cradle_name(it.cradle.letter)} for {entry_name(it.entry, it.title)}. "
+  "Do not use {cradle_name(it.cradle.letter)} for {entry_name(it.id, it.title)}. "
     + "It’s {it.cradle.angle}°, and the book’s limit is {it.limit}°."
 }
 
 fn warning(finding: Finding) -> Text? {
-  name = entry_name(finding.entry, finding.title)
+  name = entry_name(finding.id, finding.title)
   match finding.fate {
     :ready | :already_cut => none
     :changed => "{name} has changed since you saved."
@@ -135,7 +139,7 @@ view Books(listings: [Listing]) {
     <ul class="books">
       for book in listings if book.standing is :listed(_) {
         <li>
-          <strong>{entry_name(book.entry, book.title)}</strong>
+          <strong>{entry_name(book.id, book.title)}</strong>
           for kit in book.kits() key kit.job.cradle.letter { <small>{kit_line(kit)}</small> }
         </li>
       }
@@ -149,7 +153,7 @@ view Books(listings: [Listing]) {
           is_finished =
             book.standing is :left_out(:nothing_to_cut) and book.passed_over().is_empty()
           <li>
-            <strong>{entry_name(book.entry, book.title)}</strong>
+            <strong>{entry_name(book.id, book.title)}</strong>
             for line in left_out_lines(book) { <small class.finished={is_finished}>{line}</small> }
           </li>
         }

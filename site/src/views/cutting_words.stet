@@ -10,7 +10,7 @@ import ./words { listed }
 
 pub fn board_size(board: Board) -> Text { "{board.long} × {board.short} mm" }
 
-pub fn entry_name(entry: Int, title: Str) -> Text { "Entry {entry}: {title}" }
+pub fn entry_name(id: Int, title: Str) -> Text { "Entry {id}: {title}" }
 
 pub fn totals(listings: [Listing]) -> Text {
   cradles = listings.sum(it => it.kits().size)
@@ -34,7 +34,7 @@ pub fn parted_lines(listings: [Listing]) -> List<Text> {
   listings.filter_map(book => {
     names = book.kits().filter(it => it.is_parted).map(it => it.job.cradle.name())
     if names.is_empty() { return none }
-    "{entry_name(book.entry, book.title)}, {listed(names, "and")}"
+    "{entry_name(book.id, book.title)}, {listed(names, "and")}"
   })
 }
 

@@ -1,4 +1,4 @@
-// The form for a book and its card. An entry is saved as it's typed, and counts once it's finished.
+// The form for a book and its card. Text is saved as it's typed, and counts once it's finished.
 import ../bench
 import ../rules/book { Angle, narrowest_angle }
 import ../rules/exhibit { Exhibit }
@@ -66,7 +66,7 @@ view CradleFields(exhibit: Exhibit) {
     exhibit.angle else (bench.design?.proposal?.plan.angle else exhibit.volume.limit)
 
   fn set_angle(chosen: Angle?) {
-    bench.drop_entry(:angle)
+    bench.drop_unfinished(:angle)
     bench.change(it => it.angle = chosen)
   }
 
@@ -104,11 +104,11 @@ view Field(measure: Measure, hint: Literal, found: Angle? = none) {
   live taken = if bench.current is some(exhibit) { form.taken(exhibit, measure) } else { none }
   live is_locked = bench.current is some(exhibit) and form.is_locked(exhibit, measure)
   live shown = @taken.map(it => "{it}") else (found.map(it => "{it}") else "")
-  live entry = bench.current?.unfinished.get(measure)
-  live is_refused = @entry is not none and bench.typing != measure
+  live unfinished = bench.current?.unfinished.get(measure)
+  live is_refused = @unfinished is not none and bench.typing != measure
 
-  // A tooltip would take the Escape that's meant to drop an entry.
-  live tip: Literal? = if @entry is none { hint } else { none }
+  // A tooltip would take the Escape that's meant to drop unfinished text.
+  live tip: Literal? = if @unfinished is none { hint } else { none }
 
   <label class="measure" class.refused={@is_refused}>
     {measure.label}
@@ -119,16 +119,16 @@ view Field(measure: Measure, hint: Literal, found: Angle? = none) {
         data-tip={@tip}
         inputmode="decimal"
         readonly={@is_locked}
-        value={@entry else @shown}
-        on.input={bench.type_entry(measure, value)}
-        on.change={bench.leave_entry(measure)}
-        on.blur={bench.leave_entry(measure)}
-        on.keydown.enter={bench.confirm_entry(measure)}
-        on.keydown.escape={bench.drop_entry(measure)}
+        value={@unfinished else @shown}
+        on.input={bench.type_into(measure, value)}
+        on.change={bench.leave_field(measure)}
+        on.blur={bench.leave_field(measure)}
+        on.keydown.enter={bench.confirm_unfinished(measure)}
+        on.keydown.escape={bench.drop_unfinished(measure)}
       />
       <span class="muted">{measure.unit}</span>
     </span>
-    if @is_refused and bench.current is some(exhibit) and @entry is some(text) {
+    if @is_refused and bench.current is some(exhibit) and @unfinished is some(text) {
       <small role="alert">{complaint(measure, exhibit, text)}</small>
     }
   </label>

@@ -29,7 +29,7 @@ pub view Sheets(job: PrintJob, exhibit: Exhibit) {
   for index in 0..@tiles.size {
     <Sheet
       job={job}
-      entry={exhibit.id}
+      id={exhibit.id}
       caption={@caption}
       paper={bench.paper}
       tiles={@tiles}

@@ -219,12 +219,12 @@ test "the first page reminds her to mark the cradle as cut, until she has" {
 test "two volumes with one title each have their own number on the first page and every sheet" {
   set_time_limit(120s)
   tab = open_with_all([octavo_at([100]), octavo_at([100])])
-  for (entry, block, strip) in [(1, 40, 559), (2, 46, 565)] {
-    if entry == 2 { tab.click("Next book") }
+  for (id, block, strip) in [(1, 40, 559), (2, 46, 565)] {
+    if id == 2 { tab.click("Next book") }
     enter(tab, "Text block", "{block}")
     tab.set_printing(true)
-    expect tab.texts(css(".instructions h2")) == ["Entry {entry}: Octavo · Cradle A"]
-    expect tab.texts(css(".sheet > text", showing: "Entry")) == List.filled(8, "Entry {entry}")
+    expect tab.texts(css(".instructions h2")) == ["Entry {id}: Octavo · Cradle A"]
+    expect tab.texts(css(".sheet > text", showing: "Entry")) == List.filled(8, "Entry {id}")
     expect tab.has_text(css(".purpose"), "The longest piece is {strip} × 200 mm.")
     tab.set_printing(false)
   }

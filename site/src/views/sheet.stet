@@ -5,7 +5,7 @@ import ./pattern_lines { PieceLines }
 
 const ruler_length = 100
 
-pub view Sheet(job: PrintJob, entry: Int, caption: Str, paper: Paper, tiles: [Tile], index: Int) {
+pub view Sheet(job: PrintJob, id: Int, caption: Str, paper: Paper, tiles: [Tile], index: Int) {
   (width, height) = (paper.printed_width(), paper.printed_height())
   area = tiles[index].area(paper)
   (across, down) = (paper.tile_width() + 2 * overlap, paper.tile_height() + 2 * overlap)
@@ -19,7 +19,7 @@ pub view Sheet(job: PrintJob, entry: Int, caption: Str, paper: Paper, tiles: [Ti
     aria-label="Sheet {index + 1}"
   >
     <text class="sheet-number" x="0" y="5">"Sheet {index + 1} of {tiles.size}"</text>
-    <text class="entry" x={width} y="5" text-anchor="end">"Entry {entry}"</text>
+    <text class="entry" x={width} y="5" text-anchor="end">"Entry {id}"</text>
 
     // It has a line to itself, so that no title runs into either number.
     <text x={width} y="9" text-anchor="end">{caption}</text>

@@ -15,7 +15,7 @@ pub view VerdictBar(exhibit: Exhibit, design: Design) {
   if bench.refused is some(measure) {
     <Unfinished exhibit={exhibit} design={design} measure={measure}/>
   } else {
-    <Answer exhibit={exhibit} design={design}/>
+    <Finished exhibit={exhibit} design={design}/>
   }
 }
 
@@ -39,7 +39,7 @@ view Unfinished(exhibit: Exhibit, design: Design, measure: Measure) {
   </section>
 }
 
-view Answer(exhibit: Exhibit, design: Design) {
+view Finished(exhibit: Exhibit, design: Design) {
   <section class="panel verdict {tone(design).name}" aria-label="Verdict" tabindex="-1">
     <span class="lamp">
       match tone(design) {

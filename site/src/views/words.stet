@@ -25,7 +25,7 @@ pub fn what_is_missing(exhibit: Exhibit) -> Text {
 }
 
 // Says which are cut and which are still to cut.
-pub fn progress(cradles: [NamedCradle]) -> Text {
+pub fn which_are_cut(cradles: [NamedCradle]) -> Text {
   var sentences = List<Text>()
   for (is_cut, state) in [(true, "cut"), (false, "still to cut")] {
     names = cradles.filter(it => it.is_cut == is_cut).map(it => it.name())

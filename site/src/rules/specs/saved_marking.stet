@@ -5,7 +5,7 @@ part of saved_marking
 spec fn marks_only_what_was_saved(handover: Handover, before: Exhibit, after: Exhibit) -> Bool {
   every cradle in after.volume.cut {
     before.volume.cut.has(cradle) or any saved in handover.books {
-      saved.entry == after.id
+      saved.id == after.id
         and saved.cradles.has(cradle)
         and after.volume.height == saved.book.height
         and after.volume.width == saved.book.width
@@ -20,7 +20,7 @@ spec fn is_listed_as_saved(handover: Handover, exhibit: Exhibit, board: Board?) 
   board is some(given)
     and standing(exhibit, given) is :listed(kits)
     and any saved in handover.books {
-      saved.entry == exhibit.id
+      saved.id == exhibit.id
         and saved.cradles
           == kits.filter(it => not it.job.cradle.is_cut).map(it => CutCradle(it.job.cradle))
     }
@@ -30,7 +30,7 @@ spec fn ends_just_what_was_saved(handover: Handover, before: Exhibit, after: Exh
   every request: Request {
     after.volume.requests.has(request)
       == (before.volume.requests.has(request) and not any saved in handover.books {
-        saved.entry == before.id and saved.has_sizes_of(before) and saved.requests.has(request)
+        saved.id == before.id and saved.has_sizes_of(before) and saved.requests.has(request)
       })
   }
 }
@@ -41,10 +41,10 @@ spec fn names_all_too_wide(named: [TooWide], handover: Handover, exhibits: [Exhi
     every exhibit in exhibits {
       every cradle: CutCradle {
         if was_saved(cradle, saved)
-            and exhibit.id == saved.entry
+            and exhibit.id == saved.id
             and exhibit.volume.limit is some(limit) {
           cradle.angle <= limit
-            or named.has(TooWide { entry: exhibit.id, title: exhibit.name(), cradle, limit })
+            or named.has(TooWide { id: exhibit.id, title: exhibit.name(), cradle, limit })
         }
       }
     }
@@ -55,8 +55,8 @@ spec fn names_all_too_wide(named: [TooWide], handover: Handover, exhibits: [Exhi
 spec fn names_only_too_wide(named: [TooWide], handover: Handover, exhibits: [Exhibit]) -> Bool {
   every it in named {
     it.cradle.angle > it.limit
-      and (any saved in handover.books { saved.entry == it.entry and was_saved(it.cradle, saved) })
-      and any exhibit in exhibits { exhibit.id == it.entry and exhibit.volume.limit == it.limit }
+      and (any saved in handover.books { saved.id == it.id and was_saved(it.cradle, saved) })
+      and any exhibit in exhibits { exhibit.id == it.id and exhibit.volume.limit == it.limit }
   }
 }
 
@@ -79,14 +79,13 @@ spec fn are_the_pairs(
 spec fn is_pair_for(pair: Pair, saved: SavedBook, exhibits: [Exhibit], board: Board?) -> Bool {
   identical(pair.saved, saved)
     and pair.at < exhibits.size
-    and exhibits[pair.at].id == saved.entry
+    and exhibits[pair.at].id == saved.id
     and (pair.fate != :ready or is_just_as_saved(saved, exhibits[pair.at], board))
 }
 
 spec fn has_pairs_for(pairs: [Pair], saved: SavedBook, exhibits: [Exhibit]) -> Bool {
   every at, exhibit in exhibits {
-    exhibit.id != saved.entry
-      or any pair in pairs { identical(pair.saved, saved) and pair.at == at }
+    exhibit.id != saved.id or any pair in pairs { identical(pair.saved, saved) and pair.at == at }
   }
 }
 

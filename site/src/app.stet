@@ -4,7 +4,6 @@ import widgets/tooltips
 import ./backup
 import ./bench
 import ./commands
-import ./rules/design { Problem }
 import ./rules/exhibit { Exhibit }
 import ./rules/print_job { approve }
 import ./rules/saved_marking { mark_saved }
@@ -17,7 +16,7 @@ import ./views/run_panel { RunPanel }
 import ./views/section_panel { SectionPanel }
 import ./views/top_bar { TopBar }
 import ./views/verdict { CutCradlesBar, VerdictBar }
-import ./views/words { what_is_missing }
+import ./words/verdicts { advice }
 
 // The page only asks to print a cradle that has been approved.
 claim before Window.print() { approve returned some(_) }
@@ -74,16 +73,4 @@ view Workbench(exhibit: Exhibit) {
     }
     <RunPanel exhibit={exhibit}/>
   </main>
-}
-
-fn advice(exhibit: Exhibit, problem: Problem) -> Text {
-  match problem {
-    :unmeasured => "A cradle needs the book’s sizes and its limit. {what_is_missing(exhibit)}."
-    :no_openings => "Add the openings that you plan to show, and the cradle will appear here."
-    :past_last_leaf(opening, leaves) =>
-      "A book of {leaves} leaves has no {exhibit.write(opening)}. "
-        + "Correct the leaves, or remove that opening."
-    :card_too_thick(most) =>
-      "This card is too thick to fold round so thin a spine. Use {most} mm or less."
-  }
 }

@@ -14,6 +14,7 @@ import ./rules/intake { Answer, Question, Tally }
 import ./rules/measure { Measure }
 import ./rules/saved_marking { Report }
 import ./rules/sheets { Paper }
+import ./words/titles { removal_notice }
 
 const saved_key = "exhibition"
 
@@ -144,7 +145,7 @@ pub action remove(id: Int) {
   overlap if running
 
   removed = @saved.change(it => it.remove(id)) else return
-  if await toasts.show_with_button("Removed {removed.exhibit.short_name()}", "Undo") {
+  if await toasts.show_with_button(removal_notice(removed.exhibit), "Undo") {
     @saved.change(it => it.restore(removed))
   }
 }

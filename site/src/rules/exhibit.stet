@@ -31,19 +31,13 @@ pub data Exhibit {
 // The first release saved a Book here, and a Volume reads one, so the saved name stays.
 pub Exhibit is Json { volume as "book" }
 
+// These are here, and not in the words folder, since the rules put them in records and on pieces.
+pub fn entry_name(id: Int) -> Text { "Entry {id}" }
+
+pub const untitled = "Untitled book"
+
 pub fn Exhibit.name(self) -> Str {
-  if @title.is_blank() { "Untitled book" } else { @title }
-}
-
-// An early title page can run to a paragraph, and a sheet has one line for it.
-pub fn Exhibit.short_title(self) -> Text {
-  if @name().size <= 56 { @name() } else { "{@name().first_bytes(44)}…" }
-}
-
-// For where the book's id isn't shown. The volumes of a set start alike, so a title that's cut
-// short gets it.
-pub fn Exhibit.short_name(self) -> Text {
-  if @short_title() == @name() { @name() } else { "{@short_title()} (entry {@id})" }
+  if @title.is_blank() { untitled } else { @title }
 }
 
 // She may plan openings before she has counted the leaves, and they're checked once she has.

@@ -1,6 +1,7 @@
 // A cradle's pieces as the cutter makes them. Like sheets of paper, they come only from a PrintJob.
 import ./board { Board, Extent }
 import ./cradle { Card }
+import ./exhibit { entry_name }
 import ./pieces { Label, Piece }
 import ./print_job { PrintJob }
 
@@ -27,7 +28,7 @@ pub fn Kit.new(id: Int, job: PrintJob, is_parted: Bool) -> Kit {
   claim identical(result.job, job) and result.is_parted == is_parted
 
   (cradle, pattern) = (job.cradle, job.pattern)
-  tag = "Entry {id} · {cradle.name()}"
+  tag = "{entry_name(id)} · {cradle.name()}"
   strips: List<Piece> = if is_parted {
     thirds = pieces.parted_deck(cradle.shape.section(cradle.card), cradle.shape.depth())
     [

@@ -2,7 +2,7 @@
 import extra/zoomable { Zoomable }
 import ../rules/cutting_list { Batch }
 import ../rules/plot { Plot }
-import ./cutting_words { batch_line }
+import ../words/cutting { batch_line }
 import ./layers { Layer, placement }
 
 pub view Boards(batch: Batch) {

@@ -9,9 +9,9 @@ import ../bench
 import ../rules/design { outcome_of }
 import ../rules/exhibit { Exhibit }
 import ../rules/resting { Support }
+import ../words/cradles { which_are_cut, which_not_to_use }
+import ../words/verdicts { headline, tone }
 import ./renumberings { Renumberings }
-import ./verdict { headline, tone, unfinished_headline }
-import ./words { which_are_cut, warning }
 
 pub data BookRow {
   id: Int,
@@ -38,13 +38,13 @@ fn row_for(exhibit: Exhibit) -> BookRow {
     openings: exhibit.openings.size,
     cradles: design?.needed(),
     verdict: if is_finished {
-      design.map(headline) else "Not designed yet"
+      design.map(headline) else verdicts.not_designed
     } else {
-      unfinished_headline
+      verdicts.unfinished
     },
     tone: design.map(tone),
     cut_so_far: which_are_cut(cradles),
-    warning: warning(cradles),
+    warning: which_not_to_use(cradles),
   }
 }
 

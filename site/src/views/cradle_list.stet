@@ -5,7 +5,8 @@ import ../rules/cradle { NamedCradle }
 import ../rules/design { Design }
 import ../rules/exhibit { Exhibit }
 import ../rules/marking { can_mark, mark_as_cut }
-import ./words { reach_of }
+import ../words/cradles { cut_or_not, reach_of }
+import ../words/verdicts
 
 // With no design, there are only those that she has cut.
 pub view CradleList(exhibit: Exhibit, design: read Design?) {
@@ -30,7 +31,7 @@ pub view CradleList(exhibit: Exhibit, design: read Design?) {
     </ul>
     if design is some(found) {
       if found.proposal is none and exhibit.volume.requests.is_empty() {
-        <span class="muted">"Nothing is left to cut."</span>
+        <span class="muted">"{verdicts.nothing_to_cut}."</span>
       }
       <button class="small" disabled={not can_mark(exhibit, found)} on.click={mark()}>
         <Icon name={icons.scissors}/>"Mark as cut"
@@ -40,12 +41,11 @@ pub view CradleList(exhibit: Exhibit, design: read Design?) {
 }
 
 view CradleRow(exhibit: Exhibit, cradle: NamedCradle, openings: Int?) {
-  state = if cradle.is_cut { "cut" } else { "still to cut" }
   is_wanted = exhibit.volume.wants_again(cradle)
 
   <li class.made={cradle.is_cut}>
     <div class="about">
-      <strong>"{cradle.name()} is {state},"</strong>
+      <strong>"{cradle.name()} is {cut_or_not(cradle.is_cut)},"</strong>
       " at {cradle.shape.angle}° in {cradle.card} mm card."
       if cradle.is_unusable() {
         <strong class="toned past_limit" role="alert">

@@ -3,10 +3,10 @@ import markup
 import ../rules/cutting_list { Batch, CuttingList }
 import ../rules/plot { Plot }
 import ../rules/zip { Member }
-import ./cutting_words {
-  batch_line, board_size, entry_name, hinge_advice, kit_line, left_out_lines, order_line,
-  parted_lines, totals,
+import ../words/cutting {
+  batch_line, board_size, hinge_advice, kit_line, left_out_lines, order_line, parted_lines, totals,
 }
+import ../words/titles { numbered_title }
 import ./layers { Layer, placement }
 
 pub fn files_for(list: CuttingList) -> List<Member> {
@@ -41,7 +41,7 @@ fn as_text(list: CuttingList) -> Text {
   var left_out = List<Text>()
   lines += ["", totals(list.books)]
   for book in list.books {
-    name = "  {entry_name(book.id, book.title)}"
+    name = "  {numbered_title(book.id, book.title)}"
     if book.standing is :listed(kits) { lines += [name] + kits.map(it => "    {kit_line(it)}") }
     reasons = left_out_lines(book)
     if not reasons.is_empty() { left_out += [name] + reasons.map(it => "    {it}") }

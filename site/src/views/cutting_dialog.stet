@@ -8,10 +8,9 @@ import ../rules/cradle { cradle_name }
 import ../rules/cutting_list { CuttingList }
 import ../rules/listing { Listing }
 import ../rules/saved_marking { Finding, TooWide }
+import ../words/cutting { hinge_advice, kit_line, left_out_lines, order_line, parted_lines, totals }
+import ../words/titles { numbered_title }
 import ./boards { Boards }
-import ./cutting_words {
-  entry_name, hinge_advice, kit_line, left_out_lines, order_line, parted_lines, totals,
-}
 
 pub view CuttingDialog(on.close) {
   live list = cutter.board.map(board => CuttingList(bench.exhibits, board))
@@ -116,12 +115,12 @@ view Findings(findings: [Finding], ended: Int, too_wide: [TooWide]) {
 }
 
 fn do_not_use(it: TooWide) -> Text {
-  "Do not use {cradle_name(it.cradle.letter)} for {entry_name(it.id, it.title)}. "
+  "Do not use {cradle_name(it.cradle.letter)} for {numbered_title(it.id, it.title)}. "
     + "It’s {it.cradle.angle}°, and the book’s limit is {it.limit}°."
 }
 
 fn warning(finding: Finding) -> Text? {
-  name = entry_name(finding.id, finding.title)
+  name = numbered_title(finding.id, finding.title)
   match finding.fate {
     :ready | :already_cut => none
     :changed => "{name} has changed since you saved."
@@ -139,7 +138,7 @@ view Books(listings: [Listing]) {
     <ul class="books">
       for book in listings if book.standing is :listed(_) {
         <li>
-          <strong>{entry_name(book.id, book.title)}</strong>
+          <strong>{numbered_title(book.id, book.title)}</strong>
           for kit in book.kits() key kit.job.cradle.letter { <small>{kit_line(kit)}</small> }
         </li>
       }
@@ -153,7 +152,7 @@ view Books(listings: [Listing]) {
           is_finished =
             book.standing is :left_out(:nothing_to_cut) and book.passed_over().is_empty()
           <li>
-            <strong>{entry_name(book.id, book.title)}</strong>
+            <strong>{numbered_title(book.id, book.title)}</strong>
             for line in left_out_lines(book) { <small class.finished={is_finished}>{line}</small> }
           </li>
         }

@@ -4,9 +4,10 @@ import ../rules/exhibit { Exhibit }
 import ../rules/pieces { score_depth }
 import ../rules/print_job { PrintJob }
 import ../rules/sheets { Paper }
-import ./cutting_words { entry_name }
+import ../words/cradles { reach_of }
+import ../words/figures { extent }
+import ../words/titles { heading, is_cut_short }
 import ./pattern_lines { Legend, PieceLines }
-import ./words { extent, reach_of }
 
 fn steps(card: F64) -> List<Text> {
   [
@@ -18,10 +19,6 @@ fn steps(card: F64) -> List<Text> {
     "Wrap the long strip over the ribs, front to front. Glue its tabs on top of the base with the walls flush, and glue the ribs’ side tabs to the walls.",
     "Let the glue dry, and have the conservator check the fit before the book is left in it.",
   ]
-}
-
-pub fn heading(job: PrintJob, exhibit: Exhibit) -> Text {
-  "{entry_name(exhibit.id, exhibit.short_title())} · {job.cradle.name()}"
 }
 
 pub view Instructions(job: PrintJob, exhibit: Exhibit, paper: Paper) {
@@ -45,7 +42,7 @@ pub view Instructions(job: PrintJob, exhibit: Exhibit, paper: Paper) {
 }
 
 pub view Purpose(job: PrintJob, exhibit: Exhibit) {
-  if exhibit.short_title() != exhibit.name() { <p class="full-title">{exhibit.name()}</p> }
+  if is_cut_short(exhibit) { <p class="full-title">{exhibit.name()}</p> }
   <p class="purpose">
     "It’s cut for {job.openings.map(it => exhibit.write(it)).join(", ")}. "
     "Its angle is {job.cradle.shape.angle}°, and the book’s limit is {job.cradle.shape.book.limit}°. "

@@ -1,7 +1,7 @@
 // The form for a book and its card. Text is saved as it's typed, and counts once it's finished.
 import ../bench
 import ../rules/book { Angle, narrowest_angle }
-import ../rules/exhibit { Exhibit }
+import ../rules/exhibit { Exhibit, entry_name, untitled }
 import ../rules/form
 import ../rules/measure { Measure }
 import ../rules/numbering { Numbering }
@@ -20,11 +20,11 @@ view BookFields(exhibit: Exhibit) {
     <legend class="eyebrow">"The book, closed"</legend>
     <ClosedBook volume={exhibit.volume}/>
     <label class="whole">
-      <span class="titled">"Title"<span class="entry">"Entry {exhibit.id}"</span></span>
+      <span class="titled">"Title"<span class="entry">{entry_name(exhibit.id)}</span></span>
       <input
         id="title"
         aria-label="Title"
-        placeholder="Untitled book"
+        placeholder={untitled}
         value={exhibit.title}
         on.input={bench.change(it => it.title = copy value)}
       />

@@ -5,9 +5,9 @@ import ../bench
 import ../rules/cradle { Card, Cradle }
 import ../rules/pattern { Pattern }
 import ../rules/sheets { Paper }
+import ../words/figures { extent }
 import ./fold_preview { FoldPreview }
 import ./pattern_lines { Legend, PieceLines }
-import ./words { extent }
 
 table Aspect | label: Str {
   flat       | "Flat"

@@ -7,7 +7,8 @@ import ../rules/exhibit { Exhibit }
 import ../rules/print_job { PrintJob }
 import ../rules/schedule { Schedule }
 import ../rules/sheets { Paper }
-import ./instructions { Purpose, heading }
+import ../words/titles { heading }
+import ./instructions { Purpose }
 import ./printout { Sheets }
 
 pub view PrintButton(exhibit: Exhibit, schedule: Schedule) {

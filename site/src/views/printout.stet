@@ -3,15 +3,16 @@ import ../bench
 import ../press
 import ../rules/exhibit { Exhibit }
 import ../rules/print_job { PrintJob }
+import ../words/titles { sheet_caption }
+import ../words/verdicts { explanation }
 import ./instructions { Instructions }
 import ./sheet { Sheet }
-import ./verdict { explanation }
 
 pub view Printout() {
   <div class="printout light {bench.paper.name}">
     match (bench.current, bench.design, press.job) {
       (some(exhibit), _, _)
-        if not exhibit.unfinished.is_empty() => <Refusal reason="A measurement is unfinished. Correct it or press Enter, and print again."/>
+        if not exhibit.unfinished.is_empty() => <Refusal reason="{verdicts.unfinished}. Correct it or press Enter, and print again."/>
       (some(exhibit), _, some(job)) => {
         <Instructions job={job} exhibit={exhibit} paper={bench.paper}/>
         <Sheets job={job} exhibit={exhibit}/>
@@ -24,7 +25,7 @@ pub view Printout() {
 
 pub view Sheets(job: PrintJob, exhibit: Exhibit) {
   live tiles = job.pattern.tiles(bench.paper)
-  live caption = "{exhibit.short_title()} · {job.cradle.name()} · {job.cradle.shape.angle}° · {job.cradle.card} mm card"
+  live caption = sheet_caption(job, exhibit)
 
   for index in 0..@tiles.size {
     <Sheet

@@ -235,7 +235,14 @@ fn are_apart(a: BoundingBox, b: BoundingBox) -> Bool {
 }
 
 // W is the widest capital, and a title is cut short after 56 bytes.
-const titles: List<Text> = ["", "O", "W".repeat(56), "W".repeat(200), "ספר תהלים 12", "Entry 3"]
+const hard_titles: List<Text> = [
+  "",
+  "O",
+  "W".repeat(56),
+  "W".repeat(200),
+  "ספר תהלים 12",
+  "Entry 3",
+]
 
 fn open_numbered(id: Int, title: Str) -> BrowserTab {
   tab = open_blank_tab()
@@ -248,7 +255,7 @@ fn open_numbered(id: Int, title: Str) -> BrowserTab {
 test "whatever its title, a book's number is whole on every sheet, and clear of all else" {
   set_time_limit(300s)
   id = each(2, 10_000)
-  tab = open_numbered(id, each(titles))
+  tab = open_numbered(id, each(hard_titles))
   tab.set_printing(true)
   expect tab.texts(css(".instructions h2"))[0].starts_with("Entry {id}: ")
   expect tab.texts(css(".sheet .entry")) == List.filled(8, "Entry {id}")
@@ -266,7 +273,7 @@ test "whatever its title, a book's number is whole on every sheet, and clear of 
 
 test "whatever its title, a book's own page has its number beside it, on a desk and a phone" {
   set_time_limit(300s)
-  tab = open_numbered(10_000, each(titles))
+  tab = open_numbered(10_000, each(hard_titles))
   for width in [1366, 320] {
     tab.resize(width, 800)
     expect tab.texts(css(".console .entry")) == ["Entry 10000", "Entry 10000"]

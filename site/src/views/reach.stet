@@ -5,7 +5,7 @@ import ../rules/book { Opening }
 import ../rules/exhibit { Exhibit }
 import ../rules/reach { reach }
 import ../rules/schedule { Schedule }
-import ./words { reach_of }
+import ../words/cradles { reach_of }
 
 pub view ReachTrack(exhibit: Exhibit, schedule: Schedule) {
   live showing = schedule.bookings[bench.turn]

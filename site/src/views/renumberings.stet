@@ -1,5 +1,6 @@
 // The books whose entry numbers aren't their file's. They're shown until she dismisses them.
 import ../bench
+import ../rules/exhibit { entry_name }
 
 pub view Renumberings() {
   if not bench.renumberings.is_empty() {
@@ -12,7 +13,9 @@ pub view Renumberings() {
       </div>
       <ul>
         for i, book in bench.renumberings key i {
-          <li>"{book.title} was Entry {book.was} in its file, and is now Entry {book.now}."</li>
+          <li>
+            "{book.title} was {entry_name(book.was)} in its file, and is now {entry_name(book.now)}."
+          </li>
         }
       </ul>
     </section>

@@ -4,9 +4,8 @@ import extra/sortable { Sortable }
 import ../bench
 import ../rules/book { Opening }
 import ../rules/exhibit { Exhibit }
-import ../rules/schedule { Booking, Schedule }
+import ../words/cradles { how_it_is_held }
 import ./reach { ReachTrack }
-import ./words { degrees, mm }
 
 pub view RunPanel(exhibit: Exhibit) {
   <section class="panel run" aria-label="Openings" tabindex="-1">
@@ -49,7 +48,9 @@ view OpeningCard(opening: Opening, name: Str) {
         and schedule.bookings.first_where(it => it.opening == opening) is some(booking) {
       <small>
         "{booking.cradle.name()} · "
-        <span class="toned {schedule.support(booking).name}">{finding(schedule, booking)}</span>
+        <span class="toned {schedule.support(booking).name}">
+          {how_it_is_held(schedule, booking)}
+        </span>
       </small>
     }
   </button>
@@ -60,14 +61,6 @@ view OpeningCard(opening: Opening, name: Str) {
   >
     <Icon name={icons.x}/>
   </button>
-}
-
-fn finding(schedule: Schedule, booking: Booking) -> Text {
-  match schedule.support(booking) {
-    :supported => "supported"
-    :hanging => "hangs {mm(booking.fit().gap)}"
-    :past_limit => "opens {degrees(booking.fit().opens_to)}"
-  }
 }
 
 fn this_book(exhibit: Exhibit) -> Text {

@@ -5,10 +5,10 @@ import ../rules/figure { Half }
 import ../rules/geometry { Bounds, Point, bounds_of, point }
 import ../rules/pieces { rib_profile }
 import ../rules/schedule { Booking, Schedule }
+import ../words/figures { degrees, mm }
 import ./drawing { Camera }
 import ./motion { ease }
 import ./turning_leaves { TurningLeaves }
-import ./words { degrees, mm }
 
 const width = 640.0
 const height = 380.0

@@ -3,8 +3,8 @@ import icons { Icon }
 import ../bench
 import ../rules/exhibit { Exhibit }
 import ../rules/schedule { Booking, Schedule }
+import ../words/figures { degrees, mm }
 import ./section { CrossSection }
-import ./words { degrees, mm }
 
 pub view SectionPanel(exhibit: Exhibit, schedule: Schedule) {
   live booking = schedule.bookings[bench.turn]

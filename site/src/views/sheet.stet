@@ -1,6 +1,7 @@
 // One sheet of the pattern, in which a unit is a millimetre.
+import ../rules/exhibit { entry_name }
 import ../rules/print_job { PrintJob }
-import ../rules/sheets { Area, Join, Paper, Tile, header, joins, overlap, ruler_room }
+import ../rules/sheets { Join, Paper, Tile, header, joins, overlap, ruler_room }
 import ./pattern_lines { PieceLines }
 
 const ruler_length = 100
@@ -19,7 +20,7 @@ pub view Sheet(job: PrintJob, id: Int, caption: Str, paper: Paper, tiles: [Tile]
     aria-label="Sheet {index + 1}"
   >
     <text class="sheet-number" x="0" y="5">"Sheet {index + 1} of {tiles.size}"</text>
-    <text class="entry" x={width} y="5" text-anchor="end">"Entry {id}"</text>
+    <text class="entry" x={width} y="5" text-anchor="end">{entry_name(id)}</text>
 
     // It has a line to itself, so that no title runs into either number.
     <text x={width} y="9" text-anchor="end">{caption}</text>

@@ -2,6 +2,7 @@
 import icons { Icon }
 import ../bench
 import ../commands
+import ../rules/exhibit { entry_name }
 import ../rules/samples { blank }
 import ./catalogue { Catalogue }
 import ./cutting_dialog { CuttingDialog }
@@ -55,7 +56,7 @@ view BookPicker(id: Int) {
     >
       <Icon name={icons.chevron_left}/>
     </button>
-    <span class="entry">"Entry {id}"</span>
+    <span class="entry">{entry_name(id)}</span>
     <select aria-label="Book" value={id} on.change={bench.choose(value)}>
       for exhibit in bench.exhibits {
         <option value="{exhibit.id}">{exhibit.name()}</option>

@@ -5,12 +5,11 @@ import ../rules/cutting_list { Batch }
 import ../rules/kit { Kit }
 import ../rules/listing { Listing, Reason }
 import ../rules/pieces { score_depth }
-import ./verdict { unfinished_headline }
-import ./words { listed }
+import ./figures { listed }
+import ./titles { numbered_title }
+import ./verdicts
 
 pub fn board_size(board: Board) -> Text { "{board.long} × {board.short} mm" }
-
-pub fn entry_name(id: Int, title: Str) -> Text { "Entry {id}: {title}" }
 
 pub fn totals(listings: [Listing]) -> Text {
   cradles = listings.sum(it => it.kits().size)
@@ -34,7 +33,7 @@ pub fn parted_lines(listings: [Listing]) -> List<Text> {
   listings.filter_map(book => {
     names = book.kits().filter(it => it.is_parted).map(it => it.job.cradle.name())
     if names.is_empty() { return none }
-    "{entry_name(book.id, book.title)}, {listed(names, "and")}"
+    "{numbered_title(book.id, book.title)}, {listed(names, "and")}"
   })
 }
 
@@ -60,11 +59,11 @@ fn passed_over_line(cradle: NamedCradle, why: Str) -> Text {
 
 fn reason_line(reason: Reason) -> Text {
   match reason {
-    :not_designed => "Not designed yet."
-    :unfinished => "{unfinished_headline}."
-    :too_wide => "Too wide to print."
-    :will_not_last => "One cradle won’t last the show."
-    :nothing_to_cut => "Nothing is left to cut."
+    :not_designed => "{verdicts.not_designed}."
+    :unfinished => "{verdicts.unfinished}."
+    :too_wide => "{verdicts.too_wide}."
+    :will_not_last => "{verdicts.will_not_last}."
+    :nothing_to_cut => "{verdicts.nothing_to_cut}."
     :too_large(needs) => "Too large for this board. It needs {board_size(needs)}."
   }
 }

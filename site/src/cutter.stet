@@ -10,6 +10,7 @@ import ./rules/handover { Handover }
 import ./rules/saved_marking { Report }
 import ./rules/zip
 import ./views/cutter_files { files_for }
+import ./words/zip_marking { not_stored, question, question_detail }
 
 const handover_key = "last ZIP"
 
@@ -33,10 +34,7 @@ pub fn save(list: CuttingList) {
   if @handover.has_failed {
     // This tab still knows of it, but no other should take an earlier ZIP for this one.
     _ = Storage.set(:local, handover_key, none)
-    toasts.show(
-      "This browser couldn’t store what’s in that ZIP, so it can’t mark those cradles after a reload.",
-      kind: :error,
-    )
+    toasts.show(not_stored, kind: :error)
   }
 }
 
@@ -48,11 +46,7 @@ pub action mark_saved() {
   // If another tab saves a ZIP meanwhile, she's asked again about that one.
   while @has_saved {
     asked = @handover.value
-    if not await dialog.confirm(
-      "Mark the saved cradles as cut?",
-      detail: question(asked),
-      accept: "Mark them",
-    ) {
+    if not await dialog.confirm(question, detail: question_detail(asked), accept: "Mark them") {
       return
     }
 
@@ -61,15 +55,4 @@ pub action mark_saved() {
       return
     }
   }
-}
-
-fn question(asked: Handover) -> Text {
-  replacements = asked.books.sum(it => it.requests.size)
-  cradles = (asked.books.sum(it => it.cradles.size) + replacements).with_noun("cradle", "cradles")
-  books = asked.books.size.with_noun("book", "books")
-  detail = "The last ZIP that you saved has {cradles}, for {books}. "
-    + "A book that has changed since then won’t be marked."
-  if replacements == 0 { return detail }
-  included = replacements.with_noun("replacement, whose request", "replacements, whose requests")
-  "{detail} The ZIP includes {included} will end even so. Any later request will stay."
 }

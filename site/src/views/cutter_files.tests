@@ -1,6 +1,7 @@
 import ../rules/board { Board }
 import ../rules/exhibit { Exhibit }
 import ../rules/fixtures { octavo_at, spoiled, usual_board }
+import ../words/cutting { hinge_advice, layer_advice }
 
 test "the list's text has the boards, each number's title, the parted strips and what's left out" {
   exhibits = [

@@ -3,13 +3,16 @@ import icons { Icon }
 import widgets/dialog
 import ../bench
 import ../cutter
-import ../rules/board { longest_side, read_side, shortest_side }
-import ../rules/cradle { cradle_name }
+import ../rules/board { read_side }
 import ../rules/cutting_list { CuttingList }
 import ../rules/listing { Listing }
-import ../rules/saved_marking { Finding, TooWide }
-import ../words/cutting { hinge_advice, kit_line, left_out_lines, order_line, parted_lines, totals }
+import ../rules/saved_marking { Report }
+import ../words/cutting {
+  hinge_advice, kit_line, left_out_heading, left_out_lines, no_list, order_line, parted_heading,
+  parted_lines, side_complaint, totals,
+}
 import ../words/titles { numbered_title }
+import ../words/zip_marking { do_not_use, outcome_lines, unmarked_advice, unmarked_lines }
 import ./boards { Boards }
 
 pub view CuttingDialog(on.close) {
@@ -54,14 +57,14 @@ pub view CuttingDialog(on.close) {
       </button>
     </div>
     if cutter.report is some(report) {
-      <Findings findings={report.findings} ended={report.ended} too_wide={report.too_wide}/>
+      <Findings report={report}/>
     }
     if @list is some(list) {
       if not list.batches.is_empty() { <p class="order">{order_line(list.batches)}</p> }
       <Books listings={list.books}/>
       for i, batch in list.batches key i { <Boards batch={batch}/> }
     } else {
-      <p class="empty">"There’s no list until both sides of your board are right."</p>
+      <p class="empty">{no_list}</p>
     }
   </dialog.Dialog>
 }
@@ -82,51 +85,24 @@ view SideField(label: Literal, text: Str, on.enter: Text) {
       <span class="muted">"mm"</span>
     </span>
     if @is_refused {
-      <small role="alert">"A whole number, {shortest_side} to {longest_side}"</small>
+      <small role="alert">{side_complaint}</small>
     }
   </label>
 }
 
-view Findings(findings: [Finding], ended: Int, too_wide: [TooWide]) {
-  marked = findings.count(it => it.fate == :ready)
-  warnings = findings.filter_map(it => warning(it))
+view Findings(report: Report) {
+  unmarked = unmarked_lines(report)
 
   <div class="findings" role="alert">
-    for i, it in too_wide key i { <p class="unusable">{do_not_use(it)}</p> }
-    if marked > 0 {
-      <p>"Marked the cradles of {marked.with_noun("book", "books")} as cut."</p>
-    }
-    if ended > 0 {
-      <p>"{ended.with_noun("replacement is", "replacements are")} cut, and no longer wanted."</p>
-    } else if findings.all(it => it.fate == :already_cut) {
-      <p>"Those cradles are all marked already."</p>
-    } else if marked == 0 {
-      <p>"Nothing was marked."</p>
-    }
-    if not warnings.is_empty() {
-      <p class="warned">
-        "Check before you use what was cut for these books, which weren’t marked:"
-      </p>
+    for i, it in report.too_wide key i { <p class="unusable">{do_not_use(it)}</p> }
+    for line in outcome_lines(report) { <p>{line}</p> }
+    if not unmarked.is_empty() {
+      <p class="warned">{unmarked_advice}</p>
       <ul class="warned">
-        for line in warnings { <li>{line}</li> }
+        for line in unmarked { <li>{line}</li> }
       </ul>
     }
   </div>
-}
-
-fn do_not_use(it: TooWide) -> Text {
-  "Do not use {cradle_name(it.cradle.letter)} for {numbered_title(it.id, it.title)}. "
-    + "It’s {it.cradle.angle}°, and the book’s limit is {it.limit}°."
-}
-
-fn warning(finding: Finding) -> Text? {
-  name = numbered_title(finding.id, finding.title)
-  match finding.fate {
-    :ready | :already_cut => none
-    :changed => "{name} has changed since you saved."
-    :unlisted => "{name} is no longer listed, as it or your board has changed since you saved."
-    :removed => "{name} has been removed since you saved."
-  }
 }
 
 view Books(listings: [Listing]) {
@@ -146,7 +122,7 @@ view Books(listings: [Listing]) {
   </section>
   if not @left_out.is_empty() {
     <section class="left-out">
-      <h3 class="eyebrow">"Left out"</h3>
+      <h3 class="eyebrow">{left_out_heading}</h3>
       <ul class="books">
         for book in @left_out {
           is_finished =
@@ -162,7 +138,7 @@ view Books(listings: [Listing]) {
 
   if not @parted.is_empty() {
     <section class="parted">
-      <h3 class="eyebrow">"Parted strips"</h3>
+      <h3 class="eyebrow">{parted_heading}</h3>
       <p>{hinge_advice}</p>
       <ul>
         for line in @parted { <li>{line}</li> }

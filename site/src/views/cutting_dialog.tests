@@ -6,7 +6,7 @@ import ../steps {
 
 with test_tabs
 
-const no_list = "There’s no list until both sides of your board are right."
+const says_no_list = "There’s no list until both sides of your board are right."
 
 fn set_board(tab: BrowserTab, length: Str, width: Str) {
   tab.type("Board length", length)
@@ -37,13 +37,13 @@ test "a bad side gets a complaint, and there's no list until it's corrected" {
   tab.type(field, each("199", "3001", "600.5"))
   for _ in 0..2 {
     expect tab.texts(css("dialog [role=alert]")) == ["A whole number, 200 to 3000"]
-    expect tab.is_visible(no_list) and tab.is_disabled(save_button)
+    expect tab.is_visible(says_no_list) and tab.is_disabled(save_button)
     tab.reload()
     tab.click("Cutting list")
   }
 
   tab.type(field, "600")
-  expect not tab.is_visible(role(:alert)) and not tab.is_visible(no_list)
+  expect not tab.is_visible(role(:alert)) and not tab.is_visible(says_no_list)
 }
 
 fn totals_in(tab: BrowserTab) -> Text { tab.texts(css(".listed h3"))[0] }
@@ -117,7 +117,7 @@ test "the list follows a change in another tab" {
   press_all(other, ["New book", "Cutting list"])
   expect left_out_in(tab)[1] == "Entry 2: Untitled book Not designed yet."
   other.type("Board width", "199")
-  expect tab.is_visible(no_list) and not tab.is_visible(css(".listed"))
+  expect tab.is_visible(says_no_list) and not tab.is_visible(css(".listed"))
 }
 
 test "a cut cradle isn't listed if she hasn't asked for another" {

@@ -1,7 +1,7 @@
-// What the cutting list says, on the screen and in its file.
-import ../rules/board { Board }
+// What the cutting list says, on the screen and in its file. zip_marking.stet has the rest.
+import ../rules/board { Board, longest_side, shortest_side }
 import ../rules/cradle { NamedCradle }
-import ../rules/cutting_list { Batch }
+import ../rules/cutting_list { Batch, CuttingList }
 import ../rules/kit { Kit }
 import ../rules/listing { Listing, Reason }
 import ../rules/pieces { score_depth }
@@ -9,7 +9,12 @@ import ./figures { listed }
 import ./titles { numbered_title }
 import ./verdicts
 
-pub fn board_size(board: Board) -> Text { "{board.long} × {board.short} mm" }
+pub const side_complaint = "A whole number, {shortest_side} to {longest_side}"
+pub const no_list = "There’s no list until both sides of your board are right."
+pub const left_out_heading = "Left out"
+pub const parted_heading = "Parted strips"
+
+fn board_size(board: Board) -> Text { "{board.long} × {board.short} mm" }
 
 pub fn totals(listings: [Listing]) -> Text {
   cradles = listings.sum(it => it.kits().size)
@@ -77,4 +82,38 @@ pub fn order_line(batches: [Batch]) -> Text {
 pub fn batch_line(batch: Batch) -> Text {
   boards = batch.nests.size.with_noun("board", "boards")
   "{boards} of {batch.card} mm card, scored {score_depth(batch.card).round_to(2)} mm deep"
+}
+
+pub fn file_name(batch: Batch, index: Int) -> Text { "{batch.card}mm-board-{index + 1}.svg" }
+
+pub const layer_advice = "Each SVG is at true size, and all its layers are seen from the card’s face. Score face is scored "
+  + "on that side, and Score back on the other. Check that the ruler in the margin is 100 mm."
+
+// The whole list, as the ZIP has it.
+pub fn as_text(list: CuttingList) -> Text {
+  var lines: List<Text> = [
+    "Cutting list, for boards of {board_size(list.board)}",
+    order_line(list.batches),
+    "",
+    layer_advice,
+  ]
+
+  for batch in list.batches {
+    lines += ["", batch_line(batch)]
+    for index in 0..batch.nests.size { lines.push("  {file_name(batch, index)}") }
+  }
+
+  var left_out = List<Text>()
+  lines += ["", totals(list.books)]
+  for book in list.books {
+    name = "  {numbered_title(book.id, book.title)}"
+    if book.standing is :listed(kits) { lines += [name] + kits.map(it => "    {kit_line(it)}") }
+    reasons = left_out_lines(book)
+    if not reasons.is_empty() { left_out += [name] + reasons.map(it => "    {it}") }
+  }
+
+  parted = parted_lines(list.books).map(it => "  {it}")
+  if not parted.is_empty() { lines += ["", hinge_advice] + parted }
+  if not left_out.is_empty() { lines += ["", left_out_heading] + left_out }
+  lines.join("\n") + "\n"
 }

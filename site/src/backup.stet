@@ -5,7 +5,8 @@ import widgets/toasts
 import ./bench
 import ./rules/exhibit { Exhibit }
 import ./rules/exhibition { Exhibition }
-import ./rules/intake { Answer, Tally }
+import ./rules/intake { Answer }
+import ./words/file_books { tally_line }
 
 // The books of a file that's waiting for her answers.
 var incoming: List<Exhibit>? = none
@@ -48,19 +49,7 @@ pub fn give(answer: Answer) { @answers.push(answer) }
 pub fn confirm() {
   tally = bench.take_in(@incoming else return, @answers) else return
   @incoming = none
-  toasts.show(report(tally, was_asked: not @answers.is_empty()))
+  toasts.show(tally_line(tally, was_asked: not @answers.is_empty()))
 }
 
 pub fn cancel() { @incoming = none }
-
-fn report(tally: Tally, was_asked: Bool) -> Text {
-  (added, replaced) =
-    (tally.added.with_noun("book", "books"), tally.replaced.with_noun("book", "books"))
-  match (tally.added, tally.replaced) {
-    (0, 0) if was_asked => "Kept your books as they were."
-    (0, 0) => "That file has no new books."
-    (_, 0) => "Added {added}."
-    (0, _) => "Replaced {replaced}."
-    else => "Replaced {replaced}, and added {added}."
-  }
-}

@@ -3,8 +3,8 @@ import extra/data_table
 import widgets/dialog
 import ../backup
 import ../bench
-import ../rules/differences { differences }
 import ../rules/intake { Answer, Choice, Question }
+import ../words/file_books { differences }
 
 pub view FileQuestions(questions: List<Question>) {
   <dialog.AlertDialog class="roomy" aria-label="Books that differ" on.close={backup.cancel()}>

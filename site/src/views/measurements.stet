@@ -5,6 +5,7 @@ import ../rules/exhibit { Exhibit, entry_name, untitled }
 import ../rules/form
 import ../rules/measure { Measure }
 import ../rules/numbering { Numbering }
+import ../words/complaints
 import ./closed_book { ClosedBook }
 
 pub view Measurements(exhibit: Exhibit) {
@@ -129,14 +130,7 @@ view Field(measure: Measure, hint: Literal, found: Angle? = none) {
       <span class="muted">{measure.unit}</span>
     </span>
     if @is_refused and bench.current is some(exhibit) and @unfinished is some(text) {
-      <small role="alert">{complaint(measure, exhibit, text)}</small>
+      <small role="alert">{complaints.about_field(measure, exhibit, text)}</small>
     }
   </label>
-}
-
-// A number that was left as the page closed may be only the start of the one that she meant.
-fn complaint(measure: Measure, exhibit: Exhibit, text: Str) -> Text {
-  if form.entered(exhibit, measure, text) is not none { return "Check it, and press Enter" }
-  if form.is_locked(exhibit, measure) { return "It’s locked, so press Escape" }
-  if measure.is_whole() { "A whole number, {measure.range}" } else { "{measure.range} mm" }
 }

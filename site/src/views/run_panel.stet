@@ -4,6 +4,7 @@ import extra/sortable { Sortable }
 import ../bench
 import ../rules/book { Opening }
 import ../rules/exhibit { Exhibit }
+import ../words/complaints
 import ../words/cradles { how_it_is_held }
 import ./reach { ReachTrack }
 
@@ -63,24 +64,13 @@ view OpeningCard(opening: Opening, name: Str) {
   </button>
 }
 
-fn this_book(exhibit: Exhibit) -> Text {
-  leaves = exhibit.volume.leaves else return "this book"
-  "this book, which runs from {exhibit.write(0)} to {exhibit.write(leaves)}"
-}
-
 view AddOpenings(exhibit: Exhibit) {
   var typed = ""
   var complaint = ""
 
   fn add() {
     openings = exhibit.numbering.parse_list(@typed, exhibit.last_leaf()) catch e {
-      @complaint = match e {
-        :no_such_page(item) => "“{item}” isn’t an opening of {this_book(exhibit)}. "
-          + "Give one page, or two that face each other."
-        :one_number_or_two(item) =>
-          "“{item}” could be one number or two. Leave out the comma, or put a space after it."
-      }
-
+      @complaint = complaints.about_openings(exhibit, e)
       return
     }
 

@@ -1,8 +1,9 @@
-// What differs between one of her books and a file's, in words.
+// What's said of a file's books: how one differs from hers, and what came of adding them.
 import fields
-import ./exhibit { Exhibit }
-import ./form
-import ./measure { Measure }
+import ../rules/exhibit { Exhibit }
+import ../rules/form
+import ../rules/intake { Tally }
+import ../rules/measure { Measure }
 
 pub data Difference { label: Text, mine: Text, theirs: Text }
 
@@ -53,4 +54,16 @@ fn fact_of(exhibit: Exhibit, measure: Measure) -> (Text, Text) {
 
   if exhibit.unfinished.get(measure) is some(typed) { text.add(", with “{typed}” unfinished") }
   ("{measure.label}", text)
+}
+
+pub fn tally_line(tally: Tally, was_asked: Bool) -> Text {
+  (added, replaced) =
+    (tally.added.with_noun("book", "books"), tally.replaced.with_noun("book", "books"))
+  match (tally.added, tally.replaced) {
+    (0, 0) if was_asked => "Kept your books as they were."
+    (0, 0) => "That file has no new books."
+    (_, 0) => "Added {added}."
+    (0, _) => "Replaced {replaced}."
+    else => "Replaced {replaced}, and added {added}."
+  }
 }

@@ -1,6 +1,6 @@
-import ./fixtures { octavo, octavo_at }
-import ./marking { mark_as_cut }
-import ./samples { blank }
+import ../rules/fixtures { octavo, octavo_at }
+import ../rules/marking { mark_as_cut }
+import ../rules/samples { blank }
 
 const plain = Exhibit { ..octavo_at([100]), card: 1.5 }
 

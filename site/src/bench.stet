@@ -36,13 +36,18 @@ pub live is_unreadable = @saved.is_unreadable
 pub live current: Exhibit? =
   @exhibits.get(@exhibits.find_where(it => it.id == @chosen_id.value) else 0)
 
-// The field that she's typing in, whose text isn't complained of until she has finished. If another
-// tab replaces that text, it's no longer hers.
-pub live typing: Measure? =
+// A field is unfinished from her first keystroke until its text is taken or dropped, and
+// `exhibit.unfinished` has all such fields. Whatever prints, marks or lists a cradle goes by that,
+// since the old number may no longer be what she means. The two values below divide those fields,
+// so that the screen can hold still while she types.
+
+// The one that she's still typing in. If another tab replaces its text, that's no longer hers.
+pub live typing_in: Measure? =
   Measure.all.first_where(it => unfinished_in(it) is some(text) and @just_typed == (it, text))
 
-// A field that she has left unfinished.
-pub live refused: Measure? = @current?.unfinished.keys().first_where(it => it != @typing)
+// The others, which are pointed out to her. Each is a bad number, or a good one that awaits Enter.
+pub live left_unfinished: List<Measure> =
+  @current?.unfinished.keys().filter(it => it != @typing_in) else []
 
 pub live current_id = @current?.id
 pub live outcome = @current.map(outcome_of)
@@ -83,7 +88,7 @@ pub fn confirm_unfinished(measure: Measure) { finish_field(measure, unfinished_i
 
 // Leaving a field confirms only what she has just typed in it.
 pub fn leave_field(measure: Measure) {
-  finish_field(measure, if @typing == measure { unfinished_in(measure) } else { none })
+  finish_field(measure, if @typing_in == measure { unfinished_in(measure) } else { none })
 }
 
 fn finish_field(measure: Measure, confirmed: Text?) {
@@ -160,7 +165,7 @@ task clear_for_next_book {
 
 // Once she has been asked to check a number, it isn't hers again if another tab types it back.
 task forget_replaced_typing {
-  run while @just_typed is not none and @typing is none
+  run while @just_typed is not none and @typing_in is none
 
   @just_typed = none
 }

@@ -3,7 +3,8 @@ import ./design { Design, outcome_of }
 import ./exhibit { Exhibit }
 import ./volume { CutCradle }
 
-// There are cradles to cut, and all of them can be printed.
+// There are cradles to cut, and all of them can be printed. A field that she's still typing in
+// counts as unfinished too, as it does for printing.
 pub fn can_mark(exhibit: Exhibit, design: Design) -> Bool {
   claim result
     == (exhibit.unfinished.is_empty()

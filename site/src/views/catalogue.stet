@@ -28,6 +28,7 @@ pub data BookRow {
 pub BookRow is fields.Fields
 
 fn row_for(exhibit: Exhibit) -> BookRow {
+  // She can't be typing in a field while this list is open, so any unfinished one counts.
   is_finished = exhibit.unfinished.is_empty()
   design = if is_finished and outcome_of(exhibit) is :designed(found) { some(found) } else { none }
   cradles = design?.schedule.cradles else exhibit.volume.cut_cradles()

@@ -43,6 +43,9 @@ pub view CradleList(exhibit: Exhibit, design: read Design?) {
 view CradleRow(exhibit: Exhibit, cradle: NamedCradle, openings: Int?) {
   is_wanted = exhibit.volume.wants_again(cradle)
 
+  // A cradle's range of openings may rest on an old number, so it comes and goes with the verdict.
+  shows_range = bench.left_unfinished.is_empty()
+
   <li class.made={cradle.is_cut}>
     <div class="about">
       <strong>"{cradle.name()} is {cut_or_not(cradle.is_cut)},"</strong>
@@ -51,7 +54,7 @@ view CradleRow(exhibit: Exhibit, cradle: NamedCradle, openings: Int?) {
         <strong class="toned past_limit" role="alert">
           " Do not use {cradle.name()}, since the limit is {cradle.shape.book.limit}°."
         </strong>
-      } else if bench.refused is none and (openings is none or openings == 0) {
+      } else if shows_range and (openings is none or openings == 0) {
         if openings == 0 { " It has no opening, and can’t be printed." }
         " {reach_of(exhibit, cradle)}"
       }

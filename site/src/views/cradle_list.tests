@@ -144,7 +144,7 @@ test "a cradle that another tab has redesigned isn't marked before she has seen 
   expect cradles_in(tab) == ["Cradle A is still to cut, at 100° in 2 mm card."]
 }
 
-test "a cut cradle's range isn't given by an old limit while the new one is refused" {
+test "a cut cradle's range isn't given by an old limit while the new one is left unfinished" {
   tab = open_and_cut([100])
   tab.click("Remove pp. 200–201")
   expect cradles_in(tab)

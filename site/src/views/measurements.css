@@ -7,10 +7,10 @@ label { align-content: start; min-width: 0; margin: 0; font-size: 13px; font-wei
 .entry { font-family: var(--font-mono); color: var(--vellum) }
 select, .input, aside :global(input:not([type=checkbox])) { width: 100%; min-width: 0 }
 .input :global(input) { font-family: var(--font-mono) }
-.refused .input { outline: 2px solid var(--alarm) }
+.has-complaint .input { outline: 2px solid var(--alarm) }
 
 /* A complaint has its room already, so that nothing moves under the click that brings it on. */
 .measure { position: relative; margin-bottom: 14px }
-.refused small { position: absolute; top: calc(100% + 3px); font-size: 11px; line-height: 1; color: var(--alarm) }
+.has-complaint small { position: absolute; top: calc(100% + 3px); font-size: 11px; line-height: 1; color: var(--alarm) }
 
 .input:has([readonly]) { border-style: dashed; background: none; color: var(--muted-foreground) }

@@ -106,17 +106,19 @@ view Field(measure: Measure, hint: Literal, found: Angle? = none) {
   live is_locked = bench.current is some(exhibit) and form.is_locked(exhibit, measure)
   live shown = @taken.map(it => "{it}") else (found.map(it => "{it}") else "")
   live unfinished = bench.current?.unfinished.get(measure)
-  live is_refused = @unfinished is not none and bench.typing != measure
+
+  // Most numbers start as bad ones, such as the 1 of 110, so there's no complaint while she types.
+  live has_complaint = bench.left_unfinished.has(measure)
 
   // A tooltip would take the Escape that's meant to drop unfinished text.
   live tip: Literal? = if @unfinished is none { hint } else { none }
 
-  <label class="measure" class.refused={@is_refused}>
+  <label class="measure" class.has-complaint={@has_complaint}>
     {measure.label}
     <span class="input">
       <input
         aria-label={measure.label}
-        aria-invalid={@is_refused}
+        aria-invalid={@has_complaint}
         data-tip={@tip}
         inputmode="decimal"
         readonly={@is_locked}
@@ -129,7 +131,7 @@ view Field(measure: Measure, hint: Literal, found: Angle? = none) {
       />
       <span class="muted">{measure.unit}</span>
     </span>
-    if @is_refused and bench.current is some(exhibit) and @unfinished is some(text) {
+    if @has_complaint and bench.current is some(exhibit) and @unfinished is some(text) {
       <small role="alert">{complaints.about_field(measure, exhibit, text)}</small>
     }
   </label>

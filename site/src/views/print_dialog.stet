@@ -15,7 +15,7 @@ pub view PrintButton(exhibit: Exhibit, schedule: Schedule) {
   live name = schedule.bookings[bench.turn].cradle.name()
 
   // While she's typing, the button stays pressable, since pressing it finishes the field.
-  live is_locked = press.job is none and bench.typing is none
+  live is_locked = press.job is none and bench.typing_in is none
 
   <button class="primary" disabled={@is_locked} on.click={press.set_previewing(true)}>
     <Icon name={if @is_locked { icons.lock } else { icons.printer }}/>"Print {@name}"

@@ -8,6 +8,7 @@ import ../words/verdicts { explanation }
 import ./instructions { Instructions }
 import ./sheet { Sheet }
 
+// The browser's own Print can come while she's still typing, so any unfinished field stops it.
 pub view Printout() {
   <div class="printout light {bench.paper.name}">
     match (bench.current, bench.design, press.job) {

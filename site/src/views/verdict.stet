@@ -8,7 +8,8 @@ import ../words/verdicts { explanation, headline, tone }
 import ./cradle_list { CradleList }
 
 pub view VerdictBar(exhibit: Exhibit, design: Design) {
-  if bench.refused is some(measure) {
+  // The verdict stays while she's typing, or it would blink at the start of every number.
+  if bench.left_unfinished.first() is some(measure) {
     <Unfinished exhibit={exhibit} design={design} measure={measure}/>
   } else {
     <Finished exhibit={exhibit} design={design}/>

@@ -10,6 +10,7 @@
 //      ‾‾‾‾‾‾‾‾‾‾‾‾‾‾‾‾‾‾‾
 import ./book { Angle, Book, Opening, Side }
 import ./geometry { Point, cos, point, tan }
+import ./rounding { dust }
 
 // The book overhangs its cradle by this much all round, which hides the card from a visitor.
 pub const overhang = 3.0
@@ -71,10 +72,6 @@ pub fn outward(side: Side, rise: F64) -> F64 {
 pub fn Cradle.edge(self, side: Side) -> Point {
   @seat(side).toward(outward(side, @pitch()), @slope_length())
 }
-
-// In floats, 2.8 + 0.4 is just under 3.2. This is more than any such error, and too little to
-// measure.
-pub const dust = 1e-9
 
 // Thicker card than this would leave no room between the two scores of the bed.
 pub fn thickest_card(book: Book) -> F64 { book.spine() / 2.0 + dust }

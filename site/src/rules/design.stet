@@ -59,8 +59,7 @@ pub fn outcome_of(exhibit: Exhibit) -> Outcome {
   claim if result is :designed(design) and exhibit.volume.limit is some(limit) {
     every booking in design.schedule.bookings {
       if booking.fit() returns figures {
-        not booking.cradle.is_cut
-          or (figures.opens_to <= 10 * limit and figures.gap <= exhibit.tolerance)
+        not booking.cradle.is_cut or (figures.is_within(limit) and figures.gap <= exhibit.tolerance)
       }
     }
   }
@@ -152,7 +151,7 @@ fn propose(exhibit: Exhibit, run: Run) -> Proposal {
 
   // If she leaves the angle and the number of cradles to the page, none of them strains the book.
   claim if exhibit.angle is none and not tries_one(exhibit) {
-    every turn in result.plan.turns { turn.fit().opens_to <= 10 * run.book.limit }
+    every turn in result.plan.turns { turn.fit().is_within(run.book.limit) }
   }
 
   // She's told that one cradle won't last only if none at that angle would.
@@ -170,11 +169,11 @@ pub type Verdict = one_lasts | several_last | needs_more | past_limit
 pub fn Design.verdict(self) -> Verdict {
   // She's told that her cradles will last just when no cover hangs and the book isn't strained.
   claim (result is :one_lasts | :several_last) == every it in @schedule.bookings {
-    it.fit().gap <= @schedule.tolerance and it.fit().opens_to <= 10 * it.cradle.shape.book.limit
+    it.fit().gap <= @schedule.tolerance and it.fit().is_within(it.cradle.shape.book.limit)
   }
 
   claim (result == :past_limit)
-    == any it in @schedule.bookings { it.fit().opens_to > 10 * it.cradle.shape.book.limit }
+    == any it in @schedule.bookings { not it.fit().is_within(it.cradle.shape.book.limit) }
   claim if result is :one_lasts | :several_last {
     (result == :one_lasts) == (@schedule.in_use().size == 1)
   }

@@ -37,7 +37,7 @@ fn expect_a_true_angle(cradle: Cradle, opening: Opening) {
     expect is_on_slope or reaches_bed or is_near(from_upright, 180.0)
   }
 
-  expect angle - 1e-6 <= F64(fit(cradle, opening).opens_to) / 10.0 < angle + 0.1 + 1e-6
+  expect angle - 1e-6 <= F64(fit(cradle, opening).tenths_open) / 10.0 < angle + 0.1 + 1e-6
 }
 
 test "a cover falls until it meets card, and the book is judged by that angle" (

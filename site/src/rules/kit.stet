@@ -4,6 +4,7 @@ import ./cradle { Card }
 import ./exhibit { entry_name }
 import ./pieces { Label, Piece }
 import ./print_job { PrintJob }
+import ./rounding { millimetres_to_cut }
 
 // A pen would be slow over letters that were any larger.
 const largest_label = 7.0
@@ -56,12 +57,7 @@ pub fn Kit.for_board(id: Int, job: PrintJob, board: Board) -> Kit {
 
 fn extent_of(piece: Piece) -> Extent {
   bounds = piece.bounds()
-  Extent { width: whole_millimetres(bounds.width()), height: whole_millimetres(bounds.height()) }
-}
-
-// The first rounding takes off floating-point dust, which would turn an exact 350 into 351.
-fn whole_millimetres(length: F64) -> Size {
-  length.round_to(6).ceil().to_int(0, 1_000_000) else panic("{length} is no length")
+  Extent { width: millimetres_to_cut(bounds.width()), height: millimetres_to_cut(bounds.height()) }
 }
 
 // The label at `host` makes room for the tag, so that the two are sure to be on the piece.

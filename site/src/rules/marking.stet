@@ -9,9 +9,7 @@ pub fn can_mark(exhibit: Exhibit, design: Design) -> Bool {
   claim result
     == (exhibit.unfinished.is_empty()
       and design.proposal is not none
-      and every it in design.schedule.bookings {
-        it.fit().opens_to <= 10 * it.cradle.shape.book.limit
-      })
+      and every it in design.schedule.bookings { it.fit().is_within(it.cradle.shape.book.limit) })
 
   exhibit.unfinished.is_empty() and design.proposal is not none and design.verdict() != :past_limit
 }

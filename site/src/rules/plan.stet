@@ -62,7 +62,7 @@ pub fn Run.choices(self, angle: Angle?) -> Choices {
   claim @hangs_only_if_it_must(result.single)
   claim @has_fewest_cradles(result.fitted) or @has_more_for_the_limit(result.fitted)
   claim if angle is none {
-    every turn in result.fitted.turns { turn.fit().opens_to <= 10 * @book.limit }
+    every turn in result.fitted.turns { turn.fit().is_within(@book.limit) }
   }
 
   claim result.single.cradles().size == 1

@@ -16,7 +16,7 @@ pub type PrintJob {
   claim not @openings.is_empty()
   // The book stays within its limit at each opening, however far a cover droops.
   claim every opening in @openings {
-    fit(@cradle.shape, opening).opens_to <= 10 * @cradle.shape.book.limit
+    fit(@cradle.shape, opening).is_within(@cradle.shape.book.limit)
   }
   // Even if the droop were worked out wrongly, the card itself is never cut wider than the limit.
   claim @cradle.shape.angle <= @cradle.shape.book.limit
@@ -29,7 +29,7 @@ pub fn approve(schedule: Schedule, at: Int) -> PrintJob? {
   spec chosen = schedule.bookings[at].cradle
   claim (result is none) == any booking in schedule.bookings {
     booking.cradle.letter == chosen.letter
-      and fit(chosen.shape, booking.opening).opens_to > 10 * chosen.shape.book.limit
+      and not fit(chosen.shape, booking.opening).is_within(chosen.shape.book.limit)
   }
 
   claim if result is some(job) { identical(job.cradle, chosen) }
@@ -49,7 +49,7 @@ pub fn approve(schedule: Schedule, at: Int) -> PrintJob? {
   claim if result is some(job) {
     every booking in schedule.bookings {
       if identical(booking.cradle, job.cradle) {
-        booking.fit().opens_to <= 10 * booking.cradle.shape.book.limit
+        booking.fit().is_within(booking.cradle.shape.book.limit)
           and (booking.fit().gap <= schedule.tolerance or job.hanging.has(booking.opening))
       }
     }

@@ -3,9 +3,10 @@
 // The spine is a stiff strip with a cover hinged at each joint. It leans further as pages turn, so
 // one joint stays in its seat and the other lifts out. The lifted cover hangs clear of its slope,
 // and droops until it touches the card. That opens the book wider than the cradle's own angle.
-import ./book { Opening, Side }
+import ./book { Angle, Opening, Side }
 import ./cradle { Cradle, outward }
 import ./geometry { Point }
+import ./rounding { tenths_up }
 
 pub type Tolerance = F64 where 0.5 <= it <= 15.0
 
@@ -53,36 +54,37 @@ fn droop(cradle: Cradle, side: Side, joint: Point, gap: F64) -> F64 {
 }
 
 // The figures that a cradle is judged by. Both are rounded up to a tenth, so that neither looks
-// better than it is. `opens_to` counts tenths of a degree, which keeps the limit's test exact.
-pub data Fit { lifted: Side?, gap: F64, opens_to: Int }
+// better than it is. `tenths_open` is the angle between the covers, droop included. It counts
+// tenths of a degree, where every Angle is in whole ones, so that the limit's test is exact.
+pub data Fit { lifted: Side?, gap: F64, tenths_open: Int }
+
+// This is for claims. The page itself asks `support`, which makes its own comparison.
+pub spec fn Fit.is_within(self, limit: Angle) -> Bool { @tenths_open <= 10 * limit }
 
 pub fn fit(cradle: Cradle, opening: Opening) -> Fit {
-  claim result.gap >= 0.0 and result.opens_to >= 10 * cradle.angle
-  claim if opening == cradle.cut_for { result.gap == 0.0 and result.opens_to == 10 * cradle.angle }
+  claim result.gap >= 0.0 and result.tenths_open >= 10 * cradle.angle
+  claim if opening == cradle.cut_for {
+    result.gap == 0.0 and result.tenths_open == 10 * cradle.angle
+  }
 
   lifted = lifted_side(cradle, F64(opening))
   cover = rest(cradle, lifted else :front, F64(opening))
   Fit {
     lifted,
     gap: F64(tenths_up(cover.gap)) / 10.0,
-    opens_to: 10 * cradle.angle + tenths_up(cover.droop),
+    tenths_open: 10 * cradle.angle + tenths_up(cover.droop),
   }
-}
-
-// The first rounding takes off floating-point dust, which would turn an exact 3 into 3.1.
-fn tenths_up(amount: F64) -> Size {
-  (amount * 10.0).round_to(9).ceil().to_int(0, 1_000_000) else panic("{amount} is no gap or droop")
 }
 
 pub type Support = supported | hanging | past_limit
 
 // The book is within its limit, however far a cover droops, and no cover hangs.
 pub spec fn suits(cradle: Cradle, opening: Opening, tolerance: Tolerance) -> Bool {
-  fit(cradle, opening).opens_to <= 10 * cradle.book.limit and fit(cradle, opening).gap <= tolerance
+  fit(cradle, opening).is_within(cradle.book.limit) and fit(cradle, opening).gap <= tolerance
 }
 
 pub fn support(cradle: Cradle, opening: Opening, tolerance: Tolerance) -> Support {
   figures = fit(cradle, opening)
-  if figures.opens_to > 10 * cradle.book.limit { return :past_limit }
+  if figures.tenths_open > 10 * cradle.book.limit { return :past_limit }
   if figures.gap <= tolerance { :supported } else { :hanging }
 }

@@ -5,13 +5,14 @@ const flat = Cradle { book: Book { ..octavo, limit: 180 }, angle: 180, cut_for: 
 
 test "a cradle fits exactly at the opening that it's cut for" (sample: Sample) {
   cradle = sample.cradle()
-  expect fit(cradle, cradle.cut_for) == Fit { lifted: none, gap: 0.0, opens_to: 10 * cradle.angle }
+  expect fit(cradle, cradle.cut_for)
+    == Fit { lifted: none, gap: 0.0, tenths_open: 10 * cradle.angle }
 }
 
 test "the cover that loses leaves is the one that hangs" {
   // Ten leaves are 2 mm, which one stack loses and the other gains. Over 150 mm, 4 mm is 1.53°.
-  expect fit(flat, 90) == Fit { lifted: :front, gap: 4.0, opens_to: 1816 }
-  expect fit(flat, 110) == Fit { lifted: :back, gap: 4.0, opens_to: 1816 }
+  expect fit(flat, 90) == Fit { lifted: :front, gap: 4.0, tenths_open: 1816 }
+  expect fit(flat, 110) == Fit { lifted: :back, gap: 4.0, tenths_open: 1816 }
 }
 
 test "a cover that has been drawn in from the edge lands on its slope" {
@@ -22,7 +23,7 @@ test "a cover that has been drawn in from the edge lands on its slope" {
 
 test "a cover that can't reach its slope hangs straight down" {
   brick = Cradle { ..flat, book: Book { ..octavo, width: 30.0, block: 200.0 } }
-  expect fit(brick, 0).opens_to == 2700
+  expect fit(brick, 0).tenths_open == 2700
 }
 
 test "a droop can take a book past its limit in a cradle that's within it" {

@@ -71,7 +71,7 @@ fn expected_bookings(exhibit: Exhibit, book: Book, printed: [NamedCradle]) -> Li
     shape = Cradle { ..cradle.shape, book: Book { ..cradle.shape.book, limit: book.limit } }
     for opening in exhibit.openings {
       figures = fit(shape, opening)
-      if figures.opens_to > 10 * book.limit or figures.gap > exhibit.tolerance { continue }
+      if figures.tenths_open > 10 * book.limit or figures.gap > exhibit.tolerance { continue }
       if holders.get(opening) is some(held) and fit(held.shape, opening).gap <= figures.gap {
         continue
       }

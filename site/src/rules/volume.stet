@@ -2,7 +2,8 @@
 // defaults, since a made-up one could harm it.
 import json { Json }
 import ./book { Angle, Block, Book, Cover, Height, Leaves, Opening, Width }
-import ./cradle { Card, Cradle, Letter, NamedCradle, dust, thickest_card }
+import ./cradle { Card, Cradle, Letter, NamedCradle, thickest_card }
+import ./rounding { dust }
 
 // The rest of its shape comes from the book's sizes.
 pub data CutCradle { letter: Letter, angle: Angle, cut_for: Opening, card: Card }

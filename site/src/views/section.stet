@@ -50,7 +50,7 @@ pub view CrossSection(schedule: Schedule, booking: Booking) {
     <TurningLeaves front={@halves[0]} back={@halves[1]} progress={@flight} camera={@camera}/>
     <polyline class="spine" points={@camera.path(@halves.map(half => half.joint))}/>
     <CradleCard cradle={@cradle} card={booking.cradle.card} camera={@camera}/>
-    <AngleArc halves={@halves} tenths={booking.fit().opens_to} camera={@camera}/>
+    <AngleArc halves={@halves} tenths={booking.fit().tenths_open} camera={@camera}/>
     if @turned == F64(booking.opening)
         and booking.fit().lifted is some(side)
         and booking.fit().gap > schedule.tolerance {

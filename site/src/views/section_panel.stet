@@ -50,7 +50,7 @@ view Readings(schedule: Schedule, booking: Booking) {
       <dd>{mm(fit.gap)}</dd>
     </div>
     <div class={if schedule.support(booking) == :past_limit { "past_limit" } else { "supported" }}>
-      <dt>"Book opens to"</dt><dd>{degrees(fit.opens_to)}</dd>
+      <dt>"Book opens to"</dt><dd>{degrees(fit.tenths_open)}</dd>
     </div>
   </dl>
 }

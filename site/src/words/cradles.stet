@@ -35,6 +35,6 @@ pub fn how_it_is_held(schedule: Schedule, booking: Booking) -> Text {
   match schedule.support(booking) {
     :supported => "supported"
     :hanging => "hangs {mm(booking.fit().gap)}"
-    :past_limit => "opens {degrees(booking.fit().opens_to)}"
+    :past_limit => "opens {degrees(booking.fit().tenths_open)}"
   }
 }

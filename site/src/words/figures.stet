@@ -1,5 +1,6 @@
 // How figures and lists are written.
 import ../rules/geometry { Bounds }
+import ../rules/rounding { millimetres_to_show }
 
 pub fn mm(length: F64) -> Text { "{length.to_fixed(1)} mm" }
 
@@ -7,7 +8,7 @@ pub fn degrees(tenths: Int) -> Text { "{tenths / 10}.{tenths % 10}°" }
 
 // The card that a piece takes, rounded up.
 pub fn extent(bounds: Bounds) -> Text {
-  "{bounds.width().round_to(3).ceil()} × {bounds.height().round_to(3).ceil()} mm"
+  "{millimetres_to_show(bounds.width())} × {millimetres_to_show(bounds.height())} mm"
 }
 
 // As in "Height, Width and Leaves".

@@ -34,8 +34,8 @@ pub fn headline(design: Design) -> Text {
 pub fn explanation(exhibit: Exhibit, design: Design) -> Text {
   bookings = design.schedule.bookings
   loosest = bookings.max_by(it => it.fit().gap) else panic("a run isn't empty")
-  widest = bookings.max_by(it => it.fit().opens_to) else panic("a run isn't empty")
-  (gap, angle) = (mm(loosest.fit().gap), degrees(widest.fit().opens_to))
+  widest = bookings.max_by(it => it.fit().tenths_open) else panic("a run isn't empty")
+  (gap, angle) = (mm(loosest.fit().gap), degrees(widest.fit().tenths_open))
   limit = design.run.book.limit
 
   match design.verdict() {

@@ -49,7 +49,7 @@ pub spec fn Run.has_more_for_the_limit(self, plan: Plan) -> Bool {
 
 spec fn Run.is_suited_by(self, plan: Plan) -> Bool {
   every turn in plan.turns {
-    turn.fit().opens_to <= 10 * @book.limit and turn.fit().gap <= @tolerance
+    turn.fit().is_within(@book.limit) and turn.fit().gap <= @tolerance
   }
 }
 

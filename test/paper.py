@@ -185,7 +185,12 @@ def clipped(segment, box):
 
 
 def ink_of_pieces(page):
-    """The pieces come first on a sheet, before the circle of its first mark."""
+    """A sheet draws its pieces, then its joining marks, and then its rulers.
+
+    Only a mark has a curve, so the pieces are all that comes before the first one. On a sheet with
+    no mark, that would take the rulers for pieces too.
+    """
+    assert any(stroke.is_curved for stroke in page.strokes), "the sheet needs a joining mark"
     strokes = itertools.takewhile(lambda stroke: not stroke.is_curved, page.strokes)
     return [part for it in strokes for line in it.segments for part in clipped(line, it.pen.clip)]
 

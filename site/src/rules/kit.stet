@@ -31,19 +31,17 @@ pub fn Kit.new(id: Int, job: PrintJob, is_parted: Bool) -> Kit {
   (cradle, pattern) = (job.cradle, job.pattern)
   tag = "{entry_name(id)} · {cradle.name()}"
   strips: List<Piece> = if is_parted {
-    thirds = pieces.parted_deck(cradle.shape.section(cradle.card), cradle.shape.depth())
+    parted = pieces.parted_deck(cradle.shape.section(cradle.card), cradle.shape.depth())
     [
-      tagged(thirds[0], "{tag} · Front", 1),
-      tagged(thirds[1], tag, 0),
-      tagged(thirds[2], "{tag} · Back", 0),
+      tagged(parted.front, "{tag} · Front"),
+      tagged(parted.middle, tag),
+      tagged(parted.back, "{tag} · Back"),
     ]
   } else {
-    [tagged(pattern.deck.piece, tag, 2)]
+    [tagged(pattern.deck.piece, tag)]
   }
 
-  all = strips
-    + [tagged(pattern.base.piece, tag, 0)]
-    + pattern.ribs.map(it => tagged(it.piece, tag, 0))
+  all = strips + [tagged(pattern.base.piece, tag)] + pattern.ribs.map(it => tagged(it.piece, tag))
   cutouts = all.map(piece => Cutout { piece, card: cradle.card, extent: extent_of(piece) })
   Kit { job, is_parted, cutouts }
 }
@@ -60,14 +58,14 @@ fn extent_of(piece: Piece) -> Extent {
   Extent { width: millimetres_to_cut(bounds.width()), height: millimetres_to_cut(bounds.height()) }
 }
 
-// The label at `host` makes room for the tag, so that the two are sure to be on the piece.
-fn tagged(take piece: Piece, tag: Str, host: Int) -> Piece {
-  label = copy piece.labels[host]
+// The main label makes room for the tag, so that the two are sure to be on the piece.
+fn tagged(take piece: Piece, tag: Str) -> Piece {
+  label = copy piece.labels[piece.main_label]
   room = pieces.label_length * label.size
   size =
     min(min(0.7 * label.size, 0.8 * room / (letter_width * F64(tag.char_count()))), largest_label)
   down = if label.is_upright { 90.0 } else { 0.0 }
-  piece.labels[host] = Label { ..label, at: label.at.toward(down, 0.6 * size), size }
+  piece.labels[piece.main_label] = Label { ..label, at: label.at.toward(down, 0.6 * size), size }
   piece.labels.push(Label { ..label, text: tag, at: label.at.toward(down, -0.6 * size), size })
   for edit it in piece.labels { it.size = min(it.size, largest_label) }
   piece

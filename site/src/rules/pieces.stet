@@ -2,7 +2,7 @@
 //
 // A score is cut nearly through the outside of its fold, so the card hinges on the inside face
 // and each panel keeps its length. The section's panels already stop short to allow for that.
-import ./cradle { Panel, Section }
+import ./cradle { Panel, Part, Section }
 import ./geometry { Bounds, Point, bounds_of, point, tan }
 
 const depth_per_rib = 130.0
@@ -29,28 +29,40 @@ pub data Score { line: Line, bend: F64 }
 
 pub data Label { text: Text, at: Point, size: F64, is_upright: Bool }
 
-// `guides` are only pencilled in.
+// `guides` are only pencilled in. The label at `main_label` has room for another line beside it.
 pub data Piece {
   outline: List<Point>,
   scores: List<Score> = [],
   glue: List<List<Point>> = [],
   guides: List<Line> = [],
   labels: List<Label> = [],
+  main_label: Size = 0,
 }
 
 pub fn Piece.bounds(self) -> Bounds { bounds_of(@outline) }
 
-pub fn deck(section: Section, depth: F64) -> Piece { strip(section.deck, depth) }
+pub fn deck(section: Section, depth: F64) -> Piece { strip(section.deck, depth, :front_slope) }
 
-// The deck in three, parted at the top of each wall: the front wall, the middle and the back wall.
-pub fn parted_deck(section: Section, depth: F64) -> List<Piece> {
+// The deck in three, parted at the top of each wall.
+pub data PartedDeck { front: Piece, middle: Piece, back: Piece }
+
+pub fn parted_deck(section: Section, depth: F64) -> PartedDeck {
   deck = section.deck
-  [strip(deck[..2], depth), strip(deck[2..5], depth), strip(deck[5..], depth)]
+  (start, end) = (position_of(:front_slope, deck), position_of(:back_slope, deck) + 1)
+  PartedDeck {
+    front: strip(deck[..start], depth, :wall),
+    middle: strip(deck[start..end], depth, :front_slope),
+    back: strip(deck[end..], depth, :wall),
+  }
+}
+
+fn position_of(part: Part, panels: [Panel]) -> Size {
+  panels.find_where(it => it.part == part) else panic("the strip has no {part.label}")
 }
 
 // It has a label for each panel, in order. An end is cut square unless it's a glue tab.
-fn strip(panels: [Panel], depth: F64) -> Piece {
-  var piece = Piece { outline: [] }, x = 0.0
+fn strip(panels: [Panel], depth: F64, main_part: Part) -> Piece {
+  var piece = Piece { outline: [], main_label: position_of(main_part, panels) }, x = 0.0
   for i, panel in panels {
     text = "{panel.part.label} {panel.length.to_fixed(1)}"
     middle = point(x + panel.length / 2.0, depth / 2.0)
@@ -108,16 +120,30 @@ pub fn base(section: Section, depth: F64) -> Piece {
 }
 
 // What a rib fills, as the section has it: the hollow under the deck, and down between its tabs.
+// Its corners run clockwise from the foot of the front wall, and an edge has its first corner's
+// number.
+//
+//      1                 4
+//      |  \           /  |
+//      |    2 ----- 3    |
+//      0--9           6--5
+//         8 --------- 7
 pub fn rib_profile(section: Section) -> List<Point> {
-  front = section.hollow[0].toward(0.0, section.tab + clearance)
-  back = section.hollow[5].toward(180.0, section.tab + clearance)
+  front = section.hollow[front_foot].toward(0.0, section.tab + clearance)
+  back = section.hollow[back_foot].toward(180.0, section.tab + clearance)
   floor = section.card
   section.hollow + [back, point(back.x, floor), point(front.x, floor), front]
 }
 
+const front_foot = 0
+const back_foot = 5
+const front_wall_edge = 0
+const back_wall_edge = 4
+const bottom_edge = 7
+
 // A rib has a tab on each wall and one on the base.
 pub fn rib(section: Section) -> Piece {
-  tabbed_edges = [0, 4, 7]
+  tabbed_edges = [front_wall_edge, back_wall_edge, bottom_edge]
   profile = rib_profile(section).map(at => point(at.x, -at.y))
   var piece = Piece { outline: [] }
   for i, corner in profile {
@@ -125,7 +151,8 @@ pub fn rib(section: Section) -> Piece {
     if tabbed_edges.has(i) { piece.add_rib_tab(profile, i, section.card) }
   }
 
-  foot = profile[7].midway_to(profile[8]).toward(-90.0, section.card + 4.5)
+  middle = profile[bottom_edge].midway_to(profile[bottom_edge + 1])
+  foot = middle.toward(-90.0, section.card + 4.5)
   piece.labels.push(label("← Rib’s front", foot, section.base.length, 9.0))
   piece
 }

@@ -112,7 +112,8 @@ test "the boards have each piece of each cradle that should be listed, once, and
       if cradle.is_cut { continue }
       var all = Pattern(cradle.shape, cradle.card).all().map(it => it.piece)
       if not fits(all[0], board) {
-        all = pieces.parted_deck(cradle.shape.section(cradle.card), cradle.shape.depth()) + all[1..]
+        parted = pieces.parted_deck(cradle.shape.section(cradle.card), cradle.shape.depth())
+        all = [parted.front, parted.middle, parted.back] + all[1..]
       }
 
       wanted += all.map(it => ("Entry {exhibit.id} · {cradle.name()}", it))

@@ -9,16 +9,13 @@ pub const dust = 1e-9
 
 // A gap or a droop is held against the conservator's figures, so it forgives the least.
 pub fn tenths_up(amount: F64) -> Size {
-  round_up(amount * 10.0, 9).to_int(0, 1_000_000) else panic("{amount} is no gap or droop")
+  (amount * 10.0).round_to(9).ceil().to_int(0, 1_000_000) else panic("{amount} is no gap or droop")
 }
 
 // The room that a piece takes on a board may fall short by under a millionth of a millimetre.
 pub fn millimetres_to_cut(length: F64) -> Size {
-  round_up(length, 6).to_int(0, 1_000_000) else panic("{length} is no length")
+  length.round_to(6).ceil().to_int(0, 1_000_000) else panic("{length} is no length")
 }
 
 // A size that's only read may fall short by under a thousandth, which no ruler would show.
-pub fn millimetres_to_show(length: F64) -> F64 { round_up(length, 3) }
-
-// Rounds up to a whole number, ignoring whatever is beyond that many decimal `places`.
-fn round_up(amount: F64, places: Int) -> F64 { amount.round_to(places).ceil() }
+pub fn millimetres_to_show(length: F64) -> F64 { length.round_to(3).ceil() }

@@ -18,6 +18,12 @@ A web page that designs a cut-and-fold card cradle for a rare book, and says whe
 - **No real cutter has read the files.** Labels are SVG text, which a cutter's program may need to turn into paths. Every layer is seen from the card's face, so Score back has to be flipped along with the board.
 - **The pen writes on the face that the book lies on,** so ask the conservator what it may write with.
 - **The page can't tell if a download was cancelled.** Pressing Save for the cutter counts as saving.
+- **A file's book whose title has changed arrives as a second book.**
+- **Take the file's can bring back an older request unseen,** which an old ZIP then ends.
+- **A replacement waits while the rest of its book is left out.**
+- **A new cradle, once marked, may take all of a replacement's openings.**
+- **Remove doesn't ask first,** and several Undos may change the books' order.
+- **At an angle that you set, a plan may be too wide to print** though another cut is safe.
 
 ## Using it
 

@@ -1,8 +1,10 @@
-import test_tabs { BrowserTab, css, open_tab }
+import test_tabs { BrowserTab, css, open_tab, wait }
 import ./rules/book { Opening }
 import ./rules/fixtures { Sample, within }
 import ./rules/volume { Volume }
-import ./steps { cradles_in, enter, open_octavo, open_with, press_all, save_button }
+import ./steps {
+  cradles_in, enter, octavo_fields, open_octavo, open_with, press_all, save_button, verdict_in,
+}
 
 with test_tabs
 
@@ -121,4 +123,31 @@ test "advice that has to be rounded still gives a cradle, and so does half the s
   expect tab.texts(css(".blocked")) == advice_to_use("1.612")
   enter(tab, "Card", each("1.612", "1.6125"))
   expect tab.is_visible("One cradle will last the show")
+}
+
+test "README.md's example runs as shown" {
+  set_time_limit(120s)
+  tab = open_tab("/")
+  tab.click("New book")
+  tab.type("Title", "Octavo")
+  for (field, text) in octavo_fields + [("Card", "2")] { enter(tab, field, text) }
+  enter(tab, "Openings to add", "190, 210")
+  expect verdict_in(tab) == [
+    "One cradle will last the show",
+    "The largest gap is 1.5 mm, and the book opens to 119.6° of the 120° allowed.",
+  ]
+
+  enter(tab, "Openings to add", "380")
+  wait(1s)
+  expect verdict_in(tab)[0] == "One cradle won’t last the show" and tab.count(css(".callout")) == 1
+  tab.click("Use 2 cradles")
+  expect verdict_in(tab)
+    == ["2 cradles will see it through", "Start on Cradle A. Change to Cradle B for pp. 380–381."]
+
+  tab.click("Print Cradle B")
+  expect tab.texts(css("dialog h2")) == ["Entry 6: Octavo · Cradle B"]
+  press_all(tab, ["Print 8 sheets", "Previous opening", "Print Cradle A", "Print 8 sheets"])
+  tab.click("Mark as cut")
+  expect cradles_in(tab)
+    == ["Cradle A is cut, at 119° in 2 mm card.", "Cradle B is cut, at 119° in 2 mm card."]
 }

@@ -130,7 +130,7 @@ pub proof fn advised_card_is_taken(exhibit: Exhibit, card: Card) {
   claim if outcome_of(Exhibit { ..exhibit, card }) returns outcome { outcome is :designed(_) }
 }
 
-// So making, cancelling or ending one changes no cradle, cut or not, and moves no opening.
+// Making, cancelling or ending a request changes no cradle, cut or not, and moves no opening.
 pub proof fn requests_change_no_design(before: Exhibit, after: Exhibit) {
   require after.differs_only_in_requests(before)
   claim identical(outcome_of(after), outcome_of(before))

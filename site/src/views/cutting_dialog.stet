@@ -12,7 +12,7 @@ import ../words/cutting {
   parted_lines, side_complaint, totals,
 }
 import ../words/titles { numbered_title }
-import ../words/zip_marking { do_not_use, outcome_lines, unmarked_advice, unmarked_lines }
+import ../words/zip_marking { do_not_use, summary_lines, unmarked_advice, unmarked_lines }
 import ./boards { Boards }
 
 pub view CuttingDialog(on.close) {
@@ -95,7 +95,7 @@ view Findings(report: Report) {
 
   <div class="findings" role="alert">
     for i, it in report.too_wide key i { <p class="unusable">{do_not_use(it)}</p> }
-    for line in outcome_lines(report) { <p>{line}</p> }
+    for line in summary_lines(report) { <p>{line}</p> }
     if not unmarked.is_empty() {
       <p class="warned">{unmarked_advice}</p>
       <ul class="warned">

@@ -25,7 +25,7 @@ pub fn do_not_use(it: TooWide) -> Text {
     + "It’s {it.cradle.angle}°, and the book’s limit is {it.limit}°."
 }
 
-pub fn outcome_lines(report: Report) -> List<Text> {
+pub fn summary_lines(report: Report) -> List<Text> {
   (marked, ended) = (report.findings.count(it => it.fate == :ready), report.ended)
   var lines = List<Text>()
   if marked > 0 {
